@@ -1,0 +1,20 @@
+// The nursery's calendar. Dates are saved and shown as `time.Date`, and worked with as day numbers.
+import time { Date }
+
+// Today at the nursery, wherever the server or the reader is. The Philippines is eight hours ahead
+// of UTC all year.
+pub fn today(now: Moment) -> Date { time.date(now + 8h) }
+
+pub fn date_of(day: Int) -> Date { Date.from_day_number(day) }
+
+pub fn month(date: Date) -> Text { time.month_names[date.month - 1].first_bytes(3) }
+
+// As in "Mar 5". The server's messages and the page both use this, so they always agree.
+pub fn short(date: Date) -> Text { "{month(date)} {date.day}" }
+
+// As in "Mar 5–9" or "Mar 30 – Apr 2".
+pub fn span(first: Date, last: Date) -> Text {
+  if first == last { return short(first) }
+  if first.year_month() == last.year_month() { return "{short(first)}–{last.day}" }
+  "{short(first)} – {short(last)}"
+}

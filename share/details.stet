@@ -1,0 +1,23 @@
+// What people type into the forms. A form shows the message that follows each `where`.
+import time { Date }
+
+pub type Name = Text
+  where not it.is_blank() and it.char_count() <= 40, "Enter a name of up to 40 characters."
+
+// The limits catch a mistyped year, and leave room to count on from any such date.
+pub type PlanDate = Date where 2000 <= it.year <= 2200, "Check the year."
+
+pub type RowCount = Int where 1 <= it <= 500, "Enter from 1 to 500 rows."
+
+// How many days early or late a parent may flower, for a cross to count as safe.
+pub type Margin = Int where 1 <= it <= 7, "Choose from 1 to 7 days."
+
+pub data SeasonDetails {
+  name: Name,
+  rows: RowCount,
+  first_sowing: PlanDate,
+  last_sowing: PlanDate,
+  margin: Margin = 3,
+}
+  where 0 <= time.days_between(first_sowing, last_sowing) <= 180,
+    "The last sowing day has to be on or after the first, and within 180 days of it."

@@ -1,0 +1,32 @@
+// The seasons, which a manager sets up.
+import calls { Edit }
+import server/backend { Staff, Tx, User }
+import ../share/details { SeasonDetails }
+import ./access
+import ./state { Season, State }
+
+pub data ListedSeason { key id: Text, details: SeasonDetails }
+
+// Gives the latest season first.
+export query list(user: User, db: State) -> List<ListedSeason> {
+  listed =
+    access.seasons(db, user).map(((id, season)) => ListedSeason { id, details: season.details })
+  listed.sorted_by(season => season.details.first_sowing.day_number()).reversed()
+}
+
+export mutation add(_: Staff, edit db: State, edit tx: Tx, details: SeasonDetails) -> Text {
+  id = tx.new_id()
+  db.seasons.insert(id, Season { details })
+  id
+}
+
+export mutation update(
+  _: Staff,
+  edit db: State,
+  id: Text,
+  change: Edit<SeasonDetails>,
+) -> SeasonDetails {
+  details = change.over(access.season(db, id).details)
+  db.seasons.put(id, Season { details })
+  details
+}

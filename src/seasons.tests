@@ -1,0 +1,47 @@
+import test_tabs { css }
+import server/scenarios { anonymous }
+import ../share/calendar { on }
+import ./account { joined, signed_in }
+import ./main { play }
+
+// Scenes begin on March 1, 2027, which is nine days into this season.
+pub fn dry_season(rows: Int = 6) -> SeasonDetails {
+  (first_sowing, last_sowing) = (on("2027-02-20"), on("2027-04-15"))
+  SeasonDetails { name: "2027 dry season", rows, first_sowing, last_sowing }
+}
+
+test "a breeder sees the seasons but can't set one up, and a visitor sees none"
+    with test_tabs, scenarios {
+  play(() => {
+    id = signed_in("admin").send(Server.seasons.add(dry_season()))
+    ana = joined("ana")
+    expect ana.send(Server.seasons.list()).map(season => season.id) == [copy id]
+    expect ana.send(Server.seasons.add(dry_season())) fails e and e.kind is :forbidden
+    expect ana.send(Server.seasons.update(id, Edit.of(dry_season(), dry_season(rows: 9)))) fails e
+      and e.kind is :forbidden
+    expect anonymous().send(Server.seasons.list()) fails e and e.kind is :signed_out
+    expect not ana.open_tab("/seasons").is_visible("New season")
+  })
+}
+
+test "a manager sets up a season, and then gives it more rows" with scenarios, test_tabs {
+  play(() => {
+    tab = signed_in("admin").open_tab("/seasons")
+    tab.click("New season")
+    tab.type("Name", "2027 wet season")
+    tab.type("Rows", "12")
+    tab.type("First sowing day", "2027-06-10")
+    tab.type("Last sowing day", "2027-06-01")
+    tab.click("Save")
+    expect tab.has_text(css("dialog"), "has to be on or after the first")
+    tab.type("Last sowing day", "2027-07-20")
+    tab.click("Save")
+
+    tab.visit("/seasons")
+    tab.click("Edit 2027 wet season")
+    tab.type("Rows", "16")
+    tab.click("Save")
+    expect tab.texts(css(".seasons small"))
+      == ["Sowing Jun 10 – Jul 20, 2027 · 16 rows · margin of 3 days"]
+  })
+}
