@@ -21,3 +21,12 @@ pub data SeasonDetails {
 }
   where 0 <= time.days_between(first_sowing, last_sowing) <= 180,
     "The last sowing day has to be on or after the first, and within 180 days of it."
+
+pub type DaysToFlowering = Int where 30 <= it <= 200, "Enter from 30 to 200 days."
+pub type FloweringDays = Int where 1 <= it <= 30, "Enter from 1 to 30 days."
+
+pub data VarietyDetails {
+  name: Name,
+  days_to_flowering: DaysToFlowering,  // From sowing to the first day in flower.
+  flowering_days: FloweringDays = 7,
+}

@@ -1,0 +1,106 @@
+// When a sowing flowers, and whether two parents meet. Days are day numbers, as in `time.Date`.
+import ./calendar
+import ./details { Margin, VarietyDetails }
+
+// A run of days, which includes both of its ends.
+pub data Period { first: Int, last: Int } where first <= last
+
+pub fn Period.has(self, day: Int) -> Bool { @first <= day <= @last }
+pub fn Period.days(self) -> Int { @last - @first + 1 }
+
+pub fn Period.shifted(self, days: Int) -> Period {
+  Period { first: @first + days, last: @last + days }
+}
+
+pub fn Period.dates(self) -> Text {
+  calendar.span(calendar.date_of(@first), calendar.date_of(@last))
+}
+
+// When a variety is in flower if it's sown on that day.
+pub fn period(variety: VarietyDetails, sown: Int) -> Period {
+  claim result.first - sown == variety.days_to_flowering
+  claim result.last - result.first + 1 == variety.flowering_days
+
+  first = sown + variety.days_to_flowering
+  Period { first, last: first + variety.flowering_days - 1 }
+}
+
+// The brief's own rule: there's a day on which a sowing of each parent is in flower. Here each
+// parent's sowings all flower that many days late, or early if it's negative.
+pub spec fn share_a_day(
+  females: [Period],
+  female_late: Int,
+  males: [Period],
+  male_late: Int,
+) -> Bool {
+  any female in females {
+    any male in males {
+      any day: Int {
+        female.first <= day - female_late <= female.last
+          and male.first <= day - male_late <= male.last
+      }
+    }
+  }
+}
+
+// Whether the parents meet if the female is `slip` days late. That's the same as the male being
+// that many days early.
+pub fn meet(females: [Period], males: [Period], slip: Int) -> Bool {
+  claim result == share_a_day(females, slip, males, 0)
+  claim result == share_a_day(females, 0, males, -slip)
+
+  females.any(female => {
+    males.any(male => female.first + slip <= male.last and male.first <= female.last + slip)
+  })
+}
+
+// From worst to best.
+pub table Verdict | label: Str {
+  uncovered       | "Not covered"
+  at_risk         | "At risk"
+  safe            | "Safe"
+}
+
+pub fn verdict(females: [Period], males: [Period], margin: Margin) -> Verdict {
+  claim (result != :uncovered) == share_a_day(females, 0, males, 0)
+  claim (result == :safe) == every slip in -margin..=margin { share_a_day(females, slip, males, 0) }
+
+  // Nobody is told that a cross is safe, and then loses it to the other parent's slip.
+  claim if result == :safe {
+    every slip in -margin..=margin { share_a_day(females, 0, males, slip) }
+  }
+
+  if not meet(females, males, 0) { return :uncovered }
+  for slip in -margin..=margin {
+    if not meet(females, males, slip) { return :at_risk }
+  }
+
+  :safe
+}
+
+// The days on which both parents are in flower, as separate runs, in order.
+pub fn shared(females: [Period], males: [Period]) -> List<Period> {
+  var overlaps = List<Period>()
+  for female in females {
+    for male in males {
+      (first, last) = (max(female.first, male.first), min(female.last, male.last))
+      if first <= last { overlaps.push(Period { first, last }) }
+    }
+  }
+
+  merged(overlaps)
+}
+
+// Joins the periods that overlap or touch.
+pub fn merged(periods: [Period]) -> List<Period> {
+  var runs = List<Period>()
+  for next in periods.sorted_by(it => it.first) {
+    if runs.last() is some(run) and next.first <= run.last + 1 {
+      runs[runs.size - 1] = Period { first: run.first, last: max(run.last, next.last) }
+    } else {
+      runs.push(next)
+    }
+  }
+
+  runs
+}
