@@ -20,3 +20,6 @@
 .sign-in-again > .row { order: -1 }
 .sign-in-again::backdrop { background: var(--background) }
 fieldset[name=code] { display: contents }
+
+main.season { max-width: 88rem }
+.row.tight { --gap: .25rem; flex-wrap: nowrap }

@@ -2,11 +2,39 @@
 // test the user themselves. What only a manager may do takes `Staff` in place of `User`.
 import calls
 import server/backend { User }
-import ./state { Season, State }
+import ./account
+import ./roles { Role }
+import ./state { Season, State, Variety }
+
+pub fn is_manager(user: User) -> Bool { user.role >= Role.manager.rank() }
 
 // Everyone who is signed in shares every season.
 pub fn seasons(db: State, _user: User) -> List<(Text, Season)> { db.seasons.all().to_list() }
 
 pub fn season(db: State, id: Str) -> Season {
   db.seasons.get(id) else fail calls.not_found("There's no such season.")
+}
+
+// ## Varieties
+
+pub fn varieties(db: State, season_id: Str) -> List<(Text, Variety)> {
+  db.varieties.all_with_key(it => it.season, season_id).to_list()
+}
+
+pub fn variety(db: State, id: Str) -> Variety {
+  db.varieties.get(id) else fail calls.not_found("That variety has been removed.")
+}
+
+pub fn may_change_variety(user: User, saved: Variety) -> Bool {
+  saved.author_id == user.id or is_manager(user)
+}
+
+pub fn variety_to_change(db: State, user: User, id: Str) -> Variety {
+  saved = variety(db, id)
+  if not may_change_variety(user, saved) {
+    author = account.name_of(db, saved.author_id)
+    fail calls.forbidden("Only {author} or the nursery manager can change {saved.details.name}.")
+  }
+
+  saved
 }

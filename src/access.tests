@@ -1,9 +1,13 @@
+import calls { Edit, Seen }
 import server/access_test { Customer }
-import server/scenarios { anonymous }
+import server/scenarios { TestClient, anonymous }
 import server/two_worlds
 import ./account { joined, signed_in }
 import ./main { play }
+import ./nursery { figures }
 import ./people { invited }
+import ./seasons { dry_season }
+import ./varieties
 
 // This fails if a user can see or change what's another's, or use what's only for staff. It finds
 // each export by itself. What the whole nursery is meant to share is listed here.
@@ -13,6 +17,9 @@ test "each route keeps users apart" with scenarios {
     :shared("/_calls/account/join"),
     :shared("/_calls/reset/*"),
     :shared("/_calls/seasons/list"),
+    :shared("/_calls/plans/*"),
+    :shared("/_calls/varieties/add"),
+    :shared_reply("/_calls/varieties/*"),  // A refusal names the variety and who entered it.
   ])
 }
 
@@ -44,6 +51,7 @@ fn set_up_users(name: Str) -> Customer {
   expect signed_out.post("/_calls/sign_out", "").status() == 204
   ((clerk, _), (leaver, leaver_id)) =
     (invited("clerk-{name}", :manager), invited("left-{name}", :manager))
+  use_the_nursery(user, admin, name)
   Customer {
     people: [user],
     staff: [copy admin, copy clerk],  // They may see every user's data.
@@ -51,4 +59,15 @@ fn set_up_users(name: Str) -> Customer {
     refused: [(signed_out, "/_calls/account/my_name"), (clerk, only_for_admins)],
     leavers: [(leaver, admin.new_call(Server.people.set_disabled(leaver_id, true)))],
   }
+}
+
+// Gives the test a working request to copy, for each export that it can't make one up for.
+fn use_the_nursery(breeder: TestClient, manager: TestClient, name: Str) {
+  season_id = manager.send(Server.seasons.add(dry_season()))
+  (early, late, spare) = (figures("{name} A", 70), figures("{name} B", 90), figures("{name} C", 80))
+  early_id = breeder.send(Server.varieties.add(season_id, early))
+  _ = breeder.send(Server.varieties.add(season_id, late))
+  spare_id = breeder.send(Server.varieties.add(season_id, spare))
+  _ = breeder.send(Server.varieties.update(early_id, Edit.of(early, figures("{name} A", 71))))
+  breeder.send(Server.varieties.remove(spare_id, Seen.of(spare)))
 }

@@ -11,7 +11,7 @@ pub State is saved_state.Stored {
   // How rows may change, and who may change them.
   fn rules(before: State, after: State, edit tx: saved_state.Tx) {
     // A new table won't compile until it's listed here, as a reminder to give it rules.
-    State { names, seasons } = after
+    State { names, seasons, varieties } = after
     is_manager = tx.role >= Role.manager.rank()
 
     only_own_name = names.all_changes(before.names, (id, _, _) => id == tx.user_id)
@@ -20,5 +20,12 @@ pub State is saved_state.Stored {
     same_seasons = seasons.all_changes(before.seasons, (_, _, _) => false)
     kept_seasons = tx.keeps_rule("only a manager sets up a season", same_seasons or is_manager)
     proved require kept_seasons
+
+    own_varieties = varieties.all_old_rows(before.varieties, it => it.author_id == tx.user_id)
+    kept_varieties = tx.keeps_rule(
+      "only whoever entered a variety, or a manager, changes it",
+      own_varieties or is_manager,
+    )
+    proved require kept_varieties
   }
 }

@@ -2,10 +2,11 @@
 // the reply is sent. rules.stet has what every change has to keep true.
 part rules
 
+import unicode
 import server/members
 import server/saved_state
 import server/store
-import ../share/details { SeasonDetails }
+import ../share/details { SeasonDetails, VarietyDetails }
 import ./roles { Role }
 
 pub type UserName = Text
@@ -14,11 +15,26 @@ pub type UserName = Text
 // One crop of the nursery. Each season has rows, varieties and crosses of its own.
 pub data Season { details: SeasonDetails }
 
+pub data Variety { season_id: Text, details: VarietyDetails, author_id: Text }
+
+pub data VarietyIndexes { season: store.Index<Text>, name: store.Index<(Text, Text)> }
+
+pub VarietyIndexes is store.Indexes<Text, Variety> {
+  fn add_keys(edit self, _id: Text, variety: Variety) {
+    @season.add(variety.season_id)
+    @name.add_unique((variety.season_id, name_key(variety.details.name)))
+  }
+}
+
+// "IR64", "IR 64" and "ir-64" are the same variety.
+pub fn name_key(name: Str) -> Text { unicode.name_key(name).replace(" ", "").replace("-", "") }
+
 // Rows are kept by their id, unless a comment says otherwise.
 pub type State {
   // By user id. Show these to others, and not email addresses.
   pub names: store.Table<Text, UserName> = store.Table(),
   pub seasons: store.Table<Text, Season> = store.Table(),
+  pub varieties: store.Table<Text, Variety, store.InMemory, VarietyIndexes> = store.Table(),
 }
 
 pub State is store.Tables

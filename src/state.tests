@@ -7,9 +7,18 @@ fn season(rows: Int) -> Season {
   Season { details: SeasonDetails { name: "Dry", rows, first_sowing, last_sowing } }
 }
 
+fn variety(name: Str, days_to_flowering: Int = 85) -> Variety {
+  Variety {
+    season_id: "dry",
+    details: VarietyDetails { name, days_to_flowering },
+    author_id: "ana",
+  }
+}
+
 fn nursery() -> State {
   var db = State {}
   db.seasons.insert("dry", season(rows: 4))
+  for name in ["IR64", "N22", "Dular"] { db.varieties.insert(name, variety(name)) }
   db
 }
 
@@ -34,4 +43,11 @@ test "only a manager sets up a season" {
   id = each("dry", "wet")
   expect refusal("mila", db => db.seasons.put(id, season(rows: 5))) == ""
   expect refusal("ana", db => db.seasons.put(id, season(rows: 5))).contains("sets up a season")
+}
+
+test "only whoever entered a variety, or a manager, changes it" {
+  later = variety("Dular", 90)
+  expect refusal(each("ana", "mila"), db => db.varieties.put("Dular", later)) == ""
+  expect refusal("ben", db => db.varieties.put("Dular", later)).contains("entered a variety")
+  expect refusal("ben", db => db.varieties.remove("Dular")).contains("entered a variety")
 }

@@ -34,7 +34,7 @@ pub view Shell(children: view()) in Layout {
   live name = await Server.account.my_name()
   live is_manager = await Server.account.is_manager()
 
-  <Frame name={@name}>
+  <Frame name={@name} is_manager={@is_manager}>
     view links() {
       <NavLink href="/seasons"><Icon name={icons.calendar_days}/>"Seasons"</NavLink>
       if @is_manager {
@@ -46,7 +46,7 @@ pub view Shell(children: view()) in Layout {
 }
 
 // The bar along the top, for someone who is signed in.
-pub view Frame(name: Str, links: view(), children: view()) {
+pub view Frame(name: Str, is_manager: Bool, links: view(), children: view()) {
   // Shows what the others have done meanwhile.
   task live { await Server.follow_changes() }
 
@@ -61,6 +61,7 @@ pub view Frame(name: Str, links: view(), children: view()) {
             <span class="wide-only">{name}</span>
           }
           <menus.MenuLink href="/seasons">"All seasons"</menus.MenuLink>
+          if is_manager { <menus.MenuLink href="/people">"People"</menus.MenuLink> }
           <menus.MenuLink href="/account">"Your account"</menus.MenuLink>
           <menus.MenuItem on.click={Server.sign_out("/")}>"Sign out"</menus.MenuItem>
         </menus.Menu>

@@ -43,7 +43,7 @@ view SeasonRow(season: ListedSeason, is_manager: Bool) {
 
   <li>
     <div>
-      {season.details.name}
+      <a href="/seasons/{season.id}/varieties">{season.details.name}</a>
       <small>{summary(season.details)}</small>
     </div>
     if is_manager {

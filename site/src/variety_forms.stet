@@ -1,0 +1,65 @@
+// The forms that add a variety and edit one.
+import editing { Draft }
+import widgets/dialog
+import ../../share/details { VarietyDetails }
+import ../../share/plan { Plan, Variety }
+import ../../src/varieties
+import ./layout { Field, FormButtons }
+
+pub view NewVarietyDialog(plan: Plan, on.close) {
+  var draft = Draft<VarietyDetails>.blank()
+
+  <dialog.Dialog aria-label="New variety" on.close={on.close()}>
+    <form
+      edits={edit @draft}
+      key="new"
+      on.submit={
+        _ = await Server.varieties.add(plan.id, form)
+        on.close()
+      }
+    >
+      <h2>"New variety"</h2>
+      <VarietyFields variety={edit @draft}/>
+      <FormButtons accept="Save" on.cancel={on.close()}/>
+    </form>
+  </dialog.Dialog>
+}
+
+pub view EditVarietyDialog(variety: Variety, on.close) {
+  var draft = Draft.of(variety.details)
+
+  <dialog.Dialog aria-label="Edit variety" on.close={on.close()}>
+    <form
+      edits={edit @draft}
+      key={variety.id}
+      on.submit={
+        await Server.varieties.update(variety.id, form)
+        on.close()
+      }
+    >
+      <h2>"Edit variety"</h2>
+      <VarietyFields variety={edit @draft}/>
+      <FormButtons accept="Save" on.cancel={on.close()}/>
+    </form>
+  </dialog.Dialog>
+}
+
+view VarietyFields(edit variety: Draft<VarietyDetails>) {
+  <Field label="Name" value={edit @variety.name} placeholder="IR64" required autofocus/>
+  <div class="pair">
+    <Field
+      label="Days to flowering"
+      hint="From sowing to the first flowers, in this season."
+      type="number"
+      value={edit @variety.days_to_flowering}
+      required
+    />
+    <Field
+      label="Days in flower"
+      hint="How long one sowing can be used for crossing."
+      type="number"
+      value={edit @variety.flowering_days}
+      required
+    />
+  </div>
+}

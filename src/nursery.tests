@@ -1,0 +1,32 @@
+// The nursery that most scenes begin with. They start on March 1, 2027.
+import server/scenarios { TestClient }
+import ../share/details { VarietyDetails }
+import ../share/plan { Plan }
+import ./people { invited }
+import ./plans
+import ./seasons { dry_season }
+import ./varieties
+
+// Mila is the manager, and Ana and Ben are breeders. `id` is the season's.
+pub data Nursery { id: Text, mila: TestClient, ana: TestClient, ben: TestClient }
+
+// Ana has entered IR64 and Azucena, and Ben has entered N22.
+pub fn nursery(rows: Int = 6) -> Nursery {
+  mila = invited("Mila", :manager).0
+  id = mila.send(Server.seasons.add(dry_season(rows)))
+  made = Nursery { id, mila, ana: invited("Ana").0, ben: invited("Ben").0 }
+  _ = made.ana.send(Server.varieties.add(id, figures("IR64", 85)))
+  _ = made.ana.send(Server.varieties.add(id, figures("Azucena", 100, flowering_days: 5)))
+  _ = made.ben.send(Server.varieties.add(id, figures("N22", 70)))
+  made
+}
+
+pub fn figures(name: Str, days_to_flowering: Int, flowering_days: Int = 7) -> VarietyDetails {
+  VarietyDetails { name, days_to_flowering, flowering_days }
+}
+
+pub fn Nursery.plan(self) -> Plan { @mila.send(Server.plans.get(@id)) }
+
+pub fn Nursery.variety(self, name: Str) -> Text {
+  copy (@plan().varieties.first_where(it => it.details.name == name) else panic("not listed")).id
+}

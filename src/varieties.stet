@@ -1,0 +1,47 @@
+// The parent varieties. Each season has its own, since days to flowering differ between seasons.
+import calls { Edit, Seen }
+import server/backend { Tx, User }
+import ../share/details { VarietyDetails }
+import ./access
+import ./state { State, Variety }
+
+export mutation add(
+  user: User,
+  edit db: State,
+  edit tx: Tx,
+  season_id: Text,
+  details: VarietyDetails,
+) -> Text {
+  _ = access.season(db, season_id)
+  id = tx.new_id()
+  check_name_is_free(db, season_id, details.name, id)
+  db.varieties.insert(id, Variety { season_id, details, author_id: user.id })
+  id
+}
+
+export mutation update(
+  user: User,
+  edit db: State,
+  id: Text,
+  change: Edit<VarietyDetails>,
+) -> VarietyDetails {
+  saved = access.variety_to_change(db, user, id)
+  details = change.over(saved.details)
+  check_name_is_free(db, saved.season_id, details.name, id)
+  db.varieties.put(id, Variety { ..saved, details })
+  details
+}
+
+export mutation remove(user: User, edit db: State, id: Text, seen: Seen<VarietyDetails>) {
+  saved = access.variety_to_change(db, user, id)
+  seen.check_unchanged(saved.details)
+  db.varieties.remove(id)
+}
+
+// If one variety were entered twice, its sowings would only count for some of its crosses.
+fn check_name_is_free(db: State, season_id: Str, name: Str, own_id: Str) {
+  (id, other) = db.varieties.find(it => it.name, (season_id, state.name_key(name))) else return
+  if id != own_id {
+    fail calls.invalid("{other.details.name} is already in this season.", field: "name")
+  }
+}

@@ -1,0 +1,68 @@
+import test_tabs { css }
+import server/scenarios { anonymous }
+import ./main { play }
+import ./nursery { figures, nursery }
+import ./seasons { dry_season }
+
+with scenarios, test_tabs
+
+test "a breeder adds a variety, corrects it and removes it" {
+  play(() => {
+    farm = nursery()
+    tab = farm.ben.open_tab("/seasons/{farm.id}/varieties")
+    tab.click("Add a variety")
+    tab.type("Name", "Dular")
+    tab.type("Days to flowering", "7")
+    tab.click("Save")
+    expect tab.is_visible("Enter from 30 to 200 days.")
+    tab.type("Days to flowering", "72")
+    tab.click("Save")
+    tab.click("Edit Dular")
+    tab.type("Days in flower", "9")
+    tab.click("Save")
+    expect tab.texts(css("td:nth-child(1)")) == ["Azucena", "Dular", "IR64", "N22"]
+    expect tab.texts(css("td:nth-child(2)")) == ["100", "72", "85", "70"]
+    expect tab.texts(css("td:nth-child(3)")) == ["5", "9", "7", "7"]
+
+    tab.click("Remove Dular")
+    tab.click("Remove")
+    expect tab.texts(css("td:nth-child(1)")) == ["Azucena", "IR64", "N22"]
+  })
+}
+
+test "a variety can't be entered twice in a season, however it's spelled" {
+  play(() => {
+    farm = nursery()
+    for name in ["IR64", " ir 64", "IR-64"] {
+      expect farm.ben.send(Server.varieties.add(farm.id, figures(name, 80))) fails e
+        and e.message == "IR64 is already in this season."
+    }
+
+    renaming = Edit.of(figures("N22", 70), figures("ir64", 70))
+    expect farm.ben.send(Server.varieties.update(farm.variety("N22"), renaming)) fails e
+      and e.message == "IR64 is already in this season."
+
+    other_season = farm.mila.send(Server.seasons.add(dry_season()))
+    _ = farm.ben.send(Server.varieties.add(other_season, figures("IR64", 80)))
+    expect farm.plan().varieties.size == 3
+  })
+}
+
+test "only whoever entered a variety, or a manager, can change it" {
+  play(() => {
+    farm = nursery()
+    (ir64, saved) = (farm.variety("IR64"), figures("IR64", 85))
+    correcting = Server.varieties.update(ir64, Edit.of(saved, figures("IR64", 88)))
+    expect not farm.ben.open_tab("/seasons/{farm.id}/varieties").is_visible("Edit IR64")
+    expect farm.ben.send(correcting) fails e
+      and e.message == "Only Ana or the nursery manager can change IR64."
+    expect farm.ben.send(Server.varieties.remove(ir64, Seen.of(saved))) fails e
+      and e.kind is :forbidden
+    expect anonymous().send(correcting) fails e and e.kind is :signed_out
+    expect farm.mila.send(correcting).days_to_flowering == 88
+
+    // Ana's screen is now out of date.
+    expect farm.ana.send(Server.varieties.update(ir64, Edit.of(saved, figures("IR64", 80)))) fails _
+    expect farm.plan().varieties[1].details == figures("IR64", 88)
+  })
+}
