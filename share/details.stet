@@ -22,6 +22,10 @@ pub data SeasonDetails {
   where 0 <= time.days_between(first_sowing, last_sowing) <= 180,
     "The last sowing day has to be on or after the first, and within 180 days of it."
 
+pub fn SeasonDetails.has_sowing_day(self, date: Date) -> Bool {
+  @first_sowing <= date <= @last_sowing
+}
+
 pub type DaysToFlowering = Int where 30 <= it <= 200, "Enter from 30 to 200 days."
 pub type FloweringDays = Int where 1 <= it <= 30, "Enter from 1 to 30 days."
 
@@ -30,3 +34,8 @@ pub data VarietyDetails {
   days_to_flowering: DaysToFlowering,  // From sowing to the first day in flower.
   flowering_days: FloweringDays = 7,
 }
+
+// Where and when a sowing goes in.
+pub data Placement { row: RowCount, date: PlanDate }
+
+pub type Stage = planned | sown

@@ -4,7 +4,7 @@ import calls
 import server/backend { User }
 import ./account
 import ./roles { Role }
-import ./state { Season, State, Variety }
+import ./state { Season, Sowing, State, Variety }
 
 pub fn is_manager(user: User) -> Bool { user.role >= Role.manager.rank() }
 
@@ -37,4 +37,14 @@ pub fn variety_to_change(db: State, user: User, id: Str) -> Variety {
   }
 
   saved
+}
+
+// ## Sowings
+
+pub fn sowings(db: State, season_id: Str) -> List<(Text, Sowing)> {
+  db.sowings.all_with_key(it => it.season, season_id).to_list()
+}
+
+pub fn sowing(db: State, id: Str) -> Sowing {
+  db.sowings.get(id) else fail calls.not_found("That sowing has been taken out of the plan.")
 }

@@ -4,9 +4,10 @@ import server/scenarios { TestClient, anonymous }
 import server/two_worlds
 import ./account { joined, signed_in }
 import ./main { play }
-import ./nursery { figures }
+import ./nursery { at, figures }
 import ./people { invited }
 import ./seasons { dry_season }
+import ./sowings
 import ./varieties
 
 // This fails if a user can see or change what's another's, or use what's only for staff. It finds
@@ -55,7 +56,9 @@ fn set_up_users(name: Str) -> Customer {
   Customer {
     people: [user],
     staff: [copy admin, copy clerk],  // They may see every user's data.
-    staff_only: ["/_calls/people/*", "/_calls/seasons/add", "/_calls/seasons/update"],
+    staff_only: [
+      "/_calls/people/*", "/_calls/seasons/add", "/_calls/seasons/update", "/_calls/sowings/*",
+    ],
     refused: [(signed_out, "/_calls/account/my_name"), (clerk, only_for_admins)],
     leavers: [(leaver, admin.new_call(Server.people.set_disabled(leaver_id, true)))],
   }
@@ -70,4 +73,5 @@ fn use_the_nursery(breeder: TestClient, manager: TestClient, name: Str) {
   spare_id = breeder.send(Server.varieties.add(season_id, spare))
   _ = breeder.send(Server.varieties.update(early_id, Edit.of(early, figures("{name} A", 71))))
   breeder.send(Server.varieties.remove(spare_id, Seen.of(spare)))
+  _ = manager.send(Server.sowings.add(early_id, at(1, "03-05"), false))
 }

@@ -1,10 +1,13 @@
 // The nursery that most scenes begin with. They start on March 1, 2027.
+import calls { Seen }
 import server/scenarios { TestClient }
-import ../share/details { VarietyDetails }
-import ../share/plan { Plan }
+import ../share/calendar { on }
+import ../share/details { Placement, VarietyDetails }
+import ../share/plan { Plan, Sowing, SowingFacts }
 import ./people { invited }
 import ./plans
 import ./seasons { dry_season }
+import ./sowings
 import ./varieties
 
 // Mila is the manager, and Ana and Ben are breeders. `id` is the season's.
@@ -30,3 +33,18 @@ pub fn Nursery.plan(self) -> Plan { @mila.send(Server.plans.get(@id)) }
 pub fn Nursery.variety(self, name: Str) -> Text {
   copy (@plan().varieties.first_where(it => it.details.name == name) else panic("not listed")).id
 }
+
+// `date` is a month and a day in 2027, such as "03-05".
+pub fn at(row: Int, date: Str) -> Placement { Placement { row, date: on("2027-{date}") } }
+
+// Has Mila plan a sowing, and returns its id.
+pub fn Nursery.sow(self, variety: Str, row: Int, date: Str) -> Text {
+  @mila.send(Server.sowings.add(@variety(variety), at(row, date), false))
+}
+
+pub fn Nursery.sowing(self, id: Str) -> Sowing {
+  copy (@plan().sowings.first_where(it => it.id == id) else panic("not listed"))
+}
+
+// A sowing as a screen would show it now.
+pub fn Nursery.seen(self, id: Str) -> Seen<SowingFacts> { Seen.of(@sowing(id).facts()) }

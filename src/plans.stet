@@ -2,7 +2,8 @@
 import unicode
 import server/backend { Now, User }
 import ../share/calendar
-import ../share/plan { Plan, Variety }
+import ../share/flowering
+import ../share/plan { Plan, Sowing, Variety }
 import ./access
 import ./account
 import ./state { State }
@@ -14,6 +15,7 @@ export query get(user: User, db: State, now: Now, season_id: Text) -> Plan {
     today: calendar.today(now),
     may_manage: access.is_manager(user),
     varieties: varieties(db, user, season_id),
+    sowings: sowings(db, season_id),
   }
 }
 
@@ -26,4 +28,21 @@ fn varieties(db: State, user: User, season_id: Str) -> List<Variety> {
   })
 
   listed.sorted_by(variety => unicode.lower(variety.details.name))
+}
+
+fn sowings(db: State, season_id: Str) -> List<Sowing> {
+  listed = access.sowings(db, season_id).map(((id, saved)) => sowing(db, id, saved))
+  listed.sorted_by(it => (it.placement.date.day_number(), it.placement.row))
+}
+
+fn sowing(db: State, id: Str, saved: state.Sowing) -> Sowing {
+  variety = access.variety(db, saved.variety_id).details
+  Sowing {
+    id,
+    variety_id: saved.variety_id,
+    variety_name: variety.name,
+    placement: saved.placement,
+    stage: saved.stage,
+    flowering: flowering.period(variety, saved.placement.date.day_number()),
+  }
 }

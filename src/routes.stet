@@ -7,6 +7,7 @@ import ./people
 import ./plans
 import ./reset
 import ./seasons
+import ./sowings
 import ./state { database }
 import ./varieties
 
@@ -24,6 +25,7 @@ pub fn add(edit router: backend.Router) {
   plans.add_routes(edit router)
   reset.add_routes(edit router)
   seasons.add_routes(edit router)
+  sowings.add_routes(edit router)
   varieties.add_routes(edit router)
   backend.add_sign_out(edit router, database)
   router.background(() => account_mail.send_codes(database))

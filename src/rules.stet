@@ -11,7 +11,7 @@ pub State is saved_state.Stored {
   // How rows may change, and who may change them.
   fn rules(before: State, after: State, edit tx: saved_state.Tx) {
     // A new table won't compile until it's listed here, as a reminder to give it rules.
-    State { names, seasons, varieties } = after
+    State { names, seasons, varieties, sowings } = after
     is_manager = tx.role >= Role.manager.rank()
 
     only_own_name = names.all_changes(before.names, (id, _, _) => id == tx.user_id)
@@ -27,5 +27,59 @@ pub State is saved_state.Stored {
       own_varieties or is_manager,
     )
     proved require kept_varieties
+
+    same_sowings = sowings.all_changes(before.sowings, (_, _, _) => false)
+    kept_sowings = tx.keeps_rule("only a manager changes a sowing", same_sowings or is_manager)
+    proved require kept_sowings
+
+    kept_sown = tx.keeps_rule("what's sown is fixed", sown_is_fixed(before, after))
+    proved require kept_sown
+
+    today = calendar.today(tx.now)
+    sown_in_time = sowings.all_new_values(
+      before.sowings,
+      sowing => (sowing.stage, sowing.placement.date),
+      ((stage, date)) => stage != :sown or date <= today,
+    )
+    kept_in_time = tx.keeps_rule("nothing is sown before its date", sown_in_time)
+    proved require kept_in_time
   }
+
+  // How the rows agree with one another. A new release also tests these on the rows that it finds.
+  fn invariants(before: State, after: State, edit checks: saved_state.Checks) {
+    checks.guard_rule("a sowing fits its season's rows and days", sowings_fit(before, after))
+    checks.guard_rule("a sowing's variety is in its season", sown_varieties_exist(before, after))
+  }
+}
+
+fn sown_is_fixed(before: State, after: State) -> Bool {
+  after.sowings.all_old_rows(before.sowings, sowing => sowing.stage == :planned)
+}
+
+// This can be broken from either side, by saving a sowing or by changing its season.
+fn sowings_fit(before: State, after: State) -> Bool {
+  after.sowings.all_changes(before.sowings, (_, _, saved) => {
+    sowing = saved else return true
+    after.seasons.get(sowing.season_id) is some(season) and sowing.fits(season.details)
+  })
+    and after.seasons.all_changes(before.seasons, (id, _, saved) => {
+      its_sowings = after.sowings.all_with_key(it => it.season, id).values()
+      saved is some(season) and its_sowings.all(sowing => sowing.fits(season.details))
+    })
+}
+
+fn sown_varieties_exist(before: State, after: State) -> Bool {
+  after.sowings.all_new_values(
+    before.sowings,
+    sowing => (copy sowing.variety_id, copy sowing.season_id),
+    ((variety_id, season_id)) => after.has_variety(season_id, variety_id),
+  )
+    and after.varieties.all_changes(before.varieties, (id, old_variety, _) => {
+      variety = old_variety else return true
+      after.has_variety(variety.season_id, id) or after.sowings.count_by(it => it.variety, id) == 0
+    })
+}
+
+fn State.has_variety(self, season_id: Str, id: Str) -> Bool {
+  @varieties.get(id) is some(variety) and variety.season_id == season_id
 }

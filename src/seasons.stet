@@ -1,6 +1,7 @@
 // The seasons, which a manager sets up.
 import calls { Edit }
 import server/backend { Staff, Tx, User }
+import ../share/calendar
 import ../share/details { SeasonDetails }
 import ./access
 import ./state { Season, State }
@@ -27,6 +28,13 @@ export mutation update(
   change: Edit<SeasonDetails>,
 ) -> SeasonDetails {
   details = change.over(access.season(db, id).details)
+  for (_, sowing) in access.sowings(db, id) {
+    if not sowing.fits(details) {
+      (row, date) = (sowing.placement.row, calendar.short(sowing.placement.date))
+      fail calls.invalid("That leaves out the sowing in row {row} on {date}.")
+    }
+  }
+
   db.seasons.put(id, Season { details })
   details
 }

@@ -6,7 +6,8 @@ import unicode
 import server/members
 import server/saved_state
 import server/store
-import ../share/details { SeasonDetails, VarietyDetails }
+import ../share/calendar
+import ../share/details { Placement, SeasonDetails, Stage, VarietyDetails }
 import ./roles { Role }
 
 pub type UserName = Text
@@ -29,12 +30,35 @@ pub VarietyIndexes is store.Indexes<Text, Variety> {
 // "IR64", "IR 64" and "ir-64" are the same variety.
 pub fn name_key(name: Str) -> Text { unicode.name_key(name).replace(" ", "").replace("-", "") }
 
+pub data Sowing { season_id: Text, variety_id: Text, placement: Placement, stage: Stage }
+
+pub fn Sowing.fits(self, season: SeasonDetails) -> Bool {
+  @placement.row <= season.rows and season.has_sowing_day(@placement.date)
+}
+
+pub data SowingIndexes {
+  season: store.Index<Text>,
+  variety: store.Index<Text>,
+  row: store.Index<(Text, Int)>,
+}
+
+pub SowingIndexes is store.Indexes<Text, Sowing> {
+  fn add_keys(edit self, _id: Text, sowing: Sowing) {
+    @season.add(sowing.season_id)
+    @variety.add(sowing.variety_id)
+
+    // The store refuses any change that would put two sowings in one row.
+    @row.add_unique((sowing.season_id, sowing.placement.row))
+  }
+}
+
 // Rows are kept by their id, unless a comment says otherwise.
 pub type State {
   // By user id. Show these to others, and not email addresses.
   pub names: store.Table<Text, UserName> = store.Table(),
   pub seasons: store.Table<Text, Season> = store.Table(),
   pub varieties: store.Table<Text, Variety, store.InMemory, VarietyIndexes> = store.Table(),
+  pub sowings: store.Table<Text, Sowing, store.InMemory, SowingIndexes> = store.Table(),
 }
 
 pub State is store.Tables

@@ -1,6 +1,7 @@
 // These tests break each rule on purpose. The mutations never do, so nothing else would notice if a
 // rule were weakened or removed.
 import ../share/calendar { on }
+import ./nursery { at }
 
 fn season(rows: Int) -> Season {
   (first_sowing, last_sowing) = (on("2027-02-20"), on("2027-04-15"))
@@ -15,18 +16,24 @@ fn variety(name: Str, days_to_flowering: Int = 85) -> Variety {
   }
 }
 
-fn nursery() -> State {
+fn sowing(row: Int, date: Str, stage: Stage = :planned) -> Sowing {
+  Sowing { season_id: "dry", variety_id: "IR64", placement: at(row, date), stage }
+}
+
+fn dry_season() -> State {
   var db = State {}
   db.seasons.insert("dry", season(rows: 4))
   for name in ["IR64", "N22", "Dular"] { db.varieties.insert(name, variety(name)) }
+  db.sowings.insert("planned", sowing(1, "03-01"))
+  db.sowings.insert("sown", sowing(2, "02-25", :sown))
   db
 }
 
-// Returns the name of the rule that stops this edit of the nursery, or "" if none does. It's made
+// Returns the name of the rule that stops this edit of that season, or "" if none does. It's made
 // on March 1, and Mila is the manager.
 fn refusal(user_id: Str, make_edit: fn(edit State)) -> Text {
   role: Role = if user_id == "mila" { :manager } else { :breeder }
-  before = nursery()
+  before = dry_season()
   var after = copy before
   var tx = saved_state.fake_tx(user_id, on("2027-03-01").start_of_day(), role.rank())
   make_edit(edit after)
@@ -50,4 +57,35 @@ test "only whoever entered a variety, or a manager, changes it" {
   expect refusal(each("ana", "mila"), db => db.varieties.put("Dular", later)) == ""
   expect refusal("ben", db => db.varieties.put("Dular", later)).contains("entered a variety")
   expect refusal("ben", db => db.varieties.remove("Dular")).contains("entered a variety")
+}
+
+test "only a manager changes a sowing" {
+  id = each("planned", "new")
+  expect refusal("mila", db => db.sowings.put(id, sowing(4, "03-09"))) == ""
+  expect refusal("ana", db => db.sowings.put(id, sowing(4, "03-09"))).contains("only a manager")
+  expect refusal("ana", db => db.sowings.remove("planned")).contains("only a manager")
+}
+
+test "what's sown is fixed" {
+  changed = each(sowing(2, "02-26", :sown), sowing(4, "02-25", :sown), sowing(2, "02-25"))
+  expect refusal("mila", db => db.sowings.put("sown", changed)).contains("is fixed")
+  expect refusal("mila", db => db.sowings.remove("sown")).contains("is fixed")
+}
+
+test "nothing is sown before its date" {
+  (today, tomorrow) = (sowing(1, "03-01", :sown), sowing(1, "03-02", :sown))
+  expect refusal("mila", db => db.sowings.put("planned", today)) == ""
+  expect refusal("mila", db => db.sowings.put("planned", tomorrow)).contains("before its date")
+}
+
+test "a sowing fits its season's rows and days" {
+  outside = each(sowing(5, "03-09"), sowing(4, "02-19"), sowing(4, "04-16"))
+  expect refusal("mila", db => db.sowings.put("new", outside)).contains("fits its season")
+  expect refusal("mila", db => db.seasons.put("dry", season(rows: 1))).contains("fits its season")
+}
+
+test "a sowing's variety is in its season" {
+  unknown = Sowing { ..sowing(4, "03-09"), variety_id: "Pokkali" }
+  expect refusal("mila", db => db.sowings.put("new", unknown)).contains("a sowing's variety")
+  expect refusal("mila", db => db.varieties.remove("IR64")).contains("a sowing's variety")
 }

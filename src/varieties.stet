@@ -35,6 +35,10 @@ export mutation update(
 export mutation remove(user: User, edit db: State, id: Text, seen: Seen<VarietyDetails>) {
   saved = access.variety_to_change(db, user, id)
   seen.check_unchanged(saved.details)
+  if db.sowings.count_by(it => it.variety, id) > 0 {
+    fail calls.invalid("{saved.details.name} has a sowing, so it has to stay.")
+  }
+
   db.varieties.remove(id)
 }
 

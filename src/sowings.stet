@@ -1,0 +1,116 @@
+// The sowings, which a manager plans in the season's rows and later marks as sown.
+import calls { Edit, Seen }
+import time { Date }
+import server/backend { Staff, Tx }
+import ../share/calendar
+import ../share/details { Placement, PlanDate, Stage }
+import ../share/plan { SowingFacts }
+import ./access
+import ./state { Sowing, State }
+
+// `is_sown` is for recording one that's already in the ground.
+export mutation add(
+  _: Staff,
+  edit db: State,
+  edit tx: Tx,
+  variety_id: Text,
+  placement: Placement,
+  is_sown: Bool,
+) -> Text {
+  season_id = access.variety(db, variety_id).season_id
+  if is_sown { check_has_come(placement.date, tx) } else { check_not_past(placement.date, tx) }
+  id = tx.new_id()
+  check_room(db, season_id, placement, id)
+  stage: Stage = if is_sown { :sown } else { :planned }
+  db.sowings.insert(id, Sowing { season_id, variety_id, placement, stage })
+  id
+}
+
+export mutation move(
+  _: Staff,
+  edit db: State,
+  edit tx: Tx,
+  id: Text,
+  change: Edit<Placement>,
+) -> Placement {
+  saved = access.sowing(db, id)
+  check_can_move(saved)
+  placement = change.over(saved.placement)
+  if placement.date != saved.placement.date { check_not_past(placement.date, tx) }
+  check_room(db, saved.season_id, placement, id)
+  db.sowings.put(id, Sowing { ..saved, placement })
+  placement
+}
+
+// `date` is when it really went in, which may not be the day that was planned.
+export mutation mark_sown(
+  _: Staff,
+  edit db: State,
+  edit tx: Tx,
+  seen: Seen<SowingFacts>,
+  date: PlanDate,
+) {
+  saved = as_seen(db, seen)
+  check_not_sown(saved)
+  check_has_come(date, tx)
+  placement = Placement { row: saved.placement.row, date }
+  check_room(db, saved.season_id, placement, seen.value.id)
+  db.sowings.put(seen.value.id, Sowing { ..saved, placement, stage: :sown })
+}
+
+export mutation remove(_: Staff, edit db: State, seen: Seen<SowingFacts>) {
+  check_can_move(as_seen(db, seen))
+  db.sowings.remove(seen.value.id)
+}
+
+// Returns the saved sowing, unless it has changed since the person was shown it.
+pub fn as_seen(db: State, seen: Seen<SowingFacts>) -> Sowing {
+  id = seen.value.id
+  saved = access.sowing(db, id)
+  seen.check_unchanged(SowingFacts { id, placement: saved.placement, stage: saved.stage })
+  saved
+}
+
+// Refuses unless the season has that row and that day, and no other sowing is in the row.
+fn check_room(db: State, season_id: Str, placement: Placement, own_id: Str) {
+  season = access.season(db, season_id).details
+  Placement { row, date } = placement
+  if row > season.rows {
+    fail calls.invalid("This season's last row is {season.rows}.", field: "row")
+  }
+
+  if not season.has_sowing_day(date) {
+    days = calendar.span(season.first_sowing, season.last_sowing)
+    fail calls.invalid("This season's sowing days are {days}.", field: "date")
+  }
+
+  (id, other) = db.sowings.find(it => it.row, (season_id, row)) else return
+  if id != own_id {
+    name = access.variety(db, other.variety_id).details.name
+    fail calls.invalid("Row {row} already has {name} in it.", field: "row")
+  }
+}
+
+fn check_can_move(sowing: Sowing) { check_not_sown(sowing) }
+
+fn check_not_sown(sowing: Sowing) {
+  if sowing.stage != :planned {
+    date = calendar.short(sowing.placement.date)
+    fail calls.invalid("This was sown on {date}, so it can't be changed.")
+  }
+}
+
+fn check_not_past(date: Date, tx: Tx) {
+  if date < calendar.today(tx.now) {
+    fail calls.invalid(
+      "{calendar.short(date)} has passed. If it went in that day, mark it as sown.",
+      field: "date",
+    )
+  }
+}
+
+fn check_has_come(date: Date, tx: Tx) {
+  if date > calendar.today(tx.now) {
+    fail calls.invalid("It can't have been sown on {calendar.short(date)} yet.", field: "date")
+  }
+}

@@ -1,0 +1,118 @@
+import tasks
+import server/scenarios { day, kill, start, wait }
+import ../share/calendar { on }
+import ./main { play }
+import ./nursery { at, figures, nursery }
+import ./seasons { dry_season }
+import ./varieties
+
+with scenarios
+
+test "a sowing needs a free row and a sowing day that hasn't passed" {
+  play(() => {
+    farm = nursery(rows: 2)
+    _ = farm.sow("IR64", 1, "03-01")
+    for (placement, reason) in [
+      (at(1, "03-05"), "Row 1 already has IR64 in it."),
+      (at(3, "03-05"), "This season's last row is 2."),
+      (at(2, "04-16"), "This season's sowing days are Feb 20 – Apr 15."),
+      (at(2, "02-28"), "Feb 28 has passed. If it went in that day, mark it as sown."),
+    ] {
+      expect farm.mila.send(Server.sowings.add(farm.variety("N22"), placement, false)) fails e
+        and e.message == reason
+    }
+
+    _ = farm.sow("N22", 2, "04-15")
+    expect farm.plan().sowings.map(it => it.flowering.dates()) == ["May 25–31", "Jun 24–30"]
+  })
+}
+
+test "a sown sowing's date is fixed, even after a restart" {
+  play(() => {
+    farm = nursery()
+    id = farm.sow("IR64", 1, "03-01")
+    farm.mila.send(Server.sowings.mark_sown(farm.seen(id), on("2027-03-01")))
+    kill()
+    start([])
+
+    fixed = "This was sown on Mar 1, so it can't be changed."
+    for to in [at(1, "03-02"), at(2, "03-01")] {
+      expect farm.mila.send(Server.sowings.move(id, Edit.of(at(1, "03-01"), to))) fails e
+        and e.message == fixed
+    }
+
+    expect farm.mila.send(Server.sowings.mark_sown(farm.seen(id), on("2027-02-27"))) fails e
+      and e.message == fixed
+    expect farm.mila.send(Server.sowings.remove(farm.seen(id))) fails e and e.message == fixed
+    expect farm.sowing(id).placement == at(1, "03-01")
+  })
+}
+
+test "nothing is marked as sown before that day has begun in the Philippines" {
+  play(() => {
+    farm = nursery()
+    id = farm.sow("IR64", 1, "03-02")
+    marking = Server.sowings.mark_sown(farm.seen(id), on("2027-03-02"))
+    wait(6h)
+    expect farm.mila.send(marking) fails e and e.message == "It can't have been sown on Mar 2 yet."
+    expect farm.mila.send(Server.sowings.add(farm.variety("N22"), at(2, "03-02"), true)) fails e
+      and e.kind is :invalid
+    wait(1h)
+    farm.mila.send(marking)
+    expect farm.sowing(id).stage == :sown
+  })
+}
+
+test "a sowing that went in late flowers from the day that it really did" {
+  play(() => {
+    farm = nursery()
+    id = farm.sow("IR64", 1, "03-01")
+    wait(day * 3)
+    farm.mila.send(Server.sowings.mark_sown(farm.seen(id), on("2027-03-03")))
+    expect farm.sowing(id).flowering.dates() == "May 27 – Jun 2"
+  })
+}
+
+test "a breeder can't plan, move, mark or remove a sowing" {
+  play(() => {
+    farm = nursery()
+    id = farm.sow("IR64", 1, "03-01")
+    for reply in [
+      farm.ana.post_call(Server.sowings.add(farm.variety("N22"), at(2, "03-05"), false)),
+      farm.ana.post_call(Server.sowings.move(id, Edit.of(at(1, "03-01"), at(1, "03-05")))),
+      farm.ana.post_call(Server.sowings.mark_sown(farm.seen(id), on("2027-03-01"))),
+      farm.ana.post_call(Server.sowings.remove(farm.seen(id))),
+    ] {
+      expect reply.status() == 403
+    }
+  })
+}
+
+test "of several sowings that are planned in one row at once, just one is saved" {
+  play(() => {
+    farm = nursery()
+    adding = Server.sowings.add(farm.variety("N22"), at(1, "03-05"), false)
+    simulate(only: [], () => {
+      replies = tasks.map_index(3, _ => farm.mila.post_call(adding))
+      expect replies.count(it => it.contains("Row 1 already has N22")) == 2
+    })
+
+    expect farm.plan().sowings.size == 1
+  })
+}
+
+test "a season can't lose a row, a day or a variety that a sowing uses" {
+  play(() => {
+    farm = nursery()
+    _ = farm.sow("N22", 4, "03-20")
+    shorter = details.SeasonDetails { ..dry_season(), last_sowing: on("2027-03-19") }
+    for season in [dry_season(rows: 3), shorter] {
+      expect farm.mila.send(Server.seasons.update(farm.id, Edit.of(dry_season(), season))) fails e
+        and e.message == "That leaves out the sowing in row 4 on Mar 20."
+    }
+
+    _ = farm.mila.send(Server.seasons.update(farm.id, Edit.of(dry_season(), dry_season(rows: 4))))
+    removing = Server.varieties.remove(farm.variety("N22"), Seen.of(figures("N22", 70)))
+    expect farm.ben.send(removing) fails e and e.message == "N22 has a sowing, so it has to stay."
+  })
+}
