@@ -31,3 +31,33 @@ pub data SowingFacts { id: Text, placement: Placement, stage: Stage }
 pub fn Sowing.facts(self) -> SowingFacts {
   SowingFacts { id: @id, placement: @placement, stage: @stage }
 }
+
+// Whether it should be in the ground by now, but hasn't been marked as sown.
+pub fn Sowing.is_overdue(self, today: Date) -> Bool {
+  @stage == :planned and @placement.date < today
+}
+
+pub fn Plan.variety(self, id: Str) -> Variety? {
+  copy try @varieties.first_where(it => it.id == id)
+}
+
+pub fn Plan.sowing(self, id: Str) -> Sowing? { copy try @sowings.first_where(it => it.id == id) }
+
+pub fn Plan.sowing_in(self, row: Int) -> Sowing? {
+  copy try @sowings.first_where(it => it.placement.row == row)
+}
+
+pub fn Plan.free_rows(self) -> List<Int> {
+  taken = Set.of(@sowings.map(it => it.placement.row))
+  var free = List<Int>()
+  for row in 1..=@season.rows {
+    if not taken.has(row) { free.push(row) }
+  }
+
+  free
+}
+
+// The first day for which a new sowing can be planned. It's after the last once the season is over.
+pub fn Plan.next_sowing_day(self) -> Date {
+  if @today < @season.first_sowing { @season.first_sowing } else { @today }
+}

@@ -1,5 +1,6 @@
 // The nursery that most scenes begin with. They start on March 1, 2027.
 import calls { Seen }
+import test_tabs { BrowserTab }
 import server/scenarios { TestClient }
 import ../share/calendar { on }
 import ../share/details { Placement, VarietyDetails }
@@ -26,6 +27,10 @@ pub fn nursery(rows: Int = 6) -> Nursery {
 
 pub fn figures(name: Str, days_to_flowering: Int, flowering_days: Int = 7) -> VarietyDetails {
   VarietyDetails { name, days_to_flowering, flowering_days }
+}
+
+pub fn Nursery.open(self, person: TestClient, screen: Str = "") -> BrowserTab {
+  person.open_tab("/seasons/{@id}{screen}")
 }
 
 pub fn Nursery.plan(self) -> Plan { @mila.send(Server.plans.get(@id)) }

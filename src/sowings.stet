@@ -15,7 +15,7 @@ export mutation add(
   edit tx: Tx,
   variety_id: Text,
   placement: Placement,
-  is_sown: Bool,
+  is_sown: Bool = false,
 ) -> Text {
   season_id = access.variety(db, variety_id).season_id
   if is_sown { check_has_come(placement.date, tx) } else { check_not_past(placement.date, tx) }

@@ -1,4 +1,5 @@
 import tasks
+import test_tabs { css }
 import server/scenarios { day, kill, start, wait }
 import ../share/calendar { on }
 import ./main { play }
@@ -114,5 +115,65 @@ test "a season can't lose a row, a day or a variety that a sowing uses" {
     _ = farm.mila.send(Server.seasons.update(farm.id, Edit.of(dry_season(), dry_season(rows: 4))))
     removing = Server.varieties.remove(farm.variety("N22"), Seen.of(figures("N22", 70)))
     expect farm.ben.send(removing) fails e and e.message == "N22 has a sowing, so it has to stay."
+  })
+}
+
+// ## Through the page
+
+test "a manager plans, moves and sows a row, while a breeder watches" with test_tabs {
+  play(() => {
+    farm = nursery(rows: 3)
+    (tab, anas) = (farm.open(farm.mila, "/rows"), farm.open(farm.ana, "/rows"))
+    expect anas.texts(css(".invitation")) == ["Free", "Free", "Free"]
+    tab.click("Plan a sowing in row 2")
+    tab.type("Variety", "Azucena")
+    tab.type("Sowing date", "2027-03-10")
+    expect tab.has_text(css(".forecast"), "Sown on Mar 10, it flowers Jun 18–22.")
+    tab.click("Add to the plan")
+    wait(5s)
+    expect anas.texts(css("li:nth-child(2) .fact")) == ["Mar 10", "Flowers Jun 18–22"]
+    expect anas.is_visible("2 of 3 free")
+
+    tab.click("Row 2, Azucena")
+    tab.click("Move…")
+    tab.type(css("input[type=date]"), "2027-03-01")
+    tab.type(css("input[type=number]"), "3")
+    tab.click("Move it")
+    expect tab.texts(css("dd")) == ["3", "Mar 1", "Jun 9–13"]
+    expect tab.texts(css("dialog .badge")) == ["Sow today"]
+    tab.click("Mark as sown…")
+    tab.click("Mark as sown")
+    expect tab.texts(css("dialog .badge")) == ["Sown"] and not tab.is_visible("Move…")
+
+    wait(5s)
+    anas.click("Row 3, Azucena")
+    expect anas.texts(css("dialog .badge")) == ["Sown"] and not anas.is_visible("Manage")
+  })
+}
+
+test "a sowing whose reply is lost is planned once, and can be taken out again" with test_tabs {
+  play(() => {
+    farm = nursery()
+    tab = farm.open(farm.mila, "/rows")
+    tab.click("Plan a sowing in row 1")
+    tab.type("Variety", "N22")
+    tab.set_network(:lost_reply(1))
+    tab.click("Add to the plan")
+    wait(1m)
+    expect tab.count(css("dialog")) == 0 and tab.is_visible("5 of 6 free")
+
+    tab.click("Row 1, N22")
+    tab.click("Remove")
+    tab.click("Take it out")
+    expect tab.count(css("dialog")) == 0 and tab.is_visible("6 of 6 free")
+  })
+}
+
+test "a sowing that nobody marked is shown as overdue the next day" with test_tabs {
+  play(() => {
+    farm = nursery()
+    _ = (farm.sow("IR64", 1, "03-01"), farm.sow("IR64", 2, "03-02"), farm.sow("IR64", 3, "03-03"))
+    wait(day)
+    expect farm.open(farm.ana, "/rows").texts(css(".badge")) == ["Overdue", "Sow today", "Planned"]
   })
 }

@@ -6,6 +6,7 @@ import ./layout { Layout }
 import ./account_screen
 import ./people_screen
 import ./reset_screens
+import ./rows_screen
 import ./seasons_screen
 import ./varieties_screen
 import ./welcome { Welcome }

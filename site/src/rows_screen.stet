@@ -1,0 +1,65 @@
+// The nursery as it lies in the field, with a tile for each row.
+import icons { Icon }
+import ../../share/calendar
+import ../../share/plan { Plan, Sowing }
+import ../../src/plans
+import ./badges { StageBadge }
+import ./season_layout { Heading, SeasonShell }
+import ./sowing_forms { NewSowingDialog, Proposal }
+import ./sowing_sheet { SowingSheet }
+
+view RowsScreen(season_id: Text) at "/seasons/{season_id}/rows" in SeasonShell {
+  live plan = await Server.plans.get(season_id)
+  var open_id: Text? = none
+  var proposal: Proposal? = none
+
+  <Heading plan={@plan} title="Rows">
+    <p class="muted tally">"{@plan.free_rows().size} of {@plan.season.rows} free"</p>
+  </Heading>
+  <ol class="rows">
+    for row in 1..=@plan.season.rows {
+      <li>
+        if @plan.sowing_in(row) is some(sowing) {
+          <SowingTile plan={@plan} sowing={sowing} on.open={@open_id = sowing.id}/>
+        } else if @plan.may_manage {
+          <button
+            class="plain tile free"
+            aria-label="Plan a sowing in row {row}"
+            on.click={@proposal = Proposal { row }}
+          >
+            <span class="row-number">"Row {row}"</span>
+            <span class="invitation"><Icon name={icons.plus}/>"Plan a sowing"</span>
+          </button>
+        } else {
+          <div class="tile free">
+            <span class="row-number">"Row {row}"</span>
+            <span class="invitation">"Free"</span>
+          </div>
+        }
+      </li>
+    }
+  </ol>
+  if @open_id is some(id) {
+    <SowingSheet plan={@plan} id={id} on.close={@open_id = none}/>
+  }
+  if @proposal is some(proposal) {
+    <NewSowingDialog plan={@plan} proposal={proposal} on.close={@proposal = none}/>
+  }
+}
+
+view SowingTile(plan: Plan, sowing: Sowing, on.open) {
+  <button
+    class="plain tile"
+    class.sown={sowing.stage == :sown}
+    aria-label="Row {sowing.placement.row}, {sowing.variety_name}"
+    on.click={on.open()}
+  >
+    <span class="top">
+      <span class="row-number">"Row {sowing.placement.row}"</span>
+      <StageBadge sowing={sowing} today={plan.today}/>
+    </span>
+    <strong>{sowing.variety_name}</strong>
+    <span class="fact"><Icon name={icons.sprout}/>{calendar.short(sowing.placement.date)}</span>
+    <span class="fact"><Icon name={icons.wheat}/>"Flowers {sowing.flowering.dates()}"</span>
+  </button>
+}

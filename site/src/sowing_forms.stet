@@ -1,0 +1,106 @@
+// The manager's forms, which plan a sowing, move one and mark one as sown.
+import calls
+import editing { Draft }
+import time { Date }
+import widgets/dialog
+import ../../share/calendar
+import ../../share/details { Placement, PlanDate }
+import ../../share/flowering
+import ../../share/plan { Plan, Sowing }
+import ../../src/sowings
+import ./layout { Field, FormButtons }
+
+// What the form for a new sowing starts with.
+pub data Proposal { variety_id: Text? = none, row: Int? = none, date: Date? = none }
+
+pub view NewSowingDialog(plan: Plan, proposal: Proposal, on.close) {
+  var variety_id = proposal.variety_id else ""
+  var date: PlanDate? = PlanDate.of(proposal.date else plan.next_sowing_day())
+
+  // This stays put if someone else takes the row meanwhile, so that the server can say so.
+  var first_row = proposal.row else plan.free_rows().first() else 1
+
+  <dialog.Dialog aria-label="Plan a sowing" on.close={on.close()}>
+    <form
+      on.submit={
+        _ = await Server.sowings.add(form)
+        on.close()
+      }
+    >
+      <h2>"Plan a sowing"</h2>
+      <label>
+        "Variety"
+        <select name="variety_id" value={edit @variety_id} required autofocus>
+          <option value="">"Choose…"</option>
+          for variety in plan.varieties {
+            <option value={variety.id}>{variety.details.name}</option>
+          }
+        </select>
+      </label>
+      <div class="pair">
+        <Field label="Sowing date" name="date" type="date" value={edit @date} required/>
+        <Field label="Row" name="row" type="number" value="{@first_row}" required/>
+      </div>
+      if @date is some(day) and day <= plan.today {
+        <label><input type="checkbox" name="is_sown"/>"It's already sown, so fix its date"</label>
+      }
+      <Forecast plan={plan} variety_id={@variety_id} date={@date}/>
+      <FormButtons accept="Add to the plan" on.cancel={on.close()}/>
+    </form>
+  </dialog.Dialog>
+}
+
+pub view MoveForm(plan: Plan, sowing: Sowing, on.close) {
+  var draft = Draft.of(sowing.placement)
+
+  <form
+    edits={edit @draft}
+    key={sowing.id}
+    on.submit={
+      await Server.sowings.move(sowing.id, form)
+      on.close()
+    }
+  >
+    <div class="pair">
+      <Field label="Sowing date" type="date" value={edit @draft.date} required autofocus/>
+      <Field label="Row" type="number" value={edit @draft.row} required/>
+    </div>
+    <Forecast plan={plan} variety_id={sowing.variety_id} date={@draft.date.value()}/>
+    <FormButtons accept="Move it" on.cancel={on.close()}/>
+  </form>
+}
+
+pub view MarkSownForm(plan: Plan, sowing: Sowing, on.close) {
+  live decision = calls.deciding_on(sowing.facts())
+  var date: PlanDate? = PlanDate.of(min(sowing.placement.date, plan.today))
+
+  <form
+    on.submit={
+      await Server.sowings.mark_sown(@decision.seen, form)
+      on.close()
+    }
+  >
+    <Field
+      label="Sown on"
+      hint="Once it's marked as sown, its date and its row can't be changed."
+      name="date"
+      type="date"
+      value={edit @date}
+      required
+      autofocus
+    />
+    <Forecast plan={plan} variety_id={sowing.variety_id} date={@date}/>
+    <FormButtons accept="Mark as sown" on.cancel={on.close()}/>
+  </form>
+}
+
+// What would come of sowing that variety on that date.
+view Forecast(plan: Plan, variety_id: Str, date: PlanDate?) {
+  variety = plan.variety(variety_id) else return
+  day = date else return
+  period = flowering.period(variety.details, day.day_number())
+
+  <div class="forecast" role="status">
+    <p>"Sown on {calendar.short(day)}, it flowers " <strong>{period.dates()}</strong> "."</p>
+  </div>
+}
