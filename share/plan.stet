@@ -22,7 +22,13 @@ pub data Sowing {
   placement: Placement,
   stage: Stage,
   flowering: Period,
+  claimants: List<Claimant> = [],
 }
+
+pub data Claimant { name: Text, is_me: Bool }
+
+pub fn Sowing.is_claimed_by_me(self) -> Bool { @claimants.any(it => it.is_me) }
+pub fn Sowing.claimant_names(self) -> List<Text> { @claimants.map(it => copy it.name) }
 
 // What a decision about a sowing depends on. The page sends back what it showed, and the server
 // refuses if that's out of date.

@@ -48,3 +48,9 @@ pub fn sowings(db: State, season_id: Str) -> List<(Text, Sowing)> {
 pub fn sowing(db: State, id: Str) -> Sowing {
   db.sowings.get(id) else fail calls.not_found("That sowing has been taken out of the plan.")
 }
+
+// The ids of the people who have claimed it, in the order that they did.
+pub fn claimants(db: State, sowing_id: Str) -> List<Text> {
+  claims = db.claims.all().under(sowing_id).to_list()
+  claims.sorted_by(((_, made)) => made.made_at.ms()).map(((key, _)) => copy key.1)
+}

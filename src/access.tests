@@ -19,6 +19,7 @@ test "each route keeps users apart" with scenarios {
     :shared("/_calls/reset/*"),
     :shared("/_calls/seasons/list"),
     :shared("/_calls/plans/*"),
+    :shared("/_calls/claims/*"),
     :shared("/_calls/varieties/add"),
     :shared_reply("/_calls/varieties/*"),  // A refusal names the variety and who entered it.
   ])

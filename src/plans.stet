@@ -3,7 +3,7 @@ import unicode
 import server/backend { Now, User }
 import ../share/calendar
 import ../share/flowering
-import ../share/plan { Plan, Sowing, Variety }
+import ../share/plan { Claimant, Plan, Sowing, Variety }
 import ./access
 import ./account
 import ./state { State }
@@ -15,7 +15,7 @@ export query get(user: User, db: State, now: Now, season_id: Text) -> Plan {
     today: calendar.today(now),
     may_manage: access.is_manager(user),
     varieties: varieties(db, user, season_id),
-    sowings: sowings(db, season_id),
+    sowings: sowings(db, user, season_id),
   }
 }
 
@@ -30,12 +30,12 @@ fn varieties(db: State, user: User, season_id: Str) -> List<Variety> {
   listed.sorted_by(variety => unicode.lower(variety.details.name))
 }
 
-fn sowings(db: State, season_id: Str) -> List<Sowing> {
-  listed = access.sowings(db, season_id).map(((id, saved)) => sowing(db, id, saved))
+fn sowings(db: State, user: User, season_id: Str) -> List<Sowing> {
+  listed = access.sowings(db, season_id).map(((id, saved)) => sowing(db, user, id, saved))
   listed.sorted_by(it => (it.placement.date.day_number(), it.placement.row))
 }
 
-fn sowing(db: State, id: Str, saved: state.Sowing) -> Sowing {
+fn sowing(db: State, user: User, id: Str, saved: state.Sowing) -> Sowing {
   variety = access.variety(db, saved.variety_id).details
   Sowing {
     id,
@@ -44,5 +44,9 @@ fn sowing(db: State, id: Str, saved: state.Sowing) -> Sowing {
     placement: saved.placement,
     stage: saved.stage,
     flowering: flowering.period(variety, saved.placement.date.day_number()),
+    claimants: access.claimants(db, id).map(claimant => Claimant {
+      name: account.name_of(db, claimant),
+      is_me: claimant == user.id,
+    }),
   }
 }

@@ -11,7 +11,7 @@ pub State is saved_state.Stored {
   // How rows may change, and who may change them.
   fn rules(before: State, after: State, edit tx: saved_state.Tx) {
     // A new table won't compile until it's listed here, as a reminder to give it rules.
-    State { names, seasons, varieties, sowings } = after
+    State { names, seasons, varieties, sowings, claims } = after
     is_manager = tx.role >= Role.manager.rank()
 
     only_own_name = names.all_changes(before.names, (id, _, _) => id == tx.user_id)
@@ -43,6 +43,13 @@ pub State is saved_state.Stored {
     )
     kept_in_time = tx.keeps_rule("nothing is sown before its date", sown_in_time)
     proved require kept_in_time
+
+    own_claims = claims.all_changes(before.claims, (key, _, _) => key.1 == tx.user_id)
+    kept_claims = tx.keeps_rule("only its claimant makes or releases a claim", own_claims)
+    proved require kept_claims
+
+    kept_claimed = tx.keeps_rule("what's claimed stays put", claimed_stays_put(before, after))
+    proved require kept_claimed
   }
 
   // How the rows agree with one another. A new release also tests these on the rows that it finds.
@@ -54,6 +61,14 @@ pub State is saved_state.Stored {
 
 fn sown_is_fixed(before: State, after: State) -> Bool {
   after.sowings.all_old_rows(before.sowings, sowing => sowing.stage == :planned)
+}
+
+fn claimed_stays_put(before: State, after: State) -> Bool {
+  after.sowings.all_changes(before.sowings, (id, old_sowing, new_sowing) => {
+    was = old_sowing else return true
+    if before.claims.count_under(id) == 0 { return true }
+    new_sowing is some(now) and now.placement == was.placement and now.variety_id == was.variety_id
+  })
 }
 
 // This can be broken from either side, by saving a sowing or by changing its season.

@@ -5,7 +5,9 @@ import server/backend { Staff, Tx }
 import ../share/calendar
 import ../share/details { Placement, PlanDate, Stage }
 import ../share/plan { SowingFacts }
+import ../share/words
 import ./access
+import ./account
 import ./state { Sowing, State }
 
 // `is_sown` is for recording one that's already in the ground.
@@ -34,7 +36,7 @@ export mutation move(
   change: Edit<Placement>,
 ) -> Placement {
   saved = access.sowing(db, id)
-  check_can_move(saved)
+  check_can_move(db, id, saved)
   placement = change.over(saved.placement)
   if placement.date != saved.placement.date { check_not_past(placement.date, tx) }
   check_room(db, saved.season_id, placement, id)
@@ -42,7 +44,8 @@ export mutation move(
   placement
 }
 
-// `date` is when it really went in, which may not be the day that was planned.
+// `date` is when it really went in, which may not be the day that was planned. Another day is a
+// move like any other, so it waits for the claimants.
 export mutation mark_sown(
   _: Staff,
   edit db: State,
@@ -53,13 +56,14 @@ export mutation mark_sown(
   saved = as_seen(db, seen)
   check_not_sown(saved)
   check_has_come(date, tx)
+  if date != saved.placement.date { check_can_move(db, seen.value.id, saved) }
   placement = Placement { row: saved.placement.row, date }
   check_room(db, saved.season_id, placement, seen.value.id)
   db.sowings.put(seen.value.id, Sowing { ..saved, placement, stage: :sown })
 }
 
 export mutation remove(_: Staff, edit db: State, seen: Seen<SowingFacts>) {
-  check_can_move(as_seen(db, seen))
+  check_can_move(db, seen.value.id, as_seen(db, seen))
   db.sowings.remove(seen.value.id)
 }
 
@@ -91,7 +95,16 @@ fn check_room(db: State, season_id: Str, placement: Placement, own_id: Str) {
   }
 }
 
-fn check_can_move(sowing: Sowing) { check_not_sown(sowing) }
+fn check_can_move(db: State, id: Str, sowing: Sowing) {
+  // The rules would hold if every move were refused, so this also says when one is let through.
+  claim succeeds == (sowing.stage == :planned and db.claims.count_under(id) == 0)
+
+  check_not_sown(sowing)
+  if db.is_claimed(id) {
+    names = access.claimants(db, id).map(claimant => account.name_of(db, claimant))
+    fail calls.invalid("{words.list(names)} must release this first.")
+  }
+}
 
 fn check_not_sown(sowing: Sowing) {
   if sowing.stage != :planned {

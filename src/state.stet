@@ -52,6 +52,8 @@ pub SowingIndexes is store.Indexes<Text, Sowing> {
   }
 }
 
+pub data Claim { made_at: Moment }
+
 // Rows are kept by their id, unless a comment says otherwise.
 pub type State {
   // By user id. Show these to others, and not email addresses.
@@ -59,9 +61,12 @@ pub type State {
   pub seasons: store.Table<Text, Season> = store.Table(),
   pub varieties: store.Table<Text, Variety, store.InMemory, VarietyIndexes> = store.Table(),
   pub sowings: store.Table<Text, Sowing, store.InMemory, SowingIndexes> = store.Table(),
+  pub claims: store.Table<(Text, Text), Claim> = store.Table(),  // By sowing, and then claimant.
 }
 
 pub State is store.Tables
+
+pub fn State.is_claimed(self, sowing_id: Str) -> Bool { @claims.count_under(sowing_id) > 0 }
 
 pub const database = saved_state.Database<State>.new()
 

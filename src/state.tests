@@ -20,12 +20,16 @@ fn sowing(row: Int, date: Str, stage: Stage = :planned) -> Sowing {
   Sowing { season_id: "dry", variety_id: "IR64", placement: at(row, date), stage }
 }
 
+const made = Claim { made_at: Moment.epoch() }
+
 fn dry_season() -> State {
   var db = State {}
   db.seasons.insert("dry", season(rows: 4))
   for name in ["IR64", "N22", "Dular"] { db.varieties.insert(name, variety(name)) }
   db.sowings.insert("planned", sowing(1, "03-01"))
   db.sowings.insert("sown", sowing(2, "02-25", :sown))
+  db.sowings.insert("claimed", sowing(3, "03-01"))
+  db.claims.insert(("claimed", "ana"), made)
   db
 }
 
@@ -88,4 +92,19 @@ test "a sowing's variety is in its season" {
   unknown = Sowing { ..sowing(4, "03-09"), variety_id: "Pokkali" }
   expect refusal("mila", db => db.sowings.put("new", unknown)).contains("a sowing's variety")
   expect refusal("mila", db => db.varieties.remove("IR64")).contains("a sowing's variety")
+}
+
+test "only its claimant makes or releases a claim" {
+  other = each("ben", "mila")
+  expect refusal("ana", db => db.claims.remove(("claimed", "ana"))) == ""
+  expect refusal(other, db => db.claims.remove(("claimed", "ana"))).contains("only its claimant")
+  expect refusal(other, db => db.claims.put(("sown", "ana"), made)).contains("only its claimant")
+}
+
+test "what's claimed stays put" {
+  swapped = Sowing { ..sowing(3, "03-01"), variety_id: "N22" }
+  changed = each(sowing(3, "03-02"), sowing(4, "03-01"), sowing(3, "02-28", :sown), swapped)
+  expect refusal("mila", db => db.sowings.put("claimed", changed)).contains("stays put")
+  expect refusal("mila", db => db.sowings.remove("claimed")).contains("stays put")
+  expect refusal("mila", db => db.sowings.put("claimed", sowing(3, "03-01", :sown))) == ""
 }

@@ -4,6 +4,7 @@ import ../../share/calendar
 import ../../share/plan { Plan, Sowing }
 import ../../src/plans
 import ./badges { StageBadge }
+import ./claim_views { Claimants }
 import ./season_layout { Heading, SeasonShell }
 import ./sowing_forms { NewSowingDialog, Proposal }
 import ./sowing_sheet { SowingSheet }
@@ -58,7 +59,7 @@ view SowingTile(plan: Plan, sowing: Sowing, on.open) {
       <span class="row-number">"Row {sowing.placement.row}"</span>
       <StageBadge sowing={sowing} today={plan.today}/>
     </span>
-    <strong>{sowing.variety_name}</strong>
+    <span class="top"><strong>{sowing.variety_name}</strong><Claimants sowing={sowing}/></span>
     <span class="fact"><Icon name={icons.sprout}/>{calendar.short(sowing.placement.date)}</span>
     <span class="fact"><Icon name={icons.wheat}/>"Flowers {sowing.flowering.dates()}"</span>
   </button>

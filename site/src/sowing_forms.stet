@@ -21,6 +21,7 @@ pub view NewSowingDialog(plan: Plan, proposal: Proposal, on.close) {
   var first_row = proposal.row else plan.free_rows().first() else 1
 
   <dialog.Dialog aria-label="Plan a sowing" on.close={on.close()}>
+    // allow(unchecked-edit): this only adds, and its fields start from suggestions.
     <form
       on.submit={
         _ = await Server.sowings.add(form)

@@ -4,8 +4,10 @@ import icons { Icon }
 import widgets/dialog
 import ../../share/calendar
 import ../../share/plan { Plan, Sowing }
+import ../../share/words
 import ../../src/sowings
 import ./badges { StageBadge }
+import ./claim_views { ClaimList }
 import ./sowing_forms { MarkSownForm, MoveForm }
 
 pub view SowingSheet(plan: Plan, id: Text, on.close) {
@@ -26,6 +28,7 @@ pub view SowingSheet(plan: Plan, id: Text, on.close) {
           <div><dt>"Sowing date"</dt><dd>{calendar.short(sowing.placement.date)}</dd></div>
           <div><dt>"In flower"</dt><dd>{sowing.flowering.dates()}</dd></div>
         </dl>
+        <ClaimList sowing={sowing}/>
         if plan.may_manage {
           <ManagerTools key={sowing.id} plan={plan} sowing={sowing} on.remove={on.close()}/>
         }
@@ -58,9 +61,16 @@ view ManagerTools(plan: Plan, sowing: Sowing, on.remove) {
       none if sowing.stage == :planned => {
         <div class="row">
           <button on.click={@tool = :mark_sown}><Icon name={icons.sprout}/>"Mark as sown…"</button>
-          <button on.click={@tool = :move}>"Move…"</button>
-          <button class="ghost" on.click={await remove()}>"Remove"</button>
+          if sowing.claimants.is_empty() {
+            <button on.click={@tool = :move}>"Move…"</button>
+            <button class="ghost" on.click={await remove()}>"Remove"</button>
+          }
         </div>
+        if not sowing.claimants.is_empty() {
+          <p class="muted">
+            "It can't be moved until it's released by {words.list(sowing.claimant_names())}."
+          </p>
+        }
       }
       none => <p class="muted">"This is in the ground, so its date and its row are fixed."</p>
     }

@@ -1,0 +1,20 @@
+// A breeder claims a sowing that they're counting on, which stops it from being moved. Several
+// breeders can claim the same one.
+import calls { Seen }
+import server/backend { Tx, User }
+import ../share/plan { SowingFacts }
+import ./sowings
+import ./state { Claim, State }
+
+// If the sowing has been moved since the breeder saw it, they're told, and nothing is claimed.
+export mutation add(_: User, edit db: State, edit tx: Tx, seen: Seen<SowingFacts>) {
+  _ = sowings.as_seen(db, seen)
+  key = (copy seen.value.id, copy tx.user_id)
+  if db.claims.has(key) { return }
+  db.claims.insert(key, Claim { made_at: tx.now })
+}
+
+// This takes no breeder, so there's no way to ask for someone else's claim to be released.
+export mutation release(_: User, edit db: State, edit tx: Tx, sowing_id: Text) {
+  db.claims.remove((sowing_id, tx.user_id))
+}

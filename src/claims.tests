@@ -1,0 +1,104 @@
+import calls { Edit }
+import tasks
+import test_tabs { css, role }
+import server/scenarios { anonymous, day, kill, start, wait }
+import ../share/calendar { on }
+import ./main { play }
+import ./nursery { at, nursery }
+
+with scenarios, test_tabs
+
+test "a claimed sowing can't be moved until every claimant has released it" {
+  play(() => {
+    farm = nursery()
+    id = farm.sow("IR64", 1, "03-05")
+    moving = Server.sowings.move(id, Edit.of(at(1, "03-05"), at(1, "03-09")))
+    farm.ana.send(Server.claims.add(farm.seen(id)))
+    farm.ben.send(Server.claims.add(farm.seen(id)))
+    kill()
+    start([])
+    expect farm.mila.send(moving) fails e and e.message == "Ana and Ben must release this first."
+
+    // Releasing twice, or with no claim, doesn't count for anyone else.
+    for person in [copy farm.ana, copy farm.ana, copy farm.mila] {
+      person.send(Server.claims.release(id))
+    }
+
+    expect anonymous().send(Server.claims.release(id)) fails e and e.kind is :signed_out
+    expect farm.mila.send(moving) fails e and e.message == "Ben must release this first."
+    farm.ben.send(Server.claims.release(id))
+    expect farm.mila.send(moving) == at(1, "03-09")
+  })
+}
+
+test "a claim can't be got round by another row, a removal or another day of sowing" {
+  play(() => {
+    farm = nursery()
+    id = farm.sow("IR64", 1, "03-01")
+    farm.ana.send(Server.claims.add(farm.seen(id)))
+    wait(day)
+    for reply in [
+      farm.mila.post_call(Server.sowings.move(id, Edit.of(at(1, "03-01"), at(2, "03-01")))),
+      farm.mila.post_call(Server.sowings.remove(farm.seen(id))),
+      farm.mila.post_call(Server.sowings.mark_sown(farm.seen(id), on("2027-03-02"))),
+    ] {
+      expect reply.contains("Ana must release this first.")
+    }
+
+    farm.mila.send(Server.sowings.mark_sown(farm.seen(id), on("2027-03-01")))
+    expect farm.sowing(id).stage == :sown and farm.sowing(id).claimant_names() == ["Ana"]
+  })
+}
+
+test "when a claim races a move, the breeder never ends up holding a date they didn't see" {
+  play(() => {
+    farm = nursery()
+    id = farm.sow("IR64", 1, "03-05")
+    claiming = Server.claims.add(farm.seen(id))
+    moving = Server.sowings.move(id, Edit.of(at(1, "03-05"), at(1, "03-09")))
+    simulate(only: [], () => {
+      _ = tasks.all(() => farm.ana.post_call(claiming), () => farm.mila.post_call(moving))
+    })
+
+    sowing = farm.sowing(id)
+    outcome = (sowing.placement, sowing.claimant_names().size)
+    expect outcome == (at(1, "03-05"), 1) or outcome == (at(1, "03-09"), 0)
+  })
+}
+
+test "two breeders share a row, and the manager sees who she's waiting for" {
+  play(() => {
+    farm = nursery()
+    id = farm.sow("IR64", 1, "03-05")
+    farm.ben.send(Server.claims.add(farm.seen(id)))
+    (anas, milas) = (farm.open(farm.ana, "/rows"), farm.open(farm.mila, "/rows"))
+    anas.click("Row 1, IR64")
+    anas.click("Claim row 1")
+    expect anas.texts(css(".claim-list .name")) == ["Ben", "Ana (you)"]
+
+    wait(5s)
+    expect milas.is_visible(role(:img, "Claimed by Ben and Ana"))
+    milas.click("Row 1, IR64")
+    expect not milas.is_visible("Move…") and not milas.is_visible("Remove")
+    anas.click("Release row 1")
+    farm.ben.send(Server.claims.release(id))
+    wait(5s)
+    expect milas.is_visible("Move…")
+  })
+}
+
+test "a claim from a screen that's out of date is refused once" {
+  play(() => {
+    farm = nursery()
+    id = farm.sow("IR64", 1, "03-05")
+    tab = farm.open(farm.ana, "/rows")
+    tab.click("Row 1, IR64")
+    tab.hide()
+    _ = farm.mila.send(Server.sowings.move(id, Edit.of(at(1, "03-05"), at(1, "03-09"))))
+    tab.show()
+    tab.click("Claim row 1")
+    expect tab.has_text(css("body"), "has changed since") and farm.sowing(id).claimants.is_empty()
+    tab.click("Claim row 1")
+    expect farm.sowing(id).claimant_names() == ["Ana"]
+  })
+}
