@@ -55,11 +55,7 @@ pub fn meet(females: [Period], males: [Period], slip: Int) -> Bool {
 }
 
 // From worst to best.
-pub table Verdict | label: Str {
-  uncovered       | "Not covered"
-  at_risk         | "At risk"
-  safe            | "Safe"
-}
+pub type Verdict = uncovered | at_risk | safe
 
 pub fn verdict(females: [Period], males: [Period], margin: Margin) -> Verdict {
   claim (result != :uncovered) == share_a_day(females, 0, males, 0)

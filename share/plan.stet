@@ -10,10 +10,30 @@ pub data Plan {
   today: Date,
   may_manage: Bool,
   varieties: List<Variety>,  // By name.
+  crosses: List<Cross>,      // By name.
   sowings: List<Sowing>,     // By date, and then by row.
 }
 
 pub data Variety { key id: Text, details: VarietyDetails, entered_by: Text, may_change: Bool }
+
+// `female` and `male` are the parents' names.
+pub data Cross {
+  key id: Text,
+  female_id: Text,
+  female: Text,
+  male_id: Text,
+  male: Text,
+  breeder: Text,
+  is_mine: Bool,
+  made_on: Date? = none,
+}
+
+// Breeders write the female first.
+pub fn Cross.name(self) -> Text { "{@female} × {@male}" }
+
+pub fn Cross.has_parent(self, variety_id: Str) -> Bool {
+  @female_id == variety_id or @male_id == variety_id
+}
 
 pub data Sowing {
   key id: Text,

@@ -4,7 +4,7 @@ import calls
 import server/backend { User }
 import ./account
 import ./roles { Role }
-import ./state { Season, Sowing, State, Variety }
+import ./state { Cross, Season, Sowing, State, Variety }
 
 pub fn is_manager(user: User) -> Bool { user.role >= Role.manager.rank() }
 
@@ -36,6 +36,20 @@ pub fn variety_to_change(db: State, user: User, id: Str) -> Variety {
     fail calls.forbidden("Only {author} or the nursery manager can change {saved.details.name}.")
   }
 
+  saved
+}
+
+// ## Crosses
+
+pub fn crosses(db: State, season_id: Str) -> List<(Text, Cross)> {
+  db.crosses.all_with_key(it => it.season, season_id).to_list()
+}
+
+pub fn is_own_cross(user_id: Str, saved: Cross) -> Bool { saved.breeder_id == user_id }
+
+pub fn own_cross(db: State, user_id: Str, id: Str) -> Cross {
+  saved = db.crosses.get(id) else fail calls.not_found("That cross has been withdrawn.")
+  if not is_own_cross(user_id, saved) { fail calls.forbidden("That's another breeder's cross.") }
   saved
 }
 

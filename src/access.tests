@@ -3,6 +3,7 @@ import server/access_test { Customer }
 import server/scenarios { TestClient, anonymous }
 import server/two_worlds
 import ./account { joined, signed_in }
+import ./crosses
 import ./main { play }
 import ./nursery { at, figures }
 import ./people { invited }
@@ -20,6 +21,7 @@ test "each route keeps users apart" with scenarios {
     :shared("/_calls/seasons/list"),
     :shared("/_calls/plans/*"),
     :shared("/_calls/claims/*"),
+    :shared("/_calls/crosses/add"),
     :shared("/_calls/varieties/add"),
     :shared_reply("/_calls/varieties/*"),  // A refusal names the variety and who entered it.
   ])
@@ -70,9 +72,10 @@ fn use_the_nursery(breeder: TestClient, manager: TestClient, name: Str) {
   season_id = manager.send(Server.seasons.add(dry_season()))
   (early, late, spare) = (figures("{name} A", 70), figures("{name} B", 90), figures("{name} C", 80))
   early_id = breeder.send(Server.varieties.add(season_id, early))
-  _ = breeder.send(Server.varieties.add(season_id, late))
+  late_id = breeder.send(Server.varieties.add(season_id, late))
   spare_id = breeder.send(Server.varieties.add(season_id, spare))
   _ = breeder.send(Server.varieties.update(early_id, Edit.of(early, figures("{name} A", 71))))
   breeder.send(Server.varieties.remove(spare_id, Seen.of(spare)))
+  _ = breeder.send(Server.crosses.add(early_id, late_id))
   _ = manager.send(Server.sowings.add(early_id, at(1, "03-05"), false))
 }

@@ -5,6 +5,7 @@ import server/scenarios { TestClient }
 import ../share/calendar { on }
 import ../share/details { Placement, VarietyDetails }
 import ../share/plan { Plan, Sowing, SowingFacts }
+import ./crosses
 import ./people { invited }
 import ./plans
 import ./seasons { dry_season }
@@ -37,6 +38,10 @@ pub fn Nursery.plan(self) -> Plan { @mila.send(Server.plans.get(@id)) }
 
 pub fn Nursery.variety(self, name: Str) -> Text {
   copy (@plan().varieties.first_where(it => it.details.name == name) else panic("not listed")).id
+}
+
+pub fn Nursery.cross(self, breeder: TestClient, female: Str, male: Str) -> Text {
+  breeder.send(Server.crosses.add(@variety(female), @variety(male)))
 }
 
 // `date` is a month and a day in 2027, such as "03-05".

@@ -3,7 +3,7 @@ import unicode
 import server/backend { Now, User }
 import ../share/calendar
 import ../share/flowering
-import ../share/plan { Claimant, Plan, Sowing, Variety }
+import ../share/plan { Claimant, Cross, Plan, Sowing, Variety }
 import ./access
 import ./account
 import ./state { State }
@@ -15,6 +15,7 @@ export query get(user: User, db: State, now: Now, season_id: Text) -> Plan {
     today: calendar.today(now),
     may_manage: access.is_manager(user),
     varieties: varieties(db, user, season_id),
+    crosses: crosses(db, user, season_id),
     sowings: sowings(db, user, season_id),
   }
 }
@@ -28,6 +29,21 @@ fn varieties(db: State, user: User, season_id: Str) -> List<Variety> {
   })
 
   listed.sorted_by(variety => unicode.lower(variety.details.name))
+}
+
+fn crosses(db: State, user: User, season_id: Str) -> List<Cross> {
+  listed = access.crosses(db, season_id).map(((id, saved)) => Cross {
+    id,
+    female_id: saved.female_id,
+    female: access.variety(db, saved.female_id).details.name,
+    male_id: saved.male_id,
+    male: access.variety(db, saved.male_id).details.name,
+    breeder: account.name_of(db, saved.breeder_id),
+    is_mine: access.is_own_cross(user.id, saved),
+    made_on: saved.made_on,
+  })
+
+  listed.sorted_by(cross => unicode.lower(cross.name()))
 }
 
 fn sowings(db: State, user: User, season_id: Str) -> List<Sowing> {

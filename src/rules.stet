@@ -11,7 +11,7 @@ pub State is saved_state.Stored {
   // How rows may change, and who may change them.
   fn rules(before: State, after: State, edit tx: saved_state.Tx) {
     // A new table won't compile until it's listed here, as a reminder to give it rules.
-    State { names, seasons, varieties, sowings, claims } = after
+    State { names, seasons, varieties, crosses, sowings, claims } = after
     is_manager = tx.role >= Role.manager.rank()
 
     only_own_name = names.all_changes(before.names, (id, _, _) => id == tx.user_id)
@@ -27,6 +27,11 @@ pub State is saved_state.Stored {
       own_varieties or is_manager,
     )
     proved require kept_varieties
+
+    own_crosses = crosses.all_old_rows(before.crosses, it => it.breeder_id == tx.user_id)
+      and crosses.all_new_values(before.crosses, it => it.breeder_id, id => id == tx.user_id)
+    kept_crosses = tx.keeps_rule("only its breeder enters or changes a cross", own_crosses)
+    proved require kept_crosses
 
     same_sowings = sowings.all_changes(before.sowings, (_, _, _) => false)
     kept_sowings = tx.keeps_rule("only a manager changes a sowing", same_sowings or is_manager)
@@ -56,6 +61,7 @@ pub State is saved_state.Stored {
   fn invariants(before: State, after: State, edit checks: saved_state.Checks) {
     checks.guard_rule("a sowing fits its season's rows and days", sowings_fit(before, after))
     checks.guard_rule("a sowing's variety is in its season", sown_varieties_exist(before, after))
+    checks.guard_rule("a cross's parents are in its season", parents_exist(before, after))
   }
 }
 
@@ -92,6 +98,18 @@ fn sown_varieties_exist(before: State, after: State) -> Bool {
     and after.varieties.all_changes(before.varieties, (id, old_variety, _) => {
       variety = old_variety else return true
       after.has_variety(variety.season_id, id) or after.sowings.count_by(it => it.variety, id) == 0
+    })
+}
+
+fn parents_exist(before: State, after: State) -> Bool {
+  after.crosses.all_changes(before.crosses, (_, _, saved) => {
+    cross = saved else return true
+    after.has_variety(cross.season_id, cross.female_id)
+      and after.has_variety(cross.season_id, cross.male_id)
+  })
+    and after.varieties.all_changes(before.varieties, (id, old_variety, _) => {
+      variety = old_variety else return true
+      after.has_variety(variety.season_id, id) or after.crosses.count_by(it => it.parent, id) == 0
     })
 }
 

@@ -2,6 +2,7 @@
 // the reply is sent. rules.stet has what every change has to keep true.
 part rules
 
+import time { Date }
 import unicode
 import server/members
 import server/saved_state
@@ -29,6 +30,29 @@ pub VarietyIndexes is store.Indexes<Text, Variety> {
 
 // "IR64", "IR 64" and "ir-64" are the same variety.
 pub fn name_key(name: Str) -> Text { unicode.name_key(name).replace(" ", "").replace("-", "") }
+
+pub data Cross {
+  season_id: Text,
+  breeder_id: Text,
+  female_id: Text,
+  male_id: Text,
+  made_on: Date? = none,
+} where female_id != male_id
+
+pub data CrossIndexes {
+  season: store.Index<Text>,
+  parent: store.Index<Text>,
+  wish: store.Index<(Text, Text, Text)>,
+}
+
+pub CrossIndexes is store.Indexes<Text, Cross> {
+  fn add_keys(edit self, _id: Text, cross: Cross) {
+    @season.add(cross.season_id)
+    @parent.add(cross.female_id)
+    @parent.add(cross.male_id)
+    @wish.add_unique((cross.breeder_id, cross.female_id, cross.male_id))
+  }
+}
 
 pub data Sowing { season_id: Text, variety_id: Text, placement: Placement, stage: Stage }
 
@@ -60,6 +84,7 @@ pub type State {
   pub names: store.Table<Text, UserName> = store.Table(),
   pub seasons: store.Table<Text, Season> = store.Table(),
   pub varieties: store.Table<Text, Variety, store.InMemory, VarietyIndexes> = store.Table(),
+  pub crosses: store.Table<Text, Cross, store.InMemory, CrossIndexes> = store.Table(),
   pub sowings: store.Table<Text, Sowing, store.InMemory, SowingIndexes> = store.Table(),
   pub claims: store.Table<(Text, Text), Claim> = store.Table(),  // By sowing, and then claimant.
 }

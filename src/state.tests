@@ -16,6 +16,10 @@ fn variety(name: Str, days_to_flowering: Int = 85) -> Variety {
   }
 }
 
+fn cross(breeder_id: Str, male_id: Str) -> Cross {
+  Cross { season_id: "dry", breeder_id, female_id: "IR64", male_id }
+}
+
 fn sowing(row: Int, date: Str, stage: Stage = :planned) -> Sowing {
   Sowing { season_id: "dry", variety_id: "IR64", placement: at(row, date), stage }
 }
@@ -26,6 +30,7 @@ fn dry_season() -> State {
   var db = State {}
   db.seasons.insert("dry", season(rows: 4))
   for name in ["IR64", "N22", "Dular"] { db.varieties.insert(name, variety(name)) }
+  db.crosses.insert("anas", cross("ana", "N22"))
   db.sowings.insert("planned", sowing(1, "03-01"))
   db.sowings.insert("sown", sowing(2, "02-25", :sown))
   db.sowings.insert("claimed", sowing(3, "03-01"))
@@ -107,4 +112,16 @@ test "what's claimed stays put" {
   expect refusal("mila", db => db.sowings.put("claimed", changed)).contains("stays put")
   expect refusal("mila", db => db.sowings.remove("claimed")).contains("stays put")
   expect refusal("mila", db => db.sowings.put("claimed", sowing(3, "03-01", :sown))) == ""
+}
+
+test "only its breeder enters or changes a cross" {
+  (other, anas) = (each("ben", "mila"), cross("ana", "Dular"))
+  expect refusal("ana", db => db.crosses.put("new", anas)) == ""
+  expect refusal(other, db => db.crosses.put("new", anas)).contains("only its breeder")
+  expect refusal(other, db => db.crosses.remove("anas")).contains("only its breeder")
+}
+
+test "a cross's parents are in its season" {
+  expect refusal("ana", db => db.crosses.put("new", cross("ana", "Pokkali"))).contains("parents")
+  expect refusal("ana", db => db.varieties.remove("N22")).contains("parents")
 }

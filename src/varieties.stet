@@ -39,6 +39,10 @@ export mutation remove(user: User, edit db: State, id: Text, seen: Seen<VarietyD
     fail calls.invalid("{saved.details.name} has a sowing, so it has to stay.")
   }
 
+  if db.crosses.count_by(it => it.parent, id) > 0 {
+    fail calls.invalid("{saved.details.name} is in a cross, so it has to stay.")
+  }
+
   db.varieties.remove(id)
 }
 

@@ -1,0 +1,87 @@
+// How each cross stands under a plan.
+import ./flowering { Period, Verdict }
+import ./plan { Cross, Plan }
+
+// When a variety is in flower, with a period for each of its sowings.
+pub fn periods_of(plan: Plan, variety_id: Str) -> List<Period> {
+  plan.sowings.filter(it => it.variety_id == variety_id).map(it => it.flowering)
+}
+
+pub fn verdict(plan: Plan, cross: Cross) -> Verdict {
+  // This is the brief's rule, for the sowings that the person is shown.
+  claim (result != :uncovered) == any female in plan.sowings {
+    any male in plan.sowings {
+      female.variety_id == cross.female_id
+        and male.variety_id == cross.male_id
+        and any day: Int { female.flowering.has(day) and male.flowering.has(day) }
+    }
+  }
+
+  (females, males) = (periods_of(plan, cross.female_id), periods_of(plan, cross.male_id))
+  flowering.verdict(females, males, plan.season.margin)
+}
+
+// The days on which the cross could be made, if its female were `slip` days late.
+pub fn shared_days(plan: Plan, cross: Cross, slip: Int = 0) -> List<Period> {
+  females = periods_of(plan, cross.female_id).map(it => it.shifted(slip))
+  flowering.shared(females, periods_of(plan, cross.male_id))
+}
+
+// A cross's verdict, unless time has overtaken it. The most urgent comes first.
+pub table Standing | label: Str {
+  uncovered        | "Not covered"
+  at_risk          | "At risk"
+  safe             | "Safe"
+  passed           | "Days passed"
+  made             | "Made"
+}
+
+pub fn standing(plan: Plan, cross: Cross) -> Standing {
+  if cross.made_on is not none { return :made }
+  if shared_days(plan, cross).last() is some(run) and run.last < plan.today.day_number() {
+    return :passed
+  }
+
+  match verdict(plan, cross) {
+    :uncovered => :uncovered
+    :at_risk => :at_risk
+    :safe => :safe
+  }
+}
+
+// Says why a cross has its verdict.
+pub fn reason(plan: Plan, cross: Cross) -> Text {
+  (females, males) = (periods_of(plan, cross.female_id), periods_of(plan, cross.male_id))
+  if females.is_empty() and males.is_empty() { return "Neither parent has a sowing" }
+  if females.is_empty() { return "{cross.female} has no sowing" }
+  if males.is_empty() { return "{cross.male} has no sowing" }
+  if not flowering.meet(females, males, 0) {
+    slip = smallest_slip(females, males, meets: true)
+    return "{cross.female} flowers {days(slip)} too {if slip > 0 { "early" } else { "late" }}"
+  }
+
+  slip = smallest_slip(females, males, meets: false)
+  if slip.abs() > plan.season.margin { return "Survives {days(slip.abs() - 1)} either way" }
+  direction = match (flowering.meet(females, males, -slip), slip > 0) {
+    (false, _) => "early or late"
+    (true, true) => "late"
+    (true, false) => "early"
+  }
+
+  "Lost if {cross.female} is {days(slip)} {direction}"
+}
+
+// The female's smallest slip at which the parents do or don't meet. If each has a sowing, there's
+// always one of each kind.
+fn smallest_slip(females: [Period], males: [Period], meets: Bool) -> Int {
+  require not females.is_empty() and not males.is_empty()
+
+  var slip = 0
+  while flowering.meet(females, males, slip) != meets {
+    slip = if slip > 0 { -slip } else { 1 - slip }
+  }
+
+  slip
+}
+
+fn days(slip: Int) -> Text { slip.abs().with_noun("day", "days") }

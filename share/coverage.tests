@@ -1,0 +1,80 @@
+import ./calendar { on }
+import ./details { Placement, SeasonDetails, VarietyDetails }
+import ./plan { Sowing, Variety }
+
+// A plan as it is on March 1, 2027. Each variety's id is its name, and each flowers for seven days.
+// A sowing's date is a month and a day.
+pub fn plan_of(varieties: [(Str, Int)], crosses: [(Str, Str)], sowings: [(Str, Str)]) -> Plan {
+  (first_sowing, last_sowing) = (on("2027-02-20"), on("2027-04-15"))
+  var made = Plan {
+    id: "dry",
+    season: SeasonDetails { name: "Dry", rows: 20, first_sowing, last_sowing },
+    today: on("2027-03-01"),
+    may_manage: true,
+    varieties: varieties.map(((name, days_to_flowering)) => Variety {
+      id: name,
+      details: VarietyDetails { name, days_to_flowering },
+      entered_by: "Ana",
+      may_change: true,
+    }),
+    crosses: crosses.map(((female, male)) => Cross {
+      id: "{female} {male}",
+      female_id: female,
+      female,
+      male_id: male,
+      male,
+      breeder: "Ana",
+      is_mine: true,
+    }),
+    sowings: [],
+  }
+
+  for i, (name, month_and_day) in sowings {
+    variety = made.variety(name) else panic("not listed")
+    date = on("2027-{month_and_day}")
+    made.sowings.push(Sowing {
+      id: "{i + 1}",
+      variety_id: name,
+      variety_name: name,
+      placement: Placement { row: i + 1, date },
+      stage: :planned,
+      flowering: flowering.period(variety.details, date.day_number()),
+    })
+  }
+
+  made
+}
+
+// N22 is 15 days quicker than IR64, so it has to be sown that much later to flower with it.
+fn judged(sowings: [(Str, Str)]) -> Text {
+  nursery = plan_of([("IR64", 85), ("N22", 70), ("Dular", 70)], [("IR64", "N22")], sowings)
+  "{standing(nursery, nursery.crosses[0]).label}: {reason(nursery, nursery.crosses[0])}"
+}
+
+test "a cross needs a sowing of each parent, and another variety's doesn't count" {
+  expect judged([]) == "Not covered: Neither parent has a sowing"
+  expect judged([("N22", "03-16"), ("N22", "03-17")]) == "Not covered: IR64 has no sowing"
+  expect judged([("IR64", "03-01"), ("Dular", "03-16")]) == "Not covered: N22 has no sowing"
+}
+
+test "a cross says how far it is from being won or lost" {
+  for (n22, expected) in [
+    ("03-07", "Not covered: IR64 flowers 3 days too late"),
+    ("03-10", "At risk: Lost if IR64 is 1 day late"),
+    ("03-13", "Safe: Survives 3 days either way"),
+    ("03-16", "Safe: Survives 6 days either way"),
+    ("03-20", "At risk: Lost if IR64 is 3 days early"),
+    ("03-23", "Not covered: IR64 flowers 1 day too early"),
+  ] {
+    expect judged([("IR64", "03-01"), ("N22", n22)]) == expected
+  }
+}
+
+test "a cross is only past once its last shared day is" {
+  var nursery =
+    plan_of([("IR64", 85), ("N22", 70)], [("IR64", "N22")], [("IR64", "03-01"), ("N22", "03-16")])
+  nursery.today = on("2027-05-31")
+  expect standing(nursery, nursery.crosses[0]) == :safe
+  nursery.today = on("2027-06-01")
+  expect standing(nursery, nursery.crosses[0]) == :passed
+}

@@ -1,0 +1,47 @@
+import calls { Seen }
+import server/scenarios
+import ./main { play }
+import ./nursery { figures, nursery }
+import ./seasons { dry_season }
+import ./varieties
+
+with scenarios
+
+test "a cross has two different parents from one season, and is entered once by each breeder" {
+  play(() => {
+    farm = nursery()
+    (ir64, n22) = (farm.variety("IR64"), farm.variety("N22"))
+    other_season = farm.mila.send(Server.seasons.add(dry_season()))
+    stranger = farm.ana.send(Server.varieties.add(other_season, figures("Dular", 72)))
+    _ = farm.ana.send(Server.crosses.add(ir64, n22))
+    for (male, reason) in [
+      (copy ir64, "Choose two different varieties."),
+      (stranger, "Both parents have to be in the same season."),
+      (Text("gone"), "That variety has been removed."),
+      (copy n22, "You've already entered IR64 × N22."),
+    ] {
+      expect farm.ana.send(Server.crosses.add(ir64, male)) fails e and e.message == reason
+    }
+
+    _ = farm.ana.send(Server.crosses.add(n22, ir64))
+    _ = farm.ben.send(Server.crosses.add(ir64, n22))
+    expect farm.plan().crosses.map(it => "{it.name()}, {it.breeder}")
+      == ["IR64 × N22, Ana", "IR64 × N22, Ben", "N22 × IR64, Ana"]
+  })
+}
+
+test "only its breeder can mark or withdraw a cross, and its parents stay until they do" {
+  play(() => {
+    farm = nursery()
+    id = farm.cross(farm.ana, "IR64", "N22")
+    for other in [copy farm.ben, copy farm.mila] {
+      expect other.send(Server.crosses.withdraw(id)) fails e and e.kind is :forbidden
+      expect other.send(Server.crosses.set_made(id, true)) fails e and e.kind is :forbidden
+    }
+
+    removing = Server.varieties.remove(farm.variety("N22"), Seen.of(figures("N22", 70)))
+    expect farm.ben.send(removing) fails e and e.message == "N22 is in a cross, so it has to stay."
+    farm.ana.send(Server.crosses.withdraw(id))
+    farm.ben.send(removing)
+  })
+}
