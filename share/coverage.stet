@@ -1,6 +1,7 @@
 // How each cross stands under a plan.
 import ./flowering { Period, Verdict }
 import ./plan { Cross, Plan }
+import ./words
 
 // When a variety is in flower, with a period for each of its sowings.
 pub fn periods_of(plan: Plan, variety_id: Str) -> List<Period> {
@@ -25,6 +26,12 @@ pub fn verdict(plan: Plan, cross: Cross) -> Verdict {
 pub fn shared_days(plan: Plan, cross: Cross, slip: Int = 0) -> List<Period> {
   females = periods_of(plan, cross.female_id).map(it => it.shifted(slip))
   flowering.shared(females, periods_of(plan, cross.male_id))
+}
+
+// As in "May 25–27 and Jun 2".
+pub fn shared_dates(plan: Plan, cross: Cross) -> Text {
+  runs = shared_days(plan, cross)
+  if runs.is_empty() { "None" } else { words.list(runs.map(run => run.dates())) }
 }
 
 // A cross's verdict, unless time has overtaken it. The most urgent comes first.

@@ -67,6 +67,7 @@ pub fn Plan.variety(self, id: Str) -> Variety? {
   copy try @varieties.first_where(it => it.id == id)
 }
 
+pub fn Plan.cross(self, id: Str) -> Cross? { copy try @crosses.first_where(it => it.id == id) }
 pub fn Plan.sowing(self, id: Str) -> Sowing? { copy try @sowings.first_where(it => it.id == id) }
 
 pub fn Plan.sowing_in(self, row: Int) -> Sowing? {

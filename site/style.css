@@ -34,3 +34,4 @@ main.season { max-width: 88rem }
 
 dialog.sowing-sheet { width: min(30rem, 100vw); max-width: none }
 .sowing-sheet section { padding-top: 1rem; border-top: 1px solid var(--border); --gap: .75rem }
+.slip-cell { flex-wrap: nowrap }

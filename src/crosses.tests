@@ -1,4 +1,5 @@
 import calls { Seen }
+import test_tabs { css }
 import server/scenarios
 import ./main { play }
 import ./nursery { figures, nursery }
@@ -43,5 +44,44 @@ test "only its breeder can mark or withdraw a cross, and its parents stay until 
     expect farm.ben.send(removing) fails e and e.message == "N22 is in a cross, so it has to stay."
     farm.ana.send(Server.crosses.withdraw(id))
     farm.ben.send(removing)
+  })
+}
+
+// ## Through the page
+
+test "the table shows each cross's shared days, and the slips that it survives" with test_tabs {
+  play(() => {
+    farm = nursery()
+    _ = farm.fill()
+    tab = farm.open(farm.ben, "/crosses")
+    expect tab.texts(css("td strong")) == ["N22 × Azucena", "Azucena × IR64", "IR64 × N22"]
+    expect tab.texts(css("td .badge")) == ["Not covered", "At risk", "Safe"]
+    expect tab.texts(css("td:nth-child(4)")) == ["None", "Jun 13", "May 31 – Jun 4"]
+    expect tab.texts(css(".reason")) == [
+      "N22 flowers 3 days too early",
+      "Lost if Azucena is 1 day early",
+      "Survives 4 days either way",
+    ]
+
+    // The first is only met if N22 is three days late, and the second unless Azucena is early.
+    expect [1, 2, 3].map(row => tab.count(css("tr:nth-child({row}) .survives"))) == [1, 4, 7]
+    expect tab.attribute(css("tr:nth-child(1) .survives"), "data-tip")
+      == "N22 3 days late: 1 shared day"
+  })
+}
+
+test "a breeder adds a cross, after picking one parent twice" with test_tabs {
+  play(() => {
+    farm = nursery()
+    tab = farm.open(farm.ana, "/crosses")
+    expect tab.is_visible("Add the crosses that you'd like to make.")
+    tab.click("Add a cross")
+    tab.type("Female parent", "IR64")
+    tab.type("Male parent", "IR64")
+    tab.click("Add")
+    expect tab.is_visible("Choose two different varieties.")
+    tab.type("Male parent", "N22")
+    tab.click("Add")
+    expect tab.texts(css("td strong")) == ["IR64 × N22"]
   })
 }

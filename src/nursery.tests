@@ -58,3 +58,16 @@ pub fn Nursery.sowing(self, id: Str) -> Sowing {
 
 // A sowing as a screen would show it now.
 pub fn Nursery.seen(self, id: Str) -> Seen<SowingFacts> { Seen.of(@sowing(id).facts()) }
+
+// Enters a cross with each verdict, and returns Ana's two. The sowings flower on these days:
+//
+//   row 1  IR64     May 29 – Jun 4
+//   row 2  N22      May 31 – Jun 6
+//   row 3  Azucena  Jun 9–13
+//   row 4  IR64     Jun 13–19
+pub fn Nursery.fill(self) -> (Text, Text) {
+  _ = (@sow("IR64", 1, "03-05"), @sow("N22", 2, "03-22"))
+  _ = (@sow("Azucena", 3, "03-01"), @sow("IR64", 4, "03-20"))
+  _ = @cross(@ben, "N22", "Azucena")
+  (@cross(@ana, "IR64", "N22"), @cross(@ana, "Azucena", "IR64"))
+}

@@ -1,5 +1,6 @@
 // The small labels that say where something stands.
 import time { Date }
+import ../../share/coverage { Standing }
 import ../../share/plan { Sowing }
 
 pub view StageBadge(sowing: Sowing, today: Date) {
@@ -9,4 +10,16 @@ pub view StageBadge(sowing: Sowing, today: Date) {
     :planned if sowing.placement.date == today => <span class="badge warning">"Sow today"</span>
     :planned => <span class="badge">"Planned"</span>
   }
+}
+
+table tone(standing: Standing) -> Literal {
+  :uncovered => "danger"
+  :at_risk   => "warning"
+  :safe      => "success"
+  :passed    => "muted"
+  :made      => "hue-2"
+}
+
+pub view StandingBadge(standing: Standing) {
+  <span class="badge {tone(standing)}">{standing.label}</span>
 }

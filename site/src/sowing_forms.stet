@@ -9,6 +9,7 @@ import ../../share/flowering
 import ../../share/plan { Plan, Sowing }
 import ../../src/sowings
 import ./layout { Field, FormButtons }
+import ./variety_forms { VarietyOptions }
 
 // What the form for a new sowing starts with.
 pub data Proposal { variety_id: Text? = none, row: Int? = none, date: Date? = none }
@@ -32,10 +33,7 @@ pub view NewSowingDialog(plan: Plan, proposal: Proposal, on.close) {
       <label>
         "Variety"
         <select name="variety_id" value={edit @variety_id} required autofocus>
-          <option value="">"Choose…"</option>
-          for variety in plan.varieties {
-            <option value={variety.id}>{variety.details.name}</option>
-          }
+          <VarietyOptions plan={plan}/>
         </select>
       </label>
       <div class="pair">

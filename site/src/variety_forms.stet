@@ -63,3 +63,11 @@ view VarietyFields(edit variety: Draft<VarietyDetails>) {
     />
   </div>
 }
+
+// The options of a select that picks a variety by its id.
+pub view VarietyOptions(plan: Plan) {
+  <option value="">"Choose…"</option>
+  for variety in plan.varieties {
+    <option value={variety.id}>{variety.details.name}</option>
+  }
+}
