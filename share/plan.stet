@@ -70,6 +70,10 @@ pub fn Plan.variety(self, id: Str) -> Variety? {
 pub fn Plan.cross(self, id: Str) -> Cross? { copy try @crosses.first_where(it => it.id == id) }
 pub fn Plan.sowing(self, id: Str) -> Sowing? { copy try @sowings.first_where(it => it.id == id) }
 
+pub fn Plan.parents(self, cross: Cross) -> List<Variety> {
+  [@variety(cross.female_id), @variety(cross.male_id)].filter_map(it => copy it)
+}
+
 pub fn Plan.sowing_in(self, row: Int) -> Sowing? {
   copy try @sowings.first_where(it => it.placement.row == row)
 }

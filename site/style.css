@@ -21,7 +21,13 @@
 .sign-in-again::backdrop { background: var(--background) }
 fieldset[name=code] { display: contents }
 
+/* A season's screens are wider than the look's usual page, and the bar lines up with them. */
 main.season { max-width: 88rem }
+.stats dd { font-family: var(--font-sans) }
+@media (width >= 48rem) {
+  .shell > header { padding-inline: max(2.5rem, (100% - 83rem) / 2) }
+}
+
 .row.tight { --gap: .25rem; flex-wrap: nowrap }
 
 /* A few labeled values, side by side. */

@@ -20,6 +20,19 @@ export query get(user: User, db: State, now: Now, season_id: Text) -> Plan {
   }
 }
 
+// The earliest season that still has something to sow or to flower, or else the latest.
+export query current_season(user: User, db: State, now: Now) -> Text? {
+  today = calendar.today(now)
+  in_order =
+    access.seasons(db, user).sorted_by(((_, season)) => season.details.first_sowing.day_number())
+  for (id, season) in in_order {
+    if today <= season.details.last_sowing { return id }
+    if sowings(db, user, id).any(it => today.day_number() <= it.flowering.last) { return id }
+  }
+
+  copy (try in_order.last()).0
+}
+
 fn varieties(db: State, user: User, season_id: Str) -> List<Variety> {
   listed = access.varieties(db, season_id).map(((id, saved)) => Variety {
     id,

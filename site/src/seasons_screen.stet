@@ -4,6 +4,7 @@ import router
 import ../../share/calendar
 import ../../share/details { SeasonDetails }
 import ../../src/account
+import ../../src/plans
 import ../../src/seasons { ListedSeason }
 import ./layout { Shell }
 import ./season_forms { EditSeasonDialog, NewSeasonDialog }
@@ -43,7 +44,7 @@ view SeasonRow(season: ListedSeason, is_manager: Bool) {
 
   <li>
     <div>
-      <a href="/seasons/{season.id}/varieties">{season.details.name}</a>
+      <a href="/seasons/{season.id}">{season.details.name}</a>
       <small>{summary(season.details)}</small>
     </div>
     if is_manager {
@@ -61,8 +62,13 @@ pub fn summary(season: SeasonDetails) -> Text {
   "Sowing {days} · {season.rows.with_noun("row", "rows")} · margin of {margin}"
 }
 
+// The app's own address leads to the current season.
 view Home() at "/" in Shell {
-  task go_on { router.replace("/seasons") }
+  live current = await Server.plans.current_season()
+
+  task go_on {
+    if @current is some(id) { router.replace("/seasons/{id}") } else { router.replace("/seasons") }
+  }
 
   <title>"Same Day"</title>
 }
