@@ -35,9 +35,6 @@ main.season { max-width: 88rem }
 .facts dt { color: var(--muted-foreground); font-size: .8rem }
 .facts dd { margin: 0; font-size: 1.05rem; font-weight: 600 }
 
-/* What a change would do, shown while its form is filled in. */
-.forecast { display: grid; gap: .5rem; padding: .75rem; border-radius: var(--radius); background: var(--secondary) }
-
 dialog.sowing-sheet { width: min(30rem, 100vw); max-width: none }
 .sowing-sheet section { padding-top: 1rem; border-top: 1px solid var(--border); --gap: .75rem }
 .slip-cell { flex-wrap: nowrap }

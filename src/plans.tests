@@ -63,3 +63,42 @@ test "the app opens on the season that's under way, until its last flowers are o
     expect tab.is_visible("Nothing is planned for this season yet")
   })
 }
+
+test "sliding a parent early or late moves its bars, and says which crosses survive" {
+  play(() => {
+    farm = nursery()
+    _ = farm.fill()
+    tab = farm.open(farm.ana)
+    tab.type("What if", "Azucena")
+    tab.type("Days late", "2")
+    expect tab.texts(css(".outcomes .badge"))
+      == ["Azucena × IR64 survives", "N22 × Azucena still isn't covered"]
+    tab.type("Days late", "-3")
+    expect tab.texts(css(".outcomes .badge"))
+      == ["Azucena × IR64 is lost", "N22 × Azucena becomes covered"]
+    expect tab.texts(css(".lane .dates"))
+      == ["Jun 6–10", "May 29 – Jun 4", "Jun 13–19", "May 31 – Jun 6"]
+
+    // The real plan hasn't changed.
+    expect tab.texts(css(".stats dd")) == ["1", "1", "1", "2 of 6"]
+    tab.click("Draw Azucena × IR64, for Ana")
+    expect tab.texts(css(".lane .dates")) == ["Jun 9–13", "May 29 – Jun 4", "Jun 13–19"]
+  })
+}
+
+test "the manager sees what a sowing holds up, and what moving it would do" {
+  play(() => {
+    farm = nursery()
+    _ = farm.fill()
+    tab = farm.open(farm.mila)
+    tab.click("Row 2, N22, flowers May 31 – Jun 6")
+    expect tab.texts(css(".dependents .cross")) == ["IR64 × N22 Ana"]
+    expect tab.texts(css(".dependents .badge")) == ["Safe", "Not covered"]
+
+    // It would then flower from June 4 to 10.
+    tab.click("Move…")
+    tab.type(css("input[type=date]"), "2027-03-26")
+    expect tab.texts(css(".forecast .cross")) == ["IR64 × N22 Ana", "N22 × Azucena Ben"]
+    expect tab.texts(css(".forecast .badge")) == ["Safe", "At risk", "Not covered", "At risk"]
+  })
+}

@@ -1,13 +1,13 @@
 // A season's first screen: the flowering periods, beside the crosses that depend on them.
 import icons { Icon }
 import ../../share/coverage { Standing }
-import ../../share/plan { Cross, Plan, Variety }
+import ../../share/plan { Plan }
 import ../../src/plans
 import ./badges { StandingBadge }
+import ./chart { Chart }
 import ./season_layout { Heading, SeasonShell }
 import ./sowing_forms { NewSowingDialog, Proposal }
 import ./sowing_sheet { SowingSheet }
-import ./timeline { Legend, Timeline }
 
 view PlanScreen(season_id: Text) at "/seasons/{season_id}" in SeasonShell {
   live plan = await Server.plans.get(season_id)
@@ -73,43 +73,6 @@ view Totals(plan: Plan) {
     }
     <div><dt>"Free rows"</dt><dd>"{plan.free_rows().size} of {plan.season.rows}"</dd></div>
   </dl>
-}
-
-// Only the chosen cross's parents are drawn, or else every variety that's sown or wanted.
-fn drawn_varieties(plan: Plan, chosen: Cross?) -> List<Variety> {
-  if chosen is some(cross) { return plan.parents(cross) }
-  plan.varieties.filter(variety => {
-    plan.crosses.any(it => it.has_parent(variety.id))
-      or plan.sowings.any(it => it.variety_id == variety.id)
-  })
-}
-
-view Chart(plan: Plan, chosen: Cross?, on.open: Text, on.show_all) {
-  var shows_growth = false
-  live marked = if chosen is some(cross) { coverage.shared_days(plan, cross) } else { [] }
-
-  <section class="card stack chart">
-    <header class="row">
-      <h2>{chosen?.name() else "All parents"}</h2>
-      if chosen is not none {
-        <button class="link" on.click={on.show_all()}>"Show all parents"</button>
-      }
-      <div class="segmented end" role="group" aria-label="Days to show">
-        <button aria-pressed={not @shows_growth} on.click={@shows_growth = false}>
-          "Flowering"
-        </button>
-        <button aria-pressed={@shows_growth} on.click={@shows_growth = true}>"From sowing"</button>
-      </div>
-    </header>
-    <Timeline
-      plan={plan}
-      varieties={drawn_varieties(plan, chosen)}
-      axis={timeline.axis_for(plan, plan.sowings, @shows_growth)}
-      marked={@marked}
-      on.open={on.open(value)}
-    />
-    <Legend margin={plan.season.margin}/>
-  </section>
 }
 
 view CrossList(plan: Plan, edit chosen_id: Text) {

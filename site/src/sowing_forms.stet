@@ -3,11 +3,10 @@ import calls
 import editing { Draft }
 import time { Date }
 import widgets/dialog
-import ../../share/calendar
 import ../../share/details { Placement, PlanDate }
-import ../../share/flowering
 import ../../share/plan { Plan, Sowing }
 import ../../src/sowings
+import ./forecast { Forecast }
 import ./layout { Field, FormButtons }
 import ./variety_forms { VarietyOptions }
 
@@ -64,7 +63,12 @@ pub view MoveForm(plan: Plan, sowing: Sowing, on.close) {
       <Field label="Sowing date" type="date" value={edit @draft.date} required autofocus/>
       <Field label="Row" type="number" value={edit @draft.row} required/>
     </div>
-    <Forecast plan={plan} variety_id={sowing.variety_id} date={@draft.date.value()}/>
+    <Forecast
+      plan={plan}
+      variety_id={sowing.variety_id}
+      date={@draft.date.value()}
+      replaces={sowing.id}
+    />
     <FormButtons accept="Move it" on.cancel={on.close()}/>
   </form>
 }
@@ -88,18 +92,7 @@ pub view MarkSownForm(plan: Plan, sowing: Sowing, on.close) {
       required
       autofocus
     />
-    <Forecast plan={plan} variety_id={sowing.variety_id} date={@date}/>
+    <Forecast plan={plan} variety_id={sowing.variety_id} date={@date} replaces={sowing.id}/>
     <FormButtons accept="Mark as sown" on.cancel={on.close()}/>
   </form>
-}
-
-// What would come of sowing that variety on that date.
-view Forecast(plan: Plan, variety_id: Str, date: PlanDate?) {
-  variety = plan.variety(variety_id) else return
-  day = date else return
-  period = flowering.period(variety.details, day.day_number())
-
-  <div class="forecast" role="status">
-    <p>"Sown on {calendar.short(day)}, it flowers " <strong>{period.dates()}</strong> "."</p>
-  </div>
 }

@@ -4,10 +4,12 @@ import icons { Icon }
 import widgets/dialog
 import ../../share/calendar
 import ../../share/plan { Plan, Sowing }
+import ../../share/what_if
 import ../../share/words
 import ../../src/sowings
 import ./badges { StageBadge }
 import ./claim_views { ClaimList }
+import ./forecast { ChangeList }
 import ./sowing_forms { MarkSownForm, MoveForm }
 
 pub view SowingSheet(plan: Plan, id: Text, on.close) {
@@ -28,6 +30,7 @@ pub view SowingSheet(plan: Plan, id: Text, on.close) {
           <div><dt>"Sowing date"</dt><dd>{calendar.short(sowing.placement.date)}</dd></div>
           <div><dt>"In flower"</dt><dd>{sowing.flowering.dates()}</dd></div>
         </dl>
+        <Dependents plan={plan} sowing={sowing}/>
         <ClaimList sowing={sowing}/>
         if plan.may_manage {
           <ManagerTools key={sowing.id} plan={plan} sowing={sowing} on.remove={on.close()}/>
@@ -37,6 +40,19 @@ pub view SowingSheet(plan: Plan, id: Text, on.close) {
       }
     </div>
   </dialog.Sheet>
+}
+
+view Dependents(plan: Plan, sowing: Sowing) {
+  live changes = what_if.changes(plan, what_if.without(plan, sowing.id))
+
+  <section class="stack dependents">
+    <h3>"Without this sowing"</h3>
+    if @changes.is_empty() {
+      <p class="muted">"No cross would be worse off."</p>
+    } else {
+      <ChangeList changes={@changes}/>
+    }
+  </section>
 }
 
 type Tool = move | mark_sown

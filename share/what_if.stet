@@ -1,0 +1,46 @@
+// Plans that differ from the real one in a single way, and what each would do to the crosses.
+import ./coverage { Standing }
+import ./details { Placement, PlanDate }
+import ./flowering
+import ./plan { Cross, Plan, Sowing, Variety }
+
+// Every sowing of the variety flowers that many days late, or early if it's negative.
+pub fn slipped(take plan: Plan, variety_id: Str, days_late: Int) -> Plan {
+  for edit sowing in plan.sowings {
+    if sowing.variety_id == variety_id { sowing.flowering = sowing.flowering.shifted(days_late) }
+  }
+
+  plan
+}
+
+pub fn without(take plan: Plan, sowing_id: Str) -> Plan {
+  plan.sowings.retain(it => it.id != sowing_id)
+  plan
+}
+
+// There's one more sowing, which has no id. Its row makes no difference to any cross.
+pub fn with_sowing(take plan: Plan, variety: Variety, date: PlanDate) -> Plan {
+  plan.sowings.push(Sowing {
+    id: "",
+    variety_id: variety.id,
+    variety_name: variety.details.name,
+    placement: Placement { row: 1, date },
+    stage: :planned,
+    flowering: flowering.period(variety.details, date.day_number()),
+  })
+
+  plan
+}
+
+pub data Change { cross: Cross, from: Standing, to: Standing }
+
+// The crosses that stand differently under the other plan.
+pub fn changes(plan: Plan, other: Plan) -> List<Change> {
+  all = plan.crosses.map(cross => Change {
+    cross,
+    from: coverage.standing(plan, cross),
+    to: coverage.standing(other, cross),
+  })
+
+  all.filter(change => change.from != change.to)
+}

@@ -1,0 +1,60 @@
+// The card that holds the plan's timeline, with its controls.
+import ../../share/coverage
+import ../../share/plan { Cross, Plan, Variety }
+import ../../share/what_if
+import ./slip_tester { SlipTester }
+import ./timeline { Legend, Timeline }
+
+// Only the chosen cross's parents are drawn, or else every variety that's sown or wanted.
+fn drawn_varieties(plan: Plan, chosen: Cross?) -> List<Variety> {
+  if chosen is some(cross) { return plan.parents(cross) }
+  plan.varieties.filter(variety => {
+    plan.crosses.any(it => it.has_parent(variety.id))
+      or plan.sowings.any(it => it.variety_id == variety.id)
+  })
+}
+
+pub view Chart(plan: Plan, chosen: Cross?, on.open: Text, on.show_all) {
+  var shows_growth = false
+  var slipping_id = ""
+  var days_late = 0
+  live varieties = drawn_varieties(plan, chosen)
+  live slipped = what_if.slipped(plan, @slipping_id, @days_late)
+  live marked = if chosen is some(cross) { coverage.shared_days(@slipped, cross) } else { [] }
+
+  // A slip that was tried for one cross shouldn't shift the next one's bars.
+  task start_afresh {
+    restart on chosen?.id
+
+    (@slipping_id, @days_late) = ("", 0)
+  }
+
+  <section class="card stack chart">
+    <header class="row">
+      <h2>{chosen?.name() else "All parents"}</h2>
+      if chosen is not none {
+        <button class="link" on.click={on.show_all()}>"Show all parents"</button>
+      }
+      <div class="segmented end" role="group" aria-label="Days to show">
+        <button aria-pressed={not @shows_growth} on.click={@shows_growth = false}>
+          "Flowering"
+        </button>
+        <button aria-pressed={@shows_growth} on.click={@shows_growth = true}>"From sowing"</button>
+      </div>
+    </header>
+    <SlipTester
+      plan={plan}
+      varieties={@varieties}
+      variety_id={edit @slipping_id}
+      days_late={edit @days_late}
+    />
+    <Timeline
+      plan={@slipped}
+      varieties={@varieties}
+      axis={timeline.axis_for(plan, plan.sowings, @shows_growth)}
+      marked={@marked}
+      on.open={on.open(value)}
+    />
+    <Legend margin={plan.season.margin}/>
+  </section>
+}

@@ -1,0 +1,68 @@
+// Lets someone slide one parent early or late, and says which of its crosses would survive.
+import ../../share/coverage
+import ../../share/plan { Cross, Plan, Variety }
+import ../../share/what_if
+import ../../share/words
+
+pub view SlipTester(plan: Plan, varieties: [Variety], edit variety_id: Text, edit days_late: Int) {
+  live is_chosen = varieties.any(it => it.id == @variety_id)
+
+  <div class="tester">
+    <div class="row">
+      <label>
+        "What if"
+        <select value={edit @variety_id}>
+          <option value="">"a parent…"</option>
+          for variety in varieties {
+            <option value={variety.id}>{variety.details.name}</option>
+          }
+        </select>
+      </label>
+      <span aria-hidden="true">"flowers"</span>
+      <input
+        type="range"
+        aria-label="Days late"
+        aria-valuetext={words.slip(@days_late)}
+        min="-7"
+        max="7"
+        disabled={not @is_chosen}
+        value={edit @days_late}
+      />
+      <strong class="slip">
+        {if @is_chosen { words.slip(@days_late) } else { "early or late" }} "?"
+      </strong>
+    </div>
+    if @is_chosen {
+      <Outcomes plan={plan} variety_id={@variety_id} days_late={@days_late}/>
+    }
+  </div>
+}
+
+view Outcomes(plan: Plan, variety_id: Str, days_late: Int) {
+  live slipped = what_if.slipped(plan, variety_id, days_late)
+  live crosses = plan.crosses.filter(it => it.has_parent(variety_id) and it.made_on is none)
+
+  <p class="outcomes" role="status">
+    if @crosses.is_empty() { "No cross is waiting for this variety." }
+    for cross in @crosses {
+      outcome = outcome_of(is_covered(plan, cross), is_covered(@slipped, cross))
+      <span class="badge {outcome.tone}">"{cross.name()} {outcome.words}"</span>
+    }
+  </p>
+}
+
+fn is_covered(plan: Plan, cross: Cross) -> Bool { coverage.verdict(plan, cross) != :uncovered }
+
+table Outcome | words: Str            | tone: Literal {
+  survives    | "survives"            | "success"
+  lost        | "is lost"             | "danger"
+  gained      | "becomes covered"     | "success"
+  missed      | "still isn't covered" | "muted"
+}
+
+table outcome_of(was_covered: Bool, is_covered_now: Bool) -> Outcome {
+  true  | true  => :survives
+  true  | false => :lost
+  false | true  => :gained
+  false | false => :missed
+}
