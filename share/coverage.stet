@@ -56,6 +56,10 @@ pub fn standing(plan: Plan, cross: Cross) -> Standing {
   }
 }
 
+pub fn needs_help(plan: Plan, cross: Cross) -> Bool {
+  cross.made_on is none and verdict(plan, cross) != :safe
+}
+
 // Says why a cross has its verdict.
 pub fn reason(plan: Plan, cross: Cross) -> Text {
   (females, males) = (periods_of(plan, cross.female_id), periods_of(plan, cross.male_id))

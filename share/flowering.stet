@@ -1,9 +1,13 @@
 // When a sowing flowers, and whether two parents meet. Days are day numbers, as in `time.Date`.
+import time { DayNumber }
 import ./calendar
 import ./details { Margin, VarietyDetails }
 
+// This is far wider than the calendar. It only lets proofs know that a sum of days can't overflow.
+type Day = Int where -100_000_000 <= it <= 100_000_000
+
 // A run of days, which includes both of its ends.
-pub data Period { first: Int, last: Int } where first <= last
+pub data Period { first: Day, last: Day } where first <= last
 
 pub fn Period.has(self, day: Int) -> Bool { @first <= day <= @last }
 pub fn Period.days(self) -> Int { @last - @first + 1 }
@@ -17,7 +21,7 @@ pub fn Period.dates(self) -> Text {
 }
 
 // When a variety is in flower if it's sown on that day.
-pub fn period(variety: VarietyDetails, sown: Int) -> Period {
+pub fn period(variety: VarietyDetails, sown: DayNumber) -> Period {
   claim result.first - sown == variety.days_to_flowering
   claim result.last - result.first + 1 == variety.flowering_days
 

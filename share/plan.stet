@@ -1,6 +1,6 @@
 // A season's plan, as the server sends it to one person. Each field that begins with `may_` is the
 // server's answer for that person.
-import time { Date }
+import time { Date, DayNumber }
 import ./details { Placement, SeasonDetails, Stage, VarietyDetails }
 import ./flowering { Period }
 
@@ -33,6 +33,10 @@ pub fn Cross.name(self) -> Text { "{@female} × {@male}" }
 
 pub fn Cross.has_parent(self, variety_id: Str) -> Bool {
   @female_id == variety_id or @male_id == variety_id
+}
+
+pub fn Cross.partner_of(self, variety_id: Str) -> Text {
+  if @female_id == variety_id { @male_id } else { @female_id }
 }
 
 pub data Sowing {
@@ -91,4 +95,11 @@ pub fn Plan.free_rows(self) -> List<Int> {
 // The first day for which a new sowing can be planned. It's after the last once the season is over.
 pub fn Plan.next_sowing_day(self) -> Date {
   if @today < @season.first_sowing { @season.first_sowing } else { @today }
+}
+
+// Every such day, as a day number.
+pub fn Plan.sowing_days_left(self) -> List<DayNumber> {
+  var days = List<DayNumber>()
+  for day in @next_sowing_day().day_number()..=@season.last_sowing.day_number() { days.push(day) }
+  days
 }

@@ -102,3 +102,37 @@ test "the manager sees what a sowing holds up, and what moving it would do" {
     expect tab.texts(css(".forecast .badge")) == ["Safe", "At risk", "Not covered", "At risk"]
   })
 }
+
+test "following the suggestions takes an empty nursery to one in which every cross is safe" {
+  play(() => {
+    farm = nursery()
+    _ = (farm.cross(farm.ana, "IR64", "N22"), farm.cross(farm.ben, "Azucena", "IR64"))
+    tab = farm.open(farm.mila)
+
+    // Azucena flowers from June 9 to 13 at the soonest, so the others have to start then too.
+    for expected in ["IR64 on Mar 16", "N22 on Mar 31", "Azucena on Mar 1"] {
+      expect tab.texts(css(".headline")) == [Text(expected)]
+      tab.click("Plan this sowing…")
+      tab.click("Add to the plan")
+    }
+
+    expect tab.texts(css(".stats dd")) == ["0", "0", "2", "3 of 6"]
+    expect tab.is_visible("No more sowings are needed.")
+  })
+}
+
+test "the suggestion names the crosses that it helps, and says if there's no row for it" {
+  play(() => {
+    farm = nursery(rows: 4)
+    _ = farm.fill()
+    tab = farm.open(farm.mila)
+
+    // No sowing helps two crosses, and covering one comes before making one safe. March 29 is the
+    // first day from which N22 shares all of Azucena's days, June 9 to 13.
+    expect tab.texts(css(".headline")) == ["N22 on Mar 29"]
+    expect tab.texts(css(".advice .cross")) == ["N22 × Azucena Ben"]
+    expect tab.texts(css(".advice .badge")) == ["Not covered", "Safe"]
+    expect tab.is_visible("Every row is taken, so one would have to be freed first.")
+    expect not tab.is_visible("Plan this sowing…")
+  })
+}

@@ -3,6 +3,7 @@ import icons { Icon }
 import ../../share/coverage { Standing }
 import ../../share/plan { Plan }
 import ../../src/plans
+import ./advice_card { AdviceCard }
 import ./badges { StandingBadge }
 import ./chart { Chart }
 import ./season_layout { Heading, SeasonShell }
@@ -35,6 +36,7 @@ view PlanScreen(season_id: Text) at "/seasons/{season_id}" in SeasonShell {
         on.show_all={@chosen_id = ""}
       />
       <aside class="stack">
+        <AdviceCard plan={@plan} on.propose={@proposal = value}/>
         <CrossList plan={@plan} chosen_id={edit @chosen_id}/>
       </aside>
     </div>

@@ -1,0 +1,149 @@
+// Finds the extra sowing that would help the most crosses, by trying each variety on each sowing
+// day that's left. A sowing helps a cross if it covers it, or makes it safe.
+import time { DayNumber }
+import ./coverage
+import ./details { Margin }
+import ./flowering { Period, share_a_day }
+import ./plan { Cross, Plan, Variety }
+
+// `covered` is how many of the helped crosses weren't covered before.
+pub data Suggestion {
+  variety: Variety,
+  day: DayNumber,
+  helped: Int,
+  covered: Int,
+  shared_days: Int,
+}
+
+// Higher is better. What follows `helped` only breaks ties.
+fn Suggestion.merit(self) -> (Int, Int, Int, Int) { (@helped, @covered, @shared_days, -@day) }
+
+// Each variety's best day, with the most helpful first. A variety that can't help is left out.
+pub fn suggestions(plan: Plan) -> List<Suggestion> {
+  claim every suggestion in result {
+    plan.sowing_days_left().has(suggestion.day)
+      and suggestion.helped > 0
+      and suggestion.helped == crosses_helped(plan, suggestion.variety, suggestion.day)
+  }
+
+  // No other sowing would help more than the first, and there's none only if nothing would help.
+  claim every variety in plan.varieties {
+    every day in plan.sowing_days_left() {
+      crosses_helped(plan, variety, day) <= (result.first()?.helped else 0)
+    }
+  }
+
+  best = plan.varieties.filter_map(variety => best_day(plan, variety))
+  best.filter(it => it.helped > 0).sorted_by(it => it.merit()).reversed()
+}
+
+fn best_day(plan: Plan, variety: Variety) -> Suggestion? {
+  claim if result is some(best) {
+    plan.sowing_days_left().has(best.day)
+      and best.variety == variety
+      and best.helped == crosses_helped(plan, variety, best.day)
+  }
+
+  claim every day in plan.sowing_days_left() {
+    result is some(best) and crosses_helped(plan, variety, day) <= best.helped
+  }
+
+  needs = needs_of(plan, variety)
+  tried = plan.sowing_days_left().map(day => try_day(needs, variety, day))
+  copy try tried.max_by(it => it.merit())
+}
+
+fn try_day(needs: [Need], variety: Variety, day: DayNumber) -> Suggestion {
+  claim result.variety == variety and result.day == day
+  claim result.helped == needs.count(it => it.is_helped_by(flowering.period(variety.details, day)))
+
+  extra = flowering.period(variety.details, day)
+  helped = needs.filter(it => it.is_helped_by(extra))
+  Suggestion {
+    variety,
+    day,
+    helped: helped.size,
+    covered: helped.count(it => not flowering.meet(it.own, it.partners, 0)),
+    shared_days: helped.sum(it => flowering.shared([extra], it.partners).sum(run => run.days())),
+  }
+}
+
+// A cross that isn't safe yet, as it looks from one of its parents. It makes no difference to a
+// verdict which parent is the female.
+data Need { own: List<Period>, partners: List<Period>, margin: Margin }
+
+fn needs_of(plan: Plan, variety: Variety) -> List<Need> {
+  claim every day: DayNumber {
+    result.count(it => it.is_helped_by(flowering.period(variety.details, day)))
+      == crosses_helped(plan, variety, day)
+  }
+
+  plan.crosses
+    .filter(cross => cross.has_parent(variety.id) and coverage.needs_help(plan, cross))
+    .map(cross => need(plan, cross, variety.id))
+}
+
+fn need(plan: Plan, cross: Cross, variety_id: Str) -> Need {
+  Need {
+    own: coverage.periods_of(plan, variety_id),
+    partners: coverage.periods_of(plan, cross.partner_of(variety_id)),
+    margin: plan.season.margin,
+  }
+}
+
+fn Need.is_helped_by(self, extra: Period) -> Bool {
+  spec is_newly_covered =
+    not share_a_day(@own, 0, @partners, 0) and share_a_day([extra], 0, @partners, 0)
+  spec is_safe = every slip in -@margin..=@margin {
+    share_a_day(@own, slip, @partners, 0) or share_a_day([extra], slip, @partners, 0)
+  }
+
+  claim result == (is_newly_covered or is_safe)
+
+  if flowering.meet([extra], @partners, 0) and not flowering.meet(@own, @partners, 0) {
+    return true
+  }
+
+  for slip in -@margin..=@margin {
+    if not flowering.meet(@own, @partners, slip) and not flowering.meet([extra], @partners, slip) {
+      return false
+    }
+  }
+
+  true
+}
+
+spec fn crosses_helped(plan: Plan, variety: Variety, day: DayNumber) -> Int {
+  plan.crosses.count(cross => {
+    cross.has_parent(variety.id)
+      and coverage.needs_help(plan, cross)
+      and need(plan, cross, variety.id).is_helped_by(flowering.period(variety.details, day))
+  })
+}
+
+// A first sowing for crosses that have neither parent in the plan, which no one sowing can cover.
+// `partners` is how many of them could then be completed with a sowing that starts to flower on the
+// same day.
+pub data Opening { variety: Variety, day: DayNumber, partners: Int }
+
+pub fn opening(plan: Plan) -> Opening? {
+  days = plan.sowing_days_left()
+  (first, last) = (try days.first(), try days.last())
+  bare = plan.crosses.filter(cross => {
+    cross.made_on is none and not plan.sowings.any(it => cross.has_parent(it.variety_id))
+  })
+
+  var openings = List<Opening>()
+  for variety in plan.varieties {
+    delays = bare
+      .filter(cross => cross.has_parent(variety.id))
+      .filter_map(cross => plan.variety(cross.partner_of(variety.id)))
+      .map(partner => variety.details.days_to_flowering - partner.details.days_to_flowering)
+    for day in days {
+      partners = delays.count(delay => first <= day + delay <= last)
+      if partners > 0 { openings.push(Opening { variety, day, partners }) }
+    }
+  }
+
+  copy try openings.max_by(it => (it.partners, -it.day))
+}

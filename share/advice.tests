@@ -1,0 +1,106 @@
+import ./calendar { on }
+import ./coverage { plan_of }
+
+const parents: [(Str, Int)] = [("IR64", 85), ("N22", 70), ("Azucena", 100), ("Dular", 80)]
+
+fn advised(plan: Plan) -> List<Text> {
+  suggestions(plan).map(it => {
+    "{it.variety.id} on {calendar.short(calendar.date_of(it.day))} helps {it.helped}"
+  })
+}
+
+test "one sowing between two partners beats a perfect match with either" {
+  // IR64 flowers from May 25 to 31, and Dular from June 6 to 12.
+  crosses = [("IR64", "N22"), ("N22", "Dular")]
+  nursery = plan_of(parents, crosses, [("IR64", "03-01"), ("Dular", "03-18")])
+  expect advised(nursery) == ["N22 on Mar 22 helps 2"]
+}
+
+test "of the days that help as many crosses, the one with the most shared days wins" {
+  expect advised(plan_of(parents, [("IR64", "N22")], [("IR64", "03-01")]))
+    == ["N22 on Mar 16 helps 1"]
+}
+
+test "a day that has passed isn't suggested, and nor is one after the season" {
+  var nursery = plan_of(parents, [("IR64", "N22")], [("IR64", "03-01")])
+  nursery.today = on("2027-03-20")
+  expect advised(nursery) == ["N22 on Mar 20 helps 1"]
+  nursery.today = on(each("2027-03-23", "2027-04-16"))
+  expect advised(nursery).is_empty()
+}
+
+test "a cross that's safe or made needs nothing" {
+  expect advised(plan_of(parents, [("IR64", "N22")], [("IR64", "03-01"), ("N22", "03-16")]))
+    .is_empty()
+  var nursery = plan_of(parents, [("IR64", "N22")], [("IR64", "03-01")])
+  nursery.crosses[0].made_on = on("2027-03-01")
+  expect advised(nursery).is_empty()
+}
+
+test "an empty plan opens with the busiest parent, late enough for its slowest partner" {
+  first = opening(plan_of(parents, [("IR64", "N22"), ("Azucena", "IR64")], [])) else panic("none")
+  expect (first.variety.id, first.partners) == ("IR64", 2)
+  expect calendar.date_of(first.day) == on("2027-03-16")
+  expect opening(plan_of(parents, [("IR64", "N22")], [("N22", "03-05")])) is none
+}
+
+// ## A slow model, which goes a day at a time and shares no code with the search
+
+type Parent = Int where 0 <= it <= 3
+type DayInMarch = Int where 1 <= it <= 31
+
+fn is_in_flower(sowings: [(Int, Int)], parent: Int, day: Int) -> Bool {
+  sowings.any(((sown, on_day)) => sown == parent and 0 <= day - on_day - parents[parent].1 < 7)
+}
+
+// 0 is for a cross that isn't covered, 1 for one at risk, and 2 for one that's safe.
+fn grade(sowings: [(Int, Int)], female: Int, male: Int) -> Int {
+  survived = [-3, -2, -1, 0, 1, 2, 3].filter(late => {
+    var is_met = false
+    for day in 60..160 {
+      if is_in_flower(sowings, female, day) and is_in_flower(sowings, male, day - late) {
+        is_met = true
+      }
+    }
+
+    is_met
+  })
+
+  if survived.size == 7 { 2 } else if survived.has(0) { 1 } else { 0 }
+}
+
+test "the first suggestion helps as many crosses as any sowing could" (
+  pairs: [(Parent, Parent); 4],
+  planned: [(Parent, DayInMarch)?; 4],
+) {
+  set_time_limit(2m)
+  crosses = pairs.filter(((female, male)) => female != male)
+  sowings = planned.filter_map(it => it.map(((parent, day)) => (Int(parent), Int(day))))
+  dated = sowings.map(((parent, day)) => (parent, Text("03-{day.zero_pad(2)}")))
+  nursery = plan_of(
+    parents,
+    crosses.map(((female, male)) => (parents[female].0, parents[male].0)),
+    dated.map(it => (parents[it.0].0, it.1[..])),
+  )
+
+  grades = crosses.map(((female, male)) => (female, male, grade(sowings, female, male)))
+  first = copy suggestions(nursery).first()
+  var most = 0
+  for parent in 0..4 {
+    for day in 1..=46 {  // That's March 1 to April 15.
+      more = sowings + [(parent, day)]
+      helped = grades.count(((female, male, was)) => {
+        (parent == female or parent == male) and grade(more, female, male) > was
+      })
+
+      most = max(most, helped)
+      if first is some(it)
+          and it.variety.id == parents[parent].0
+          and it.day == on("2027-02-28").day_number() + day {
+        expect it.helped == helped
+      }
+    }
+  }
+
+  expect (first?.helped else 0) == most
+}
