@@ -38,3 +38,8 @@ main.season { max-width: 88rem }
 dialog.sowing-sheet { width: min(30rem, 100vw); max-width: none }
 .sowing-sheet section { padding-top: 1rem; border-top: 1px solid var(--border); --gap: .75rem }
 .slip-cell { flex-wrap: nowrap }
+
+/* A wide column, and a narrow one that goes below it on a small screen. */
+.board { display: grid; grid-template-columns: minmax(0, 1fr) 22rem; gap: 1rem; align-items: start }
+.board > .stack { grid-template-columns: minmax(0, 1fr) }
+@media (width < 72rem) { .board { grid-template-columns: minmax(0, 1fr) } }

@@ -85,3 +85,41 @@ test "a breeder adds a cross, after picking one parent twice" with test_tabs {
     expect tab.texts(css("td strong")) == ["IR64 × N22"]
   })
 }
+
+test "a cross's page says what it would survive, and which sowings it needs" with test_tabs {
+  play(() => {
+    farm = nursery()
+    (_, id) = farm.fill()
+    tab = farm.open(farm.ana, "/crosses/{id}")
+    expect tab.texts(css(".facts dd")) == ["At risk", "Jun 13", "Ana"]
+
+    // Azucena flowers from June 9 to 13, between IR64's last day, June 4, and its next, June 13.
+    expect tab.texts(css(".count")).join(" ") == "3 2 1 0 0 0 0 1 2 3 4 5 5 5 4"
+    expect tab.texts(css(".list small")) == [
+      "Needed to cover this cross",
+      "This cross could do without it",
+      "Needed to cover this cross",
+    ]
+    tab.click("Claim row 4")
+    expect farm.plan().sowings.map(it => it.claimants.size) == [0, 0, 1, 0]
+  })
+}
+
+test "its breeder marks a cross as made and withdraws it, while another looks on" with test_tabs {
+  play(() => {
+    farm = nursery()
+    (id, _) = farm.fill()
+    (anas, bens) = (farm.open(farm.ana, "/crosses/{id}"), farm.open(farm.ben, "/crosses/{id}"))
+    expect not bens.is_visible("Mark as made") and not bens.is_visible("Withdraw")
+    anas.click("Mark as made")
+    expect anas.texts(css(".facts dd")) == ["Made", "May 31 – Jun 4", "Ana", "Mar 1"]
+    anas.click("Not made after all")
+    expect anas.texts(css(".facts .badge")) == ["Safe"]
+
+    anas.click("Withdraw")
+    anas.click("Withdraw it")
+    expect anas.texts(css("td strong")) == ["N22 × Azucena", "Azucena × IR64"]
+    scenarios.wait(5s)
+    expect bens.is_visible("That cross has been withdrawn.")
+  })
+}

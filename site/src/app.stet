@@ -4,6 +4,7 @@ import calls { CallError }
 import site
 import ./layout { Layout }
 import ./account_screen
+import ./cross_screen
 import ./crosses_screen
 import ./people_screen
 import ./plan_screen

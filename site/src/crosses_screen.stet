@@ -50,7 +50,9 @@ view CrossesScreen(season_id: Text) at "/seasons/{season_id}/crosses" in SeasonS
     view cell(row, field) {
       cross = @plan.cross(row.id) else return
       match field {
-        "name" => <strong>{row.name}</strong>
+        "name" => <a class="row-link" href="/seasons/{season_id}/crosses/{row.id}">
+          <strong>{row.name}</strong>
+        </a>
         "standing" => <StandingBadge standing={row.standing}/>
         "first_day" => "{coverage.shared_dates(@plan, cross)}"
         "slip" => {

@@ -71,8 +71,10 @@ pub view Frame(name: Str, is_manager: Bool, links: view(), children: view()) {
   </div>
 }
 
-pub view NavLink(href: Href, children: view()) {
-  live is_current = "{href}" == "/{router.segments().join("/")}"
+// With `has_subpages`, it's also marked as current on the screens under its address.
+pub view NavLink(href: Href, has_subpages: Bool = false, children: view()) {
+  live path = "/{router.segments().join("/")}"
+  live is_current = @path == "{href}" or (has_subpages and @path.starts_with("{href}/"))
 
   <a href={href} aria-current={if @is_current { "page" }}>
     children()

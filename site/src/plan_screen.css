@@ -1,6 +1,3 @@
-.board { display: grid; grid-template-columns: minmax(0, 1fr) 21rem; gap: 1rem; align-items: start }
-@media (width < 72rem) { .board { grid-template-columns: minmax(0, 1fr) } }
-
 .total-uncovered dd { color: var(--destructive) }
 .total-at_risk dd { color: var(--warning) }
 .total-safe dd { color: var(--success) }
@@ -9,7 +6,7 @@
 
 .cross-list { --gap: .5rem }
 .cross-list ul { max-height: 34rem; margin: 0 -.5rem; padding: 0; overflow-y: auto; list-style: none }
-.cross-list li { margin: 0; border-radius: var(--radius) }
+.cross-list li { display: flex; align-items: center; margin: 0; border-radius: var(--radius) }
 .cross-list li:hover { background: var(--muted) }
 .cross-list li.chosen { background: var(--selected) }
 .cross-list li button { display: grid; grid-template-columns: 1fr auto; gap: .1rem .5rem; align-items: start; width: 100%; height: auto; padding: .5rem; background: none; text-align: start; white-space: normal }

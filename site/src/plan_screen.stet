@@ -107,6 +107,13 @@ view CrossList(plan: Plan, edit chosen_id: Text) {
             <StandingBadge standing={coverage.standing(plan, cross)}/>
             <small>"{cross.breeder} · {coverage.reason(plan, cross)}"</small>
           </button>
+          <a
+            class="button ghost icon small"
+            href="/seasons/{plan.id}/crosses/{cross.id}"
+            aria-label="Open {cross.name()}, for {cross.breeder}"
+          >
+            <Icon name={icons.chevron_right}/>
+          </a>
         </li>
       }
     </ul>

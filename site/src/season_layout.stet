@@ -11,7 +11,9 @@ pub view SeasonShell(season_id: Text, children: view()) at "/seasons/{season_id}
   <Frame name={@name} is_manager={@is_manager}>
     view links() {
       <NavLink href="/seasons/{season_id}"><Icon name={icons.chart_gantt}/>"Plan"</NavLink>
-      <NavLink href="/seasons/{season_id}/crosses"><Icon name={icons.git_merge}/>"Crosses"</NavLink>
+      <NavLink href="/seasons/{season_id}/crosses" has_subpages={true}>
+        <Icon name={icons.git_merge}/>"Crosses"
+      </NavLink>
       <NavLink href="/seasons/{season_id}/rows"><Icon name={icons.rows_3}/>"Rows"</NavLink>
       <NavLink href="/seasons/{season_id}/varieties">
         <Icon name={icons.sprout}/>"Varieties"

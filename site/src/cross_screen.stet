@@ -1,0 +1,143 @@
+// One cross: when its parents flower, what it would survive, and the sowings to claim for it.
+import icons { Icon }
+import router
+import widgets/dialog
+import ../../share/calendar
+import ../../share/coverage
+import ../../share/plan { Cross, Plan, Sowing }
+import ../../share/what_if
+import ../../src/crosses
+import ../../src/plans
+import ./advice_card { AdviceCard }
+import ./badges { StageBadge, StandingBadge }
+import ./claim_views { ClaimButton, Claimants }
+import ./season_layout { Heading, SeasonShell }
+import ./slip_strip { SlipChart }
+import ./sowing_forms { NewSowingDialog, Proposal }
+import ./sowing_sheet { SowingSheet }
+import ./timeline { Legend, Timeline }
+
+view CrossScreen(
+  season_id: Text,
+  cross_id: Text,
+) at "/seasons/{season_id}/crosses/{cross_id}" in SeasonShell {
+  live plan = await Server.plans.get(season_id)
+
+  if @plan.cross(cross_id) is some(cross) {
+    <CrossDetails key={cross.id} plan={@plan} cross={cross}/>
+  } else {
+    <h1>"That cross has been withdrawn."</h1>
+    <a href="/seasons/{season_id}/crosses">"See the other crosses"</a>
+  }
+}
+
+view CrossDetails(plan: Plan, cross: Cross) {
+  live sowings = plan.sowings.filter(it => cross.has_parent(it.variety_id))
+  var open_id: Text? = none
+  var proposal: Proposal? = none
+
+  <Heading plan={plan} title={cross.name()}>
+    if cross.is_mine { <OwnerButtons season_id={plan.id} cross={cross}/> }
+  </Heading>
+  <dl class="facts">
+    <div>
+      <dt>"Standing"</dt><dd><StandingBadge standing={coverage.standing(plan, cross)}/></dd>
+    </div>
+    <div><dt>"Shared days"</dt><dd>{coverage.shared_dates(plan, cross)}</dd></div>
+    <div><dt>"Breeder"</dt><dd>{cross.breeder}</dd></div>
+    if cross.made_on is some(date) {
+      <div><dt>"Made on"</dt><dd>{calendar.short(date)}</dd></div>
+    }
+  </dl>
+  <div class="board">
+    <div class="stack">
+      <section class="card stack">
+        <h2>"When the parents flower"</h2>
+        <Timeline
+          plan={plan}
+          varieties={plan.parents(cross)}
+          axis={timeline.axis_for(plan, @sowings, shows_growth: false)}
+          marked={coverage.shared_days(plan, cross)}
+          on.open={@open_id = value}
+        />
+        <Legend margin={plan.season.margin}/>
+      </section>
+      <SlipChart plan={plan} cross={cross}/>
+      if not @sowings.is_empty() {
+        <section class="card stack">
+          <hgroup>
+            <h2>"Sowings"</h2>
+            <p>
+              "Claim those that you're counting on, and they can't be moved until you release them."
+            </p>
+          </hgroup>
+          <ul class="list">
+            for sowing in @sowings {
+              <SowingLine plan={plan} cross={cross} sowing={sowing}/>
+            }
+          </ul>
+        </section>
+      }
+    </div>
+    <aside class="stack">
+      <AdviceCard plan={Plan { ..plan, crosses: [cross] }} on.propose={@proposal = value}/>
+    </aside>
+  </div>
+  if @open_id is some(id) {
+    <SowingSheet plan={plan} id={id} on.close={@open_id = none}/>
+  }
+  if @proposal is some(proposal) {
+    <NewSowingDialog plan={plan} proposal={proposal} on.close={@proposal = none}/>
+  }
+}
+
+view OwnerButtons(season_id: Str, cross: Cross) {
+  fn withdraw() {
+    detail = "Your claims on its parents' sowings stay until you release them."
+    if await dialog.confirm(
+      "Withdraw {cross.name()}?",
+      detail,
+      accept: "Withdraw it",
+      is_destructive: true,
+    ) {
+      await Server.crosses.withdraw(cross.id)
+      router.replace("/seasons/{season_id}/crosses")
+    }
+  }
+
+  <div class="row">
+    <button class="ghost" on.click={await withdraw()}>"Withdraw"</button>
+    if cross.made_on is none {
+      <button on.click={await Server.crosses.set_made(cross.id, true)}>
+        <Icon name={icons.check}/>
+        "Mark as made"
+      </button>
+    } else {
+      <button on.click={await Server.crosses.set_made(cross.id, false)}>
+        "Not made after all"
+      </button>
+    }
+  </div>
+}
+
+// What the sowing does for this cross.
+fn part_played(plan: Plan, cross: Cross, sowing: Sowing) -> Str {
+  match (coverage.verdict(plan, cross), coverage.verdict(what_if.without(plan, sowing.id), cross)) {
+    (:uncovered, _) => "Meets no sowing of the other parent"
+    (_, :uncovered) => "Needed to cover this cross"
+    (:safe, :at_risk) => "Needed to keep this cross safe"
+    else => "This cross could do without it"
+  }
+}
+
+view SowingLine(plan: Plan, cross: Cross, sowing: Sowing) {
+  <li>
+    <div>
+      "{sowing.variety_name} in row {sowing.placement.row}, {calendar.short(sowing.placement.date)}"
+      <small>{part_played(plan, cross, sowing)}</small>
+    </div>
+    <Claimants sowing={sowing}/>
+    <StageBadge sowing={sowing} today={plan.today}/>
+    <ClaimButton sowing={sowing}/>
+  </li>
+}
