@@ -39,3 +39,5 @@ pub data VarietyDetails {
 pub data Placement { row: RowCount, date: PlanDate }
 
 pub type Stage = planned | sown
+
+pub type NoteText = Text where it.char_count() <= 2_000, "Keep the note to 2,000 characters."

@@ -2,6 +2,8 @@
 // test the user themselves. What only a manager may do takes `Staff` in place of `User`.
 import calls
 import server/backend { User }
+import server/private_rows
+import ../share/details { NoteText }
 import ./account
 import ./roles { Role }
 import ./state { Cross, Season, Sowing, State, Variety }
@@ -51,6 +53,14 @@ pub fn own_cross(db: State, user_id: Str, id: Str) -> Cross {
   saved = db.crosses.get(id) else fail calls.not_found("That cross has been withdrawn.")
   if not is_own_cross(user_id, saved) { fail calls.forbidden("That's another breeder's cross.") }
   saved
+}
+
+// This is the only way to look inside a note, as main.stet claims.
+pub fn own_note(db: State, user_id: Str, cross_id: Str) -> NoteText? {
+  claim if result is not none { db.notes.row((user_id, cross_id))?.owner == user_id }
+
+  stored = try db.notes.get((user_id, cross_id))
+  stored.read(private_rows.read_as(user_id))?.text
 }
 
 // ## Sowings

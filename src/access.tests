@@ -5,7 +5,8 @@ import server/two_worlds
 import ./account { joined, signed_in }
 import ./crosses
 import ./main { play }
-import ./nursery { at, figures }
+import ./notes
+import ./nursery { at, figures, nursery }
 import ./people { invited }
 import ./seasons { dry_season }
 import ./sowings
@@ -38,6 +39,19 @@ test "only staff can tell what a member's email address is" with scenarios {
       outsiders: [bo, anonymous()],
       () => admin.post_call(Server.people.invite("Ann", "ann@example.com", :breeder)),
       () => admin.post_call(Server.people.invite("Ann", "amy@example.com", :breeder)),
+    )
+  })
+}
+
+test "nobody else can tell whether a breeder has written a note" with scenarios {
+  set_time_limit(5m)
+  two_worlds.run(play, worlds => {
+    farm = nursery()
+    id = farm.cross(farm.ana, "IR64", "N22")
+    _ = worlds.secretly(
+      owner: farm.ana,
+      outsiders: [copy farm.ben, signed_in("admin"), anonymous()],
+      () => farm.ana.post_call(Server.notes.save(id, Edit.of("", "Heat tolerance"))),
     )
   })
 }
@@ -76,6 +90,7 @@ fn use_the_nursery(breeder: TestClient, manager: TestClient, name: Str) {
   spare_id = breeder.send(Server.varieties.add(season_id, spare))
   _ = breeder.send(Server.varieties.update(early_id, Edit.of(early, figures("{name} A", 71))))
   breeder.send(Server.varieties.remove(spare_id, Seen.of(spare)))
-  _ = breeder.send(Server.crosses.add(early_id, late_id))
+  cross_id = breeder.send(Server.crosses.add(early_id, late_id))
+  _ = breeder.send(Server.notes.save(cross_id, Edit.of("", "{name}'s aim")))
   _ = manager.send(Server.sowings.add(early_id, at(1, "03-05"), false))
 }

@@ -36,4 +36,5 @@ export mutation set_made(_: User, edit db: State, edit tx: Tx, id: Text, is_made
 export mutation withdraw(_: User, edit db: State, edit tx: Tx, id: Text) {
   _ = access.own_cross(db, tx.user_id, id)
   db.crosses.remove(id)
+  db.notes.remove((tx.user_id, id))
 }

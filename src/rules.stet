@@ -11,7 +11,7 @@ pub State is saved_state.Stored {
   // How rows may change, and who may change them.
   fn rules(before: State, after: State, edit tx: saved_state.Tx) {
     // A new table won't compile until it's listed here, as a reminder to give it rules.
-    State { names, seasons, varieties, crosses, sowings, claims } = after
+    State { names, seasons, varieties, crosses, notes, sowings, claims } = after
     is_manager = tx.role >= Role.manager.rank()
 
     only_own_name = names.all_changes(before.names, (id, _, _) => id == tx.user_id)
@@ -32,6 +32,13 @@ pub State is saved_state.Stored {
       and crosses.all_new_values(before.crosses, it => it.breeder_id, id => id == tx.user_id)
     kept_crosses = tx.keeps_rule("only its breeder enters or changes a cross", own_crosses)
     proved require kept_crosses
+
+    own_notes = notes.all_changes(before.notes, (key, _, note) => {
+      key.0 == tx.user_id and (note is none or note?.owner == tx.user_id)
+    })
+
+    kept_notes = tx.keeps_rule("only its breeder writes or removes a note", own_notes)
+    proved require kept_notes
 
     same_sowings = sowings.all_changes(before.sowings, (_, _, _) => false)
     kept_sowings = tx.keeps_rule("only a manager changes a sowing", same_sowings or is_manager)

@@ -5,10 +5,11 @@ part rules
 import time { Date }
 import unicode
 import server/members
+import server/private_rows { Private }
 import server/saved_state
 import server/store
 import ../share/calendar
-import ../share/details { Placement, SeasonDetails, Stage, VarietyDetails }
+import ../share/details { NoteText, Placement, SeasonDetails, Stage, VarietyDetails }
 import ./roles { Role }
 
 pub type UserName = Text
@@ -54,6 +55,8 @@ pub CrossIndexes is store.Indexes<Text, Cross> {
   }
 }
 
+pub data Note { text: NoteText }
+
 pub data Sowing { season_id: Text, variety_id: Text, placement: Placement, stage: Stage }
 
 pub fn Sowing.fits(self, season: SeasonDetails) -> Bool {
@@ -85,6 +88,7 @@ pub type State {
   pub seasons: store.Table<Text, Season> = store.Table(),
   pub varieties: store.Table<Text, Variety, store.InMemory, VarietyIndexes> = store.Table(),
   pub crosses: store.Table<Text, Cross, store.InMemory, CrossIndexes> = store.Table(),
+  pub notes: store.Table<(Text, Text), Private<Note>> = store.Table(),  // By breeder, then cross.
   pub sowings: store.Table<Text, Sowing, store.InMemory, SowingIndexes> = store.Table(),
   pub claims: store.Table<(Text, Text), Claim> = store.Table(),  // By sowing, and then claimant.
 }

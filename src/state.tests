@@ -125,3 +125,10 @@ test "a cross's parents are in its season" {
   expect refusal("ana", db => db.crosses.put("new", cross("ana", "Pokkali"))).contains("parents")
   expect refusal("ana", db => db.varieties.remove("N22")).contains("parents")
 }
+
+test "only its breeder writes or removes a note" {
+  note = Private("ana", Note { text: "Heat" })
+  expect refusal("ana", db => db.notes.put(("ana", "anas"), note)) == ""
+  key = (each("ana", "mila"), "anas")
+  expect refusal("mila", db => db.notes.put(key, note)).contains("removes a note")
+}

@@ -4,13 +4,16 @@ import router
 import widgets/dialog
 import ../../share/calendar
 import ../../share/coverage
+import ../../share/details { NoteText }
 import ../../share/plan { Cross, Plan, Sowing }
 import ../../share/what_if
 import ../../src/crosses
+import ../../src/notes
 import ../../src/plans
 import ./advice_card { AdviceCard }
 import ./badges { StageBadge, StandingBadge }
 import ./claim_views { ClaimButton, Claimants }
+import ./note_card { NoteCard }
 import ./season_layout { Heading, SeasonShell }
 import ./slip_strip { SlipChart }
 import ./sowing_forms { NewSowingDialog, Proposal }
@@ -22,16 +25,17 @@ view CrossScreen(
   cross_id: Text,
 ) at "/seasons/{season_id}/crosses/{cross_id}" in SeasonShell {
   live plan = await Server.plans.get(season_id)
+  live note = await Server.notes.text_of(cross_id)
 
   if @plan.cross(cross_id) is some(cross) {
-    <CrossDetails key={cross.id} plan={@plan} cross={cross}/>
+    <CrossDetails key={cross.id} plan={@plan} cross={cross} note={@note}/>
   } else {
     <h1>"That cross has been withdrawn."</h1>
     <a href="/seasons/{season_id}/crosses">"See the other crosses"</a>
   }
 }
 
-view CrossDetails(plan: Plan, cross: Cross) {
+view CrossDetails(plan: Plan, cross: Cross, note: NoteText) {
   live sowings = plan.sowings.filter(it => cross.has_parent(it.variety_id))
   var open_id: Text? = none
   var proposal: Proposal? = none
@@ -81,6 +85,7 @@ view CrossDetails(plan: Plan, cross: Cross) {
     </div>
     <aside class="stack">
       <AdviceCard plan={Plan { ..plan, crosses: [cross] }} on.propose={@proposal = value}/>
+      if cross.is_mine { <NoteCard cross_id={cross.id} text={note}/> }
     </aside>
   </div>
   if @open_id is some(id) {
@@ -93,7 +98,7 @@ view CrossDetails(plan: Plan, cross: Cross) {
 
 view OwnerButtons(season_id: Str, cross: Cross) {
   fn withdraw() {
-    detail = "Your claims on its parents' sowings stay until you release them."
+    detail = "Its note goes with it. Your claims on sowings stay until you release them."
     if await dialog.confirm(
       "Withdraw {cross.name()}?",
       detail,
