@@ -1,7 +1,7 @@
 // A season's plan, as the server sends it to one person. Each field that begins with `may_` is the
 // server's answer for that person.
 import time { Date, DayNumber }
-import ./details { Placement, SeasonDetails, Stage, VarietyDetails }
+import ./details { Placement, PlanDate, SeasonDetails, Stage, VarietyDetails }
 import ./flowering { Period }
 
 pub data Plan {
@@ -47,7 +47,10 @@ pub data Sowing {
   stage: Stage,
   flowering: Period,
   claimants: List<Claimant> = [],
+  request: MoveRequest? = none,
 }
+
+pub data MoveRequest { date: PlanDate, manager: Text }
 
 pub data Claimant { name: Text, is_me: Bool }
 

@@ -6,7 +6,7 @@ import server/private_rows
 import ../share/details { NoteText }
 import ./account
 import ./roles { Role }
-import ./state { Cross, Season, Sowing, State, Variety }
+import ./state { Cross, MoveRequest, Season, Sowing, State, Variety }
 
 pub fn is_manager(user: User) -> Bool { user.role >= Role.manager.rank() }
 
@@ -78,3 +78,5 @@ pub fn claimants(db: State, sowing_id: Str) -> List<Text> {
   claims = db.claims.all().under(sowing_id).to_list()
   claims.sorted_by(((_, made)) => made.made_at.ms()).map(((key, _)) => copy key.1)
 }
+
+pub fn request(db: State, sowing_id: Str) -> MoveRequest? { db.requests.get(sowing_id) }

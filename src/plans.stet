@@ -3,7 +3,7 @@ import unicode
 import server/backend { Now, User }
 import ../share/calendar
 import ../share/flowering
-import ../share/plan { Claimant, Cross, Plan, Sowing, Variety }
+import ../share/plan { Claimant, Cross, MoveRequest, Plan, Sowing, Variety }
 import ./access
 import ./account
 import ./state { State }
@@ -77,5 +77,7 @@ fn sowing(db: State, user: User, id: Str, saved: state.Sowing) -> Sowing {
       name: account.name_of(db, claimant),
       is_me: claimant == user.id,
     }),
+    request: access.request(db, id)
+      .map(it => MoveRequest { date: it.date, manager: account.name_of(db, it.manager_id) }),
   }
 }

@@ -8,6 +8,7 @@ import ./crosses
 import ./notes
 import ./people
 import ./plans
+import ./requests
 import ./reset
 import ./seasons
 import ./sowings
@@ -29,6 +30,7 @@ pub fn add(edit router: backend.Router) {
   notes.add_routes(edit router)
   people.add_routes(edit router)
   plans.add_routes(edit router)
+  requests.add_routes(edit router)
   reset.add_routes(edit router)
   seasons.add_routes(edit router)
   sowings.add_routes(edit router)

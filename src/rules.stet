@@ -11,7 +11,7 @@ pub State is saved_state.Stored {
   // How rows may change, and who may change them.
   fn rules(before: State, after: State, edit tx: saved_state.Tx) {
     // A new table won't compile until it's listed here, as a reminder to give it rules.
-    State { names, seasons, varieties, crosses, notes, sowings, claims } = after
+    State { names, seasons, varieties, crosses, notes, sowings, claims, requests } = after
     is_manager = tx.role >= Role.manager.rank()
 
     only_own_name = names.all_changes(before.names, (id, _, _) => id == tx.user_id)
@@ -41,7 +41,9 @@ pub State is saved_state.Stored {
     proved require kept_notes
 
     same_sowings = sowings.all_changes(before.sowings, (_, _, _) => false)
-    kept_sowings = tx.keeps_rule("only a manager changes a sowing", same_sowings or is_manager)
+      and requests.all_changes(before.requests, (_, _, _) => false)
+    kept_sowings =
+      tx.keeps_rule("only a manager changes a sowing, or asks to", same_sowings or is_manager)
     proved require kept_sowings
 
     kept_sown = tx.keeps_rule("what's sown is fixed", sown_is_fixed(before, after))

@@ -41,6 +41,7 @@ export mutation move(
   if placement.date != saved.placement.date { check_not_past(placement.date, tx) }
   check_room(db, saved.season_id, placement, id)
   db.sowings.put(id, Sowing { ..saved, placement })
+  if placement.date != saved.placement.date { db.requests.remove(id) }
   placement
 }
 
@@ -60,11 +61,13 @@ export mutation mark_sown(
   placement = Placement { row: saved.placement.row, date }
   check_room(db, saved.season_id, placement, seen.value.id)
   db.sowings.put(seen.value.id, Sowing { ..saved, placement, stage: :sown })
+  db.requests.remove(seen.value.id)
 }
 
 export mutation remove(_: Staff, edit db: State, seen: Seen<SowingFacts>) {
   check_can_move(db, seen.value.id, as_seen(db, seen))
   db.sowings.remove(seen.value.id)
+  db.requests.remove(seen.value.id)
 }
 
 // Returns the saved sowing, unless it has changed since the person was shown it.
@@ -76,7 +79,7 @@ pub fn as_seen(db: State, seen: Seen<SowingFacts>) -> Sowing {
 }
 
 // Refuses unless the season has that row and that day, and no other sowing is in the row.
-fn check_room(db: State, season_id: Str, placement: Placement, own_id: Str) {
+pub fn check_room(db: State, season_id: Str, placement: Placement, own_id: Str) {
   season = access.season(db, season_id).details
   Placement { row, date } = placement
   if row > season.rows {
@@ -106,7 +109,7 @@ fn check_can_move(db: State, id: Str, sowing: Sowing) {
   }
 }
 
-fn check_not_sown(sowing: Sowing) {
+pub fn check_not_sown(sowing: Sowing) {
   if sowing.stage != :planned {
     date = calendar.short(sowing.placement.date)
     fail calls.invalid("This was sown on {date}, so it can't be changed.")

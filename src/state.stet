@@ -9,7 +9,7 @@ import server/private_rows { Private }
 import server/saved_state
 import server/store
 import ../share/calendar
-import ../share/details { NoteText, Placement, SeasonDetails, Stage, VarietyDetails }
+import ../share/details { NoteText, Placement, PlanDate, SeasonDetails, Stage, VarietyDetails }
 import ./roles { Role }
 
 pub type UserName = Text
@@ -81,6 +81,9 @@ pub SowingIndexes is store.Indexes<Text, Sowing> {
 
 pub data Claim { made_at: Moment }
 
+// A manager would like to move a claimed sowing to this date.
+pub data MoveRequest { date: PlanDate, manager_id: Text }
+
 // Rows are kept by their id, unless a comment says otherwise.
 pub type State {
   // By user id. Show these to others, and not email addresses.
@@ -91,6 +94,7 @@ pub type State {
   pub notes: store.Table<(Text, Text), Private<Note>> = store.Table(),  // By breeder, then cross.
   pub sowings: store.Table<Text, Sowing, store.InMemory, SowingIndexes> = store.Table(),
   pub claims: store.Table<(Text, Text), Claim> = store.Table(),  // By sowing, and then claimant.
+  pub requests: store.Table<Text, MoveRequest> = store.Table(),  // By sowing.
 }
 
 pub State is store.Tables

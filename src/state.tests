@@ -73,6 +73,8 @@ test "only a manager changes a sowing" {
   expect refusal("mila", db => db.sowings.put(id, sowing(4, "03-09"))) == ""
   expect refusal("ana", db => db.sowings.put(id, sowing(4, "03-09"))).contains("only a manager")
   expect refusal("ana", db => db.sowings.remove("planned")).contains("only a manager")
+  request = MoveRequest { date: on("2027-03-09"), manager_id: "mila" }
+  expect refusal("ana", db => db.requests.put("claimed", request)).contains("only a manager")
 }
 
 test "what's sown is fixed" {

@@ -4,6 +4,7 @@ import ../../share/coverage { Standing }
 import ../../share/plan { Plan }
 import ../../src/plans
 import ./advice_card { AdviceCard }
+import ./agenda { Agenda }
 import ./badges { StandingBadge }
 import ./chart { Chart }
 import ./season_layout { Heading, SeasonShell }
@@ -27,6 +28,7 @@ view PlanScreen(season_id: Text) at "/seasons/{season_id}" in SeasonShell {
   if @plan.crosses.is_empty() and @plan.sowings.is_empty() {
     <FirstSteps plan={@plan}/>
   } else {
+    <Agenda plan={@plan} on.open={@open_id = value}/>
     <Totals plan={@plan}/>
     <div class="board">
       <Chart

@@ -49,7 +49,9 @@ pub view NewSowingDialog(plan: Plan, proposal: Proposal, on.close) {
 }
 
 pub view MoveForm(plan: Plan, sowing: Sowing, on.close) {
-  var draft = Draft.of(sowing.placement)
+  var draft = Draft.of(sowing.placement).preset((edit to) => {
+    if sowing.request is some(request) { to.date.set(request.date) }
+  })
 
   <form
     edits={edit @draft}

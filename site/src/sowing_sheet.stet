@@ -10,6 +10,7 @@ import ../../src/sowings
 import ./badges { StageBadge }
 import ./claim_views { ClaimList }
 import ./forecast { ChangeList }
+import ./request_views { OpenRequest, RequestForm }
 import ./sowing_forms { MarkSownForm, MoveForm }
 
 pub view SowingSheet(plan: Plan, id: Text, on.close) {
@@ -30,6 +31,9 @@ pub view SowingSheet(plan: Plan, id: Text, on.close) {
           <div><dt>"Sowing date"</dt><dd>{calendar.short(sowing.placement.date)}</dd></div>
           <div><dt>"In flower"</dt><dd>{sowing.flowering.dates()}</dd></div>
         </dl>
+        if sowing.request is some(request) {
+          <OpenRequest plan={plan} sowing={sowing} request={request}/>
+        }
         <Dependents plan={plan} sowing={sowing}/>
         <ClaimList sowing={sowing}/>
         if plan.may_manage {
@@ -55,7 +59,7 @@ view Dependents(plan: Plan, sowing: Sowing) {
   </section>
 }
 
-type Tool = move | mark_sown
+type Tool = move | ask | mark_sown
 
 view ManagerTools(plan: Plan, sowing: Sowing, on.remove) {
   live decision = calls.deciding_on(sowing.facts())
@@ -73,13 +77,21 @@ view ManagerTools(plan: Plan, sowing: Sowing, on.remove) {
     <h3>"Manage"</h3>
     match @tool {
       some(:move) => <MoveForm plan={plan} sowing={sowing} on.close={@tool = none}/>
+      some(:ask) => <RequestForm plan={plan} sowing={sowing} on.close={@tool = none}/>
       some(:mark_sown) => <MarkSownForm plan={plan} sowing={sowing} on.close={@tool = none}/>
       none if sowing.stage == :planned => {
         <div class="row">
-          <button on.click={@tool = :mark_sown}><Icon name={icons.sprout}/>"Mark as sown…"</button>
+          // A claimed sowing can only be sown on its own date, so that has to have come.
+          if sowing.claimants.is_empty() or sowing.placement.date <= plan.today {
+            <button on.click={@tool = :mark_sown}>
+              <Icon name={icons.sprout}/>"Mark as sown…"
+            </button>
+          }
           if sowing.claimants.is_empty() {
             <button on.click={@tool = :move}>"Move…"</button>
             <button class="ghost" on.click={await remove()}>"Remove"</button>
+          } else {
+            <button on.click={@tool = :ask}>"Ask to move…"</button>
           }
         </div>
         if not sowing.claimants.is_empty() {

@@ -1,0 +1,64 @@
+// What's waiting for this person, above the plan.
+import icons { Icon }
+import ../../share/calendar
+import ../../share/coverage
+import ../../share/plan { Cross, Plan, Sowing }
+
+// What the person has to do about a sowing, if anything.
+fn sowing_task(plan: Plan, sowing: Sowing) -> Text? {
+  name: Text = "{sowing.variety_name} in row {sowing.placement.row}"
+  planned = calendar.short(sowing.placement.date)
+  if sowing.request is some(request) {
+    asked = calendar.short(request.date)
+    if sowing.is_claimed_by_me() {
+      return "{request.manager} asks you to release {name}, to move it from {planned} to {asked}."
+    }
+
+    if plan.may_manage and sowing.claimants.is_empty() {
+      return "{name} has been released, and can move to {asked}."
+    }
+  }
+
+  if not plan.may_manage or sowing.stage != :planned { return none }
+  if sowing.is_overdue(plan.today) {
+    return "{name} was due on {planned}, and isn't marked as sown."
+  }
+
+  if sowing.placement.date == plan.today { "{name} is due to be sown today." } else { none }
+}
+
+// Tells a breeder when one of their crosses can be made within a week.
+fn cross_task(plan: Plan, cross: Cross) -> Text? {
+  if not cross.is_mine or cross.made_on is not none { return none }
+  today = plan.today.day_number()
+  runs = coverage.shared_days(plan, cross)
+  run = try runs.first_where(it => it.last >= today and it.first <= today + 7)
+  "{cross.name()} can be crossed {if run.has(today) { "now" } else { "soon" }}: {run.dates()}."
+}
+
+pub view Agenda(plan: Plan, on.open: Text) {
+  <ul class="agenda" aria-label="Waiting for you">
+    for sowing in plan.sowings {
+      text = sowing_task(plan, sowing) else continue
+      <li>
+        <Icon name={icons.bell}/>
+        <span>{text}</span>
+        <button
+          class="small"
+          aria-label="Open row {sowing.placement.row}"
+          on.click={on.open(sowing.id)}
+        >
+          "Open"
+        </button>
+      </li>
+    }
+    for cross in plan.crosses {
+      text = cross_task(plan, cross) else continue
+      <li>
+        <Icon name={icons.wheat}/>
+        <span>{text}</span>
+        <a class="button small" href="/seasons/{plan.id}/crosses/{cross.id}">"Open"</a>
+      </li>
+    }
+  </ul>
+}

@@ -1,0 +1,86 @@
+import calls { Edit }
+import test_tabs { css }
+import server/scenarios { day, move_clock, wait }
+import ../share/calendar { on }
+import ./account { signed_in }
+import ./claims
+import ./main { play }
+import ./nursery { at, nursery }
+
+with scenarios, test_tabs
+
+test "the manager asks, the claimant sees what it would do and releases, and the row moves" {
+  play(() => {
+    farm = nursery()
+    _ = farm.cross(farm.ana, "IR64", "N22")
+    (id, _) = (farm.sow("IR64", 1, "03-05"), farm.sow("N22", 2, "03-26"))
+    farm.ana.send(Server.claims.add(farm.seen(id)))
+    milas = farm.open(farm.mila, "/rows")
+    milas.click("Row 1, IR64")
+    milas.click("Ask to move…")
+    milas.type("Proposed date", "2027-03-11")
+    milas.click("Ask them")
+    expect milas.is_visible("Waiting for Ana to release it.")
+    expect farm.open(farm.ben).count(css(".agenda li")) == 0
+
+    anas = farm.open(farm.ana)
+    expect anas.texts(css(".agenda span"))
+      == ["Mila asks you to release IR64 in row 1, to move it from Mar 5 to Mar 11."]
+    anas.click("Open row 1")
+    expect anas.texts(css(".request .badge")) == ["At risk", "Safe"]
+    expect not anas.is_visible("Withdraw the request")
+    anas.click("Release row 1")
+
+    milas.visit("/seasons/{farm.id}")
+    expect milas.texts(css(".agenda span"))
+      == ["IR64 in row 1 has been released, and can move to Mar 11."]
+    milas.click("Open row 1")
+    milas.click("Move…")
+    milas.click("Move it")
+    expect farm.sowing(id).placement == at(1, "03-11") and farm.sowing(id).request is none
+  })
+}
+
+test "only a manager asks or takes that back, and asking doesn't get round a claim" {
+  play(() => {
+    farm = nursery()
+    id = farm.sow("IR64", 1, "03-01")
+    farm.ana.send(Server.claims.add(farm.seen(id)))
+    asking = Server.requests.ask(farm.seen(id), on("2027-03-09"))
+    expect farm.ben.send(asking) fails e and e.kind is :forbidden
+    farm.mila.send(asking)
+    expect farm.ana.send(Server.requests.withdraw(id)) fails e and e.kind is :forbidden
+    expect farm.mila.send(Server.sowings.move(id, Edit.of(at(1, "03-01"), at(1, "03-09")))) fails e
+      and e.message == "Ana must release this first."
+    farm.mila.send(Server.requests.withdraw(id))
+    expect farm.sowing(id).request is none
+
+    // Sowing it settles the matter.
+    farm.mila.send(asking)
+    farm.mila.send(Server.sowings.mark_sown(farm.seen(id), on("2027-03-01")))
+    expect farm.sowing(id).request is none
+    expect farm.mila.send(Server.requests.ask(farm.seen(id), on("2027-03-09"))) fails e
+      and e.message == "This was sown on Mar 1, so it can't be changed."
+  })
+}
+
+test "the manager is told what's due, and a breeder when their cross can be made" {
+  play(() => {
+    farm = nursery()
+    _ = farm.fill()
+    wait(day * 4)
+    expect farm.open(farm.mila).texts(css(".agenda span")) == [
+      "Azucena in row 3 was due on Mar 1, and isn't marked as sown.",
+      "IR64 in row 1 is due to be sown today.",
+    ]
+    expect farm.open(farm.ana).count(css(".agenda li")) == 0
+
+    move_clock(day * 80)  // That's May 24.
+    expect farm.open(signed_in("ana")).texts(css(".agenda span"))
+      == ["IR64 × N22 can be crossed soon: May 31 – Jun 4."]
+    expect farm.open(signed_in("ben")).count(css(".agenda li")) == 0
+    move_clock(day * 11)
+    expect farm.open(signed_in("ana")).texts(css(".agenda span"))
+      == ["IR64 × N22 can be crossed now: May 31 – Jun 4."]
+  })
+}
