@@ -26,8 +26,8 @@ The plan:
 - A sowing that has been claimed keeps its row and its date, and can't be removed, until every
   claimant has released it.
 - Once a sowing is marked as sown, its date and its row are fixed, and it's never removed or put
-  back to planned.
+  back to planned. If its plants die it can be marked as lost, and then covers no cross.
 - Nothing is marked as sown before its date has come.
-- A row holds one sowing at a time, and no sowing is in a row that the season doesn't have.
+- A row holds one living sowing at a time, and no sowing is in a row that the season doesn't have.
 - A cross has two different parents, and a variety isn't removed while a cross or a sowing uses it.
 - The history is never rewritten.

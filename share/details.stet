@@ -38,6 +38,7 @@ pub data VarietyDetails {
 // Where and when a sowing goes in.
 pub data Placement { row: RowCount, date: PlanDate }
 
-pub type Stage = planned | sown
+// A sowing is lost if it was sown but won't flower, as after a flood or poor germination.
+pub type Stage = planned | sown | lost
 
 pub type NoteText = Text where it.char_count() <= 2_000, "Keep the note to 2,000 characters."

@@ -12,6 +12,7 @@ pub data Plan {
   varieties: List<Variety>,  // By name.
   crosses: List<Cross>,      // By name.
   sowings: List<Sowing>,     // By date, and then by row.
+  lost: List<Sowing> = [],   // These aren't among `sowings`, so they cover nothing and take no row.
 }
 
 pub data Variety { key id: Text, details: VarietyDetails, entered_by: Text, may_change: Bool }
@@ -75,7 +76,10 @@ pub fn Plan.variety(self, id: Str) -> Variety? {
 }
 
 pub fn Plan.cross(self, id: Str) -> Cross? { copy try @crosses.first_where(it => it.id == id) }
-pub fn Plan.sowing(self, id: Str) -> Sowing? { copy try @sowings.first_where(it => it.id == id) }
+
+pub fn Plan.sowing(self, id: Str) -> Sowing? {
+  copy try (@sowings + @lost).first_where(it => it.id == id)
+}
 
 pub fn Plan.parents(self, cross: Cross) -> List<Variety> {
   [@variety(cross.female_id), @variety(cross.male_id)].filter_map(it => copy it)

@@ -8,7 +8,7 @@ import ./state { Claim, State }
 
 // If the sowing has been moved since the breeder saw it, they're told, and nothing is claimed.
 export mutation add(_: User, edit db: State, edit tx: Tx, seen: Seen<SowingFacts>) {
-  _ = sowings.as_seen(db, seen)
+  if sowings.as_seen(db, seen).stage == :lost { fail calls.invalid("That sowing has been lost.") }
   key = (copy seen.value.id, copy tx.user_id)
   if db.claims.has(key) { return }
   db.claims.insert(key, Claim { made_at: tx.now })

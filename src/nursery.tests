@@ -52,9 +52,7 @@ pub fn Nursery.sow(self, variety: Str, row: Int, date: Str) -> Text {
   @mila.send(Server.sowings.add(@variety(variety), at(row, date), false))
 }
 
-pub fn Nursery.sowing(self, id: Str) -> Sowing {
-  copy (@plan().sowings.first_where(it => it.id == id) else panic("not listed"))
-}
+pub fn Nursery.sowing(self, id: Str) -> Sowing { @plan().sowing(id) else panic("not listed") }
 
 // A sowing as a screen would show it now.
 pub fn Nursery.seen(self, id: Str) -> Seen<SowingFacts> { Seen.of(@sowing(id).facts()) }

@@ -9,6 +9,7 @@ import ./account
 import ./state { State }
 
 export query get(user: User, db: State, now: Now, season_id: Text) -> Plan {
+  all_sowings = sowings(db, user, season_id)
   Plan {
     id: season_id,
     season: access.season(db, season_id).details,
@@ -16,7 +17,8 @@ export query get(user: User, db: State, now: Now, season_id: Text) -> Plan {
     may_manage: access.is_manager(user),
     varieties: varieties(db, user, season_id),
     crosses: crosses(db, user, season_id),
-    sowings: sowings(db, user, season_id),
+    sowings: all_sowings.filter(it => it.stage != :lost),
+    lost: all_sowings.filter(it => it.stage == :lost),
   }
 }
 
@@ -27,7 +29,8 @@ export query current_season(user: User, db: State, now: Now) -> Text? {
     access.seasons(db, user).sorted_by(((_, season)) => season.details.first_sowing.day_number())
   for (id, season) in in_order {
     if today <= season.details.last_sowing { return id }
-    if sowings(db, user, id).any(it => today.day_number() <= it.flowering.last) { return id }
+    living = sowings(db, user, id).filter(it => it.stage != :lost)
+    if living.any(it => today.day_number() <= it.flowering.last) { return id }
   }
 
   copy (try in_order.last()).0

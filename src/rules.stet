@@ -53,7 +53,7 @@ pub State is saved_state.Stored {
     sown_in_time = sowings.all_new_values(
       before.sowings,
       sowing => (sowing.stage, sowing.placement.date),
-      ((stage, date)) => stage != :sown or date <= today,
+      ((stage, date)) => stage == :planned or date <= today,
     )
     kept_in_time = tx.keeps_rule("nothing is sown before its date", sown_in_time)
     proved require kept_in_time
@@ -74,8 +74,12 @@ pub State is saved_state.Stored {
   }
 }
 
+// All that can happen to a sown row is that it's recorded as lost.
 fn sown_is_fixed(before: State, after: State) -> Bool {
-  after.sowings.all_old_rows(before.sowings, sowing => sowing.stage == :planned)
+  after.sowings.all_changes(before.sowings, (_, old_sowing, new_sowing) => {
+    was = old_sowing else return true
+    was.stage == :planned or new_sowing == Sowing { ..was, stage: :lost }
+  })
 }
 
 fn claimed_stays_put(before: State, after: State) -> Bool {

@@ -64,6 +64,18 @@ export mutation mark_sown(
   db.requests.remove(seen.value.id)
 }
 
+// The sowing stays on record with its date, but covers no cross, and its row can be sown again. A
+// claim doesn't stop this, since the plants are gone whatever anyone says.
+export mutation mark_lost(_: Staff, edit db: State, edit tx: Tx, seen: Seen<SowingFacts>) {
+  saved = as_seen(db, seen)
+  if saved.stage != :sown {
+    fail calls.invalid("Only a growing sowing can be marked as lost.")
+  }
+
+  check_has_come(saved.placement.date, tx)
+  db.sowings.put(seen.value.id, Sowing { ..saved, stage: :lost })
+}
+
 export mutation remove(_: Staff, edit db: State, seen: Seen<SowingFacts>) {
   check_can_move(db, seen.value.id, as_seen(db, seen))
   db.sowings.remove(seen.value.id)

@@ -2,6 +2,7 @@ import tasks
 import test_tabs { css }
 import server/scenarios { day, kill, start, wait }
 import ../share/calendar { on }
+import ./claims
 import ./main { play }
 import ./nursery { at, figures, nursery }
 import ./seasons { dry_season }
@@ -82,6 +83,7 @@ test "a breeder can't plan, move, mark or remove a sowing" {
       farm.ana.post_call(Server.sowings.add(farm.variety("N22"), at(2, "03-05"), false)),
       farm.ana.post_call(Server.sowings.move(id, Edit.of(at(1, "03-01"), at(1, "03-05")))),
       farm.ana.post_call(Server.sowings.mark_sown(farm.seen(id), on("2027-03-01"))),
+      farm.ana.post_call(Server.sowings.mark_lost(farm.seen(id))),
       farm.ana.post_call(Server.sowings.remove(farm.seen(id))),
     ] {
       expect reply.status() == 403
@@ -175,5 +177,36 @@ test "a sowing that nobody marked is shown as overdue the next day" with test_ta
     _ = (farm.sow("IR64", 1, "03-01"), farm.sow("IR64", 2, "03-02"), farm.sow("IR64", 3, "03-03"))
     wait(day)
     expect farm.open(farm.ana, "/rows").texts(css(".badge")) == ["Overdue", "Sow today", "Planned"]
+  })
+}
+
+test "a lost sowing covers nothing and frees its row, and its claimant is told" with test_tabs {
+  play(() => {
+    farm = nursery()
+    _ = farm.cross(farm.ana, "IR64", "N22")
+    (id, _) = (farm.sow("IR64", 1, "03-01"), farm.sow("N22", 2, "03-16"))
+    farm.ana.send(Server.claims.add(farm.seen(id)))
+    expect farm.mila.send(Server.sowings.mark_lost(farm.seen(id))) fails e
+      and e.message == "Only a growing sowing can be marked as lost."
+    farm.mila.send(Server.sowings.mark_sown(farm.seen(id), on("2027-03-01")))
+    milas = farm.open(farm.mila, "/rows")
+    milas.click("Row 1, IR64")
+    milas.click("Mark as lost…")
+    milas.click("It's lost")
+    expect milas.texts(css(".rows.lost strong")) == ["IR64"]
+
+    anas = farm.open(farm.ana)
+    expect anas.texts(css(".stats dd")) == ["1", "0", "0", "5 of 6"]
+    expect anas.texts(css(".agenda span"))
+      == ["IR64 in row 1 has been lost. Check your crosses, and release it."]
+    anas.click("Open row 1")
+    anas.click("Release row 1")
+    expect anas.count(css(".agenda li")) == 0 and not anas.is_visible("Claim row 1")
+
+    expect farm.ben.send(Server.claims.add(farm.seen(id))) fails e
+      and e.message == "That sowing has been lost."
+    expect farm.mila.send(Server.sowings.remove(farm.seen(id))) fails e and e.kind is :invalid
+    _ = farm.sow("IR64", 1, "03-02")
+    expect farm.sowing(id).placement == at(1, "03-01")
   })
 }

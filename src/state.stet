@@ -74,8 +74,8 @@ pub SowingIndexes is store.Indexes<Text, Sowing> {
     @season.add(sowing.season_id)
     @variety.add(sowing.variety_id)
 
-    // The store refuses any change that would put two sowings in one row.
-    @row.add_unique((sowing.season_id, sowing.placement.row))
+    // The store refuses any change that would put two living sowings in one row.
+    if sowing.stage != :lost { @row.add_unique((sowing.season_id, sowing.placement.row)) }
   }
 }
 

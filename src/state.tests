@@ -81,6 +81,9 @@ test "what's sown is fixed" {
   changed = each(sowing(2, "02-26", :sown), sowing(4, "02-25", :sown), sowing(2, "02-25"))
   expect refusal("mila", db => db.sowings.put("sown", changed)).contains("is fixed")
   expect refusal("mila", db => db.sowings.remove("sown")).contains("is fixed")
+  expect refusal("mila", db => db.sowings.put("sown", sowing(2, "02-25", :lost))) == ""
+  expect refusal("mila", db => db.sowings.put("sown", sowing(2, "02-26", :lost)))
+    .contains("is fixed")
 }
 
 test "nothing is sown before its date" {

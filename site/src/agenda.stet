@@ -8,6 +8,10 @@ import ../../share/plan { Cross, Plan, Sowing }
 fn sowing_task(plan: Plan, sowing: Sowing) -> Text? {
   name: Text = "{sowing.variety_name} in row {sowing.placement.row}"
   planned = calendar.short(sowing.placement.date)
+  if sowing.stage == :lost and sowing.is_claimed_by_me() {
+    return "{name} has been lost. Check your crosses, and release it."
+  }
+
   if sowing.request is some(request) {
     asked = calendar.short(request.date)
     if sowing.is_claimed_by_me() {
@@ -38,7 +42,7 @@ fn cross_task(plan: Plan, cross: Cross) -> Text? {
 
 pub view Agenda(plan: Plan, on.open: Text) {
   <ul class="agenda" aria-label="Waiting for you">
-    for sowing in plan.sowings {
+    for sowing in plan.lost + plan.sowings {
       text = sowing_task(plan, sowing) else continue
       <li>
         <Icon name={icons.bell}/>

@@ -6,6 +6,7 @@ import ../../share/plan { Sowing }
 pub view StageBadge(sowing: Sowing, today: Date) {
   match sowing.stage {
     :sown => <span class="badge success">"Sown"</span>
+    :lost => <span class="badge danger">"Lost"</span>
     :planned if sowing.is_overdue(today) => <span class="badge danger">"Overdue"</span>
     :planned if sowing.placement.date == today => <span class="badge warning">"Sow today"</span>
     :planned => <span class="badge">"Planned"</span>

@@ -15,7 +15,7 @@ pub view ClaimButton(sowing: Sowing) {
       <Icon name={icons.lock_open}/>
       "Release"
     </button>
-  } else {
+  } else if sowing.stage != :lost {
     <button aria-label="Claim row {@row}" on.click={await Server.claims.add(@decision.seen)}>
       <Icon name={icons.lock}/>
       "Claim"

@@ -40,6 +40,14 @@ view RowsScreen(season_id: Text) at "/seasons/{season_id}/rows" in SeasonShell {
       </li>
     }
   </ol>
+  if not @plan.lost.is_empty() {
+    <h2>"Lost this season"</h2>
+    <ul class="rows lost">
+      for sowing in @plan.lost {
+        <li><SowingTile plan={@plan} sowing={sowing} on.open={@open_id = sowing.id}/></li>
+      }
+    </ul>
+  }
   if @open_id is some(id) {
     <SowingSheet plan={@plan} id={id} on.close={@open_id = none}/>
   }
@@ -61,6 +69,8 @@ view SowingTile(plan: Plan, sowing: Sowing, on.open) {
     </span>
     <span class="top"><strong>{sowing.variety_name}</strong><Claimants sowing={sowing}/></span>
     <span class="fact"><Icon name={icons.sprout}/>{calendar.short(sowing.placement.date)}</span>
-    <span class="fact"><Icon name={icons.wheat}/>"Flowers {sowing.flowering.dates()}"</span>
+    if sowing.stage != :lost {
+      <span class="fact"><Icon name={icons.wheat}/>"Flowers {sowing.flowering.dates()}"</span>
+    }
   </button>
 }

@@ -77,7 +77,8 @@ pub view MoveForm(plan: Plan, sowing: Sowing, on.close) {
 
 pub view MarkSownForm(plan: Plan, sowing: Sowing, on.close) {
   live decision = calls.deciding_on(sowing.facts())
-  var date: PlanDate? = PlanDate.of(min(sowing.placement.date, plan.today))
+  var date: PlanDate? =
+    PlanDate.of(min(sowing.request?.date else sowing.placement.date, plan.today))
 
   <form
     on.submit={
