@@ -1,5 +1,6 @@
 // What people type into the forms. A form shows the message that follows each `where`.
 import time { Date }
+import ./calendar
 
 pub type Name = Text
   where not it.is_blank() and it.char_count() <= 40, "Enter a name of up to 40 characters."
@@ -24,6 +25,11 @@ pub data SeasonDetails {
 
 pub fn SeasonDetails.has_sowing_day(self, date: Date) -> Bool {
   @first_sowing <= date <= @last_sowing
+}
+
+pub fn SeasonDetails.summary(self) -> Text {
+  days = "{calendar.span(@first_sowing, @last_sowing)}, {@last_sowing.year}"
+  "Sowing {days} · {@rows.with_noun("row", "rows")} · margin of {@margin.with_noun("day", "days")}"
 }
 
 pub type DaysToFlowering = Int where 30 <= it <= 200, "Enter from 30 to 200 days."

@@ -21,6 +21,7 @@ test "each route keeps users apart" with scenarios {
     :shared("/_calls/reset/*"),
     :shared("/_calls/seasons/list"),
     :shared("/_calls/plans/*"),
+    :shared("/_calls/history/list"),
     :shared("/_calls/claims/*"),
     :shared("/_calls/crosses/add"),
     :shared("/_calls/varieties/add"),

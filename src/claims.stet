@@ -3,18 +3,25 @@
 import calls { Seen }
 import server/backend { Tx, User }
 import ../share/plan { SowingFacts }
+import ./access
+import ./history
 import ./sowings
 import ./state { Claim, State }
 
 // If the sowing has been moved since the breeder saw it, they're told, and nothing is claimed.
 export mutation add(_: User, edit db: State, edit tx: Tx, seen: Seen<SowingFacts>) {
-  if sowings.as_seen(db, seen).stage == :lost { fail calls.invalid("That sowing has been lost.") }
+  sowing = sowings.as_seen(db, seen)
+  if sowing.stage == :lost { fail calls.invalid("That sowing has been lost.") }
   key = (copy seen.value.id, copy tx.user_id)
   if db.claims.has(key) { return }
   db.claims.insert(key, Claim { made_at: tx.now })
+  history.record_sowing(edit db, edit tx, "claimed", sowing)
 }
 
 // This takes no breeder, so there's no way to ask for someone else's claim to be released.
 export mutation release(_: User, edit db: State, edit tx: Tx, sowing_id: Text) {
+  if not db.claims.has((sowing_id, tx.user_id)) { return }
+  sowing = access.sowing(db, sowing_id)
   db.claims.remove((sowing_id, tx.user_id))
+  history.record_sowing(edit db, edit tx, "released", sowing)
 }

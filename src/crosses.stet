@@ -3,6 +3,7 @@ import calls
 import server/backend { Tx, User }
 import ../share/calendar
 import ./access
+import ./history
 import ./state { Cross, State }
 
 export mutation add(_: User, edit db: State, edit tx: Tx, female_id: Text, male_id: Text) -> Text {
@@ -22,6 +23,8 @@ export mutation add(_: User, edit db: State, edit tx: Tx, female_id: Text, male_
   id = tx.new_id()
   cross = Cross { season_id: female.season_id, breeder_id: tx.user_id, female_id, male_id }
   db.crosses.insert(id, cross)
+  text: Text = "entered {name(db, cross)}"
+  history.record(edit db, edit tx, cross.season_id, text)
   id
 }
 
@@ -31,10 +34,19 @@ export mutation set_made(_: User, edit db: State, edit tx: Tx, id: Text, is_made
   if is_made == (cross.made_on is not none) { return }
   cross.made_on = if is_made { calendar.today(tx.now) } else { none }
   db.crosses.put(id, cross)
+  text: Text = "marked {name(db, cross)} as {if is_made { "made" } else { "not made" }}"
+  history.record(edit db, edit tx, cross.season_id, text)
 }
 
 export mutation withdraw(_: User, edit db: State, edit tx: Tx, id: Text) {
-  _ = access.own_cross(db, tx.user_id, id)
+  cross = access.own_cross(db, tx.user_id, id)
   db.crosses.remove(id)
   db.notes.remove((tx.user_id, id))
+  text: Text = "withdrew {name(db, cross)}"
+  history.record(edit db, edit tx, cross.season_id, text)
+}
+
+fn name(db: State, cross: Cross) -> Text {
+  (female, male) = (access.variety(db, cross.female_id), access.variety(db, cross.male_id))
+  "{female.details.name} × {male.details.name}"
 }

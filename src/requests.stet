@@ -2,8 +2,11 @@
 // nothing, and each claimant is free to say no by keeping their claim.
 import calls { Seen }
 import server/backend { Staff, Tx }
+import ../share/calendar
 import ../share/details { Placement, PlanDate }
 import ../share/plan { SowingFacts }
+import ./access
+import ./history
 import ./sowings
 import ./state { MoveRequest, State }
 
@@ -22,8 +25,12 @@ export mutation ask(
 
   sowings.check_room(db, saved.season_id, Placement { row: saved.placement.row, date }, id)
   db.requests.put(id, MoveRequest { date, manager_id: tx.user_id })
+  history.record_sowing(edit db, edit tx, "asked to move", saved, "to {calendar.short(date)}")
 }
 
-export mutation withdraw(_: Staff, edit db: State, sowing_id: Text) {
+export mutation withdraw(_: Staff, edit db: State, edit tx: Tx, sowing_id: Text) {
+  if not db.requests.has(sowing_id) { return }
+  sowing = access.sowing(db, sowing_id)
   db.requests.remove(sowing_id)
+  history.record_sowing(edit db, edit tx, "withdrew the request to move", sowing)
 }

@@ -5,6 +5,7 @@ import ./account
 import ./account_mail
 import ./claims
 import ./crosses
+import ./history
 import ./notes
 import ./people
 import ./plans
@@ -27,6 +28,7 @@ pub fn add(edit router: backend.Router) {
   account.add_routes(edit router)
   claims.add_routes(edit router)
   crosses.add_routes(edit router)
+  history.add_routes(edit router)
   notes.add_routes(edit router)
   people.add_routes(edit router)
   plans.add_routes(edit router)

@@ -11,7 +11,7 @@ pub State is saved_state.Stored {
   // How rows may change, and who may change them.
   fn rules(before: State, after: State, edit tx: saved_state.Tx) {
     // A new table won't compile until it's listed here, as a reminder to give it rules.
-    State { names, seasons, varieties, crosses, notes, sowings, claims, requests } = after
+    State { names, seasons, varieties, crosses, notes, sowings, claims, requests, history } = after
     is_manager = tx.role >= Role.manager.rank()
 
     only_own_name = names.all_changes(before.names, (id, _, _) => id == tx.user_id)
@@ -64,6 +64,10 @@ pub State is saved_state.Stored {
 
     kept_claimed = tx.keeps_rule("what's claimed stays put", claimed_stays_put(before, after))
     proved require kept_claimed
+
+    only_added = history.all_old_rows(before.history, _ => false)
+    kept_history = tx.keeps_rule("the history is never rewritten", only_added)
+    proved require kept_history
   }
 
   // How the rows agree with one another. A new release also tests these on the rows that it finds.

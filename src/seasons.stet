@@ -4,6 +4,7 @@ import server/backend { Staff, Tx, User }
 import ../share/calendar
 import ../share/details { SeasonDetails }
 import ./access
+import ./history
 import ./state { Season, State }
 
 pub data ListedSeason { key id: Text, details: SeasonDetails }
@@ -18,16 +19,20 @@ export query list(user: User, db: State) -> List<ListedSeason> {
 export mutation add(_: Staff, edit db: State, edit tx: Tx, details: SeasonDetails) -> Text {
   id = tx.new_id()
   db.seasons.insert(id, Season { details })
+  history.record(edit db, edit tx, id, "set up {details.name}")
   id
 }
 
 export mutation update(
   _: Staff,
   edit db: State,
+  edit tx: Tx,
   id: Text,
   change: Edit<SeasonDetails>,
 ) -> SeasonDetails {
-  details = change.over(access.season(db, id).details)
+  saved = access.season(db, id).details
+  details = change.over(saved)
+  if details == saved { return details }
   for (_, sowing) in access.sowings(db, id) {
     if not sowing.fits(details) {
       (row, date) = (sowing.placement.row, calendar.short(sowing.placement.date))
@@ -36,5 +41,7 @@ export mutation update(
   }
 
   db.seasons.put(id, Season { details })
+  text: Text = "changed the season to {details.name} ({details.summary()})"
+  history.record(edit db, edit tx, id, text)
   details
 }

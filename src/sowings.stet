@@ -8,6 +8,7 @@ import ../share/plan { SowingFacts }
 import ../share/words
 import ./access
 import ./account
+import ./history
 import ./state { Sowing, State }
 
 // `is_sown` is for recording one that's already in the ground.
@@ -24,7 +25,10 @@ export mutation add(
   id = tx.new_id()
   check_room(db, season_id, placement, id)
   stage: Stage = if is_sown { :sown } else { :planned }
-  db.sowings.insert(id, Sowing { season_id, variety_id, placement, stage })
+  sowing = Sowing { season_id, variety_id, placement, stage }
+  db.sowings.insert(id, sowing)
+  (verb, word) = if is_sown { ("sowed", "on") } else { ("planned", "for") }
+  history.record_sowing(edit db, edit tx, verb, sowing, "{word} {calendar.short(placement.date)}")
   id
 }
 
@@ -38,10 +42,14 @@ export mutation move(
   saved = access.sowing(db, id)
   check_can_move(db, id, saved)
   placement = change.over(saved.placement)
+  if placement == saved.placement { return placement }
   if placement.date != saved.placement.date { check_not_past(placement.date, tx) }
   check_room(db, saved.season_id, placement, id)
   db.sowings.put(id, Sowing { ..saved, placement })
   if placement.date != saved.placement.date { db.requests.remove(id) }
+  (was, now) = (calendar.short(saved.placement.date), calendar.short(placement.date))
+  to: Text = if placement.row == saved.placement.row { now } else { "row {placement.row} on {now}" }
+  history.record_sowing(edit db, edit tx, "moved", saved, "from {was} to {to}")
   placement
 }
 
@@ -54,14 +62,15 @@ export mutation mark_sown(
   seen: Seen<SowingFacts>,
   date: PlanDate,
 ) {
-  saved = as_seen(db, seen)
+  (id, saved) = (seen.value.id, as_seen(db, seen))
   check_not_sown(saved)
   check_has_come(date, tx)
-  if date != saved.placement.date { check_can_move(db, seen.value.id, saved) }
+  if date != saved.placement.date { check_can_move(db, id, saved) }
   placement = Placement { row: saved.placement.row, date }
-  check_room(db, saved.season_id, placement, seen.value.id)
-  db.sowings.put(seen.value.id, Sowing { ..saved, placement, stage: :sown })
-  db.requests.remove(seen.value.id)
+  check_room(db, saved.season_id, placement, id)
+  db.sowings.put(id, Sowing { ..saved, placement, stage: :sown })
+  db.requests.remove(id)
+  history.record_sowing(edit db, edit tx, "marked", saved, "as sown on {calendar.short(date)}")
 }
 
 // The sowing stays on record with its date, but covers no cross, and its row can be sown again. A
@@ -74,12 +83,15 @@ export mutation mark_lost(_: Staff, edit db: State, edit tx: Tx, seen: Seen<Sowi
 
   check_has_come(saved.placement.date, tx)
   db.sowings.put(seen.value.id, Sowing { ..saved, stage: :lost })
+  history.record_sowing(edit db, edit tx, "marked", saved, "as lost")
 }
 
-export mutation remove(_: Staff, edit db: State, seen: Seen<SowingFacts>) {
-  check_can_move(db, seen.value.id, as_seen(db, seen))
-  db.sowings.remove(seen.value.id)
-  db.requests.remove(seen.value.id)
+export mutation remove(_: Staff, edit db: State, edit tx: Tx, seen: Seen<SowingFacts>) {
+  (id, saved) = (seen.value.id, as_seen(db, seen))
+  check_can_move(db, id, saved)
+  db.sowings.remove(id)
+  db.requests.remove(id)
+  history.record_sowing(edit db, edit tx, "took out", saved)
 }
 
 // Returns the saved sowing, unless it has changed since the person was shown it.

@@ -84,6 +84,8 @@ pub data Claim { made_at: Moment }
 // A manager would like to move a claimed sowing to this date.
 pub data MoveRequest { date: PlanDate, manager_id: Text }
 
+pub data Event { at: Moment, user_id: Text, text: Text }
+
 // Rows are kept by their id, unless a comment says otherwise.
 pub type State {
   // By user id. Show these to others, and not email addresses.
@@ -93,8 +95,9 @@ pub type State {
   pub crosses: store.Table<Text, Cross, store.InMemory, CrossIndexes> = store.Table(),
   pub notes: store.Table<(Text, Text), Private<Note>> = store.Table(),  // By breeder, then cross.
   pub sowings: store.Table<Text, Sowing, store.InMemory, SowingIndexes> = store.Table(),
-  pub claims: store.Table<(Text, Text), Claim> = store.Table(),  // By sowing, and then claimant.
-  pub requests: store.Table<Text, MoveRequest> = store.Table(),  // By sowing.
+  pub claims: store.Table<(Text, Text), Claim> = store.Table(),   // By sowing, and then claimant.
+  pub requests: store.Table<Text, MoveRequest> = store.Table(),   // By sowing.
+  pub history: store.Table<(Text, Text), Event> = store.Table(),  // By season, and then in order.
 }
 
 pub State is store.Tables

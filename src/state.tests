@@ -35,6 +35,7 @@ fn dry_season() -> State {
   db.sowings.insert("sown", sowing(2, "02-25", :sown))
   db.sowings.insert("claimed", sowing(3, "03-01"))
   db.claims.insert(("claimed", "ana"), made)
+  db.history.insert(("dry", "1"), Event { at: Moment.epoch(), user_id: "ana", text: "claimed" })
   db
 }
 
@@ -136,4 +137,11 @@ test "only its breeder writes or removes a note" {
   expect refusal("ana", db => db.notes.put(("ana", "anas"), note)) == ""
   key = (each("ana", "mila"), "anas")
   expect refusal("mila", db => db.notes.put(key, note)).contains("removes a note")
+}
+
+test "the history is never rewritten" {
+  event = Event { at: Moment.epoch(), user_id: "mila", text: "moved" }
+  expect refusal("mila", db => db.history.put(("dry", "2"), event)) == ""
+  expect refusal("mila", db => db.history.put(("dry", "1"), event)).contains("never rewritten")
+  expect refusal("mila", db => db.history.remove(("dry", "1"))).contains("never rewritten")
 }

@@ -3,6 +3,7 @@ import calls { Edit, Seen }
 import server/backend { Tx, User }
 import ../share/details { VarietyDetails }
 import ./access
+import ./history
 import ./state { State, Variety }
 
 export mutation add(
@@ -16,23 +17,34 @@ export mutation add(
   id = tx.new_id()
   check_name_is_free(db, season_id, details.name, id)
   db.varieties.insert(id, Variety { season_id, details, author_id: user.id })
+  history.record(edit db, edit tx, season_id, "added {describe(details)}")
   id
 }
 
 export mutation update(
   user: User,
   edit db: State,
+  edit tx: Tx,
   id: Text,
   change: Edit<VarietyDetails>,
 ) -> VarietyDetails {
   saved = access.variety_to_change(db, user, id)
   details = change.over(saved.details)
+  if details == saved.details { return details }
   check_name_is_free(db, saved.season_id, details.name, id)
   db.varieties.put(id, Variety { ..saved, details })
+  text: Text = "changed {describe(saved.details)} to {describe(details)}"
+  history.record(edit db, edit tx, saved.season_id, text)
   details
 }
 
-export mutation remove(user: User, edit db: State, id: Text, seen: Seen<VarietyDetails>) {
+export mutation remove(
+  user: User,
+  edit db: State,
+  edit tx: Tx,
+  id: Text,
+  seen: Seen<VarietyDetails>,
+) {
   saved = access.variety_to_change(db, user, id)
   seen.check_unchanged(saved.details)
   if db.sowings.count_by(it => it.variety, id) > 0 {
@@ -44,6 +56,11 @@ export mutation remove(user: User, edit db: State, id: Text, seen: Seen<VarietyD
   }
 
   db.varieties.remove(id)
+  history.record(edit db, edit tx, saved.season_id, "removed {saved.details.name}")
+}
+
+fn describe(variety: VarietyDetails) -> Text {
+  "{variety.name} (flowers after {variety.days_to_flowering} days, for {variety.flowering_days})"
 }
 
 // If one variety were entered twice, its sowings would only count for some of its crosses.

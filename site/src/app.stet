@@ -6,6 +6,7 @@ import ./layout { Layout }
 import ./account_screen
 import ./cross_screen
 import ./crosses_screen
+import ./history_screen
 import ./people_screen
 import ./plan_screen
 import ./reset_screens

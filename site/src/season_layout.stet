@@ -18,6 +18,7 @@ pub view SeasonShell(season_id: Text, children: view()) at "/seasons/{season_id}
       <NavLink href="/seasons/{season_id}/varieties">
         <Icon name={icons.sprout}/>"Varieties"
       </NavLink>
+      <NavLink href="/seasons/{season_id}/history"><Icon name={icons.history}/>"History"</NavLink>
     }
     <main class="flow season">children()</main>
   </Frame>

@@ -1,8 +1,6 @@
 // The list of seasons, where a manager adds and edits them.
 import icons { Icon }
 import router
-import ../../share/calendar
-import ../../share/details { SeasonDetails }
 import ../../src/account
 import ../../src/plans
 import ../../src/seasons { ListedSeason }
@@ -45,7 +43,7 @@ view SeasonRow(season: ListedSeason, is_manager: Bool) {
   <li>
     <div>
       <a href="/seasons/{season.id}">{season.details.name}</a>
-      <small>{summary(season.details)}</small>
+      <small>{season.details.summary()}</small>
     </div>
     if is_manager {
       <button aria-label="Edit {season.details.name}" on.click={@is_editing = true}>"Edit"</button>
@@ -54,12 +52,6 @@ view SeasonRow(season: ListedSeason, is_manager: Bool) {
       <EditSeasonDialog id={season.id} details={season.details} on.close={@is_editing = false}/>
     }
   </li>
-}
-
-pub fn summary(season: SeasonDetails) -> Text {
-  days = "{calendar.span(season.first_sowing, season.last_sowing)}, {season.last_sowing.year}"
-  margin = season.margin.with_noun("day", "days")
-  "Sowing {days} · {season.rows.with_noun("row", "rows")} · margin of {margin}"
 }
 
 // The app's own address leads to the current season.
