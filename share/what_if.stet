@@ -1,6 +1,6 @@
 // Plans that differ from the real one in a single way, and what each would do to the crosses.
 import ./coverage { Standing }
-import ./details { Placement, PlanDate }
+import ./details { Placement, PlanDate, VarietyDetails }
 import ./flowering
 import ./plan { Cross, Plan, Sowing, Variety }
 
@@ -8,6 +8,17 @@ import ./plan { Cross, Plan, Sowing, Variety }
 pub fn slipped(take plan: Plan, variety_id: Str, days_late: Int) -> Plan {
   for edit sowing in plan.sowings {
     if sowing.variety_id == variety_id { sowing.flowering = sowing.flowering.shifted(days_late) }
+  }
+
+  plan
+}
+
+// The variety has other figures, which shifts all of its sowings' flowering.
+pub fn corrected(take plan: Plan, variety_id: Str, figures: VarietyDetails) -> Plan {
+  for edit sowing in plan.sowings {
+    if sowing.variety_id == variety_id {
+      sowing.flowering = flowering.period(figures, sowing.placement.date.day_number())
+    }
   }
 
   plan

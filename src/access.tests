@@ -47,13 +47,19 @@ test "only staff can tell what a member's email address is" with scenarios {
 test "nobody else can tell whether a breeder has written a note" with scenarios {
   set_time_limit(5m)
   two_worlds.run(play, worlds => {
-    farm = nursery()
+    (farm, admin) = (nursery(), signed_in("admin"))
     id = farm.cross(farm.ana, "IR64", "N22")
     _ = worlds.secretly(
       owner: farm.ana,
-      outsiders: [copy farm.ben, signed_in("admin"), anonymous()],
+      outsiders: [copy farm.ben, copy admin, anonymous()],
       () => farm.ana.post_call(Server.notes.save(id, Edit.of("", "Heat tolerance"))),
     )
+
+    // The test can't make up this call by itself.
+    n22 = figures("N22", 70)
+    for outsider in [copy farm.ben, admin] {
+      _ = outsider.send(Server.varieties.update(farm.variety("N22"), Edit.of(n22, n22)))
+    }
   })
 }
 
@@ -76,7 +82,7 @@ fn set_up_users(name: Str) -> Customer {
     staff: [copy admin, copy clerk],  // They may see every user's data.
     staff_only: [
       "/_calls/people/*", "/_calls/seasons/add", "/_calls/seasons/update", "/_calls/sowings/*",
-      "/_calls/requests/*",
+      "/_calls/requests/*", "/_calls/varieties/copy_all",
     ],
     refused: [(signed_out, "/_calls/account/my_name"), (clerk, only_for_admins)],
     leavers: [(leaver, admin.new_call(Server.people.set_disabled(leaver_id, true)))],

@@ -1,6 +1,6 @@
 // The parent varieties. Each season has its own, since days to flowering differ between seasons.
 import calls { Edit, Seen }
-import server/backend { Tx, User }
+import server/backend { Staff, Tx, User }
 import ../share/details { VarietyDetails }
 import ./access
 import ./history
@@ -57,6 +57,33 @@ export mutation remove(
 
   db.varieties.remove(id)
   history.record(edit db, edit tx, saved.season_id, "removed {saved.details.name}")
+}
+
+// Saves typing the same parents each season. Each copy can still be corrected by whoever entered
+// the original, and a name that this season already has is left alone. Returns how many it copied.
+export mutation copy_all(
+  _: Staff,
+  edit db: State,
+  edit tx: Tx,
+  season_id: Text,
+  from_id: Text,
+) -> Int {
+  (_, from) = (access.season(db, season_id), access.season(db, from_id))
+  missing = access.varieties(db, from_id).filter(((_, variety)) => {
+    db.varieties.find(it => it.name, (season_id, state.name_key(variety.details.name))) is none
+  })
+
+  if missing.is_empty() {
+    fail calls.invalid("{from.details.name} has no other varieties.")
+  }
+
+  for (_, variety) in missing {
+    db.varieties.insert(tx.new_id(), Variety { ..variety, season_id })
+  }
+
+  text: Text = "copied {missing.size.with_noun("variety", "varieties")} from {from.details.name}"
+  history.record(edit db, edit tx, season_id, text)
+  missing.size
 }
 
 fn describe(variety: VarietyDetails) -> Text {

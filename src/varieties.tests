@@ -66,3 +66,34 @@ test "only whoever entered a variety, or a manager, can change it" {
     expect farm.plan().varieties[1].details == figures("IR64", 88)
   })
 }
+
+test "a correction shows what it would do to other breeders' crosses, and then does it" {
+  play(() => {
+    farm = nursery()
+    _ = farm.fill()
+    tab = farm.open(farm.ana, "/varieties")
+    tab.click("Edit Azucena")
+    tab.type("Days to flowering", "97")
+    expect tab.texts(css(".changes .cross")) == ["Azucena × IR64 Ana", "N22 × Azucena Ben"]
+    expect tab.texts(css(".changes .badge")) == ["At risk", "Not covered", "Not covered", "At risk"]
+    tab.click("Save")
+    expect farm.plan().sowings[0].flowering.dates() == "Jun 6–10"
+  })
+}
+
+test "a manager copies another season's varieties, without replacing any" {
+  play(() => {
+    farm = nursery()
+    wet = farm.mila.send(Server.seasons.add(details.SeasonDetails { ..dry_season(), name: "Wet" }))
+    _ = farm.ben.send(Server.varieties.add(wet, figures("IR 64", 90)))
+    expect farm.ana.send(Server.varieties.copy_all(wet, farm.id)) fails e and e.kind is :forbidden
+
+    tab = farm.mila.open_tab("/seasons/{wet}/varieties")
+    tab.click("Copy from…")
+    tab.click("2027 dry season")
+    expect tab.texts(css("td:nth-child(2)")) == ["100", "90", "70"]
+    expect tab.texts(css("td:nth-child(4)")) == ["Ana", "Ben", "Ben"]
+    expect farm.mila.send(Server.varieties.copy_all(wet, farm.id)) fails e
+      and e.message == "2027 dry season has no other varieties."
+  })
+}

@@ -4,8 +4,11 @@ import fields
 import icons { Icon }
 import extra/data_table { DataTable }
 import widgets/dialog
+import widgets/menus
+import widgets/toasts
 import ../../share/plan { Plan, Variety }
 import ../../src/plans
+import ../../src/seasons { ListedSeason }
 import ../../src/varieties
 import ./season_layout { Heading, SeasonShell }
 import ./variety_forms { EditVarietyDialog, NewVarietyDialog }
@@ -25,6 +28,7 @@ fn line(variety: Variety) -> Line {
 
 view VarietiesScreen(season_id: Text) at "/seasons/{season_id}/varieties" in SeasonShell {
   live plan = await Server.plans.get(season_id)
+  live all_seasons = await Server.seasons.list()
   live columns = [
     data_table.column("name", "Variety"),
     data_table.column("days_to_flowering", "Days to flowering", numeric: true),
@@ -36,17 +40,22 @@ view VarietiesScreen(season_id: Text) at "/seasons/{season_id}/varieties" in Sea
   var is_adding = false
 
   <Heading plan={@plan} title="Varieties">
-    <button class="primary" on.click={@is_adding = true}>
-      <Icon name={icons.plus}/>
-      "Add a variety"
-    </button>
+    <div class="row">
+      if @plan.may_manage and @all_seasons.size > 1 {
+        <CopyMenu season_id={season_id} others={@all_seasons.filter(it => it.id != season_id)}/>
+      }
+      <button class="primary" on.click={@is_adding = true}>
+        <Icon name={icons.plus}/>
+        "Add a variety"
+      </button>
+    </div>
   </Heading>
   <DataTable table={@table} label="Varieties" empty="Add each parent that you'd like to cross.">
     view cell(row, field) {
       variety = @plan.varieties.first_where(it => it.id == row.id) else return
       match field {
         "name" => <strong>{row.name}</strong>
-        "actions" => if variety.may_change { <VarietyButtons variety={variety}/> }
+        "actions" => if variety.may_change { <VarietyButtons plan={@plan} variety={variety}/> }
         else => "{@table.cell_text(row, field)}"
       }
     }
@@ -56,7 +65,23 @@ view VarietiesScreen(season_id: Text) at "/seasons/{season_id}/varieties" in Sea
   }
 }
 
-view VarietyButtons(variety: Variety) {
+view CopyMenu(season_id: Text, others: [ListedSeason]) {
+  action copy_from(from_id: Text) {
+    skip if running
+
+    count = await Server.varieties.copy_all(season_id, from_id)
+    toasts.show("Copied {count.with_noun("variety", "varieties")}. Check the days for this season.")
+  }
+
+  <menus.Menu>
+    view label() { "Copy from…" }
+    for other in others {
+      <menus.MenuItem on.click={copy_from(other.id)}>{other.details.name}</menus.MenuItem>
+    }
+  </menus.Menu>
+}
+
+view VarietyButtons(plan: Plan, variety: Variety) {
   live name = variety.details.name
   live decision = calls.deciding_on(variety.details)
   var is_editing = false
@@ -78,6 +103,6 @@ view VarietyButtons(variety: Variety) {
     </button>
   </div>
   if @is_editing {
-    <EditVarietyDialog variety={variety} on.close={@is_editing = false}/>
+    <EditVarietyDialog plan={plan} variety={variety} on.close={@is_editing = false}/>
   }
 }

@@ -3,7 +3,9 @@ import editing { Draft }
 import widgets/dialog
 import ../../share/details { VarietyDetails }
 import ../../share/plan { Plan, Variety }
+import ../../share/what_if
 import ../../src/varieties
+import ./forecast { ChangeList }
 import ./layout { Field, FormButtons }
 
 pub view NewVarietyDialog(plan: Plan, on.close) {
@@ -25,8 +27,10 @@ pub view NewVarietyDialog(plan: Plan, on.close) {
   </dialog.Dialog>
 }
 
-pub view EditVarietyDialog(variety: Variety, on.close) {
+pub view EditVarietyDialog(plan: Plan, variety: Variety, on.close) {
   var draft = Draft.of(variety.details)
+  live corrected = what_if.corrected(plan, variety.id, @draft.value() else variety.details)
+  live changes = what_if.changes(plan, @corrected)
 
   <dialog.Dialog aria-label="Edit variety" on.close={on.close()}>
     <form
@@ -39,6 +43,9 @@ pub view EditVarietyDialog(variety: Variety, on.close) {
     >
       <h2>"Edit variety"</h2>
       <VarietyFields variety={edit @draft}/>
+      <div role="status">
+        if not @changes.is_empty() { <ChangeList changes={@changes}/> }
+      </div>
       <FormButtons accept="Save" on.cancel={on.close()}/>
     </form>
   </dialog.Dialog>
