@@ -210,3 +210,18 @@ test "a lost sowing covers nothing and frees its row, and its claimant is told" 
     expect farm.sowing(id).placement == at(1, "03-01")
   })
 }
+
+test "the field book lists the sowings by row" with test_tabs {
+  play(() => {
+    farm = nursery()
+    (_, id) = (farm.sow("IR64", 4, "03-05"), farm.sow("N22", 2, "03-22"))
+    farm.ana.send(Server.claims.add(farm.seen(id)))
+    tab = farm.open(farm.ben, "/rows")
+    tab.click("Field book (CSV)")
+    lines = tab.downloads()[0].text().lines().map(line => line.replace(`"`, ""))
+    expect lines[1..] == [
+      "2,N22,2027-03-22,planned,2027-05-31,2027-06-06,Ana",
+      "4,IR64,2027-03-05,planned,2027-05-29,2027-06-04,",
+    ]
+  })
+}

@@ -73,9 +73,7 @@ export mutation copy_all(
     db.varieties.find(it => it.name, (season_id, state.name_key(variety.details.name))) is none
   })
 
-  if missing.is_empty() {
-    fail calls.invalid("{from.details.name} has no other varieties.")
-  }
+  if missing.is_empty() { return 0 }
 
   for (_, variety) in missing {
     db.varieties.insert(tx.new_id(), Variety { ..variety, season_id })

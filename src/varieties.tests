@@ -93,7 +93,8 @@ test "a manager copies another season's varieties, without replacing any" {
     tab.click("2027 dry season")
     expect tab.texts(css("td:nth-child(2)")) == ["100", "90", "70"]
     expect tab.texts(css("td:nth-child(4)")) == ["Ana", "Ben", "Ben"]
-    expect farm.mila.send(Server.varieties.copy_all(wet, farm.id)) fails e
-      and e.message == "2027 dry season has no other varieties."
+    tab.click("Copy from…")
+    tab.click("2027 dry season")
+    expect tab.is_visible("That season has no varieties that this one lacks.")
   })
 }

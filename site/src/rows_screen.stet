@@ -5,6 +5,7 @@ import ../../share/plan { Plan, Sowing }
 import ../../src/plans
 import ./badges { StageBadge }
 import ./claim_views { Claimants }
+import ./field_book
 import ./season_layout { Heading, SeasonShell }
 import ./sowing_forms { NewSowingDialog, Proposal }
 import ./sowing_sheet { SowingSheet }
@@ -15,7 +16,13 @@ view RowsScreen(season_id: Text) at "/seasons/{season_id}/rows" in SeasonShell {
   var proposal: Proposal? = none
 
   <Heading plan={@plan} title="Rows">
-    <p class="muted tally">"{@plan.free_rows().size} of {@plan.season.rows} free"</p>
+    <div class="row">
+      <p class="muted">"{@plan.free_rows().size} of {@plan.season.rows} free"</p>
+      <button on.click={Files.download(field_book.file(@plan))}>
+        <Icon name={icons.download}/>
+        "Field book (CSV)"
+      </button>
+    </div>
   </Heading>
   <ol class="rows">
     for row in 1..=@plan.season.rows {

@@ -70,6 +70,10 @@ view CopyMenu(season_id: Text, others: [ListedSeason]) {
     skip if running
 
     count = await Server.varieties.copy_all(season_id, from_id)
+    if count == 0 {
+      return toasts.show("That season has no varieties that this one lacks.")
+    }
+
     toasts.show("Copied {count.with_noun("variety", "varieties")}. Check the days for this season.")
   }
 
