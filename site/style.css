@@ -23,6 +23,7 @@ fieldset[name=code] { display: contents }
 
 /* A season's screens are wider than the look's usual page, and the bar lines up with them. */
 main.season { max-width: 88rem }
+main.season > :is(.board, .stats) { margin-top: 1.25rem }
 .stats dd { font-family: var(--font-sans) }
 @media (width >= 48rem) {
   .shell > header { padding-inline: max(2.5rem, (100% - 83rem) / 2) }
@@ -31,7 +32,7 @@ main.season { max-width: 88rem }
 .row.tight { --gap: .25rem; flex-wrap: nowrap }
 
 /* A few labeled values, side by side. */
-.facts { display: flex; flex-wrap: wrap; gap: .75rem 2rem; margin: 0 }
+.facts { display: flex; flex-wrap: wrap; gap: .75rem 2rem }
 .facts dt { color: var(--muted-foreground); font-size: .8rem }
 .facts dd { margin: 0; font-size: 1.05rem; font-weight: 600 }
 

@@ -36,6 +36,7 @@ test "a manager sets up a season, and then gives it more rows" with scenarios, t
     expect tab.has_text(css("dialog"), "has to be on or after the first")
     tab.type("Last sowing day", "2027-07-20")
     tab.click("Save")
+    expect tab.is_visible("Nothing is planned for this season yet")
 
     tab.visit("/seasons")
     tab.click("Edit 2027 wet season")

@@ -29,7 +29,7 @@ pub view Chart(plan: Plan, chosen: Cross?, on.open: Text, on.show_all) {
     (@slipping_id, @days_late) = ("", 0)
   }
 
-  <section class="card stack chart">
+  <section class="card stack chart" class.one-cross={chosen is not none} id="chart" tabindex="-1">
     <header class="row">
       <h2>{chosen?.name() else "All parents"}</h2>
       if chosen is not none {

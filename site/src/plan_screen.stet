@@ -103,7 +103,10 @@ view CrossList(plan: Plan, edit chosen_id: Text) {
             class="plain"
             aria-label="Draw {cross.name()}, for {cross.breeder}"
             aria-pressed={is_chosen}
-            on.click={@chosen_id = if is_chosen { "" } else { cross.id }}
+            on.click={
+              @chosen_id = if is_chosen { "" } else { cross.id }
+              Window.focus("chart")  // On a phone it's out of sight, above the list.
+            }
           >
             <strong>{cross.name()}</strong>
             <StandingBadge standing={coverage.standing(plan, cross)}/>

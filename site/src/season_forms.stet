@@ -1,5 +1,6 @@
 // The forms that add a season and edit one.
 import editing { Draft }
+import router
 import widgets/dialog
 import ../../share/details { SeasonDetails }
 import ../../src/seasons
@@ -13,8 +14,8 @@ pub view NewSeasonDialog(on.close) {
       edits={edit @draft}
       key="new"
       on.submit={
-        _ = await Server.seasons.add(form)
-        on.close()
+        id = await Server.seasons.add(form)
+        router.push("/seasons/{id}")
       }
     >
       <h2>"New season"</h2>

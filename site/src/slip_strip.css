@@ -11,5 +11,5 @@
 .lost.in-margin .count { color: var(--destructive) }
 .fill { margin-inline: 18%; border-radius: 3px 3px 0 0; background: var(--leaf) }
 .offset { padding-top: .2rem; border-top: 1px solid var(--input); color: var(--muted-foreground) }
-.ends { display: flex; gap: 2rem; justify-content: space-between; margin-top: -.6rem; color: var(--muted-foreground); font-size: .8rem }
+.ends { display: flex; gap: 2rem; justify-content: space-between; max-width: none; margin-top: -.6rem; color: var(--muted-foreground); font-size: .8rem }
 .ends > :last-child { text-align: end }

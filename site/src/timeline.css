@@ -3,7 +3,8 @@
 
 /* The overlay lies behind the tracks, and holds whatever runs through every lane. */
 .overlay { position: absolute; inset: 0 0 0 calc(var(--name) + var(--label)); background: linear-gradient(to right, var(--border) 1px, transparent 1px) 0 0 / calc(100% / var(--weeks)) 100% }
-.monday { position: absolute; top: 0; padding-left: .3rem; color: var(--muted-foreground); font-size: .75rem; white-space: nowrap }
+.caption { left: calc(var(--name) + .1rem) }
+.caption, .monday { position: absolute; top: 0; padding-left: .3rem; color: var(--muted-foreground); font-size: .75rem; white-space: nowrap }
 .marked { position: absolute; top: 1.6rem; bottom: 0; border-inline: 1px solid var(--leaf); background: color-mix(in oklab, var(--leaf) 24%, transparent) }
 .today { position: absolute; top: 1.1rem; bottom: 0; z-index: 1; border-left: 2px solid var(--primary-text); pointer-events: none }
 .today span { position: absolute; padding: 0 .25rem; border-radius: 0 3px 3px 0; background: var(--primary-text); color: var(--background); font-size: .65rem }
@@ -32,7 +33,7 @@
 .dates.before { translate: -100% -50% }
 .stem ~ .dates.before { background: var(--card) }
 
-.legend { display: flex; flex-wrap: wrap; gap: .25rem 1.25rem; color: var(--muted-foreground); font-size: .8rem }
+.legend { display: flex; max-width: none; flex-wrap: wrap; gap: .25rem 1.25rem; color: var(--muted-foreground); font-size: .8rem }
 .legend > span { display: inline-flex; gap: .4rem; align-items: center }
 .swatch { width: 1.4rem; height: .8rem }
 .swatch.shared { border-inline: 1px solid var(--leaf); background: color-mix(in oklab, var(--leaf) 24%, transparent) }

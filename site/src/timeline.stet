@@ -23,6 +23,7 @@ pub view Timeline(plan: Plan, varieties: [Variety], axis: Axis, marked: [Period]
 
   <div class="scroller">
     <div class="timeline" style.--weeks="{axis.weeks()}">
+      <span class="caption wide-only">"Row and sowing date"</span>
       <div class="overlay" aria-hidden="true">
         for monday in axis.mondays() {
           <span class="monday" style.left="{axis.left(monday)}%">
