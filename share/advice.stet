@@ -21,7 +21,8 @@ fn Suggestion.merit(self) -> (Int, Int, Int, Int) { (@helped, @covered, @shared_
 // Each variety's best day, with the most helpful first. A variety that can't help is left out.
 pub fn suggestions(plan: Plan) -> List<Suggestion> {
   claim every suggestion in result {
-    plan.sowing_days_left().has(suggestion.day)
+    plan.varieties.has(suggestion.variety)
+      and plan.sowing_days_left().has(suggestion.day)
       and suggestion.helped > 0
       and suggestion.helped == crosses_helped(plan, suggestion.variety, suggestion.day)
   }

@@ -8,15 +8,22 @@ pub fn periods_of(plan: Plan, variety_id: Str) -> List<Period> {
   plan.sowings.filter(it => it.variety_id == variety_id).map(it => it.flowering)
 }
 
-pub fn verdict(plan: Plan, cross: Cross) -> Verdict {
-  // This is the brief's rule, for the sowings that the person is shown.
-  claim (result != :uncovered) == any female in plan.sowings {
+// The brief's rule, for the sowings that the person is shown, if the female is that many days late.
+spec fn is_covered(plan: Plan, cross: Cross, days_late: Int) -> Bool {
+  any female in plan.sowings {
     any male in plan.sowings {
-      female.variety_id == cross.female_id
-        and male.variety_id == cross.male_id
-        and any day: Int { female.flowering.has(day) and male.flowering.has(day) }
+      female.variety_id == cross.female_id and male.variety_id == cross.male_id and any day: Int {
+        female.flowering.first <= day - days_late <= female.flowering.last
+          and male.flowering.first <= day <= male.flowering.last
+      }
     }
   }
+}
+
+pub fn verdict(plan: Plan, cross: Cross) -> Verdict {
+  spec margin = plan.season.margin
+  claim (result != :uncovered) == is_covered(plan, cross, 0)
+  claim (result == :safe) == every late in -margin..=margin { is_covered(plan, cross, late) }
 
   (females, males) = (periods_of(plan, cross.female_id), periods_of(plan, cross.male_id))
   flowering.verdict(females, males, plan.season.margin)

@@ -101,11 +101,17 @@ pub fn Plan.free_rows(self) -> List<Int> {
 
 // The first day for which a new sowing can be planned. It's after the last once the season is over.
 pub fn Plan.next_sowing_day(self) -> Date {
-  if @today < @season.first_sowing { @season.first_sowing } else { @today }
+  if time.days_between(@today, @season.first_sowing) > 0 { @season.first_sowing } else { @today }
 }
 
 // Every such day, as a day number.
 pub fn Plan.sowing_days_left(self) -> List<DayNumber> {
+  claim every day: DayNumber {
+    result.has(day)
+      == (@today.day_number() <= day
+        and @season.first_sowing.day_number() <= day <= @season.last_sowing.day_number())
+  }
+
   var days = List<DayNumber>()
   for day in @next_sowing_day().day_number()..=@season.last_sowing.day_number() { days.push(day) }
   days
