@@ -1,0 +1,85 @@
+// A season of 500 rows, with 120 varieties, 600 crosses and a claim on each sowing.
+import assert from "node:assert/strict";
+import { spawn } from "node:child_process";
+import { randomUUID } from "node:crypto";
+import { once } from "node:events";
+import { mkdtempSync, rmSync } from "node:fs";
+import { createServer } from "node:net";
+import { tmpdir } from "node:os";
+import { join } from "node:path";
+import { setTimeout as sleep } from "node:timers/promises";
+
+const folder = mkdtempSync(join(tmpdir(), "same-day-"));
+const admin = { email: "admin@example.com", password: randomUUID() };
+let server, origin, cookie = "";
+
+async function freePort() {
+  const probe = createServer().listen(0, "127.0.0.1");
+  await once(probe, "listening");
+  const { port } = probe.address();
+  await new Promise(done => probe.close(done));
+  return port;
+}
+
+async function start() {
+  const port = await freePort();
+  origin = `http://127.0.0.1:${port}`;
+  const env = { PORT: port, DATA: join(folder, "data"), ADMIN_EMAIL: admin.email, ADMIN_PASSWORD: admin.password };
+  server = spawn(process.argv[2], [], { env, stdio: "ignore" });
+  for (let tries = 0; tries < 300; tries++) {
+    if (await fetch(`${origin}/healthz`).then(reply => reply.ok, () => false)) return;
+    await sleep(100);
+  }
+  assert.fail("the server didn't start");
+}
+
+async function kill() {
+  if (server.kill("SIGKILL")) await once(server, "exit");
+}
+
+async function call(name, args) {
+  const headers = { "content-type": "application/json", "idempotency-key": randomUUID(), origin, cookie };
+  const reply = await fetch(`${origin}/_calls/${name}`, { method: "POST", headers, body: JSON.stringify(args) });
+  const body = await reply.text();
+  assert.ok(reply.ok, `${name} got ${reply.status}: ${body}`);
+  cookie = reply.headers.getSetCookie().map(line => line.split(";")[0]).join("; ") || cookie;
+  return body && JSON.parse(body);
+}
+
+const inDays = days => new Date(Date.now() + days * 86_400_000).toISOString().slice(0, 10);
+
+async function fill() {
+  const details = { name: "Large", rows: 500, first_sowing: inDays(2), last_sowing: inDays(170), margin: 7 };
+  const season_id = await call("seasons/add", { details });
+  const varieties = [];
+  for (let i = 0; i < 120; i++) {
+    const details = { name: `Line ${i}`, days_to_flowering: 60 + (i * 7) % 60, flowering_days: 7 };
+    varieties.push(await call("varieties/add", { season_id, details }));
+  }
+  for (let i = 0; i < 600; i++) {
+    const partner = (i + 1 + Math.floor(i / 120)) % 120;
+    await call("crosses/add", { female_id: varieties[i % 120], male_id: varieties[partner] });
+  }
+  for (let row = 1; row <= 500; row++) {
+    const placement = { row, date: inDays(2 + (row * 13) % 160) };
+    const id = await call("sowings/add", { variety_id: varieties[row % 120], placement });
+    await call("claims/add", { seen: { id, placement, stage: "planned" } });
+  }
+  return season_id;
+}
+
+try {
+  await start();
+  await call("account/sign_in", admin);
+  const season_id = await fill();
+  await kill();
+  await start();
+  const began = performance.now();
+  const plan = await call("plans/get", { season_id });
+  console.log(`The plan took ${Math.round(performance.now() - began)} ms to fetch.`);
+  assert.deepEqual([plan.varieties.length, plan.crosses.length, plan.sowings.length], [120, 600, 500]);
+  assert.ok(plan.sowings.every(sowing => sowing.claimants.length === 1));
+} finally {
+  await kill();
+  rmSync(folder, { recursive: true });
+}
