@@ -31,3 +31,31 @@ The plan:
 - A row holds one living sowing at a time, and no sowing is in a row that the season doesn't have.
 - A cross has two different parents, and a variety isn't removed while a cross or a sowing uses it.
 - The history is never rewritten.
+
+## Other rules that people will notice
+- Today is the date in the Philippines, wherever the server or the reader is.
+- A sowing starts to flower its variety's days after it's sown, and stays in flower for the
+  variety's own number of days, which is 7 unless someone says otherwise.
+- A variety takes from 30 to 200 days to flower, and stays in flower for 1 to 30.
+- When a parent is early or late, all of its sowings are, by the same number of days. The margin is
+  for one parent's slip against the other, so two that slip opposite ways add up.
+- A planned sowing counts toward coverage, and still does when it's overdue, until it's moved or
+  taken out.
+- A cross shows "Days passed" once its last shared day is over, unless its breeder marked it as made.
+- A suggestion helps a cross if it covers it or makes it safe, and made crosses don't count. Ties go
+  to the one that covers more crosses, then to more shared days, and then to the earlier date.
+- If no one sowing would help, and some crosses have neither parent sown, the suggestion is the
+  parent that the most of them could be built on.
+- Each season has its own rows and varieties. It has up to 500 rows, and its last sowing day is at
+  most 180 days after its first. It can't be shrunk past a sowing, and is never deleted.
+- A sowing has to be on one of its season's sowing days. It can't be planned for a day that has
+  passed, but can be recorded as already sown on one.
+- Marking a sowing as sown on another day than was planned is a move, so it waits for the claimants.
+- A manager can ask the claimants to release a sowing for a proposed date. That binds nobody, and
+  ends when the sowing's date changes or it's sown. Claimants see it in the app, and get no mail.
+- A claim doesn't stop a sown row from being marked as lost. Its row is then free, and its claimants
+  are told until they release it.
+- Names of varieties that differ only in case, spaces or hyphens are the same variety.
+- A breeder enters each cross once. The reciprocal is another cross, and so is another breeder's.
+- Withdrawing a cross deletes its note, but doesn't release its breeder's claims.
+- The app opens on the earliest season that still has something to sow or to flower.
