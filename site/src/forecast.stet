@@ -18,7 +18,7 @@ pub view Forecast(plan: Plan, variety_id: Str, date: PlanDate?, replaces: Str = 
   <div class="forecast" role="status">
     <p>"Sown on {calendar.short(day)}, it flowers " <strong>{period.dates()}</strong> "."</p>
     if changes.is_empty() {
-      <p class="muted">"No cross would stand any better or worse."</p>
+      <p class="muted">"No cross would be better or worse off."</p>
     } else {
       <ChangeList changes={changes}/>
     }

@@ -20,7 +20,7 @@
 .label { display: flex; gap: .25rem; align-items: center; padding-inline-start: .4rem; white-space: nowrap }
 .place { min-width: 3.4rem }
 .date { min-width: 3rem; color: var(--muted-foreground) }
-.track { position: relative; height: 100% }
+.track { position: relative; height: 100%; overflow-x: clip }
 .track > * { position: absolute; top: 50%; box-sizing: border-box; translate: 0 -50%; transition: left .15s }
 
 .stem { border-top: 1.5px solid var(--leaf) }
