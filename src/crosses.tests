@@ -95,6 +95,7 @@ test "a cross's page says what it would survive, and which sowings it needs" wit
 
     // Azucena flowers from June 9 to 13, between IR64's last day, June 4, and its next, June 13.
     expect tab.texts(css(".count")).join(" ") == "3 2 1 0 0 0 0 1 2 3 4 5 5 5 4"
+    expect tab.texts(css(".in-margin .offset")).join(" ") == "-3 -2 -1 0 +1 +2 +3"
     expect tab.texts(css(".list small")) == [
       "Needed to cover this cross",
       "This cross could do without it",
@@ -102,6 +103,12 @@ test "a cross's page says what it would survive, and which sowings it needs" wit
     ]
     tab.click("Claim row 4")
     expect farm.plan().sowings.map(it => it.claimants.size) == [0, 0, 1, 0]
+
+    // The suggestion here is for this cross, and not the one that's best for the whole nursery.
+    expect tab.texts(css(".headline")) == ["Azucena on Mar 5"]
+    _ = farm.sow("Azucena", 5, "03-05")
+    tab.reload()
+    expect tab.texts(css(".list small"))[2] == "Needed to keep this cross safe"
   })
 }
 

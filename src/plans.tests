@@ -29,6 +29,11 @@ test "the plan counts the crosses by standing, and draws each sowing on its days
     expect tab.texts(css(".monday")) == ["May 17", "May 24", "May 31", "Jun 7", "Jun 14", "Jun 21"]
     expect style_of(tab, "[aria-label=Azucena] .bar") == "left: 54.76%; width: 11.9%;"
     expect style_of(tab, "[aria-label=Azucena] .whiskers") == "left: 47.61%; width: 26.19%;"
+
+    // This axis has 126 days from February 22. Azucena is sown today, and grows for 100 of them.
+    tab.click("From sowing")
+    expect style_of(tab, ".today") == "left: 5.55%;"
+    expect style_of(tab, "[aria-label=Azucena] .stem") == "left: 5.55%; width: 79.36%;"
   })
 }
 
@@ -44,6 +49,11 @@ test "choosing a cross draws its parents, and shades the days that they share" {
 
     // That's the five days from May 31.
     expect style_of(tab, ".marked") == "left: 33.33%; width: 11.9%;"
+
+    // Two days later, IR64 would share all seven of N22's.
+    tab.type("What if", "IR64")
+    tab.type("Days late", "2")
+    expect style_of(tab, ".marked") == "left: 33.33%; width: 16.66%;"
   })
 }
 
@@ -134,5 +144,7 @@ test "the suggestion names the crosses that it helps, and says if there's no row
     expect tab.texts(css(".advice .badge")) == ["Not covered", "Safe"]
     expect tab.is_visible("Every row is taken, so one would have to be freed first.")
     expect not tab.is_visible("Plan this sowing…")
+    tab.click("Other choices")
+    expect tab.texts(css(".runners-up span")) == ["Azucena on Mar 5", "IR64 on Mar 14"]
   })
 }
