@@ -49,6 +49,9 @@ pub State is saved_state.Stored {
     kept_sown = tx.keeps_rule("what's sown is fixed", sown_is_fixed(before, after))
     proved require kept_sown
 
+    kept_lost = tx.keeps_rule("only what's sown can be lost", lost_was_sown(before, after))
+    proved require kept_lost
+
     today = calendar.today(tx.now)
     sown_in_time = sowings.all_new_values(
       before.sowings,
@@ -57,6 +60,15 @@ pub State is saved_state.Stored {
     )
     kept_in_time = tx.keeps_rule("nothing is sown before its date", sown_in_time)
     proved require kept_in_time
+
+    // An overdue sowing keeps its date when only its row changes, so it isn't tested then.
+    planned_ahead = sowings.all_new_values(
+      before.sowings,
+      sowing => (sowing.stage, sowing.placement.date),
+      ((stage, date)) => stage != :planned or date >= today,
+    )
+    kept_ahead = tx.keeps_rule("nothing is planned for a day that has passed", planned_ahead)
+    proved require kept_ahead
 
     own_claims = claims.all_changes(before.claims, (key, _, _) => key.1 == tx.user_id)
     kept_claims = tx.keeps_rule("only its claimant makes or releases a claim", own_claims)
@@ -83,6 +95,13 @@ fn sown_is_fixed(before: State, after: State) -> Bool {
   after.sowings.all_changes(before.sowings, (_, old_sowing, new_sowing) => {
     was = old_sowing else return true
     was.stage == :planned or new_sowing == Sowing { ..was, stage: :lost }
+  })
+}
+
+// A claim doesn't stop a loss, so losing a planned sowing would be a way round its claims.
+fn lost_was_sown(before: State, after: State) -> Bool {
+  after.sowings.all_changes(before.sowings, (_, old_sowing, new_sowing) => {
+    new_sowing?.stage != :lost or (old_sowing is some(was) and was.stage != :planned)
   })
 }
 

@@ -28,12 +28,14 @@ const made = Claim { made_at: Moment.epoch() }
 
 fn dry_season() -> State {
   var db = State {}
-  db.seasons.insert("dry", season(rows: 4))
+  db.seasons.insert("dry", season(rows: 5))
   for name in ["IR64", "N22", "Dular"] { db.varieties.insert(name, variety(name)) }
   db.crosses.insert("anas", cross("ana", "N22"))
   db.sowings.insert("planned", sowing(1, "03-01"))
   db.sowings.insert("sown", sowing(2, "02-25", :sown))
   db.sowings.insert("claimed", sowing(3, "03-01"))
+  db.sowings.insert("overdue", sowing(5, "02-26"))
+  db.sowings.insert("lost", sowing(2, "02-21", :lost))
   db.claims.insert(("claimed", "ana"), made)
   db.history.insert(("dry", "1"), Event { at: Moment.epoch(), user_id: "ana", text: "claimed" })
   db
@@ -58,8 +60,8 @@ test "only a manager can set someone else's name" {
 
 test "only a manager sets up a season" {
   id = each("dry", "wet")
-  expect refusal("mila", db => db.seasons.put(id, season(rows: 5))) == ""
-  expect refusal("ana", db => db.seasons.put(id, season(rows: 5))).contains("sets up a season")
+  expect refusal("mila", db => db.seasons.put(id, season(rows: 6))) == ""
+  expect refusal("ana", db => db.seasons.put(id, season(rows: 6))).contains("sets up a season")
 }
 
 test "only whoever entered a variety, or a manager, changes it" {
@@ -87,6 +89,30 @@ test "what's sown is fixed" {
     .contains("is fixed")
 }
 
+test "only what's sown can be lost" {
+  (id, row) = each(("planned", 1), ("claimed", 3), ("new", 4))
+  expect refusal("mila", db => db.sowings.put(id, sowing(row, "03-01", :lost)))
+    .contains("can be lost")
+}
+
+test "what's lost stays lost" {
+  revived = sowing(4, "02-21", each(Stage.planned, :sown, :lost))
+  expect refusal("mila", db => db.sowings.put("lost", revived)).contains("is fixed")
+  expect refusal("mila", db => db.sowings.remove("lost")).contains("is fixed")
+}
+
+test "nothing is planned for a day that has passed" {
+  (id, row) = each(("planned", 1), ("new", 4))
+  expect refusal("mila", db => db.sowings.put(id, sowing(row, "02-28"))).contains("has passed")
+  expect refusal("mila", db => db.sowings.put(id, sowing(row, "03-01"))) == ""
+  expect refusal("mila", db => db.sowings.put(id, sowing(row, "02-28", :sown))) == ""
+}
+
+test "an overdue sowing can change its row, but not go to another day that has passed" {
+  expect refusal("mila", db => db.sowings.put("overdue", sowing(4, "02-26"))) == ""
+  expect refusal("mila", db => db.sowings.put("overdue", sowing(5, "02-27"))).contains("has passed")
+}
+
 test "nothing is sown before its date" {
   (today, tomorrow) = (sowing(1, "03-01", :sown), sowing(1, "03-02", :sown))
   expect refusal("mila", db => db.sowings.put("planned", today)) == ""
@@ -94,7 +120,7 @@ test "nothing is sown before its date" {
 }
 
 test "a sowing fits its season's rows and days" {
-  outside = each(sowing(5, "03-09"), sowing(4, "02-19"), sowing(4, "04-16"))
+  outside = each(sowing(6, "03-09"), sowing(4, "02-19", :sown), sowing(4, "04-16"))
   expect refusal("mila", db => db.sowings.put("new", outside)).contains("fits its season")
   expect refusal("mila", db => db.seasons.put("dry", season(rows: 1))).contains("fits its season")
 }
