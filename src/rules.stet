@@ -74,8 +74,19 @@ pub State is saved_state.Stored {
     kept_claims = tx.keeps_rule("only its claimant makes or releases a claim", own_claims)
     proved require kept_claims
 
+    on_living = claims.all_changes(before.claims, (key, _, made) => {
+      made is none or sowings.get(key.0)?.stage != :lost
+    })
+
+    kept_living = tx.keeps_rule("a lost sowing isn't claimed", on_living)
+    proved require kept_living
+
     kept_claimed = tx.keeps_rule("what's claimed stays put", claimed_stays_put(before, after))
     proved require kept_claimed
+
+    kept_ended =
+      tx.keeps_rule("a request ends when its sowing's date changes", requests_end(before, after))
+    proved require kept_ended
 
     only_added = history.all_old_rows(before.history, _ => false)
     kept_history = tx.keeps_rule("the history is never rewritten", only_added)
@@ -87,6 +98,17 @@ pub State is saved_state.Stored {
     checks.guard_rule("a sowing fits its season's rows and days", sowings_fit(before, after))
     checks.guard_rule("a sowing's variety is in its season", sown_varieties_exist(before, after))
     checks.guard_rule("a cross's parents are in its season", parents_exist(before, after))
+
+    kept_claims = checks.keeps_rule("a claim's sowing exists", claimed_sowings_exist(before, after))
+    proved require kept_claims
+
+    kept_requests =
+      checks.keeps_rule("a request is for a planned sowing", requests_are_open(before, after))
+    proved require kept_requests
+
+    kept_notes =
+      checks.keeps_rule("a note is on a cross of its breeder's", noted_crosses_exist(before, after))
+    proved require kept_notes
   }
 }
 
@@ -110,6 +132,13 @@ fn claimed_stays_put(before: State, after: State) -> Bool {
     was = old_sowing else return true
     if before.claims.count_under(id) == 0 { return true }
     new_sowing is some(now) and now.placement == was.placement and now.variety_id == was.variety_id
+  })
+}
+
+fn requests_end(before: State, after: State) -> Bool {
+  after.sowings.all_changes(before.sowings, (id, old_sowing, new_sowing) => {
+    (some(was), some(now)) = (old_sowing, new_sowing) else return true
+    now.placement.date == was.placement.date or not after.requests.has(id)
   })
 }
 
@@ -146,6 +175,35 @@ fn parents_exist(before: State, after: State) -> Bool {
     and after.varieties.all_changes(before.varieties, (id, old_variety, _) => {
       variety = old_variety else return true
       after.has_variety(variety.season_id, id) or after.crosses.count_by(it => it.parent, id) == 0
+    })
+}
+
+fn claimed_sowings_exist(before: State, after: State) -> Bool {
+  after.claims.all_changes(
+    before.claims,
+    (key, _, made) => made is none or after.sowings.has(key.0),
+  )
+    and after.sowings.all_changes(before.sowings, (id, _, saved) => {
+      saved is not none or after.claims.count_under(id) == 0
+    })
+}
+
+fn requests_are_open(before: State, after: State) -> Bool {
+  after.requests.all_changes(before.requests, (id, _, request) => {
+    request is none or after.sowings.get(id)?.stage == :planned
+  })
+    and after.sowings.all_changes(before.sowings, (id, old_sowing, new_sowing) => {
+      old_sowing?.stage != :planned or new_sowing?.stage == :planned or not after.requests.has(id)
+    })
+}
+
+fn noted_crosses_exist(before: State, after: State) -> Bool {
+  after.notes.all_changes(before.notes, (key, _, note) => {
+    note is none or after.crosses.get(key.1)?.breeder_id == key.0
+  })
+    and after.crosses.all_changes(before.crosses, (id, old_cross, new_cross) => {
+      was = old_cross else return true
+      new_cross?.breeder_id == was.breeder_id or not after.notes.has((was.breeder_id, id))
     })
 }
 

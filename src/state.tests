@@ -26,17 +26,23 @@ fn sowing(row: Int, date: Str, stage: Stage = :planned) -> Sowing {
 
 const made = Claim { made_at: Moment.epoch() }
 
+fn asked_by(manager_id: Str) -> MoveRequest { MoveRequest { date: on("2027-03-09"), manager_id } }
+
 fn dry_season() -> State {
   var db = State {}
-  db.seasons.insert("dry", season(rows: 5))
+  db.seasons.insert("dry", season(rows: 6))
   for name in ["IR64", "N22", "Dular"] { db.varieties.insert(name, variety(name)) }
   db.crosses.insert("anas", cross("ana", "N22"))
+  db.notes.insert(("ana", "anas"), Private("ana", Note { text: "Salt" }))
   db.sowings.insert("planned", sowing(1, "03-01"))
   db.sowings.insert("sown", sowing(2, "02-25", :sown))
   db.sowings.insert("claimed", sowing(3, "03-01"))
   db.sowings.insert("overdue", sowing(5, "02-26"))
   db.sowings.insert("lost", sowing(2, "02-21", :lost))
+  db.sowings.insert("asked", sowing(6, "03-01"))
   db.claims.insert(("claimed", "ana"), made)
+  db.claims.insert(("lost", "ana"), made)
+  db.requests.insert("asked", asked_by("mila"))
   db.history.insert(("dry", "1"), Event { at: Moment.epoch(), user_id: "ana", text: "claimed" })
   db
 }
@@ -60,8 +66,8 @@ test "only a manager can set someone else's name" {
 
 test "only a manager sets up a season" {
   id = each("dry", "wet")
-  expect refusal("mila", db => db.seasons.put(id, season(rows: 6))) == ""
-  expect refusal("ana", db => db.seasons.put(id, season(rows: 6))).contains("sets up a season")
+  expect refusal("mila", db => db.seasons.put(id, season(rows: 7))) == ""
+  expect refusal("ana", db => db.seasons.put(id, season(rows: 7))).contains("sets up a season")
 }
 
 test "only whoever entered a variety, or a manager, changes it" {
@@ -76,8 +82,9 @@ test "only a manager changes a sowing" {
   expect refusal("mila", db => db.sowings.put(id, sowing(4, "03-09"))) == ""
   expect refusal("ana", db => db.sowings.put(id, sowing(4, "03-09"))).contains("only a manager")
   expect refusal("ana", db => db.sowings.remove("planned")).contains("only a manager")
-  request = MoveRequest { date: on("2027-03-09"), manager_id: "mila" }
-  expect refusal("ana", db => db.requests.put("claimed", request)).contains("only a manager")
+  expect refusal("ana", db => db.requests.put("claimed", asked_by("ana")))
+    .contains("only a manager")
+  expect refusal("ana", db => db.requests.remove("asked")).contains("only a manager")
 }
 
 test "what's sown is fixed" {
@@ -120,7 +127,7 @@ test "nothing is sown before its date" {
 }
 
 test "a sowing fits its season's rows and days" {
-  outside = each(sowing(6, "03-09"), sowing(4, "02-19", :sown), sowing(4, "04-16"))
+  outside = each(sowing(7, "03-09"), sowing(4, "02-19", :sown), sowing(4, "04-16"))
   expect refusal("mila", db => db.sowings.put("new", outside)).contains("fits its season")
   expect refusal("mila", db => db.seasons.put("dry", season(rows: 1))).contains("fits its season")
 }
@@ -136,6 +143,39 @@ test "only its claimant makes or releases a claim" {
   expect refusal("ana", db => db.claims.remove(("claimed", "ana"))) == ""
   expect refusal(other, db => db.claims.remove(("claimed", "ana"))).contains("only its claimant")
   expect refusal(other, db => db.claims.put(("sown", "ana"), made)).contains("only its claimant")
+}
+
+test "a lost sowing can be released, but not claimed" {
+  expect refusal("ben", db => db.claims.put((each("planned", "sown"), "ben"), made)) == ""
+  expect refusal("ben", db => db.claims.put(("lost", "ben"), made)).contains("isn't claimed")
+  expect refusal("ana", db => db.claims.remove(("lost", "ana"))) == ""
+}
+
+test "a claim's sowing exists" {
+  expect refusal("ben", db => db.claims.put(("gone", "ben"), made)).contains("a claim's sowing")
+  expect refusal("mila", db => {
+    db.claims.put(("planned", "mila"), made)
+    db.sowings.remove("planned")
+  }).contains("a claim's sowing")
+}
+
+test "a request is for a planned sowing" {
+  expect refusal("mila", db => db.requests.put("claimed", asked_by("mila"))) == ""
+  expect refusal("mila", db => db.requests.put(each("sown", "lost", "gone"), asked_by("mila")))
+    .contains("for a planned sowing")
+  expect refusal("mila", db => db.sowings.remove("asked")).contains("for a planned sowing")
+  expect refusal("mila", db => db.sowings.put("asked", sowing(6, "03-01", :sown)))
+    .contains("for a planned sowing")
+}
+
+test "a request ends when its sowing's date changes" {
+  expect refusal("mila", db => db.sowings.put("asked", sowing(4, "03-01"))) == ""
+  expect refusal("mila", db => db.sowings.put("asked", sowing(6, "03-09")))
+    .contains("a request ends")
+  expect refusal("mila", db => {
+    db.sowings.put("asked", sowing(6, "03-09"))
+    db.requests.remove("asked")
+  }) == ""
 }
 
 test "what's claimed stays put" {
@@ -163,6 +203,17 @@ test "only its breeder writes or removes a note" {
   expect refusal("ana", db => db.notes.put(("ana", "anas"), note)) == ""
   key = (each("ana", "mila"), "anas")
   expect refusal("mila", db => db.notes.put(key, note)).contains("removes a note")
+}
+
+test "a note is on a cross of its breeder's, and goes with it" {
+  note = Private("ben", Note { text: "Heat" })
+  expect refusal("ben", db => db.notes.put(("ben", each("anas", "gone")), note))
+    .contains("a note is on")
+  expect refusal("ana", db => db.crosses.remove("anas")).contains("a note is on")
+  expect refusal("ana", db => {
+    db.crosses.remove("anas")
+    db.notes.remove(("ana", "anas"))
+  }) == ""
 }
 
 test "the history is never rewritten" {
