@@ -20,6 +20,8 @@ pub fn season(db: State, id: Str) -> Season {
 // ## Varieties
 
 pub fn varieties(db: State, season_id: Str) -> List<(Text, Variety)> {
+  claim every listed in result { db.varieties.row(listed.0) == listed.1 }
+
   db.varieties.all_with_key(it => it.season, season_id).to_list()
 }
 

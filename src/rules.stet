@@ -28,6 +28,22 @@ pub State is saved_state.Stored {
     )
     proved require kept_varieties
 
+    same_authors = varieties.all_changes(before.varieties, (_, old_variety, new_variety) => {
+      (some(was), some(now)) = (old_variety, new_variety) else return true
+      now.author_id == was.author_id and now.season_id == was.season_id
+    })
+
+    kept_authors = tx.keeps_rule("a variety keeps its author and its season", same_authors)
+    proved require kept_authors
+
+    in_own_name =
+      varieties.all_new_values(before.varieties, it => it.author_id, id => id == tx.user_id)
+    kept_own_name = tx.keeps_rule(
+      "a new variety is in its author's name, unless a manager has copied it",
+      in_own_name or (is_manager and only_copies(before, after)),
+    )
+    proved require kept_own_name
+
     own_crosses = crosses.all_old_rows(before.crosses, it => it.breeder_id == tx.user_id)
       and crosses.all_new_values(before.crosses, it => it.breeder_id, id => id == tx.user_id)
     kept_crosses = tx.keeps_rule("only its breeder enters or changes a cross", own_crosses)
@@ -84,6 +100,11 @@ pub State is saved_state.Stored {
     kept_claimed = tx.keeps_rule("what's claimed stays put", claimed_stays_put(before, after))
     proved require kept_claimed
 
+    own_requests =
+      requests.all_new_values(before.requests, it => it.manager_id, id => id == tx.user_id)
+    kept_requests = tx.keeps_rule("a request is in its manager's name", own_requests)
+    proved require kept_requests
+
     kept_ended =
       tx.keeps_rule("a request ends when its sowing's date changes", requests_end(before, after))
     proved require kept_ended
@@ -91,6 +112,19 @@ pub State is saved_state.Stored {
     only_added = history.all_old_rows(before.history, _ => false)
     kept_history = tx.keeps_rule("the history is never rewritten", only_added)
     proved require kept_history
+
+    own_lines = history.all_changes(before.history, (_, _, line) => {
+      line?.user_id == tx.user_id and line?.at == tx.now
+    })
+
+    kept_lines = tx.keeps_rule("a line of history says truly who and when", own_lines)
+    proved require kept_lines
+
+    kept_record = tx.keeps_rule(
+      "each change to a plan is written in its season's history",
+      changes_are_recorded(before, after),
+    )
+    proved require kept_record
   }
 
   // How the rows agree with one another. A new release also tests these on the rows that it finds.
@@ -140,6 +174,63 @@ fn requests_end(before: State, after: State) -> Bool {
     (some(was), some(now)) = (old_sowing, new_sowing) else return true
     now.placement.date == was.placement.date or not after.requests.has(id)
   })
+}
+
+// A copy stays in the name of whoever entered the original, so that they can still correct it. This
+// reads every variety, but only when a manager copies some.
+fn only_copies(before: State, after: State) -> Bool {
+  claim if every id: Text {
+    if before.varieties.row(id) is none and after.varieties.row(id) is some(added) {
+      before.has_original_of(added)
+    }
+  } {
+    result
+  }
+
+  originals = before.varieties.all().values()
+  after.varieties.all_changes(before.varieties, (_, old_variety, new_variety) => {
+    (none, some(added)) = (old_variety, new_variety) else return true
+    originals.any(it => it.author_id == added.author_id and it.details == added.details)
+  })
+}
+
+pub spec fn State.has_original_of(self, added: Variety) -> Bool {
+  any id: Text {
+    @varieties.row(id) is some(it)
+      and it.author_id == added.author_id
+      and it.details == added.details
+  }
+}
+
+// Notes are private, and names belong to no season, so neither is part of a plan.
+fn changes_are_recorded(before: State, after: State) -> Bool {
+  after.seasons.all_changes(before.seasons, (id, _, _) => has_new_line(before, after, id))
+    and after.varieties.all_changes(before.varieties, (_, was, now) => {
+      row = now else was else return true
+      has_new_line(before, after, row.season_id)
+    })
+    and after.crosses.all_changes(before.crosses, (_, was, now) => {
+      row = now else was else return true
+      has_new_line(before, after, row.season_id)
+    })
+    and after.sowings.all_changes(before.sowings, (id, _, _) => has_new_line_for(before, after, id))
+    and after.claims.all_changes(
+      before.claims,
+      (key, _, _) => has_new_line_for(before, after, key.0),
+    )
+    and after.requests.all_changes(
+      before.requests,
+      (id, _, _) => has_new_line_for(before, after, id),
+    )
+}
+
+fn has_new_line(before: State, after: State, season_id: Str) -> Bool {
+  after.history.count_under(season_id) > before.history.count_under(season_id)
+}
+
+fn has_new_line_for(before: State, after: State, sowing_id: Str) -> Bool {
+  sowing = after.sowings.get(sowing_id) else before.sowings.get(sowing_id) else return true
+  has_new_line(before, after, sowing.season_id)
 }
 
 // This can be broken from either side, by saving a sowing or by changing its season.

@@ -30,9 +30,10 @@ fn asked_by(manager_id: Str) -> MoveRequest { MoveRequest { date: on("2027-03-09
 
 fn dry_season() -> State {
   var db = State {}
-  db.seasons.insert("dry", season(rows: 6))
-  for name in ["IR64", "N22", "Dular"] { db.varieties.insert(name, variety(name)) }
+  for id in ["dry", "wet"] { db.seasons.insert(id, season(rows: 6)) }
+  for name in ["IR64", "N22", "Dular", "Swarna"] { db.varieties.insert(name, variety(name)) }
   db.crosses.insert("anas", cross("ana", "N22"))
+  db.crosses.insert("milas", cross("mila", "Swarna"))
   db.notes.insert(("ana", "anas"), Private("ana", Note { text: "Salt" }))
   db.sowings.insert("planned", sowing(1, "03-01"))
   db.sowings.insert("sown", sowing(2, "02-25", :sown))
@@ -41,20 +42,26 @@ fn dry_season() -> State {
   db.sowings.insert("lost", sowing(2, "02-21", :lost))
   db.sowings.insert("asked", sowing(6, "03-01"))
   db.claims.insert(("claimed", "ana"), made)
+  db.claims.insert(("sown", "mila"), made)
   db.claims.insert(("lost", "ana"), made)
   db.requests.insert("asked", asked_by("mila"))
   db.history.insert(("dry", "1"), Event { at: Moment.epoch(), user_id: "ana", text: "claimed" })
   db
 }
 
-// Returns the name of the rule that stops this edit of that season, or "" if none does. It's made
-// on March 1, and Mila is the manager.
-fn refusal(user_id: Str, make_edit: fn(edit State)) -> Text {
+const now = on("2027-03-01").start_of_day()
+
+fn line(user_id: Str) -> Event { Event { at: now, user_id, text: "did something" } }
+
+// Returns the name of the rule that stops this edit of those rows, or "" if none does. It's made on
+// March 1, and Mila is the manager. It comes with a line of history in each season of `lines_in`.
+fn refusal(user_id: Str, lines_in: [Str] = ["dry", "wet"], make_edit: fn(edit State)) -> Text {
   role: Role = if user_id == "mila" { :manager } else { :breeder }
   before = dry_season()
   var after = copy before
-  var tx = saved_state.fake_tx(user_id, on("2027-03-01").start_of_day(), role.rank())
+  var tx = saved_state.fake_tx(user_id, now, role.rank())
   make_edit(edit after)
+  for season_id in lines_in { after.history.insert((season_id, "9"), line(user_id)) }
   saved_state.run_rules(before, after, edit tx)
   if tx.broken_rule is some(rule) { "{rule.text()}" } else { "" }
 }
@@ -65,8 +72,8 @@ test "only a manager can set someone else's name" {
 }
 
 test "only a manager sets up a season" {
-  id = each("dry", "wet")
-  expect refusal("mila", db => db.seasons.put(id, season(rows: 7))) == ""
+  id = each("dry", "next")
+  expect refusal("mila", lines_in: [id], db => db.seasons.put(id, season(rows: 7))) == ""
   expect refusal("ana", db => db.seasons.put(id, season(rows: 7))).contains("sets up a season")
 }
 
@@ -75,6 +82,28 @@ test "only whoever entered a variety, or a manager, changes it" {
   expect refusal(each("ana", "mila"), db => db.varieties.put("Dular", later)) == ""
   expect refusal("ben", db => db.varieties.put("Dular", later)).contains("entered a variety")
   expect refusal("ben", db => db.varieties.remove("Dular")).contains("entered a variety")
+}
+
+test "a new variety is in its author's name, unless a manager has copied it" {
+  (copied, made_up) = (Variety { ..variety("N22"), season_id: "wet" }, variety("Pokkali"))
+  expect refusal("ana", db => db.varieties.put("new", made_up)) == ""
+  expect refusal(each("ben", "mila"), db => db.varieties.put("new", made_up))
+    .contains("its author's name")
+  expect refusal("mila", db => db.varieties.put("new", copied)) == ""
+  expect refusal("ben", db => db.varieties.put("new", copied)).contains("its author's name")
+
+  altered = each(
+    Variety { ..copied, author_id: "ben" },
+    Variety { ..copied, details: variety("N22", 90).details },
+  )
+  expect refusal("mila", db => db.varieties.put("new", altered)).contains("its author's name")
+}
+
+test "a variety keeps its author and its season" {
+  dular = variety("Dular")
+  changed = each(Variety { ..dular, author_id: "mila" }, Variety { ..dular, season_id: "wet" })
+  expect refusal(each("ana", "mila"), db => db.varieties.put("Dular", changed))
+    .contains("keeps its author")
 }
 
 test "only a manager changes a sowing" {
@@ -168,6 +197,11 @@ test "a request is for a planned sowing" {
     .contains("for a planned sowing")
 }
 
+test "a request is in its manager's name" {
+  expect refusal("mila", db => db.requests.put(each("claimed", "asked"), asked_by("ben")))
+    .contains("its manager's name")
+}
+
 test "a request ends when its sowing's date changes" {
   expect refusal("mila", db => db.sowings.put("asked", sowing(4, "03-01"))) == ""
   expect refusal("mila", db => db.sowings.put("asked", sowing(6, "03-09")))
@@ -217,8 +251,57 @@ test "a note is on a cross of its breeder's, and goes with it" {
 }
 
 test "the history is never rewritten" {
-  event = Event { at: Moment.epoch(), user_id: "mila", text: "moved" }
+  event = line("mila")
   expect refusal("mila", db => db.history.put(("dry", "2"), event)) == ""
   expect refusal("mila", db => db.history.put(("dry", "1"), event)).contains("never rewritten")
   expect refusal("mila", db => db.history.remove(("dry", "1"))).contains("never rewritten")
+}
+
+test "a line of history says who made the change, and when" {
+  forged = each(line("ana"), line(""), Event { ..line("mila"), at: now - 1ms })
+  expect refusal("mila", db => db.history.put(("dry", "2"), forged)).contains("who and when")
+}
+
+type Step =
+  | resize
+  | correct
+  | enter
+  | withdraw
+  | sow
+  | move
+  | remove
+  | hold
+  | release
+  | ask
+  | relent
+
+fn take_step(edit db: State, step: Step) {
+  match step {
+    :resize => db.seasons.put("dry", season(rows: 7))
+    :correct => db.varieties.put("Dular", variety("Dular", 90))
+    :enter => db.crosses.put("new", cross("mila", "N22"))
+    :withdraw => db.crosses.remove("milas")
+    :sow => db.sowings.put("new", sowing(4, "03-09"))
+    :move => db.sowings.put("planned", sowing(1, "03-09"))
+    :remove => db.sowings.remove("planned")
+    :hold => db.claims.put(("planned", "mila"), made)
+    :release => db.claims.remove(("sown", "mila"))
+    :ask => db.requests.put("claimed", asked_by("mila"))
+    :relent => db.requests.remove("asked")
+  }
+}
+
+test "each change to a plan is written in that season's history" {
+  for step in Step.all {
+    expect refusal("mila", lines_in: ["dry"], db => take_step(edit db, step)) == ""
+    expect refusal("mila", lines_in: [], db => take_step(edit db, step)).contains("is written in")
+    expect refusal("mila", lines_in: ["wet"], db => take_step(edit db, step))
+      .contains("is written in")
+  }
+}
+
+test "a note or a name needs no line of history" {
+  note = Private("ana", Note { text: "Heat" })
+  expect refusal("ana", lines_in: [], db => db.notes.put(("ana", "anas"), note)) == ""
+  expect refusal("ana", lines_in: [], db => db.names.put("ana", "Ana")) == ""
 }

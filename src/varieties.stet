@@ -75,7 +75,17 @@ export mutation copy_all(
 
   if missing.is_empty() { return 0 }
 
+  spec before = db
   for (_, variety) in missing {
+    // All that has changed so far is that this season has gained copies.
+    invariant every id: Text {
+      db.varieties.row(id) == before.varieties.row(id)
+        or (before.varieties.row(id) is none
+          and db.varieties.row(id) is some(added)
+          and added.season_id == season_id
+          and before.has_original_of(added))
+    }
+
     db.varieties.insert(tx.new_id(), Variety { ..variety, season_id })
   }
 
