@@ -68,6 +68,16 @@ pub fn own_note(db: State, user_id: Str, cross_id: Str) -> NoteText? {
 // ## Sowings
 
 pub fn sowings(db: State, season_id: Str) -> List<(Text, Sowing)> {
+  claim every listed in result {
+    db.sowings.row(listed.0) == listed.1 and listed.1.season_id == season_id
+  }
+
+  claim every id: Text {
+    if db.sowings.row(id) is some(saved) and saved.season_id == season_id {
+      result.has((id, saved))
+    }
+  }
+
   db.sowings.all_with_key(it => it.season, season_id).to_list()
 }
 

@@ -15,11 +15,17 @@ pub State is saved_state.Stored {
     is_manager = tx.role >= Role.manager.rank()
 
     only_own_name = names.all_changes(before.names, (id, _, _) => id == tx.user_id)
-    tx.guard_rule("only a manager can set someone else's name", only_own_name or is_manager)
+    kept_names =
+      tx.keeps_rule("only a manager can set someone else's name", only_own_name or is_manager)
+    proved require kept_names
 
     same_seasons = seasons.all_changes(before.seasons, (_, _, _) => false)
     kept_seasons = tx.keeps_rule("only a manager sets up a season", same_seasons or is_manager)
     proved require kept_seasons
+
+    all_there = seasons.all_changes(before.seasons, (_, _, season) => season is not none)
+    kept_all_seasons = tx.keeps_rule("a season is never deleted", all_there)
+    proved require kept_all_seasons
 
     own_varieties = varieties.all_old_rows(before.varieties, it => it.author_id == tx.user_id)
     kept_varieties = tx.keeps_rule(
@@ -129,9 +135,25 @@ pub State is saved_state.Stored {
 
   // How the rows agree with one another. A new release also tests these on the rows that it finds.
   fn invariants(before: State, after: State, edit checks: saved_state.Checks) {
-    checks.guard_rule("a sowing fits its season's rows and days", sowings_fit(before, after))
-    checks.guard_rule("a sowing's variety is in its season", sown_varieties_exist(before, after))
-    checks.guard_rule("a cross's parents are in its season", parents_exist(before, after))
+    kept_fit =
+      checks.keeps_rule("a sowing fits its season's rows and days", sowings_fit(before, after))
+    proved require kept_fit
+
+    in_seasons = after.varieties.all_new_values(
+      before.varieties,
+      it => it.season_id,
+      id => after.seasons.has(id),
+    )
+    kept_seasons = checks.keeps_rule("a variety's season exists", in_seasons)
+    proved require kept_seasons
+
+    kept_varieties =
+      checks.keeps_rule("a sowing's variety is in its season", sown_varieties_exist(before, after))
+    proved require kept_varieties
+
+    kept_parents =
+      checks.keeps_rule("a cross's parents are in its season", parents_exist(before, after))
+    proved require kept_parents
 
     kept_claims = checks.keeps_rule("a claim's sowing exists", claimed_sowings_exist(before, after))
     proved require kept_claims
@@ -235,14 +257,23 @@ fn has_new_line_for(before: State, after: State, sowing_id: Str) -> Bool {
 
 // This can be broken from either side, by saving a sowing or by changing its season.
 fn sowings_fit(before: State, after: State) -> Bool {
-  after.sowings.all_changes(before.sowings, (_, _, saved) => {
-    sowing = saved else return true
-    after.seasons.get(sowing.season_id) is some(season) and sowing.fits(season.details)
-  })
-    and after.seasons.all_changes(before.seasons, (id, _, saved) => {
+  after.sowings.all_new_values(
+    before.sowings,
+    sowing => (copy sowing.season_id, sowing.placement),
+    ((season_id, placement)) => {
+      after.seasons.get(season_id) is some(season) and has_room(season.details, placement)
+    },
+  )
+    and after.seasons.all_changes(before.seasons, (id, old_season, new_season) => {
+      (some(_), some(season)) = (old_season, new_season) else return true
       its_sowings = after.sowings.all_with_key(it => it.season, id).values()
-      saved is some(season) and its_sowings.all(sowing => sowing.fits(season.details))
+      its_sowings.all(sowing => has_room(season.details, sowing.placement))
     })
+}
+
+// The mutations have their own tests for this, so that one slip can't change both.
+fn has_room(season: SeasonDetails, placement: Placement) -> Bool {
+  placement.row <= season.rows and season.first_sowing <= placement.date <= season.last_sowing
 }
 
 fn sown_varieties_exist(before: State, after: State) -> Bool {
@@ -258,11 +289,13 @@ fn sown_varieties_exist(before: State, after: State) -> Bool {
 }
 
 fn parents_exist(before: State, after: State) -> Bool {
-  after.crosses.all_changes(before.crosses, (_, _, saved) => {
-    cross = saved else return true
-    after.has_variety(cross.season_id, cross.female_id)
-      and after.has_variety(cross.season_id, cross.male_id)
-  })
+  after.crosses.all_new_values(
+    before.crosses,
+    cross => (copy cross.season_id, copy cross.female_id, copy cross.male_id),
+    ((season_id, female_id, male_id)) => {
+      after.has_variety(season_id, female_id) and after.has_variety(season_id, male_id)
+    },
+  )
     and after.varieties.all_changes(before.varieties, (id, old_variety, _) => {
       variety = old_variety else return true
       after.has_variety(variety.season_id, id) or after.crosses.count_by(it => it.parent, id) == 0

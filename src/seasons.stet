@@ -33,15 +33,22 @@ export mutation update(
   saved = access.season(db, id).details
   details = change.over(saved)
   if details == saved { return details }
+  check_sowings_fit(db, id, details)
+  db.seasons.put(id, Season { details })
+  text: Text = "changed the season to {details.name} ({details.summary()})"
+  history.record(edit db, edit tx, id, text)
+  details
+}
+
+fn check_sowings_fit(db: State, id: Str, details: SeasonDetails) {
+  claim succeeds == every sowing_id: Text {
+    if db.sowings.row(sowing_id) is some(sowing) and sowing.season_id == id { sowing.fits(details) }
+  }
+
   for (_, sowing) in access.sowings(db, id) {
     if not sowing.fits(details) {
       (row, date) = (sowing.placement.row, calendar.short(sowing.placement.date))
       fail calls.invalid("That leaves out the sowing in row {row} on {date}.")
     }
   }
-
-  db.seasons.put(id, Season { details })
-  text: Text = "changed the season to {details.name} ({details.summary()})"
-  history.record(edit db, edit tx, id, text)
-  details
 }

@@ -77,6 +77,16 @@ test "only a manager sets up a season" {
   expect refusal("ana", db => db.seasons.put(id, season(rows: 7))).contains("sets up a season")
 }
 
+test "a season is never deleted" {
+  expect refusal("mila", db => db.seasons.remove(each("dry", "wet"))).contains("never deleted")
+}
+
+test "a variety's season exists" {
+  stray = Variety { ..variety("Pokkali"), season_id: "next" }
+  expect refusal("ana", lines_in: ["next"], db => db.varieties.put("new", stray))
+    .contains("a variety's season")
+}
+
 test "only whoever entered a variety, or a manager, changes it" {
   later = variety("Dular", 90)
   expect refusal(each("ana", "mila"), db => db.varieties.put("Dular", later)) == ""
@@ -161,9 +171,19 @@ test "a sowing fits its season's rows and days" {
   expect refusal("mila", db => db.seasons.put("dry", season(rows: 1))).contains("fits its season")
 }
 
+test "the store refuses a second living sowing in a row" {
+  sowings = dry_season().sowings
+  expect sowings.has_conflict("new", sowing(each(1, 2), "03-01", each(Stage.planned, :sown)))
+  expect not sowings.has_conflict("new", sowing(4, "03-01"))
+  expect not sowings.has_conflict("new", sowing(1, "03-01", :lost))
+  expect not sowings.has_conflict("new", Sowing { ..sowing(1, "03-01"), season_id: "wet" })
+}
+
 test "a sowing's variety is in its season" {
   unknown = Sowing { ..sowing(4, "03-09"), variety_id: "Pokkali" }
   expect refusal("mila", db => db.sowings.put("new", unknown)).contains("a sowing's variety")
+  elsewhere = Sowing { ..sowing(4, "03-09"), season_id: "wet" }
+  expect refusal("mila", db => db.sowings.put("new", elsewhere)).contains("a sowing's variety")
   expect refusal("mila", db => db.varieties.remove("IR64")).contains("a sowing's variety")
 }
 
@@ -229,6 +249,8 @@ test "only its breeder enters or changes a cross" {
 
 test "a cross's parents are in its season" {
   expect refusal("ana", db => db.crosses.put("new", cross("ana", "Pokkali"))).contains("parents")
+  motherless = Cross { ..cross("ana", "N22"), female_id: "Pokkali" }
+  expect refusal("ana", db => db.crosses.put("new", motherless)).contains("parents")
   expect refusal("ana", db => db.varieties.remove("N22")).contains("parents")
 }
 
