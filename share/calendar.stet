@@ -3,7 +3,14 @@ import time { Date }
 
 // Today at the nursery, wherever the server or the reader is. The Philippines is eight hours ahead
 // of UTC all year.
-pub fn today(now: Moment) -> Date { time.date(now + 8h) }
+pub fn today(now: Moment) -> Date {
+  // The rules and the mutations both call this, so only this claim would notice a slip in it. A
+  // Date stops at the years 0 and 9999.
+  spec day = (now.ms() + 8 * 3_600_000).floor_div(86_400_000)
+  claim if -719_528 <= day <= 2_932_896 { result.day_number() == day }
+
+  time.date(now + 8h)
+}
 
 pub fn date_of(day: Int) -> Date { Date.from_day_number(day) }
 

@@ -20,7 +20,15 @@ pub fn season(db: State, id: Str) -> Season {
 // ## Varieties
 
 pub fn varieties(db: State, season_id: Str) -> List<(Text, Variety)> {
-  claim every listed in result { db.varieties.row(listed.0) == listed.1 }
+  claim every listed in result {
+    db.varieties.row(listed.0) == listed.1 and listed.1.season_id == season_id
+  }
+
+  claim every id: Text {
+    if db.varieties.row(id) is some(saved) and saved.season_id == season_id {
+      result.has((id, saved))
+    }
+  }
 
   db.varieties.all_with_key(it => it.season, season_id).to_list()
 }
@@ -46,6 +54,16 @@ pub fn variety_to_change(db: State, user: User, id: Str) -> Variety {
 // ## Crosses
 
 pub fn crosses(db: State, season_id: Str) -> List<(Text, Cross)> {
+  claim every listed in result {
+    db.crosses.row(listed.0) == listed.1 and listed.1.season_id == season_id
+  }
+
+  claim every id: Text {
+    if db.crosses.row(id) is some(saved) and saved.season_id == season_id {
+      result.has((id, saved))
+    }
+  }
+
   db.crosses.all_with_key(it => it.season, season_id).to_list()
 }
 
