@@ -1,5 +1,5 @@
 // How each cross stands under a plan.
-import ./flowering { Period, Verdict }
+import ./flowering { Period, Verdict, has_day }
 import ./plan { Cross, Plan }
 import ./words
 
@@ -29,10 +29,32 @@ pub fn verdict(plan: Plan, cross: Cross) -> Verdict {
   flowering.verdict(females, males, plan.season.margin)
 }
 
+spec fn is_in_flower(plan: Plan, variety_id: Str, day: Int) -> Bool {
+  any sowing in plan.sowings {
+    sowing.variety_id == variety_id and sowing.flowering.first <= day <= sowing.flowering.last
+  }
+}
+
+spec fn is_shared_day(plan: Plan, cross: Cross, days_late: Int, day: Int) -> Bool {
+  is_in_flower(plan, cross.female_id, day - days_late) and is_in_flower(plan, cross.male_id, day)
+}
+
 // The days on which the cross could be made, if its female were `slip` days late.
 pub fn shared_days(plan: Plan, cross: Cross, slip: Int = 0) -> List<Period> {
+  claim every day: Int {
+    has_day(result, day) == is_shared_day(plan, cross, slip, day)
+  }
+
+  claim result.is_empty() == not is_covered(plan, cross, slip)
+  claim flowering.are_apart(result)
+
   females = periods_of(plan, cross.female_id).map(it => it.shifted(slip))
-  flowering.shared(females, periods_of(plan, cross.male_id))
+  runs = flowering.shared(females, periods_of(plan, cross.male_id))
+  prove if runs.first() is some(run) {
+    has_day(runs, run.first) and is_shared_day(plan, cross, slip, run.first)
+  }
+
+  runs
 }
 
 // As in "May 25–27 and Jun 2".
@@ -51,10 +73,34 @@ pub table Standing | label: Str {
 }
 
 pub fn standing(plan: Plan, cross: Cross) -> Standing {
-  if cross.made_on is not none { return :made }
-  if shared_days(plan, cross).last() is some(run) and run.last < plan.today.day_number() {
-    return :passed
+  spec has_day_left = any day: Int {
+    day >= plan.today.day_number() and is_shared_day(plan, cross, 0, day)
   }
+
+  claim result == match verdict(plan, cross) {
+    _ if cross.made_on is not none => :made
+    :uncovered => :uncovered
+    _ if not has_day_left => :passed
+    :at_risk => :at_risk
+    :safe => :safe
+  }
+
+  // Nobody is left counting on a cross that has no day left on which to make it.
+  claim if result is :safe | :at_risk { has_day_left }
+
+  if cross.made_on is not none { return :made }
+  runs = shared_days(plan, cross)
+  prove if runs.last() is some(run) {
+    has_day(runs, run.last) and is_shared_day(plan, cross, 0, run.last)
+  }
+
+  prove if runs.last() is some(run) {
+    every day: Int {
+      if has_day(runs, day) { day <= run.last }
+    }
+  }
+
+  if runs.last() is some(run) and run.last < plan.today.day_number() { return :passed }
 
   match verdict(plan, cross) {
     :uncovered => :uncovered

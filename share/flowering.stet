@@ -78,11 +78,38 @@ pub fn verdict(females: [Period], males: [Period], margin: Margin) -> Verdict {
   :safe
 }
 
+pub spec fn has_day(periods: [Period], day: Int) -> Bool {
+  any run in periods { run.first <= day <= run.last }
+}
+
+// They're in order with a gap after each, so no day is counted twice.
+pub spec fn are_apart(runs: [Period]) -> Bool {
+  every j in 0..runs.size {
+    every i in 0..j { runs[i].last + 1 < runs[j].first }
+  }
+}
+
 // The days on which both parents are in flower, as separate runs, in order.
 pub fn shared(females: [Period], males: [Period]) -> List<Period> {
+  claim every day: Int {
+    has_day(result, day) == (has_day(females, day) and has_day(males, day))
+  }
+
+  claim are_apart(result)
+
   var overlaps = List<Period>()
-  for female in females {
-    for male in males {
+  for i, female in females {
+    invariant every day: Int {
+      has_day(overlaps, day) == (has_day(females[..i], day) and has_day(males, day))
+    }
+
+    for j, male in males {
+      invariant every day: Int {
+        has_day(overlaps, day)
+          == ((has_day(females[..i], day) and has_day(males, day))
+            or (female.has(day) and has_day(males[..j], day)))
+      }
+
       (first, last) = (max(female.first, male.first), min(female.last, male.last))
       if first <= last { overlaps.push(Period { first, last }) }
     }
@@ -93,8 +120,19 @@ pub fn shared(females: [Period], males: [Period]) -> List<Period> {
 
 // Joins the periods that overlap or touch.
 pub fn merged(periods: [Period]) -> List<Period> {
+  claim every day: Int { has_day(result, day) == has_day(periods, day) }
+  claim are_apart(result)
+
   var runs = List<Period>()
-  for next in periods.sorted_by(it => it.first) {
+  in_order = periods.sorted_by(it => it.first)
+  for i, next in in_order {
+    invariant every day: Int { has_day(runs, day) == has_day(in_order[..i], day) }
+    invariant if runs.last() is some(run) {
+      every later in in_order[i..] { run.first <= later.first }
+    }
+
+    invariant are_apart(runs)
+
     if runs.last() is some(run) and next.first <= run.last + 1 {
       runs[runs.size - 1] = Period { first: run.first, last: max(run.last, next.last) }
     } else {
