@@ -113,26 +113,96 @@ pub fn needs_help(plan: Plan, cross: Cross) -> Bool {
   cross.made_on is none and verdict(plan, cross) != :safe
 }
 
+// Why a cross has its verdict. Each number of days is a slip of the female.
+type Cause =
+  | neither_sown
+  | female_unsown
+  | male_unsown
+  | too_early(days: Int)
+  | too_late(days: Int)
+  | lost_if_early(days: Int)
+  | lost_if_late(days: Int)
+  | lost_either_way(days: Int)
+  | survives(days: Int)
+
 // Says why a cross has its verdict.
 pub fn reason(plan: Plan, cross: Cross) -> Text {
+  claim match verdict(plan, cross) {
+    :safe => result.starts_with("Survives ")
+    :at_risk => result.starts_with("Lost if ")
+    :uncovered =>
+      result.ends_with(" sowing") or result.ends_with(" too early") or result.ends_with(" too late")
+  }
+
+  match cause(plan, cross) {
+    :neither_sown => "Neither parent has a sowing"
+    :female_unsown => "{cross.female} has no sowing"
+    :male_unsown => "{cross.male} has no sowing"
+    :too_early(count) => "{cross.female} flowers {days(count)} too early"
+    :too_late(count) => "{cross.female} flowers {days(count)} too late"
+    :lost_if_early(count) => "Lost if {cross.female} is {days(count)} early"
+    :lost_if_late(count) => "Lost if {cross.female} is {days(count)} late"
+    :lost_either_way(count) => "Lost if {cross.female} is {days(count)} early or late"
+    :survives(count) => "Survives {days(count)} either way"
+  }
+}
+
+fn cause(plan: Plan, cross: Cross) -> Cause {
+  claim is_true(plan, cross, result)
+  claim verdict(plan, cross) == match result {
+    :survives(_) => :safe
+    :lost_if_early(_) | :lost_if_late(_) | :lost_either_way(_) => :at_risk
+    else => :uncovered
+  }
+
   (females, males) = (periods_of(plan, cross.female_id), periods_of(plan, cross.male_id))
-  if females.is_empty() and males.is_empty() { return "Neither parent has a sowing" }
-  if females.is_empty() { return "{cross.female} has no sowing" }
-  if males.is_empty() { return "{cross.male} has no sowing" }
+  prove every late: Int {
+    flowering.share_a_day(females, late, males, 0) == is_covered(plan, cross, late)
+  }
+
+  if females.is_empty() and males.is_empty() { return :neither_sown }
+  if females.is_empty() { return :female_unsown }
+  if males.is_empty() { return :male_unsown }
   if not flowering.meet(females, males, 0) {
     slip = smallest_slip(females, males, meets: true)
-    return "{cross.female} flowers {days(slip)} too {if slip > 0 { "early" } else { "late" }}"
+    return if slip > 0 { :too_early(slip) } else { :too_late(-slip) }
   }
 
   slip = smallest_slip(females, males, meets: false)
-  if slip.abs() > plan.season.margin { return "Survives {days(slip.abs() - 1)} either way" }
-  direction = match (flowering.meet(females, males, -slip), slip > 0) {
-    (false, _) => "early or late"
-    (true, true) => "late"
-    (true, false) => "early"
-  }
+  if slip.abs() > plan.season.margin { return :survives(slip.abs() - 1) }
+  if not flowering.meet(females, males, -slip) { return :lost_either_way(slip.abs()) }
+  if slip > 0 { :lost_if_late(slip) } else { :lost_if_early(-slip) }
+}
 
-  "Lost if {cross.female} is {days(slip)} {direction}"
+// What a breeder takes each cause to mean. Its days are exact, and not just a bound.
+spec fn is_true(plan: Plan, cross: Cross, told: Cause) -> Bool {
+  has_female = any sowing in plan.sowings { sowing.variety_id == cross.female_id }
+  has_male = any sowing in plan.sowings { sowing.variety_id == cross.male_id }
+  match told {
+    :neither_sown => not has_female and not has_male
+    :female_unsown => not has_female and has_male
+    :male_unsown => has_female and not has_male
+    :too_early(count) =>
+      is_steady_within(plan, cross, count, false) and is_covered(plan, cross, count)
+    :too_late(count) =>
+      is_steady_within(plan, cross, count, false) and is_covered(plan, cross, -count)
+    :lost_if_early(count) => is_steady_within(plan, cross, count, true)
+      and not is_covered(plan, cross, -count)
+      and is_covered(plan, cross, count)
+    :lost_if_late(count) => is_steady_within(plan, cross, count, true)
+      and is_covered(plan, cross, -count)
+      and not is_covered(plan, cross, count)
+    :lost_either_way(count) => is_steady_within(plan, cross, count, true)
+      and not is_covered(plan, cross, -count)
+      and not is_covered(plan, cross, count)
+    :survives(count) => is_steady_within(plan, cross, count + 1, true)
+      and not (is_covered(plan, cross, -count - 1) and is_covered(plan, cross, count + 1))
+  }
+}
+
+// The cross stays covered, or stays uncovered, at each slip of fewer than that many days.
+spec fn is_steady_within(plan: Plan, cross: Cross, count: Int, covered: Bool) -> Bool {
+  count > 0 and every late in 1 - count..count { is_covered(plan, cross, late) == covered }
 }
 
 // The female's smallest slip at which the parents do or don't meet. If each has a sowing, there's
@@ -140,12 +210,23 @@ pub fn reason(plan: Plan, cross: Cross) -> Text {
 fn smallest_slip(females: [Period], males: [Period], meets: Bool) -> Int {
   require not females.is_empty() and not males.is_empty()
 
+  claim flowering.share_a_day(females, result, males, 0) == meets
+  claim every smaller in 1 - result.abs()..result.abs() {
+    flowering.share_a_day(females, smaller, males, 0) != meets
+  }
+
   var slip = 0
   while flowering.meet(females, males, slip) != meets {
+    invariant every smaller in 1 - slip.abs()..slip.abs() {
+      flowering.share_a_day(females, smaller, males, 0) != meets
+    }
+
+    invariant if slip < 0 { flowering.share_a_day(females, -slip, males, 0) != meets }
+
     slip = if slip > 0 { -slip } else { 1 - slip }
   }
 
   slip
 }
 
-fn days(slip: Int) -> Text { slip.abs().with_noun("day", "days") }
+fn days(count: Int) -> Text { count.with_noun("day", "days") }

@@ -70,6 +70,22 @@ test "a cross says how far it is from being won or lost" {
   }
 }
 
+test "a cross whose parents flower for one day is lost either way" {
+  var nursery =
+    plan_of([("IR64", 85), ("N22", 70)], [("IR64", "N22")], [("IR64", "03-01"), ("N22", "03-16")])
+  for edit sowing in nursery.sowings {
+    sowing.flowering = Period { first: sowing.flowering.first, last: sowing.flowering.first }
+  }
+
+  expect reason(nursery, nursery.crosses[0]) == "Lost if IR64 is 1 day early or late"
+}
+
+test "a cross lists each run of its shared days" {
+  sowings = [("IR64", "03-01"), ("N22", "03-22"), ("N22", "03-12")]
+  nursery = plan_of([("IR64", 85), ("N22", 70)], [("IR64", "N22")], sowings)
+  expect shared_dates(nursery, nursery.crosses[0]) == "May 25–27 and May 31"
+}
+
 test "a cross is only past once its last shared day is" {
   var nursery =
     plan_of([("IR64", 85), ("N22", 70)], [("IR64", "N22")], [("IR64", "03-01"), ("N22", "03-16")])
