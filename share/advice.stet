@@ -1,7 +1,9 @@
 // Finds the extra sowing that would help the most crosses, by trying each variety on each sowing
 // day that's left. A sowing helps a cross if it covers it, or makes it safe.
+part advice_lemmas
+
 import time { DayNumber }
-import ./coverage
+import ./coverage { is_covered }
 import ./details { Margin }
 import ./flowering { Period, share_a_day }
 import ./plan { Cross, Plan, Variety }
@@ -79,6 +81,7 @@ fn needs_of(plan: Plan, variety: Variety) -> List<Need> {
       == crosses_helped(plan, variety, day)
   }
 
+  proof needs_are_right(plan, variety)
   plan.crosses
     .filter(cross => cross.has_parent(variety.id) and coverage.needs_help(plan, cross))
     .map(cross => need(plan, cross, variety.id))
@@ -114,13 +117,36 @@ fn Need.is_helped_by(self, extra: Period) -> Bool {
   true
 }
 
+// ## What it means to help. None of this calls the code above, so one slip can't change both.
+
 spec fn crosses_helped(plan: Plan, variety: Variety, day: DayNumber) -> Int {
-  plan.crosses.count(cross => {
-    cross.has_parent(variety.id)
-      and coverage.needs_help(plan, cross)
-      and need(plan, cross, variety.id).is_helped_by(flowering.period(variety.details, day))
-  })
+  plan.crosses.count(cross => helps(plan, variety, day, cross))
 }
+
+// The cross isn't made, and sowing that variety on that day would cover it or make it safe.
+spec fn helps(plan: Plan, variety: Variety, day: DayNumber, cross: Cross) -> Bool {
+  margin = plan.season.margin
+  covers = not is_covered(plan, cross, 0) and would_meet(plan, variety, day, cross, 0)
+  was_safe = every late in -margin..=margin { is_covered(plan, cross, late) }
+  is_safe = every late in -margin..=margin { would_meet(plan, variety, day, cross, late) }
+  cross.made_on is none and (covers or (is_safe and not was_safe))
+}
+
+// The brief's rule with the extra sowing in the plan, if the female is that many days late.
+spec fn would_meet(plan: Plan, extra: Variety, sown: DayNumber, cross: Cross, late: Int) -> Bool {
+  any day: Int {
+    would_flower(plan, extra, sown, cross.female_id, day - late)
+      and would_flower(plan, extra, sown, cross.male_id, day)
+  }
+}
+
+spec fn would_flower(plan: Plan, extra: Variety, sown: DayNumber, id: Str, day: Int) -> Bool {
+  first = sown + extra.details.days_to_flowering
+  coverage.is_in_flower(plan, id, day)
+    or (id == extra.id and first <= day < first + extra.details.flowering_days)
+}
+
+// ## An empty plan
 
 // A first sowing for crosses that have neither parent in the plan, which no one sowing can cover.
 // `partners` is how many of them could then be completed with a sowing that starts to flower on the

@@ -9,7 +9,7 @@ pub fn periods_of(plan: Plan, variety_id: Str) -> List<Period> {
 }
 
 // The brief's rule, for the sowings that the person is shown, if the female is that many days late.
-spec fn is_covered(plan: Plan, cross: Cross, days_late: Int) -> Bool {
+pub spec fn is_covered(plan: Plan, cross: Cross, days_late: Int) -> Bool {
   any female in plan.sowings {
     any male in plan.sowings {
       female.variety_id == cross.female_id and male.variety_id == cross.male_id and any day: Int {
@@ -29,7 +29,7 @@ pub fn verdict(plan: Plan, cross: Cross) -> Verdict {
   flowering.verdict(females, males, plan.season.margin)
 }
 
-spec fn is_in_flower(plan: Plan, variety_id: Str, day: Int) -> Bool {
+pub spec fn is_in_flower(plan: Plan, variety_id: Str, day: Int) -> Bool {
   any sowing in plan.sowings {
     sowing.variety_id == variety_id and sowing.flowering.first <= day <= sowing.flowering.last
   }

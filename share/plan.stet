@@ -27,7 +27,7 @@ pub data Cross {
   breeder: Text,
   is_mine: Bool,
   made_on: Date? = none,
-}
+} where female_id != male_id
 
 // Breeders write the female first.
 pub fn Cross.name(self) -> Text { "{@female} × {@male}" }
