@@ -69,38 +69,99 @@ fn grade(sowings: [(Int, Int)], female: Int, male: Int) -> Int {
   if survived.size == 7 { 2 } else if survived.has(0) { 1 } else { 0 }
 }
 
-test "the first suggestion helps as many crosses as any sowing could" (
+// A plan of those crosses and sowings, whose days count from February 28.
+fn march_plan(crosses: [(Parent, Parent)], sowings: [(Int, Int)]) -> Plan {
+  dated = sowings.map(((parent, day)) => (parent, Text("03-{day.zero_pad(2)}")))
+  plan_of(
+    parents,
+    crosses.map(((female, male)) => (parents[female].0, parents[male].0)),
+    dated.map(it => (parents[it.0].0, it.1[..])),
+  )
+}
+
+// That's March 1 to April 15.
+const last_day = 46
+
+fn day_in_march(day: DayNumber) -> Int { day - on("2027-02-28").day_number() }
+
+// How many crosses the extra sowing helps and covers, and how many days it shares for them.
+fn gains(
+  crosses: [(Parent, Parent)],
+  sowings: [(Int, Int)],
+  parent: Int,
+  day: Int,
+) -> (Int, Int, Int) {
+  var helped = 0, covered = 0, shared_days = 0
+  for (female, male) in crosses {
+    if parent != female and parent != male { continue }
+    was = grade(sowings, female, male)
+    if grade(sowings + [(parent, day)], female, male) <= was { continue }
+    helped += 1
+    if was == 0 { covered += 1 }
+    partner = if parent == female { male } else { female }
+    for shared in 60..160 {
+      if is_in_flower([(parent, day)], parent, shared) and is_in_flower(sowings, partner, shared) {
+        shared_days += 1
+      }
+    }
+  }
+
+  (helped, covered, shared_days)
+}
+
+test "each variety's suggestion is its best day, and the best variety comes first" (
   pairs: [(Parent, Parent); 4],
   planned: [(Parent, DayInMarch)?; 4],
 ) {
   set_time_limit(2m)
   crosses = pairs.filter(((female, male)) => female != male)
   sowings = planned.filter_map(it => it.map(((parent, day)) => (Int(parent), Int(day))))
-  dated = sowings.map(((parent, day)) => (parent, Text("03-{day.zero_pad(2)}")))
-  nursery = plan_of(
-    parents,
-    crosses.map(((female, male)) => (parents[female].0, parents[male].0)),
-    dated.map(it => (parents[it.0].0, it.1[..])),
-  )
+  found = suggestions(march_plan(crosses, sowings))
+  merits = found.map(it => ((it.helped, it.covered, it.shared_days), -day_in_march(it.day)))
+  expect merits == merits.sorted().reversed()
 
-  grades = crosses.map(((female, male)) => (female, male, grade(sowings, female, male)))
-  first = copy suggestions(nursery).first()
-  var most = 0
   for parent in 0..4 {
-    for day in 1..=46 {  // That's March 1 to April 15.
-      more = sowings + [(parent, day)]
-      helped = grades.count(((female, male, was)) => {
-        (parent == female or parent == male) and grade(more, female, male) > was
-      })
+    var best = ((0, 0, 0), 0)
+    for day in 1..=last_day {
+      best = max(best, (gains(crosses, sowings, parent, day), -day))
+    }
 
-      most = max(most, helped)
-      if first is some(it)
-          and it.variety.id == parents[parent].0
-          and it.day == on("2027-02-28").day_number() + day {
-        expect it.helped == helped
-      }
+    place = found.find_where(it => it.variety.id == parents[parent].0)
+    expect (place.map(i => merits[i]) else ((0, 0, 0), 0)) == best
+  }
+}
+
+// How many crosses have neither parent sown, and a day on which to sow a partner that would start
+// to flower with this sowing.
+fn buildable(crosses: [(Parent, Parent)], sown: Parent?, parent: Int, day: Int) -> Int {
+  crosses.count(((female, male)) => {
+    if sown == female or sown == male or (parent != female and parent != male) { return false }
+    partner = if parent == female { male } else { female }
+    for other in 1..=last_day {
+      if other + parents[partner].1 == day + parents[parent].1 { return true }
+    }
+
+    false
+  })
+}
+
+test "the first sowing is the earliest on which the most crosses could be built" (
+  pairs: [(Parent, Parent); 4],
+  sown: Parent?,
+) {
+  crosses = pairs.filter(((female, male)) => female != male)
+  var best = (0, 0)
+  for parent in 0..4 {
+    for day in 1..=last_day {
+      best = max(best, (buildable(crosses, sown, parent, day), -day))
     }
   }
 
-  expect (first?.helped else 0) == most
+  sowings: List<(Int, Int)> = if sown is some(parent) { [(parent, 5)] } else { [] }
+  found = opening(march_plan(crosses, sowings))
+  expect (found.map(it => (it.partners, -day_in_march(it.day))) else (0, 0)) == best
+  if found is some(first) {
+    parent = parents.find_where(it => it.0 == first.variety.id) else panic("not listed")
+    expect buildable(crosses, sown, parent, day_in_march(first.day)) == first.partners
+  }
 }
