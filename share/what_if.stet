@@ -1,11 +1,19 @@
 // Plans that differ from the real one in a single way, and what each would do to the crosses.
-import ./coverage { Standing }
+import ./coverage { Standing, is_in_flower }
 import ./details { Placement, PlanDate, VarietyDetails }
 import ./flowering
 import ./plan { Cross, Plan, Sowing, Variety }
 
 // Every sowing of the variety flowers that many days late, or early if it's negative.
 pub fn slipped(take plan: Plan, variety_id: Str, days_late: Int) -> Plan {
+  claim result == Plan { ..old plan, sowings: result.sowings }
+  claim every id: Text {
+    every day: Int {
+      is_in_flower(result, id, day)
+        == is_in_flower(old plan, id, if id == variety_id { day - days_late } else { day })
+    }
+  }
+
   for edit sowing in plan.sowings {
     if sowing.variety_id == variety_id { sowing.flowering = sowing.flowering.shifted(days_late) }
   }
@@ -25,12 +33,24 @@ pub fn corrected(take plan: Plan, variety_id: Str, figures: VarietyDetails) -> P
 }
 
 pub fn without(take plan: Plan, sowing_id: Str) -> Plan {
+  claim result == Plan { ..old plan, sowings: (old plan).sowings.filter(it => it.id != sowing_id) }
+
   plan.sowings.retain(it => it.id != sowing_id)
   plan
 }
 
 // There's one more sowing, which has no id. Its row makes no difference to any cross.
 pub fn with_sowing(take plan: Plan, variety: Variety, date: PlanDate) -> Plan {
+  spec first = date.day_number() + variety.details.days_to_flowering
+  claim result == Plan { ..old plan, sowings: result.sowings }
+  claim every id: Text {
+    every day: Int {
+      is_in_flower(result, id, day)
+        == (is_in_flower(old plan, id, day)
+          or (id == variety.id and first <= day < first + variety.details.flowering_days))
+    }
+  }
+
   plan.sowings.push(Sowing {
     id: "",
     variety_id: variety.id,
@@ -47,6 +67,12 @@ pub data Change { cross: Cross, from: Standing, to: Standing }
 
 // The crosses that stand differently under the other plan.
 pub fn changes(plan: Plan, other: Plan) -> List<Change> {
+  // No cross that would be worse off goes unmentioned.
+  claim every cross in plan.crosses {
+    (from, to) = (coverage.standing(plan, cross), coverage.standing(other, cross))
+    result.has(Change { cross, from, to }) == (from != to)
+  }
+
   all = plan.crosses.map(cross => Change {
     cross,
     from: coverage.standing(plan, cross),

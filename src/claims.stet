@@ -10,6 +10,15 @@ import ./state { Claim, State }
 
 // If the sowing has been moved since the breeder saw it, they're told, and nothing is claimed.
 export mutation add(_: User, edit db: State, edit tx: Tx, seen: Seen<SowingFacts>) {
+  // The breeder then holds the sowing as they saw it. Other people's claims don't stand in the way.
+  spec id = seen.value.id
+  claim if succeeds {
+    db.claims.row((id, tx.user_id)) is not none
+      and db.sowings.row(id)?.placement == seen.value.placement
+  }
+
+  claim if sowings.is_as_seen(old db, seen.value) and seen.value.stage != :lost { succeeds }
+
   sowing = sowings.as_seen(db, seen)
   if sowing.stage == :lost { fail calls.invalid("That sowing has been lost.") }
   key = (copy seen.value.id, copy tx.user_id)
@@ -20,6 +29,9 @@ export mutation add(_: User, edit db: State, edit tx: Tx, seen: Seen<SowingFacts
 
 // This takes no breeder, so there's no way to ask for someone else's claim to be released.
 export mutation release(_: User, edit db: State, edit tx: Tx, sowing_id: Text) {
+  claim if succeeds { db.claims.row((sowing_id, tx.user_id)) is none }
+  claim if sowings.has_its_variety(old db, sowing_id) { succeeds }
+
   if not db.claims.has((sowing_id, tx.user_id)) { return }
   sowing = access.sowing(db, sowing_id)
   db.claims.remove((sowing_id, tx.user_id))

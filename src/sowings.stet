@@ -39,6 +39,19 @@ export mutation move(
   id: Text,
   change: Edit<Placement>,
 ) -> Placement {
+  claim if succeeds { db.sowings.row(id)?.placement == result }
+
+  // Once the last claimant has released it, it can go to any free row on a sowing day that's left.
+  claim if (old db).sowings.row(id) is some(was) and change.over(was.placement) returns wanted {
+    if was.stage == :planned
+        and (old db).claims.count_in(:under(id)) == 0
+        and has_its_variety(old db, id)
+        and wanted.date >= calendar.today(old tx.now)
+        and is_room(old db, was.season_id, wanted, id) {
+      succeeds and result == wanted
+    }
+  }
+
   saved = access.sowing(db, id)
   check_can_move(db, id, saved)
   placement = change.over(saved.placement)
@@ -62,6 +75,12 @@ export mutation mark_sown(
   seen: Seen<SowingFacts>,
   date: PlanDate,
 ) {
+  claim if succeeds {
+    db.sowings.row(seen.value.id) is some(now)
+      and now.stage == :sown
+      and now.placement == Placement { ..seen.value.placement, date }
+  }
+
   (id, saved) = (seen.value.id, as_seen(db, seen))
   check_not_sown(saved)
   check_has_come(date, tx)
@@ -102,8 +121,33 @@ pub fn as_seen(db: State, seen: Seen<SowingFacts>) -> Sowing {
   saved
 }
 
+spec fn is_room(db: State, season_id: Str, place: Placement, own_id: Str) -> Bool {
+  season = db.seasons.row(season_id)?.details else return false
+  place.row <= season.rows
+    and season.first_sowing <= place.date <= season.last_sowing
+    and every id: Text {
+      if id != own_id and db.sowings.row(id) is some(other) and other.season_id == season_id {
+        other.stage == :lost or other.placement.row != place.row
+      }
+    }
+}
+
+pub spec fn is_as_seen(db: State, facts: SowingFacts) -> Bool {
+  has_its_variety(db, facts.id)
+    and db.sowings.row(facts.id) is some(saved)
+    and saved.placement == facts.placement
+    and saved.stage == facts.stage
+}
+
+// The sowing exists, and so does its variety, as the rules see to.
+pub spec fn has_its_variety(db: State, id: Str) -> Bool {
+  db.sowings.row(id) is some(saved) and db.varieties.row(saved.variety_id) is not none
+}
+
 // Refuses unless the season has that row and that day, and no other sowing is in the row.
 pub fn check_room(db: State, season_id: Str, placement: Placement, own_id: Str) {
+  claim succeeds == is_room(db, season_id, placement, own_id)
+
   season = access.season(db, season_id).details
   Placement { row, date } = placement
   if row > season.rows {
