@@ -18,6 +18,9 @@ export mutation save(
   cross_id: Text,
   change: Edit<NoteText>,
 ) -> NoteText {
+  // It leaves no trace that others could read, such as a line of history.
+  claim identical(db, State { ..old db, notes: db.notes })
+
   _ = access.own_cross(db, tx.user_id, cross_id)
   text = change.over(access.own_note(db, tx.user_id, cross_id) else "")
   db.notes.put((tx.user_id, cross_id), Private(tx.user_id, Note { text }))
