@@ -1,0 +1,189 @@
+// A slow model of the rules about sowings and claims, written from NOTES.md. It says which requests
+// have to be accepted as well as which are refused, and what the plan is afterward.
+import calls { Edit, Seen }
+import tasks
+import server/scenarios { Reply, TestClient, day, kill, move_clock, start }
+import ../share/calendar { on }
+import ../share/details { Placement, Stage }
+import ../share/plan { SowingFacts }
+import ./claims
+import ./main { play }
+import ./nursery { Nursery, at, nursery }
+import ./sowings
+
+with scenarios
+
+// There are few of each, so that steps often collide. The season has three rows.
+type Person = ana | ben | mila
+type Row = Int where 1 <= it <= 4
+type DayInMarch = Int where 1 <= it <= 3
+
+// Mila makes each request that doesn't name someone.
+type Request =
+  | hold(Person)
+  | release(Person)
+  | move(Row, DayInMarch)
+  | mark_sown(DayInMarch)
+  | mark_lost
+  | remove
+  | add(Row, DayInMarch, is_sown: Bool)
+
+data Bed { row: Int, day: Int, stage: Stage = :planned, claimants: List<Text> = [] }
+
+// The requests are about `first`, apart from those that add to `others`.
+data Model { first: Bed? = Bed { row: 1, day: 1 }, others: List<Bed> = [], today: Int = 1 }
+
+fn Model.beds(self) -> List<Bed> {
+  sorted_beds(if @first is some(bed) { @others + [copy bed] } else { copy @others })
+}
+
+fn sorted_beds(beds: [Bed]) -> List<Bed> {
+  beds.sorted_by(bed => (bed.row, bed.day, Int(bed.stage), bed.claimants.size))
+}
+
+fn has_space(beds: [Bed], row: Int) -> Bool {
+  row <= 3 and beds.all(bed => bed.row != row or bed.stage == :lost)
+}
+
+// Returns whether the request is accepted. `shown` is how its sender last saw the sowing.
+fn Model.apply(edit self, request: Request, shown: Bed) -> Bool {
+  if request is :add(row, date, is_sown) {
+    is_in_time = if is_sown { date <= @today } else { date >= @today }
+    if not is_in_time or not has_space(@beds(), row) { return false }
+    @others.push(Bed { row, day: date, stage: if is_sown { :sown } else { :planned } })
+    return true
+  }
+
+  var bed = copy @first else return request is :release(_)
+  is_in_place = (bed.row, bed.day) == (shown.row, shown.day)
+  is_as_shown = is_in_place and bed.stage == shown.stage
+  is_loose = bed.stage == :planned and bed.claimants.is_empty()
+  match request {
+    :hold(person) if is_as_shown and bed.stage != :lost => {
+      if not bed.claimants.has(person.name) { bed.claimants.push(person.name) }
+      bed.claimants.sort()
+    }
+    :release(person) => bed.claimants.retain(name => name != person.name)
+    :move(row, date) if is_in_place and is_loose => {
+      if not has_space(@others, row) or (date != bed.day and date < @today) { return false }
+      (bed.row, bed.day) = (row, date)
+    }
+    :mark_sown(date) if is_as_shown and bed.stage == :planned => {
+      if date > @today or (date != bed.day and not is_loose) { return false }
+      (bed.day, bed.stage) = (date, :sown)
+    }
+    :mark_lost if is_as_shown and bed.stage == :sown => bed.stage = :lost
+    :remove if is_as_shown and is_loose => {
+      @first = none
+      return true
+    }
+    else => return false
+  }
+
+  @first = bed
+  true
+}
+
+// ## The same requests, on the server
+
+data Field { farm: Nursery, sowing_id: Text, variety_id: Text }
+
+fn field() -> Field {
+  farm = nursery(rows: 3)
+  Field { sowing_id: farm.sow("IR64", 1, "03-01"), variety_id: farm.variety("N22"), farm }
+}
+
+fn place(row: Int, date: Int) -> Placement { at(row, "03-0{date}") }
+
+fn Field.client(self, person: Person) -> TestClient {
+  match person {
+    :ana => @farm.ana
+    :ben => @farm.ben
+    :mila => @farm.mila
+  }
+}
+
+fn Field.accepts(self, request: Request, shown: Bed) -> Bool {
+  (id, mila, placement) = (@sowing_id, @farm.mila, place(shown.row, shown.day))
+  seen = Seen.of(SowingFacts { id, placement, stage: shown.stage })
+  reply = match request {
+    :hold(person) => @client(person).post_call(Server.claims.add(seen))
+    :release(person) => @client(person).post_call(Server.claims.release(id))
+    :move(row, date) =>
+      mila.post_call(Server.sowings.move(id, Edit.of(placement, place(row, date))))
+    :mark_sown(date) => mila.post_call(Server.sowings.mark_sown(seen, place(1, date).date))
+    :mark_lost => mila.post_call(Server.sowings.mark_lost(seen))
+    :remove => mila.post_call(Server.sowings.remove(seen))
+    :add(row, date, is_sown) =>
+      mila.post_call(Server.sowings.add(@variety_id, place(row, date), is_sown))
+  }
+
+  expect reply.status() < 500  // A mutation refuses for itself, and doesn't leave it to the rules.
+  reply.status() == 200
+}
+
+fn Field.beds(self) -> List<Bed> {
+  plan = @farm.plan()
+  sorted_beds((plan.sowings + plan.lost).map(it => Bed {
+    row: it.placement.row,
+    day: it.placement.date.day,
+    stage: it.stage,
+    claimants: it.claimants.map(claimant => claimant.name.lower_ascii()).sorted(),
+  }))
+}
+
+type Step = send(Request) | send_unrefreshed(Request) | next_day | crash
+
+test "the server accepts and refuses what the model does" (steps: [Step; 16]) {
+  set_time_limit(5m)
+  play(() => {
+    site = field()
+    var model = Model {}, shown = Bed { row: 1, day: 1 }
+    for step in steps {
+      match step {
+        :send(request) | :send_unrefreshed(request) => {
+          if step is :send(_) and model.first is some(bed) { shown = bed }
+          expect site.accepts(request, shown) == model.apply(request, shown)
+        }
+        :next_day => {
+          move_clock(day)
+          model.today += 1
+        }
+        :crash => {
+          kill()
+          start([])
+        }
+      }
+
+      expect site.beds() == model.beds()
+    }
+  })
+}
+
+const orders = [[0, 1, 2], [0, 2, 1], [1, 0, 2], [1, 2, 0], [2, 0, 1], [2, 1, 0]]
+
+test "three requests at once end as they would one at a time" (
+  is_claimed: Bool,
+  requests: [Request; 3],
+) {
+  set_time_limit(5m)
+  play(() => {
+    (site, shown) = (field(), Bed { row: 1, day: 1 })
+    var before = Model {}
+    if is_claimed {
+      expect site.accepts(:hold(:ana), shown) and before.apply(:hold(:ana), shown)
+    }
+
+    accepted = simulate(only: [], () => tasks.map_index(3, i => site.accepts(requests[i], shown)))
+
+    beds = site.beds()
+    expect orders.any(order => {
+      var model = copy before
+      for i in order {
+        if model.apply(requests[i], shown) != accepted[i] { return false }
+      }
+
+      model.beds() == beds
+    })
+  })
+}
