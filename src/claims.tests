@@ -4,7 +4,7 @@ import test_tabs { css, role }
 import server/scenarios { anonymous, day, kill, start, wait }
 import ../share/calendar { on }
 import ./main { play }
-import ./nursery { at, nursery }
+import ./nursery { Delay, at, nursery }
 
 with scenarios, test_tabs
 
@@ -50,19 +50,36 @@ test "a claim can't be got round by another row, a removal or another day of sow
   })
 }
 
-test "when a claim races a move, the breeder never ends up holding a date they didn't see" {
+test "when a claim races a move, the breeder never ends up holding a date they didn't see" (
+  delays: [Delay; 2],
+) {
+  set_time_limit(5m)
   play(() => {
     farm = nursery()
     id = farm.sow("IR64", 1, "03-05")
     claiming = Server.claims.add(farm.seen(id))
     moving = Server.sowings.move(id, Edit.of(at(1, "03-05"), at(1, "03-09")))
-    simulate(only: [], () => {
-      _ = tasks.all(() => farm.ana.post_call(claiming), () => farm.mila.post_call(moving))
-    })
+    (claimed, moved) = simulate(
+      only: [],
+      () => tasks.all(
+        () => {
+          wait(1ms * delays[0])
+          farm.ana.post_call(claiming)
+        },
+        () => {
+          wait(1ms * delays[1])
+          farm.mila.post_call(moving)
+        },
+      ),
+    )
 
     sowing = farm.sowing(id)
     outcome = (sowing.placement, sowing.claimant_names().size)
-    expect outcome == (at(1, "03-05"), 1) or outcome == (at(1, "03-09"), 0)
+    if claimed.status() == 200 {
+      expect outcome == (at(1, "03-05"), 1) and moved.contains("Ana must release this first.")
+    } else {
+      expect outcome == (at(1, "03-09"), 0) and moved.status() == 200
+    }
   })
 }
 

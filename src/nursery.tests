@@ -69,3 +69,7 @@ pub fn Nursery.fill(self) -> (Text, Text) {
   _ = @cross(@ben, "N22", "Azucena")
   (@cross(@ana, "IR64", "N22"), @cross(@ana, "Azucena", "IR64"))
 }
+
+// How many milliseconds one of several racing calls waits before it's sent. A call takes about
+// eight. A scene is too long to be run in many orders, but each generated input gets its own.
+pub type Delay = Int where 0 <= it <= 8

@@ -4,7 +4,7 @@ import server/scenarios { day, kill, start, wait }
 import ../share/calendar { on }
 import ./claims
 import ./main { play }
-import ./nursery { at, figures, nursery }
+import ./nursery { Delay, at, figures, nursery }
 import ./seasons { dry_season }
 import ./varieties
 
@@ -91,12 +91,19 @@ test "a breeder can't plan, move, mark or remove a sowing" {
   })
 }
 
-test "of several sowings that are planned in one row at once, just one is saved" {
+test "of several sowings that are planned in one row at once, just one is saved" (
+  delays: [Delay; 3],
+) {
+  set_time_limit(5m)
   play(() => {
     farm = nursery()
     adding = Server.sowings.add(farm.variety("N22"), at(1, "03-05"), false)
     simulate(only: [], () => {
-      replies = tasks.map_index(3, _ => farm.mila.post_call(adding))
+      replies = tasks.map_index(3, i => {
+        wait(1ms * delays[i])
+        farm.mila.post_call(adding)
+      })
+
       expect replies.count(it => it.contains("Row 1 already has N22")) == 2
     })
 
