@@ -93,6 +93,9 @@ test "a cross's page says what it would survive, and which sowings it needs" wit
     tab = farm.open(farm.ana, "/crosses/{id}")
     expect tab.texts(css(".facts dd")) == ["At risk", "Jun 13", "Ana"]
 
+    // The axis has 42 days from May 17, and June 13 is 27 days along.
+    expect tab.attribute(css(".marked"), "style") == "left: 64.28%; width: 2.38%;"
+
     // Azucena flowers from June 9 to 13, between IR64's last day, June 4, and its next, June 13.
     expect tab.texts(css(".count")).join(" ") == "3 2 1 0 0 0 0 1 2 3 4 5 5 5 4"
     expect tab.texts(css(".in-margin .offset")).join(" ") == "-3 -2 -1 0 +1 +2 +3"
@@ -109,6 +112,17 @@ test "a cross's page says what it would survive, and which sowings it needs" wit
     _ = farm.sow("Azucena", 5, "03-05")
     tab.reload()
     expect tab.texts(css(".list small"))[2] == "Needed to keep this cross safe"
+  })
+}
+
+test "the page of a cross that isn't covered shades no day, and says why" with test_tabs {
+  play(() => {
+    farm = nursery()
+    _ = farm.fill()
+    tab = farm.open(farm.ana, "/crosses/{farm.cross(farm.ana, "N22", "Azucena")}")
+    expect tab.count(css(".marked")) == 0
+    expect tab.texts(css(".list small"))
+      == ["Meets no sowing of the other parent", "Meets no sowing of the other parent"]
   })
 }
 

@@ -3,7 +3,6 @@
 import calls { Edit, Seen }
 import tasks
 import server/scenarios { Reply, TestClient, day, kill, move_clock, start }
-import ../share/calendar { on }
 import ../share/details { Placement, Stage }
 import ../share/plan { SowingFacts }
 import ./claims

@@ -1,10 +1,12 @@
+import calls { Edit }
 import test_tabs { BrowserTab, css }
 import server/scenarios { day }
 import ../share/calendar { on }
 import ../share/details { SeasonDetails }
 import ./account { signed_in }
+import ./crosses
 import ./main { play }
-import ./nursery { nursery }
+import ./nursery { at, nursery }
 import ./seasons { dry_season }
 
 with scenarios, test_tabs
@@ -34,6 +36,55 @@ test "the plan counts the crosses by standing, and draws each sowing on its days
     tab.click("From sowing")
     expect style_of(tab, ".today") == "left: 5.55%;"
     expect style_of(tab, "[aria-label=Azucena] .stem") == "left: 5.55%; width: 79.36%;"
+  })
+}
+
+test "each cross is listed with its own reason, and a made one is set apart" {
+  play(() => {
+    farm = nursery()
+    (_, at_risk_id) = farm.fill()
+    tab = farm.open(farm.ana)
+    expect tab.texts(css(".cross-list small")) == [
+      "Ben · N22 flowers 3 days too early",
+      "Ana · Lost if Azucena is 1 day early",
+      "Ana · Survives 4 days either way",
+    ]
+    expect ["danger", "warning", "success"].map(
+      tone => tab.texts(css(".cross-list .badge.{tone}")).join(", ")
+    ) == ["Not covered", "At risk", "Safe"]
+
+    farm.ana.send(Server.crosses.set_made(at_risk_id, true))
+    tab.reload()
+    expect tab.texts(css(".stats dt")) == ["Not covered", "At risk", "Safe", "Made", "Free rows"]
+    expect tab.texts(css(".stats dd")) == ["1", "0", "1", "1", "2 of 6"]
+    tab.type("What if", "Azucena")
+    expect tab.texts(css(".outcomes .badge")) == ["N22 × Azucena still isn't covered"]
+  })
+}
+
+test "a parent with no sowing is drawn, and a variety that nobody wants isn't" {
+  play(() => {
+    farm = nursery()
+    _ = (farm.cross(farm.ana, "IR64", "N22"), farm.sow("IR64", 1, "03-05"))
+    tab = farm.open(farm.ana)
+    expect tab.texts(css(".timeline strong")) == ["IR64", "N22"]
+    expect tab.texts(css("[aria-label=N22] .unsown")) == ["No sowing yet"]
+  })
+}
+
+test "a wider margin changes the verdicts, the whiskers and the strips" {
+  play(() => {
+    farm = nursery()
+    _ = farm.fill()
+    wider = SeasonDetails { ..dry_season(), margin: 5 }
+    _ = farm.mila.send(Server.seasons.update(farm.id, Edit.of(dry_season(), wider)))
+    tab = farm.open(farm.ben)
+    expect tab.texts(css(".stats dd")) == ["1", "2", "0", "2 of 6"]
+
+    // That's 15 of the axis's 42 days, from June 4.
+    expect style_of(tab, "[aria-label=Azucena] .whiskers") == "left: 42.85%; width: 35.71%;"
+    tab.visit("/seasons/{farm.id}/crosses")
+    expect tab.count(css("tr:nth-child(1) .strip .cell")) == 11
   })
 }
 
@@ -146,5 +197,22 @@ test "the suggestion names the crosses that it helps, and says if there's no row
     expect not tab.is_visible("Plan this sowing…")
     tab.click("Other choices")
     expect tab.texts(css(".runners-up span")) == ["Azucena on Mar 5", "IR64 on Mar 14"]
+  })
+}
+
+test "another choice says how many it helps, and can be planned in place of the best" {
+  play(() => {
+    farm = nursery()
+    _ = farm.fill()
+    tab = farm.open(farm.mila)
+    tab.click("Other choices")
+
+    // Each of these makes Azucena × IR64 safe, and covers nothing.
+    expect tab.texts(css(".runners-up small")) == ["Helps 1 cross", "Helps 1 cross"]
+    tab.click("IR64 on Mar 14")
+    tab.click("Add to the plan")
+    added = farm.plan().sowing_in(5) else panic("it wasn't planned")
+    expect (added.variety_name, added.placement) == ("IR64", at(5, "03-14"))
+    expect tab.texts(css(".stats dd")) == ["1", "0", "2", "1 of 6"]
   })
 }

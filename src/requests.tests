@@ -4,6 +4,7 @@ import server/scenarios { day, move_clock, wait }
 import ../share/calendar { on }
 import ./account { signed_in }
 import ./claims
+import ./crosses
 import ./main { play }
 import ./nursery { at, nursery }
 
@@ -21,7 +22,7 @@ test "the manager asks, the claimant sees what it would do and releases, and the
     milas.type("Proposed date", "2027-03-11")
     milas.click("Ask them")
     expect milas.is_visible("Waiting for Ana to release it.")
-    expect farm.open(farm.ben).count(css(".agenda li")) == 0
+    expect farm.open(each(copy farm.ben, copy farm.mila)).count(css(".agenda li")) == 0
 
     anas = farm.open(farm.ana)
     expect anas.texts(css(".agenda span"))
@@ -38,6 +39,25 @@ test "the manager asks, the claimant sees what it would do and releases, and the
     milas.click("Move…")
     milas.click("Move it")
     expect farm.sowing(id).placement == at(1, "03-11") and farm.sowing(id).request is none
+  })
+}
+
+test "both sides are warned when the date that's asked for would uncover a cross" {
+  play(() => {
+    farm = nursery()
+    _ = farm.cross(farm.ana, "IR64", "N22")
+    (id, _) = (farm.sow("IR64", 1, "03-05"), farm.sow("N22", 2, "03-20"))
+    farm.ana.send(Server.claims.add(farm.seen(id)))
+    milas = farm.open(farm.mila, "/rows")
+    milas.click("Row 1, IR64")
+    milas.click("Ask to move…")
+    milas.type("Proposed date", "2027-03-12")
+    expect milas.texts(css(".forecast .badge")) == ["Safe", "Not covered"]
+    milas.click("Ask them")
+
+    anas = farm.open(farm.ana)
+    anas.click("Open row 1")
+    expect anas.texts(css(".request .badge")) == ["Safe", "Not covered"]
   })
 }
 
@@ -67,7 +87,7 @@ test "only a manager asks or takes that back, and asking doesn't get round a cla
 test "the manager is told what's due, and a breeder when their cross can be made" {
   play(() => {
     farm = nursery()
-    _ = farm.fill()
+    (_, later_id) = farm.fill()
     wait(day * 4)
     expect farm.open(farm.mila).texts(css(".agenda span")) == [
       "Azucena in row 3 was due on Mar 1, and isn't marked as sown.",
@@ -75,12 +95,22 @@ test "the manager is told what's due, and a breeder when their cross can be made
     ]
     expect farm.open(farm.ana).count(css(".agenda li")) == 0
 
-    move_clock(day * 80)  // That's May 24.
+    move_clock(day * 79)  // That's May 23, which is eight days ahead of it.
+    expect farm.open(signed_in("ana")).count(css(".agenda li")) == 0
+    move_clock(day)
     expect farm.open(signed_in("ana")).texts(css(".agenda span"))
       == ["IR64 × N22 can be crossed soon: May 31 – Jun 4."]
     expect farm.open(signed_in("ben")).count(css(".agenda li")) == 0
     move_clock(day * 11)
     expect farm.open(signed_in("ana")).texts(css(".agenda span"))
       == ["IR64 × N22 can be crossed now: May 31 – Jun 4."]
+
+    // A cross drops off once its days are over, or it has been made.
+    move_clock(day * 2)
+    ana = signed_in("ana")
+    expect farm.open(ana).texts(css(".agenda span"))
+      == ["Azucena × IR64 can be crossed soon: Jun 13."]
+    ana.send(Server.crosses.set_made(later_id, true))
+    expect farm.open(ana).count(css(".agenda li")) == 0
   })
 }

@@ -178,6 +178,53 @@ test "a sowing whose reply is lost is planned once, and can be taken out again" 
   })
 }
 
+test "marking a sowing starts from its planned day, and warns of what another would do"
+    with test_tabs {
+  play(() => {
+    farm = nursery()
+    _ = farm.cross(farm.ana, "IR64", "N22")
+    _ = (farm.sow("IR64", 1, "03-01"), farm.sow("N22", 2, "03-16"))
+    wait(day * 4)
+    tab = farm.open(farm.mila, "/rows")
+    tab.click("Row 1, IR64")
+    tab.click("Mark as sown…")
+    expect tab.value("Sown on") == "2027-03-01"
+    tab.type("Sown on", "2027-03-05")
+    expect tab.texts(css(".forecast .badge")) == ["Safe", "At risk"]
+  })
+}
+
+test "a claimed sowing can be marked as sown from the day that it's due" with test_tabs {
+  play(() => {
+    farm = nursery()
+    for id in [farm.sow("IR64", 1, "03-01"), farm.sow("IR64", 2, "03-02")] {
+      farm.ana.send(Server.claims.add(farm.seen(id)))
+    }
+
+    row = each(1, 2)
+    tab = farm.open(farm.mila, "/rows")
+    tab.click("Row {row}, IR64")
+    expect tab.is_visible("Mark as sown…") == (row == 1)
+  })
+}
+
+test "what went in today can be recorded as sown, and is drawn that way" with test_tabs {
+  play(() => {
+    farm = nursery()
+    _ = farm.sow("N22", 2, "03-01")
+    tab = farm.open(farm.mila)
+    tab.click("Plan a sowing")
+    tab.type("Variety", "IR64")
+    tab.type("Sowing date", "2027-03-02")
+    expect not tab.is_visible("It's already sown, so fix its date")
+    tab.type("Sowing date", "2027-03-01")
+    tab.click("It's already sown, so fix its date")
+    tab.click("Add to the plan")
+    expect tab.texts(css(".lane.sown .place")) == ["Row 1"]
+    expect tab.texts(css(".lane.planned .place")) == ["Row 2"]
+  })
+}
+
 test "a sowing that nobody marked is shown as overdue the next day" with test_tabs {
   play(() => {
     farm = nursery()
