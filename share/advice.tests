@@ -21,6 +21,13 @@ test "of the days that help as many crosses, the one with the most shared days w
     == ["N22 on Mar 16 helps 1"]
 }
 
+test "covering a cross by one day comes before making another safe by seven" {
+  sowings = [("IR64", "03-01"), ("Azucena", "03-05"), ("Dular", "03-31")]
+  var nursery = plan_of(parents, [("IR64", "N22"), ("Azucena", "Dular")], sowings)
+  nursery.today = on("2027-03-22")
+  expect advised(nursery) == ["N22 on Mar 22 helps 1", "Dular on Mar 25 helps 1"]
+}
+
 test "a day that has passed isn't suggested, and nor is one after the season" {
   var nursery = plan_of(parents, [("IR64", "N22")], [("IR64", "03-01")])
   nursery.today = on("2027-03-20")
@@ -42,6 +49,14 @@ test "an empty plan opens with the busiest parent, late enough for its slowest p
   expect (first.variety.id, first.partners) == ("IR64", 2)
   expect calendar.date_of(first.day) == on("2027-03-16")
   expect opening(plan_of(parents, [("IR64", "N22")], [("N22", "03-05")])) is none
+}
+
+test "a first sowing is suggested for as long as its partner could still be sown" {
+  var nursery = plan_of(parents, [("IR64", "N22")], [])
+  nursery.today = on("2027-03-31")  // N22 would then go in on the season's last day.
+  expect opening(nursery).map(it => calendar.date_of(it.day)) == on("2027-03-31")
+  nursery.today = on("2027-04-01")
+  expect opening(nursery) is none
 }
 
 // ## A slow model, which goes a day at a time and shares no code with the search

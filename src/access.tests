@@ -8,6 +8,7 @@ import ./main { play }
 import ./notes
 import ./nursery { at, figures, nursery }
 import ./people { invited }
+import ./plans
 import ./seasons { dry_season }
 import ./sowings
 import ./varieties
@@ -29,7 +30,18 @@ test "each route keeps users apart" with scenarios {
   ])
 }
 
-// The test above lets a `:shared` route send anything. This one plays a scene twice, changing only
+// The tests' helpers follow share/joining.stet, so they'd all pass if it let anyone in.
+test "a visitor can't join, and sees nothing of the plan" with scenarios {
+  play(() => {
+    (farm, visitor) = (nursery(), anonymous())
+    joining = Server.account.join("Eve", "eve@example.com", "a-password", none)
+    expect visitor.send(joining) fails e and e.message == "You need an invitation to join."
+    expect visitor.send(Server.plans.get(farm.id)) fails e and e.kind is :signed_out
+    expect visitor.send(Server.plans.current_season()) fails e and e.kind is :signed_out
+  })
+}
+
+// The first test lets a `:shared` route send anything. This one plays a scene twice, changing only
 // a secret, and fails if any route then sends an outsider something different.
 test "only staff can tell what a member's email address is" with scenarios {
   set_time_limit(5m)

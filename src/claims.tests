@@ -3,8 +3,11 @@ import tasks
 import test_tabs { css, role }
 import server/scenarios { anonymous, day, kill, start, wait }
 import ../share/calendar { on }
+import ./account { signed_in }
+import ./crosses
 import ./main { play }
 import ./nursery { Delay, at, nursery }
+import ./people { invited }
 
 with scenarios, test_tabs
 
@@ -47,6 +50,24 @@ test "a claim can't be got round by another row, a removal or another day of sow
 
     farm.mila.send(Server.sowings.mark_sown(farm.seen(id), on("2027-03-01")))
     expect farm.sowing(id).stage == :sown and farm.sowing(id).claimant_names() == ["Ana"]
+  })
+}
+
+test "a claim outlasts its breeder's cross, and their leaving" {
+  play(() => {
+    farm = nursery()
+    (id, (cy, cy_id)) = (farm.sow("IR64", 1, "03-05"), invited("Cy"))
+    cross_id = farm.cross(cy, "IR64", "N22")
+    cy.send(Server.claims.add(farm.seen(id)))
+    cy.send(Server.crosses.withdraw(cross_id))
+    farm.mila.send(Server.people.set_disabled(cy_id, true))
+    expect cy.send(Server.claims.release(id)) fails e and e.kind is :signed_out
+
+    moving = Server.sowings.move(id, Edit.of(at(1, "03-05"), at(1, "03-09")))
+    expect signed_in("admin").send(moving) fails e and e.message == "Cy must release this first."
+    farm.mila.send(Server.people.set_disabled(cy_id, false))
+    signed_in("cy").send(Server.claims.release(id))
+    expect farm.mila.send(moving) == at(1, "03-09")
   })
 }
 

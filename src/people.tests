@@ -39,6 +39,16 @@ test "an admin invites someone as a manager, demotes them, and disables them"
   })
 }
 
+test "a manager invites a breeder" with scenarios {
+  play(() => {
+    ((ann, _), since) = (invited("ann", :manager), checkpoint())
+    ann.send(Server.people.invite("Cy", "cy@example.com", :breeder))
+    anonymous().send(Server.reset.set_password(mailed_code("cy", since), "a-password"))
+    cy = signed_in("cy")
+    expect cy.send(Server.account.my_name()) == "Cy" and not cy.send(Server.account.is_manager())
+  })
+}
+
 test "a manager can't give a role, or change their equals or an admin" with scenarios {
   play(() => {
     ((ann, _), _) = (invited("ann", :manager), invited("bo", :manager))

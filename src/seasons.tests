@@ -1,3 +1,4 @@
+import json
 import test_tabs { css }
 import server/scenarios { anonymous }
 import ../share/calendar { on }
@@ -21,6 +22,17 @@ test "a breeder sees the seasons but can't set one up, and a visitor sees none"
       and e.kind is :forbidden
     expect anonymous().send(Server.seasons.list()) fails e and e.kind is :signed_out
     expect not ana.open_tab("/seasons").is_visible("New season")
+  })
+}
+
+test "a season's last sowing day is at most 180 days after its first" with scenarios {
+  play(() => {
+    (last, status) = each(("2027-01-01", 200), ("2027-06-30", 200), ("2027-07-01", 400))
+    body = json.fill(
+      `{"details": {"name": "Long", "rows": 6, "first_sowing": "2027-01-01", "last_sowing": ?}}`,
+      last,
+    )
+    expect signed_in("admin").post("/_calls/seasons/add", body).status() == status
   })
 }
 
