@@ -7,6 +7,9 @@
 - **Should a claim also freeze its variety's days to flowering?** It doesn't today. Those days are
   an estimate, and correcting them moves no seed. But it does shift the flowering periods that
   claimants rely on, so each correction is written in the season's history.
+- **Should a cross whose days have passed, without being made, get a new suggestion?** Today its
+  verdict still counts those days. So one that was safe gets no suggestion, even if a late sowing
+  could give it another chance, and the card can say that no more sowings are needed.
 - **How many is "a few days"?** The manager sets that margin for each season, from 1 to 7 days.
 
 ## Rules that always hold
@@ -16,7 +19,8 @@ Who may see and do what:
 - Only its breeder can read a cross's private note. A manager or an admin can't.
 - A **breeder** enters varieties and crosses, and claims sowings. Only its breeder can change or
   withdraw a cross. A variety is changed only by whoever entered it, or by a manager.
-- Nobody claims or releases a sowing in someone else's name.
+- Nobody claims or releases a sowing, or enters anything, in someone else's name. The one exception
+  is a variety that a manager copies from another season, which keeps its author.
 - A **manager** can do all that a breeder can. Only a manager sets up seasons, and plans, moves,
   removes or marks sowings. Managers also invite and disable breeders.
 - An **admin** can do all that a manager can, and gives out roles.
@@ -27,10 +31,12 @@ The plan:
   claimant has released it.
 - Once a sowing is marked as sown, its date and its row are fixed, and it's never removed or put
   back to planned. If its plants die it can be marked as lost, and then covers no cross.
-- Nothing is marked as sown before its date has come.
+- Only a sown sowing can be lost, and only a living one can be claimed.
+- Nothing is marked as sown before its date has come, or planned for a day that has passed.
 - A row holds one living sowing at a time, and no sowing is in a row that the season doesn't have.
 - A cross has two different parents, and a variety isn't removed while a cross or a sowing uses it.
-- The history is never rewritten.
+- Each change to a season's plan adds a line to its history, which says who made it and when. The
+  history is never rewritten, and says nothing of notes.
 
 ## Other rules that people will notice
 - Today is the date in the Philippines, wherever the server or the reader is.
@@ -48,8 +54,8 @@ The plan:
   parent that the most of them could be built on.
 - Each season has its own rows and varieties. It has up to 500 rows, and its last sowing day is at
   most 180 days after its first. It can't be shrunk past a sowing, and is never deleted.
-- A sowing has to be on one of its season's sowing days. It can't be planned for a day that has
-  passed, but can be recorded as already sown on one.
+- A sowing has to be on one of its season's sowing days. It can be recorded as already sown on
+  one that has passed, and an overdue one can change its row and keep its date.
 - Marking a sowing as sown on another day than was planned is a move, so it waits for the claimants.
 - A manager can ask the claimants to release a sowing for a proposed date. That binds nobody, and
   ends when the sowing's date changes or it's sown. Claimants see it in the app, and get no mail.

@@ -14,20 +14,40 @@ Open http://127.0.0.1:8081, sign in, and set up a season. Then invite the manage
 `stet prove --thorough` and `stet test --thorough --scripts` check it. After a change to the saved types, run `stet accept`.
 
 ## What's proved
-For every mutation (src/rules.stet):
-- A claimed sowing keeps its date, its row and its variety, and isn't removed. Only its claimant makes or releases a claim.
-- A sown sowing never changes or goes, except to be marked as lost. Nothing is marked as sown before its date, though working out today's date in the Philippines is only tested.
-- Only a manager or an admin changes a season or a sowing. Only its breeder changes a cross or its note. A variety is changed only by whoever entered it, a manager or an admin.
-- The history is never rewritten. That each change is written in it is only tested.
+Each proof is about calls that return, and trusts Stet's store and its sign-in.
 
-For the plan that a page has been sent (share/):
-- A cross's verdict is covered exactly when sowings of both parents share a flowering day, and safe exactly when they still would at every slip within the season's margin. Gathering that plan from the saved rows, leaving out lost sowings, and turning verdicts into badges and sentences are only tested.
-- The suggested sowing is on a sowing day that's left, and no other variety or day would help more crosses. Picking out a variety's crosses and their partners for that count is only tested, against a slow model. The tie-breaks, and the first sowing for an empty plan, are only tested with examples.
+For every mutation, including any that's added later (src/rules.stet):
+- A claimed sowing keeps its date, its row and its variety, and isn't removed. Only its claimant makes or releases a claim, and only a living sowing can be claimed.
+- A sown sowing never changes or goes, except to be marked as lost, and only a sown one can be lost.
+- Nothing is marked as sown before its date in the Philippines, or planned for a day that has passed there.
+- A sowing stays within its season's rows and days. A season is never deleted, and a variety isn't while a cross or a sowing uses it.
+- Only a manager or an admin changes a season or a sowing, or asks to move one. That request ends when the sowing is sown, removed or given another date.
+- Only its breeder changes a cross or its note, and the note goes with the cross. A variety is changed only by whoever entered it, a manager or an admin.
+- Nobody enters a cross, a variety or a request in another's name, except that a manager's copy of a variety keeps its author.
+- Each change to a plan adds a line to that season's history, with the real person and time, and no line is ever rewritten. What the line says is only tested.
+
+These are checked again at each save. On rows that another release saved, a start checks only how they agree with one another.
+
+That a fair request goes through (src/claims.stet and src/sowings.stet):
+- A breeder can claim a living sowing that's still as they saw it, and release their claim. Once nobody holds a planned sowing, a manager can move it to any free row on a sowing day that's left. Each of these is then saved as asked.
+- That the right people can reach these mutations, and that the others accept what they should, are only tested.
+
+From the saved rows to what people read (src/plans.stet and share/):
+- The plan that a page is sent has each of its season's varieties, crosses and sowings once, and no others. Lost sowings are set apart, and each sowing has the flowering days of its own date and variety. The rest of it, such as its lists' order, the claimants and the requests, is only tested.
+- A cross is covered exactly when living sowings of both parents share a flowering day, and safe exactly when they still would at every slip within the season's margin.
+- A cross's shared days are just those on which both parents flower. Its standing is its verdict, unless it's made or its last shared day is over.
+- The reason given for a verdict is true, to the day, and its sentence is of the verdict's kind. The rest of that sentence, such as its number of days and whether it says early or late, is only tested, and so is writing days as dates.
+- The suggested sowing is on a sowing day that's left, it helps as many crosses as it says, and no other variety or day would help more. The tie-breaks, the order of the other choices, and the first sowing for an empty plan are only tested, against slow models.
+- A plan that's tried out differs from the real one by just that slip, extra sowing or removal, and a preview has each cross whose standing would differ. Trying out a variety's correction is only tested, and so is which plan each form or slider asks for.
+
+For a breeder's private note (src/privacy.stet):
+- Writing, changing or deleting it makes no difference to anyone else's plan, seasons, history, name or notes, or to the reply when they save a note. That includes refusals, but not timing. Saving a note changes no other table.
+- The compiler checks that only one function can look inside a note. That no other route's reply depends on one is only tested, by playing a scene with a note and without.
 
 ## What's checked as it runs, or only tested
-- Each save is refused if it would put two living sowings in a row, put one outside its season's rows or days, or leave a cross or a sowing without its variety.
-- The compiler checks that only one function can read a note, and it's proved to open only the note of the user that it's given. A test compares what others are sent with a note and without one.
-- Everything else is only tested: signing in, that allowed changes are accepted, the wording of refusals, races, lost replies, restarts, and all that the page draws. test/large.sh runs a season of 500 rows through the built server.
+- The store refuses each save that would put two living sowings in a row, give two of a season's varieties one name, or enter a breeder's cross twice.
+- src/model.tests compares the server with a model of the rules for sowings and claims, one request at a time and three at once. It and the other race tests each try about 200 generated cases.
+- Everything else is only tested: signing in, invitations and roles, the wording of refusals, lost replies, restarts, and all that the page draws. The scenes read back the page's figures, but not how it looks. test/large.sh runs a season of 500 rows through the built server.
 
 ## Reading the code
 - share/ has the arithmetic, which needs no server. Start at flowering.stet, and go on to coverage.stet and advice.stet.
