@@ -1,6 +1,9 @@
-import calls { Seen }
+import calls { Edit, Seen }
 import test_tabs { css }
-import server/scenarios
+import server/scenarios { day, move_clock }
+import ../share/calendar { on }
+import ../share/details { SeasonDetails }
+import ./account { signed_in }
 import ./main { play }
 import ./nursery { figures, nursery }
 import ./seasons { dry_season }
@@ -123,6 +126,63 @@ test "the page of a cross that isn't covered shades no day, and says why" with t
     expect tab.count(css(".marked")) == 0
     expect tab.texts(css(".list small"))
       == ["Meets no sowing of the other parent", "Meets no sowing of the other parent"]
+  })
+}
+
+test "once its first sowings have flowered, a cross stands on those that are left" with test_tabs {
+  play(() => {
+    farm = nursery()
+    id = farm.cross(farm.ana, "IR64", "N22")
+
+    // The first two share May 25 to 31, and the others only June 20.
+    _ = (farm.sow("IR64", 1, "03-01"), farm.sow("N22", 2, "03-16"))
+    _ = (farm.sow("IR64", 3, "03-21"), farm.sow("N22", 4, "04-11"))
+    move_clock(day * 91)  // That's May 31.
+    expect farm.open(signed_in("ana"), "/crosses/{id}").texts(css(".facts .badge")) == ["Safe"]
+
+    move_clock(day)
+    tab = farm.open(signed_in("ana"), "/crosses/{id}")
+    expect tab.texts(css(".facts dd")) == ["At risk", "May 25–31 and Jun 20", "Ana"]
+    expect tab.is_visible("Lost if IR64 is 1 day early.")
+    expect tab.texts(css(".count")).join(" ") == "0 0 0 0 0 0 0 1 2 3 4 5 6 7 6"
+    expect tab.texts(css(".list small")) == [
+      "Has finished flowering",
+      "Has finished flowering",
+      "Needed to cover this cross",
+      "Needed to cover this cross",
+    ]
+
+    tab.click("Plan")
+    tab.type("What if", "IR64")
+    tab.type("Days late", "-1")
+    expect tab.texts(css(".outcomes .badge")) == ["IR64 × N22 is lost"]
+  })
+}
+
+test "a cross whose days were missed is given another chance, while there's time to sow"
+    with test_tabs {
+  play(() => {
+    farm = nursery()
+    longer = SeasonDetails { ..dry_season(), last_sowing: on("2027-07-31") }
+    _ = farm.mila.send(Server.seasons.update(farm.id, Edit.of(dry_season(), longer)))
+    id = farm.cross(farm.ana, "IR64", "N22")
+    _ = (farm.sow("IR64", 1, "03-01"), farm.sow("N22", 2, "03-18"))  // They share May 27 to 31.
+    move_clock(day * 92)  // On June 1, N22 has two days left.
+    tab = farm.open(signed_in("mila"), "/crosses/{id}")
+    expect not tab.is_visible("No more sowings are needed.")
+    expect tab.texts(css(".facts dd")) == ["Days passed", "May 27–31", "Ana"]
+    expect tab.is_visible("IR64 has finished flowering.")
+    expect tab.texts(css(".list small")) == ["Has finished flowering", "Has no shared day left"]
+
+    move_clock(day * 2)
+    later = farm.open(signed_in("mila"), "/crosses/{id}")
+    for expected in ["IR64 on Jun 3", "N22 on Jun 18"] {
+      expect later.texts(css(".headline")) == [Text(expected)]
+      later.click("Plan this sowing…")
+      later.click("Add to the plan")
+    }
+
+    expect later.texts(css(".facts .badge")) == ["Safe"]
   })
 }
 
