@@ -142,8 +142,9 @@ spec fn would_meet(plan: Plan, extra: Variety, sown: DayNumber, cross: Cross, la
 
 spec fn would_flower(plan: Plan, extra: Variety, sown: DayNumber, id: Str, day: Int) -> Bool {
   first = sown + extra.details.days_to_flowering
-  coverage.is_in_flower(plan, id, day)
-    or (id == extra.id and first <= day < first + extra.details.flowering_days)
+  (any sowing in plan.sowings {
+    coverage.is_left_of(plan, id, sowing) and sowing.flowering.first <= day <= sowing.flowering.last
+  }) or (id == extra.id and first <= day < first + extra.details.flowering_days)
 }
 
 // ## An empty plan

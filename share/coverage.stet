@@ -1,6 +1,6 @@
 // How each cross stands under a plan.
 import ./flowering { Period, Verdict, has_day }
-import ./plan { Cross, Plan }
+import ./plan { Cross, Plan, Sowing }
 import ./words
 
 // When a variety is in flower, with a period for each of its sowings.
@@ -8,14 +8,21 @@ pub fn periods_of(plan: Plan, variety_id: Str) -> List<Period> {
   plan.sowings.filter(it => it.variety_id == variety_id).map(it => it.flowering)
 }
 
-// The brief's rule, for the sowings that the person is shown, if the female is that many days late.
+// It's a sowing of that variety, and it's in flower or has yet to be.
+pub spec fn is_left_of(plan: Plan, variety_id: Str, sowing: Sowing) -> Bool {
+  sowing.variety_id == variety_id and plan.today.day_number() <= sowing.flowering.last
+}
+
+// The brief's rule, for the sowings that are left, if the female is that many days late.
 pub spec fn is_covered(plan: Plan, cross: Cross, days_late: Int) -> Bool {
   any female in plan.sowings {
     any male in plan.sowings {
-      female.variety_id == cross.female_id and male.variety_id == cross.male_id and any day: Int {
-        female.flowering.first <= day - days_late <= female.flowering.last
-          and male.flowering.first <= day <= male.flowering.last
-      }
+      is_left_of(plan, cross.female_id, female)
+        and is_left_of(plan, cross.male_id, male)
+        and any day: Int {
+          female.flowering.first <= day - days_late <= female.flowering.last
+            and male.flowering.first <= day <= male.flowering.last
+        }
     }
   }
 }
@@ -24,6 +31,11 @@ pub fn verdict(plan: Plan, cross: Cross) -> Verdict {
   spec margin = plan.season.margin
   claim (result != :uncovered) == is_covered(plan, cross, 0)
   claim (result == :safe) == every late in -margin..=margin { is_covered(plan, cross, late) }
+
+  // Nobody is left counting on days that have passed, and no day that's left is overlooked.
+  claim (result != :uncovered) == any day: Int {
+    day >= plan.today.day_number() and is_shared_day(plan, cross, 0, day)
+  }
 
   (females, males) = (periods_of(plan, cross.female_id), periods_of(plan, cross.male_id))
   flowering.verdict(females, males, plan.season.margin)

@@ -184,12 +184,13 @@ spec fn shows_cross(db: State, saved: state.Cross, shown: Cross) -> Bool {
     and db.varieties.row(saved.male_id)?.details.name == shown.male
 }
 
-// From the saved rows to the verdict, a cross is covered exactly when the brief says that it is.
+// From the saved rows to the verdict, a cross is covered exactly when it has a shared day left.
 pub proof fn covered_by_saved_rows(db: State, season_id: Str, plan: Plan, cross: Cross) {
   require is_saved_plan(db, season_id, plan)
 
   claim (coverage.verdict(plan, cross) != :uncovered) == any day: Int {
-    is_in_flower(db, season_id, cross.female_id, day)
+    day >= plan.today.day_number()
+      and is_in_flower(db, season_id, cross.female_id, day)
       and is_in_flower(db, season_id, cross.male_id, day)
   }
 }
