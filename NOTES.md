@@ -7,9 +7,6 @@
 - **Should a claim also freeze its variety's days to flowering?** It doesn't today. Those days are
   an estimate, and correcting them moves no seed. But it does shift the flowering periods that
   claimants rely on, so each correction is written in the season's history.
-- **Should a cross whose days have passed, without being made, get a new suggestion?** Today its
-  verdict still counts those days. So one that was safe gets no suggestion, even if a late sowing
-  could give it another chance, and the card can say that no more sowings are needed.
 - **How many is "a few days"?** The manager sets that margin for each season, from 1 to 7 days.
 
 ## Rules that always hold
@@ -26,7 +23,8 @@ Who may see and do what:
 - An **admin** can do all that a manager can, and gives out roles.
 
 The plan:
-- A cross is covered only when sowings of both parents share at least one flowering day.
+- A cross is covered only when sowings of both parents share at least one flowering day, and
+  that day hasn't passed.
 - A sowing that has been claimed keeps its row and its date, and can't be removed, until every
   claimant has released it.
 - Once a sowing is marked as sown, its date and its row are fixed, and it's never removed or put
@@ -47,11 +45,14 @@ The plan:
   for one parent's slip against the other, so two that slip opposite ways add up.
 - A planned sowing counts toward coverage, and still does when it's overdue, until it's moved or
   taken out.
+- A sowing counts in full through its last day in flower. After that it counts for no verdict or
+  suggestion, so a safe cross can turn to at risk as its earlier sowings finish.
 - A cross shows "Days passed" once its last shared day is over, unless its breeder marked it as made.
+  Suggestions then treat it as not covered.
 - A suggestion helps a cross if it covers it or makes it safe, and made crosses don't count. Ties go
   to the one that covers more crosses, then to more shared days, and then to the earlier date.
-- If no one sowing would help, and some crosses have neither parent sown, the suggestion is the
-  parent that the most of them could be built on.
+- If no one sowing would help, and some crosses have neither parent left to flower, the suggestion
+  is the parent that the most of them could be built on.
 - Each season has its own rows and varieties. It has up to 500 rows, and its last sowing day is at
   most 180 days after its first. It can't be shrunk past a sowing, and is never deleted.
 - A sowing has to be on one of its season's sowing days. It can be recorded as already sown on

@@ -89,8 +89,8 @@ fn needs_of(plan: Plan, variety: Variety) -> List<Need> {
 
 fn need(plan: Plan, cross: Cross, variety_id: Str) -> Need {
   Need {
-    own: coverage.periods_of(plan, variety_id),
-    partners: coverage.periods_of(plan, cross.partner_of(variety_id)),
+    own: coverage.periods_left(plan, variety_id),
+    partners: coverage.periods_left(plan, cross.partner_of(variety_id)),
     margin: plan.season.margin,
   }
 }
@@ -142,23 +142,23 @@ spec fn would_meet(plan: Plan, extra: Variety, sown: DayNumber, cross: Cross, la
 
 spec fn would_flower(plan: Plan, extra: Variety, sown: DayNumber, id: Str, day: Int) -> Bool {
   first = sown + extra.details.days_to_flowering
-  (any sowing in plan.sowings {
-    coverage.is_left_of(plan, id, sowing) and sowing.flowering.first <= day <= sowing.flowering.last
-  }) or (id == extra.id and first <= day < first + extra.details.flowering_days)
+  coverage.is_left_in_flower(plan, id, day)
+    or (id == extra.id and first <= day < first + extra.details.flowering_days)
 }
 
 // ## An empty plan
 
-// A first sowing for crosses that have neither parent in the plan, which no one sowing can cover.
-// `partners` is how many of them could then be completed with a sowing that starts to flower on the
-// same day.
+// A first sowing for crosses that have neither parent left to flower, which no one sowing can
+// cover. `partners` is how many of them could then be completed with a sowing that starts to flower
+// on the same day.
 pub data Opening { variety: Variety, day: DayNumber, partners: Int }
 
 pub fn opening(plan: Plan) -> Opening? {
   days = plan.sowing_days_left()
   (first, last) = (try days.first(), try days.last())
+  left = plan.sowings.filter(it => not it.has_finished(plan.today))
   bare = plan.crosses.filter(cross => {
-    cross.made_on is none and not plan.sowings.any(it => cross.has_parent(it.variety_id))
+    cross.made_on is none and not left.any(it => cross.has_parent(it.variety_id))
   })
 
   var openings = List<Opening>()

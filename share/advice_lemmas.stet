@@ -21,8 +21,8 @@ spec fn is_counted(plan: Plan, variety: Variety, day: DayNumber, cross: Cross) -
 proof fn need_is_right(plan: Plan, variety: Variety, day: DayNumber, cross: Cross) {
   claim helps(plan, variety, day, cross) == is_counted(plan, variety, day, cross)
 
-  own = coverage.periods_of(plan, variety.id)
-  partners = coverage.periods_of(plan, cross.partner_of(variety.id))
+  own = coverage.periods_left(plan, variety.id)
+  partners = coverage.periods_left(plan, cross.partner_of(variety.id))
   extra = flowering.period(variety.details, day)
   margin = plan.season.margin
   if cross.female_id == variety.id {

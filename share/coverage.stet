@@ -4,8 +4,15 @@ import ./plan { Cross, Plan, Sowing }
 import ./words
 
 // When a variety is in flower, with a period for each of its sowings.
-pub fn periods_of(plan: Plan, variety_id: Str) -> List<Period> {
+fn all_periods(plan: Plan, variety_id: Str) -> List<Period> {
   plan.sowings.filter(it => it.variety_id == variety_id).map(it => it.flowering)
+}
+
+// The same, without those that have finished. A cross is judged by these.
+pub fn periods_left(plan: Plan, variety_id: Str) -> List<Period> {
+  plan.sowings
+    .filter(it => it.variety_id == variety_id and not it.has_finished(plan.today))
+    .map(it => it.flowering)
 }
 
 // It's a sowing of that variety, and it's in flower or has yet to be.
@@ -33,12 +40,33 @@ pub fn verdict(plan: Plan, cross: Cross) -> Verdict {
   claim (result == :safe) == every late in -margin..=margin { is_covered(plan, cross, late) }
 
   // Nobody is left counting on days that have passed, and no day that's left is overlooked.
-  claim (result != :uncovered) == any day: Int {
-    day >= plan.today.day_number() and is_shared_day(plan, cross, 0, day)
-  }
+  claim (result != :uncovered) == has_day_left(plan, cross)
 
-  (females, males) = (periods_of(plan, cross.female_id), periods_of(plan, cross.male_id))
+  proof covered_has_day_left(plan, cross)
+  (females, males) = (periods_left(plan, cross.female_id), periods_left(plan, cross.male_id))
   flowering.verdict(females, males, plan.season.margin)
+}
+
+// If two sowings that are left share a day, the last one that they share hasn't passed.
+proof fn covered_has_day_left(plan: Plan, cross: Cross) {
+  claim is_covered(plan, cross, 0) == has_day_left(plan, cross)
+
+  prove every female in plan.sowings {
+    every male in plan.sowings {
+      last = min(female.flowering.last, male.flowering.last)
+      if is_left_of(plan, cross.female_id, female)
+          and is_left_of(plan, cross.male_id, male)
+          and max(female.flowering.first, male.flowering.first) <= last {
+        last >= plan.today.day_number() and is_shared_day(plan, cross, last)
+      }
+    }
+  }
+}
+
+spec fn has_day_left(plan: Plan, cross: Cross) -> Bool {
+  any day: Int {
+    day >= plan.today.day_number() and is_shared_day(plan, cross, day)
+  }
 }
 
 pub spec fn is_in_flower(plan: Plan, variety_id: Str, day: Int) -> Bool {
@@ -47,23 +75,39 @@ pub spec fn is_in_flower(plan: Plan, variety_id: Str, day: Int) -> Bool {
   }
 }
 
-spec fn is_shared_day(plan: Plan, cross: Cross, days_late: Int, day: Int) -> Bool {
-  is_in_flower(plan, cross.female_id, day - days_late) and is_in_flower(plan, cross.male_id, day)
+pub spec fn is_left_in_flower(plan: Plan, variety_id: Str, day: Int) -> Bool {
+  any sowing in plan.sowings {
+    is_left_of(plan, variety_id, sowing) and sowing.flowering.first <= day <= sowing.flowering.last
+  }
 }
 
-// The days on which the cross could be made, if its female were `slip` days late.
-pub fn shared_days(plan: Plan, cross: Cross, slip: Int = 0) -> List<Period> {
+spec fn is_shared_day(plan: Plan, cross: Cross, day: Int) -> Bool {
+  is_in_flower(plan, cross.female_id, day) and is_in_flower(plan, cross.male_id, day)
+}
+
+// The days on which both parents flower, including any that have passed.
+pub fn shared_days(plan: Plan, cross: Cross) -> List<Period> {
+  claim every day: Int { has_day(result, day) == is_shared_day(plan, cross, day) }
+  claim flowering.are_apart(result)
+
+  flowering.shared(all_periods(plan, cross.female_id), all_periods(plan, cross.male_id))
+}
+
+// The days that the sowings that are left would share, if the female were `slip` days late.
+pub fn shared_if_late(plan: Plan, cross: Cross, slip: Int) -> List<Period> {
   claim every day: Int {
-    has_day(result, day) == is_shared_day(plan, cross, slip, day)
+    has_day(result, day)
+      == (is_left_in_flower(plan, cross.female_id, day - slip)
+        and is_left_in_flower(plan, cross.male_id, day))
   }
 
   claim result.is_empty() == not is_covered(plan, cross, slip)
   claim flowering.are_apart(result)
 
-  females = periods_of(plan, cross.female_id).map(it => it.shifted(slip))
-  runs = flowering.shared(females, periods_of(plan, cross.male_id))
+  females = periods_left(plan, cross.female_id).map(it => it.shifted(slip))
+  runs = flowering.shared(females, periods_left(plan, cross.male_id))
   prove if runs.first() is some(run) {
-    has_day(runs, run.first) and is_shared_day(plan, cross, slip, run.first)
+    has_day(runs, run.first) and is_left_in_flower(plan, cross.male_id, run.first)
   }
 
   runs
@@ -75,7 +119,7 @@ pub fn shared_dates(plan: Plan, cross: Cross) -> Text {
   if runs.is_empty() { "None" } else { words.list(runs.map(run => run.dates())) }
 }
 
-// A cross's verdict, unless time has overtaken it. The most urgent comes first.
+// A cross's verdict, unless it's made or its days were missed. The most urgent comes first.
 pub table Standing | label: Str {
   uncovered        | "Not covered"
   at_risk          | "At risk"
@@ -85,37 +129,28 @@ pub table Standing | label: Str {
 }
 
 pub fn standing(plan: Plan, cross: Cross) -> Standing {
-  spec has_day_left = any day: Int {
-    day >= plan.today.day_number() and is_shared_day(plan, cross, 0, day)
-  }
-
+  spec had_a_day = any day: Int { is_shared_day(plan, cross, day) }
   claim result == match verdict(plan, cross) {
     _ if cross.made_on is not none => :made
+    _ if had_a_day and not has_day_left(plan, cross) => :passed
     :uncovered => :uncovered
-    _ if not has_day_left => :passed
     :at_risk => :at_risk
     :safe => :safe
   }
 
   // Nobody is left counting on a cross that has no day left on which to make it.
-  claim if result is :safe | :at_risk { has_day_left }
+  claim if result is :safe | :at_risk { has_day_left(plan, cross) }
 
   if cross.made_on is not none { return :made }
-  runs = shared_days(plan, cross)
-  prove if runs.last() is some(run) {
-    has_day(runs, run.last) and is_shared_day(plan, cross, 0, run.last)
-  }
-
-  prove if runs.last() is some(run) {
-    every day: Int {
-      if has_day(runs, day) { day <= run.last }
-    }
-  }
-
-  if runs.last() is some(run) and run.last < plan.today.day_number() { return :passed }
-
   match verdict(plan, cross) {
-    :uncovered => :uncovered
+    :uncovered => {
+      runs = shared_days(plan, cross)
+      prove if runs.first() is some(run) {
+        has_day(runs, run.first) and is_shared_day(plan, cross, run.first)
+      }
+
+      if runs.is_empty() { :uncovered } else { :passed }
+    }
     :at_risk => :at_risk
     :safe => :safe
   }
@@ -130,6 +165,9 @@ type Cause =
   | neither_sown
   | female_unsown
   | male_unsown
+  | both_finished
+  | female_finished
+  | male_finished
   | too_early(days: Int)
   | too_late(days: Int)
   | lost_if_early(days: Int)
@@ -142,14 +180,19 @@ pub fn reason(plan: Plan, cross: Cross) -> Text {
   claim match verdict(plan, cross) {
     :safe => result.starts_with("Survives ")
     :at_risk => result.starts_with("Lost if ")
-    :uncovered =>
-      result.ends_with(" sowing") or result.ends_with(" too early") or result.ends_with(" too late")
+    :uncovered => result.ends_with(" sowing")
+      or result.ends_with(" finished flowering")
+      or result.ends_with(" too early")
+      or result.ends_with(" too late")
   }
 
   match cause(plan, cross) {
     :neither_sown => "Neither parent has a sowing"
     :female_unsown => "{cross.female} has no sowing"
     :male_unsown => "{cross.male} has no sowing"
+    :both_finished => "Both parents have finished flowering"
+    :female_finished => "{cross.female} has finished flowering"
+    :male_finished => "{cross.male} has finished flowering"
     :too_early(count) => "{cross.female} flowers {days(count)} too early"
     :too_late(count) => "{cross.female} flowers {days(count)} too late"
     :lost_if_early(count) => "Lost if {cross.female} is {days(count)} early"
@@ -167,14 +210,19 @@ fn cause(plan: Plan, cross: Cross) -> Cause {
     else => :uncovered
   }
 
-  (females, males) = (periods_of(plan, cross.female_id), periods_of(plan, cross.male_id))
+  (females, males) = (periods_left(plan, cross.female_id), periods_left(plan, cross.male_id))
   prove every late: Int {
     flowering.share_a_day(females, late, males, 0) == is_covered(plan, cross, late)
   }
 
-  if females.is_empty() and males.is_empty() { return :neither_sown }
-  if females.is_empty() { return :female_unsown }
-  if males.is_empty() { return :male_unsown }
+  has_female = plan.sowings.any(it => it.variety_id == cross.female_id)
+  has_male = plan.sowings.any(it => it.variety_id == cross.male_id)
+  if not has_female and not has_male { return :neither_sown }
+  if not has_female { return :female_unsown }
+  if not has_male { return :male_unsown }
+  if females.is_empty() and males.is_empty() { return :both_finished }
+  if females.is_empty() { return :female_finished }
+  if males.is_empty() { return :male_finished }
   if not flowering.meet(females, males, 0) {
     slip = smallest_slip(females, males, meets: true)
     return if slip > 0 { :too_early(slip) } else { :too_late(-slip) }
@@ -190,10 +238,15 @@ fn cause(plan: Plan, cross: Cross) -> Cause {
 spec fn is_true(plan: Plan, cross: Cross, told: Cause) -> Bool {
   has_female = any sowing in plan.sowings { sowing.variety_id == cross.female_id }
   has_male = any sowing in plan.sowings { sowing.variety_id == cross.male_id }
+  is_female_left = any sowing in plan.sowings { is_left_of(plan, cross.female_id, sowing) }
+  is_male_left = any sowing in plan.sowings { is_left_of(plan, cross.male_id, sowing) }
   match told {
     :neither_sown => not has_female and not has_male
     :female_unsown => not has_female and has_male
     :male_unsown => has_female and not has_male
+    :both_finished => has_female and has_male and not is_female_left and not is_male_left
+    :female_finished => has_female and not is_female_left and is_male_left
+    :male_finished => has_male and is_female_left and not is_male_left
     :too_early(count) =>
       is_steady_within(plan, cross, count, false) and is_covered(plan, cross, count)
     :too_late(count) =>

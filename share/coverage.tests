@@ -94,3 +94,18 @@ test "a cross is only past once its last shared day is" {
   nursery.today = on("2027-06-01")
   expect standing(nursery, nursery.crosses[0]) == :passed
 }
+
+test "a cross says which of its parents have finished flowering" {
+  // IR64 flowers from May 25 to 31, and N22 from May 27 to June 2.
+  sowings = [("IR64", "03-01"), ("N22", "03-18")]
+  var nursery = plan_of([("IR64", 85), ("N22", 70)], [("IR64", "N22"), ("N22", "IR64")], sowings)
+  for (today, expected) in [
+    ("2027-05-31", "Survives 4 days either way"),
+    ("2027-06-01", "IR64 has finished flowering"),
+    ("2027-06-02", "IR64 has finished flowering"),
+    ("2027-06-03", "Both parents have finished flowering"),
+  ] {
+    nursery.today = on(today)
+    expect nursery.crosses.all(cross => reason(nursery, cross) == expected)
+  }
+}

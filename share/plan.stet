@@ -71,6 +71,9 @@ pub fn Sowing.is_overdue(self, today: Date) -> Bool {
   @stage == :planned and @placement.date < today
 }
 
+// Whether its last day in flower is over, after which it's no use to any cross.
+pub fn Sowing.has_finished(self, today: Date) -> Bool { @flowering.last < today.day_number() }
+
 pub fn Plan.variety(self, id: Str) -> Variety? {
   copy try @varieties.first_where(it => it.id == id)
 }

@@ -127,8 +127,11 @@ view OwnerButtons(season_id: Str, cross: Cross) {
 
 // What the sowing does for this cross.
 fn part_played(plan: Plan, cross: Cross, sowing: Sowing) -> Str {
+  if sowing.has_finished(plan.today) { return "Has finished flowering" }
   match (coverage.verdict(plan, cross), coverage.verdict(what_if.without(plan, sowing.id), cross)) {
-    (:uncovered, _) => "Meets no sowing of the other parent"
+    (:uncovered, _) if coverage.shared_days(plan, cross).is_empty() =>
+      "Meets no sowing of the other parent"
+    (:uncovered, _) => "Has no shared day left"
     (_, :uncovered) => "Needed to cover this cross"
     (:safe, :at_risk) => "Needed to keep this cross safe"
     else => "This cross could do without it"

@@ -4,7 +4,7 @@ import ../../share/plan { Cross, Plan }
 import ../../share/words
 
 fn days_left(plan: Plan, cross: Cross, slip: Int) -> Int {
-  coverage.shared_days(plan, cross, slip).sum(run => run.days())
+  coverage.shared_if_late(plan, cross, slip).sum(run => run.days())
 }
 
 fn describe(cross: Cross, slip: Int, left: Int) -> Text {
