@@ -1,5 +1,5 @@
 import calls { Edit }
-import test_tabs { css }
+import test_tabs { BrowserTab, css }
 import server/scenarios { day, move_clock, wait }
 import ../share/calendar { on }
 import ./account { signed_in }
@@ -81,6 +81,39 @@ test "only a manager asks or takes that back, and asking doesn't get round a cla
     expect farm.sowing(id).request is none
     expect farm.mila.send(Server.requests.ask(farm.seen(id), on("2027-03-09"))) fails e
       and e.message == "This was sown on Mar 1, so it can't be changed."
+  })
+}
+
+// Mila asked for March 3, but Ana only releases the row on March 8, when it's due.
+fn released_too_late() -> BrowserTab {
+  farm = nursery()
+  id = farm.sow("IR64", 1, "03-08")
+  farm.ana.send(Server.claims.add(farm.seen(id)))
+  farm.mila.send(Server.requests.ask(farm.seen(id), on("2027-03-03")))
+  move_clock(day * 7)
+  signed_in("ana").send(Server.claims.release(id))
+  farm.open(signed_in("mila"))
+}
+
+test "a request whose day has passed isn't offered as a move, and doesn't hide what's due" {
+  play(() => {
+    expect released_too_late().texts(css(".agenda span")) == [
+      "IR64 in row 1 has been released, but it can no longer move to Mar 3.",
+      "IR64 in row 1 is due to be sown today.",
+    ]
+  })
+}
+
+test "a day that was only asked for isn't taken for the day that a row was sown" {
+  play(() => {
+    tab = released_too_late()
+    tab.click("Rows")
+    tab.click("Row 1, IR64")
+    tab.click("Mark as sown…")
+    expect tab.value("Sown on") == ""
+    tab.type("Sown on", "2027-03-08")
+    tab.click("Mark as sown")
+    expect tab.texts(css(".facts dd")) == ["1", "Mar 8", "Jun 1–7"]
   })
 }
 
