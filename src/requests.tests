@@ -2,11 +2,13 @@ import calls { Edit }
 import test_tabs { BrowserTab, css }
 import server/scenarios { day, move_clock, wait }
 import ../share/calendar { on }
+import ../share/details { SeasonDetails }
 import ./account { signed_in }
 import ./claims
 import ./crosses
 import ./main { play }
 import ./nursery { at, nursery }
+import ./seasons { dry_season }
 
 with scenarios, test_tabs
 
@@ -114,6 +116,48 @@ test "a day that was only asked for isn't taken for the day that a row was sown"
     tab.type("Sown on", "2027-03-08")
     tab.click("Mark as sown")
     expect tab.texts(css(".facts dd")) == ["1", "Mar 8", "Jun 1–7"]
+  })
+}
+
+type DayInMarch = Int where 1 <= it <= 4
+type Holder = nobody | ana | mila
+
+test "whatever was asked for, the manager is told what's due and what she can really do" (
+  planned: DayInMarch,
+  asked: DayInMarch,
+  today: DayInMarch,
+  holder: Holder,
+  is_season_cut_short: Bool,
+) {
+  set_time_limit(5m)
+  if asked == planned { return }
+  play(() => {
+    (farm, was, wanted) = (nursery(), at(1, "03-0{planned}"), at(1, "03-0{asked}"))
+    id = farm.sow("IR64", 1, "03-0{planned}")
+    if holder is :ana { farm.ana.send(Server.claims.add(farm.seen(id))) }
+    if holder is :mila { farm.mila.send(Server.claims.add(farm.seen(id))) }
+    farm.mila.send(Server.requests.ask(farm.seen(id), wanted.date))
+    if is_season_cut_short {
+      shorter = SeasonDetails { ..dry_season(), last_sowing: was.date }
+      _ = farm.mila.send(Server.seasons.update(farm.id, Edit.of(dry_season(), shorter)))
+    }
+
+    move_clock(day * (today - 1))
+    tab = farm.open(farm.mila)
+    told = tab.texts(css(".agenda span"))
+    expect told.any(it => it.contains(" due ")) == (planned <= today)
+
+    // One press would fix this date for good. She has to choose if it could be either of two.
+    tab.click(css(".lane"))
+    if tab.is_visible("Mark as sown…") {
+      tab.click("Mark as sown…")
+      is_in_doubt = holder is :nobody and asked <= today
+      expected: Text = if is_in_doubt { "" } else { "2027-03-0{min(planned, today)}" }
+      expect tab.value("Sown on") == expected
+    }
+
+    reply = farm.mila.post_call(Server.sowings.move(id, Edit.of(was, wanted)))
+    expect told.any(it => it.contains("can move to")) == (reply.status() == 200)
   })
 }
 
