@@ -60,6 +60,8 @@ The plan:
 - Marking a sowing as sown on another day than was planned is a move, so it waits for the claimants.
 - A manager can ask the claimants to release a sowing for a proposed date. That binds nobody, and
   ends when the sowing's date changes or it's sown. Claimants see it in the app, and get no mail.
+- The proposed date may be one that has passed, for a row that really went in then. So once a row is
+  released and that date has come, Mark as sown starts blank, and the manager says which day it was.
 - A claim doesn't stop a sown row from being marked as lost. Its row is then free, and its claimants
   are told until they release it.
 - Names of varieties that differ only in case, spaces or hyphens are the same variety.

@@ -4,28 +4,35 @@ import ../../share/calendar
 import ../../share/coverage
 import ../../share/plan { Cross, Plan, Sowing }
 
-// What the person has to do about a sowing, if anything.
-fn sowing_task(plan: Plan, sowing: Sowing) -> Text? {
+// What the person has to do about a sowing. An open request doesn't stop it from falling due.
+fn sowing_tasks(plan: Plan, sowing: Sowing) -> List<Text> {
   name: Text = "{sowing.variety_name} in row {sowing.placement.row}"
-  planned = calendar.short(sowing.placement.date)
   if sowing.stage == :lost and sowing.is_claimed_by_me() {
-    return "{name} has been lost. Check your crosses, and release it."
+    return ["{name} has been lost. Check your crosses, and release it."]
   }
 
-  if sowing.request is some(request) {
-    asked = calendar.short(request.date)
-    if sowing.is_claimed_by_me() {
-      return "{request.manager} asks you to release {name}, to move it from {planned} to {asked}."
-    }
+  [request_task(plan, sowing, name), due_task(plan, sowing, name)].filter_map(it => copy it)
+}
 
-    if plan.may_manage and sowing.claimants.is_empty() {
-      return "{name} has been released, and can move to {asked}."
-    }
+fn request_task(plan: Plan, sowing: Sowing, name: Str) -> Text? {
+  request = try sowing.request
+  (planned, asked) = (calendar.short(sowing.placement.date), calendar.short(request.date))
+  if sowing.is_claimed_by_me() {
+    return "{request.manager} asks you to release {name}, to move it from {planned} to {asked}."
   }
 
+  if not plan.may_manage or not sowing.claimants.is_empty() { return none }
+  if plan.can_plan_for(request.date) {
+    "{name} has been released, and can move to {asked}."
+  } else {
+    "{name} has been released, but it can no longer move to {asked}."
+  }
+}
+
+fn due_task(plan: Plan, sowing: Sowing, name: Str) -> Text? {
   if not plan.may_manage or sowing.stage != :planned { return none }
   if sowing.is_overdue(plan.today) {
-    return "{name} was due on {planned}, and isn't marked as sown."
+    return "{name} was due on {calendar.short(sowing.placement.date)}, and isn't marked as sown."
   }
 
   if sowing.placement.date == plan.today { "{name} is due to be sown today." } else { none }
@@ -43,18 +50,19 @@ fn cross_task(plan: Plan, cross: Cross) -> Text? {
 pub view Agenda(plan: Plan, on.open: Text) {
   <ul class="agenda" aria-label="Waiting for you">
     for sowing in plan.lost + plan.sowings {
-      text = sowing_task(plan, sowing) else continue
-      <li>
-        <Icon name={icons.bell}/>
-        <span>{text}</span>
-        <button
-          class="small"
-          aria-label="Open row {sowing.placement.row}"
-          on.click={on.open(sowing.id)}
-        >
-          "Open"
-        </button>
-      </li>
+      for i, text in sowing_tasks(plan, sowing) key i {
+        <li>
+          <Icon name={icons.bell}/>
+          <span>{text}</span>
+          <button
+            class="small"
+            aria-label="Open row {sowing.placement.row}"
+            on.click={on.open(sowing.id)}
+          >
+            "Open"
+          </button>
+        </li>
+      }
     }
     for cross in plan.crosses {
       text = cross_task(plan, cross) else continue
