@@ -63,6 +63,23 @@ test "both sides are warned when the date that's asked for would uncover a cross
   })
 }
 
+test "a claimant isn't told that a move is harmless just because no badge would change" {
+  play(() => {
+    farm = nursery()
+    _ = farm.cross(farm.ana, "IR64", "N22")
+
+    // They share June 2 to 4. After the move, or with only row 3's IR64, they'd share just one day.
+    (id, _) = (farm.sow("IR64", 1, "03-05"), farm.sow("N22", 2, "03-24"))
+    _ = farm.sow("IR64", 3, "03-03")
+    farm.ana.send(Server.claims.add(farm.seen(id)))
+    farm.mila.send(Server.requests.ask(farm.seen(id), on("2027-03-03")))
+    anas = farm.open(farm.ana)
+    anas.click("Open row 1")
+    expect anas.texts(css(each(".forecast .muted", ".dependents .muted")))
+      == ["No cross's standing would change, though its shared days might."]
+  })
+}
+
 test "only a manager asks or takes that back, and asking doesn't get round a claim" {
   play(() => {
     farm = nursery()
