@@ -67,7 +67,7 @@ pub data Change { cross: Cross, from: Standing, to: Standing }
 
 // The crosses that stand differently under the other plan.
 pub fn changes(plan: Plan, other: Plan) -> List<Change> {
-  // No cross that would be worse off goes unmentioned.
+  // No change of standing goes unmentioned. A cross can lose shared days and keep its standing.
   claim every cross in plan.crosses {
     (from, to) = (coverage.standing(plan, cross), coverage.standing(other, cross))
     result.has(Change { cross, from, to }) == (from != to)

@@ -17,12 +17,16 @@ pub view Forecast(plan: Plan, variety_id: Str, date: PlanDate?, replaces: Str = 
 
   <div class="forecast" role="status">
     <p>"Sown on {calendar.short(day)}, it flowers " <strong>{period.dates()}</strong> "."</p>
-    if changes.is_empty() {
-      <p class="muted">"No cross would be better or worse off."</p>
-    } else {
-      <ChangeList changes={changes}/>
-    }
+    <Consequences changes={changes}/>
   </div>
+}
+
+pub view Consequences(changes: [Change]) {
+  if changes.is_empty() {
+    <p class="muted">"No cross's standing would change, though its shared days might."</p>
+  } else {
+    <ChangeList changes={changes}/>
+  }
 }
 
 pub view ChangeList(changes: [Change]) {

@@ -6,7 +6,7 @@ import ../../share/plan { Plan, Sowing }
 import ../../share/what_if
 import ./badges { StageBadge }
 import ./claim_views { ClaimList }
-import ./forecast { ChangeList }
+import ./forecast { Consequences }
 import ./manager_tools { ManagerTools }
 import ./request_views { OpenRequest }
 
@@ -56,10 +56,6 @@ view Dependents(plan: Plan, sowing: Sowing) {
 
   <section class="stack dependents">
     <h3>"Without this sowing"</h3>
-    if @changes.is_empty() {
-      <p class="muted">"No cross would be worse off."</p>
-    } else {
-      <ChangeList changes={@changes}/>
-    }
+    <Consequences changes={@changes}/>
   </section>
 }
