@@ -48,6 +48,16 @@ test "a variety can't be entered twice in a season, however it's spelled" {
   })
 }
 
+test "a name that's pasted from a document is still the same variety" {
+  play(() => {
+    farm = nursery()
+    for name in ["IR\u{a0}64", "IR\u{2011}64", "IR\u{2013}64", "IR64\u{200b}"] {
+      expect farm.ben.send(Server.varieties.add(farm.id, figures(name, 80))) fails e
+        and e.message == "IR64 is already in this season."
+    }
+  })
+}
+
 test "only whoever entered a variety, or a manager, can change it" {
   play(() => {
     farm = nursery()
