@@ -327,3 +327,33 @@ test "a note or a name needs no line of history" {
   expect refusal("ana", lines_in: [], db => db.notes.put(("ana", "anas"), note)) == ""
   expect refusal("ana", lines_in: [], db => db.names.put("ana", "Ana")) == ""
 }
+
+// The spaces, the dashes and the invisible marks that text from a document or a web page may have.
+const separators: [Str] = [
+  "", " ", "\t", "\n", "\u{a0}", "\u{2009}", "\u{202f}", "\u{3000}",
+  "-", "\u{2010}", "\u{2011}", "\u{2012}", "\u{2013}", "\u{2014}", "\u{2212}", "\u{ff0d}",
+  "\u{ad}", "\u{200b}", "\u{200e}", "\u{2060}", "\u{feff}",
+]
+
+const letters: [(Str, Str)] = [("i", "I"), ("n", "N"), ("ñ", "N\u{303}"), ("6", "6"), (".", ".")]
+
+type Letter = Int where 0 <= it < 5
+type Separator = Int where 0 <= it < 21
+data Stroke { before: Separator, letter: Letter, is_upper: Bool, after: Separator }
+
+fn typed(strokes: [Stroke]) -> Text {
+  parts = strokes.map(it => {
+    (lower, upper) = letters[it.letter]
+    Text("{separators[it.before]}{if it.is_upper { upper } else { lower }}{separators[it.after]}")
+  })
+
+  parts.join("")
+}
+
+test "two names are the same exactly when their letters are" (
+  one: [Stroke; 2],
+  other: [Stroke; 2],
+) {
+  expect (name_key(typed(one)) == name_key(typed(other)))
+    == (one.map(it => it.letter) == other.map(it => it.letter))
+}
