@@ -64,7 +64,8 @@ The plan:
   released and that date has come, Mark as sown starts blank, and the manager says which day it was.
 - A claim doesn't stop a sown row from being marked as lost. Its row is then free, and its claimants
   are told until they release it.
-- Names of varieties that differ only in case, spaces or hyphens are the same variety.
+- Names of varieties that differ only in case, spaces, dashes or invisible marks are the same
+  variety.
 - A breeder enters each cross once. The reciprocal is another cross, and so is another breeder's.
 - Withdrawing a cross deletes its note, but doesn't release its breeder's claims.
 - The app opens on the earliest season that still has something to sow or to flower.

@@ -30,7 +30,22 @@ pub VarietyIndexes is store.Indexes<Text, Variety> {
 }
 
 // "IR64", "IR 64" and "ir-64" are the same variety.
-pub fn name_key(name: Str) -> Text { unicode.name_key(name).replace(" ", "").replace("-", "") }
+pub fn name_key(name: Str) -> Text {
+  var key = ""
+  for char in unicode.name_key(name).chars {
+    if not is_separator(char) { key.push_char(char) }
+  }
+
+  key
+}
+
+// Pasted text has many kinds of space and hyphen, and marks that can't be seen. U+2212 is a minus.
+fn is_separator(char: Char) -> Bool {
+  char.is_space()
+    or char == '\u{2212}'
+    or unicode.category(char) is :dash_punctuation
+    or unicode.is_default_ignorable(char)
+}
 
 pub data Cross {
   season_id: Text,
