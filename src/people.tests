@@ -1,5 +1,6 @@
+import calls { Edit }
 import test_tabs { open_tab }
-import server/scenarios { TestClient, anonymous, checkpoint }
+import server/scenarios { TestClient, anonymous, checkpoint, kill, start }
 import ./account { mailed_code, signed_in }
 import ./main { play }
 import ./people
@@ -66,5 +67,39 @@ test "an admin can disable another, even the first, but not themselves" with sce
     ann.send(Server.people.set_disabled(id_of(ann, "admin"), true))
     expect first.send(Server.people.list()) fails e and e.kind is :signed_out
     expect ann.send(Server.people.set_disabled(ann_id, true)) fails e and e.kind is :forbidden
+  })
+}
+
+test "nobody can take another's name, or be invited under it" with scenarios {
+  play(() => {
+    (_, (ben, _), admin) = (invited("Ana"), invited("Ben"), signed_in("admin"))
+    (name, refusal) = (
+      each("Ana", "ANA ", "A\u{200b}na"),
+      "Someone is already called Ana. Add a surname or an initial.",
+    )
+    expect ben.send(Server.account.rename(Edit.of("Ben", name))) fails e and e.message == refusal
+    expect admin.send(Server.people.invite(name, "cy@example.com", :breeder)) fails e
+      and e.message == refusal
+
+    // Their own name is no obstacle, and nor is that of someone who is invited a second time.
+    expect ben.send(Server.account.rename(Edit.of("Ben", "BEN"))) == "BEN"
+    for _ in 0..2 {
+      admin.send(Server.people.invite("Ana Cruz", "cy@example.com", :breeder))
+    }
+
+    expect admin.send(Server.people.list()).map(it => copy it.name).sorted()
+      == ["Admin", "Ana", "Ana Cruz", "BEN"]
+  })
+}
+
+test "an admin who is added from the settings gets a name of their own" with scenarios {
+  play(() => {
+    for name in ["second", "third"] {
+      kill()
+      start(["ADMIN_EMAIL={name}@example.com"])
+    }
+
+    expect signed_in("third").send(Server.people.list()).map(it => copy it.name).sorted()
+      == ["Admin", "Admin 2", "Admin 3"]
   })
 }
