@@ -19,6 +19,9 @@ pub State is saved_state.Stored {
       tx.keeps_rule("only a manager can set someone else's name", only_own_name or is_manager)
     proved require kept_names
 
+    kept_distinct = tx.keeps_rule("nobody takes another's name", new_names_are_free(before, after))
+    proved require kept_distinct
+
     same_seasons = seasons.all_changes(before.seasons, (_, _, _) => false)
     kept_seasons = tx.keeps_rule("only a manager sets up a season", same_seasons or is_manager)
     proved require kept_seasons
@@ -166,6 +169,16 @@ pub State is saved_state.Stored {
       checks.keeps_rule("a note is on a cross of its breeder's", noted_crosses_exist(before, after))
     proved require kept_notes
   }
+}
+
+// People know who did what only by name. This isn't a unique index, so that a start accepts any two
+// who already share one.
+fn new_names_are_free(before: State, after: State) -> Bool {
+  after.names.all_changes(before.names, (id, _, new_name) => {
+    name = new_name else return true
+    everyone = after.names.all().to_list()
+    everyone.all(((other_id, other)) => other_id == id or name_key(other) != name_key(name))
+  })
 }
 
 // All that can happen to a sown row is that it's recorded as lost.

@@ -30,6 +30,7 @@ fn asked_by(manager_id: Str) -> MoveRequest { MoveRequest { date: on("2027-03-09
 
 fn dry_season() -> State {
   var db = State {}
+  db.names.insert("cy", "Cy")
   for id in ["dry", "wet"] { db.seasons.insert(id, season(rows: 6)) }
   for name in ["IR64", "N22", "Dular", "Swarna"] { db.varieties.insert(name, variety(name)) }
   db.crosses.insert("anas", cross("ana", "N22"))
@@ -69,6 +70,11 @@ fn refusal(user_id: Str, lines_in: [Str] = ["dry", "wet"], make_edit: fn(edit St
 test "only a manager can set someone else's name" {
   expect refusal(each("ana", "mila"), db => db.names.put("ana", "Ana")) == ""
   expect refusal("ben", db => db.names.put("ana", "Ana")).contains("someone else's name")
+}
+
+test "nobody takes another's name" {
+  expect refusal(each("ana", "mila"), db => db.names.put("ana", "CY")).contains("another's name")
+  expect refusal("cy", db => db.names.put("cy", "CY")) == ""
 }
 
 test "only a manager sets up a season" {
