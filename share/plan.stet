@@ -102,7 +102,9 @@ pub fn Plan.free_rows(self) -> List<Int> {
   free
 }
 
-pub fn Plan.can_plan_for(self, date: Date) -> Bool { date >= @today and @season.has_sowing_day(date) }
+pub fn Plan.can_plan_for(self, date: Date) -> Bool {
+  date >= @today and @season.has_sowing_day(date)
+}
 
 // The first day for which a new sowing can be planned. It's after the last once the season is over.
 pub fn Plan.next_sowing_day(self) -> Date {

@@ -50,7 +50,9 @@ pub view NewSowingDialog(plan: Plan, proposal: Proposal, on.close) {
 
 pub view MoveForm(plan: Plan, sowing: Sowing, on.close) {
   var draft = Draft.of(sowing.placement).preset((edit to) => {
-    if sowing.request is some(request) and plan.can_plan_for(request.date) { to.date.set(request.date) }
+    if sowing.request is some(request) and plan.can_plan_for(request.date) {
+      to.date.set(request.date)
+    }
   })
 
   <form
@@ -78,7 +80,9 @@ pub view MoveForm(plan: Plan, sowing: Sowing, on.close) {
 // If a released sowing was asked for on a day that has come, it may have gone in on either day.
 // The date can't be corrected afterward, so the manager has to say which.
 fn likely_day_sown(plan: Plan, sowing: Sowing) -> PlanDate? {
-  if sowing.claimants.is_empty() and sowing.request is some(request) and request.date <= plan.today {
+  if sowing.claimants.is_empty()
+      and sowing.request is some(request)
+      and request.date <= plan.today {
     return none
   }
 
