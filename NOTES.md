@@ -18,6 +18,8 @@ Who may see and do what:
   withdraw a cross. A variety is changed only by whoever entered it, or by a manager.
 - Nobody claims or releases a sowing, or enters anything, in someone else's name. The one exception
   is a variety that a manager copies from another season, which keeps its author.
+- Nobody takes, or is invited under, a name that someone else has, even someone who is disabled.
+  Names are compared as varieties' are. Two who shared one before this rule keep it until they change.
 - A **manager** can do all that a breeder can. Only a manager sets up seasons, and plans, moves,
   removes or marks sowings. Managers also invite and disable breeders.
 - An **admin** can do all that a manager can, and gives out roles.

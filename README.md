@@ -24,6 +24,7 @@ For every mutation, including any that's added later (src/rules.stet):
 - Only a manager or an admin changes a season or a sowing, or asks to move one. That request ends when the sowing is sown, removed or given another date.
 - Only its breeder changes a cross or its note, and the note goes with the cross. A variety is changed only by whoever entered it, a manager or an admin.
 - Nobody enters a cross, a variety or a request in another's name, except that a manager's copy of a variety keeps its author.
+- Nobody is given a name that someone else has. Which names count as the same is only tested, and one that merely looks like another is let through.
 - Each change to a plan adds a line to that season's history, with the real person and time, and no line is ever rewritten. What the line says is only tested.
 
 These are checked again at each save. On rows that another release saved, a start checks only how they agree with one another.
@@ -67,7 +68,7 @@ For a hosting service, run `stet release --verify --target x86_64-linux-gnu` and
 - HOST=0.0.0.0 serves other machines, and PORT is 8080 by default. HOSTS lists the names that people call it by, separated by commas, such as notes.example.com or a router's nas.lan or nas.fritz.box. The server refuses any other, apart from an address or a local name such as localhost.
 - STET_BEHIND_PROXY=https says that a proxy in front of it handles TLS. With no proxy, as on a local network, set it to `none`. Passwords and cookies then travel unencrypted.
 - DATA is the folder that it saves in, which has to be on a disk that lasts. After the first start, set DATA_THERE=1, so that it won't start empty if that disk is missing. Back it up with `out/backup --from FOLDER --to NEW_FOLDER`, and never with cp.
-- ADMIN_EMAIL and ADMIN_PASSWORD add an admin. Use an address that's yours, since its mail can reset the password. If no admin can sign in, a new address adds another.
+- ADMIN_EMAIL and ADMIN_PASSWORD add an admin. Use an address that's yours, since its mail can reset the password. If no admin can sign in, a new address adds another, who is called Admin 2 if Admin is taken.
 - SMTP is the mail relay's HOST:PORT, and SMTP_LOGIN is user:password@HOST if it needs a login. MAIL_FROM is the sender's address, and SITE_URL is where a mail's links lead.
 
 A release won't start on data in which two of a season's varieties have names that it takes for the same. It changes nothing, and logs their ids. Rename or remove one of them in the release that saved them.

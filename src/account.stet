@@ -1,5 +1,6 @@
 // Joining, signing in, and a user's own account.
 import calls { Edit }
+import error
 import server/backend { Password, Session, User }
 import ../share/joining { anyone_may_join }
 import ./account_mail
@@ -10,6 +11,22 @@ pub type UserName = state.UserName
 
 pub fn name_of(db: State, user_id: Str) -> Text { db.names.get(user_id) else "" }
 
+// The name of anyone else who goes by this one.
+pub fn namesake(db: State, user_id: Str, name: Str) -> Text? {
+  key = state.name_key(name)
+  everyone = db.names.all().to_list()
+  copy (try everyone.first_where(((id, other)) => id != user_id and state.name_key(other) == key)).1
+}
+
+// The history and the claims say who someone is by their name alone.
+pub fn set_name(edit db: State, user_id: Str, name: UserName) {
+  if namesake(db, user_id, name) is some(other) {
+    fail calls.invalid("Someone is already called {other}. Add a surname or an initial.")
+  }
+
+  db.names.put(user_id, name)
+}
+
 export query my_name(user: User, db: State) -> UserName {
   db.names.get(user.id) else panic("every account is given a name")
 }
@@ -17,7 +34,7 @@ export query my_name(user: User, db: State) -> UserName {
 // The first admin starts out as "Admin", which isn't what the others should see beside a claim.
 export mutation rename(user: User, edit db: State, change: Edit<UserName>) -> UserName {
   name = change.over(db.names.get(user.id) else fail calls.not_found())
-  db.names.put(user.id, name)
+  set_name(edit db, user.id, name)
   name
 }
 
@@ -40,7 +57,7 @@ export mutation join(
   if not anyone_may_join { fail calls.forbidden("You need an invitation to join.") }
   account_mail.check_can_send()
   backend.sign_up_with_code(edit session, email, password, code, database, (draft, user) => {
-    draft.state.names.insert(user.id, name)
+    set_name(edit draft.state, user.id, name) catch _ { fail error.conflict("That name is taken.") }
   })
 }
 

@@ -1,4 +1,5 @@
 import calls { Edit }
+import tasks
 import test_tabs { open_tab }
 import server/scenarios { TestClient, anonymous, checkpoint, kill, start }
 import ./account { mailed_code, signed_in }
@@ -89,6 +90,18 @@ test "nobody can take another's name, or be invited under it" with scenarios {
 
     expect admin.send(Server.people.list()).map(it => copy it.name).sorted()
       == ["Admin", "Ana", "Ana Cruz", "BEN"]
+  })
+}
+
+test "of two people who take one name at once, just one gets it" with scenarios {
+  play(() => {
+    names = ["Ana", "Ben"]
+    clients = names.map(name => invited(name).0)
+    statuses = simulate(only: [], () => tasks.map_index(2, i => {
+      clients[i].post_call(Server.account.rename(Edit.of(names[i], "Cy"))).status()
+    }))
+
+    expect statuses.sorted() == [200, 400]
   })
 }
 
