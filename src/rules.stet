@@ -109,8 +109,10 @@ pub State is saved_state.Stored {
     kept_claimed = tx.keeps_rule("what's claimed stays put", claimed_stays_put(before, after))
     proved require kept_claimed
 
-    own_requests =
-      requests.all_new_values(before.requests, it => it.manager_id, id => id == tx.user_id)
+    own_requests = requests.all_changes(before.requests, (_, _, request) => {
+      request is none or request?.manager_id == tx.user_id
+    })
+
     kept_requests = tx.keeps_rule("a request is in its manager's name", own_requests)
     proved require kept_requests
 

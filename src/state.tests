@@ -55,9 +55,10 @@ const now = on("2027-03-01").start_of_day()
 fn line(user_id: Str) -> Event { Event { at: now, user_id, text: "did something" } }
 
 // Returns the name of the rule that stops this edit of those rows, or "" if none does. It's made on
-// March 1, and Mila is the manager. It comes with a line of history in each season of `lines_in`.
+// March 1, and Mila and Noli are the managers. It comes with a line of history in each season of
+// `lines_in`.
 fn refusal(user_id: Str, lines_in: [Str] = ["dry", "wet"], make_edit: fn(edit State)) -> Text {
-  role: Role = if user_id == "mila" { :manager } else { :breeder }
+  role: Role = if user_id is "mila" | "noli" { :manager } else { :breeder }
   before = dry_season()
   var after = copy before
   var tx = saved_state.fake_tx(user_id, now, role.rank())
@@ -226,6 +227,10 @@ test "a request is for a planned sowing" {
 test "a request is in its manager's name" {
   expect refusal("mila", db => db.requests.put(each("claimed", "asked"), asked_by("ben")))
     .contains("its manager's name")
+
+  // Nor does a second manager put another date in the first one's name.
+  later = MoveRequest { ..asked_by("mila"), date: on("2027-03-20") }
+  expect refusal("noli", db => db.requests.put("asked", later)).contains("its manager's name")
 }
 
 test "a request ends when its sowing's date changes" {
