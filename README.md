@@ -43,7 +43,7 @@ From the saved rows to what people read (src/plans.stet and share/):
 
 For a breeder's private note (src/privacy.stet):
 - Writing, changing or deleting it makes no difference to anyone else's plan, seasons, history, name or notes, or to the reply when they save a note. That includes refusals, but not timing. Saving a note changes no other table.
-- The compiler checks that only one function can look inside a note. That no other route's reply depends on one is only tested, by playing a scene with a note and without.
+- The compiler checks that only the two exports that read and save a note can look inside one. That no other route's reply depends on whether there is one is only tested, by playing a scene with a note and without.
 
 ## What's checked as it runs, or only tested
 - The store refuses each save that would put two living sowings in a row, give two of a season's varieties one name, or enter a breeder's cross twice.

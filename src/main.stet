@@ -13,6 +13,7 @@ import server/http
 import server/private_rows
 import server/saved_state
 import ./access
+import ./notes
 import ./people
 import ./privacy
 import ./routes
@@ -20,6 +21,10 @@ import ./state { database }
 
 // Only access.own_note can look inside a breeder's note.
 claim never uses private_rows.read_as except [access.own_note]
+
+// That function believes whatever id it's given, so only two exports may call it. privacy.stet
+// proves that neither gives away another's note.
+claim never uses access.own_note except [notes.text_of, notes.save]
 
 fn main() {
   system.private_file_modes()  // so that this machine's other users can't read what it saves
