@@ -1,12 +1,25 @@
 # Notes
 
 ## Open questions
+- **Should a claim, or being sown, also freeze a sowing's variety?** It doesn't today. Days to
+  flowering are an estimate, and correcting them moves no seed. But whoever entered a variety can
+  change its days by any amount, and even its name, under another breeder's claim. That can uncover
+  a cross, and the claimant gets only a line in the history. It could wait for the claimants instead.
 - **What happens to the claims of a breeder who has left?** The brief says that every claimant has
   to release a sowing, so nobody can do it for them, not even an admin. Their claims hold for the
-  rest of that season, unless their account is enabled again and they release them.
-- **Should a claim also freeze its variety's days to flowering?** It doesn't today. Those days are
-  an estimate, and correcting them moves no seed. But it does shift the flowering periods that
-  claimants rely on, so each correction is written in the season's history.
+  rest of that season, unless their account is enabled again and they release them. The only other
+  way to free such a row is to mark it as sown and then as lost, which isn't true.
+- **Should the manager be able to free a claimed row by herself?** She can today, in that same way,
+  once its date has come. The claimants are told that it's lost. A loss could wait for them instead,
+  but the app would then go on counting plants that have died.
+- **Should an overdue sowing still cover a cross?** It does today, since it may have gone in and not
+  been marked. If it never did, the cross still shows as safe, and only the manager is reminded. It
+  could stop counting after a few days instead.
+- **Are IR8-1-12 and IR8-11-2 two varieties?** Today they're one, since hyphens are ignored so that
+  IR-64 matches IR64, and the second is refused. A hyphen between two digits could count instead.
+- **Should there be a limit on what a breeder enters?** There's none on varieties or crosses, since
+  everyone is invited. By a script, one breeder could make a season slow for all, and only they can
+  withdraw their crosses.
 - **How many is "a few days"?** The manager sets that margin for each season, from 1 to 7 days.
 
 ## Rules that always hold
