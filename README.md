@@ -37,9 +37,9 @@ From the saved rows to what people read (src/plans.stet and share/):
 - The plan that a page is sent has each of its season's varieties, crosses and sowings once, and no others. Lost sowings are set apart, and each sowing has the flowering days of its own date and variety. The rest of it, such as its lists' order, the claimants and the requests, is only tested.
 - A cross is covered exactly when living sowings of both parents share a flowering day that hasn't passed. It's safe exactly when the sowings that haven't finished flowering would still meet at every slip within the season's margin. In a sowing's last few days, that meeting may be one that would already be over.
 - A cross's shared days are just those on which both parents flower, including any that have passed. Its standing is its verdict, unless it's made or its last shared day is over.
-- The reason given for a verdict is true, to the day, and its sentence is of the verdict's kind. The rest of that sentence, such as its number of days and whether it says early or late, is only tested, and so is writing days as dates.
+- The reason given for a verdict is true of the sowings that haven't finished, to the day, and its sentence is of the verdict's kind. The rest of that sentence, such as its number of days and whether it says early or late, is only tested, and so is writing days as dates.
 - The suggested sowing is on a sowing day that's left, it helps as many crosses as it says, and no other variety or day would help more. The tie-breaks, the order of the other choices, and the first sowing for an empty plan are only tested, against slow models.
-- A plan that's tried out differs from the real one by just that slip, extra sowing or removal, and a preview has each cross whose standing would differ. Trying out a variety's correction is only tested, and so is which plan each form or slider asks for.
+- A plan that's tried out has each variety in flower on just the days that the slip, extra sowing or removal gives, and a preview has each cross whose standing would differ. Trying out a variety's correction is only tested, and so is which plan each form or slider asks for.
 
 For a breeder's private note (src/privacy.stet):
 - Writing, changing or deleting it makes no difference to anyone else's plan, seasons, history, name or notes, or to the reply when they save a note. That includes refusals, but not timing. Saving a note changes no other table.
