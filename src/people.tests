@@ -1,9 +1,10 @@
 import calls { Edit }
 import tasks
 import test_tabs { open_tab }
-import server/scenarios { TestClient, anonymous, checkpoint, kill, start }
+import server/scenarios { TestClient, anonymous, checkpoint, kill, start, wait }
 import ./account { mailed_code, signed_in }
 import ./main { play }
+import ./nursery { Delay }
 import ./people
 import ./reset
 import ./roles { Role }
@@ -93,11 +94,14 @@ test "nobody can take another's name, or be invited under it" with scenarios {
   })
 }
 
-test "of two people who take one name at once, just one gets it" with scenarios {
+test "of two people who take one name at once, just one gets it" (delays: [Delay; 2])
+    with scenarios {
+  set_time_limit(5m)
   play(() => {
     names = ["Ana", "Ben"]
     clients = names.map(name => invited(name).0)
     statuses = simulate(only: [], () => tasks.map_index(2, i => {
+      wait(1ms * delays[i])
       clients[i].post_call(Server.account.rename(Edit.of(names[i], "Cy"))).status()
     }))
 
