@@ -5,22 +5,11 @@
   flowering are an estimate, and correcting them moves no seed. But whoever entered a variety can
   change its days by any amount, and even its name, under another breeder's claim. That can uncover
   a cross, and the claimant gets only a line in the history. It could wait for the claimants instead.
-- **What happens to the claims of a breeder who has left?** The brief says that every claimant has
-  to release a sowing, so nobody can do it for them, not even an admin. Their claims hold for the
-  rest of that season, unless their account is enabled again and they release them. The only other
-  way to free such a row is to mark it as sown and then as lost, which isn't true.
-- **Should the manager be able to free a claimed row by herself?** She can today, in that same way,
-  once its date has come. The claimants are told that it's lost. A loss could wait for them instead,
-  but the app would then go on counting plants that have died.
 - **Should an overdue sowing still cover a cross?** It does today, since it may have gone in and not
   been marked. If it never did, the cross still shows as safe, and only the manager is reminded. It
   could stop counting after a few days instead.
 - **Are IR8-1-12 and IR8-11-2 two varieties?** Today they're one, since hyphens are ignored so that
   IR-64 matches IR64, and the second is refused. A hyphen between two digits could count instead.
-- **Should there be a limit on what a breeder enters?** There's none on varieties or crosses, since
-  everyone is invited. By a script, one breeder could make a season slow for all, and only they can
-  withdraw their crosses.
-- **How many is "a few days"?** The manager sets that margin for each season, from 1 to 7 days.
 
 ## Rules that always hold
 Who may see and do what:
@@ -31,6 +20,8 @@ Who may see and do what:
   withdraw a cross. A variety is changed only by whoever entered it, or by a manager.
 - Nobody claims or releases a sowing, or enters anything, in someone else's name. The one exception
   is a variety that a manager copies from another season, which keeps its author.
+- Nobody releases a claim for a breeder who has left, not even an admin. It holds until their
+  account is enabled again and they release it.
 - Nobody takes, or is invited under, a name that someone else has, even someone who is disabled.
   Names are compared as varieties' are. Two who shared one before this rule keep it until they change.
 - A **manager** can do all that a breeder can. Only a manager sets up seasons, and plans, moves,
@@ -56,6 +47,7 @@ The plan:
 - A sowing starts to flower its variety's days after it's sown, and stays in flower for the
   variety's own number of days, which is 7 unless someone says otherwise.
 - A variety takes from 30 to 200 days to flower, and stays in flower for 1 to 30.
+- The manager sets each season's margin, from 1 to 7 days.
 - When a parent is early or late, all of its sowings are, by the same number of days. The margin is
   for one parent's slip against the other, so two that slip opposite ways add up.
 - A planned sowing counts toward coverage, and still does when it's overdue, until it's moved or
@@ -77,10 +69,11 @@ The plan:
   ends when the sowing's date changes or it's sown. Claimants see it in the app, and get no mail.
 - The proposed date may be one that has passed, for a row that really went in then. So once a row is
   released and that date has come, Mark as sown starts blank, and the manager says which day it was.
-- A claim doesn't stop a sown row from being marked as lost. Its row is then free, and its claimants
-  are told until they release it.
+- A manager can mark a sown row as lost without waiting for its claimants. Its row is then free,
+  and its claimants are told until they release it.
 - Names of varieties that differ only in case, spaces, dashes or invisible marks are the same
   variety.
+- There's no cap on varieties or crosses.
 - A breeder enters each cross once. The reciprocal is another cross, and so is another breeder's.
 - Withdrawing a cross deletes its note, but doesn't release its breeder's claims.
 - The app opens on the earliest season that still has something to sow or to flower.
