@@ -58,6 +58,25 @@ test "a name that's pasted from a document is still the same variety" {
   })
 }
 
+test "breeding lines are told apart by where their numbers break" {
+  play(() => {
+    farm = nursery()
+    for name in ["IR8-1-12", "IR8-11-2", "IR8-112"] {
+      _ = farm.ben.send(Server.varieties.add(farm.id, figures(name, 80)))
+    }
+
+    for (name, taken) in [
+      ("ir 8 1 12", "IR8-1-12"),
+      ("IR8–1 - 12", "IR8-1-12"),
+      ("IR-64", "IR64"),
+      ("IR6\u{200b}4", "IR64"),
+    ] {
+      expect farm.ben.send(Server.varieties.add(farm.id, figures(name, 80))) fails e
+        and e.message == "{taken} is already in this season."
+    }
+  })
+}
+
 test "only whoever entered a variety, or a manager, can change it" {
   play(() => {
     farm = nursery()
