@@ -340,15 +340,21 @@ test "a note or a name needs no line of history" {
 }
 
 // The spaces, the dashes and the invisible marks that text from a document or a web page may have.
-const separators: [Str] = [
-  "", " ", "\t", "\n", "\u{a0}", "\u{2009}", "\u{202f}", "\u{3000}",
+const gaps: List<Str> = [
+  " ", "\t", "\n", "\u{a0}", "\u{2009}", "\u{202f}", "\u{3000}",
   "-", "\u{2010}", "\u{2011}", "\u{2012}", "\u{2013}", "\u{2014}", "\u{2212}", "\u{ff0d}",
-  "\u{ad}", "\u{200b}", "\u{200e}", "\u{2060}", "\u{feff}",
 ]
 
-const letters: [(Str, Str)] = [("i", "I"), ("n", "N"), ("ñ", "N\u{303}"), ("6", "6"), (".", ".")]
+const unseen: List<Str> = ["", "\u{ad}", "\u{200b}", "\u{200e}", "\u{2060}", "\u{feff}"]
+const separators = gaps + unseen
 
-type Letter = Int where 0 <= it < 5
+// The last three are digits, and the very last is a full-width 4.
+const letters: [(Str, Str)] = [
+  ("i", "I"), ("n", "N"), ("ñ", "N\u{303}"), (".", "."),
+  ("6", "6"), ("0", "0"), ("\u{ff14}", "\u{ff14}"),
+]
+
+type Letter = Int where 0 <= it < 7
 type Separator = Int where 0 <= it < 21
 data Stroke { before: Separator, letter: Letter, is_upper: Bool, after: Separator }
 
@@ -361,10 +367,23 @@ fn typed(strokes: [Stroke]) -> Text {
   parts.join("")
 }
 
-test "two names are the same exactly when their letters are" (
-  one: [Stroke; 2],
-  other: [Stroke; 2],
+// What a breeder reads: each letter, and whether it's a digit that's set apart from the one before.
+fn reading(strokes: [Stroke]) -> List<(Letter, Bool)> {
+  List.filled_by(strokes.size, i => {
+    is_break = i > 0
+      and min(strokes[i - 1].letter, strokes[i].letter) >= 4
+      and min(strokes[i - 1].after, strokes[i].before) < gaps.size
+    (strokes[i].letter, is_break)
+  })
+}
+
+test "two names are the same exactly when their letters, and the breaks in their numbers, are" (
+  one: [Stroke; 3],
+  other: [Stroke; 3],
 ) {
-  expect (name_key(typed(one)) == name_key(typed(other)))
-    == (one.map(it => it.letter) == other.map(it => it.letter))
+  // Two drawn names seldom have the same letters, so this also tries one that does.
+  respelled = List.filled_by(3, i => Stroke { ..other[i], letter: one[i].letter })
+  for strokes in [other.map(it => it), respelled] {
+    expect (name_key(typed(one)) == name_key(typed(strokes))) == (reading(one) == reading(strokes))
+  }
 }
