@@ -8,8 +8,6 @@
 - **Should an overdue sowing still cover a cross?** It does today, since it may have gone in and not
   been marked. If it never did, the cross still shows as safe, and only the manager is reminded. It
   could stop counting after a few days instead.
-- **Are IR8-1-12 and IR8-11-2 two varieties?** Today they're one, since hyphens are ignored so that
-  IR-64 matches IR64, and the second is refused. A hyphen between two digits could count instead.
 
 ## Rules that always hold
 Who may see and do what:
@@ -72,7 +70,8 @@ The plan:
 - A manager can mark a sown row as lost without waiting for its claimants. Its row is then free,
   and its claimants are told until they release it.
 - Names of varieties that differ only in case, spaces, dashes or invisible marks are the same
-  variety.
+  variety, except that any run of spaces and dashes between two digits counts as one break. So
+  IR8-1-12, IR8-11-2 and IR8-112 are three varieties, and "ir 8 1 12" is the first.
 - There's no cap on varieties or crosses.
 - A breeder enters each cross once. The reciprocal is another cross, and so is another breeder's.
 - Withdrawing a cross deletes its note, but doesn't release its breeder's claims.

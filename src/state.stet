@@ -29,22 +29,29 @@ pub VarietyIndexes is store.Indexes<Text, Variety> {
   }
 }
 
-// "IR64", "IR 64" and "ir-64" are the same variety.
+// "IR64", "IR 64" and "ir-64" are the same variety. Breeding lines are told apart by their numbers,
+// as "IR8-1-12" is from "IR8-11-2", so any gap between two digits is kept as one hyphen.
 pub fn name_key(name: Str) -> Text {
-  var key = ""
+  var key = "", follows_digit = false, follows_gap = false
   for char in unicode.name_key(name).chars {
-    if not is_separator(char) { key.push_char(char) }
+    if unicode.is_default_ignorable(char) { continue }  // Pasted text has marks that can't be seen.
+    if is_gap(char) {
+      follows_gap = true
+      continue
+    }
+
+    is_digit = unicode.is_digit(char)
+    if is_digit and follows_digit and follows_gap { key.push('-') }
+    key.push_char(char)
+    (follows_digit, follows_gap) = (is_digit, false)
   }
 
   key
 }
 
-// Pasted text has many kinds of space and hyphen, and marks that can't be seen. U+2212 is a minus.
-fn is_separator(char: Char) -> Bool {
-  char.is_space()
-    or char == '\u{2212}'
-    or unicode.category(char) is :dash_punctuation
-    or unicode.is_default_ignorable(char)
+// There are many kinds of space and dash. U+2212 is a minus.
+fn is_gap(char: Char) -> Bool {
+  char.is_space() or char == '\u{2212}' or unicode.category(char) is :dash_punctuation
 }
 
 pub data Cross {
