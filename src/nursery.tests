@@ -70,6 +70,18 @@ pub fn Nursery.fill(self) -> (Text, Text) {
   (@cross(@ana, "IR64", "N22"), @cross(@ana, "Azucena", "IR64"))
 }
 
+// Ana wants IR64 × N22. Row 1 has IR64 planned for March 1, to flower from May 25 to 31, and row 2
+// has N22, which flowers on those same days if it's sown on March 16. Returns the two sowings.
+pub fn Nursery.pair_up(self, n22_date: Str = "03-16") -> (Text, Text) {
+  _ = @cross(@ana, "IR64", "N22")
+  (@sow("IR64", 1, "03-01"), @sow("N22", 2, n22_date))
+}
+
+// Has Mila mark a sowing as sown on the day that was planned.
+pub fn Nursery.mark_sown(self, id: Str) {
+  @mila.send(Server.sowings.mark_sown(@seen(id), @sowing(id).placement.date))
+}
+
 // How many milliseconds one of several racing calls waits before it's sent. A call takes about
 // eight. A scene is too long to be run in many orders, but each generated input gets its own.
 pub type Delay = Int where 0 <= it <= 8

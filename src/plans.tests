@@ -147,6 +147,49 @@ test "sliding a parent early or late moves its bars, and says which crosses surv
   })
 }
 
+// Ana's plan that many days after March 1, with both of her cross's rows sown.
+fn sown_pair(n22_date: Str, days_later: Int) -> BrowserTab {
+  farm = nursery()
+  (ir64, n22) = farm.pair_up(n22_date)
+  scenarios.move_clock(day * 22)
+  farm.mark_sown(ir64)
+  farm.mark_sown(n22)
+  scenarios.move_clock(day * (days_later - 22))
+  farm.open(signed_in("ana"))
+}
+
+test "the slider agrees with the badge while the parents are in flower" {
+  play(() => {
+    tab = sown_pair("03-16", days_later: 89)  // That's May 29.
+    expect tab.texts(css(".cross-list .badge")) == ["Safe"]
+    expect tab.texts(css(".cross-list small")) == ["Ana · Survives 6 days either way"]
+    tab.type("What if", each("IR64", "N22"))
+    for (days_late, outcome) in [(-3, "survives"), (-6, "survives"), (-7, "is lost")] {
+      tab.type("Days late", "{days_late}")
+      expect tab.texts(css(".outcomes .badge")) == ["IR64 × N22 {outcome}"]
+    }
+  })
+}
+
+test "a slip doesn't bring back a sowing that has finished flowering" {
+  play(() => {
+    tab = sown_pair("03-23", days_later: 92)  // That's June 1.
+    tab.click("Draw IR64 × N22, for Ana")
+    tab.type("What if", "IR64")
+    tab.type("Days late", "1")
+    expect tab.texts(css(".outcomes .badge")) == ["IR64 × N22 still isn't covered"]
+    expect tab.texts(css(".lane .dates")) == ["May 25–31", "Jun 1–7"]
+    expect tab.count(css(".marked")) == 0
+
+    // Nor can the other parent go back to meet it.
+    tab.type("What if", "N22")
+    tab.type("Days late", "-1")
+    expect tab.texts(css(".outcomes .badge")) == ["IR64 × N22 still isn't covered"]
+    expect tab.texts(css(".lane .dates")) == ["May 25–31", "May 31 – Jun 6"]
+    expect tab.count(css(".marked")) == 0
+  })
+}
+
 test "the manager sees what a sowing holds up, and what moving it would do" {
   play(() => {
     farm = nursery()
