@@ -1,5 +1,5 @@
 // Plans that differ from the real one in a single way, and what each would do to the crosses.
-import ./coverage { Standing, is_in_flower }
+import ./coverage { Standing, is_covered, is_in_flower }
 import ./details { Placement, PlanDate, VarietyDetails }
 import ./flowering
 import ./plan { Cross, Plan, Sowing, Variety }
@@ -19,6 +19,35 @@ pub fn slipped(take plan: Plan, variety_id: Str, days_late: Int) -> Plan {
   }
 
   plan
+}
+
+pub table Outcome | words: Str {
+  survives        | "survives"
+  lost            | "is lost"
+  gained          | "becomes covered"
+  missed          | "still isn't covered"
+}
+
+// What the slider says of a cross, if that parent of it flowers that many days late.
+pub fn outcome(plan: Plan, cross: Cross, parent_id: Str, days_late: Int) -> Outcome {
+  require cross.has_parent(parent_id)
+
+  spec female_late = if parent_id == cross.female_id { days_late } else { -days_late }
+  claim (result is :survives | :lost) == is_covered(plan, cross, 0)
+  claim (result is :survives | :gained) == is_covered(plan, cross, female_late)
+
+  // Nobody reads that a cross is safe, and then that a slip within the margin would lose it.
+  claim if coverage.standing(plan, cross) == :safe and days_late.abs() <= plan.season.margin {
+    result == :survives
+  }
+
+  meets = coverage.verdict(slipped(plan, parent_id, days_late), cross) != :uncovered
+  match (coverage.verdict(plan, cross) != :uncovered, meets) {
+    (true, true) => :survives
+    (true, false) => :lost
+    (false, true) => :gained
+    (false, false) => :missed
+  }
 }
 
 // The variety has other figures, which shifts all of its sowings' flowering.

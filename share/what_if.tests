@@ -6,22 +6,22 @@ fn matched() -> Plan {
   plan_of([("IR64", 85), ("N22", 70)], [("IR64", "N22")], [("IR64", "03-01"), ("N22", "03-16")])
 }
 
-fn outcome(other: Plan) -> List<Standing> { changes(matched(), other).map(it => it.to) }
+fn standings(other: Plan) -> List<Standing> { changes(matched(), other).map(it => it.to) }
 
 test "either parent can slip six days each way before the cross is lost" {
   (parent, sign) = (each("IR64", "N22"), each(-1, 1))
-  expect outcome(slipped(matched(), parent, 3 * sign)).is_empty()
-  expect outcome(slipped(matched(), parent, 6 * sign)) == [:at_risk]
-  expect outcome(slipped(matched(), parent, 7 * sign)) == [:uncovered]
+  expect standings(slipped(matched(), parent, 3 * sign)).is_empty()
+  expect standings(slipped(matched(), parent, 6 * sign)) == [:at_risk]
+  expect standings(slipped(matched(), parent, 7 * sign)) == [:uncovered]
 }
 
 test "a shorter flowering can put a cross at risk" {
   brief = VarietyDetails { name: "N22", days_to_flowering: 70, flowering_days: 3 }
-  expect outcome(corrected(matched(), "N22", brief)) == [:at_risk]
+  expect standings(corrected(matched(), "N22", brief)) == [:at_risk]
 }
 
 test "a move is judged without the sowing's old date" {
   n22 = matched().variety("N22") else panic("not listed")
-  expect outcome(with_sowing(matched(), n22, on("2027-04-01"))).is_empty()
-  expect outcome(with_sowing(without(matched(), "2"), n22, on("2027-04-01"))) == [:uncovered]
+  expect standings(with_sowing(matched(), n22, on("2027-04-01"))).is_empty()
+  expect standings(with_sowing(without(matched(), "2"), n22, on("2027-04-01"))) == [:uncovered]
 }

@@ -1,7 +1,6 @@
 // Lets someone slide one parent early or late, and says which of its crosses would survive.
-import ../../share/coverage
-import ../../share/plan { Cross, Plan, Variety }
-import ../../share/what_if
+import ../../share/plan { Plan, Variety }
+import ../../share/what_if { Outcome }
 import ../../share/words
 
 pub view SlipTester(plan: Plan, varieties: [Variety], edit variety_id: Text, edit days_late: Int) {
@@ -39,30 +38,19 @@ pub view SlipTester(plan: Plan, varieties: [Variety], edit variety_id: Text, edi
 }
 
 view Outcomes(plan: Plan, variety_id: Str, days_late: Int) {
-  live slipped = what_if.slipped(plan, variety_id, days_late)
   live crosses = plan.crosses.filter(it => it.has_parent(variety_id) and it.made_on is none)
 
   <p class="outcomes" role="status">
     if @crosses.is_empty() { "No cross is waiting for this variety." }
     for cross in @crosses {
-      outcome = outcome_of(is_covered(plan, cross), is_covered(@slipped, cross))
-      <span class="badge {outcome.tone}">"{cross.name()} {outcome.words}"</span>
+      outcome = what_if.outcome(plan, cross, variety_id, days_late)
+      <span class="badge {tone(outcome)}">"{cross.name()} {outcome.words}"</span>
     }
   </p>
 }
 
-fn is_covered(plan: Plan, cross: Cross) -> Bool { coverage.verdict(plan, cross) != :uncovered }
-
-table Outcome | words: Str            | tone: Literal {
-  survives    | "survives"            | "success"
-  lost        | "is lost"             | "danger"
-  gained      | "becomes covered"     | "success"
-  missed      | "still isn't covered" | "muted"
-}
-
-table outcome_of(was_covered: Bool, is_covered_now: Bool) -> Outcome {
-  true  | true  => :survives
-  true  | false => :lost
-  false | true  => :gained
-  false | false => :missed
+table tone(outcome: Outcome) -> Literal {
+  :survives or :gained => "success"
+  :lost                => "danger"
+  :missed              => "muted"
 }
