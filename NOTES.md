@@ -29,6 +29,7 @@ Who may see and do what:
 The plan:
 - A cross is covered only when sowings of both parents share at least one flowering day, and
   that day hasn't passed.
+- The slider never says that a safe cross is lost at a slip within the season's margin.
 - A sowing that has been claimed keeps its row and its date, and can't be removed, until every
   claimant has released it.
 - Once a sowing is marked as sown, its date and its row are fixed, and it's never removed or put
@@ -46,8 +47,12 @@ The plan:
   variety's own number of days, which is 7 unless someone says otherwise.
 - A variety takes from 30 to 200 days to flower, and stays in flower for 1 to 30.
 - The manager sets each season's margin, from 1 to 7 days.
-- When a parent is early or late, all of its sowings are, by the same number of days. The margin is
-  for one parent's slip against the other, so two that slip opposite ways add up.
+- When a parent is early or late, all of its sowings that haven't finished are, by the same number
+  of days. The margin is for one parent's slip against the other, so two that slip opposite ways
+  add up.
+- The slider goes by the same sowings as the badge and the cross's chart of slips: those that
+  haven't finished flowering in the real plan, each counted in full. A slip neither finishes a
+  sowing nor brings one back, so a finished sowing's bar stays put, and a slip shades none of its days.
 - A planned sowing counts toward coverage, and still does when it's overdue, until it's moved or
   taken out.
 - A sowing counts in full through its last day in flower. After that it counts for no verdict or

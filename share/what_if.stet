@@ -1,24 +1,45 @@
 // Plans that differ from the real one in a single way, and what each would do to the crosses.
-import ./coverage { Standing, is_covered, is_in_flower }
+import ./coverage { Standing, is_covered, is_in_flower, is_left_in_flower }
 import ./details { Placement, PlanDate, VarietyDetails }
-import ./flowering
+import ./flowering { Period, has_day }
 import ./plan { Cross, Plan, Sowing, Variety }
 
-// Every sowing of the variety flowers that many days late, or early if it's negative.
+// The variety's sowings that haven't finished flower that many days late, or early if it's
+// negative. This is only for drawing. One that's moved into the past would look finished to a
+// verdict, so a slip is judged by `outcome`.
 pub fn slipped(take plan: Plan, variety_id: Str, days_late: Int) -> Plan {
   claim result == Plan { ..old plan, sowings: result.sowings }
-  claim every id: Text {
-    every day: Int {
-      is_in_flower(result, id, day)
-        == is_in_flower(old plan, id, if id == variety_id { day - days_late } else { day })
+  claim result.sowings.size == (old plan).sowings.size
+  claim every i, was in (old plan).sowings {
+    moved = if coverage.is_left_of(old plan, variety_id, was) { days_late } else { 0 }
+    now = result.sowings[i]
+    now == Sowing { ..was, flowering: now.flowering }
+      and now.flowering.first == was.flowering.first + moved
+      and now.flowering.last == was.flowering.last + moved
+  }
+
+  today = plan.today
+  for edit sowing in plan.sowings {
+    if sowing.variety_id == variety_id and not sowing.has_finished(today) {
+      sowing.flowering = sowing.flowering.shifted(days_late)
     }
   }
 
-  for edit sowing in plan.sowings {
-    if sowing.variety_id == variety_id { sowing.flowering = sowing.flowering.shifted(days_late) }
+  plan
+}
+
+// The days that the sowings that are left would share, if that parent were that many days late.
+pub fn shared_if_slipped(plan: Plan, cross: Cross, parent_id: Str, days_late: Int) -> List<Period> {
+  require cross.has_parent(parent_id)
+
+  claim every day: Int {
+    has_day(result, day)
+      == (is_left_in_flower(plan, parent_id, day - days_late)
+        and is_left_in_flower(plan, cross.partner_of(parent_id), day))
   }
 
-  plan
+  slipping = coverage.periods_left(plan, parent_id).map(it => it.shifted(days_late))
+  flowering.shared(slipping, coverage.periods_left(plan, cross.partner_of(parent_id)))
 }
 
 pub table Outcome | words: Str {
@@ -41,7 +62,8 @@ pub fn outcome(plan: Plan, cross: Cross, parent_id: Str, days_late: Int) -> Outc
     result == :survives
   }
 
-  meets = coverage.verdict(slipped(plan, parent_id, days_late), cross) != :uncovered
+  slip = if parent_id == cross.female_id { days_late } else { -days_late }
+  meets = not coverage.shared_if_late(plan, cross, slip).is_empty()
   match (coverage.verdict(plan, cross) != :uncovered, meets) {
     (true, true) => :survives
     (true, false) => :lost
