@@ -1,6 +1,9 @@
 // What people are told about a sowing that should have gone in, but isn't marked as sown.
 import test_tabs { css }
 import server/scenarios { TestClient, day, move_clock }
+import ../share/coverage
+import ../share/plan { Plan }
+import ./account { signed_in }
 import ./claims
 import ./crosses
 import ./main { play }
@@ -67,5 +70,72 @@ test "there's a warning only if the cross would be worse off without the overdue
     move_clock(day * 11)
     farm.mark_sown(spare)
     expect shown_to(farm, farm.ana) == if is_warned { ["Safe", on_row_1] } else { ["Safe"] }
+  })
+}
+
+// The varieties are IR64, N22 and Azucena, and each is sown so that it starts to flower that many
+// days after May 25. Azucena is no parent of the cross.
+type Kind = Int where 0 <= it <= 2
+type Offset = Int where 0 <= it <= 8
+data Bed { kind: Kind, offset: Offset, is_marked: Bool }
+
+fn Bed.day_in_march(self) -> Int {
+  @offset + if @kind == 1 { 16 } else { 1 }
+}
+
+// From March 1. These fall among the sowing days, and among the last days in flower.
+const days_later = [1, 5, 16, 20, 88, 92, 95, 101]
+type When = Int where 0 <= it < 8
+
+test "no standing depends on overdue rows without naming them" (
+  ir64: (Offset, Bool),
+  n22: (Offset, Bool),
+  others: [Bed; 2],
+  when: When,
+) {
+  set_time_limit(5m)
+  play(() => {
+    (farm, today) = (nursery(), 1 + days_later[when])
+    id = farm.cross(farm.ana, "IR64", "N22")
+    beds = [
+      Bed { kind: 0, offset: ir64.0, is_marked: ir64.1 },
+      Bed { kind: 1, offset: n22.0, is_marked: n22.1 },
+      others[0],
+      others[1],
+    ]
+    ids = List.filled_by(4, i => {
+      name = ["IR64", "N22", "Azucena"][beds[i].kind]
+      farm.sow(name, i + 1, "03-{beds[i].day_in_march().zero_pad(2)}")
+    })
+
+    move_clock(day * (today - 1))
+    later = Nursery { ..farm, mila: signed_in("mila"), ana: signed_in("ana") }
+    var overdue_rows = List<Int>()
+    for i, bed in beds {
+      if bed.day_in_march() >= today { continue }
+      if bed.is_marked { later.mark_sown(ids[i]) } else { overdue_rows.push(i + 1) }
+    }
+
+    plan = later.plan()
+    rest = Plan {
+      ..plan,
+      sowings: plan.sowings.filter(it => not overdue_rows.has(it.placement.row)),
+    }
+
+    standing = coverage.standing(plan, plan.crosses[0])
+    depends = standing != coverage.standing(rest, plan.crosses[0])
+    shown = shown_to(later, later.ana)
+    expect shown[0] == standing.label and shown.size == if depends { 2 } else { 1 }
+    for i, bed in beds {
+      has_finished = today > 92 + bed.offset  // May 31 would be March 92.
+      is_named =
+        overdue_rows.has(i + 1) and bed.kind != 2 and (standing == :passed or not has_finished)
+      words: Text = "row {i + 1}, which was due on Mar {bed.day_in_march()}"
+      expect shown.any(it => it.contains(words)) == (depends and is_named)
+    }
+
+    // A cross that's made has nothing left to count on.
+    later.ana.send(Server.crosses.set_made(id, true))
+    expect later.open(later.ana).texts(css(".cross-list :is(.badge, .overdue)")) == ["Made"]
   })
 }
