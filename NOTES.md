@@ -5,9 +5,9 @@
   flowering are an estimate, and correcting them moves no seed. But whoever entered a variety can
   change its days by any amount, and even its name, under another breeder's claim. That can uncover
   a cross, and the claimant gets only a line in the history. It could wait for the claimants instead.
-- **Should an overdue sowing still cover a cross?** It does today, since it may have gone in and not
-  been marked. If it never did, the cross still shows as safe, and only the manager is reminded. It
-  could stop counting after a few days instead.
+- **Should "Days passed" carry the overdue warning?** Its verdict can't get worse, so the rule for
+  the warning leaves it out. But without an overdue sowing it may read "Not covered", and no standing
+  may depend on one in silence. So it does then, and names the finished sowings too.
 
 ## Rules that always hold
 Who may see and do what:
@@ -29,6 +29,7 @@ Who may see and do what:
 The plan:
 - A cross is covered only when sowings of both parents share at least one flowering day, and
   that day hasn't passed.
+- A cross never shows a standing that depends on overdue sowings without saying so.
 - The slider never says that a safe cross is lost at a slip within the season's margin.
 - A sowing that has been claimed keeps its row and its date, and can't be removed, until every
   claimant has released it.
@@ -54,7 +55,10 @@ The plan:
   haven't finished flowering in the real plan, each counted in full. A slip neither finishes a
   sowing nor brings one back, so a finished sowing's bar stays put, and a slip shades none of its days.
 - A planned sowing counts toward coverage, and still does when it's overdue, until it's moved or
-  taken out.
+  taken out. An overdue sowing's claimants get the reminder that the manager gets.
+- If a cross that isn't made would have a worse verdict with all overdue sowings left out, everyone
+  sees a warning beside its standing: on the plan, in the list of crosses and on its own page. It
+  gives the row and due date of each of its parents' overdue sowings that hasn't finished flowering.
 - A sowing counts in full through its last day in flower. After that it counts for no verdict or
   suggestion, so a safe cross can turn to at risk as its earlier sowings finish.
 - A cross shows "Days passed" once its last shared day is over, unless its breeder marked it as made.

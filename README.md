@@ -37,6 +37,7 @@ From the saved rows to what people read (src/plans.stet and share/):
 - The plan that a page is sent has each of its season's varieties, crosses and sowings once, and no others. Lost sowings are set apart, and each sowing has the flowering days of its own date and variety. The rest of it, such as its lists' order, the claimants and the requests, is only tested.
 - A cross is covered exactly when living sowings of both parents share a flowering day that hasn't passed. It's safe exactly when the sowings that haven't finished flowering would still meet at every slip within the season's margin. In a sowing's last few days, that meeting may be one that would already be over.
 - A cross's shared days are just those on which both parents flower, including any that have passed. Its standing is its verdict, unless it's made or its last shared day is over.
+- A cross has overdue sowings to warn of exactly when its standing would be another without them, which apart from "Days passed" is when it isn't made and its verdict would be worse. They're its parents' overdue sowings that haven't finished, or for "Days passed" all of them. That each screen shows the warning is only tested, and so are the reminders.
 - The reason given for a verdict is true of the sowings that haven't finished, to the day, and its sentence is of the verdict's kind. The rest of that sentence, such as its number of days and whether it says early or late, is only tested, and so is writing days as dates.
 - The suggested sowing is on a sowing day that's left, it helps as many crosses as it says, and no other variety or day would help more. The tie-breaks, the order of the other choices, and the first sowing for an empty plan are only tested, against slow models.
 - The slider's answer is the rule for a covered cross, on the sowings that haven't finished in the real plan, with that parent moved. So it never says that a safe cross is lost at a slip within the margin. A slip moves just those sowings of that parent, and shades just the days that they'd then share.

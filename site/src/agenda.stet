@@ -30,11 +30,11 @@ fn request_task(plan: Plan, sowing: Sowing, name: Str) -> Text? {
 }
 
 fn due_task(plan: Plan, sowing: Sowing, name: Str) -> Text? {
-  if not plan.may_manage or sowing.stage != :planned { return none }
-  if sowing.is_overdue(plan.today) {
+  if sowing.is_overdue(plan.today) and (plan.may_manage or sowing.is_claimed_by_me()) {
     return "{name} was due on {calendar.short(sowing.placement.date)}, and isn't marked as sown."
   }
 
+  if not plan.may_manage or sowing.stage != :planned { return none }
   if sowing.placement.date == plan.today { "{name} is due to be sown today." } else { none }
 }
 

@@ -1,7 +1,9 @@
 // The small labels that say where something stands.
 import time { Date }
+import ../../share/calendar
 import ../../share/coverage { Standing }
-import ../../share/plan { Sowing }
+import ../../share/overdue
+import ../../share/plan { Cross, Plan, Sowing }
 
 pub view StageBadge(sowing: Sowing, today: Date) {
   match sowing.stage {
@@ -23,4 +25,22 @@ table tone(standing: Standing) -> Literal {
 
 pub view StandingBadge(standing: Standing) {
   <span class="badge {tone(standing)}">{standing.label}</span>
+}
+
+// A cross's standing, with a warning if that depends on overdue sowings.
+pub view CrossStanding(plan: Plan, cross: Cross) {
+  <StandingBadge standing={coverage.standing(plan, cross)}/>
+  <OverdueWarning lead="Counts on" sowings={overdue.counted_on(plan, cross)}/>
+}
+
+view OverdueWarning(lead: Str, sowings: [Sowing]) {
+  if sowings.is_empty() { return }
+
+  rows = sowings.map(it => {
+    Text("row {it.placement.row}, which was due on {calendar.short(it.placement.date)}")
+  })
+
+  subject = if sowings.size == 1 { "It isn't" } else { "They aren't" }
+
+  <span class="overdue">"{lead} {rows.join(", and ")}. {subject} marked as sown."</span>
 }

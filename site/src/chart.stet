@@ -17,7 +17,10 @@ fn drawn_varieties(plan: Plan, chosen: Cross?) -> List<Variety> {
 
 // While a parent is slipped, the shading goes by the same sowings as the slider's answer.
 fn shaded_days(plan: Plan, cross: Cross, slipping_id: Str, days_late: Int) -> List<Period> {
-  if days_late == 0 or not cross.has_parent(slipping_id) { return coverage.shared_days(plan, cross) }
+  if days_late == 0 or not cross.has_parent(slipping_id) {
+    return coverage.shared_days(plan, cross)
+  }
+
   what_if.shared_if_slipped(plan, cross, slipping_id, days_late)
 }
 
@@ -27,7 +30,11 @@ pub view Chart(plan: Plan, chosen: Cross?, on.open: Text, on.show_all) {
   var days_late = 0
   live varieties = drawn_varieties(plan, chosen)
   live slipped = what_if.slipped(plan, @slipping_id, @days_late)
-  live marked = if chosen is some(cross) { shaded_days(plan, cross, @slipping_id, @days_late) } else { [] }
+  live marked = if chosen is some(cross) {
+    shaded_days(plan, cross, @slipping_id, @days_late)
+  } else {
+    []
+  }
 
   // A slip that was tried for one cross shouldn't shift the next one's bars.
   task start_afresh {

@@ -11,7 +11,7 @@ import ../../src/crosses
 import ../../src/notes
 import ../../src/plans
 import ./advice_card { AdviceCard }
-import ./badges { StageBadge, StandingBadge }
+import ./badges { CrossStanding, StageBadge }
 import ./claim_views { ClaimButton, Claimants }
 import ./note_card { NoteCard }
 import ./season_layout { Heading, SeasonShell }
@@ -44,9 +44,7 @@ view CrossDetails(plan: Plan, cross: Cross, note: NoteText) {
     if cross.is_mine { <OwnerButtons season_id={plan.id} cross={cross}/> }
   </Heading>
   <dl class="facts">
-    <div>
-      <dt>"Standing"</dt><dd><StandingBadge standing={coverage.standing(plan, cross)}/></dd>
-    </div>
+    <div><dt>"Standing"</dt><dd><CrossStanding plan={plan} cross={cross}/></dd></div>
     <div><dt>"Shared days"</dt><dd>{coverage.shared_dates(plan, cross)}</dd></div>
     <div><dt>"Breeder"</dt><dd>{cross.breeder}</dd></div>
     if cross.made_on is some(date) {

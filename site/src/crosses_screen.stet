@@ -7,7 +7,7 @@ import ../../share/coverage { Standing }
 import ../../share/plan { Cross, Plan }
 import ../../src/crosses
 import ../../src/plans
-import ./badges { StandingBadge }
+import ./badges { CrossStanding }
 import ./layout { FormButtons }
 import ./season_layout { Heading, SeasonShell }
 import ./slip_strip { SlipStrip }
@@ -53,7 +53,7 @@ view CrossesScreen(season_id: Text) at "/seasons/{season_id}/crosses" in SeasonS
         "name" => <a class="row-link" href="/seasons/{season_id}/crosses/{row.id}">
           <strong>{row.name}</strong>
         </a>
-        "standing" => <StandingBadge standing={row.standing}/>
+        "standing" => <CrossStanding plan={@plan} cross={cross}/>
         "first_day" => "{coverage.shared_dates(@plan, cross)}"
         "slip" => {
           <div class="row slip-cell">

@@ -5,7 +5,7 @@ import ../../share/plan { Plan }
 import ../../src/plans
 import ./advice_card { AdviceCard }
 import ./agenda { Agenda }
-import ./badges { StandingBadge }
+import ./badges { CrossStanding }
 import ./chart { Chart }
 import ./season_layout { Heading, SeasonShell }
 import ./sowing_forms { NewSowingDialog, Proposal }
@@ -109,7 +109,7 @@ view CrossList(plan: Plan, edit chosen_id: Text) {
             }
           >
             <strong>{cross.name()}</strong>
-            <StandingBadge standing={coverage.standing(plan, cross)}/>
+            <CrossStanding plan={plan} cross={cross}/>
             <small>"{cross.breeder} · {coverage.reason(plan, cross)}"</small>
           </button>
           <a

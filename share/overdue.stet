@@ -1,0 +1,91 @@
+// An overdue sowing still counts, since it may only be unmarked. It may also never have gone in, so
+// a standing that depends on one has to say so.
+import ./coverage { is_covered, is_in_flower, standing, verdict }
+import ./plan { Cross, Plan, Sowing }
+
+// It's only planned, and for a day that has passed.
+spec fn is_unmarked(plan: Plan, sowing: Sowing) -> Bool {
+  sowing.stage == :planned and sowing.placement.date < plan.today
+}
+
+fn without_overdue(plan: Plan) -> Plan {
+  claim result == Plan { ..plan, sowings: plan.sowings.filter(it => not is_unmarked(plan, it)) }
+
+  Plan { ..plan, sowings: plan.sowings.filter(it => not it.is_overdue(plan.today)) }
+}
+
+// The overdue sowings to warn of beside a cross's standing. There are none if it would stand the
+// same without them.
+pub fn counted_on(plan: Plan, cross: Cross) -> List<Sowing> {
+  spec shown = standing(plan, cross)
+  spec rest = without_overdue(plan)
+  claim if shown != :passed {
+    result.is_empty()
+      == (cross.made_on is not none or Int(verdict(rest, cross)) >= Int(verdict(plan, cross)))
+  }
+
+  claim result.is_empty() or every sowing: Sowing {
+    result.has(sowing)
+      == (plan.sowings.has(sowing)
+        and cross.has_parent(sowing.variety_id)
+        and is_unmarked(plan, sowing)
+        and (shown == :passed or plan.today.day_number() <= sowing.flowering.last))
+  }
+
+  // Nobody is shown a standing that depends on overdue sowings, and left to think that it doesn't.
+  claim if standing(plan, cross) returns one and standing(rest, cross) returns other {
+    result.is_empty() == (one == other)
+  }
+
+  proof leaving_out(plan, rest, cross)
+  overdue = plan.sowings.filter(it => it.is_overdue(plan.today) and cross.has_parent(it.variety_id))
+  if overdue.is_empty() { return [] }
+  now = standing(plan, cross)
+  if standing(without_overdue(plan), cross) == now { return [] }
+
+  // Days that have passed can rest on a sowing that has finished, which no other standing does.
+  overdue.filter(it => now == :passed or not it.has_finished(plan.today))
+}
+
+// Leaving sowings out never helps a cross, and only its own parents' can hurt it.
+proof fn leaving_out(plan: Plan, rest: Plan, cross: Cross) {
+  require rest == Plan { ..plan, sowings: plan.sowings.filter(it => not is_unmarked(plan, it)) }
+
+  spec has_any = any it in plan.sowings {
+    cross.has_parent(it.variety_id) and is_unmarked(plan, it)
+  }
+
+  spec has_any_left = any it in plan.sowings {
+    cross.has_parent(it.variety_id) and is_unmarked(plan, it) and not it.has_finished(plan.today)
+  }
+
+  claim Int(verdict(rest, cross)) <= Int(verdict(plan, cross))
+  claim if not has_any_left { verdict(rest, cross) == verdict(plan, cross) }
+  claim if standing(plan, cross) == :uncovered or not has_any {
+    standing(rest, cross) == standing(plan, cross)
+  }
+
+  prove every it in rest.sowings { plan.sowings.has(it) }
+  prove every it in plan.sowings { is_unmarked(plan, it) or rest.sowings.has(it) }
+  prove every late: Int {
+    if is_covered(rest, cross, late) { is_covered(plan, cross, late) }
+  }
+
+  prove every late: Int {
+    if not has_any_left and is_covered(plan, cross, late) { is_covered(rest, cross, late) }
+  }
+
+  prove every id: Text {
+    every day: Int {
+      if is_in_flower(rest, id, day) { is_in_flower(plan, id, day) }
+    }
+  }
+
+  prove every id: Text {
+    every day: Int {
+      if not has_any and cross.has_parent(id) and is_in_flower(plan, id, day) {
+        is_in_flower(rest, id, day)
+      }
+    }
+  }
+}
