@@ -59,6 +59,7 @@ The plan:
 - If a cross that isn't made would have a worse verdict with all overdue sowings left out, everyone
   sees a warning beside its standing: on the plan, in the list of crosses and on its own page. It
   gives the row and due date of each of its parents' overdue sowings that hasn't finished flowering.
+  A preview of a change has that warning too, for the standing now and for the one that would follow.
 - A sowing counts in full through its last day in flower. After that it counts for no verdict or
   suggestion, so a safe cross can turn to at risk as its earlier sowings finish.
 - A cross shows "Days passed" once its last shared day is over, unless its breeder marked it as made.

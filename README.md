@@ -41,7 +41,7 @@ From the saved rows to what people read (src/plans.stet and share/):
 - The reason given for a verdict is true of the sowings that haven't finished, to the day, and its sentence is of the verdict's kind. The rest of that sentence, such as its number of days and whether it says early or late, is only tested, and so is writing days as dates.
 - The suggested sowing is on a sowing day that's left, it helps as many crosses as it says, and no other variety or day would help more. The tie-breaks, the order of the other choices, and the first sowing for an empty plan are only tested, against slow models.
 - The slider's answer is the rule for a covered cross, on the sowings that haven't finished in the real plan, with that parent moved. So it never says that a safe cross is lost at a slip within the margin. A slip moves just those sowings of that parent, and shades just the days that they'd then share.
-- A plan that's tried out has each variety in flower on just the days that the extra sowing or removal gives, and a preview has each cross whose standing would differ. Trying out a variety's correction is only tested, and so is which plan each form or slider asks for.
+- A plan that's tried out has each variety in flower on just the days that the extra sowing or removal gives, and a preview has each cross whose standing would differ, with the overdue sowings that either standing counts on. Trying out a variety's correction is only tested, and so is which plan each form or slider asks for.
 
 For a breeder's private note (src/privacy.stet):
 - Writing, changing or deleting it makes no difference to anyone else's plan, seasons, history, name or notes, or to the reply when they save a note. That includes refusals, but not timing. Saving a note changes no other table.

@@ -2,6 +2,7 @@
 import ./coverage { Standing, is_covered, is_in_flower, is_left_in_flower }
 import ./details { Placement, PlanDate, VarietyDetails }
 import ./flowering { Period, has_day }
+import ./overdue
 import ./plan { Cross, Plan, Sowing, Variety }
 
 // The variety's sowings that haven't finished flower that many days late, or early if it's
@@ -90,7 +91,8 @@ pub fn without(take plan: Plan, sowing_id: Str) -> Plan {
   plan
 }
 
-// There's one more sowing, which has no id. Its row makes no difference to any cross.
+// There's one more sowing, which has no id. Its row makes no difference to any cross. On a day that
+// has passed it could only be recorded as sown, so it's never overdue.
 pub fn with_sowing(take plan: Plan, variety: Variety, date: PlanDate) -> Plan {
   spec first = date.day_number() + variety.details.days_to_flowering
   claim result == Plan { ..old plan, sowings: result.sowings }
@@ -107,28 +109,41 @@ pub fn with_sowing(take plan: Plan, variety: Variety, date: PlanDate) -> Plan {
     variety_id: variety.id,
     variety_name: variety.details.name,
     placement: Placement { row: 1, date },
-    stage: :planned,
+    stage: if date < plan.today { :sown } else { :planned },
     flowering: flowering.period(variety.details, date.day_number()),
   })
 
   plan
 }
 
-pub data Change { cross: Cross, from: Standing, to: Standing }
+// Each standing comes with the overdue sowings that it counts on.
+pub data Change {
+  cross: Cross,
+  from: Standing,
+  to: Standing,
+  from_overdue: List<Sowing>,
+  to_overdue: List<Sowing>,
+}
 
 // The crosses that stand differently under the other plan.
 pub fn changes(plan: Plan, other: Plan) -> List<Change> {
   // No change of standing goes unmentioned. A cross can lose shared days and keep its standing.
   claim every cross in plan.crosses {
     (from, to) = (coverage.standing(plan, cross), coverage.standing(other, cross))
-    result.has(Change { cross, from, to }) == (from != to)
+    (any it in result { it.cross == cross and it.from == from and it.to == to }) == (from != to)
   }
 
-  all = plan.crosses.map(cross => Change {
+  claim every it in result {
+    it.from_overdue == overdue.counted_on(plan, it.cross)
+      and it.to_overdue == overdue.counted_on(other, it.cross)
+  }
+
+  changed = plan.crosses.filter(it => coverage.standing(plan, it) != coverage.standing(other, it))
+  changed.map(cross => Change {
     cross,
     from: coverage.standing(plan, cross),
     to: coverage.standing(other, cross),
+    from_overdue: overdue.counted_on(plan, cross),
+    to_overdue: overdue.counted_on(other, cross),
   })
-
-  all.filter(change => change.from != change.to)
 }

@@ -73,6 +73,31 @@ test "there's a warning only if the cross would be worse off without the overdue
   })
 }
 
+test "a preview says which of its two standings counts on an overdue row" {
+  play(() => {
+    farm = nursery()
+    _ = (farm.cross(farm.ana, "IR64", "N22"), farm.sow("IR64", 1, "03-01"))
+    move_clock(day * 11)
+    tab = farm.open(farm.mila)
+    expect tab.texts(css(".advice :is(.badge, .overdue)")) == [
+      "Not covered",
+      "Safe",
+      "Would count on row 1, which was due on Mar 1. It isn't marked as sown.",
+    ]
+    tab.click("Plan this sowing…")
+    tab.click("Add to the plan")
+    tab.click("Row 2, N22, flowers May 25–31")
+    expect tab.texts(css(".dependents :is(.badge, .overdue)")) == ["Safe", "Not covered", on_row_1]
+
+    // Once it's marked as sown, on whichever day, it won't be overdue.
+    tab.click("Close")
+    tab.click("Open row 1")
+    tab.click("Mark as sown…")
+    tab.type("Sown on", "2027-03-06")
+    expect tab.texts(css(".forecast :is(.badge, .overdue)")) == ["Safe", "At risk", on_row_1]
+  })
+}
+
 // The varieties are IR64, N22 and Azucena, and each is sown so that it starts to flower that many
 // days after May 25. Azucena is no parent of the cross.
 type Kind = Int where 0 <= it <= 2

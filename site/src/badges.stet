@@ -1,9 +1,11 @@
 // The small labels that say where something stands.
+import icons { Icon }
 import time { Date }
 import ../../share/calendar
 import ../../share/coverage { Standing }
 import ../../share/overdue
 import ../../share/plan { Cross, Plan, Sowing }
+import ../../share/what_if { Change }
 
 pub view StageBadge(sowing: Sowing, today: Date) {
   match sowing.stage {
@@ -23,7 +25,8 @@ table tone(standing: Standing) -> Literal {
   :made      => "hue-2"
 }
 
-pub view StandingBadge(standing: Standing) {
+// This is private, so that no screen can draw a standing without its warning.
+view StandingBadge(standing: Standing) {
   <span class="badge {tone(standing)}">{standing.label}</span>
 }
 
@@ -31,6 +34,17 @@ pub view StandingBadge(standing: Standing) {
 pub view CrossStanding(plan: Plan, cross: Cross) {
   <StandingBadge standing={coverage.standing(plan, cross)}/>
   <OverdueWarning lead="Counts on" sowings={overdue.counted_on(plan, cross)}/>
+}
+
+pub view ChangedStanding(change: Change) {
+  <span class="verdicts">
+    <StandingBadge standing={change.from}/>
+    <Icon name={icons.arrow_right}/>
+    <span class="sr-only">" becomes "</span>
+    <StandingBadge standing={change.to}/>
+  </span>
+  <OverdueWarning lead="Counts on" sowings={change.from_overdue}/>
+  <OverdueWarning lead="Would count on" sowings={change.to_overdue}/>
 }
 
 view OverdueWarning(lead: Str, sowings: [Sowing]) {

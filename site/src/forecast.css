@@ -3,5 +3,3 @@
 .changes { display: grid; gap: .4rem; margin: 0; padding: 0; list-style: none }
 .changes li { display: flex; flex-wrap: wrap; gap: .1rem .5rem; justify-content: space-between; align-items: center; margin: 0 }
 .changes small { display: inline; color: var(--muted-foreground) }
-.verdicts { display: inline-flex; gap: .25rem; align-items: center; margin-inline-start: auto }
-.verdicts :global(svg) { width: .85rem; color: var(--muted-foreground) }

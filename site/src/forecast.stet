@@ -1,11 +1,10 @@
 // What a change to the plan would do, shown before it's made.
-import icons { Icon }
 import ../../share/calendar
 import ../../share/details { PlanDate }
 import ../../share/flowering
 import ../../share/plan { Plan }
 import ../../share/what_if { Change }
-import ./badges { StandingBadge }
+import ./badges { ChangedStanding }
 
 // What would come of sowing that variety on that date, in place of the sowing `replaces`.
 pub view Forecast(plan: Plan, variety_id: Str, date: PlanDate?, replaces: Str = "") {
@@ -34,12 +33,7 @@ pub view ChangeList(changes: [Change]) {
     for change in changes key change.cross.id {
       <li>
         <span class="cross">{change.cross.name()} <small>" {change.cross.breeder}"</small></span>
-        <span class="verdicts">
-          <StandingBadge standing={change.from}/>
-          <Icon name={icons.arrow_right}/>
-          <span class="sr-only">" becomes "</span>
-          <StandingBadge standing={change.to}/>
-        </span>
+        <ChangedStanding change={change}/>
       </li>
     }
   </ul>
