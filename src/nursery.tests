@@ -1,5 +1,5 @@
 // The nursery that most scenes begin with. They start on March 1, 2027.
-import calls { Seen }
+import calls { Edit, Seen }
 import test_tabs { BrowserTab }
 import server/scenarios { TestClient }
 import ../share/calendar { on }
@@ -80,6 +80,12 @@ pub fn Nursery.pair_up(self, n22_date: Str = "03-16") -> (Text, Text) {
 // Has Mila mark a sowing as sown on the day that was planned.
 pub fn Nursery.mark_sown(self, id: Str) {
   @mila.send(Server.sowings.mark_sown(@seen(id), @sowing(id).placement.date))
+}
+
+// Changes a variety, from a screen that's up to date.
+pub fn Nursery.change(self, person: TestClient, name: Str, to: VarietyDetails) {
+  variety = @plan().variety(@variety(name)) else panic("not listed")
+  _ = person.send(Server.varieties.update(variety.id, Edit.of(variety.details, to)))
 }
 
 // How many milliseconds one of several racing calls waits before it's sent. A call takes about

@@ -1,8 +1,12 @@
 import test_tabs { css }
 import server/scenarios { anonymous }
+import ./account { signed_in }
+import ./claims
+import ./history
 import ./main { play }
 import ./nursery { figures, nursery }
 import ./seasons { dry_season }
+import ./sowings
 
 with scenarios, test_tabs
 
@@ -93,6 +97,72 @@ test "only whoever entered a variety, or a manager, can change it" {
     // Ana's screen is now out of date.
     expect farm.ana.send(Server.varieties.update(ir64, Edit.of(saved, figures("IR64", 80)))) fails _
     expect farm.plan().varieties[1].details == figures("IR64", 88)
+  })
+}
+
+test "nobody renames a variety under another's claim, and only a manager changes its days" {
+  play(() => {
+    farm = nursery()
+    (id, _) = farm.pair_up()
+    farm.ben.send(Server.claims.add(farm.seen(id)))
+    lines = farm.ben.send(Server.history.list(farm.id, none))
+    for person in [copy farm.ana, copy farm.mila, signed_in("admin")] {
+      for renamed in [figures("Swarna", 85), figures("Swarna", 90), figures("IR6-4", 85)] {
+        expect farm.change(person, "IR64", renamed) fails e
+          and e.message
+            == "IR64 can't be renamed while it's claimed by Ben. Ask them to release it, or add a new variety."
+      }
+    }
+
+    for corrected in [figures("IR64", 130), figures("IR 64", 85, flowering_days: 6)] {
+      expect farm.change(farm.ana, "IR64", corrected) fails e
+        and e.message
+          == "IR64 is claimed by Ben, so its days can't be changed. Ask the nursery manager to correct them."
+    }
+
+    expect farm.plan().varieties[1].details == figures("IR64", 85)
+    expect farm.ben.send(Server.history.list(farm.id, none)) == lines
+    farm.change(farm.ana, "IR64", figures("IR 64", 85))
+    farm.change(each(copy farm.mila, signed_in("admin")), "IR 64", figures("ir64", 90))
+    expect farm.plan().varieties[1].details == figures("ir64", 90)
+  })
+}
+
+test "the form names each other claimant once, and keeps what was typed" {
+  play(() => {
+    farm = nursery()
+    (first, second) = (farm.sow("IR64", 1, "03-01"), farm.sow("IR64", 2, "03-08"))
+    for person in [copy farm.ben, copy farm.ana] {
+      person.send(Server.claims.add(farm.seen(first)))
+    }
+
+    for person in [copy farm.mila, copy farm.ben] {
+      person.send(Server.claims.add(farm.seen(second)))
+    }
+
+    tab = farm.open(farm.ana, "/varieties")
+    tab.click("Edit IR64")
+    (field, typed) = each(("Name", "Swarna"), ("Days to flowering", "130"))
+    tab.type(field, typed)
+    tab.click("Save")
+    expect tab.screen().contains("claimed by Ben and Mila") and tab.value(field) == typed
+  })
+}
+
+test "her own claim doesn't stop a breeder from changing her variety, and nor does a lost row's" {
+  play(() => {
+    farm = nursery()
+    (id, n22) = farm.pair_up()
+    farm.ana.send(Server.claims.add(farm.seen(id)))
+    farm.ben.send(Server.claims.add(farm.seen(n22)))
+    if each(false, true) {
+      farm.ben.send(Server.claims.add(farm.seen(id)))
+      farm.mark_sown(id)
+      farm.mila.send(Server.sowings.mark_lost(farm.seen(id)))
+    }
+
+    farm.change(farm.ana, "IR64", figures("Swarna", 130))
+    expect farm.plan().varieties[2].details == figures("Swarna", 130)
   })
 }
 
