@@ -109,6 +109,12 @@ pub State is saved_state.Stored {
     kept_claimed = tx.keeps_rule("what's claimed stays put", claimed_stays_put(before, after))
     proved require kept_claimed
 
+    kept_claimed_varieties = tx.keeps_rule(
+      "under another's claim, a variety keeps its name, and only a manager changes its days",
+      claimed_varieties_stay(before, after, tx.user_id, is_manager),
+    )
+    proved require kept_claimed_varieties
+
     own_requests = requests.all_changes(before.requests, (_, _, request) => {
       request is none or request?.manager_id == tx.user_id
     })
@@ -203,6 +209,20 @@ fn claimed_stays_put(before: State, after: State) -> Bool {
     was = old_sowing else return true
     if before.claims.count_under(id) == 0 { return true }
     new_sowing is some(now) and now.placement == was.placement and now.variety_id == was.variety_id
+  })
+}
+
+fn claimed_varieties_stay(before: State, after: State, user_id: Str, is_manager: Bool) -> Bool {
+  after.varieties.all_changes(before.varieties, (id, old_variety, new_variety) => {
+    (some(was), some(now)) = (old_variety?.details, new_variety?.details) else return true
+    same_days =
+      now.days_to_flowering == was.days_to_flowering and now.flowering_days == was.flowering_days
+    if name_key(now.name) == name_key(was.name) and (same_days or is_manager) { return true }
+    its_sowings = before.sowings.all_with_key(it => it.variety, id).to_list()
+    its_sowings.all(((sowing_id, sowing)) => {
+      sowing.stage == :lost
+        or before.claims.all().under(sowing_id).keys().all(key => key.1 == user_id)
+    })
   })
 }
 

@@ -251,6 +251,17 @@ test "what's claimed stays put" {
   expect refusal("mila", db => db.sowings.put("claimed", sowing(3, "03-01", :sown))) == ""
 }
 
+test "under another's claim, a variety keeps its name, and only a manager changes its days" {
+  ir64 = variety("IR64")
+  expect refusal(each("ana", "mila", "noli"), db => db.varieties.put("IR64", variety("Pokkali")))
+    .contains("keeps its name")
+  briefer = Variety { ..ir64, details: VarietyDetails { ..ir64.details, flowering_days: 5 } }
+  expect refusal("ana", db => db.varieties.put("IR64", each(variety("IR64", 90), briefer)))
+    .contains("changes its days")
+  expect refusal("ana", db => db.varieties.put("IR64", variety("IR 64"))) == ""
+  expect refusal("ana", db => db.varieties.put("Dular", variety("Pokkali", 90))) == ""
+}
+
 test "only its breeder enters or changes a cross" {
   (other, anas) = (each("ben", "mila"), cross("ana", "Dular"))
   expect refusal("ana", db => db.crosses.put("new", anas)) == ""
