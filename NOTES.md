@@ -1,10 +1,6 @@
 # Notes
 
 ## Open questions
-- **Should a claim, or being sown, also freeze a sowing's variety?** It doesn't today. Days to
-  flowering are an estimate, and correcting them moves no seed. But whoever entered a variety can
-  change its days by any amount, and even its name, under another breeder's claim. That can uncover
-  a cross, and the claimant gets only a line in the history. It could wait for the claimants instead.
 - **Should "Days passed" carry the overdue warning?** Its verdict can't get worse, so the rule for
   the warning leaves it out. But without an overdue sowing it may read "Not covered", and no standing
   may depend on one in silence. So it does then, and names the finished sowings too.
@@ -33,6 +29,9 @@ The plan:
 - The slider never says that a safe cross is lost at a slip within the season's margin.
 - A sowing that has been claimed keeps its row and its date, and can't be removed, until every
   claimant has released it.
+- While I claim a living sowing, nobody else makes it another variety. They can't rename its
+  variety, not even a manager or an admin, and only those two can change its days to flowering or
+  its days in flower.
 - Once a sowing is marked as sown, its date and its row are fixed, and it's never removed or put
   back to planned. If its plants die it can be marked as lost, and then covers no cross.
 - Only a sown sowing can be lost, and only a living one can be claimed.
@@ -82,6 +81,8 @@ The plan:
 - Names of varieties that differ only in case, spaces, dashes or invisible marks are the same
   variety, except that any run of spaces and dashes between two digits counts as one break. So
   IR8-1-12, IR8-11-2 and IR8-112 are three varieties, and "ir 8 1 12" is the first.
+- A claimed variety can still be respelled, so long as that counts as the same name. A refused change
+  names the other claimants, says what to do, and saves no part of itself.
 - There's no cap on varieties or crosses.
 - A breeder enters each cross once. The reciprocal is another cross, and so is another breeder's.
 - Withdrawing a cross deletes its note, but doesn't release its breeder's claims.

@@ -18,6 +18,7 @@ Each proof is about calls that return, and trusts Stet's store and its sign-in.
 
 For every mutation, including any that's added later (src/rules.stet):
 - A claimed sowing keeps its date, its row and its variety, and isn't removed. Only its claimant makes or releases a claim, and only a living sowing can be claimed.
+- While someone else has claimed a living sowing of a variety, nobody renames that variety, and only a manager or an admin changes its days. Which spellings count as the same name is only tested.
 - A sown sowing never changes or goes, except to be marked as lost, and only a sown one can be lost.
 - Nothing is marked as sown before its date in the Philippines, or planned for a day that has passed there.
 - A sowing stays within its season's rows and days. A season is never deleted, and a variety isn't while a cross or a sowing uses it.
@@ -29,8 +30,9 @@ For every mutation, including any that's added later (src/rules.stet):
 
 These are checked again at each save. On rows that another release saved, a start checks only how they agree with one another.
 
-That a fair request goes through (src/claims.stet and src/sowings.stet):
+That a fair request goes through (src/claims.stet, src/sowings.stet and src/access.stet):
 - A breeder can claim a living sowing that's still as they saw it, and release their claim. Once nobody holds a planned sowing, a manager can move it to any free row on a sowing day that's left. Each of these is then saved as asked.
+- Claims stand in the way of no change to a variety but those above.
 - That the right people can reach these mutations, and that the others accept what they should, are only tested.
 
 From the saved rows to what people read (src/plans.stet and share/):

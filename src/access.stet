@@ -3,7 +3,8 @@
 import calls
 import server/backend { User }
 import server/private_rows
-import ../share/details { NoteText }
+import ../share/details { NoteText, VarietyDetails }
+import ../share/words
 import ./account
 import ./roles { Role }
 import ./state { Cross, MoveRequest, Season, Sowing, State, Variety }
@@ -49,6 +50,37 @@ pub fn variety_to_change(db: State, user: User, id: Str) -> Variety {
   }
 
   saved
+}
+
+// Refuses a change that would make another breeder's claimed row into something else. A manager
+// can still correct the days, which are only an estimate.
+pub fn check_claims_allow(db: State, user: User, id: Str, was: VarietyDetails, now: VarietyDetails) {
+  // The rules would hold if every change were refused, so this also says when one is let through.
+  spec same_days =
+    now.days_to_flowering == was.days_to_flowering and now.flowering_days == was.flowering_days
+  claim succeeds
+    == (living_claims(db, id).all(key => key.1 == user.id)
+      or (state.name_key(now.name) == state.name_key(was.name) and (same_days or is_manager(user))))
+
+  is_renamed = state.name_key(now.name) != state.name_key(was.name)
+  if not is_renamed and (is_manager(user) or VarietyDetails { ..now, name: was.name } == was) {
+    return
+  }
+
+  others = living_claims(db, id).filter(key => key.1 != user.id)
+  if others.is_empty() { return }
+  ids = Set.of(others.map(key => copy key.1)).into_list()
+  names = words.list(ids.map(it => account.name_of(db, it)).sorted())
+  if is_renamed {
+    advice = "Ask them to release it, or add a new variety."
+    fail calls.invalid(
+      "{was.name} can't be renamed while it's claimed by {names}. {advice}",
+      field: "name",
+    )
+  }
+
+  advice = "Ask the nursery manager to correct them."
+  fail calls.invalid("{was.name} is claimed by {names}, so its days can't be changed. {advice}")
 }
 
 // ## Crosses
@@ -107,6 +139,39 @@ pub fn sowing(db: State, id: Str) -> Sowing {
 pub fn claimants(db: State, sowing_id: Str) -> List<Text> {
   claims = db.claims.all().under(sowing_id).to_list()
   claims.sorted_by(((_, made)) => made.made_at.ms()).map(((key, _)) => copy key.1)
+}
+
+// The key of each claim on a living sowing of that variety.
+pub fn living_claims(db: State, variety_id: Str) -> List<(Text, Text)> {
+  claim every key: (Text, Text) {
+    result.has(key)
+      == (db.claims.row(key) is not none
+        and db.sowings.row(key.0) is some(saved)
+        and saved.variety_id == variety_id
+        and saved.stage != :lost)
+  }
+
+  its_sowings = db.sowings.all_with_key(it => it.variety, variety_id).to_list()
+  var found = List<(Text, Text)>()
+  for i, (id, saved) in its_sowings {
+    invariant every key: (Text, Text) {
+      found.has(key)
+        == (db.claims.row(key) is not none
+          and any done in its_sowings[..i] { done.0 == key.0 and done.1.stage != :lost })
+    }
+
+    if saved.stage != :lost { found.append(claims_on(db, id)) }
+  }
+
+  found
+}
+
+fn claims_on(db: State, sowing_id: Str) -> List<(Text, Text)> {
+  claim every key: (Text, Text) {
+    result.has(key) == (key.0 == sowing_id and db.claims.row(key) is not none)
+  }
+
+  db.claims.all().under(sowing_id).keys()
 }
 
 pub fn request(db: State, sowing_id: Str) -> MoveRequest? { db.requests.get(sowing_id) }

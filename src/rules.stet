@@ -217,13 +217,29 @@ fn claimed_varieties_stay(before: State, after: State, user_id: Str, is_manager:
     (some(was), some(now)) = (old_variety?.details, new_variety?.details) else return true
     same_days =
       now.days_to_flowering == was.days_to_flowering and now.flowering_days == was.flowering_days
-    if name_key(now.name) == name_key(was.name) and (same_days or is_manager) { return true }
-    its_sowings = before.sowings.all_with_key(it => it.variety, id).to_list()
-    its_sowings.all(((sowing_id, sowing)) => {
-      sowing.stage == :lost
-        or before.claims.all().under(sowing_id).keys().all(key => key.1 == user_id)
-    })
+    (name_key(now.name) == name_key(was.name) and (same_days or is_manager))
+      or before.all_living_claims(id, key => key.1 == user_id)
   })
+}
+
+// The mutations find these claims in their own way, so that one slip can't change both.
+fn State.all_living_claims(self, variety_id: Str, holds: pure fn((Text, Text)) -> Bool) -> Bool {
+  claim result or any key: (Text, Text) {
+    @claims.row(key) is not none
+      and @sowings.row(key.0) is some(sowing)
+      and sowing.variety_id == variety_id
+      and sowing.stage != :lost
+      and not holds(key)
+  }
+
+  for (id, sowing) in @sowings.all_with_key(it => it.variety, variety_id).to_list() {
+    if sowing.stage == :lost { continue }
+    for key in @claims.keys_in(:under(id)) {
+      if not holds(key) { return false }
+    }
+  }
+
+  true
 }
 
 fn requests_end(before: State, after: State) -> Bool {

@@ -31,6 +31,7 @@ export mutation update(
   saved = access.variety_to_change(db, user, id)
   details = change.over(saved.details)
   if details == saved.details { return details }
+  access.check_claims_allow(db, user, id, saved.details, details)
   check_name_is_free(db, saved.season_id, details.name, id)
   db.varieties.put(id, Variety { ..saved, details })
   text: Text = "changed {describe(saved.details)} to {describe(details)}"
