@@ -11,7 +11,19 @@ pub State is saved_state.Stored {
   // How rows may change, and who may change them.
   fn rules(before: State, after: State, edit tx: saved_state.Tx) {
     // A new table won't compile until it's listed here, as a reminder to give it rules.
-    State { names, seasons, varieties, crosses, notes, sowings, claims, requests, history } = after
+    State {
+      names,
+      seasons,
+      varieties,
+      crosses,
+      notes,
+      sowings,
+      claims,
+      notices,
+      requests,
+      history,
+    } = after
+
     is_manager = tx.role >= Role.manager.rank()
 
     only_own_name = names.all_changes(before.names, (id, _, _) => id == tx.user_id)
@@ -115,6 +127,26 @@ pub State is saved_state.Stored {
     )
     proved require kept_claimed_varieties
 
+    kept_told = tx.keeps_rule(
+      "a claimant is told when someone else changes their row's flowering dates",
+      claimants_are_told(before, after, tx.user_id),
+    )
+    proved require kept_told
+
+    true_notices = notices.all_changes(before.notices, (key, old_notice, new_notice) => {
+      now = flowering_of(after, key.0)
+      match (old_notice, new_notice) {
+        (none, some(added)) => added.was == flowering_of(before, key.0) and added.was != now
+        (some(ended), none) =>
+          key.1 == tx.user_id or sowings.get(key.0)?.stage == :lost or ended.was == now
+        else => false
+      }
+    })
+
+    kept_notices =
+      tx.keeps_rule("a notice is true, and stays until it's dismissed or moot", true_notices)
+    proved require kept_notices
+
     own_requests = requests.all_changes(before.requests, (_, _, request) => {
       request is none or request?.manager_id == tx.user_id
     })
@@ -169,6 +201,12 @@ pub State is saved_state.Stored {
     kept_claims = checks.keeps_rule("a claim's sowing exists", claimed_sowings_exist(before, after))
     proved require kept_claims
 
+    kept_notices = checks.keeps_rule(
+      "a notice is for a claim on a living sowing",
+      notices_are_held(before, after),
+    )
+    proved require kept_notices
+
     kept_requests =
       checks.keeps_rule("a request is for a planned sowing", requests_are_open(before, after))
     proved require kept_requests
@@ -220,6 +258,32 @@ fn claimed_varieties_stay(before: State, after: State, user_id: Str, is_manager:
     (name_key(now.name) == name_key(was.name) and (same_days or is_manager))
       or before.all_living_claims(id, key => key.1 == user_id)
   })
+}
+
+// When a variety changes, each claimant has a notice exactly if their row no longer flowers on the
+// days that they knew. Whoever made the change knows the new ones, unless they have a notice open.
+fn claimants_are_told(before: State, after: State, user_id: Str) -> Bool {
+  after.varieties.all_changes(before.varieties, (id, old_variety, new_variety) => {
+    if old_variety is none or new_variety is none { return true }
+    after.all_living_claims(id, key => {
+      (was, now) = (flowering_of(before, key.0), flowering_of(after, key.0))
+      known = if before.notices.get(key) is some(open) {
+        some(open.was)
+      } else if key.1 == user_id {
+        now
+      } else {
+        was
+      }
+
+      after.notices.get(key)?.was == if known == now { none } else { known }
+    })
+  })
+}
+
+fn flowering_of(db: State, sowing_id: Str) -> Period? {
+  sowing = try db.sowings.get(sowing_id)
+  variety = try db.varieties.get(sowing.variety_id)
+  flowering.period(variety.details, sowing.placement.date.day_number())
 }
 
 // The mutations find these claims in their own way, so that one slip can't change both.
@@ -275,7 +339,7 @@ pub spec fn State.has_original_of(self, added: Variety) -> Bool {
   }
 }
 
-// Notes are private, and names belong to no season, so neither is part of a plan.
+// Notes and notices are one person's, and names belong to no season, so none is part of a plan.
 fn changes_are_recorded(before: State, after: State) -> Bool {
   after.seasons.all_changes(before.seasons, (id, _, _) => has_new_line(before, after, id))
     and after.varieties.all_changes(before.varieties, (_, was, now) => {
@@ -360,6 +424,18 @@ fn claimed_sowings_exist(before: State, after: State) -> Bool {
   )
     and after.sowings.all_changes(before.sowings, (id, _, saved) => {
       saved is not none or after.claims.count_under(id) == 0
+    })
+}
+
+fn notices_are_held(before: State, after: State) -> Bool {
+  after.notices.all_changes(before.notices, (key, _, notice) => {
+    notice is none or (after.claims.has(key) and after.sowings.get(key.0)?.stage != :lost)
+  })
+    and after.claims.all_changes(before.claims, (key, _, made) => {
+      made is not none or not after.notices.has(key)
+    })
+    and after.sowings.all_changes(before.sowings, (id, _, saved) => {
+      saved?.stage != :lost or after.notices.count_under(id) == 0
     })
 }
 

@@ -10,6 +10,7 @@ import server/saved_state
 import server/store
 import ../share/calendar
 import ../share/details { NoteText, Placement, PlanDate, SeasonDetails, Stage, VarietyDetails }
+import ../share/flowering { Period }
 import ./roles { Role }
 
 pub type UserName = Text
@@ -103,6 +104,10 @@ pub SowingIndexes is store.Indexes<Text, Sowing> {
 
 pub data Claim { made_at: Moment }
 
+// Someone else has changed when a claimed sowing flowers. `was` is from before the first such
+// change.
+pub data Notice { was: Period }
+
 // A manager would like to move a claimed sowing to this date.
 pub data MoveRequest { date: PlanDate, manager_id: Text }
 
@@ -117,9 +122,10 @@ pub type State {
   pub crosses: store.Table<Text, Cross, store.InMemory, CrossIndexes> = store.Table(),
   pub notes: store.Table<(Text, Text), Private<Note>> = store.Table(),  // By breeder, then cross.
   pub sowings: store.Table<Text, Sowing, store.InMemory, SowingIndexes> = store.Table(),
-  pub claims: store.Table<(Text, Text), Claim> = store.Table(),   // By sowing, and then claimant.
-  pub requests: store.Table<Text, MoveRequest> = store.Table(),   // By sowing.
-  pub history: store.Table<(Text, Text), Event> = store.Table(),  // By season, and then in order.
+  pub claims: store.Table<(Text, Text), Claim> = store.Table(),    // By sowing, and then claimant.
+  pub notices: store.Table<(Text, Text), Notice> = store.Table(),  // Under its claim's key.
+  pub requests: store.Table<Text, MoveRequest> = store.Table(),    // By sowing.
+  pub history: store.Table<(Text, Text), Event> = store.Table(),   // By season, and then in order.
 }
 
 pub State is store.Tables

@@ -28,6 +28,12 @@ const made = Claim { made_at: Moment.epoch() }
 
 fn asked_by(manager_id: Str) -> MoveRequest { MoveRequest { date: on("2027-03-09"), manager_id } }
 
+// A sowing of that date was to flower after that many days.
+fn notice(date: Str, days_to_flowering: Int) -> Notice {
+  details = variety("IR64", days_to_flowering).details
+  Notice { was: flowering.period(details, at(1, date).date.day_number()) }
+}
+
 fn dry_season() -> State {
   var db = State {}
   db.names.insert("cy", "Cy")
@@ -45,6 +51,7 @@ fn dry_season() -> State {
   db.claims.insert(("claimed", "ana"), made)
   db.claims.insert(("sown", "mila"), made)
   db.claims.insert(("lost", "ana"), made)
+  db.notices.insert(("sown", "mila"), notice("02-25", 80))
   db.requests.insert("asked", asked_by("mila"))
   db.history.insert(("dry", "1"), Event { at: Moment.epoch(), user_id: "ana", text: "claimed" })
   db
@@ -133,11 +140,16 @@ test "only a manager changes a sowing" {
   expect refusal("ana", db => db.requests.remove("asked")).contains("only a manager")
 }
 
+fn lose_sown_row(edit db: State) {
+  db.sowings.put("sown", sowing(2, "02-25", :lost))
+  db.notices.remove(("sown", "mila"))
+}
+
 test "what's sown is fixed" {
   changed = each(sowing(2, "02-26", :sown), sowing(4, "02-25", :sown), sowing(2, "02-25"))
   expect refusal("mila", db => db.sowings.put("sown", changed)).contains("is fixed")
   expect refusal("mila", db => db.sowings.remove("sown")).contains("is fixed")
-  expect refusal("mila", db => db.sowings.put("sown", sowing(2, "02-25", :lost))) == ""
+  expect refusal("mila", db => lose_sown_row(edit db)) == ""
   expect refusal("mila", db => db.sowings.put("sown", sowing(2, "02-26", :lost)))
     .contains("is fixed")
 }
@@ -262,6 +274,53 @@ test "under another's claim, a variety keeps its name, and only a manager change
   expect refusal("ana", db => db.varieties.put("Dular", variety("Pokkali", 90))) == ""
 }
 
+// Ana has claimed a row of IR64, and Mila another, for which she has a notice from when it took 80
+// days. This changes it from 85, and gives Ana a notice that it took `told`.
+fn correct(edit db: State, days_to_flowering: Int, told: Int?) {
+  db.varieties.put("IR64", variety("IR64", days_to_flowering))
+  if told is some(days) { db.notices.put(("claimed", "ana"), notice("03-01", days)) }
+}
+
+test "a claimant is told when someone else changes their row's flowering dates" {
+  manager = each("mila", "noli")
+  expect refusal(manager, db => correct(edit db, 90, told: 85)) == ""
+  expect refusal(manager, db => correct(edit db, 90, told: each(none, some(84))))
+    .contains("is told")
+
+  // Mila's notice has to go when her dates are back, and only then.
+  expect refusal(manager, db => correct(edit db, 80, told: 85)).contains("is told")
+  for (days, expected) in [(80, true), (90, false)] {
+    broken = refusal(manager, db => {
+      correct(edit db, days, told: 85)
+      db.notices.remove(("sown", "mila"))
+    })
+
+    expect if expected { broken == "" } else { broken.contains("is told") }
+  }
+}
+
+test "a notice is true, and stays until it's dismissed or moot" {
+  milas = ("sown", "mila")
+  expect refusal("mila", lines_in: [], db => db.notices.remove(milas)) == ""
+  expect refusal(each("ana", "noli"), db => db.notices.remove(milas)).contains("a notice is true")
+  expect refusal("noli", db => lose_sown_row(edit db)) == ""
+  expect refusal("mila", db => db.notices.put(milas, notice("02-25", 81)))
+    .contains("a notice is true")
+  expect refusal("mila", db => db.notices.put(("claimed", "ana"), notice("03-01", each(80, 85))))
+    .contains("a notice is true")
+}
+
+test "a notice is for a claim on a living sowing" {
+  expect refusal("mila", db => db.claims.remove(("sown", "mila"))).contains("a notice is for")
+  expect refusal("mila", db => db.sowings.put("sown", sowing(2, "02-25", :lost)))
+    .contains("a notice is for")
+  (id, date) = each(("planned", "03-01"), ("lost", "02-21"))
+  expect refusal("mila", db => {
+    correct(edit db, 90, told: 85)
+    db.notices.put((id, "ana"), notice(date, 85))
+  }).contains("a notice is for")
+}
+
 test "only its breeder enters or changes a cross" {
   (other, anas) = (each("ben", "mila"), cross("ana", "Dular"))
   expect refusal("ana", db => db.crosses.put("new", anas)) == ""
@@ -329,7 +388,10 @@ fn take_step(edit db: State, step: Step) {
     :move => db.sowings.put("planned", sowing(1, "03-09"))
     :remove => db.sowings.remove("planned")
     :hold => db.claims.put(("planned", "mila"), made)
-    :release => db.claims.remove(("sown", "mila"))
+    :release => {
+      db.claims.remove(("sown", "mila"))
+      db.notices.remove(("sown", "mila"))
+    }
     :ask => db.requests.put("claimed", asked_by("mila"))
     :relent => db.requests.remove("asked")
   }
