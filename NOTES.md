@@ -32,6 +32,7 @@ The plan:
 - While I claim a living sowing, nobody else makes it another variety. They can't rename its
   variety, not even a manager or an admin, and only those two can change its days to flowering or
   its days in flower.
+- While I claim a living sowing, nobody else changes its flowering dates without my being told.
 - Once a sowing is marked as sown, its date and its row are fixed, and it's never removed or put
   back to planned. If its plants die it can be marked as lost, and then covers no cross.
 - Only a sown sowing can be lost, and only a living one can be claimed.
@@ -83,6 +84,13 @@ The plan:
   IR8-1-12, IR8-11-2 and IR8-112 are three varieties, and "ir 8 1 12" is the first.
 - A claimed variety can still be respelled, so long as that counts as the same name. A refused change
   names the other claimants, says what to do, and saves no part of itself.
+- When a variety's days change, each claimant but the person who changed them gets a notice above
+  the plan for each living row of it that they've claimed, with its flowering dates before and now.
+  Only they see it, and it stays until they dismiss it or release the row, or the row is lost.
+- After several changes there's one notice, with the dates from before the first. It goes if the
+  dates are back as they were. A claimant's own change follows those two rules if they have one open.
+- Dismissing a notice keeps the claim, and adds no line to the history. If the dates have changed
+  again since the notice was drawn, it's refused once, so that the new ones are read.
 - There's no cap on varieties or crosses.
 - A breeder enters each cross once. The reciprocal is another cross, and so is another breeder's.
 - Withdrawing a cross deletes its note, but doesn't release its breeder's claims.

@@ -19,6 +19,7 @@ Each proof is about calls that return, and trusts Stet's store and its sign-in.
 For every mutation, including any that's added later (src/rules.stet):
 - A claimed sowing keeps its date, its row and its variety, and isn't removed. Only its claimant makes or releases a claim, and only a living sowing can be claimed.
 - While someone else has claimed a living sowing of a variety, nobody renames that variety, and only a manager or an admin changes its days. Which spellings count as the same name is only tested.
+- When someone changes a claimed, living row's flowering dates, each of its other claimants is left with one notice of the dates that they last knew, unless the row is back on those. A notice is never altered, and only its claimant can end it while the row lives and the dates differ. It goes when the row is released or lost.
 - A sown sowing never changes or goes, except to be marked as lost, and only a sown one can be lost.
 - Nothing is marked as sown before its date in the Philippines, or planned for a day that has passed there.
 - A sowing stays within its season's rows and days. A season is never deleted, and a variety isn't while a cross or a sowing uses it.
@@ -33,10 +34,11 @@ These are checked again at each save. On rows that another release saved, a star
 That a fair request goes through (src/claims.stet, src/sowings.stet and src/access.stet):
 - A breeder can claim a living sowing that's still as they saw it, and release their claim. Once nobody holds a planned sowing, a manager can move it to any free row on a sowing day that's left. Each of these is then saved as asked.
 - Claims stand in the way of no change to a variety but those above.
+- Dismissing a notice keeps every claim, and only works for the row's present dates (src/notices.stet).
 - That the right people can reach these mutations, and that the others accept what they should, are only tested.
 
 From the saved rows to what people read (src/plans.stet and share/):
-- The plan that a page is sent has each of its season's varieties, crosses and sowings once, and no others. Lost sowings are set apart, and each sowing has the flowering days of its own date and variety. The rest of it, such as its lists' order, the claimants and the requests, is only tested.
+- The plan that a page is sent has each of its season's varieties, crosses and sowings once, and no others. Lost sowings are set apart, and each sowing has the flowering days of its own date and variety. Each living sowing comes with the reader's own notice, and no other's. The rest of it, such as its lists' order, the claimants and the requests, is only tested.
 - A cross is covered exactly when living sowings of both parents share a flowering day that hasn't passed. It's safe exactly when the sowings that haven't finished flowering would still meet at every slip within the season's margin. In a sowing's last few days, that meeting may be one that would already be over.
 - A cross's shared days are just those on which both parents flower, including any that have passed. Its standing is its verdict, unless it's made or its last shared day is over.
 - A cross has overdue sowings to warn of exactly when its standing would be another without them, which apart from "Days passed" is when it isn't made and its verdict would be worse. They're its parents' overdue sowings that haven't finished, or for "Days passed" all of them. That each screen shows the warning is only tested, and so are the reminders.
@@ -76,3 +78,5 @@ For a hosting service, run `stet release --verify --target x86_64-linux-gnu` and
 - SMTP is the mail relay's HOST:PORT, and SMTP_LOGIN is user:password@HOST if it needs a login. MAIL_FROM is the sender's address, and SITE_URL is where a mail's links lead.
 
 A release won't start on data in which two of a season's varieties have names that it takes for the same. It changes nothing, and logs their ids. Rename or remove one of them in the release that saved them.
+
+A release from before claimants had notices refuses the data that this one saves, so take a backup first if you may want to go back.

@@ -49,7 +49,11 @@ pub data Sowing {
   flowering: Period,
   claimants: List<Claimant> = [],
   request: MoveRequest? = none,
+  was_to_flower: Period? = none,  // If this person has a notice that its days have changed.
 }
+
+// What a notice says. The page sends it back to dismiss it.
+pub data NewDates { sowing_id: Text, was: Period, now: Period }
 
 pub data MoveRequest { date: PlanDate, manager: Text }
 

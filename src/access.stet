@@ -4,6 +4,7 @@ import calls
 import server/backend { User }
 import server/private_rows
 import ../share/details { NoteText, VarietyDetails }
+import ../share/flowering { Period }
 import ../share/words
 import ./account
 import ./roles { Role }
@@ -54,7 +55,13 @@ pub fn variety_to_change(db: State, user: User, id: Str) -> Variety {
 
 // Refuses a change that would make another breeder's claimed row into something else. A manager
 // can still correct the days, which are only an estimate.
-pub fn check_claims_allow(db: State, user: User, id: Str, was: VarietyDetails, now: VarietyDetails) {
+pub fn check_claims_allow(
+  db: State,
+  user: User,
+  id: Str,
+  was: VarietyDetails,
+  now: VarietyDetails,
+) {
   // The rules would hold if every change were refused, so this also says when one is let through.
   spec same_days =
     now.days_to_flowering == was.days_to_flowering and now.flowering_days == was.flowering_days
@@ -172,6 +179,11 @@ fn claims_on(db: State, sowing_id: Str) -> List<(Text, Text)> {
   }
 
   db.claims.all().under(sowing_id).keys()
+}
+
+// When a sowing was to flower, if this person has a notice that it has changed.
+pub fn own_notice(db: State, user_id: Str, sowing_id: Str) -> Period? {
+  db.notices.get((sowing_id, user_id))?.was
 }
 
 pub fn request(db: State, sowing_id: Str) -> MoveRequest? { db.requests.get(sowing_id) }

@@ -35,5 +35,6 @@ export mutation release(_: User, edit db: State, edit tx: Tx, sowing_id: Text) {
   if not db.claims.has((sowing_id, tx.user_id)) { return }
   sowing = access.sowing(db, sowing_id)
   db.claims.remove((sowing_id, tx.user_id))
+  db.notices.remove((sowing_id, tx.user_id))
   history.record_sowing(edit db, edit tx, "released", sowing)
 }

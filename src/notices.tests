@@ -61,6 +61,22 @@ test "a notice goes when the dates are back, or the row is released or lost" {
   })
 }
 
+test "a claimant can't dismiss dates that he hasn't seen" {
+  play(() => {
+    (farm, _) = corrected()
+    tab = farm.open(farm.ben)
+    tab.hide()
+    farm.change(farm.mila, "IR64", figures("IR64", 90, flowering_days: 3))
+    tab.show()
+    tab.click("Dismiss the notice for row 1")
+    expect tab.has_text(css("body"), "has changed since")
+    expect tab.texts(css(".notice span"))
+      == ["IR64 in row 1 was to flower on May 25–31, and now will on May 30 – Jun 1."]
+    tab.click("Dismiss the notice for row 1")
+    expect tab.count(css(".notice")) == 0
+  })
+}
+
 test "a respelling gives no notice, and nor does one's own change" {
   play(() => {
     farm = nursery()

@@ -15,6 +15,11 @@ export query get(user: User, db: State, now: Now, season_id: Text) -> Plan {
     is_saved_plan(db, season_id, result) and result.today == calendar.today(now)
   }
 
+  // A claimant is sent each of their notices, and nobody else's.
+  claim if succeeds {
+    every it in result.sowings { has_own_notice(db, user, it) }
+  }
+
   all_sowings = sowings(db, user, season_id)
   Plan {
     id: season_id,
@@ -77,12 +82,17 @@ fn sowings(db: State, user: User, season_id: Str) -> List<Sowing> {
     lists_sowings(db, season_id, [:planned, :sown, :lost], result)
   }
 
+  claim if succeeds {
+    every it in result { has_own_notice(db, user, it) }
+  }
+
   listed = access.sowings(db, season_id).map(((id, saved)) => sowing(db, user, id, saved))
   listed.sorted_by(it => (it.placement.date.day_number(), it.placement.row))
 }
 
 fn sowing(db: State, user: User, id: Str, saved: state.Sowing) -> Sowing {
   claim if succeeds { result.id == id and shows_sowing(db, saved, result) }
+  claim if succeeds { has_own_notice(db, user, result) }
 
   variety = access.variety(db, saved.variety_id).details
   Sowing {
@@ -98,6 +108,7 @@ fn sowing(db: State, user: User, id: Str, saved: state.Sowing) -> Sowing {
     }),
     request: access.request(db, id)
       .map(it => MoveRequest { date: it.date, manager: account.name_of(db, it.manager_id) }),
+    was_to_flower: access.own_notice(db, user.id, id),
   }
 }
 
@@ -174,6 +185,10 @@ spec fn shows_sowing(db: State, saved: state.Sowing, shown: Sowing) -> Bool {
     and shown.stage == saved.stage
     and shown.flowering.first == first
     and shown.flowering.last == first + variety.flowering_days - 1
+}
+
+spec fn has_own_notice(db: State, user: User, shown: Sowing) -> Bool {
+  shown.was_to_flower == db.notices.row((shown.id, user.id))?.was
 }
 
 spec fn shows_cross(db: State, saved: state.Cross, shown: Cross) -> Bool {

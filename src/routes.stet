@@ -7,6 +7,7 @@ import ./claims
 import ./crosses
 import ./history
 import ./notes
+import ./notices
 import ./people
 import ./plans
 import ./requests
@@ -30,6 +31,7 @@ pub fn add(edit router: backend.Router) {
   crosses.add_routes(edit router)
   history.add_routes(edit router)
   notes.add_routes(edit router)
+  notices.add_routes(edit router)
   people.add_routes(edit router)
   plans.add_routes(edit router)
   requests.add_routes(edit router)

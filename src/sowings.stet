@@ -102,6 +102,7 @@ export mutation mark_lost(_: Staff, edit db: State, edit tx: Tx, seen: Seen<Sowi
 
   check_has_come(saved.placement.date, tx)
   db.sowings.put(seen.value.id, Sowing { ..saved, stage: :lost })
+  _ = db.notices.remove_range(:under(seen.value.id))
   history.record_sowing(edit db, edit tx, "marked", saved, "as lost")
 }
 

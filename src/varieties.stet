@@ -4,6 +4,7 @@ import server/backend { Staff, Tx, User }
 import ../share/details { VarietyDetails }
 import ./access
 import ./history
+import ./notices
 import ./state { State, Variety }
 
 export mutation add(
@@ -34,6 +35,7 @@ export mutation update(
   access.check_claims_allow(db, user, id, saved.details, details)
   check_name_is_free(db, saved.season_id, details.name, id)
   db.varieties.put(id, Variety { ..saved, details })
+  notices.tell_claimants(edit db, tx.user_id, id, saved.details, details)
   text: Text = "changed {describe(saved.details)} to {describe(details)}"
   history.record(edit db, edit tx, saved.season_id, text)
   details

@@ -1,8 +1,10 @@
 // What's waiting for this person, above the plan.
+import calls
 import icons { Icon }
 import ../../share/calendar
 import ../../share/coverage
-import ../../share/plan { Cross, Plan, Sowing }
+import ../../share/plan { Cross, NewDates, Plan, Sowing }
+import ../../src/notices
 
 // What the person has to do about a sowing. An open request doesn't stop it from falling due.
 fn sowing_tasks(plan: Plan, sowing: Sowing) -> List<Text> {
@@ -49,6 +51,13 @@ fn cross_task(plan: Plan, cross: Cross) -> Text? {
 
 pub view Agenda(plan: Plan, on.open: Text) {
   <ul class="agenda" aria-label="Waiting for you">
+    for sowing in plan.sowings {
+      was = sowing.was_to_flower else continue
+      <Notice
+        sowing={sowing}
+        dates={NewDates { sowing_id: sowing.id, was, now: sowing.flowering }}
+      />
+    }
     for sowing in plan.lost + plan.sowings {
       for i, text in sowing_tasks(plan, sowing) key i {
         <li>
@@ -73,4 +82,24 @@ pub view Agenda(plan: Plan, on.open: Text) {
       </li>
     }
   </ul>
+}
+
+view Notice(sowing: Sowing, dates: NewDates) {
+  live decision = calls.deciding_on(dates)
+  live row = sowing.placement.row
+
+  <li class="notice">
+    <Icon name={icons.calendar_clock}/>
+    <span>
+      "{sowing.variety_name} in row {@row} was to flower on {dates.was.dates()}, "
+      "and now will on {dates.now.dates()}."
+    </span>
+    <button
+      class="small"
+      aria-label="Dismiss the notice for row {@row}"
+      on.click={await Server.notices.dismiss(@decision.seen)}
+    >
+      "Dismiss"
+    </button>
+  </li>
 }
