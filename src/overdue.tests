@@ -82,19 +82,21 @@ test "a preview says which of its two standings counts on an overdue row" {
     expect tab.texts(css(".advice :is(.badge, .overdue)")) == [
       "Not covered",
       "Safe",
-      "Would count on row 1, which was due on Mar 1. It isn't marked as sown.",
+      "Afterward it would count on row 1, which was due on Mar 1. It isn't marked as sown.",
     ]
+    at_present = "At present it counts on row 1, which was due on Mar 1. It isn't marked as sown."
     tab.click("Plan this sowing…")
     tab.click("Add to the plan")
     tab.click("Row 2, N22, flowers May 25–31")
-    expect tab.texts(css(".dependents :is(.badge, .overdue)")) == ["Safe", "Not covered", on_row_1]
+    expect tab.texts(css(".dependents :is(.badge, .overdue)"))
+      == ["Safe", "Not covered", at_present]
 
     // Once it's marked as sown, on whichever day, it won't be overdue.
     tab.click("Close")
     tab.click("Open row 1")
     tab.click("Mark as sown…")
     tab.type("Sown on", "2027-03-06")
-    expect tab.texts(css(".forecast :is(.badge, .overdue)")) == ["Safe", "At risk", on_row_1]
+    expect tab.texts(css(".forecast :is(.badge, .overdue)")) == ["Safe", "At risk", at_present]
   })
 }
 

@@ -43,8 +43,8 @@ pub view ChangedStanding(change: Change) {
     <span class="sr-only">" becomes "</span>
     <StandingBadge standing={change.to}/>
   </span>
-  <OverdueWarning lead="Counts on" sowings={change.from_overdue}/>
-  <OverdueWarning lead="Would count on" sowings={change.to_overdue}/>
+  <OverdueWarning lead="At present it counts on" sowings={change.from_overdue}/>
+  <OverdueWarning lead="Afterward it would count on" sowings={change.to_overdue}/>
 }
 
 view OverdueWarning(lead: Str, sowings: [Sowing]) {
