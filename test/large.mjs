@@ -1,4 +1,5 @@
-// A season of 500 rows, with 120 varieties, 600 crosses and a claim on each sowing.
+// A season of 500 rows, with 120 varieties, 600 crosses and a claim on each sowing. In a second
+// one, all 500 claimed rows have the same variety, which another manager corrects.
 import assert from "node:assert/strict";
 import { spawn } from "node:child_process";
 import { randomUUID } from "node:crypto";
@@ -11,7 +12,7 @@ import { setTimeout as sleep } from "node:timers/promises";
 
 const folder = mkdtempSync(join(tmpdir(), "same-day-"));
 const admin = { email: "admin@example.com", password: randomUUID() };
-let server, origin, cookie = "";
+let server, origin, cookie = "", log = "";
 
 async function freePort() {
   const probe = createServer().listen(0, "127.0.0.1");
@@ -25,7 +26,8 @@ async function start() {
   const port = await freePort();
   origin = `http://127.0.0.1:${port}`;
   const env = { PORT: port, DATA: join(folder, "data"), ADMIN_EMAIL: admin.email, ADMIN_PASSWORD: admin.password };
-  server = spawn(process.argv[2], [], { env, stdio: "ignore" });
+  server = spawn(process.argv[2], [], { env: { ...env, SMTP: "log" }, stdio: ["ignore", "ignore", "pipe"] });
+  server.stderr.on("data", text => log += text);
   for (let tries = 0; tries < 300; tries++) {
     if (await fetch(`${origin}/healthz`).then(reply => reply.ok, () => false)) return;
     await sleep(100);
@@ -68,10 +70,40 @@ async function fill() {
   return season_id;
 }
 
+async function inviteManager() {
+  const manager = { email: "mila@example.com", password: randomUUID() };
+  await call("people/invite", { name: "Mila", email: manager.email, role: "manager" });
+  const mailedCode = () => log.match(/http:\S*#([\w.~-]+)/)?.[1];
+  for (let tries = 0; tries < 300 && !mailedCode(); tries++) await sleep(100);
+  await call("reset/set_password", { code: mailedCode(), password: manager.password });
+  return manager;
+}
+
+async function correctClaimedVariety() {
+  const details = { name: "One line", rows: 500, first_sowing: inDays(2), last_sowing: inDays(170), margin: 7 };
+  const season_id = await call("seasons/add", { details });
+  const was = { name: "IR64", days_to_flowering: 85, flowering_days: 7 };
+  const variety_id = await call("varieties/add", { season_id, details: was });
+  for (let row = 1; row <= 500; row++) {
+    const placement = { row, date: inDays(2 + row % 160) };
+    const id = await call("sowings/add", { variety_id, placement });
+    await call("claims/add", { seen: { id, placement, stage: "planned" } });
+  }
+  await call("account/sign_in", await inviteManager());
+  const change = now => call("varieties/update", { id: variety_id, change: { was, now: { ...was, ...now } } });
+  await assert.rejects(change({ name: "Swarna" }), /claimed by Admin\./);
+  const began = performance.now();
+  await change({ days_to_flowering: 90 });
+  console.log(`Giving 500 notices took ${Math.round(performance.now() - began)} ms.`);
+  await call("account/sign_in", admin);
+  return season_id;
+}
+
 try {
   await start();
   await call("account/sign_in", admin);
   const season_id = await fill();
+  const corrected_id = await correctClaimedVariety();
   await kill();
   await start();
   const began = performance.now();
@@ -79,6 +111,8 @@ try {
   console.log(`The plan took ${Math.round(performance.now() - began)} ms to fetch.`);
   assert.deepEqual([plan.varieties.length, plan.crosses.length, plan.sowings.length], [120, 600, 500]);
   assert.ok(plan.sowings.every(sowing => sowing.claimants.length === 1));
+  const { sowings } = await call("plans/get", { season_id: corrected_id });
+  assert.equal(sowings.filter(it => it.was_to_flower?.first === it.flowering.first - 5).length, 500);
 } finally {
   await kill();
   rmSync(folder, { recursive: true });
