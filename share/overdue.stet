@@ -1,6 +1,6 @@
 // An overdue sowing still counts, since it may only be unmarked. It may also never have gone in, so
 // a standing that depends on one has to say so.
-import ./coverage { is_covered, is_in_flower, standing, verdict }
+import ./coverage { standing, verdict }
 import ./plan { Cross, Plan, Sowing }
 
 // It's only planned, and for a day that has passed.
@@ -63,29 +63,5 @@ proof fn leaving_out(plan: Plan, rest: Plan, cross: Cross) {
   claim if not has_any_left { verdict(rest, cross) == verdict(plan, cross) }
   claim if standing(plan, cross) == :uncovered or not has_any {
     standing(rest, cross) == standing(plan, cross)
-  }
-
-  prove every it in rest.sowings { plan.sowings.has(it) }
-  prove every it in plan.sowings { is_unmarked(plan, it) or rest.sowings.has(it) }
-  prove every late: Int {
-    if is_covered(rest, cross, late) { is_covered(plan, cross, late) }
-  }
-
-  prove every late: Int {
-    if not has_any_left and is_covered(plan, cross, late) { is_covered(rest, cross, late) }
-  }
-
-  prove every id: Text {
-    every day: Int {
-      if is_in_flower(rest, id, day) { is_in_flower(plan, id, day) }
-    }
-  }
-
-  prove every id: Text {
-    every day: Int {
-      if not has_any and cross.has_parent(id) and is_in_flower(plan, id, day) {
-        is_in_flower(rest, id, day)
-      }
-    }
   }
 }

@@ -15,7 +15,7 @@ pub fn tell_claimants(
   was: VarietyDetails,
   now: VarietyDetails,
 ) {
-  before = copy db
+  before = copy db  // Each notice is worked out from the rows as they were, whatever the order.
   keys = access.living_claims(db, variety_id)
   for i, key in keys {
     invariant identical(db, State { ..before, notices: db.notices })

@@ -288,15 +288,23 @@ fn flowering_of(db: State, sowing_id: Str) -> Period? {
 
 // The mutations find these claims in their own way, so that one slip can't change both.
 fn State.all_living_claims(self, variety_id: Str, holds: pure fn((Text, Text)) -> Bool) -> Bool {
-  claim result or any key: (Text, Text) {
-    @claims.row(key) is not none
-      and @sowings.row(key.0) is some(sowing)
-      and sowing.variety_id == variety_id
-      and sowing.stage != :lost
-      and not holds(key)
+  claim result == every key: (Text, Text) {
+    if @claims.row(key) is not none
+        and @sowings.row(key.0) is some(sowing)
+        and sowing.variety_id == variety_id
+        and sowing.stage != :lost {
+      holds(key)
+    }
   }
 
-  for (id, sowing) in @sowings.all_with_key(it => it.variety, variety_id).to_list() {
+  its_sowings = @sowings.all_with_key(it => it.variety, variety_id).to_list()
+  for i, (id, sowing) in its_sowings {
+    invariant every done in its_sowings[..i] {
+      every key: (Text, Text) {
+        if key.0 == done.0 and done.1.stage != :lost and @claims.row(key) is not none { holds(key) }
+      }
+    }
+
     if sowing.stage == :lost { continue }
     for key in @claims.keys_in(:under(id)) {
       if not holds(key) { return false }
