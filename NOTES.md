@@ -4,6 +4,9 @@
 - **Should "Days passed" carry the overdue warning?** Its verdict can't get worse, so the rule for
   the warning leaves it out. But without an overdue sowing it may read "Not covered", and no standing
   may depend on one in silence. So it does then, and names the finished sowings too.
+- **Should Claim be refused once if the row's variety has just changed?** It is if the row has moved.
+  But if its variety is renamed or corrected while a breeder's screen is out of date, their claim
+  goes through, and they get no notice, since they held no claim at the time.
 
 ## Rules that always hold
 Who may see and do what:
@@ -53,7 +56,8 @@ The plan:
   add up.
 - The slider goes by the same sowings as the badge and the cross's chart of slips: those that
   haven't finished flowering in the real plan, each counted in full. A slip neither finishes a
-  sowing nor brings one back, so a finished sowing's bar stays put, and a slip shades none of its days.
+  sowing nor brings one back. So a finished sowing's bar stays put, and none of its days is shaded
+  while a parent is slipped.
 - A planned sowing counts toward coverage, and still does when it's overdue, until it's moved or
   taken out. An overdue sowing's claimants get the reminder that the manager gets.
 - If a cross that isn't made would have a worse verdict with all overdue sowings left out, everyone
@@ -82,8 +86,8 @@ The plan:
 - Names of varieties that differ only in case, spaces, dashes or invisible marks are the same
   variety, except that any run of spaces and dashes between two digits counts as one break. So
   IR8-1-12, IR8-11-2 and IR8-112 are three varieties, and "ir 8 1 12" is the first.
-- A claimed variety can still be respelled, so long as that counts as the same name. A refused change
-  names the other claimants, says what to do, and saves no part of itself.
+- A claimed variety can still be respelled, so long as that counts as the same name. A refused
+  change names the other claimants, says what to do, and saves no part of itself.
 - When a variety's days change, each claimant but the person who changed them gets a notice above
   the plan for each living row of it that they've claimed, with its flowering dates before and now.
   Only they see it, and it stays until they dismiss it or release the row, or the row is lost.

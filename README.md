@@ -19,7 +19,7 @@ Each proof is about calls that return, and trusts Stet's store and its sign-in.
 For every mutation, including any that's added later (src/rules.stet):
 - A claimed sowing keeps its date, its row and its variety, and isn't removed. Only its claimant makes or releases a claim, and only a living sowing can be claimed.
 - While someone else has claimed a living sowing of a variety, nobody renames that variety, and only a manager or an admin changes its days. Which spellings count as the same name is only tested.
-- When someone changes a claimed, living row's flowering dates, each of its other claimants is left with one notice of the dates that they last knew, unless the row is back on those. A notice is never altered, and only its claimant can end it while the row lives and the dates differ. It goes when the row is released or lost.
+- When someone changes a claimed, living row's flowering dates, each of its other claimants is left with one notice of the dates that they last knew, unless the row is back on those. A notice is never altered, and only its claimant can end it while the row lives and the dates differ. It goes when the row is released or lost. Dismissing it keeps every claim, and is refused unless the page showed the row's present dates (src/notices.stet).
 - A sown sowing never changes or goes, except to be marked as lost, and only a sown one can be lost.
 - Nothing is marked as sown before its date in the Philippines, or planned for a day that has passed there.
 - A sowing stays within its season's rows and days. A season is never deleted, and a variety isn't while a cross or a sowing uses it.
@@ -33,8 +33,7 @@ These are checked again at each save. On rows that another release saved, a star
 
 That a fair request goes through (src/claims.stet, src/sowings.stet and src/access.stet):
 - A breeder can claim a living sowing that's still as they saw it, and release their claim. Once nobody holds a planned sowing, a manager can move it to any free row on a sowing day that's left. Each of these is then saved as asked.
-- Claims stand in the way of no change to a variety but those above.
-- Dismissing a notice keeps every claim, and only works for the row's present dates (src/notices.stet).
+- The check of a variety's claims lets through every change that the rule above allows.
 - That the right people can reach these mutations, and that the others accept what they should, are only tested.
 
 From the saved rows to what people read (src/plans.stet and share/):
@@ -53,8 +52,8 @@ For a breeder's private note (src/privacy.stet):
 
 ## What's checked as it runs, or only tested
 - The store refuses each save that would put two living sowings in a row, give two of a season's varieties one name, or enter a breeder's cross twice.
-- src/model.tests compares the server with a model of the rules for sowings and claims, one request at a time and three at once. It and the other race tests each try about 200 generated cases.
-- Everything else is only tested: signing in, invitations and roles, the wording of refusals, lost replies, restarts, and all that the page draws. The scenes read back the page's figures, but not how it looks. test/large.sh runs a season of 500 rows through the built server.
+- src/model.tests compares the server with a model of the rules for sowings and claims, one request at a time and three at once. src/variety_model.tests does the same for changes to a claimed variety and their notices. They and the other race tests each try about 200 generated cases.
+- Everything else is only tested: signing in, invitations and roles, the wording of refusals, lost replies, restarts, and all that the page draws. The scenes read back the page's figures, but not how it looks. test/large.sh runs a season of 500 rows through the built server, and corrects a variety under 500 claims.
 
 ## Reading the code
 - share/ has the arithmetic, which needs no server. Start at flowering.stet, and go on to coverage.stet and advice.stet.
