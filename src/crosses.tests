@@ -142,7 +142,9 @@ test "once its first sowings have flowered, a cross stands on those that are lef
 
     move_clock(day)
     tab = farm.open(signed_in("ana"), "/crosses/{id}")
-    expect tab.texts(css(".facts dd")) == ["At risk", "May 25–31 and Jun 20", "Ana"]
+    rows = "row 3, which was due on Mar 21, and row 4, which was due on Apr 11"
+    standing: Text = "At risk Counts on {rows}. They aren't marked as sown."
+    expect tab.texts(css(".facts dd")) == [standing, "May 25–31 and Jun 20", "Ana"]
     expect tab.is_visible("Lost if IR64 is 1 day early.")
     expect tab.texts(css(".count")).join(" ") == "0 0 0 0 0 0 0 1 2 3 4 5 6 7 6"
     expect tab.texts(css(".list small")) == [
@@ -170,7 +172,9 @@ test "a cross whose days were missed is given another chance, while there's time
     move_clock(day * 92)  // On June 1, N22 has two days left.
     tab = farm.open(signed_in("mila"), "/crosses/{id}")
     expect not tab.is_visible("No more sowings are needed.")
-    expect tab.texts(css(".facts dd")) == ["Days passed", "May 27–31", "Ana"]
+    rows = "row 1, which was due on Mar 1, and row 2, which was due on Mar 18"
+    standing: Text = "Days passed Counts on {rows}. They aren't marked as sown."
+    expect tab.texts(css(".facts dd")) == [standing, "May 27–31", "Ana"]
     expect tab.is_visible("IR64 has finished flowering.")
     expect tab.texts(css(".list small")) == ["Has finished flowering", "Has no shared day left"]
 
