@@ -1,12 +1,7 @@
 # Notes
 
 ## Open questions
-- **Should "Days passed" carry the overdue warning?** Its verdict can't get worse, so the rule for
-  the warning leaves it out. But without an overdue sowing it may read "Not covered", and no standing
-  may depend on one in silence. So it does then, and names the finished sowings too.
-- **Should Claim be refused once if the row's variety has just changed?** It is if the row has moved.
-  But if its variety is renamed or corrected while a breeder's screen is out of date, their claim
-  goes through, and they get no notice, since they held no claim at the time.
+None.
 
 ## Rules that always hold
 Who may see and do what:
@@ -22,7 +17,8 @@ Who may see and do what:
 - Nobody takes, or is invited under, a name that someone else has, even someone who is disabled.
   Names are compared as varieties' are. Two who shared one before this rule keep it until they change.
 - A **manager** can do all that a breeder can. Only a manager sets up seasons, and plans, moves,
-  removes or marks sowings. Managers also invite and disable breeders.
+  removes or marks sowings, or asks for a proposal and accepts it. Managers also invite and disable
+  breeders.
 - An **admin** can do all that a manager can, and gives out roles.
 
 The plan:
@@ -45,12 +41,23 @@ The plan:
 - Each change to a season's plan adds a line to its history, which says who made it and when. The
   history is never rewritten, and says nothing of notes.
 
+A proposal:
+- Accepting one adds exactly the sowings that I saw ticked, once, or adds nothing. It never alters a
+  sowing that was already there.
+- Straight after I accept, every cross stands as the proposal said that it would.
+- As first drawn, it uses only rows that crosses need. Leaving out any one of its sowings would
+  worsen the verdict of a cross that isn't made.
+
 ## Other rules that people will notice
 - Today is the date in the Philippines, wherever the server or the reader is.
 - A sowing starts to flower its variety's days after it's sown, and stays in flower for the
   variety's own number of days, which is 7 unless someone says otherwise.
 - A variety takes from 30 to 200 days to flower, and stays in flower for 1 to 30.
 - The manager sets each season's margin, from 1 to 7 days.
+- The manager sets each season's sowing weekdays, at least one. New and saved seasons start with all
+  seven. Everyone can see them, and a change goes in the history and alters no sowing.
+- Every suggestion and proposal keeps to those weekdays, among the sowing days that are left. By
+  hand, a manager can use any sowing day.
 - When a parent is early or late, all of its sowings that haven't finished are, by the same number
   of days. The margin is for one parent's slip against the other, so two that slip opposite ways
   add up.
@@ -64,6 +71,8 @@ The plan:
   sees a warning beside its standing: on the plan, in the list of crosses and on its own page. It
   gives the row and due date of each of its parents' overdue sowings that hasn't finished flowering.
   A preview of a change has that warning too, for the standing now and for the one that would follow.
+- "Days passed" has that warning if the cross would otherwise read "Not covered", and then it names
+  the overdue sowings that have finished too.
 - A sowing counts in full through its last day in flower. After that it counts for no verdict or
   suggestion, so a safe cross can turn to at risk as its earlier sowings finish.
 - A cross shows "Days passed" once its last shared day is over, unless its breeder marked it as made.
@@ -71,7 +80,22 @@ The plan:
 - A suggestion helps a cross if it covers it or makes it safe, and made crosses don't count. Ties go
   to the one that covers more crosses, then to more shared days, and then to the earlier date.
 - If no one sowing would help, and some crosses have neither parent left to flower, the suggestion
-  is the parent that the most of them could be built on.
+  is the parent that the most of them could be built on. A cross could be if its other parent can
+  still be sown on the weekday that would meet it and start flowering nearest to it.
+- A proposal only adds planned sowings, and may stagger several of one variety. It counts sowings and
+  crosses as the suggestion does. Its limit is from 1 to all the free rows, which is the default.
+- One plan is better than another if it covers more crosses, then if more are safe, and then if it
+  uses fewer rows. A proposal is never worse than following the suggestion within the same limit, and
+  no one or two more sowings within the limit would improve a verdict.
+- The same plan and limit give the same proposal, within 5 seconds for 60 varieties, 150 crosses and
+  200 free rows.
+- A proposal's figures follow its ticks. The ticked sowings take the lowest free rows, by date and
+  then by variety's name. Nothing is saved, or seen by others, until it's accepted.
+- It lists each unmade cross that still wouldn't be safe, and says whether any number of further
+  sowings on the weekdays left could improve its verdict, however many rows they'd take.
+- A proposal doesn't change under its reader. Accepting it is refused, with the reason and the offer
+  of a fresh one, if the season's settings, varieties, crosses or sowings, or today's date, aren't as
+  when it was drawn. Claims, requests, notices and notes don't count.
 - Each season has its own rows and varieties. It has up to 500 rows, and its last sowing day is at
   most 180 days after its first. It can't be shrunk past a sowing, and is never deleted.
 - A sowing has to be on one of its season's sowing days. It can be recorded as already sown on
@@ -86,6 +110,8 @@ The plan:
 - Names of varieties that differ only in case, spaces, dashes or invisible marks are the same
   variety, except that any run of spaces and dashes between two digits counts as one break. So
   IR8-1-12, IR8-11-2 and IR8-112 are three varieties, and "ir 8 1 12" is the first.
+- Claim is refused once if the row has moved or been marked, its variety has been renamed other than
+  by a respelling, or its flowering dates have changed, since the breeder's screen showed it.
 - A claimed variety can still be respelled, so long as that counts as the same name. A refused
   change names the other claimants, says what to do, and saves no part of itself.
 - When a variety's days change, each claimant but the person who changed them gets a notice above
