@@ -49,6 +49,7 @@ pub data Sowing {
   flowering: Period,
   claimants: List<Claimant> = [],
   request: MoveRequest? = none,
+  variety_key: Text = "",  // This is the same for every spelling of its variety's name.
   was_to_flower: Period? = none,  // If this person has a notice that its days have changed.
 }
 
@@ -68,6 +69,13 @@ pub data SowingFacts { id: Text, placement: Placement, stage: Stage }
 
 pub fn Sowing.facts(self) -> SowingFacts {
   SowingFacts { id: @id, placement: @placement, stage: @stage }
+}
+
+// A claim also depends on what's in the row, and on when that flowers.
+pub data ClaimFacts { sowing: SowingFacts, variety_key: Text, flowering: Period }
+
+pub fn Sowing.claim_facts(self) -> ClaimFacts {
+  ClaimFacts { sowing: @facts(), variety_key: @variety_key, flowering: @flowering }
 }
 
 // Whether it should be in the ground by now, but hasn't been marked as sown.

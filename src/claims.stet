@@ -2,29 +2,48 @@
 // breeders can claim the same one.
 import calls { Seen }
 import server/backend { Tx, User }
-import ../share/plan { SowingFacts }
+import ../share/flowering
+import ../share/plan { ClaimFacts, SowingFacts }
 import ./access
 import ./history
 import ./sowings
 import ./state { Claim, State }
 
-// If the sowing has been moved since the breeder saw it, they're told, and nothing is claimed.
-export mutation add(_: User, edit db: State, edit tx: Tx, seen: Seen<SowingFacts>) {
+// If the row isn't as the breeder saw it, they're told, and nothing is claimed.
+export mutation add(_: User, edit db: State, edit tx: Tx, seen: Seen<ClaimFacts>) {
   // The breeder then holds the sowing as they saw it. Other people's claims don't stand in the way.
-  spec id = seen.value.id
+  spec id = seen.value.sowing.id
   claim if succeeds {
-    db.claims.row((id, tx.user_id)) is not none
-      and db.sowings.row(id)?.placement == seen.value.placement
+    db.claims.row((id, tx.user_id)) is not none and is_as_seen(db, seen.value)
   }
 
-  claim if sowings.is_as_seen(old db, seen.value) and seen.value.stage != :lost { succeeds }
+  claim if is_as_seen(old db, seen.value) and seen.value.sowing.stage != :lost { succeeds }
 
-  sowing = sowings.as_seen(db, seen)
+  sowing_id = seen.value.sowing.id
+  sowing = access.sowing(db, sowing_id)
+  variety = access.variety(db, sowing.variety_id).details
+  seen.check_unchanged(ClaimFacts {
+    sowing: SowingFacts { id: sowing_id, placement: sowing.placement, stage: sowing.stage },
+    variety_key: state.name_key(variety.name),
+    flowering: flowering.period(variety, sowing.placement.date.day_number()),
+  })
+
   if sowing.stage == :lost { fail calls.invalid("That sowing has been lost.") }
-  key = (copy seen.value.id, copy tx.user_id)
+  key = (copy sowing_id, copy tx.user_id)
   if db.claims.has(key) { return }
   db.claims.insert(key, Claim { made_at: tx.now })
   history.record_sowing(edit db, edit tx, "claimed", sowing)
+}
+
+spec fn is_as_seen(db: State, facts: ClaimFacts) -> Bool {
+  saved = db.sowings.row(facts.sowing.id) else return false
+  variety = db.varieties.row(saved.variety_id)?.details else return false
+  first = saved.placement.date.day_number() + variety.days_to_flowering
+  saved.placement == facts.sowing.placement
+    and saved.stage == facts.sowing.stage
+    and state.name_key(variety.name) == facts.variety_key
+    and facts.flowering.first == first
+    and facts.flowering.last == first + variety.flowering_days - 1
 }
 
 // This takes no breeder, so there's no way to ask for someone else's claim to be released.

@@ -6,7 +6,7 @@ import ../share/calendar { on }
 import ./account { signed_in }
 import ./crosses
 import ./main { play }
-import ./nursery { Delay, at, nursery }
+import ./nursery { Delay, at, figures, nursery }
 import ./people { invited }
 
 with scenarios, test_tabs
@@ -16,8 +16,8 @@ test "a claimed sowing can't be moved until every claimant has released it" {
     farm = nursery()
     id = farm.sow("IR64", 1, "03-05")
     moving = Server.sowings.move(id, Edit.of(at(1, "03-05"), at(1, "03-09")))
-    farm.ana.send(Server.claims.add(farm.seen(id)))
-    farm.ben.send(Server.claims.add(farm.seen(id)))
+    farm.ana.send(Server.claims.add(farm.to_claim(id)))
+    farm.ben.send(Server.claims.add(farm.to_claim(id)))
     kill()
     start([])
     expect farm.mila.send(moving) fails e and e.message == "Ana and Ben must release this first."
@@ -38,7 +38,7 @@ test "a claim can't be got round by another row, a removal or another day of sow
   play(() => {
     farm = nursery()
     id = farm.sow("IR64", 1, "03-01")
-    farm.ana.send(Server.claims.add(farm.seen(id)))
+    farm.ana.send(Server.claims.add(farm.to_claim(id)))
     wait(day)
     for reply in [
       farm.mila.post_call(Server.sowings.move(id, Edit.of(at(1, "03-01"), at(2, "03-01")))),
@@ -58,7 +58,7 @@ test "a claim outlasts its breeder's cross, and their leaving" {
     farm = nursery()
     (id, (cy, cy_id)) = (farm.sow("IR64", 1, "03-05"), invited("Cy"))
     cross_id = farm.cross(cy, "IR64", "N22")
-    cy.send(Server.claims.add(farm.seen(id)))
+    cy.send(Server.claims.add(farm.to_claim(id)))
     cy.send(Server.crosses.withdraw(cross_id))
     farm.mila.send(Server.people.set_disabled(cy_id, true))
     expect cy.send(Server.claims.release(id)) fails e and e.kind is :signed_out
@@ -78,7 +78,7 @@ test "when a claim races a move, the breeder never ends up holding a date they d
   play(() => {
     farm = nursery()
     id = farm.sow("IR64", 1, "03-05")
-    claiming = Server.claims.add(farm.seen(id))
+    claiming = Server.claims.add(farm.to_claim(id))
     moving = Server.sowings.move(id, Edit.of(at(1, "03-05"), at(1, "03-09")))
     (claimed, moved) = simulate(
       only: [],
@@ -108,7 +108,7 @@ test "two breeders share a row, and the manager sees who she's waiting for" {
   play(() => {
     farm = nursery()
     id = farm.sow("IR64", 1, "03-05")
-    farm.ben.send(Server.claims.add(farm.seen(id)))
+    farm.ben.send(Server.claims.add(farm.to_claim(id)))
     (anas, milas) = (farm.open(farm.ana, "/rows"), farm.open(farm.mila, "/rows"))
     anas.click("Row 1, IR64")
     anas.click("Claim row 1")
@@ -138,5 +138,40 @@ test "a claim from a screen that's out of date is refused once" {
     expect tab.has_text(css("body"), "has changed since") and farm.sowing(id).claimants.is_empty()
     tab.click("Claim row 1")
     expect farm.sowing(id).claimant_names() == ["Ana"]
+  })
+}
+
+test "a claim is refused once if the variety has other days or another name, but not a respelling" {
+  play(() => {
+    (changed, is_refused) = each(
+      (figures("IR64", 90), true),
+      (figures("IR64", 85, flowering_days: 5), true),
+      (figures("Swarna", 85), true),
+      (figures("IR 64", 85), false),
+    )
+    farm = nursery()
+    id = farm.sow("IR64", 1, "03-01")
+    tab = farm.open(farm.ben, "/rows")
+    tab.click("Row 1, IR64")
+    expect tab.is_visible("May 25–31")
+
+    // The change reaches either the server before his claim does, or his screen before he presses.
+    is_on_its_way = each(true, false)
+    if is_on_its_way {
+      tab.set_network(:late_request(1s))
+      tab.click("Claim row 1")
+    }
+
+    farm.change(farm.mila, "IR64", changed)
+    tab.set_network(:ok)
+    wait(5s)
+    if not is_on_its_way { tab.click("Claim row 1") }
+    expect tab.has_text(css("body"), "has changed since") == is_refused
+    if is_refused {
+      expect farm.sowing(id).claimants.is_empty()
+      tab.click("Claim row 1")
+    }
+
+    expect farm.sowing(id).claimant_names() == ["Ben"]
   })
 }

@@ -23,7 +23,7 @@ test "the history says who did what in this season, and leaves out what changed 
     _ = ana.send(Server.varieties.update(farm.variety("IR64"), correction))
     cross = farm.cross(ana, "IR64", "N22")
     (id, spare) = (farm.sow("IR64", 1, "03-05"), farm.sow("N22", 3, "03-09"))
-    for _ in 0..2 { ana.send(Server.claims.add(farm.seen(id))) }
+    for _ in 0..2 { ana.send(Server.claims.add(farm.to_claim(id))) }
     mila.send(Server.requests.ask(farm.seen(id), on("2027-03-01")))
     for _ in 0..2 { ana.send(Server.claims.release(id)) }
     _ = mila.send(Server.sowings.move(id, Edit.of(at(1, "03-05"), at(2, "03-01"))))

@@ -4,7 +4,8 @@ import calls { Edit, Seen }
 import tasks
 import server/scenarios { Reply, TestClient, day, kill, move_clock, start }
 import ../share/details { Placement, Stage }
-import ../share/plan { SowingFacts }
+import ../share/flowering { Period }
+import ../share/plan { ClaimFacts, SowingFacts }
 import ./claims
 import ./main { play }
 import ./nursery { Nursery, at, nursery }
@@ -106,7 +107,12 @@ fn Field.accepts(self, request: Request, shown: Bed) -> Bool {
   (id, mila, placement) = (@sowing_id, @farm.mila, place(shown.row, shown.day))
   seen = Seen.of(SowingFacts { id, placement, stage: shown.stage })
   reply = match request {
-    :hold(person) => @client(person).post_call(Server.claims.add(seen))
+    :hold(person) => {
+      first = placement.date.day_number() + 85
+      flowering = Period { first, last: first + 6 }
+      facts = ClaimFacts { sowing: seen.value, variety_key: "ir64", flowering }
+      @client(person).post_call(Server.claims.add(Seen.of(facts)))
+    }
     :release(person) => @client(person).post_call(Server.claims.release(id))
     :move(row, date) =>
       mila.post_call(Server.sowings.move(id, Edit.of(placement, place(row, date))))

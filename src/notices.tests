@@ -12,7 +12,7 @@ fn told(farm: Nursery, person: TestClient) -> List<Text> {
   farm.open(person).texts(css(".agenda .notice span"))
 }
 
-fn Nursery.hold(self, person: TestClient, id: Str) { person.send(Server.claims.add(@seen(id))) }
+fn Nursery.hold(self, person: TestClient, id: Str) { person.send(Server.claims.add(@to_claim(id))) }
 
 // Ben and Mila claim row 1, and Mila changes its IR64 from 85 days to 90. Returns that sowing too.
 fn corrected() -> (Nursery, Text) {

@@ -4,7 +4,7 @@ import test_tabs { BrowserTab }
 import server/scenarios { TestClient }
 import ../share/calendar { on }
 import ../share/details { Placement, VarietyDetails }
-import ../share/plan { Plan, Sowing, SowingFacts }
+import ../share/plan { ClaimFacts, Plan, Sowing, SowingFacts }
 import ./crosses
 import ./people { invited }
 import ./plans
@@ -56,6 +56,7 @@ pub fn Nursery.sowing(self, id: Str) -> Sowing { @plan().sowing(id) else panic("
 
 // A sowing as a screen would show it now.
 pub fn Nursery.seen(self, id: Str) -> Seen<SowingFacts> { Seen.of(@sowing(id).facts()) }
+pub fn Nursery.to_claim(self, id: Str) -> Seen<ClaimFacts> { Seen.of(@sowing(id).claim_facts()) }
 
 // Enters a cross with each verdict, and returns Ana's two. The sowings flower on these days:
 //

@@ -33,7 +33,7 @@ test "everyone is warned of a cross that counts on an overdue row, until it's ma
   play(() => {
     farm = nursery()
     (id, _) = farm.pair_up()
-    farm.ben.send(Server.claims.add(farm.seen(id)))
+    farm.ben.send(Server.claims.add(farm.to_claim(id)))
     person = each(copy farm.ana, copy farm.ben, copy farm.mila)
     expect shown_to(farm, person) == ["Safe"]
     move_clock(day * 11)
@@ -47,7 +47,7 @@ test "an overdue row's claimants get the manager's reminder" {
   play(() => {
     farm = nursery()
     (id, _) = farm.pair_up()
-    for person in [copy farm.ben, copy farm.mila] { person.send(Server.claims.add(farm.seen(id))) }
+    for person in [copy farm.ben, copy farm.mila] { person.send(Server.claims.add(farm.to_claim(id))) }
     expect reminders(farm, farm.ben).is_empty()
     move_clock(day * 11)
     for person in [copy farm.ben, copy farm.mila] {

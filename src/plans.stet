@@ -108,6 +108,7 @@ fn sowing(db: State, user: User, id: Str, saved: state.Sowing) -> Sowing {
     }),
     request: access.request(db, id)
       .map(it => MoveRequest { date: it.date, manager: account.name_of(db, it.manager_id) }),
+    variety_key: state.name_key(variety.name),
     was_to_flower: access.own_notice(db, user.id, id),
   }
 }

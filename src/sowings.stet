@@ -133,13 +133,6 @@ spec fn is_room(db: State, season_id: Str, place: Placement, own_id: Str) -> Boo
     }
 }
 
-pub spec fn is_as_seen(db: State, facts: SowingFacts) -> Bool {
-  has_its_variety(db, facts.id)
-    and db.sowings.row(facts.id) is some(saved)
-    and saved.placement == facts.placement
-    and saved.stage == facts.stage
-}
-
 // The sowing exists, and so does its variety, as the rules see to.
 pub spec fn has_its_variety(db: State, id: Str) -> Bool {
   db.sowings.row(id) is some(saved) and db.varieties.row(saved.variety_id) is not none

@@ -198,7 +198,7 @@ test "a claimed sowing can be marked as sown from the day that it's due" with te
   play(() => {
     farm = nursery()
     for id in [farm.sow("IR64", 1, "03-01"), farm.sow("IR64", 2, "03-02")] {
-      farm.ana.send(Server.claims.add(farm.seen(id)))
+      farm.ana.send(Server.claims.add(farm.to_claim(id)))
     }
 
     row = each(1, 2)
@@ -239,7 +239,7 @@ test "a lost sowing covers nothing and frees its row, and its claimant is told" 
     farm = nursery()
     _ = farm.cross(farm.ana, "IR64", "N22")
     (id, _) = (farm.sow("IR64", 1, "03-01"), farm.sow("N22", 2, "03-16"))
-    farm.ana.send(Server.claims.add(farm.seen(id)))
+    farm.ana.send(Server.claims.add(farm.to_claim(id)))
     expect farm.mila.send(Server.sowings.mark_lost(farm.seen(id))) fails e
       and e.message == "Only a growing sowing can be marked as lost."
     farm.mila.send(Server.sowings.mark_sown(farm.seen(id), on("2027-03-01")))
@@ -257,7 +257,7 @@ test "a lost sowing covers nothing and frees its row, and its claimant is told" 
     anas.click("Release row 1")
     expect anas.count(css(".agenda li")) == 0 and not anas.is_visible("Claim row 1")
 
-    expect farm.ben.send(Server.claims.add(farm.seen(id))) fails e
+    expect farm.ben.send(Server.claims.add(farm.to_claim(id))) fails e
       and e.message == "That sowing has been lost."
     expect farm.mila.send(Server.sowings.remove(farm.seen(id))) fails e and e.kind is :invalid
     _ = farm.sow("IR64", 1, "03-02")
@@ -269,7 +269,7 @@ test "the field book lists the sowings by row" with test_tabs {
   play(() => {
     farm = nursery()
     (_, id) = (farm.sow("IR64", 4, "03-05"), farm.sow("N22", 2, "03-22"))
-    farm.ana.send(Server.claims.add(farm.seen(id)))
+    farm.ana.send(Server.claims.add(farm.to_claim(id)))
     tab = farm.open(farm.ben, "/rows")
     tab.click("Field book (CSV)")
     lines = tab.downloads()[0].text().lines().map(line => line.replace(`"`, ""))

@@ -104,7 +104,7 @@ test "nobody renames a variety under another's claim, and only a manager changes
   play(() => {
     farm = nursery()
     (id, _) = farm.pair_up()
-    farm.ben.send(Server.claims.add(farm.seen(id)))
+    farm.ben.send(Server.claims.add(farm.to_claim(id)))
     lines = farm.ben.send(Server.history.list(farm.id, none))
     for person in [copy farm.ana, copy farm.mila, signed_in("admin")] {
       for renamed in [figures("Swarna", 85), figures("Swarna", 90), figures("IR6-4", 85)] {
@@ -133,11 +133,11 @@ test "the form names each other claimant once, and keeps what was typed" {
     farm = nursery()
     (first, second) = (farm.sow("IR64", 1, "03-01"), farm.sow("IR64", 2, "03-08"))
     for person in [copy farm.ben, copy farm.ana] {
-      person.send(Server.claims.add(farm.seen(first)))
+      person.send(Server.claims.add(farm.to_claim(first)))
     }
 
     for person in [copy farm.mila, copy farm.ben] {
-      person.send(Server.claims.add(farm.seen(second)))
+      person.send(Server.claims.add(farm.to_claim(second)))
     }
 
     tab = farm.open(farm.ana, "/varieties")
@@ -153,10 +153,10 @@ test "her own claim doesn't stop a breeder from changing her variety, and nor do
   play(() => {
     farm = nursery()
     (id, n22) = farm.pair_up()
-    farm.ana.send(Server.claims.add(farm.seen(id)))
-    farm.ben.send(Server.claims.add(farm.seen(n22)))
+    farm.ana.send(Server.claims.add(farm.to_claim(id)))
+    farm.ben.send(Server.claims.add(farm.to_claim(n22)))
     if each(false, true) {
-      farm.ben.send(Server.claims.add(farm.seen(id)))
+      farm.ben.send(Server.claims.add(farm.to_claim(id)))
       farm.mark_sown(id)
       farm.mila.send(Server.sowings.mark_lost(farm.seen(id)))
     }

@@ -5,7 +5,7 @@ import tasks
 import server/scenarios { TestClient, kill, start }
 import ../share/details { VarietyDetails }
 import ../share/flowering { Period }
-import ../share/plan { NewDates, SowingFacts }
+import ../share/plan { ClaimFacts, NewDates, SowingFacts }
 import ./claims
 import ./main { play }
 import ./notices
@@ -66,7 +66,10 @@ fn Model.notice(self, person: Person, row: Row) -> Period? {
 fn Model.apply(edit self, request: Request, shown: Model) -> Bool {
   match request {
     :hold(_, row) | :mark_lost(row) if @lost.has(row) => return false
-    :hold(person, row) => { _ = @held.get_or_insert((person, row), @figures.period(row)) }
+    :hold(person, row) => {
+      if Figures { ..shown.figures, is_spaced: @figures.is_spaced } != @figures { return false }
+      _ = @held.get_or_insert((person, row), @figures.period(row))
+    }
     :release(person, row) => { _ = @held.swap_remove((person, row)) }
     :dismiss(person, row) => {
       known = @notice(person, row) else return true
@@ -131,7 +134,15 @@ fn Field.seen(self, row: Row) -> Seen<SowingFacts> {
 
 fn Field.accepts(self, request: Request, shown: Model) -> Bool {
   reply = match request {
-    :hold(person, row) => @client(person).post_call(Server.claims.add(@seen(row)))
+    :hold(person, row) => {
+      facts = ClaimFacts {
+        sowing: @seen(row).value,
+        variety_key: if shown.figures.is_renamed { "ir72" } else { "ir64" },
+        flowering: shown.figures.period(row),
+      }
+
+      @client(person).post_call(Server.claims.add(Seen.of(facts)))
+    }
     :release(person, row) => @client(person).post_call(Server.claims.release(@sowing_ids[row - 1]))
     :dismiss(person, row) => {
       now = shown.figures.period(row)

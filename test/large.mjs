@@ -50,6 +50,13 @@ async function call(name, args) {
 
 const inDays = days => new Date(Date.now() + days * 86_400_000).toISOString().slice(0, 10);
 
+async function claimAll(season_id) {
+  const { sowings } = await call("plans/get", { season_id });
+  for (const { id, placement, stage, variety_key, flowering } of sowings) {
+    await call("claims/add", { seen: { sowing: { id, placement, stage }, variety_key, flowering } });
+  }
+}
+
 async function fill() {
   const details = { name: "Large", rows: 500, first_sowing: inDays(2), last_sowing: inDays(170), margin: 7 };
   const season_id = await call("seasons/add", { details });
@@ -64,9 +71,9 @@ async function fill() {
   }
   for (let row = 1; row <= 500; row++) {
     const placement = { row, date: inDays(2 + (row * 13) % 160) };
-    const id = await call("sowings/add", { variety_id: varieties[row % 120], placement });
-    await call("claims/add", { seen: { id, placement, stage: "planned" } });
+    await call("sowings/add", { variety_id: varieties[row % 120], placement });
   }
+  await claimAll(season_id);
   return season_id;
 }
 
@@ -86,9 +93,9 @@ async function correctClaimedVariety() {
   const variety_id = await call("varieties/add", { season_id, details: was });
   for (let row = 1; row <= 500; row++) {
     const placement = { row, date: inDays(2 + row % 160) };
-    const id = await call("sowings/add", { variety_id, placement });
-    await call("claims/add", { seen: { id, placement, stage: "planned" } });
+    await call("sowings/add", { variety_id, placement });
   }
+  await claimAll(season_id);
   await call("account/sign_in", await inviteManager());
   const change = now => call("varieties/update", { id: variety_id, change: { was, now: { ...was, ...now } } });
   await assert.rejects(change({ name: "Swarna" }), /claimed by Admin\./);

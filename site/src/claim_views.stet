@@ -7,7 +7,7 @@ import ../../share/words
 import ../../src/claims
 
 pub view ClaimButton(sowing: Sowing) {
-  live decision = calls.deciding_on(sowing.facts())
+  live decision = calls.deciding_on(sowing.claim_facts())
   live row = sowing.placement.row
 
   if sowing.is_claimed_by_me() {
