@@ -39,7 +39,7 @@ test "the history says who did what in this season, and leaves out what changed 
       "Ana added IR64 (flowers after 85 days, for 7).",
       "Ana added Azucena (flowers after 100 days, for 5).",
       "Ben added N22 (flowers after 70 days, for 7).",
-      "Mila changed the season to 2027 dry season (Sowing Feb 20 – Apr 15, 2027 · 8 rows · margin of 3 days).",
+      "Mila changed the season to 2027 dry season (Sowing Feb 20 – Apr 15, 2027, on any day · 8 rows · margin of 3 days).",
       "Ana changed IR64 (flowers after 85 days, for 7) to IR64 (flowers after 88 days, for 7).",
       "Ana entered IR64 × N22.",
       "Mila planned IR64 in row 1 for Mar 5.",

@@ -2,8 +2,10 @@ import json
 import test_tabs { css }
 import server/scenarios { anonymous }
 import ../share/calendar { on }
+import ../share/details { Weekdays }
 import ./account { joined, signed_in }
 import ./main { play }
+import ./nursery { nursery }
 
 // Scenes begin on March 1, 2027, which is nine days into this season.
 pub fn dry_season(rows: Int = 6) -> SeasonDetails {
@@ -55,6 +57,47 @@ test "a manager sets up a season, and then gives it more rows" with scenarios, t
     tab.type("Rows", "16")
     tab.click("Save")
     expect tab.texts(css(".seasons small"))
-      == ["Sowing Jun 10 – Jul 20, 2027 · 16 rows · margin of 3 days"]
+      == ["Sowing Jun 10 – Jul 20, 2027, on any day · 16 rows · margin of 3 days"]
+  })
+}
+
+test "a manager sets the weekdays, which everyone sees, and which alter no sowing"
+    with scenarios, test_tabs {
+  play(() => {
+    farm = nursery()
+    _ = farm.sow("N22", 1, "03-16")  // That's a Tuesday.
+    sowings = farm.plan().sowings
+    tab = farm.mila.open_tab("/seasons")
+    tab.click("Edit 2027 dry season")
+    for name in ["Monday", "Tuesday", "Wednesday", "Thursday", "Friday", "Saturday", "Sunday"] {
+      tab.click(name)
+    }
+
+    tab.click("Save")
+    expect tab.has_text(css("dialog"), "Choose at least one weekday.")
+    expect farm.plan().season == dry_season()
+    tab.click("Thursday")
+    tab.click("Monday")
+    tab.click("Save")
+
+    summary = "Sowing Feb 20 – Apr 15, 2027, on Mondays and Thursdays · 6 rows · margin of 3 days"
+    expect farm.ana.open_tab("/seasons").texts(css(".seasons small")) == [Text(summary)]
+    expect farm.open(farm.ana, "/history").texts(css(".history p"))[0]
+      == "Mila changed the season to 2027 dry season ({summary})."
+    expect farm.plan().sowings == sowings
+  })
+}
+
+test "the server refuses a season with no weekday, and gives all seven if it isn't told"
+    with scenarios {
+  play(() => {
+    admin = signed_in("admin")
+    start = `{"details": {"name": "Old", "rows": 6, "first_sowing": "2027-01-01", `
+      + `"last_sowing": "2027-02-01"`
+    no_day = `, "weekdays": {"monday": false, "tuesday": false, "wednesday": false, `
+      + `"thursday": false, "friday": false, "saturday": false, "sunday": false}`
+    expect admin.post("/_calls/seasons/add", start + no_day + "}}").status() == 400
+    expect admin.post("/_calls/seasons/add", start + "}}").status() == 200
+    expect admin.send(Server.seasons.list()).map(it => it.details.weekdays) == [Weekdays {}]
   })
 }

@@ -50,6 +50,17 @@ view SeasonFields(edit season: Draft<SeasonDetails>) {
     <Field label="First sowing day" type="date" value={edit @season.first_sowing} required/>
     <Field label="Last sowing day" type="date" value={edit @season.last_sowing} required/>
   </div>
+  <fieldset class="weekdays" form-part={edit @season.weekdays}>
+    <legend>"Sowing weekdays"</legend>
+    <label><input type="checkbox" checked={edit @season.weekdays.monday}/>"Monday"</label>
+    <label><input type="checkbox" checked={edit @season.weekdays.tuesday}/>"Tuesday"</label>
+    <label><input type="checkbox" checked={edit @season.weekdays.wednesday}/>"Wednesday"</label>
+    <label><input type="checkbox" checked={edit @season.weekdays.thursday}/>"Thursday"</label>
+    <label><input type="checkbox" checked={edit @season.weekdays.friday}/>"Friday"</label>
+    <label><input type="checkbox" checked={edit @season.weekdays.saturday}/>"Saturday"</label>
+    <label><input type="checkbox" checked={edit @season.weekdays.sunday}/>"Sunday"</label>
+    <small class="muted">"Suggestions and proposals keep to these. By hand, any day will do."</small>
+  </fieldset>
   <div class="pair">
     <Field
       label="Rows"
