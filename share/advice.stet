@@ -1,10 +1,10 @@
-// Finds the extra sowing that would help the most crosses, by trying each variety on each sowing
-// day that's left. A sowing helps a cross if it covers it, or makes it safe.
+// Finds the extra sowing that would help the most crosses, by trying each variety on each of the
+// season's weekdays that's left. A sowing helps a cross if it covers it, or makes it safe.
 part advice_lemmas
 
 import time { DayNumber }
 import ./coverage { is_covered }
-import ./details { Margin }
+import ./details { Margin, VarietyDetails, Weekdays }
 import ./flowering { Period, share_a_day }
 import ./plan { Cross, Plan, Variety }
 
@@ -24,14 +24,14 @@ fn Suggestion.merit(self) -> (Int, Int, Int, Int) { (@helped, @covered, @shared_
 pub fn suggestions(plan: Plan) -> List<Suggestion> {
   claim every suggestion in result {
     plan.varieties.has(suggestion.variety)
-      and plan.sowing_days_left().has(suggestion.day)
+      and plan.weekdays_left().has(suggestion.day)
       and suggestion.helped > 0
       and suggestion.helped == crosses_helped(plan, suggestion.variety, suggestion.day)
   }
 
   // No other sowing would help more than the first, and there's none only if nothing would help.
   claim every variety in plan.varieties {
-    every day in plan.sowing_days_left() {
+    every day in plan.weekdays_left() {
       crosses_helped(plan, variety, day) <= (result.first()?.helped else 0)
     }
   }
@@ -42,17 +42,17 @@ pub fn suggestions(plan: Plan) -> List<Suggestion> {
 
 fn best_day(plan: Plan, variety: Variety) -> Suggestion? {
   claim if result is some(best) {
-    plan.sowing_days_left().has(best.day)
+    plan.weekdays_left().has(best.day)
       and best.variety == variety
       and best.helped == crosses_helped(plan, variety, best.day)
   }
 
-  claim every day in plan.sowing_days_left() {
+  claim every day in plan.weekdays_left() {
     result is some(best) and crosses_helped(plan, variety, day) <= best.helped
   }
 
   needs = needs_of(plan, variety)
-  tried = plan.sowing_days_left().map(day => try_day(needs, variety, day))
+  tried = plan.weekdays_left().map(day => try_day(needs, variety, day))
   copy try tried.max_by(it => it.merit())
 }
 
@@ -150,12 +150,12 @@ spec fn would_flower(plan: Plan, extra: Variety, sown: DayNumber, id: Str, day: 
 
 // A first sowing for crosses that have neither parent left to flower, which no one sowing can
 // cover. `partners` is how many of them could then be completed with a sowing that starts to flower
-// on the same day.
+// on the same day, or as near to it as the weekdays allow.
 pub data Opening { variety: Variety, day: DayNumber, partners: Int }
 
 pub fn opening(plan: Plan) -> Opening? {
-  days = plan.sowing_days_left()
-  (first, last) = (try days.first(), try days.last())
+  days = plan.weekdays_left()
+  (first, last) = (plan.next_sowing_day().day_number(), plan.season.last_sowing.day_number())
   left = plan.sowings.filter(it => not it.has_finished(plan.today))
   bare = plan.crosses.filter(cross => {
     cross.made_on is none and not left.any(it => cross.has_parent(it.variety_id))
@@ -163,15 +163,40 @@ pub fn opening(plan: Plan) -> Opening? {
 
   var openings = List<Opening>()
   for variety in plan.varieties {
-    delays = bare
+    others = bare
       .filter(cross => cross.has_parent(variety.id))
       .filter_map(cross => plan.variety(cross.partner_of(variety.id)))
-      .map(partner => variety.details.days_to_flowering - partner.details.days_to_flowering)
     for day in days {
-      partners = delays.count(delay => first <= day + delay <= last)
+      partners = others.count(other => {
+        can_match(variety.details, day, other.details, plan.season.weekdays, first, last)
+      })
+
       if partners > 0 { openings.push(Opening { variety, day, partners }) }
     }
   }
 
   copy try openings.max_by(it => (it.partners, -it.day))
+}
+
+// Of the weekdays on which the partner could go in to meet this sowing, whether the one that's the
+// nearest match is from `first` to `last`.
+fn can_match(
+  own: VarietyDetails,
+  sown: DayNumber,
+  partner: VarietyDetails,
+  weekdays: Weekdays,
+  first: DayNumber,
+  last: DayNumber,
+) -> Bool {
+  together = sown + own.days_to_flowering - partner.days_to_flowering
+  for gap in 0..7 {
+    (early, late) = (together - gap, together + gap)
+    meets_early = gap < partner.flowering_days and weekdays.has(early)
+    meets_late = gap < own.flowering_days and weekdays.has(late)
+    if meets_early or meets_late {
+      return (meets_early and first <= early <= last) or (meets_late and first <= late <= last)
+    }
+  }
+
+  false
 }

@@ -1,5 +1,6 @@
 import ./calendar { on }
 import ./coverage { plan_of }
+import ./details { only_on }
 
 const parents: [(Str, Int)] = [("IR64", 85), ("N22", 70), ("Azucena", 100), ("Dular", 80)]
 
@@ -59,6 +60,18 @@ test "a first sowing is suggested for as long as its partner could still be sown
   expect opening(nursery) is none
 }
 
+test "a first sowing is only suggested if a weekday would let its partner meet it" {
+  var nursery = plan_of(parents, [("IR64", "N22")], [])
+  nursery.season.weekdays = only_on([1])
+  expect opening(nursery).map(it => calendar.date_of(it.day)) == on("2027-03-01")
+
+  // On Mondays they start to flower a day apart at best, and one day in flower isn't enough.
+  nursery.varieties[0].details.flowering_days = 1
+  expect opening(nursery) is not none
+  nursery.varieties[1].details.flowering_days = 1
+  expect opening(nursery) is none
+}
+
 // ## A slow model, which goes a day at a time and shares no code with the search
 
 type Parent = Int where 0 <= it <= 3
@@ -85,13 +98,29 @@ fn grade(sowings: [(Int, Int)], female: Int, male: Int) -> Int {
 }
 
 // A plan of those crosses and sowings, whose days count from February 28.
-fn march_plan(crosses: [(Parent, Parent)], sowings: [(Int, Int)]) -> Plan {
+fn march_plan(crosses: [(Parent, Parent)], sowings: [(Int, Int)], weekdays: Weekdays) -> Plan {
   dated = sowings.map(((parent, day)) => (parent, Text("03-{day.zero_pad(2)}")))
-  plan_of(
+  var made = plan_of(
     parents,
     crosses.map(((female, male)) => (parents[female].0, parents[male].0)),
     dated.map(it => (parents[it.0].0, it.1[..])),
   )
+
+  made.season.weekdays = weekdays
+  made
+}
+
+// March 1 is a Monday.
+fn is_weekday(week: Weekdays, day: Int) -> Bool {
+  [
+    week.sunday,
+    week.monday,
+    week.tuesday,
+    week.wednesday,
+    week.thursday,
+    week.friday,
+    week.saturday,
+  ][day.floor_mod(7)]
 }
 
 // That's March 1 to April 15.
@@ -127,17 +156,20 @@ fn gains(
 test "each variety's suggestion is its best day, and the best variety comes first" (
   pairs: [(Parent, Parent); 4],
   planned: [(Parent, DayInMarch)?; 4],
+  chosen: Weekdays?,
 ) {
   set_time_limit(2m)
+  weekdays = chosen else Weekdays {}
   crosses = pairs.filter(((female, male)) => female != male)
   sowings = planned.filter_map(it => it.map(((parent, day)) => (Int(parent), Int(day))))
-  found = suggestions(march_plan(crosses, sowings))
+  found = suggestions(march_plan(crosses, sowings, weekdays))
   merits = found.map(it => ((it.helped, it.covered, it.shared_days), -day_in_march(it.day)))
   expect merits == merits.sorted().reversed()
 
   for parent in 0..4 {
     var best = ((0, 0, 0), 0)
     for day in 1..=last_day {
+      if not is_weekday(weekdays, day) { continue }
       best = max(best, (gains(crosses, sowings, parent, day), -day))
     }
 
@@ -147,36 +179,47 @@ test "each variety's suggestion is its best day, and the best variety comes firs
 }
 
 // How many crosses have neither parent sown, and a day on which to sow a partner that would start
-// to flower with this sowing.
-fn buildable(crosses: [(Parent, Parent)], sown: Parent?, parent: Int, day: Int) -> Int {
+// to flower as near to this sowing as any weekday could. Within a week, they always meet.
+fn buildable(
+  crosses: [(Parent, Parent)],
+  weekdays: Weekdays,
+  sown: Parent?,
+  parent: Int,
+  day: Int,
+) -> Int {
   crosses.count(((female, male)) => {
     if sown == female or sown == male or (parent != female and parent != male) { return false }
     partner = if parent == female { male } else { female }
-    for other in 1..=last_day {
-      if other + parents[partner].1 == day + parents[parent].1 { return true }
+    var nearest = (7, true)
+    for other in -50..100 {
+      gap = (other + parents[partner].1 - day - parents[parent].1).abs()
+      if is_weekday(weekdays, other) { nearest = min(nearest, (gap, not (1 <= other <= last_day))) }
     }
 
-    false
+    not nearest.1
   })
 }
 
 test "the first sowing is the earliest on which the most crosses could be built" (
   pairs: [(Parent, Parent); 4],
   sown: Parent?,
+  chosen: Weekdays?,
 ) {
+  weekdays = chosen else Weekdays {}
   crosses = pairs.filter(((female, male)) => female != male)
   var best = (0, 0)
   for parent in 0..4 {
     for day in 1..=last_day {
-      best = max(best, (buildable(crosses, sown, parent, day), -day))
+      if not is_weekday(weekdays, day) { continue }
+      best = max(best, (buildable(crosses, weekdays, sown, parent, day), -day))
     }
   }
 
   sowings: List<(Int, Int)> = if sown is some(parent) { [(parent, 5)] } else { [] }
-  found = opening(march_plan(crosses, sowings))
+  found = opening(march_plan(crosses, sowings, weekdays))
   expect (found.map(it => (it.partners, -day_in_march(it.day))) else (0, 0)) == best
   if found is some(first) {
     parent = parents.find_where(it => it.0 == first.variety.id) else panic("not listed")
-    expect buildable(crosses, sown, parent, day_in_march(first.day)) == first.partners
+    expect buildable(crosses, weekdays, sown, parent, day_in_march(first.day)) == first.partners
   }
 }

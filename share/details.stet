@@ -31,8 +31,12 @@ fn Weekdays.from_monday(self) -> [Bool; 7] {
   [@monday, @tuesday, @wednesday, @thursday, @friday, @saturday, @sunday]
 }
 
-const weekday_names: [Str] =
-  ["Monday", "Tuesday", "Wednesday", "Thursday", "Friday", "Saturday", "Sunday"]
+// Day 0 was a Thursday.
+pub fn Weekdays.has(self, day: Int) -> Bool { @from_monday()[(day + 3).floor_mod(7)] }
+
+const weekday_names: [Str] = [
+  "Monday", "Tuesday", "Wednesday", "Thursday", "Friday", "Saturday", "Sunday",
+]
 
 // As in "on Mondays and Thursdays".
 pub fn Weekdays.summary(self) -> Text {

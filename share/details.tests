@@ -5,3 +5,24 @@ test "each limit is the one in NOTES.md" {
   expect (RowCount.of(number) is not none) == (1 <= number <= 500)
   expect (Margin.of(number) is not none) == (1 <= number <= 7)
 }
+
+// `numbers` go from 1 for Monday to 7 for Sunday.
+pub fn only_on(numbers: [Int]) -> Weekdays {
+  Weekdays {
+    monday: numbers.has(1),
+    tuesday: numbers.has(2),
+    wednesday: numbers.has(3),
+    thursday: numbers.has(4),
+    friday: numbers.has(5),
+    saturday: numbers.has(6),
+    sunday: numbers.has(7),
+  }
+}
+
+test "each weekday is the calendar's" (date: PlanDate) {
+  number = each(1..=7)
+  expect only_on([number]).has(date.day_number()) == (date.weekday() == number)
+}
+
+expect only_on([2, 3, 5, 6, 7]).summary()
+  == "on Tuesdays, Wednesdays, Fridays, Saturdays and Sundays"

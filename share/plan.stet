@@ -123,15 +123,16 @@ pub fn Plan.next_sowing_day(self) -> Date {
   if time.days_between(@today, @season.first_sowing) > 0 { @season.first_sowing } else { @today }
 }
 
-// Every such day, as a day number.
-pub fn Plan.sowing_days_left(self) -> List<DayNumber> {
+// Every such day that's one of the season's weekdays, as a day number.
+pub fn Plan.weekdays_left(self) -> List<DayNumber> {
   claim every day: DayNumber {
     result.has(day)
       == (@today.day_number() <= day
-        and @season.first_sowing.day_number() <= day <= @season.last_sowing.day_number())
+        and @season.first_sowing.day_number() <= day <= @season.last_sowing.day_number()
+        and @season.weekdays.has(day))
   }
 
   var days = List<DayNumber>()
   for day in @next_sowing_day().day_number()..=@season.last_sowing.day_number() { days.push(day) }
-  days
+  days.filter(day => @season.weekdays.has(day))
 }

@@ -3,7 +3,7 @@ import calls { Edit, Seen }
 import test_tabs { BrowserTab }
 import server/scenarios { TestClient }
 import ../share/calendar { on }
-import ../share/details { Placement, VarietyDetails }
+import ../share/details { Margin, Placement, SeasonDetails, VarietyDetails, only_on }
 import ../share/plan { ClaimFacts, Plan, Sowing, SowingFacts }
 import ./crosses
 import ./people { invited }
@@ -23,6 +23,14 @@ pub fn nursery(rows: Int = 6) -> Nursery {
   _ = made.ana.send(Server.varieties.add(id, figures("IR64", 85)))
   _ = made.ana.send(Server.varieties.add(id, figures("Azucena", 100, flowering_days: 5)))
   _ = made.ben.send(Server.varieties.add(id, figures("N22", 70)))
+  made
+}
+
+// The same, in a season that's only sown on Mondays.
+pub fn monday_nursery(margin: Margin = 3) -> Nursery {
+  made = nursery()
+  mondays = SeasonDetails { ..dry_season(), margin, weekdays: only_on([1]) }
+  _ = made.mila.send(Server.seasons.update(made.id, Edit.of(dry_season(), mondays)))
   made
 }
 

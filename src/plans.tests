@@ -6,7 +6,7 @@ import ../share/details { SeasonDetails }
 import ./account { signed_in }
 import ./crosses
 import ./main { play }
-import ./nursery { at, nursery }
+import ./nursery { at, monday_nursery, nursery }
 import ./seasons { dry_season }
 
 with scenarios, test_tabs
@@ -257,5 +257,33 @@ test "another choice says how many it helps, and can be planned in place of the 
     added = farm.plan().sowing_in(5) else panic("it wasn't planned")
     expect (added.variety_name, added.placement) == ("IR64", at(5, "03-14"))
     expect tab.texts(css(".stats dd")) == ["1", "0", "2", "1 of 6"]
+  })
+}
+
+test "the suggestion keeps to the season's weekdays, and a sowing by hand needn't" {
+  play(() => {
+    (farm, expected) = if each(true, false) {
+      (monday_nursery(), "Mar 15")
+    } else {
+      (nursery(), "Mar 16")
+    }
+
+    _ = (farm.cross(farm.ana, "IR64", "N22"), farm.sow("IR64", 1, "03-01"))
+    tab = farm.open(farm.mila)
+    expect tab.texts(css(".headline")) == [Text("N22 on {expected}")]
+    expect tab.is_visible("The nursery sows on Mondays.") == (expected == "Mar 15")
+    tab.click("Plan this sowing…")
+    tab.type("Sowing date", "2027-03-16")
+    tab.click("Add to the plan")
+    expect farm.plan().sowing_in(2)?.placement == at(2, "03-16")
+  })
+}
+
+test "the suggestion says when the season has days left, but no weekday" {
+  play(() => {
+    farm = monday_nursery()
+    _ = farm.cross(farm.ana, "IR64", "N22")
+    scenarios.move_clock(day * 43)  // That's April 13.
+    expect farm.open(signed_in("ana")).is_visible("None of this season's sowing weekdays is left.")
   })
 }

@@ -4,6 +4,7 @@ import time { DayNumber }
 import ../../share/advice { Suggestion }
 import ../../share/calendar
 import ../../share/coverage
+import ../../share/details { Weekdays }
 import ../../share/plan { Plan, Variety }
 import ../../share/what_if
 import ./forecast { ChangeList }
@@ -34,6 +35,9 @@ pub view AdviceCard(plan: Plan, on.propose: Proposal) {
       <PlanButton plan={plan} on.press={on.propose(proposal(first.variety, first.day))}/>
     } else {
       <p class="muted">{why_none(plan)}</p>
+    }
+    if plan.season.weekdays != Weekdays {} {
+      <small class="muted">"The nursery sows {plan.season.weekdays.summary()}."</small>
     }
   </section>
 }
@@ -94,6 +98,7 @@ fn why_none(plan: Plan) -> Str {
     return "No more sowings are needed."
   }
 
-  if plan.sowing_days_left().is_empty() { return "This season's sowing days are over." }
+  if plan.today > plan.season.last_sowing { return "This season's sowing days are over." }
+  if plan.weekdays_left().is_empty() { return "None of this season's sowing weekdays is left." }
   "No one sowing on the days that are left would cover a cross, or make one safe."
 }
