@@ -3,10 +3,12 @@
 part advice_lemmas
 
 import time { DayNumber }
+import ./calendar
 import ./coverage { is_covered }
 import ./details { Margin, VarietyDetails, Weekdays }
-import ./flowering { Period, share_a_day }
-import ./plan { Cross, Plan, Variety }
+import ./flowering { Period, Verdict, share_a_day }
+import ./plan { Cross, Plan, Sowing, Variety }
+import ./what_if
 
 // `covered` is how many of the helped crosses weren't covered before.
 pub data Suggestion {
@@ -36,7 +38,10 @@ pub fn suggestions(plan: Plan) -> List<Suggestion> {
     }
   }
 
-  best = plan.varieties.filter_map(variety => best_day(plan, variety))
+  ranked(plan.varieties.filter_map(variety => best_day(plan, variety)))
+}
+
+fn ranked(best: [Suggestion]) -> List<Suggestion> {
   best.filter(it => it.helped > 0).sorted_by(it => it.merit()).reversed()
 }
 
@@ -199,4 +204,42 @@ fn can_match(
   }
 
   false
+}
+
+// ## Following the suggestion
+
+// The sowings that come of taking the suggestion over and over, in up to that many rows, for the
+// crosses that fall short of `goal`. The last row isn't spent on a first sowing, which needs two.
+pub fn followed(plan: Plan, goal: Verdict, rows: Int) -> List<Sowing> {
+  var trial = Plan {
+    ..plan,
+    crosses: plan.crosses.filter(it => coverage.falls_short(plan, it, goal)),
+  }
+
+  var best = plan.varieties.filter_map(variety => best_day(trial, variety))
+  var added = List<Sowing>()
+  while added.size < rows {
+    sowing = if ranked(best).first() is some(next) {
+      what_if.new_sowing(plan, next.variety, calendar.date_of(next.day))
+    } else if added.size + 2 <= rows and opening(trial) is some(first) {
+      what_if.new_sowing(plan, first.variety, calendar.date_of(first.day))
+    } else {
+      break
+    }
+
+    touched = trial.crosses.filter(it => it.has_parent(sowing.variety_id))
+    trial.sowings.push(sowing)
+    added.push(sowing)
+    reached = touched.filter(it => not coverage.falls_short(trial, it, goal))
+    trial.crosses.retain(it => not reached.has(it))
+
+    // Only the parents of those crosses can have another best day now.
+    for edit known in best {
+      if touched.any(it => it.has_parent(known.variety.id)) {
+        known = best_day(trial, known.variety) else panic("it had a day before")
+      }
+    }
+  }
+
+  added
 }

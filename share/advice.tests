@@ -1,5 +1,5 @@
 import ./calendar { on }
-import ./coverage { plan_of }
+import ./coverage { Sketch, plan_of }
 import ./details { only_on }
 
 const parents: [(Str, Int)] = [("IR64", 85), ("N22", 70), ("Azucena", 100), ("Dular", 80)]
@@ -222,4 +222,40 @@ test "the first sowing is the earliest on which the most crosses could be built"
     parent = parents.find_where(it => it.0 == first.variety.id) else panic("not listed")
     expect buildable(crosses, weekdays, sown, parent, day_in_march(first.day)) == first.partners
   }
+}
+
+// ## Following the suggestion
+
+// The plan after a manager has taken whatever the card offers, up to that many times.
+pub fn after_taking_advice(take plan: Plan, rows: Int) -> Plan {
+  for _ in 0..rows {
+    (variety, day) = suggestions(plan).first().map(it => (copy it.variety, it.day))
+      else opening(plan).map(it => (copy it.variety, it.day))
+      else break
+    plan = what_if.with_sowing(plan, variety, calendar.date_of(day))
+  }
+
+  plan
+}
+
+type Rows = Int where 1 <= it <= 10
+
+test "following the suggestion in one go is the same as asking afresh each time" (
+  sketch: Sketch,
+  rows: Rows,
+) {
+  nursery = sketch.plan()
+  var by_hand = after_taking_advice(nursery, rows)
+  before_last = after_taking_advice(nursery, rows - 1)
+  if suggestions(before_last).is_empty() { by_hand = before_last }
+  expect what_if.with_all(nursery, followed(nursery, :safe, rows)) == by_hand
+}
+
+test "to cover the most crosses, the suggestion is only followed for those that aren't covered" {
+  var nursery = plan_of(parents, [("IR64", "N22"), ("Azucena", "Dular")], [])
+  nursery.season.margin = 7
+  nursery.season.weekdays = only_on([1])  // So a third sowing would make either cross safe.
+  goal = each(Verdict.at_risk, :safe)
+  sown = followed(nursery, goal, 4).map(it => copy it.variety_id).sorted()
+  expect Set.of(sown).size == if goal == :safe { 2 } else { 4 }
 }

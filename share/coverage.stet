@@ -160,6 +160,11 @@ pub fn needs_help(plan: Plan, cross: Cross) -> Bool {
   cross.made_on is none and verdict(plan, cross) != :safe
 }
 
+// The cross isn't made, and its verdict is worse than `goal`.
+pub fn falls_short(plan: Plan, cross: Cross, goal: Verdict) -> Bool {
+  cross.made_on is none and Int(verdict(plan, cross)) < Int(goal)
+}
+
 // Why a cross has its verdict. Each number of days is a slip of the female.
 type Cause =
   | neither_sown

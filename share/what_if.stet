@@ -1,4 +1,4 @@
-// Plans that differ from the real one in a single way, and what each would do to the crosses.
+// Plans that differ from the real one, and what each would do to the crosses.
 import ./coverage { Standing, is_covered, is_in_flower, is_left_in_flower }
 import ./details { Placement, PlanDate, VarietyDetails }
 import ./flowering { Period, has_day }
@@ -91,8 +91,6 @@ pub fn without(take plan: Plan, sowing_id: Str) -> Plan {
   plan
 }
 
-// There's one more sowing, which has no id. Its row makes no difference to any cross. On a day that
-// has passed it could only be recorded as sown, so it's never overdue.
 pub fn with_sowing(take plan: Plan, variety: Variety, date: PlanDate) -> Plan {
   spec first = date.day_number() + variety.details.days_to_flowering
   claim result == Plan { ..old plan, sowings: result.sowings }
@@ -104,16 +102,25 @@ pub fn with_sowing(take plan: Plan, variety: Variety, date: PlanDate) -> Plan {
     }
   }
 
-  plan.sowings.push(Sowing {
+  plan.sowings.push(new_sowing(plan, variety, date))
+  plan
+}
+
+pub fn with_all(plan: Plan, added: [Sowing]) -> Plan {
+  Plan { ..plan, sowings: plan.sowings + added }
+}
+
+// It has no id, and its row makes no difference to any cross. On a day that has passed it could
+// only be recorded as sown, so it's never overdue.
+pub fn new_sowing(plan: Plan, variety: Variety, date: PlanDate) -> Sowing {
+  Sowing {
     id: "",
     variety_id: variety.id,
     variety_name: variety.details.name,
     placement: Placement { row: 1, date },
     stage: if date < plan.today { :sown } else { :planned },
     flowering: flowering.period(variety.details, date.day_number()),
-  })
-
-  plan
+  }
 }
 
 // Each standing comes with the overdue sowings that it counts on.
