@@ -47,8 +47,8 @@ pub fn sowings_for(plan: Plan, cross: Cross, goal: Verdict, rows: Int) -> List<S
     )
     if met & wanted == wanted { return added }
     choices = parents.flat_map(parent => choices_for(plan, added, cross, parent, met))
-    step = next_step(choices, wanted, margin)
-    if added.size + step.size > rows { return [] }
+    step = next_step(choices, wanted, margin, rows - added.size)
+    if step.is_empty() { return [] }
     for choice in step {
       added.push(what_if.new_sowing(plan, choice.variety, calendar.date_of(choice.day)))
     }
@@ -122,12 +122,15 @@ fn choices_for(
   })
 }
 
-// The best one sowing if that's enough, or else the best two. Any slip that can be survived at all
-// takes at most a sowing of each parent, so two always make progress.
-fn next_step(choices: [Choice], wanted: Slips, margin: Margin) -> List<Choice> {
+// The best one or two sowings if they're enough. Otherwise it's the better of the best two, since
+// its partner may be worth choosing again with a third in view. It's empty if there aren't the
+// rows.
+fn next_step(choices: [Choice], wanted: Slips, margin: Margin, rows: Int) -> List<Choice> {
+  if rows < 1 { return [] }
   single = choices.max_by(it => (merit(it.met, wanted), it.side_gain, -it.day))
     else panic("no day is left, so the goal was out of reach")
   if single.met & wanted == wanted { return [copy single] }
+  if rows < 2 { return [] }
 
   var best = (0, 0, 0), pair = (0, 0)
   for j, other in choices {
@@ -144,7 +147,10 @@ fn next_step(choices: [Choice], wanted: Slips, margin: Margin) -> List<Choice> {
     }
   }
 
-  [copy choices[pair.0], copy choices[pair.1]]
+  (one, other) = (choices[pair.0], choices[pair.1])
+  if best.0 >= merit(wanted, wanted) { return [copy one, copy other] }
+  if rows < 3 { return [] }
+  [copy if merit(one.met, wanted) >= merit(other.met, wanted) { one } else { other }]
 }
 
 // The wanted slips come first. The rest count too, so that a cross that's covered may also be safe.
