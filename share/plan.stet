@@ -49,7 +49,7 @@ pub data Sowing {
   flowering: Period,
   claimants: List<Claimant> = [],
   request: MoveRequest? = none,
-  variety_key: Text = "",  // This is the same for every spelling of its variety's name.
+  variety_key: Text = "",         // This is the same for every spelling of its variety's name.
   was_to_flower: Period? = none,  // If this person has a notice that its days have changed.
 }
 

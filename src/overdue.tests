@@ -47,7 +47,10 @@ test "an overdue row's claimants get the manager's reminder" {
   play(() => {
     farm = nursery()
     (id, _) = farm.pair_up()
-    for person in [copy farm.ben, copy farm.mila] { person.send(Server.claims.add(farm.to_claim(id))) }
+    for person in [copy farm.ben, copy farm.mila] {
+      person.send(Server.claims.add(farm.to_claim(id)))
+    }
+
     expect reminders(farm, farm.ben).is_empty()
     move_clock(day * 11)
     for person in [copy farm.ben, copy farm.mila] {

@@ -8,9 +8,9 @@ import ../../share/details { Weekdays }
 import ../../share/plan { Plan, Variety }
 import ../../share/what_if
 import ./forecast { ChangeList }
-import ./sowing_forms { Proposal }
+import ./sowing_forms { Prefill }
 
-pub view AdviceCard(plan: Plan, on.propose: Proposal) {
+pub view AdviceCard(plan: Plan, on.choose: Prefill) {
   live suggestions = advice.suggestions(plan)
 
   <section class="card stack advice">
@@ -19,12 +19,12 @@ pub view AdviceCard(plan: Plan, on.propose: Proposal) {
       <Headline variety={best.variety} day={best.day}>"{helps(best)}."</Headline>
       better = what_if.with_sowing(plan, best.variety, calendar.date_of(best.day))
       <ChangeList changes={what_if.changes(plan, better)}/>
-      <PlanButton plan={plan} on.press={on.propose(proposal(best.variety, best.day))}/>
+      <PlanButton plan={plan} on.press={on.choose(prefill(best.variety, best.day))}/>
       if @suggestions.size > 1 {
         <RunnersUp
           plan={plan}
           suggestions={@suggestions[1..min(@suggestions.size, 5)]}
-          on.propose={on.propose(value)}
+          on.choose={on.choose(value)}
         />
       }
     } else if advice.opening(plan) is some(first) {
@@ -32,7 +32,7 @@ pub view AdviceCard(plan: Plan, on.propose: Proposal) {
         "No one sowing would cover a cross yet. Start with this, and its partners in "
         "{first.partners.with_noun("cross", "crosses")} can be sown to meet it."
       </Headline>
-      <PlanButton plan={plan} on.press={on.propose(proposal(first.variety, first.day))}/>
+      <PlanButton plan={plan} on.press={on.choose(prefill(first.variety, first.day))}/>
     } else {
       <p class="muted">{why_none(plan)}</p>
     }
@@ -59,7 +59,7 @@ view PlanButton(plan: Plan, on.press) {
   }
 }
 
-view RunnersUp(plan: Plan, suggestions: [Suggestion], on.propose: Proposal) {
+view RunnersUp(plan: Plan, suggestions: [Suggestion], on.choose: Prefill) {
   <details>
     <summary>"Other choices"</summary>
     <ul class="runners-up">
@@ -67,7 +67,7 @@ view RunnersUp(plan: Plan, suggestions: [Suggestion], on.propose: Proposal) {
         name = sowing_name(other.variety, other.day)
         <li>
           if plan.may_manage and not plan.free_rows().is_empty() {
-            <button class="link" on.click={on.propose(proposal(other.variety, other.day))}>
+            <button class="link" on.click={on.choose(prefill(other.variety, other.day))}>
               {name}
             </button>
           } else {
@@ -88,8 +88,8 @@ fn helps(suggestion: Suggestion) -> Text {
   "Helps {suggestion.helped.with_noun("cross", "crosses")}"
 }
 
-fn proposal(variety: Variety, day: DayNumber) -> Proposal {
-  Proposal { variety_id: variety.id, date: calendar.date_of(day) }
+fn prefill(variety: Variety, day: DayNumber) -> Prefill {
+  Prefill { variety_id: variety.id, date: calendar.date_of(day) }
 }
 
 fn why_none(plan: Plan) -> Str {

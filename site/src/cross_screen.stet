@@ -16,7 +16,7 @@ import ./claim_views { ClaimButton, Claimants }
 import ./note_card { NoteCard }
 import ./season_layout { Heading, SeasonShell }
 import ./slip_strip { SlipChart }
-import ./sowing_forms { NewSowingDialog, Proposal }
+import ./sowing_forms { NewSowingDialog, Prefill }
 import ./sowing_sheet { SowingSheet }
 import ./timeline { Legend, Timeline }
 
@@ -38,7 +38,7 @@ view CrossScreen(
 view CrossDetails(plan: Plan, cross: Cross, note: NoteText) {
   live sowings = plan.sowings.filter(it => cross.has_parent(it.variety_id))
   var open_id: Text? = none
-  var proposal: Proposal? = none
+  var prefill: Prefill? = none
 
   <Heading plan={plan} title={cross.name()}>
     if cross.is_mine { <OwnerButtons season_id={plan.id} cross={cross}/> }
@@ -82,15 +82,15 @@ view CrossDetails(plan: Plan, cross: Cross, note: NoteText) {
       }
     </div>
     <aside class="stack">
-      <AdviceCard plan={Plan { ..plan, crosses: [cross] }} on.propose={@proposal = value}/>
+      <AdviceCard plan={Plan { ..plan, crosses: [cross] }} on.choose={@prefill = value}/>
       if cross.is_mine { <NoteCard cross_id={cross.id} text={note}/> }
     </aside>
   </div>
   if @open_id is some(id) {
     <SowingSheet plan={plan} id={id} on.close={@open_id = none}/>
   }
-  if @proposal is some(proposal) {
-    <NewSowingDialog plan={plan} proposal={proposal} on.close={@proposal = none}/>
+  if @prefill is some(prefill) {
+    <NewSowingDialog plan={plan} prefill={prefill} on.close={@prefill = none}/>
   }
 }
 

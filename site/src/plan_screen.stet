@@ -8,18 +8,18 @@ import ./agenda { Agenda }
 import ./badges { CrossStanding }
 import ./chart { Chart }
 import ./season_layout { Heading, SeasonShell }
-import ./sowing_forms { NewSowingDialog, Proposal }
+import ./sowing_forms { NewSowingDialog, Prefill }
 import ./sowing_sheet { SowingSheet }
 
 view PlanScreen(season_id: Text) at "/seasons/{season_id}" in SeasonShell {
   live plan = await Server.plans.get(season_id)
   var chosen_id = ""
   var open_id: Text? = none
-  var proposal: Proposal? = none
+  var prefill: Prefill? = none
 
   <Heading plan={@plan} title="Flowering plan">
     if @plan.may_manage and not @plan.varieties.is_empty() {
-      <button class="primary" on.click={@proposal = Proposal {}}>
+      <button class="primary" on.click={@prefill = Prefill {}}>
         <Icon name={icons.plus}/>
         "Plan a sowing"
       </button>
@@ -38,7 +38,7 @@ view PlanScreen(season_id: Text) at "/seasons/{season_id}" in SeasonShell {
         on.show_all={@chosen_id = ""}
       />
       <aside class="stack">
-        <AdviceCard plan={@plan} on.propose={@proposal = value}/>
+        <AdviceCard plan={@plan} on.choose={@prefill = value}/>
         <CrossList plan={@plan} chosen_id={edit @chosen_id}/>
       </aside>
     </div>
@@ -46,8 +46,8 @@ view PlanScreen(season_id: Text) at "/seasons/{season_id}" in SeasonShell {
   if @open_id is some(id) {
     <SowingSheet plan={@plan} id={id} on.close={@open_id = none}/>
   }
-  if @proposal is some(proposal) {
-    <NewSowingDialog plan={@plan} proposal={proposal} on.close={@proposal = none}/>
+  if @prefill is some(prefill) {
+    <NewSowingDialog plan={@plan} prefill={prefill} on.close={@prefill = none}/>
   }
 }
 

@@ -7,13 +7,13 @@ import ./badges { StageBadge }
 import ./claim_views { Claimants }
 import ./field_book
 import ./season_layout { Heading, SeasonShell }
-import ./sowing_forms { NewSowingDialog, Proposal }
+import ./sowing_forms { NewSowingDialog, Prefill }
 import ./sowing_sheet { SowingSheet }
 
 view RowsScreen(season_id: Text) at "/seasons/{season_id}/rows" in SeasonShell {
   live plan = await Server.plans.get(season_id)
   var open_id: Text? = none
-  var proposal: Proposal? = none
+  var prefill: Prefill? = none
 
   <Heading plan={@plan} title="Rows">
     <div class="row">
@@ -33,7 +33,7 @@ view RowsScreen(season_id: Text) at "/seasons/{season_id}/rows" in SeasonShell {
           <button
             class="plain tile free"
             aria-label="Plan a sowing in row {row}"
-            on.click={@proposal = Proposal { row }}
+            on.click={@prefill = Prefill { row }}
           >
             <span class="row-number">"Row {row}"</span>
             <span class="invitation"><Icon name={icons.plus}/>"Plan a sowing"</span>
@@ -58,8 +58,8 @@ view RowsScreen(season_id: Text) at "/seasons/{season_id}/rows" in SeasonShell {
   if @open_id is some(id) {
     <SowingSheet plan={@plan} id={id} on.close={@open_id = none}/>
   }
-  if @proposal is some(proposal) {
-    <NewSowingDialog plan={@plan} proposal={proposal} on.close={@proposal = none}/>
+  if @prefill is some(prefill) {
+    <NewSowingDialog plan={@plan} prefill={prefill} on.close={@prefill = none}/>
   }
 }
 

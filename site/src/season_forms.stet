@@ -59,7 +59,9 @@ view SeasonFields(edit season: Draft<SeasonDetails>) {
     <label><input type="checkbox" checked={edit @season.weekdays.friday}/>"Friday"</label>
     <label><input type="checkbox" checked={edit @season.weekdays.saturday}/>"Saturday"</label>
     <label><input type="checkbox" checked={edit @season.weekdays.sunday}/>"Sunday"</label>
-    <small class="muted">"Suggestions and proposals keep to these. By hand, any day will do."</small>
+    <small class="muted">
+      "Suggestions and proposals keep to these. By hand, any day will do."
+    </small>
   </fieldset>
   <div class="pair">
     <Field

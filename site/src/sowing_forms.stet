@@ -11,14 +11,14 @@ import ./layout { Field, FormButtons }
 import ./variety_forms { VarietyOptions }
 
 // What the form for a new sowing starts with.
-pub data Proposal { variety_id: Text? = none, row: Int? = none, date: Date? = none }
+pub data Prefill { variety_id: Text? = none, row: Int? = none, date: Date? = none }
 
-pub view NewSowingDialog(plan: Plan, proposal: Proposal, on.close) {
-  var variety_id = proposal.variety_id else ""
-  var date: PlanDate? = PlanDate.of(proposal.date else plan.next_sowing_day())
+pub view NewSowingDialog(plan: Plan, prefill: Prefill, on.close) {
+  var variety_id = prefill.variety_id else ""
+  var date: PlanDate? = PlanDate.of(prefill.date else plan.next_sowing_day())
 
   // This stays put if someone else takes the row meanwhile, so that the server can say so.
-  var first_row = proposal.row else plan.free_rows().first() else 1
+  var first_row = prefill.row else plan.free_rows().first() else 1
 
   <dialog.Dialog aria-label="Plan a sowing" on.close={on.close()}>
     // allow(unchecked-edit): this only adds, and its fields start from suggestions.
