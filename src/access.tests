@@ -1,14 +1,19 @@
-import calls { Edit, Seen }
+import calls { Edit, ExportCall, Seen }
 import server/access_test { Customer }
 import server/scenarios { TestClient, anonymous }
 import server/two_worlds
+import ../share/plan { Plan }
+import ../share/proposal { NewSowing }
 import ./account { joined, signed_in }
+import ./claims
 import ./crosses
 import ./main { play }
 import ./notes
 import ./nursery { at, figures, nursery }
 import ./people { invited }
 import ./plans
+import ./proposals
+import ./requests
 import ./seasons { dry_season }
 import ./sowings
 import ./varieties
@@ -47,12 +52,23 @@ test "only staff can tell what a member's email address is" with scenarios {
   set_time_limit(5m)
   two_worlds.run(play, worlds => {
     (admin, (bo, _)) = (signed_in("admin"), invited("bo"))
+    season_id = admin.send(Server.seasons.add(dry_season()))
+    variety_id = bo.send(Server.varieties.add(season_id, figures("IR64", 85)))
+    _ = admin.send(Server.sowings.add(variety_id, at(1, "03-05"), false))
     _ = worlds.secretly_either(
       owner: admin,
       outsiders: [bo, anonymous()],
       () => admin.post_call(Server.people.invite("Ann", "ann@example.com", :breeder)),
       () => admin.post_call(Server.people.invite("Ann", "amy@example.com", :breeder)),
     )
+
+    // The test can't make up these calls by itself.
+    plan = bo.send(Server.plans.get(season_id))
+    bo.send(Server.claims.add(Seen.of(plan.sowings[0].claim_facts())))
+    (seen, date) = (Seen.of(plan.sowings[0].facts()), at(1, "03-01").date)
+    _ = (bo.post_call(accepting_one(plan)), bo.post_call(Server.requests.ask(seen, date)))
+    _ = (bo.post_call(Server.sowings.remove(seen)), bo.post_call(Server.sowings.mark_lost(seen)))
+    _ = bo.post_call(Server.sowings.mark_sown(seen, date))
   })
 }
 
@@ -67,12 +83,18 @@ test "nobody else can tell whether a breeder has written a note" with scenarios 
       () => farm.ana.post_call(Server.notes.save(id, Edit.of("", "Heat tolerance"))),
     )
 
-    // The test can't make up this call by itself.
+    // The test can't make up these calls by itself.
     n22 = figures("N22", 70)
     for outsider in [copy farm.ben, admin] {
       _ = outsider.send(Server.varieties.update(farm.variety("N22"), Edit.of(n22, n22)))
+      _ = outsider.post_call(accepting_one(farm.plan()))
     }
   })
+}
+
+fn accepting_one(plan: Plan) -> ExportCall<List<Text>> {
+  sowing = NewSowing { variety_id: plan.varieties[0].id, placement: at(2, "03-08") }
+  Server.proposals.accept(proposal.basis(plan), [sowing])
 }
 
 // List what a lower role may use after `except`, so that a route that's added later is refused too.
@@ -94,7 +116,7 @@ fn set_up_users(name: Str) -> Customer {
     staff: [copy admin, copy clerk],  // They may see every user's data.
     staff_only: [
       "/_calls/people/*", "/_calls/seasons/add", "/_calls/seasons/update", "/_calls/sowings/*",
-      "/_calls/requests/*", "/_calls/varieties/copy_all",
+      "/_calls/requests/*", "/_calls/proposals/*", "/_calls/varieties/copy_all",
     ],
     refused: [(signed_out, "/_calls/account/my_name"), (clerk, only_for_admins)],
     leavers: [(leaver, admin.new_call(Server.people.set_disabled(leaver_id, true)))],

@@ -8,6 +8,7 @@ import ./account
 import ./history
 import ./notes
 import ./plans
+import ./proposals
 import ./seasons
 import ./state { Note, State }
 
@@ -34,6 +35,7 @@ pub fn hidden_from_queries(
   secret: Secret,
   id: Text,
   cursor: Text?,
+  rows: Int,
 ) -> ProofOnly<Bool> fails nothing {
   claim result
 
@@ -44,6 +46,7 @@ pub fn hidden_from_queries(
     outcome(() => notes.text_of(user, db, id)),
     outcome(() => plans.current_season(user, db, now)),
     outcome(() => plans.get(user, db, now, id)),
+    outcome(() => proposals.drawn(user, db, now, id, rows)),
     outcome(() => seasons.list(user, db)),
   )
   change_note(edit db, secret)
@@ -53,6 +56,7 @@ pub fn hidden_from_queries(
     outcome(() => notes.text_of(user, db, id)),
     outcome(() => plans.current_season(user, db, now)),
     outcome(() => plans.get(user, db, now, id)),
+    outcome(() => proposals.drawn(user, db, now, id, rows)),
     outcome(() => seasons.list(user, db)),
   )
   proof_only(identical(before, after))

@@ -10,6 +10,7 @@ import ./notes
 import ./notices
 import ./people
 import ./plans
+import ./proposals
 import ./requests
 import ./reset
 import ./seasons
@@ -34,6 +35,7 @@ pub fn add(edit router: backend.Router) {
   notices.add_routes(edit router)
   people.add_routes(edit router)
   plans.add_routes(edit router)
+  proposals.add_routes(edit router)
   requests.add_routes(edit router)
   reset.add_routes(edit router)
   seasons.add_routes(edit router)
