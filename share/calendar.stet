@@ -19,6 +19,13 @@ pub fn month(date: Date) -> Text { time.month_names[date.month - 1].first_bytes(
 // As in "Mar 5". The server's messages and the page both use this, so they always agree.
 pub fn short(date: Date) -> Text { "{month(date)} {date.day}" }
 
+pub const weekday_names: [Str] = [
+  "Monday", "Tuesday", "Wednesday", "Thursday", "Friday", "Saturday", "Sunday",
+]
+
+// As in "Friday, Mar 5".
+pub fn with_weekday(date: Date) -> Text { "{weekday_names[date.weekday() - 1]}, {short(date)}" }
+
 // As in "Mar 5–9" or "Mar 30 – Apr 2".
 pub fn span(first: Date, last: Date) -> Text {
   if first == last { return short(first) }

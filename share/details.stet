@@ -34,15 +34,11 @@ fn Weekdays.from_monday(self) -> [Bool; 7] {
 // Day 0 was a Thursday.
 pub fn Weekdays.has(self, day: Int) -> Bool { @from_monday()[(day + 3).floor_mod(7)] }
 
-const weekday_names: [Str] = [
-  "Monday", "Tuesday", "Wednesday", "Thursday", "Friday", "Saturday", "Sunday",
-]
-
 // As in "on Mondays and Thursdays".
 pub fn Weekdays.summary(self) -> Text {
   var names = List<Text>()
   for i, is_chosen in @from_monday() {
-    if is_chosen { names.push("{weekday_names[i]}s") }
+    if is_chosen { names.push("{calendar.weekday_names[i]}s") }
   }
 
   if names.size == 7 { "on any day" } else { "on {words.list(names)}" }

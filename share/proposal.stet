@@ -3,7 +3,8 @@ import time { Date }
 import ./details { Placement, SeasonDetails, VarietyDetails }
 import ./plan { Plan, Sowing, SowingFacts }
 
-// `plan` is as it was when this was drawn. The sowings have no ids, and no rows until they're placed.
+// `plan` is as it was when this was drawn. The sowings have no ids, and no rows until they're
+// placed.
 pub data Proposal { plan: Plan, most_rows: Int, sowings: List<Sowing> }
 
 // Says why there's nothing to propose, if that's so.
@@ -13,10 +14,19 @@ pub fn obstacle(plan: Plan) -> Str? {
   none
 }
 
+pub fn ticked(sowings: [Sowing], ticks: [Bool]) -> List<Sowing> {
+  var kept = List<Sowing>()
+  for i, sowing in sowings {
+    if ticks[i] { kept.push(sowing) }
+  }
+
+  kept
+}
+
 // The ticked sowings take the lowest free rows, in their order.
-pub fn placed(plan: Plan, ticked: [Sowing]) -> List<Sowing> {
+pub fn placed(plan: Plan, sowings: [Sowing]) -> List<Sowing> {
   free = plan.free_rows()
-  var list: List<Sowing> = ticked
+  var list: List<Sowing> = sowings
   for i, edit sowing in list { sowing.placement.row = free[i] }
   list
 }
@@ -52,8 +62,8 @@ pub fn basis(plan: Plan) -> Basis {
 pub data NewSowing { variety_id: Text, placement: Placement }
 
 // What the page sends to accept those sowings.
-pub fn to_add(ticked: [Sowing]) -> List<NewSowing> {
-  ticked.map(it => NewSowing { variety_id: it.variety_id, placement: it.placement })
+pub fn to_add(sowings: [Sowing]) -> List<NewSowing> {
+  sowings.map(it => NewSowing { variety_id: it.variety_id, placement: it.placement })
 }
 
 // The code of the refusal that a fresh proposal would put right.

@@ -1,4 +1,3 @@
-import ./calendar { on }
 import ./coverage { Sketch, plan_of }
 import ./details { only_on }
 

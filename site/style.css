@@ -41,6 +41,7 @@ td dialog { text-align: start; white-space: normal }
 
 dialog.sowing-sheet { width: min(30rem, 100vw); max-width: none }
 .sowing-sheet section { padding-top: 1rem; border-top: 1px solid var(--border); --gap: .75rem }
+dialog.proposal-sheet { width: min(38rem, 100vw); max-width: none }
 .slip-cell { flex-wrap: nowrap }
 
 /* A wide column, and a narrow one that goes below it on a small screen. */

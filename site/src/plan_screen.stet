@@ -2,11 +2,13 @@
 import icons { Icon }
 import ../../share/coverage { Standing }
 import ../../share/plan { Plan }
+import ../../share/proposal
 import ../../src/plans
 import ./advice_card { AdviceCard }
 import ./agenda { Agenda }
 import ./badges { CrossStanding }
 import ./chart { Chart }
+import ./proposal_sheet { ProposalSheet }
 import ./season_layout { Heading, SeasonShell }
 import ./sowing_forms { NewSowingDialog, Prefill }
 import ./sowing_sheet { SowingSheet }
@@ -16,13 +18,24 @@ view PlanScreen(season_id: Text) at "/seasons/{season_id}" in SeasonShell {
   var chosen_id = ""
   var open_id: Text? = none
   var prefill: Prefill? = none
+  var is_proposing = false
 
   <Heading plan={@plan} title="Flowering plan">
     if @plan.may_manage and not @plan.varieties.is_empty() {
-      <button class="primary" on.click={@prefill = Prefill {}}>
-        <Icon name={icons.plus}/>
-        "Plan a sowing"
-      </button>
+      <div class="row">
+        if proposal.obstacle(@plan) is some(reason) {
+          <p class="muted">{reason}</p>
+        } else {
+          <button on.click={@is_proposing = true}>
+            <Icon name={icons.calendar_check}/>
+            "Propose a plan"
+          </button>
+        }
+        <button class="primary" on.click={@prefill = Prefill {}}>
+          <Icon name={icons.plus}/>
+          "Plan a sowing"
+        </button>
+      </div>
     }
   </Heading>
   if @plan.crosses.is_empty() and @plan.sowings.is_empty() {
@@ -48,6 +61,9 @@ view PlanScreen(season_id: Text) at "/seasons/{season_id}" in SeasonShell {
   }
   if @prefill is some(prefill) {
     <NewSowingDialog plan={@plan} prefill={prefill} on.close={@prefill = none}/>
+  }
+  if @is_proposing {
+    <ProposalSheet plan={@plan} on.close={@is_proposing = false}/>
   }
 }
 

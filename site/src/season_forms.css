@@ -1,2 +1,2 @@
 .weekdays { display: grid; grid-template-columns: repeat(auto-fill, minmax(7.5rem, 1fr)); gap: .4rem .5rem }
-.weekdays small { grid-column: 1 / -1 }
+.weekdays :global(small) { grid-column: 1 / -1 }
