@@ -1,5 +1,6 @@
 // A season of 500 rows, with 120 varieties, 600 crosses and a claim on each sowing. In a second
-// one, all 500 claimed rows have the same variety, which another manager corrects.
+// one, all 500 claimed rows have the same variety, which another manager corrects. Two more are
+// planned by accepting a proposal.
 import assert from "node:assert/strict";
 import { spawn } from "node:child_process";
 import { randomUUID } from "node:crypto";
@@ -106,11 +107,48 @@ async function correctClaimedVariety() {
   return season_id;
 }
 
+// Parents that flower so briefly take the longest search, and every row that it's allowed.
+async function acceptProposal(varietyCount, crossCount, rows, limit) {
+  const details = { name: "Proposed", rows, first_sowing: inDays(2), last_sowing: inDays(182), margin: 7 };
+  const season_id = await call("seasons/add", { details });
+  const varieties = [];
+  for (let i = 0; i < varietyCount; i++) {
+    const details = { name: `Line ${i}`, days_to_flowering: 40 + (i * 37) % 150, flowering_days: 1 + i % 2 };
+    varieties.push(await call("varieties/add", { season_id, details }));
+  }
+  for (let i = 0; i < crossCount; i++) {
+    const partner = (i + 1 + Math.floor(i / varietyCount)) % varietyCount;
+    await call("crosses/add", { female_id: varieties[i % varietyCount], male_id: varieties[partner] });
+  }
+  const began = performance.now();
+  const { plan, sowings } = await call("proposals/draw", { season_id, most_rows: rows });
+  const took = Math.round(performance.now() - began);
+  console.log(`Proposing ${sowings.length} sowings for ${crossCount} crosses took ${took} ms.`);
+  assert.ok(took < limit && sowings.length > rows * 0.9);
+  assert.deepEqual((await call("proposals/draw", { season_id, most_rows: rows })).sowings, sowings);
+
+  const seen = {
+    season_id,
+    today: plan.today,
+    season: plan.season,
+    varieties: plan.varieties.map(it => [it.id, it.details]),
+    crosses: plan.crosses.map(({ id, female_id, male_id }) => ({ id, female_id, male_id })),
+    sowings: [],
+  };
+  const ticked = sowings.map((it, i) => ({ variety_id: it.variety_id, placement: { ...it.placement, row: i + 1 } }));
+  const pressed = performance.now();
+  await call("proposals/accept", { seen, ticked });
+  console.log(`Accepting them took ${Math.round(performance.now() - pressed)} ms.`);
+  await assert.rejects(call("proposals/accept", { seen, ticked }), /The sowings have changed/);
+  return { season_id, ticked };
+}
+
 try {
   await start();
   await call("account/sign_in", admin);
   const season_id = await fill();
   const corrected_id = await correctClaimedVariety();
+  const accepted = [await acceptProposal(60, 150, 200, 5_000), await acceptProposal(120, 600, 500, 30_000)];
   await kill();
   await start();
   const began = performance.now();
@@ -120,6 +158,10 @@ try {
   assert.ok(plan.sowings.every(sowing => sowing.claimants.length === 1));
   const { sowings } = await call("plans/get", { season_id: corrected_id });
   assert.equal(sowings.filter(it => it.was_to_flower?.first === it.flowering.first - 5).length, 500);
+  for (const { season_id, ticked } of accepted) {
+    const saved = (await call("plans/get", { season_id })).sowings;
+    assert.deepEqual(saved.map(({ variety_id, placement }) => ({ variety_id, placement })), ticked);
+  }
 } finally {
   await kill();
   rmSync(folder, { recursive: true });
