@@ -159,6 +159,10 @@ spec fn would_flower(plan: Plan, extra: Variety, sown: DayNumber, id: Str, day: 
 pub data Opening { variety: Variety, day: DayNumber, partners: Int }
 
 pub fn opening(plan: Plan) -> Opening? {
+  claim if result is some(it) {
+    plan.varieties.has(it.variety) and plan.weekdays_left().has(it.day)
+  }
+
   days = plan.weekdays_left()
   (first, last) = (plan.next_sowing_day().day_number(), plan.season.last_sowing.day_number())
   left = plan.sowings.filter(it => not it.has_finished(plan.today))
@@ -210,7 +214,9 @@ fn can_match(
 
 // The sowings that come of taking the suggestion over and over, in up to that many rows, for the
 // crosses that fall short of `goal`. The last row isn't spent on a first sowing, which needs two.
-pub fn followed(plan: Plan, goal: Verdict, rows: Int) -> List<Sowing> {
+pub fn followed(plan: Plan, goal: Verdict, rows: Size) -> List<Sowing> {
+  claim result.size <= rows and every it in result { plan.allows(it) }
+
   var trial = Plan {
     ..plan,
     crosses: plan.crosses.filter(it => coverage.falls_short(plan, it, goal)),
@@ -219,6 +225,12 @@ pub fn followed(plan: Plan, goal: Verdict, rows: Int) -> List<Sowing> {
   var best = plan.varieties.filter_map(variety => best_day(trial, variety))
   var added = List<Sowing>()
   while added.size < rows {
+    invariant added.size <= rows and every it in added { plan.allows(it) }
+    invariant trial == Plan { ..plan, crosses: trial.crosses, sowings: trial.sowings }
+    invariant every it in best {
+      plan.varieties.has(it.variety) and plan.weekdays_left().has(it.day)
+    }
+
     sowing = if ranked(best).first() is some(next) {
       what_if.new_sowing(plan, next.variety, calendar.date_of(next.day))
     } else if added.size + 2 <= rows and opening(trial) is some(first) {

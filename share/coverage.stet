@@ -156,6 +156,30 @@ pub fn standing(plan: Plan, cross: Cross) -> Standing {
   }
 }
 
+// `more` has all the flowering of that cross's parents that `less` has.
+pub spec fn has_all(more: Plan, less: Plan, cross: Cross) -> Bool {
+  more.today == less.today
+    and more.season.margin == less.season.margin
+    and every one in less.sowings {
+      not cross.has_parent(one.variety_id) or any other in more.sowings {
+        other.variety_id == one.variety_id and other.flowering == one.flowering
+      }
+    }
+}
+
+pub proof fn more_never_hurts(less: Plan, more: Plan, cross: Cross) {
+  require has_all(more, less, cross)
+
+  claim Int(verdict(less, cross)) <= Int(verdict(more, cross))
+  claim every day: Int {
+    if is_shared_day(less, cross, day) { is_shared_day(more, cross, day) }
+  }
+
+  prove every late: Int {
+    if is_covered(less, cross, late) { is_covered(more, cross, late) }
+  }
+}
+
 pub fn needs_help(plan: Plan, cross: Cross) -> Bool {
   cross.made_on is none and verdict(plan, cross) != :safe
 }

@@ -136,3 +136,11 @@ pub fn Plan.weekdays_left(self) -> List<DayNumber> {
   for day in @next_sowing_day().day_number()..=@season.last_sowing.day_number() { days.push(day) }
   days.filter(day => @season.weekdays.has(day))
 }
+
+// A proposal may add it: it's planned for a weekday that's left, and flowers as its variety would.
+pub spec fn Plan.allows(self, sowing: Sowing) -> Bool {
+  day = sowing.placement.date.day_number()
+  sowing.stage == :planned and @weekdays_left().has(day) and any variety in @varieties {
+    variety.id == sowing.variety_id and sowing.flowering == flowering.period(variety.details, day)
+  }
+}

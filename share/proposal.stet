@@ -1,6 +1,7 @@
 // A proposal for a whole plan, as its reader has it. planner.stet finds its sowings.
 import time { Date }
 import ./details { Placement, SeasonDetails, VarietyDetails }
+import ./flowering { Period }
 import ./plan { Plan, Sowing, SowingFacts }
 
 // `plan` is as it was when this was drawn. The sowings have no ids, and no rows until they're
@@ -25,6 +26,16 @@ pub fn ticked(sowings: [Sowing], ticks: [Bool]) -> List<Sowing> {
 
 // The ticked sowings take the lowest free rows, in their order.
 pub fn placed(plan: Plan, sowings: [Sowing]) -> List<Sowing> {
+  require sowings.size <= plan.free_rows().size
+
+  claim result.size == sowings.size
+  claim every i, it in sowings {
+    result[i] == Sowing {
+      ..it,
+      placement: Placement { row: result[i].placement.row, date: it.placement.date },
+    } and result[i].placement.row == plan.free_rows()[i]
+  }
+
   free = plan.free_rows()
   var list: List<Sowing> = sowings
   for i, edit sowing in list { sowing.placement.row = free[i] }
@@ -38,10 +49,12 @@ pub data Basis {
   season: SeasonDetails,
   varieties: List<(Text, VarietyDetails)>,
   crosses: List<CrossFacts>,
-  sowings: List<(SowingFacts, Text)>,  // Each has its variety's id.
+  sowings: List<LivingFacts>,
+  lost_ids: List<Text>,
 }
 
 pub data CrossFacts { id: Text, female_id: Text, male_id: Text, made_on: Date? }
+pub data LivingFacts { sowing: SowingFacts, variety_id: Text, flowering: Period }
 
 pub fn basis(plan: Plan) -> Basis {
   Basis {
@@ -55,7 +68,12 @@ pub fn basis(plan: Plan) -> Basis {
       male_id: it.male_id,
       made_on: it.made_on,
     }),
-    sowings: (plan.sowings + plan.lost).map(it => (it.facts(), copy it.variety_id)),
+    sowings: plan.sowings.map(it => LivingFacts {
+      sowing: it.facts(),
+      variety_id: it.variety_id,
+      flowering: it.flowering,
+    }),
+    lost_ids: plan.lost.map(it => copy it.id),
   }
 }
 

@@ -4,12 +4,16 @@ import time { DayNumber }
 import ./calendar
 import ./coverage
 import ./details { Margin }
-import ./flowering { Period, Verdict }
+import ./flowering { Period, Verdict, has_day }
 import ./plan { Cross, Plan, Sowing, Variety }
 import ./what_if
 
 // The cross's verdict if both of its parents were sown on every weekday that's left.
 pub fn best_verdict(plan: Plan, cross: Cross) -> Verdict {
+  spec margin = plan.season.margin
+  claim (result != :uncovered) == could_meet(plan, cross, 0)
+  claim (result == :safe) == every late in -margin..=margin { could_meet(plan, cross, late) }
+
   (females, males) = (reach(plan, cross.female_id), reach(plan, cross.male_id))
   flowering.verdict(females, males, plan.season.margin)
 }
@@ -21,14 +25,64 @@ pub fn could_improve(plan: Plan, cross: Cross) -> Bool {
 
 // The days on which a variety will be in flower, or still could be.
 fn reach(plan: Plan, variety_id: Str) -> List<Period> {
-  left = coverage.periods_left(plan, variety_id)
-  variety = plan.variety(variety_id) else return left
-  flowering.merged(left + plan.weekdays_left().map(day => flowering.period(variety.details, day)))
+  claim every day: Int { has_day(result, day) == could_flower(plan, variety_id, day) }
+
+  possible = plan.varieties.filter(it => it.id == variety_id).flat_map(it => if_sown(plan, it))
+  prove every day: Int {
+    has_day(possible, day)
+      == any it in plan.varieties { it.id == variety_id and could_be_sown_for(plan, it, day) }
+  }
+
+  flowering.merged(coverage.periods_left(plan, variety_id) + possible)
+}
+
+fn if_sown(plan: Plan, variety: Variety) -> List<Period> {
+  claim every day: Int {
+    has_day(result, day) == could_be_sown_for(plan, variety, day)
+  }
+
+  plan.weekdays_left().map(day => flowering.period(variety.details, day))
+}
+
+spec fn could_meet(plan: Plan, cross: Cross, late: Int) -> Bool {
+  any day: Int {
+    could_flower(plan, cross.female_id, day - late) and could_flower(plan, cross.male_id, day)
+  }
+}
+
+spec fn could_flower(plan: Plan, variety_id: Str, day: Int) -> Bool {
+  coverage.is_left_in_flower(plan, variety_id, day)
+    or any it in plan.varieties { it.id == variety_id and could_be_sown_for(plan, it, day) }
+}
+
+spec fn could_be_sown_for(plan: Plan, variety: Variety, day: Int) -> Bool {
+  first = variety.details.days_to_flowering
+  any sown in plan.weekdays_left() { first <= day - sown < first + variety.details.flowering_days }
+}
+
+// Nobody gives up on a cross that more rows would have helped.
+pub proof fn nothing_does_better(plan: Plan, added: [Sowing], after: Plan, cross: Cross) {
+  require every it in added { plan.allows(it) }
+  require after == Plan { ..plan, sowings: after.sowings } and after.sowings == plan.sowings + added
+
+  claim Int(coverage.verdict(after, cross)) <= Int(best_verdict(plan, cross))
+
+  prove every it in after.sowings {
+    every day in it.flowering.first..=it.flowering.last {
+      it.has_finished(plan.today) or could_flower(plan, it.variety_id, day)
+    }
+  }
+
+  prove every late: Int {
+    if coverage.is_covered(after, cross, late) { could_meet(plan, cross, late) }
+  }
 }
 
 // Sowings that would bring the cross up to `goal`, in no more than that many rows. If one or two
 // would, it finds them, and takes no more. It's empty if it finds none.
-pub fn sowings_for(plan: Plan, cross: Cross, goal: Verdict, rows: Int) -> List<Sowing> {
+pub fn sowings_for(plan: Plan, cross: Cross, goal: Verdict, rows: Size) -> List<Sowing> {
+  claim result.size <= rows and every it in result { plan.allows(it) }
+
   if Int(best_verdict(plan, cross)) < Int(goal) { return [] }
   margin = plan.season.margin
   wanted = if goal == :safe {
@@ -40,6 +94,8 @@ pub fn sowings_for(plan: Plan, cross: Cross, goal: Verdict, rows: Int) -> List<S
   parents = plan.parents(cross)
   var added = List<Sowing>()
   loop {
+    invariant added.size <= rows and every it in added { plan.allows(it) }
+
     met = slips_met(
       periods(plan, added, cross.female_id),
       periods(plan, added, cross.male_id),
@@ -49,9 +105,7 @@ pub fn sowings_for(plan: Plan, cross: Cross, goal: Verdict, rows: Int) -> List<S
     choices = parents.flat_map(parent => choices_for(plan, added, cross, parent, met))
     step = next_step(choices, wanted, margin, rows - added.size)
     if step.is_empty() { return [] }
-    for choice in step {
-      added.push(what_if.new_sowing(plan, choice.variety, calendar.date_of(choice.day)))
-    }
+    added.append(step.map(it => what_if.new_sowing(plan, it.variety, calendar.date_of(it.day))))
   }
 }
 
@@ -100,6 +154,8 @@ fn choices_for(
   parent: Variety,
   met: Slips,
 ) -> List<Choice> {
+  claim every it in result { it.variety == parent and plan.weekdays_left().has(it.day) }
+
   (margin, is_female) = (plan.season.margin, parent.id == cross.female_id)
   (own, partners) =
     (periods(plan, added, parent.id), periods(plan, added, cross.partner_of(parent.id)))
@@ -125,7 +181,9 @@ fn choices_for(
 // The best one or two sowings if they're enough. Otherwise it's the better of the best two, since
 // its partner may be worth choosing again with a third in view. It's empty if there aren't the
 // rows.
-fn next_step(choices: [Choice], wanted: Slips, margin: Margin, rows: Int) -> List<Choice> {
+fn next_step(choices: [Choice], wanted: Slips, margin: Margin, rows: Size) -> List<Choice> {
+  claim result.size <= rows and every it in result { choices.has(it) }
+
   if rows < 1 { return [] }
   single = choices.max_by(it => (merit(it.met, wanted), it.side_gain, -it.day))
     else panic("no day is left, so the goal was out of reach")

@@ -113,6 +113,10 @@ pub fn with_all(plan: Plan, added: [Sowing]) -> Plan {
 // It has no id, and its row makes no difference to any cross. On a day that has passed it could
 // only be recorded as sown, so it's never overdue.
 pub fn new_sowing(plan: Plan, variety: Variety, date: PlanDate) -> Sowing {
+  claim if plan.varieties.has(variety) and plan.weekdays_left().has(date.day_number()) {
+    plan.allows(result)
+  }
+
   Sowing {
     id: "",
     variety_id: variety.id,

@@ -117,7 +117,7 @@ fn sowing(db: State, user: User, id: Str, saved: state.Sowing) -> Sowing {
 
 // It has each of the season's rows once and no others, and only a living sowing is among its
 // `sowings`.
-spec fn is_saved_plan(db: State, season_id: Str, plan: Plan) -> Bool {
+pub spec fn is_saved_plan(db: State, season_id: Str, plan: Plan) -> Bool {
   plan.id == season_id
     and db.seasons.row(season_id)?.details == plan.season
     and lists_varieties(db, season_id, plan.varieties)

@@ -134,6 +134,7 @@ async function acceptProposal(varietyCount, crossCount, rows, limit) {
     varieties: plan.varieties.map(it => [it.id, it.details]),
     crosses: plan.crosses.map(({ id, female_id, male_id }) => ({ id, female_id, male_id })),
     sowings: [],
+    lost_ids: [],
   };
   const ticked = sowings.map((it, i) => ({ variety_id: it.variety_id, placement: { ...it.placement, row: i + 1 } }));
   const pressed = performance.now();
