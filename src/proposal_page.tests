@@ -190,6 +190,21 @@ test "a proposal stays as it was drawn, and then is refused and can be drawn afr
   })
 }
 
+test "a refusal reaches her even if she has closed the proposal while it was on its way" {
+  play(() => {
+    (farm, _, _) = half_planned()
+    tab = proposing(farm)
+    _ = farm.sow("Azucena", 6, "03-08")
+    tab.set_network(:late_request(1s))
+    tab.click("Accept 1 sowing")
+    expect not tab.has_text(css("body"), "have changed")
+    tab.click("Close")
+    wait(5s)
+    expect tab.count(css("dialog")) == 0
+    expect tab.has_text(css("body"), "The sowings have changed since this proposal was drawn")
+  })
+}
+
 test "a proposal whose reply is lost is added once" {
   play(() => {
     (farm, _, id) = half_planned()

@@ -66,7 +66,7 @@ test "accepting is refused, with the reason, once anything that it depends on ha
   play(() => {
     (farm, cross_id, id) = half_planned()
     call = accepting(farm)
-    reason = match each(0..9) {
+    reason = match each(0..10) {
       0 => {
         farm.change(farm.ben, "N22", figures("N22", 75))
         "The varieties have changed"
@@ -101,9 +101,13 @@ test "accepting is refused, with the reason, once anything that it depends on ha
         _ = farm.mila.send(Server.seasons.update(farm.id, wider))
         "The season's settings have changed"
       }
-      // It's 16:00 UTC.
+      8 => {
+        lost = farm.mila.send(Server.sowings.add(farm.variety("N22"), at(6, "02-22"), true))
+        farm.mila.send(Server.sowings.mark_lost(farm.seen(lost)))
+        "The sowings have changed"
+      }
       else => {
-        move_clock(7h)
+        move_clock(7h)  // It's then 16:00 UTC.
         "Today's date has changed to Mar 2"
       }
     }
