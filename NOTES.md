@@ -95,7 +95,8 @@ A proposal:
   sowings on the weekdays left could improve its verdict, however many rows they'd take.
 - A proposal doesn't change under its reader. Accepting it is refused, with the reason and the offer
   of a fresh one, if the season's settings, varieties, crosses or sowings, or today's date, aren't as
-  when it was drawn. Claims, requests, notices and notes don't count.
+  when it was drawn. Claims, requests, notices and notes don't count, and nor does a change that has
+  been undone. A respelled variety does. A fresh proposal starts with every sowing ticked.
 - Each season has its own rows and varieties. It has up to 500 rows, and its last sowing day is at
   most 180 days after its first. It can't be shrunk past a sowing, and is never deleted.
 - A sowing has to be on one of its season's sowing days. It can be recorded as already sown on
@@ -111,7 +112,8 @@ A proposal:
   variety, except that any run of spaces and dashes between two digits counts as one break. So
   IR8-1-12, IR8-11-2 and IR8-112 are three varieties, and "ir 8 1 12" is the first.
 - Claim is refused once if the row has moved or been marked, its variety has been renamed other than
-  by a respelling, or its flowering dates have changed, since the breeder's screen showed it.
+  by a respelling, or its flowering dates have changed, since the breeder's screen showed it. That
+  includes a change that was drawn while the Claim button was in view, since it may not have been read.
 - A claimed variety can still be respelled, so long as that counts as the same name. A refused
   change names the other claimants, says what to do, and saves no part of itself.
 - When a variety's days change, each claimant but the person who changed them gets a notice above

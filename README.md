@@ -2,7 +2,9 @@
 
 A rice nursery's shared sowing plan, which staggers parent varieties so that they flower together.
 
-Breeders enter their varieties and the crosses that they want, and claim the sowings that they're counting on. The nursery manager plans dated sowings in the season's rows. The app draws the flowering periods, and calls each cross **safe** (it survives a parent being a few days early or late), **at risk** or **not covered**. It suggests the extra sowing that helps the most crosses, and shows what a move would do before it's made. NOTES.md has the rules, and the questions that the brief leaves open.
+Breeders enter their varieties and the crosses that they want, and claim the sowings that they're counting on. The nursery manager plans dated sowings in the season's rows. The app draws the flowering periods, and calls each cross **safe** (it survives a parent being a few days early or late), **at risk** or **not covered**. It suggests the extra sowing that helps the most crosses, and shows what a move would do before it's made. NOTES.md has the rules.
+
+A manager can also ask it to **propose a whole plan** on the weekdays that the nursery sows, untick what she can't sow, and accept the rest with one press. A proposal needn't be the best possible plan. It's never worse than following the suggestion, it has nothing spare, and no one or two more sowings within its limit would improve a verdict.
 
 ## Starting it
 It's written in Stet, and needs Node 22.15 or later.
@@ -32,7 +34,7 @@ For every mutation, including any that's added later (src/rules.stet):
 These are checked again at each save. On rows that another release saved, a start checks only how they agree with one another.
 
 That a fair request goes through (src/claims.stet, src/sowings.stet and src/access.stet):
-- A breeder can claim a living sowing that's still as they saw it, and release their claim. Once nobody holds a planned sowing, a manager can move it to any free row on a sowing day that's left. Each of these is then saved as asked.
+- A breeder can claim a living sowing exactly when its place, its stage, its flowering dates and its variety's name, however it's spelled, are as their page says that they saw them. They can release their claim. Once nobody holds a planned sowing, a manager can move it to any free row on a sowing day that's left. Each of these is then saved as asked.
 - The check of a variety's claims lets through every change that the rule above allows.
 - That the right people can reach these mutations, and that the others accept what they should, are only tested.
 
@@ -42,28 +44,36 @@ From the saved rows to what people read (src/plans.stet and share/):
 - A cross's shared days are just those on which both parents flower, including any that have passed. Its standing is its verdict, unless it's made or its last shared day is over.
 - A cross has overdue sowings to warn of exactly when its standing would be another without them, which apart from "Days passed" is when it isn't made and its verdict would be worse. They're its parents' overdue sowings that haven't finished, or for "Days passed" all of them. That each screen shows the warning is only tested, and so are the reminders.
 - The reason given for a verdict is true of the sowings that haven't finished, to the day, and its sentence is of the verdict's kind. The rest of that sentence, such as its number of days and whether it says early or late, is only tested, and so is writing days as dates.
-- The suggested sowing is on a sowing day that's left, it helps as many crosses as it says, and no other variety or day would help more. The tie-breaks, the order of the other choices, and the first sowing for an empty plan are only tested, against slow models.
+- The suggested sowing is on one of the season's weekdays that's left, it helps as many crosses as it says, and no other variety or such day would help more. The first sowing for an empty plan is on such a day too. Which one that is, the tie-breaks and the order of the other choices are only tested, against slow models, and so is which weekday a date falls on.
 - The slider's answer is the rule for a covered cross, on the sowings that haven't finished in the real plan, with that parent moved. So it never says that a safe cross is lost at a slip within the margin. A slip moves just those sowings of that parent, and shades just the days that they'd then share.
 - A plan that's tried out has each variety in flower on just the days that the extra sowing or removal gives, and a preview has each cross whose standing would differ, with the overdue sowings that either standing counts on. Trying out a variety's correction is only tested, and so is which plan each form or slider asks for.
 
+For a proposal (share/planner.stet, share/remedy.stet, src/proposals.stet and src/as_proposed.stet):
+- It has only planned sowings of the season's varieties, on the weekdays that are left, and no more than its limit. Leaving out any one of them would worsen the verdict of a cross that isn't made. An empty proposal would pass those, so see below for how good it is.
+- Accepting adds one planned sowing and one line of history for each sowing that the page sends, and changes nothing else in the plan. It's refused if there are none, or if the season's settings, varieties, crosses or sowings, or today's date, differ from what the page says that it was drawn from. That a fair one goes through, and only once, is only tested.
+- Straight after it's accepted, each cross has the standing that was worked out for the ticked sowings, however long ago it was drawn. That the page draws those standings, and sends just what's ticked in the lowest free rows, is only tested.
+- A cross's best verdict is the one that it would have with both parents sown on every weekday left, and no sowings on those days can do better. That the page says "could improve" just when that beats its verdict is only tested.
+
 For a breeder's private note (src/privacy.stet):
-- Writing, changing or deleting it makes no difference to anyone else's plan, seasons, history, name or notes, or to the reply when they save a note. That includes refusals, but not timing. Saving a note changes no other table.
+- Writing, changing or deleting it makes no difference to anyone else's plan, proposals, seasons, history, name or notes, or to the reply when they save a note. That includes refusals, but not timing. Saving a note changes no other table.
 - The compiler checks that only the two exports that read and save a note can look inside one. That no other route's reply depends on whether there is one is only tested, by playing a scene with a note and without.
 
 ## What's checked as it runs, or only tested
 - The store refuses each save that would put two living sowings in a row, give two of a season's varieties one name, or enter a breeder's cross twice.
 - src/model.tests compares the server with a model of the rules for sowings and claims, one request at a time and three at once. src/variety_model.tests does the same for changes to a claimed variety and their notices. They and the other race tests each try about 200 generated cases.
-- Everything else is only tested: signing in, invitations and roles, the wording of refusals, lost replies, restarts, and all that the page draws. The scenes read back the page's figures, but not how it looks. test/large.sh runs a season of 500 rows through the built server, and corrects a variety under 500 claims.
+- That a proposal is never worse than following the suggestion, doesn't stop early and is in order is tested on generated plans of four varieties, against a slow model (share/planner.tests). That its search ends is only tested too.
+- Everything else is only tested: signing in, invitations and roles, the wording of refusals, lost replies, restarts, and all that the page draws. The scenes read back the page's figures, but not how it looks. test/large.sh runs a season of 500 rows through the built server, and corrects a variety under 500 claims. It also accepts proposals of 200 and 500 rows, and fails if the first, for 60 varieties and 150 crosses, takes 5 seconds to draw.
 
 ## Reading the code
-- share/ has the arithmetic, which needs no server. Start at flowering.stet, and go on to coverage.stet and advice.stet.
+- share/ has the arithmetic, which needs no server. Start at flowering.stet, and go on to coverage.stet, advice.stet and planner.stet.
 - src/ is the server. state.stet has the saved data, rules.stet what every change has to keep, and access.stet who may do what. The scenes in its .tests files start from nursery.tests.
 - site/src/ is the page, with a file for each screen.
 
 The page uses Stet's look, data table, dialogs, menus, toasts and tooltips. It leaves these parts:
 - extra/zoomable would scale the timeline's labels along with its days, so the timeline has two ranges instead.
 - extra/sortable puts rows in order, but a sowing's row is a place in the field. For the same reason the rows are tiles, and not a data table.
-- The combobox isn't used for varieties, since a phone's own picker suits a season's short list.
+- The combobox isn't used for varieties, since a phone's own picker suits a season's short list. Nor is its MultiSelect for the weekdays, since all seven fit as boxes to tick.
+- A proposal's sowings aren't a data table. Their order decides their rows, so they can't be sorted, and none may be filtered or folded out of sight while it's ticked.
 - widgets/tabs isn't used for a season's screens, since each has an address and is reached by a link.
 
 ## Putting it online
@@ -78,4 +88,4 @@ For a hosting service, run `stet release --verify --target x86_64-linux-gnu` and
 
 A release won't start on data in which two of a season's varieties have names that it takes for the same. It changes nothing, and logs their ids. Rename or remove one of them in the release that saved them.
 
-A release from before claimants had notices refuses the data that this one saves, so take a backup first if you may want to go back.
+A release from before seasons had weekdays refuses the data that this one saves, so take a backup first if you may want to go back.
