@@ -24,7 +24,7 @@ For every mutation, including any that's added later (src/rules.stet):
 - When someone changes a claimed, living row's flowering dates, each of its other claimants is left with one notice of the dates that they last knew, unless the row is back on those. A notice is never altered, and only its claimant can end it while the row lives and the dates differ. It goes when the row is released or lost. Dismissing it keeps every claim, and is refused unless the page showed the row's present dates (src/notices.stet).
 - A sown sowing never changes or goes, except to be marked as lost, and only a sown one can be lost.
 - Nothing is marked as sown before its date in the Philippines, or planned for a day that has passed there.
-- A sowing stays within its season's rows and days. A season is never deleted, and a variety isn't while a cross or a sowing uses it.
+- A sowing stays within its season's rows and days, and editing a season or its weekdays alters none (src/seasons.stet). A season is never deleted, and a variety isn't while a cross or a sowing uses it.
 - Only a manager or an admin changes a season or a sowing, or asks to move one. That request ends when the sowing is sown, removed or given another date.
 - Only its breeder changes a cross or its note, and the note goes with the cross. A variety is changed only by whoever entered it, a manager or an admin.
 - Nobody enters a cross, a variety or a request in another's name, except that a manager's copy of a variety keeps its author.

@@ -42,6 +42,9 @@ pub fn suggestions(plan: Plan) -> List<Suggestion> {
 }
 
 fn ranked(best: [Suggestion]) -> List<Suggestion> {
+  claim every it in result { best.has(it) and it.helped > 0 }
+  claim every it in best { it.helped <= (result.first()?.helped else 0) }
+
   best.filter(it => it.helped > 0).sorted_by(it => it.merit()).reversed()
 }
 

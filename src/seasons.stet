@@ -30,10 +30,23 @@ export mutation update(
   id: Text,
   change: Edit<SeasonDetails>,
 ) -> SeasonDetails {
+  // Whatever is changed, as when a weekday is dropped, every sowing stays as it is and still fits.
+  claim identical(db, State { ..old db, seasons: db.seasons, history: db.history })
+  claim db.seasons.differs_only_at((old db).seasons, id)
+  claim if succeeds and db.seasons.row(id) != (old db).seasons.row(id) {
+    db.seasons.row(id)?.details == result
+      and db.history.count_under(id) > (old db).history.count_under(id)
+      and db.sowings.all_with_key(it => it.season, id).values().all(it => it.fits(result))
+  }
+
   saved = access.season(db, id).details
   details = change.over(saved)
   if details == saved { return details }
   check_sowings_fit(db, id, details)
+  prove every it in db.sowings.all_with_key(sowing => sowing.season, id).values() {
+    it.fits(details)
+  }
+
   db.seasons.put(id, Season { details })
   text: Text = "changed the season to {details.name} ({details.summary()})"
   history.record(edit db, edit tx, id, text)
