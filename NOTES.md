@@ -1,7 +1,9 @@
 # Notes
 
 ## Open questions
-None.
+- What should "Put off a day" do when a breeder has claimed one of that day's sowings? Its ticket
+  moves the day's planned sowings, but SPEC.md says that a claimed one can't be moved. For now the
+  claimed ones stay, the dialog says so, and the rest move. It could instead refuse the whole day.
 
 ## Rules that always hold
 Who may see and do what:
@@ -17,8 +19,8 @@ Who may see and do what:
 - Nobody takes, or is invited under, a name that someone else has, even someone who is disabled.
   Names are compared as varieties' are. Two who shared one before this rule keep it until they change.
 - A **manager** can do all that a breeder can. Only a manager sets up seasons, and plans, moves,
-  removes or marks sowings, or asks for a proposal and accepts it. Managers also invite and disable
-  breeders.
+  removes or marks sowings, puts off a day, or asks for a proposal and accepts it. Managers also
+  invite and disable breeders.
 - An **admin** can do all that a manager can, and gives out roles.
 
 The plan:
@@ -47,6 +49,11 @@ A proposal:
 - Straight after I accept, every cross stands as the proposal said that it would.
 - As first drawn, it uses only rows that crosses need. Leaving out any one of its sowings would
   worsen the verdict of a cross that isn't made.
+
+Putting off a day:
+- It moves exactly the sowings that I saw listed, once, or moves none.
+- Unless something else has changed meanwhile, every cross then stands as the preview said that it
+  would.
 
 ## Other rules that people will notice
 - Today is the date in the Philippines, wherever the server or the reader is.
@@ -101,6 +108,16 @@ A proposal:
   most 180 days after its first. It can't be shrunk past a sowing, and is never deleted.
 - A sowing has to be on one of its season's sowing days. It can be recorded as already sown on
   one that has passed, and an overdue one can change its row and keep its date.
+- Any date with a planned sowing can be put off, overdue or not. Each of its planned sowings that
+  nobody has claimed keeps its row, takes the new date, and gets its own line in the history.
+- A claimed one stays, and the dialog names who has to release it. The preview has it staying too.
+  If all of the day's are claimed, there's nothing to move.
+- The new date is later than the old, hasn't passed, and is one of the season's sowing days, on any
+  weekday. It starts as the first sowing weekday that qualifies, or blank if none does.
+- Putting off is refused, with the reason, if the sowings that would move, or their rows, sowing date
+  or flowering dates, aren't as they were listed. So a claim or a release on that day counts, and a
+  renamed variety doesn't. A change that's drawn while the dialog is open refuses the next press too,
+  since it may not have been read.
 - Marking a sowing as sown on another day than was planned is a move, so it waits for the claimants.
 - A manager can ask the claimants to release a sowing for a proposed date. That binds nobody, and
   ends when the sowing's date changes or it's sown. Claimants see it in the app, and get no mail.
