@@ -39,6 +39,9 @@ main.season > :is(.board, .stats) { margin-top: 1.25rem }
 /* A dialog that's opened from a table's row would take on its cell's layout. */
 td dialog { text-align: start; white-space: normal }
 
+/* One that's opened from a list's row would have its hints cut to a line, as the row's are. */
+.list dialog small { white-space: normal }
+
 dialog.sowing-sheet { width: min(30rem, 100vw); max-width: none }
 .sowing-sheet section { padding-top: 1rem; border-top: 1px solid var(--border); --gap: .75rem }
 dialog.proposal-sheet { width: min(38rem, 100vw); max-width: none }

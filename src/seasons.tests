@@ -101,3 +101,15 @@ test "the server refuses a season with no weekday, and gives all seven if it isn
     expect admin.send(Server.seasons.list()).map(it => it.details.weekdays) == [Weekdays {}]
   })
 }
+
+test "on a phone, the hints in a season's form are whole" with scenarios, test_tabs {
+  play(() => {
+    tab = nursery().mila.open_tab("/seasons")
+    tab.resize(390, 800)
+    tab.click(each("New season", "Edit 2027 dry season"))
+    hints = css("dialog .field small")
+    expect tab.texts(hints)
+      == ["Each row holds one sowing.", "A safe cross survives a parent being this early or late."]
+    expect not tab.overflows_horizontally(hints) and not tab.overflows_horizontally(css("dialog"))
+  })
+}
