@@ -78,6 +78,13 @@ pub fn Sowing.claim_facts(self) -> ClaimFacts {
   ClaimFacts { sowing: @facts(), variety_key: @variety_key, flowering: @flowering }
 }
 
+// All of a sowing that a cross's standing depends on.
+pub data LivingFacts { sowing: SowingFacts, variety_id: Text, flowering: Period }
+
+pub fn Sowing.living_facts(self) -> LivingFacts {
+  LivingFacts { sowing: @facts(), variety_id: @variety_id, flowering: @flowering }
+}
+
 // Whether it should be in the ground by now, but hasn't been marked as sown.
 pub fn Sowing.is_overdue(self, today: Date) -> Bool {
   @stage == :planned and @placement.date < today

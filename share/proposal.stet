@@ -1,8 +1,7 @@
 // A proposal for a whole plan, as its reader has it. planner.stet finds its sowings.
 import time { Date }
 import ./details { Placement, SeasonDetails, VarietyDetails }
-import ./flowering { Period }
-import ./plan { Plan, Sowing, SowingFacts }
+import ./plan { LivingFacts, Plan, Sowing }
 
 // `plan` is as it was when this was drawn. The sowings have no ids, and no rows until they're
 // placed.
@@ -54,7 +53,6 @@ pub data Basis {
 }
 
 pub data CrossFacts { id: Text, female_id: Text, male_id: Text, made_on: Date? }
-pub data LivingFacts { sowing: SowingFacts, variety_id: Text, flowering: Period }
 
 pub fn basis(plan: Plan) -> Basis {
   Basis {
@@ -68,11 +66,7 @@ pub fn basis(plan: Plan) -> Basis {
       male_id: it.male_id,
       made_on: it.made_on,
     }),
-    sowings: plan.sowings.map(it => LivingFacts {
-      sowing: it.facts(),
-      variety_id: it.variety_id,
-      flowering: it.flowering,
-    }),
+    sowings: plan.sowings.map(it => it.living_facts()),
     lost_ids: plan.lost.map(it => copy it.id),
   }
 }

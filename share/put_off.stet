@@ -2,7 +2,7 @@
 import time { Date }
 import ./calendar
 import ./details { Placement, PlanDate }
-import ./plan { Plan, Sowing }
+import ./plan { LivingFacts, Plan, Sowing }
 
 // The dates that have a planned sowing, overdue or not. They're in order, as a plan's sowings are.
 pub fn days(plan: Plan) -> List<PlanDate> {
@@ -23,6 +23,16 @@ pub fn moving(plan: Plan, day: Date) -> List<Sowing> { plan.sowings.filter(it =>
 
 pub fn staying(plan: Plan, day: Date) -> List<Sowing> {
   plan.sowings.filter(it => is_planned_for(it, day) and not moves(it, day))
+}
+
+// What the dialog lists. The page sends it back, and the server refuses if it's out of date.
+pub fn listed(plan: Plan, day: Date) -> List<LivingFacts> {
+  moving(plan, day).map(it => it.living_facts())
+}
+
+pub fn out_of_date(day: Date) -> Text {
+  what: Text = "The sowings to move from {calendar.short(day)} have changed since they were listed"
+  "{what}, so nothing was moved. Check the list before you try again."
 }
 
 // Says why the day can't be put off to that date, if that's so.

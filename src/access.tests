@@ -15,6 +15,7 @@ import ./plans
 import ./proposals
 import ./requests
 import ./seasons { dry_season }
+import ./sowing_days { putting_off }
 import ./sowings
 import ./varieties
 
@@ -88,6 +89,7 @@ test "nobody else can tell whether a breeder has written a note" with scenarios 
     for outsider in [copy farm.ben, admin] {
       _ = outsider.send(Server.varieties.update(farm.variety("N22"), Edit.of(n22, n22)))
       _ = outsider.post_call(accepting_one(farm.plan()))
+      _ = outsider.post_call(putting_off(farm, "03-08", "03-15"))
     }
   })
 }
@@ -116,7 +118,8 @@ fn set_up_users(name: Str) -> Customer {
     staff: [copy admin, copy clerk],  // They may see every user's data.
     staff_only: [
       "/_calls/people/*", "/_calls/seasons/add", "/_calls/seasons/update", "/_calls/sowings/*",
-      "/_calls/requests/*", "/_calls/proposals/*", "/_calls/varieties/copy_all",
+      "/_calls/requests/*", "/_calls/proposals/*", "/_calls/sowing_days/*",
+      "/_calls/varieties/copy_all",
     ],
     refused: [(signed_out, "/_calls/account/my_name"), (clerk, only_for_admins)],
     leavers: [(leaver, admin.new_call(Server.people.set_disabled(leaver_id, true)))],

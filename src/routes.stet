@@ -14,6 +14,7 @@ import ./proposals
 import ./requests
 import ./reset
 import ./seasons
+import ./sowing_days
 import ./sowings
 import ./state { database }
 import ./varieties
@@ -39,6 +40,7 @@ pub fn add(edit router: backend.Router) {
   requests.add_routes(edit router)
   reset.add_routes(edit router)
   seasons.add_routes(edit router)
+  sowing_days.add_routes(edit router)
   sowings.add_routes(edit router)
   varieties.add_routes(edit router)
   backend.add_sign_out(edit router, database)
