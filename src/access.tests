@@ -78,6 +78,7 @@ test "nobody else can tell whether a breeder has written a note" with scenarios 
   two_worlds.run(play, worlds => {
     (farm, admin) = (nursery(), signed_in("admin"))
     id = farm.cross(farm.ana, "IR64", "N22")
+    (to_sow, to_remove) = (farm.sow("IR64", 1, "03-01"), farm.sow("N22", 3, "03-01"))
     _ = worlds.secretly(
       owner: farm.ana,
       outsiders: [copy farm.ben, copy admin, anonymous()],
@@ -89,7 +90,12 @@ test "nobody else can tell whether a breeder has written a note" with scenarios 
     for outsider in [copy farm.ben, admin] {
       _ = outsider.send(Server.varieties.update(farm.variety("N22"), Edit.of(n22, n22)))
       _ = outsider.post_call(accepting_one(farm.plan()))
-      _ = outsider.post_call(putting_off(farm, "03-08", "03-15"))
+      _ = outsider.post_call(putting_off(farm, "03-01", "03-08"))
+      today = farm.plan().today
+      _ = outsider.post_call(Server.requests.ask(farm.seen(to_sow), today))
+      _ = outsider.post_call(Server.sowings.mark_sown(farm.seen(to_sow), today))
+      _ = outsider.post_call(Server.sowings.mark_lost(farm.seen(to_sow)))
+      _ = outsider.post_call(Server.sowings.remove(farm.seen(to_remove)))
     }
   })
 }
