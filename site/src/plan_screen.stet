@@ -1,14 +1,17 @@
 // A season's first screen: the flowering periods, beside the crosses that depend on them.
 import icons { Icon }
 import ../../share/coverage { Standing }
+import ../../share/details { PlanDate }
 import ../../share/plan { Plan }
 import ../../share/proposal
+import ../../share/put_off
 import ../../src/plans
 import ./advice_card { AdviceCard }
 import ./agenda { Agenda }
 import ./badges { CrossStanding }
 import ./chart { Chart }
 import ./proposal_sheet { ProposalSheet }
+import ./put_off_dialog { PutOffDialog }
 import ./season_layout { Heading, SeasonShell }
 import ./sowing_forms { NewSowingDialog, Prefill }
 import ./sowing_sheet { SowingSheet }
@@ -19,22 +22,33 @@ view PlanScreen(season_id: Text) at "/seasons/{season_id}" in SeasonShell {
   var open_id: Text? = none
   var prefill: Prefill? = none
   var is_proposing = false
+  var day_to_put_off: PlanDate? = none
 
   <Heading plan={@plan} title="Flowering plan">
-    if @plan.may_manage and not @plan.varieties.is_empty() {
+    if @plan.may_manage {
       <div class="row">
-        if proposal.obstacle(@plan) is some(reason) {
-          <p class="muted">{reason}</p>
+        if put_off.days(@plan).first() is some(day) {
+          <button on.click={@day_to_put_off = day}>
+            <Icon name={icons.cloud_rain}/>
+            "Put off a day"
+          </button>
         } else {
-          <button on.click={@is_proposing = true}>
-            <Icon name={icons.calendar_check}/>
-            "Propose a plan"
+          <p class="muted">"No sowing is planned, so there's nothing to put off."</p>
+        }
+        if not @plan.varieties.is_empty() {
+          if proposal.obstacle(@plan) is some(reason) {
+            <p class="muted">{reason}</p>
+          } else {
+            <button on.click={@is_proposing = true}>
+              <Icon name={icons.calendar_check}/>
+              "Propose a plan"
+            </button>
+          }
+          <button class="primary" on.click={@prefill = Prefill {}}>
+            <Icon name={icons.plus}/>
+            "Plan a sowing"
           </button>
         }
-        <button class="primary" on.click={@prefill = Prefill {}}>
-          <Icon name={icons.plus}/>
-          "Plan a sowing"
-        </button>
       </div>
     }
   </Heading>
@@ -64,6 +78,9 @@ view PlanScreen(season_id: Text) at "/seasons/{season_id}" in SeasonShell {
   }
   if @is_proposing {
     <ProposalSheet plan={@plan} on.close={@is_proposing = false}/>
+  }
+  if @day_to_put_off is some(day) {
+    <PutOffDialog plan={@plan} first_day={day} on.close={@day_to_put_off = none}/>
   }
 }
 
