@@ -5,10 +5,11 @@ import tasks
 import server/scenarios { Reply, TestClient, day, kill, move_clock, start }
 import ../share/details { Placement, Stage }
 import ../share/flowering { Period }
-import ../share/plan { ClaimFacts, SowingFacts }
+import ../share/plan { ClaimFacts, LivingFacts, SowingFacts }
 import ./claims
 import ./main { play }
 import ./nursery { Nursery, at, nursery }
+import ./sowing_days
 import ./sowings
 
 with scenarios
@@ -27,10 +28,11 @@ type Request =
   | mark_lost
   | remove
   | add(Row, DayInMarch, is_sown: Bool)
+  | put_off(DayInMarch)
 
 data Bed { row: Int, day: Int, stage: Stage = :planned, claimants: List<Text> = [] }
 
-// The requests are about `first`, apart from those that add to `others`.
+// The requests are about `first`, apart from those that add to `others` or put off its day.
 data Model { first: Bed? = Bed { row: 1, day: 1 }, others: List<Bed> = [], today: Int = 1 }
 
 fn Model.beds(self) -> List<Bed> {
@@ -45,8 +47,31 @@ fn has_space(beds: [Bed], row: Int) -> Bool {
   row <= 3 and beds.all(bed => bed.row != row or bed.stage == :lost)
 }
 
-// Returns whether the request is accepted. `shown` is how its sender last saw the sowing.
-fn Model.apply(edit self, request: Request, shown: Bed) -> Bool {
+fn Bed.would_move(self, from: Int) -> Bool {
+  @day == from and @stage == :planned and @claimants.is_empty()
+}
+
+// Just the beds that putting off that day would move.
+fn Model.to_move(self, from: Int) -> Model {
+  first = if @first?.would_move(from) == true { copy @first } else { none }
+  Model { first, others: @others.filter(bed => bed.would_move(from)) }
+}
+
+// Returns whether the request is accepted. `shown` is how its sender last saw the sowing, and
+// `screen` is how they last saw all of the beds.
+fn Model.apply(edit self, request: Request, shown: Bed, screen: Model) -> Bool {
+  if request is :put_off(date) {
+    listed = screen.to_move(shown.day)
+    if listed != @to_move(shown.day) or listed.beds().is_empty() { return false }
+    if date <= shown.day or date < @today { return false }
+    if edit @first is some(bed) and bed.would_move(shown.day) { bed.day = date }
+    for edit bed in @others {
+      if bed.would_move(shown.day) { bed.day = date }
+    }
+
+    return true
+  }
+
   if request is :add(row, date, is_sown) {
     is_in_time = if is_sown { date <= @today } else { date >= @today }
     if not is_in_time or not has_space(@beds(), row) { return false }
@@ -103,7 +128,27 @@ fn Field.client(self, person: Person) -> TestClient {
   }
 }
 
-fn Field.accepts(self, request: Request, shown: Bed) -> Bool {
+// What the dialog would list for those beds. The others never leave their rows, so that finds them.
+fn Field.listing(self, beds: Model) -> List<LivingFacts> {
+  plan = @farm.plan()
+  beds.beds().map(bed => {
+    (id, name, days) = if bed == beds.first {
+      (copy @sowing_id, "IR64", 85)
+    } else {
+      (copy (plan.sowing_in(bed.row) else panic("not listed")).id, "N22", 70)
+    }
+
+    placement = place(bed.row, bed.day)
+    first = placement.date.day_number() + days
+    LivingFacts {
+      sowing: SowingFacts { id, placement, stage: :planned },
+      variety_id: @farm.variety(name),
+      flowering: Period { first, last: first + 6 },
+    }
+  })
+}
+
+fn Field.accepts(self, request: Request, shown: Bed, screen: Model) -> Bool {
   (id, mila, placement) = (@sowing_id, @farm.mila, place(shown.row, shown.day))
   seen = Seen.of(SowingFacts { id, placement, stage: shown.stage })
   reply = match request {
@@ -121,6 +166,10 @@ fn Field.accepts(self, request: Request, shown: Bed) -> Bool {
     :remove => mila.post_call(Server.sowings.remove(seen))
     :add(row, date, is_sown) =>
       mila.post_call(Server.sowings.add(@variety_id, place(row, date), is_sown))
+    :put_off(date) => {
+      (listed, to) = (Seen.of(@listing(screen.to_move(shown.day))), place(1, date).date)
+      mila.post_call(Server.sowing_days.put_off(@farm.id, placement.date, listed, to))
+    }
   }
 
   expect reply.status() < 500  // A mutation refuses for itself, and doesn't leave it to the rules.
@@ -143,12 +192,13 @@ test "the server accepts and refuses what the model does" (steps: [Step; 16]) {
   set_time_limit(5m)
   play(() => {
     site = field()
-    var model = Model {}, shown = Bed { row: 1, day: 1 }
+    var model = Model {}, screen = Model {}, shown = Bed { row: 1, day: 1 }
     for step in steps {
       match step {
         :send(request) | :send_unrefreshed(request) => {
           if step is :send(_) and model.first is some(bed) { shown = bed }
-          expect site.accepts(request, shown) == model.apply(request, shown)
+          if step is :send(_) { screen = model }
+          expect site.accepts(request, shown, screen) == model.apply(request, shown, screen)
         }
         :next_day => {
           move_clock(day)
@@ -173,19 +223,20 @@ test "three requests at once end as they would one at a time" (
 ) {
   set_time_limit(5m)
   play(() => {
-    (site, shown) = (field(), Bed { row: 1, day: 1 })
+    (site, shown, screen) = (field(), Bed { row: 1, day: 1 }, Model {})
     var before = Model {}
     if is_claimed {
-      expect site.accepts(:hold(:ana), shown) and before.apply(:hold(:ana), shown)
+      expect site.accepts(:hold(:ana), shown, screen) and before.apply(:hold(:ana), shown, screen)
     }
 
-    accepted = simulate(only: [], () => tasks.map_index(3, i => site.accepts(requests[i], shown)))
+    accepted =
+      simulate(only: [], () => tasks.map_index(3, i => site.accepts(requests[i], shown, screen)))
 
     beds = site.beds()
     expect orders.any(order => {
       var model = copy before
       for i in order {
-        if model.apply(requests[i], shown) != accepted[i] { return false }
+        if model.apply(requests[i], shown, screen) != accepted[i] { return false }
       }
 
       model.beds() == beds

@@ -1,6 +1,6 @@
 // A season of 500 rows, with 120 varieties, 600 crosses and a claim on each sowing. In a second
 // one, all 500 claimed rows have the same variety, which another manager corrects. Two more are
-// planned by accepting a proposal.
+// planned by accepting a proposal, and the last has all 500 rows on one day, which is put off.
 import assert from "node:assert/strict";
 import { spawn } from "node:child_process";
 import { randomUUID } from "node:crypto";
@@ -144,12 +144,28 @@ async function acceptProposal(varietyCount, crossCount, rows, limit) {
   return { season_id, ticked };
 }
 
+async function putOffFullDay() {
+  const [day, date] = [inDays(2), inDays(9)];
+  const details = { name: "Rained out", rows: 500, first_sowing: day, last_sowing: inDays(170), margin: 7 };
+  const season_id = await call("seasons/add", { details });
+  const variety_id = await call("varieties/add", { season_id, details: { name: "IR64", days_to_flowering: 85 } });
+  for (let row = 1; row <= 500; row++) await call("sowings/add", { variety_id, placement: { row, date: day } });
+  const { sowings } = await call("plans/get", { season_id });
+  const seen = sowings.map(({ id, placement, stage, flowering }) => ({ sowing: { id, placement, stage }, variety_id, flowering }));
+  const pressed = performance.now();
+  assert.equal(await call("sowing_days/put_off", { season_id, day, seen, date }), 500);
+  console.log(`Putting off 500 sowings took ${Math.round(performance.now() - pressed)} ms.`);
+  await assert.rejects(call("sowing_days/put_off", { season_id, day, seen, date }), /nothing was moved/);
+  return { season_id, moved: sowings.map(it => [it.id, { row: it.placement.row, date }]) };
+}
+
 try {
   await start();
   await call("account/sign_in", admin);
   const season_id = await fill();
   const corrected_id = await correctClaimedVariety();
   const accepted = [await acceptProposal(60, 150, 200, 5_000), await acceptProposal(120, 600, 500, 30_000)];
+  const putOff = await putOffFullDay();
   await kill();
   await start();
   const began = performance.now();
@@ -163,6 +179,8 @@ try {
     const saved = (await call("plans/get", { season_id })).sowings;
     assert.deepEqual(saved.map(({ variety_id, placement }) => ({ variety_id, placement })), ticked);
   }
+  const delayed = await call("plans/get", { season_id: putOff.season_id });
+  assert.deepEqual(delayed.sowings.map(it => [it.id, it.placement]), putOff.moved);
 } finally {
   await kill();
   rmSync(folder, { recursive: true });
