@@ -35,8 +35,17 @@ pub fn out_of_date(day: Date) -> Text {
   "{what}, so nothing was moved. Check the list before you try again."
 }
 
+// The new date is later than the old, hasn't passed, and is one of the season's sowing days.
+pub spec fn qualifies(plan: Plan, day: Date, new_day: Int) -> Bool {
+  new_day > day.day_number()
+    and new_day >= plan.today.day_number()
+    and plan.season.first_sowing.day_number() <= new_day <= plan.season.last_sowing.day_number()
+}
+
 // Says why the day can't be put off to that date, if that's so.
 pub fn obstacle(plan: Plan, day: Date, date: Date) -> Text? {
+  claim (result is none) == qualifies(plan, day, date.day_number())
+
   if date <= day {
     return "The new date has to be later than {calendar.short(day)}."
   }

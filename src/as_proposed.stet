@@ -2,13 +2,12 @@
 // Nothing calls this code.
 import server/backend { Staff, Tx, User }
 import ../share/coverage
-import ../share/details { Placement }
 import ../share/flowering { Period }
 import ../share/plan { Cross, Plan, Sowing }
 import ../share/planner
 import ../share/proposal { NewSowing }
 import ../share/what_if
-import ./plans
+import ./plans { flowers }
 import ./proposals
 import ./state { State }
 
@@ -63,11 +62,11 @@ pub fn stands_as_shown(
   proof_only(stands == was_told)
 }
 
-spec fn is_listed(sowings: [Sowing], variety_id: Str, period: Period) -> Bool {
+pub spec fn is_listed(sowings: [Sowing], variety_id: Str, period: Period) -> Bool {
   any it in sowings { it.variety_id == variety_id and it.flowering == period }
 }
 
-spec fn is_saved(db: State, season_id: Str, variety_id: Str, period: Period) -> Bool {
+pub spec fn is_saved(db: State, season_id: Str, variety_id: Str, period: Period) -> Bool {
   any id: Text {
     db.sowings.row(id) is some(it)
       and it.season_id == season_id
@@ -77,13 +76,7 @@ spec fn is_saved(db: State, season_id: Str, variety_id: Str, period: Period) -> 
   }
 }
 
-spec fn flowers(db: State, variety_id: Str, placement: Placement, period: Period) -> Bool {
-  variety = db.varieties.row(variety_id)?.details else return false
-  first = placement.date.day_number() + variety.days_to_flowering
-  period.first == first and period.last == first + variety.flowering_days - 1
-}
-
-proof fn shows_what_is_saved(db: State, plan: Plan) {
+pub proof fn shows_what_is_saved(db: State, plan: Plan) {
   require plans.is_saved_plan(db, plan.id, plan)
 
   claim every variety_id: Text {
@@ -117,7 +110,7 @@ proof fn saves_what_is_ticked(
   }
 }
 
-proof fn same_standing(one: Plan, other: Plan, cross: Cross) {
+pub proof fn same_standing(one: Plan, other: Plan, cross: Cross) {
   require one.today == other.today and one.season == other.season
   require every variety_id: Text {
     every period: Period {

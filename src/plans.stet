@@ -3,8 +3,8 @@ import unicode
 import server/backend { Now, User }
 import ../share/calendar
 import ../share/coverage
-import ../share/details { Stage }
-import ../share/flowering
+import ../share/details { Placement, Stage }
+import ../share/flowering { Period }
 import ../share/plan { Claimant, Cross, MoveRequest, Plan, Sowing, Variety }
 import ./access
 import ./account
@@ -18,6 +18,10 @@ export query get(user: User, db: State, now: Now, season_id: Text) -> Plan {
   // A claimant is sent each of their notices, and nobody else's.
   claim if succeeds {
     every it in result.sowings { has_own_notice(db, user, it) }
+  }
+
+  claim if succeeds {
+    every it in result.sowings { shows_if_claimed(db, it) }
   }
 
   all_sowings = sowings(db, user, season_id)
@@ -83,7 +87,7 @@ fn sowings(db: State, user: User, season_id: Str) -> List<Sowing> {
   }
 
   claim if succeeds {
-    every it in result { has_own_notice(db, user, it) }
+    every it in result { has_own_notice(db, user, it) and shows_if_claimed(db, it) }
   }
 
   listed = access.sowings(db, season_id).map(((id, saved)) => sowing(db, user, id, saved))
@@ -92,7 +96,9 @@ fn sowings(db: State, user: User, season_id: Str) -> List<Sowing> {
 
 fn sowing(db: State, user: User, id: Str, saved: state.Sowing) -> Sowing {
   claim if succeeds { result.id == id and shows_sowing(db, saved, result) }
-  claim if succeeds { has_own_notice(db, user, result) }
+  claim if succeeds {
+    has_own_notice(db, user, result) and shows_if_claimed(db, result)
+  }
 
   variety = access.variety(db, saved.variety_id).details
   Sowing {
@@ -188,8 +194,18 @@ spec fn shows_sowing(db: State, saved: state.Sowing, shown: Sowing) -> Bool {
     and shown.flowering.last == first + variety.flowering_days - 1
 }
 
+pub spec fn flowers(db: State, variety_id: Str, placement: Placement, period: Period) -> Bool {
+  variety = db.varieties.row(variety_id)?.details else return false
+  first = placement.date.day_number() + variety.days_to_flowering
+  period.first == first and period.last == first + variety.flowering_days - 1
+}
+
 spec fn has_own_notice(db: State, user: User, shown: Sowing) -> Bool {
   shown.was_to_flower == db.notices.row((shown.id, user.id))?.was
+}
+
+spec fn shows_if_claimed(db: State, shown: Sowing) -> Bool {
+  shown.claimants.is_empty() == (db.claims.count_in(:under(shown.id)) == 0)
 }
 
 spec fn shows_cross(db: State, saved: state.Cross, shown: Cross) -> Bool {

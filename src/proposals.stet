@@ -154,7 +154,7 @@ pub spec fn adds_just(
 }
 
 // The season's history has that many more lines, in that person's name.
-spec fn adds_lines(
+pub spec fn adds_lines(
   before: State,
   after: State,
   season_id: Str,
