@@ -116,8 +116,8 @@ Putting off a day:
   weekday. It starts as the first sowing weekday that qualifies, or blank if none does.
 - Putting off is refused, with the reason, if the sowings that would move, or their rows, sowing date
   or flowering dates, aren't as they were listed. So a claim or a release on that day counts, and a
-  renamed variety doesn't. A change that's drawn while the dialog is open refuses the next press too,
-  since it may not have been read.
+  renamed variety doesn't. A change to that list that's drawn while she has the day chosen refuses
+  her next press too, since it may not have been read.
 - Marking a sowing as sown on another day than was planned is a move, so it waits for the claimants.
 - A manager can ask the claimants to release a sowing for a proposed date. That binds nobody, and
   ends when the sowing's date changes or it's sown. Claimants see it in the app, and get no mail.

@@ -6,8 +6,10 @@ Breeders enter their varieties and the crosses that they want, and claim the sow
 
 A manager can also ask it to **propose a whole plan** on the weekdays that the nursery sows, untick what she can't sow, and accept the rest with one press. A proposal needn't be the best possible plan. It's never worse than following the suggestion, it has nothing spare, and no one or two more sowings within its limit would improve a verdict.
 
+When a sowing day is rained out, she can **put off the day**. She chooses a later date, sees what the whole delay would do to the crosses, and moves that day's planned sowings with one press. Any that a breeder has claimed stay where they are.
+
 ## Starting it
-It's written in Stet, and needs Node 22.15 or later.
+It's written in Stet, and needs Node 22.15 or later. Its tests also need Chromium.
 
     ADMIN_EMAIL=you@example.com ADMIN_PASSWORD=a-long-password stet run --watch
 
@@ -39,7 +41,7 @@ That a fair request goes through (src/claims.stet, src/sowings.stet and src/acce
 - That the right people can reach these mutations, and that the others accept what they should, are only tested.
 
 From the saved rows to what people read (src/plans.stet and share/):
-- The plan that a page is sent has each of its season's varieties, crosses and sowings once, and no others. Lost sowings are set apart, and each sowing has the flowering days of its own date and variety. Each living sowing comes with the reader's own notice, and no other's. The rest of it, such as its lists' order, the claimants and the requests, is only tested.
+- The plan that a page is sent has each of its season's varieties, crosses and sowings once, and no others. Lost sowings are set apart, and each sowing has the flowering days of its own date and variety. Each living sowing comes with the reader's own notice, and no other's, and shows as claimed just when it is. The rest of it, such as its lists' order, who the claimants are and the requests, is only tested.
 - A cross is covered exactly when living sowings of both parents share a flowering day that hasn't passed. It's safe exactly when the sowings that haven't finished flowering would still meet at every slip within the season's margin. In a sowing's last few days, that meeting may be one that would already be over.
 - A cross's shared days are just those on which both parents flower, including any that have passed. Its standing is its verdict, unless it's made or its last shared day is over.
 - A cross has overdue sowings to warn of exactly when its standing would be another without them, which apart from "Days passed" is when it isn't made and its verdict would be worse. They're its parents' overdue sowings that haven't finished, or for "Days passed" all of them. That each screen shows the warning is only tested, and so are the reminders.
@@ -54,15 +56,20 @@ For a proposal (share/planner.stet, share/remedy.stet, src/proposals.stet and sr
 - Straight after it's accepted, each cross has the standing that was worked out for the ticked sowings, however long ago it was drawn. That the page draws those standings, and sends just what's ticked in the lowest free rows, is only tested.
 - A cross's best verdict is the one that it would have with both parents sown on every weekday left, and no sowings on those days can do better. That the page says "could improve" just when that beats its verdict is only tested.
 
+For putting off a day (share/put_off.stet, src/sowing_days.stet and src/as_previewed.stet):
+- It goes through only if the page's list has just that season's planned, unclaimed sowings for that day, each once, with the rows, sowing date and flowering dates that are saved. The new date is later than the old, hasn't passed, and is one of the season's sowing days.
+- Each listed sowing then has the new date and its old row, and any request to move it has ended. The history has as many new lines, the reply is that number, and nothing else has changed. That a fair one goes through, that a refused one saves nothing, and that one sent twice moves its rows once, are only tested.
+- If nothing else has changed since the preview, each cross then has the standing that was worked out for it. That the dialog draws those standings and sends the list that it shows is only tested, and so are the days on offer and the date that it starts with.
+
 For a breeder's private note (src/privacy.stet):
 - Writing, changing or deleting it makes no difference to anyone else's plan, proposals, seasons, history, name or notes, or to the reply when they save a note. That includes refusals, but not timing. Saving a note changes no other table.
 - The compiler checks that only the two exports that read and save a note can look inside one. That no other route's reply depends on whether there is one is only tested, by playing a scene with a note and without.
 
 ## What's checked as it runs, or only tested
 - The store refuses each save that would put two living sowings in a row, give two of a season's varieties one name, or enter a breeder's cross twice.
-- src/model.tests compares the server with a model of the rules for sowings and claims, one request at a time and three at once. src/variety_model.tests does the same for changes to a claimed variety and their notices. They and the other race tests each try about 200 generated cases.
+- src/model.tests compares the server with a model of the rules for sowings, claims and putting off a day, one request at a time and three at once. src/variety_model.tests does the same for changes to a claimed variety and their notices. They and the other race tests each try about 200 generated cases.
 - That a proposal is never worse than following the suggestion, doesn't stop early and is in order is tested on generated plans of four varieties, against a slow model (share/planner.tests). That its search ends is only tested too.
-- Everything else is only tested: signing in, invitations and roles, the wording of refusals, lost replies, restarts, and all that the page draws. The scenes read back the page's figures, but not how it looks. test/large.sh runs a season of 500 rows through the built server, and corrects a variety under 500 claims. It also accepts proposals of 200 and 500 rows, and fails if the first, for 60 varieties and 150 crosses, takes 5 seconds to draw.
+- Everything else is only tested: signing in, invitations and roles, the wording of refusals, lost replies, restarts, and all that the page draws. The scenes read back the page's figures, but not how it looks, except that two use Chromium to check that the season's form and Put off a day aren't cut off on a phone. test/large.sh runs a season of 500 rows through the built server, corrects a variety under 500 claims, and puts off a day of 500 sowings. It also accepts proposals of 200 and 500 rows, and fails if the first, for 60 varieties and 150 crosses, takes 5 seconds to draw.
 
 ## Reading the code
 - share/ has the arithmetic, which needs no server. Start at flowering.stet, and go on to coverage.stet, advice.stet and planner.stet.
@@ -73,7 +80,7 @@ The page uses Stet's look, data table, dialogs, menus, toasts and tooltips. It l
 - extra/zoomable would scale the timeline's labels along with its days, so the timeline has two ranges instead.
 - extra/sortable puts rows in order, but a sowing's row is a place in the field. For the same reason the rows are tiles, and not a data table.
 - The combobox isn't used for varieties, since a phone's own picker suits a season's short list. Nor is its MultiSelect for the weekdays, since all seven fit as boxes to tick.
-- A proposal's sowings aren't a data table. Their order decides their rows, so they can't be sorted, and none may be filtered or folded out of sight while it's ticked.
+- A proposal's sowings aren't a data table. Their order decides their rows, so they can't be sorted, and none may be filtered or folded out of sight while it's ticked. Nor are those that Put off a day lists, since a press moves them all, and so all have to be in sight.
 - widgets/tabs isn't used for a season's screens, since each has an address and is reached by a link.
 
 ## Putting it online
