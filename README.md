@@ -18,17 +18,21 @@ Open http://127.0.0.1:8081, sign in, and set up a season. Then invite the manage
 `stet prove --thorough` and `stet test --thorough --scripts` check it. After a change to the saved types, run `stet accept`.
 
 ## What's proved
-Each proof is about calls that return, and trusts Stet's store and its sign-in.
+Each proof is about calls that return, and trusts Stet's store and its sign-in. Two gaps apply throughout:
+- The proofs stop at the page. That a screen asks for the right figures, draws them and sends back what it showed is only tested. So is writing days as dates, and which weekday a date falls on.
+- That a fair request goes through is only tested, except where it's listed below. So is that a refused one saves nothing, and that one sent twice takes effect once.
 
-For every mutation, including any that's added later (src/rules.stet):
+A cross's *verdict* is safe, at risk or not covered. Its *standing* is what its badge says: the verdict, "Made" or "Days passed". A *living* sowing is one that hasn't been marked as lost, and a *slip* is a parent flowering early or late.
+
+For every change that's saved, including by code that's added later (src/rules.stet):
 - A claimed sowing keeps its date, its row and its variety, and isn't removed. Only its claimant makes or releases a claim, and only a living sowing can be claimed.
 - While someone else has claimed a living sowing of a variety, nobody renames that variety, and only a manager or an admin changes its days. Which spellings count as the same name is only tested.
 - When someone changes a claimed, living row's flowering dates, each of its other claimants is left with one notice of the dates that they last knew, unless the row is back on those. A notice is never altered, and only its claimant can end it while the row lives and the dates differ. It goes when the row is released or lost. Dismissing it keeps every claim, and is refused unless the page showed the row's present dates (src/notices.stet).
-- A sown sowing never changes or goes, except to be marked as lost, and only a sown one can be lost.
+- A sown sowing keeps its date and its row, and is never removed or put back to planned. It can be marked as lost, which a planned one can't.
 - Nothing is marked as sown before its date in the Philippines, or planned for a day that has passed there.
 - A sowing stays within its season's rows and days, and editing a season or its weekdays alters none (src/seasons.stet). A season is never deleted, and a variety isn't while a cross or a sowing uses it.
 - Only a manager or an admin changes a season or a sowing, or asks to move one. That request ends when the sowing is sown, removed or given another date.
-- Only its breeder changes a cross or its note, and the note goes with the cross. A variety is changed only by whoever entered it, a manager or an admin.
+- Only its breeder changes a cross or its note, and the note goes with the cross. A variety is changed only by whoever entered it, a manager or an admin. Its new name or days then show in all of its sowings and crosses, even a row that's sown or another breeder's cross.
 - Nobody enters a cross, a variety or a request in another's name, except that a manager's copy of a variety keeps its author.
 - Nobody is given a name that someone else has. Which names count as the same is only tested, and one that merely looks like another is let through.
 - Each change to a plan adds a line to that season's history, with the real person and time, and no line is ever rewritten. What the line says is only tested.
@@ -36,30 +40,31 @@ For every mutation, including any that's added later (src/rules.stet):
 These are checked again at each save. On rows that another release saved, a start checks only how they agree with one another.
 
 That a fair request goes through (src/claims.stet, src/sowings.stet and src/access.stet):
-- A breeder can claim a living sowing exactly when its place, its stage, its flowering dates and its variety's name, however it's spelled, are as their page says that they saw them. They can release their claim. Once nobody holds a planned sowing, a manager can move it to any free row on a sowing day that's left. Each of these is then saved as asked.
-- The check of a variety's claims lets through every change that the rule above allows.
-- That the right people can reach these mutations, and that the others accept what they should, are only tested.
+- A breeder can claim a living sowing exactly when it's still as they saw it: the same row, sowing date, flowering dates and variety name, and sown or not. A respelled name counts as the same. They can release their claim. Once nobody holds a planned sowing, a manager can move it to any free row on a sowing day that's left. Each of these is then saved as asked.
+- Claims stop no change to a variety but the two above: a new name, or a breeder's change to its days.
+- That the server lets the right people make these requests is only tested.
 
 From the saved rows to what people read (src/plans.stet and share/):
 - The plan that a page is sent has each of its season's varieties, crosses and sowings once, and no others. Lost sowings are set apart, and each sowing has the flowering days of its own date and variety. Each living sowing comes with the reader's own notice, and no other's, and shows as claimed just when it is. The rest of it, such as its lists' order, who the claimants are and the requests, is only tested.
 - A cross is covered exactly when living sowings of both parents share a flowering day that hasn't passed. It's safe exactly when the sowings that haven't finished flowering would still meet at every slip within the season's margin. In a sowing's last few days, that meeting may be one that would already be over.
 - A cross's shared days are just those on which both parents flower, including any that have passed. Its standing is its verdict, unless it's made or its last shared day is over.
-- A cross has overdue sowings to warn of exactly when its standing would be another without them, which apart from "Days passed" is when it isn't made and its verdict would be worse. They're its parents' overdue sowings that haven't finished, or for "Days passed" all of them. That each screen shows the warning is only tested, and so are the reminders.
-- The reason given for a verdict is true of the sowings that haven't finished, to the day, and its sentence is of the verdict's kind. The rest of that sentence, such as its number of days and whether it says early or late, is only tested, and so is writing days as dates.
-- The suggested sowing is on one of the season's weekdays that's left, it helps as many crosses as it says, and no other variety or such day would help more. The first sowing for an empty plan is on such a day too. Which one that is, the tie-breaks and the order of the other choices are only tested, against slow models, and so is which weekday a date falls on.
-- The slider's answer is the rule for a covered cross, on the sowings that haven't finished in the real plan, with that parent moved. So it never says that a safe cross is lost at a slip within the margin. A slip moves just those sowings of that parent, and shades just the days that they'd then share.
-- A plan that's tried out has each variety in flower on just the days that the extra sowing or removal gives, and a preview has each cross whose standing would differ, with the overdue sowings that either standing counts on. Trying out a variety's correction is only tested, and so is which plan each form or slider asks for.
+- A cross gets an overdue warning exactly when its standing would be different without the overdue sowings. The warning names its parents' overdue sowings that haven't finished flowering, or all of them for "Days passed". The reminders above the plan are only tested.
+- The reason that's worked out for a verdict is true to the day, for the sowings that haven't finished. Its sentence suits the verdict, so a safe cross's begins "Survives". The rest of the wording, such as the number of days and "early" or "late", is only tested.
+- The suggested sowing is on one of the season's weekdays that's left, it helps as many crosses as it says, and no other variety or such day would help more. The first sowing for an empty plan is on such a day too. Which one that is, the tie-breaks and the order of the other choices are only tested, against slow models.
+- The slider says that a covered cross survives exactly when its parents would still share a day after that slip. So it never says that a safe cross is lost within the margin. It counts and moves only sowings that haven't finished in the real plan, and shades just the days that they'd then share.
+- A preview of adding, moving or removing a sowing lists each cross whose standing would change, with its overdue warnings before and after. A cross that would keep its standing isn't listed, even if it would come to depend on an overdue sowing (see REVIEWS.md). The preview of a change to a variety's days is only tested.
 
 For a proposal (share/planner.stet, share/remedy.stet, src/proposals.stet and src/as_proposed.stet):
 - It has only planned sowings of the season's varieties, on the weekdays that are left, and no more than its limit. Leaving out any one of them would worsen the verdict of a cross that isn't made. An empty proposal would pass those, so see below for how good it is.
-- Accepting adds one planned sowing and one line of history for each sowing that the page sends, and changes nothing else in the plan. It's refused if there are none, or if the season's settings, varieties, crosses or sowings, or today's date, differ from what the page says that it was drawn from. That a fair one goes through, and only once, is only tested.
-- Straight after it's accepted, each cross has the standing that was worked out for the ticked sowings, however long ago it was drawn. That the page draws those standings, and sends just what's ticked in the lowest free rows, is only tested.
+- Accepting adds one planned sowing and one line of history for each ticked sowing, and changes nothing else in the plan. It's refused if none is ticked.
+- It's also refused if the season's settings, varieties, crosses or sowings, or today's date, have changed since it was drawn. What's proved is that the page's summary of the plan has to match the server's. That the summary leaves none of those out is only tested.
+- Straight after it's accepted, each cross has the standing that was worked out for the ticked sowings, however long ago it was drawn, so long as the cross itself hasn't changed. That the sowings take the lowest free rows is only tested.
 - A cross's best verdict is the one that it would have with both parents sown on every weekday left, and no sowings on those days can do better. That the page says "could improve" just when that beats its verdict is only tested.
 
 For putting off a day (share/put_off.stet, src/sowing_days.stet and src/as_previewed.stet):
-- It goes through only if the page's list has just that season's planned, unclaimed sowings for that day, each once, with the rows, sowing date and flowering dates that are saved. The new date is later than the old, hasn't passed, and is one of the season's sowing days.
-- Each listed sowing then has the new date and its old row, and any request to move it has ended. The history has as many new lines, the reply is that number, and nothing else has changed. That a fair one goes through, that a refused one saves nothing, and that one sent twice moves its rows once, are only tested.
-- If nothing else has changed since the preview, each cross then has the standing that was worked out for it. That the dialog draws those standings and sends the list that it shows is only tested, and so are the days on offer and the date that it starts with.
+- It goes through only if the list that the manager saw has just that day's planned, unclaimed sowings in that season, each once, with their present rows and dates. The new date is later than the old, hasn't passed, and is one of the season's sowing days.
+- Each listed sowing then has the new date and its old row, and any request to move it has ended. The history gains as many lines as sowings were moved, she's sent that number, and nothing else has changed.
+- If nothing else has changed since the preview, each cross then has the standing that was worked out for it. The days on offer, and the date that the dialog starts with, are only tested.
 
 For a breeder's private note (src/privacy.stet):
 - Writing, changing or deleting it makes no difference to anyone else's plan, proposals, seasons, history, name or notes, or to the reply when they save a note. That includes refusals, but not timing. Saving a note changes no other table.
