@@ -64,3 +64,58 @@ None of this showed a fault.
   A visitor's calls were refused.
 - In Chromium: three dialogs by keyboard, and a season's screens at 390 pixels. With 120 varieties,
   600 crosses and 300 sowings, the plan loaded and a day was put off in under a second each.
+
+## January 9, 2027, at fb236a7
+I looked where the last review didn't, and found two more bugs, both on the page. I saw no saved
+data lost, and no wrong standing. The code hasn't changed since that review, so its two bugs are
+still open. Both cases below start from the same `nursery()`.
+
+### Bugs
+**1. On a cross's own page, "Best extra sowing" isn't the one that helps the most crosses.**
+- Input: the season has 3 rows. Ana wants IR64 × N22, and Ben wants Azucena × N22. Azucena takes 100
+  days, and is in flower for 5. IR64 is planned in row 1 for Mar 1, and Azucena was sown in row 2 on
+  Feb 21. Mila opens the page of Ana's cross, and plans the sowing that it suggests.
+- Right answer: N22 on Mar 17, as on the plan screen, which makes Ana's cross Safe and covers Ben's.
+  SPEC.md asks for the sowing that helps the most crosses, and README.md says that "it helps as many
+  crosses as it says, and no other variety or such day would help more".
+- What it did: it said "Best extra sowing. N22 on Mar 16. Helps 1 cross." That took the last row, and
+  left Ben's cross Not covered, by one day. The card then said "No more sowings are needed." If Ben
+  wants IR64 × N22 instead, it says "Helps 1 cross" of a sowing that the plan says helps 2.
+- Advice for that cross alone may have been meant. But the card has the same words and button as
+  the plan's, and neither it, README.md nor NOTES.md says that it leaves the other crosses out.
+
+**2. The timeline cuts off a sowing's flowering dates.** This one is small.
+- Input: Ana wants IR64 × N22. IR64 is planned in row 1 for Mar 7, and N22 in row 2 for Mar 22. She
+  opens the cross's page in Chromium, 390 pixels wide.
+- Right answer: "May 31 – Jun 6" beside each bar.
+- What it did: both read "May 31 – J". With a margin of 7 days they have no dates at all, even at
+  1280 pixels. With a margin of 5, a sowing that flowers on Apr 5–11 read "Apr 5–1" at that width.
+  The plan screen's timeline does the same.
+
+### For the owner to decide
+The written rules allow each of these, but each could hurt someone.
+- **A breeder who has left still takes rows.** Ben wants Azucena × Dular and its reciprocal, and his
+  account is disabled. With 2 rows free, the proposal spends both on his crosses, and leaves Ana's
+  Not covered. It doesn't say that he has left, and not even an admin can withdraw his crosses.
+- **Notices in a second season are easy to miss.** While one season has yet to finish flowering, the
+  app opens on it. In the next season, Ben's claimed row has new flowering dates and a request to
+  release it, and is due to be sown today. Neither the first screen nor the list of seasons tells
+  Ben or Mila that anything is waiting there.
+- **"Made on" is the day that the button was pressed.** A cross whose parents share May 25–31, and
+  which Ana marks as made on Jun 3, reads "Made on Jun 3". She can't give the real day.
+- **A private note that's typed but not saved is gone after a reload,** with no question before and
+  no notice after. Keeping it off the device is deliberate, but she could be warned.
+
+### What else I tried
+None of this showed a fault.
+- In Chromium: 80 random plans against a separate model, for the page's standings, shared days,
+  reasons, suggestion and slider. None had an overdue row. Also 24 runs of 150 random steps, two
+  people editing one season, one note in two tabs, a mistyped year, and the field book with odd names.
+- Accounts: an invitation that's repeated, withdrawn or disabled, two admins disabling each other at
+  once, and a manager demoted with a dialog open. No note showed after signing out and going Back,
+  to the next person at that browser, in a replay of its request by someone else, or in the log.
+- Saved data: afab083's and 1f4e792's opened unchanged. Eight kills during 500 saves, four at a time,
+  lost and doubled none, and the history's pages had each line once. The server wouldn't start on a
+  journal that was cut short, altered, missing or in use.
+- About 550 proposals for 60 varieties, 150 crosses and 200 free rows, many with a few parents in
+  every cross or 300 sowings already planned. The slowest took 0.7 seconds.
