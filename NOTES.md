@@ -1,10 +1,5 @@
 # Notes
 
-## Open questions
-- What should "Put off a day" do when a breeder has claimed one of that day's sowings? Its ticket
-  moves the day's planned sowings, but SPEC.md says that a claimed one can't be moved. For now the
-  claimed ones stay, the dialog says so, and the rest move. It could instead refuse the whole day.
-
 ## Rules that always hold
 Who may see and do what:
 - Only people who were invited can sign in, and a visitor sees nothing of the plan.
