@@ -2,7 +2,7 @@ import ./calendar { on }
 import ./coverage { Sketch, plan_of }
 import ./details { only_on }
 
-const parents: [(Str, Int)] = [("IR64", 85), ("N22", 70), ("Azucena", 100), ("Dular", 80)]
+pub const parents: [(Str, Int)] = [("IR64", 85), ("N22", 70), ("Azucena", 100), ("Dular", 80)]
 
 fn advised(plan: Plan) -> List<Text> {
   suggestions(plan).map(it => {
@@ -74,8 +74,8 @@ test "a first sowing is only suggested if a weekday would let its partner meet i
 
 // ## A slow model, which goes a day at a time and shares no code with the search
 
-type Parent = Int where 0 <= it <= 3
-type DayInMarch = Int where 1 <= it <= 31
+pub type Parent = Int where 0 <= it <= 3
+pub type DayInMarch = Int where 1 <= it <= 31
 
 fn is_in_flower(sowings: [(Int, Int)], parent: Int, day: Int) -> Bool {
   sowings.any(((sown, on_day)) => sown == parent and 0 <= day - on_day - parents[parent].1 < 7)
@@ -176,6 +176,29 @@ test "each variety's suggestion is its best day, and the best variety comes firs
     place = found.find_where(it => it.variety.id == parents[parent].0)
     expect (place.map(i => merits[i]) else ((0, 0, 0), 0)) == best
   }
+}
+
+// Of the sowings that would help any of `wanted`, each variety's best for all of `crosses`, with the
+// best first. Each is a parent, a day and how many it helps. The later name wins a dead heat.
+pub fn best_sowings(
+  crosses: [(Parent, Parent)],
+  wanted: [(Parent, Parent)],
+  sowings: [(Int, Int)],
+) -> List<(Int, Int, Int)> {
+  var found = List<((Int, Int, Int), Int, Text, Int)>()
+  for parent in 0..4 {
+    for day in 1..=last_day {
+      if gains(wanted, sowings, parent, day).0 == 0 { continue }
+      found.push((gains(crosses, sowings, parent, day), -day, parents[parent].0, parent))
+    }
+  }
+
+  var best = List<(Int, Int, Int)>()
+  for (gained, earliness, _, parent) in found.sorted().reversed() {
+    if not best.any(it => it.0 == parent) { best.push((parent, -earliness, gained.0)) }
+  }
+
+  best
 }
 
 // How many crosses have neither parent sown, and a day on which to sow a partner that would start

@@ -1,6 +1,8 @@
 // The sowing that the plan suggests, and the one that each cross's own page does.
 import test_tabs { BrowserTab, css }
 import server/scenarios
+import ../share/advice { DayInMarch, Parent, best_sowings, parents }
+import ../share/calendar { on }
 import ./main { play }
 import ./nursery { Nursery, at, figures, nursery }
 import ./sowings
@@ -64,5 +66,61 @@ test "a cross's page says when the plan has a sowing that helps more, and speaks
     tab.click("Plan")
     expect advised(tab) == ["Dular on Mar 15", "Helps 2 crosses."]
     expect tab.texts(css(".advice h2")) == ["Best extra sowing"]
+  })
+}
+
+// ## Generated plans, against the slow model in share/advice.tests
+
+// A sowing of the model's, whose days count from February 28, as in "N22 on Mar 16".
+fn sowing_name(parent: Int, day: Int) -> Text {
+  date = calendar.date_of(on("2027-02-28").day_number() + day)
+  "{parents[parent].0} on {calendar.short(date)}"
+}
+
+// `best` is what the card should suggest, followed by its other choices.
+fn expect_card(tab: BrowserTab, best: [(Int, Int, Int)]) {
+  helps = best.map(it => Text("Helps {it.2.with_noun("cross", "crosses")}"))
+  (parent, day, helped) = best.first() else {
+    expect not tab.has_text(css(".advice"), "Helps")
+    return
+  }
+
+  expect advised(tab)[..2] == [sowing_name(parent, day), "{helps[0]}."]
+  expect tab.count(css(".advice .cross")) == helped
+  if best.size > 1 { tab.click("Other choices") }
+  expect tab.texts(css(".runners-up span")) == best[1..].map(it => sowing_name(it.0, it.1))
+  expect tab.texts(css(".runners-up small")) == helps[1..]
+}
+
+test "each screen suggests the best sowing for the season, of those that help what it shows" (
+  pairs: [(Parent, Parent); 4],
+  planned: [(Parent, DayInMarch); 3],
+) {
+  set_time_limit(5m)
+  crosses = Set.of(pairs.filter(((female, male)) => female != male)).into_list()
+  sowings = planned.map(((parent, day)) => (Int(parent), Int(day)))
+  play(() => {
+    farm = nursery()
+    farm.change(farm.ana, "Azucena", figures("Azucena", 100))
+    _ = farm.ben.send(Server.varieties.add(farm.id, figures("Dular", 80)))
+    ids = List.filled_by(crosses.size, i => {
+      breeder = if i % 2 == 0 { copy farm.ana } else { copy farm.ben }
+      farm.cross(breeder, parents[crosses[i].0].0, parents[crosses[i].1].0)
+    })
+
+    for i, (parent, day) in sowings {
+      _ = farm.sow(parents[parent].0, i + 1, "03-{day.zero_pad(2)}")
+    }
+
+    tab = farm.open(farm.ana)
+    overall = best_sowings(crosses, crosses, sowings)
+    expect_card(tab, overall)
+    for i, cross in crosses {
+      tab.visit("/seasons/{farm.id}/crosses/{ids[i]}")
+      own = best_sowings(crosses, [cross], sowings)
+      expect_card(tab, own)
+      is_outdone = own.first() is some(best) and overall[0].2 > best.2
+      expect tab.has_text(css(".advice"), "helps more") == is_outdone
+    }
   })
 }
