@@ -22,6 +22,7 @@ The plan:
 - A cross is covered only when sowings of both parents share at least one flowering day, and
   that day hasn't passed.
 - A cross never shows a standing that depends on overdue sowings without saying so.
+- Wherever a sowing is suggested, it helps as many of the season's crosses as it says.
 - The slider never says that a safe cross is lost at a slip within the season's margin.
 - A sowing that has been claimed keeps its row and its date, and can't be removed, until every
   claimant has released it.
@@ -84,6 +85,10 @@ Putting off a day:
 - If no one sowing would help, and some crosses have neither parent left to flower, the suggestion
   is the parent that the most of them could be built on. A cross could be if its other parent can
   still be sown on the weekday that would meet it and start flowering nearest to it.
+- A cross's own page suggests, of the sowings that would help that cross, the one that helps the most
+  crosses in the season, with the same ties. Its other choice is the best such sowing of the other
+  parent. It names the plan's suggestion too if that helps more. If no one sowing would help the
+  cross, it advises as the plan would if that were the only cross.
 - A proposal only adds planned sowings, and may stagger several of one variety. It counts sowings and
   crosses as the suggestion does. Its limit is from 1 to all the free rows, which is the default.
 - One plan is better than another if it covers more crosses, then if more are safe, and then if it

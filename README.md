@@ -2,7 +2,7 @@
 
 A rice nursery's shared sowing plan, which staggers parent varieties so that they flower together.
 
-Breeders enter their varieties and the crosses that they want, and claim the sowings that they're counting on. The nursery manager plans dated sowings in the season's rows. The app draws the flowering periods, and calls each cross **safe** (it survives a parent being a few days early or late), **at risk** or **not covered**. It suggests the extra sowing that helps the most crosses, and shows what a move would do before it's made. NOTES.md has the rules.
+Breeders enter their varieties and the crosses that they want, and claim the sowings that they're counting on. The nursery manager plans dated sowings in the season's rows. The app draws the flowering periods, and calls each cross **safe** (it survives a parent being a few days early or late), **at risk** or **not covered**. It suggests the extra sowing that helps the most crosses, and on a cross's own page the best of those that help that one. It shows what a move would do before it's made. NOTES.md has the rules.
 
 A manager can also ask it to **propose a whole plan** on the weekdays that the nursery sows, untick what she can't sow, and accept the rest with one press. A proposal needn't be the best possible plan. It's never worse than following the suggestion, it has nothing spare, and no one or two more sowings within its limit would improve a verdict.
 
@@ -50,7 +50,7 @@ From the saved rows to what people read (src/plans.stet and share/):
 - A cross's shared days are just those on which both parents flower, including any that have passed. Its standing is its verdict, unless it's made or its last shared day is over.
 - A cross gets an overdue warning exactly when its standing would be different without the overdue sowings. The warning names its parents' overdue sowings that haven't finished flowering, or all of them for "Days passed". The reminders above the plan are only tested.
 - The reason that's worked out for a verdict is true to the day, for the sowings that haven't finished. Its sentence suits the verdict, so a safe cross's begins "Survives". The rest of the wording, such as the number of days and "early" or "late", is only tested.
-- The suggested sowing is on one of the season's weekdays that's left, it helps as many crosses as it says, and no other variety or such day would help more. The first sowing for an empty plan is on such a day too. Which one that is, the tie-breaks and the order of the other choices are only tested, against slow models.
+- A suggested sowing is on one of the season's weekdays that's left, and helps as many of the season's crosses as it says. On the plan, no other variety or such day would help more. On a cross's page it helps that cross, and no other that does would help more of the season's. Each has a suggestion whenever there's such a sowing. The first sowing for an empty plan is on such a day too. Which one that is, the tie-breaks and the order of the other choices are only tested, against slow models.
 - The slider says that a covered cross survives exactly when its parents would still share a day after that slip. So it never says that a safe cross is lost within the margin. It counts and moves only sowings that haven't finished in the real plan, and shades just the days that they'd then share.
 - A preview of adding, moving or removing a sowing lists each cross whose standing would change, with its overdue warnings before and after. A cross that would keep its standing isn't listed, even if it would come to depend on an overdue sowing (see REVIEWS.md). The preview of a change to a variety's days is only tested.
 

@@ -41,6 +41,45 @@ pub fn suggestions(plan: Plan) -> List<Suggestion> {
   ranked(plan.varieties.filter_map(variety => best_day(plan, variety)))
 }
 
+// The same, of only the sowings that would help that cross. They're still judged by all the crosses.
+pub fn suggestions_for(plan: Plan, cross: Cross) -> List<Suggestion> {
+  require plan.crosses.has(cross)
+
+  claim every suggestion in result {
+    plan.varieties.has(suggestion.variety)
+      and plan.weekdays_left().has(suggestion.day)
+      and helps(plan, suggestion.variety, suggestion.day, cross)
+      and suggestion.helped == crosses_helped(plan, suggestion.variety, suggestion.day)
+  }
+
+  // Nobody spends a row on this cross that could have served it and more of the others.
+  claim every variety in plan.varieties {
+    every day in plan.weekdays_left() {
+      if helps(plan, variety, day, cross) {
+        result.first() is some(best) and crosses_helped(plan, variety, day) <= best.helped
+      }
+    }
+  }
+
+  ranked(plan.varieties.filter_map(it => best_among(plan, it, helpful_days(plan, it, cross))))
+}
+
+fn helpful_days(plan: Plan, variety: Variety, cross: Cross) -> List<DayNumber> {
+  claim every day: DayNumber {
+    result.has(day) == (plan.weekdays_left().has(day) and helps(plan, variety, day, cross))
+  }
+
+  prove every day: DayNumber {
+    helps(plan, variety, day, cross) == is_counted(plan, variety, day, cross)
+  } by {
+    need_is_right(plan, variety, day, cross)
+  }
+
+  if not cross.has_parent(variety.id) or not coverage.needs_help(plan, cross) { return [] }
+  wanted = need(plan, cross, variety.id)
+  plan.weekdays_left().filter(day => wanted.is_helped_by(flowering.period(variety.details, day)))
+}
+
 fn ranked(best: [Suggestion]) -> List<Suggestion> {
   claim every it in result { best.has(it) and it.helped > 0 }
   claim every it in best { it.helped <= (result.first()?.helped else 0) }
@@ -49,18 +88,22 @@ fn ranked(best: [Suggestion]) -> List<Suggestion> {
 }
 
 fn best_day(plan: Plan, variety: Variety) -> Suggestion? {
+  best_among(plan, variety, plan.weekdays_left())
+}
+
+fn best_among(plan: Plan, variety: Variety, days: [DayNumber]) -> Suggestion? {
   claim if result is some(best) {
-    plan.weekdays_left().has(best.day)
+    days.has(best.day)
       and best.variety == variety
       and best.helped == crosses_helped(plan, variety, best.day)
   }
 
-  claim every day in plan.weekdays_left() {
+  claim every day in days {
     result is some(best) and crosses_helped(plan, variety, day) <= best.helped
   }
 
   needs = needs_of(plan, variety)
-  tried = plan.weekdays_left().map(day => try_day(needs, variety, day))
+  tried = days.map(day => try_day(needs, variety, day))
   copy try tried.max_by(it => it.merit())
 }
 

@@ -171,7 +171,7 @@ test "a cross whose days were missed is given another chance, while there's time
     _ = (farm.sow("IR64", 1, "03-01"), farm.sow("N22", 2, "03-18"))  // They share May 27 to 31.
     move_clock(day * 92)  // On June 1, N22 has two days left.
     tab = farm.open(signed_in("mila"), "/crosses/{id}")
-    expect not tab.is_visible("No more sowings are needed.")
+    expect not tab.is_visible("This cross needs no more sowings.")
     rows = "row 1, which was due on Mar 1, and row 2, which was due on Mar 18"
     standing: Text = "Days passed Counts on {rows}. They aren't marked as sown."
     expect tab.texts(css(".facts dd")) == [standing, "May 27–31", "Ana"]

@@ -69,6 +69,25 @@ test "a cross's page says when the plan has a sowing that helps more, and speaks
   })
 }
 
+test "if no one sowing would help a cross, its page speaks of that cross alone" {
+  play(() => {
+    farm = nursery()
+    _ = farm.cross(farm.ben, "Azucena", "IR64")
+    tab = farm.open(farm.ana, "/crosses/{farm.cross(farm.ana, "IR64", "N22")}")
+    expect advised(tab) == [
+      "IR64 on Mar 1",
+      "No one sowing would cover this cross yet. Start with this, and its other parent can be sown to meet it.",
+    ]
+
+    // N22 would have to go in on April 30 to meet this, but Azucena still could on March 31.
+    _ = farm.sow("IR64", 1, "04-15")
+    tab.reload()
+    expect advised(tab)
+      == ["No one sowing on the days that are left would cover this cross, or make it safe."]
+    expect advised(farm.open(farm.ana)) == ["Azucena on Mar 31", "Helps 1 cross."]
+  })
+}
+
 // ## Generated plans, against the slow model in share/advice.tests
 
 // A sowing of the model's, whose days count from February 28, as in "N22 on Mar 16".

@@ -1,24 +1,35 @@
 // The suggested sowing, which a manager can add with one press.
 import icons { Icon }
 import time { DayNumber }
-import ../../share/advice { Suggestion }
+import ../../share/advice { Opening, Suggestion }
 import ../../share/calendar
 import ../../share/coverage
 import ../../share/details { Weekdays }
-import ../../share/plan { Plan, Variety }
+import ../../share/plan { Cross, Plan, Variety }
 import ../../share/what_if
 import ./forecast { ChangeList }
 import ./sowing_forms { Prefill }
 
-pub view AdviceCard(plan: Plan, on.choose: Prefill) {
-  live suggestions = advice.suggestions(plan)
+// With a `cross`, it only offers sowings that would help that one.
+pub view AdviceCard(plan: Plan, cross: Cross? = none, on.choose: Prefill) {
+  live overall = advice.suggestions(plan)
+  live suggestions = if cross is some(own) { advice.suggestions_for(plan, own) } else { @overall }
 
   <section class="card stack advice">
-    <h2><Icon name={icons.lightbulb}/>"Best extra sowing"</h2>
+    <h2>
+      <Icon name={icons.lightbulb}/>
+      if cross is none { "Best extra sowing" } else { "Best extra sowing for this cross" }
+    </h2>
     if @suggestions.first() is some(best) {
       <Headline variety={best.variety} day={best.day}>"{helps(best)}."</Headline>
       better = what_if.with_sowing(plan, best.variety, calendar.date_of(best.day))
       <ChangeList changes={what_if.changes(plan, better)}/>
+      if @overall.first() is some(other) and other.helped > best.helped {
+        <p>
+          "The plan suggests a sowing that helps more: {sowing_name(other.variety, other.day)}, "
+          "which helps {other.helped} crosses."
+        </p>
+      }
       <PlanButton plan={plan} on.press={on.choose(prefill(best.variety, best.day))}/>
       if @suggestions.size > 1 {
         <RunnersUp
@@ -27,14 +38,19 @@ pub view AdviceCard(plan: Plan, on.choose: Prefill) {
           on.choose={on.choose(value)}
         />
       }
-    } else if advice.opening(plan) is some(first) {
+    } else if opening(plan, cross) is some(first) {
       <Headline variety={first.variety} day={first.day}>
-        "No one sowing would cover a cross yet. Start with this, and its partners in "
-        "{first.partners.with_noun("cross", "crosses")} can be sown to meet it."
+        if cross is none {
+          "No one sowing would cover a cross yet. Start with this, and its partners in "
+          "{first.partners.with_noun("cross", "crosses")} can be sown to meet it."
+        } else {
+          "No one sowing would cover this cross yet. Start with this, and its other parent can be "
+          "sown to meet it."
+        }
       </Headline>
       <PlanButton plan={plan} on.press={on.choose(prefill(first.variety, first.day))}/>
     } else {
-      <p class="muted">{why_none(plan)}</p>
+      <p class="muted">{why_none(plan, cross)}</p>
     }
     if plan.season.weekdays != Weekdays {} {
       <small class="muted">"The nursery sows {plan.season.weekdays.summary()}."</small>
@@ -92,7 +108,17 @@ fn prefill(variety: Variety, day: DayNumber) -> Prefill {
   Prefill { variety_id: variety.id, date: calendar.date_of(day) }
 }
 
-fn why_none(plan: Plan) -> Str {
+// A first sowing helps nobody yet, so on a cross's page it's chosen for that cross alone.
+fn opening(plan: Plan, cross: Cross?) -> Opening? {
+  own = cross else return advice.opening(plan)
+  advice.opening(Plan { ..plan, crosses: [own] })
+}
+
+fn why_none(plan: Plan, cross: Cross?) -> Str {
+  if cross is some(own) and not coverage.needs_help(plan, own) {
+    return "This cross needs no more sowings."
+  }
+
   if plan.crosses.is_empty() { return "There are no crosses to help yet." }
   if not plan.crosses.any(it => coverage.needs_help(plan, it)) {
     return "No more sowings are needed."
@@ -100,5 +126,9 @@ fn why_none(plan: Plan) -> Str {
 
   if plan.today > plan.season.last_sowing { return "This season's sowing days are over." }
   if plan.weekdays_left().is_empty() { return "None of this season's sowing weekdays is left." }
-  "No one sowing on the days that are left would cover a cross, or make one safe."
+  if cross is none {
+    "No one sowing on the days that are left would cover a cross, or make one safe."
+  } else {
+    "No one sowing on the days that are left would cover this cross, or make it safe."
+  }
 }

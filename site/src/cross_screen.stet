@@ -82,7 +82,7 @@ view CrossDetails(plan: Plan, cross: Cross, note: NoteText) {
       }
     </div>
     <aside class="stack">
-      <AdviceCard plan={Plan { ..plan, crosses: [cross] }} on.choose={@prefill = value}/>
+      <AdviceCard plan={plan} cross={cross} on.choose={@prefill = value}/>
       if cross.is_mine { <NoteCard cross_id={cross.id} text={note}/> }
     </aside>
   </div>
