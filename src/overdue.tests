@@ -1,5 +1,5 @@
 // What people are told about a sowing that should have gone in, but isn't marked as sown.
-import test_tabs { css }
+import test_tabs { BrowserTab, css }
 import server/scenarios { TestClient, day, move_clock }
 import ../share/coverage
 import ../share/plan { Plan }
@@ -7,7 +7,7 @@ import ./account { signed_in }
 import ./claims
 import ./crosses
 import ./main { play }
-import ./nursery { Nursery, nursery }
+import ./nursery { Nursery, figures, nursery }
 
 with scenarios, test_tabs
 
@@ -100,6 +100,105 @@ test "a preview says which of its two standings counts on an overdue row" {
     tab.click("Mark as sown…")
     tab.type("Sown on", "2027-03-06")
     expect tab.texts(css(".forecast :is(.badge, .overdue)")) == ["Safe", "At risk", at_present]
+  })
+}
+
+// It's March 3, and row 1 is overdue. Row 3 has more IR64, planned for that date.
+fn with_spare(date: Str) -> Nursery {
+  farm = nursery()
+  _ = (farm.pair_up(), farm.sow("IR64", 3, date))
+  move_clock(day * 2)
+  farm
+}
+
+fn open_row(tab: BrowserTab, row: Int) { tab.click(css(".lane[aria-label^='Row {row},']")) }
+
+fn moving_row_3(farm: Nursery, date: Str) -> BrowserTab {
+  tab = farm.open(farm.mila)
+  open_row(tab, 3)
+  tab.click("Move…")
+  tab.type("Sowing date", "2027-{date}")
+  tab
+}
+
+// All that the preview in that part of the page says of the crosses.
+fn previewed(tab: BrowserTab, part: Str) -> List<Text> { tab.texts(css("{part} .changes li > *")) }
+
+const row_1_now = "At present it counts on row 1, which was due on Mar 1. It isn't marked as sown."
+
+const row_1_after =
+  "Afterward it would count on row 1, which was due on Mar 1. It isn't marked as sown."
+
+test "each preview lists a cross that would stay safe, but come to count on an overdue row" {
+  play(() => {
+    farm = with_spare("03-03")
+    expect shown_to(farm, farm.ana) == ["Safe"]
+    tab = farm.open(farm.mila)
+    (listed, without) = match each("put off", "move", "without", "correct") {
+      "put off" => {
+        tab.click("Put off a day")
+        tab.type("Day to put off", "Mar 3")
+        tab.type("New date", "2027-03-15")
+        (previewed(tab, "dialog"), "Not covered")
+      }
+      "move" => (previewed(moving_row_3(farm, "03-05"), ".forecast"), "At risk")
+      "without" => {
+        open_row(tab, 3)
+        (previewed(tab, ".dependents"), "Not covered")
+      }
+      else => {
+        tab.click("Varieties")
+        tab.click("Edit IR64")
+        tab.type("Days to flowering", "87")
+        (previewed(tab, "dialog"), "At risk")
+      }
+    }
+
+    expect listed == [
+      "IR64 × N22 Ana",
+      "Stays Safe",
+      row_1_after,
+      "Without what's overdue, it would then read “{without}”.",
+    ]
+  })
+}
+
+test "a preview lists no cross that would do as well without the overdue row" {
+  play(() => {
+    tab = moving_row_3(with_spare("03-03"), "03-04")
+    expect previewed(tab, ".forecast").is_empty()
+    tab.click("Close")
+    open_row(tab, 1)
+    expect previewed(tab, ".dependents").is_empty()
+  })
+}
+
+test "a preview lists a cross that's already warned, if it would lose more without that row" {
+  play(() => {
+    farm = with_spare("03-06")
+    expect shown_to(farm, farm.ana) == ["Safe", on_row_1]
+    expect previewed(moving_row_3(farm, "03-15"), ".forecast") == [
+      "IR64 × N22 Ana",
+      "Stays Safe",
+      row_1_now,
+      row_1_after,
+      "Without what's overdue, it would then read “Not covered”.",
+    ]
+    expect previewed(moving_row_3(farm, "03-05"), ".forecast").is_empty()
+  })
+}
+
+test "a cross's page names the overdue row that it would count on without a spare one" {
+  play(() => {
+    farm = with_spare("03-03")
+    tab = farm.open(farm.ana, "/crosses/{farm.plan().crosses[0].id}")
+    expect tab.texts(css(".list li > div > *")) == [
+      "This cross could do without it",
+      "This cross could do without it",
+      "It would then count on row 1, which was due on Mar 1. It isn't marked as sown.",
+      "Needed to cover this cross",
+    ]
+    expect tab.has_text(css(".list li", showing: "IR64 in row 3"), "count on row 1")
   })
 }
 
