@@ -4,11 +4,11 @@ import ./coverage { standing, verdict }
 import ./plan { Cross, Plan, Sowing }
 
 // It's only planned, and for a day that has passed.
-spec fn is_unmarked(plan: Plan, sowing: Sowing) -> Bool {
+pub spec fn is_unmarked(plan: Plan, sowing: Sowing) -> Bool {
   sowing.stage == :planned and sowing.placement.date < plan.today
 }
 
-fn without_overdue(plan: Plan) -> Plan {
+pub fn without_overdue(plan: Plan) -> Plan {
   claim result == Plan { ..plan, sowings: plan.sowings.filter(it => not is_unmarked(plan, it)) }
 
   Plan { ..plan, sowings: plan.sowings.filter(it => not it.is_overdue(plan.today)) }

@@ -149,6 +149,13 @@ pub fn changes(plan: Plan, other: Plan) -> List<Change> {
       and it.to_overdue == overdue.counted_on(other, it.cross)
   }
 
+  // No cross comes to depend on overdue sowings, or stands to lose more by them, with no warning.
+  claim every cross in plan.crosses {
+    if is_exposed(plan, other, cross) {
+      any it in result { it.cross == cross and not it.to_overdue.is_empty() }
+    }
+  }
+
   changed = plan.crosses.filter(it => coverage.standing(plan, it) != coverage.standing(other, it))
   changed.map(cross => Change {
     cross,
@@ -157,4 +164,13 @@ pub fn changes(plan: Plan, other: Plan) -> List<Change> {
     from_overdue: overdue.counted_on(plan, cross),
     to_overdue: overdue.counted_on(other, cross),
   })
+}
+
+// If no overdue sowing went in, the cross wouldn't stand as the other plan says. Either that's new,
+// or it would then be worse off than it would today.
+spec fn is_exposed(plan: Plan, other: Plan, cross: Cross) -> Bool {
+  (rest, other_rest) = (overdue.without_overdue(plan), overdue.without_overdue(other))
+  coverage.standing(other_rest, cross) != coverage.standing(other, cross)
+    and (coverage.standing(rest, cross) == coverage.standing(plan, cross)
+      or Int(coverage.verdict(other_rest, cross)) < Int(coverage.verdict(rest, cross)))
 }

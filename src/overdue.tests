@@ -2,7 +2,9 @@
 import test_tabs { BrowserTab, css }
 import server/scenarios { TestClient, day, move_clock }
 import ../share/coverage
+import ../share/overdue
 import ../share/plan { Plan }
+import ../share/what_if
 import ./account { signed_in }
 import ./claims
 import ./crosses
@@ -261,6 +263,17 @@ test "no standing depends on overdue rows without naming them" (
         overdue_rows.has(i + 1) and bed.kind != 2 and (standing == :passed or not has_finished)
       words: Text = "row {i + 1}, which was due on Mar {bed.day_in_march()}"
       expect shown.any(it => it.contains(words)) == (depends and is_named)
+    }
+
+    // Nor is anyone told that a row can be spared, and not what the cross would then rest on.
+    tab = later.open(later.ana, "/crosses/{id}")
+    for sowing in plan.sowings.filter(it => it.variety_name != "Azucena") {
+      line = css(".list li", showing: "in row {sowing.placement.row},")
+      if not tab.has_text(line, "could do without it") { continue }
+      needed = overdue.counted_on(what_if.without(plan, sowing.id), plan.crosses[0])
+      for row in 1..=4 {
+        expect tab.has_text(line, "row {row}, which") == needed.any(it => it.placement.row == row)
+      }
     }
 
     // A cross that's made has nothing left to count on.
