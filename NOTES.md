@@ -22,6 +22,7 @@ The plan:
 - A cross is covered only when sowings of both parents share at least one flowering day, and
   that day hasn't passed.
 - A cross never shows a standing that depends on overdue sowings without saying so.
+- No preview lets a cross come to depend on an overdue sowing without saying so.
 - Wherever a sowing is suggested, it helps as many of the season's crosses as it says.
 - The slider never says that a safe cross is lost at a slip within the season's margin.
 - A sowing that has been claimed keeps its row and its date, and can't be removed, until every
@@ -74,6 +75,11 @@ Putting off a day:
   sees a warning beside its standing: on the plan, in the list of crosses and on its own page. It
   gives the row and due date of each of its parents' overdue sowings that hasn't finished flowering.
   A preview of a change has that warning too, for the standing now and for the one that would follow.
+- A preview also lists a cross that isn't made and would keep its standing, if its warning would
+  name a row that it doesn't now, or if its verdict with all overdue sowings left out would get
+  worse. It says how the cross would then stand without them.
+- Where a cross's page says that it could do without a sowing, it gives the warning that the cross
+  would then have.
 - "Days passed" has that warning if the cross would otherwise read "Not covered", and then it names
   the overdue sowings that have finished too.
 - A sowing counts in full through its last day in flower. After that it counts for no verdict or

@@ -52,7 +52,7 @@ From the saved rows to what people read (src/plans.stet and share/):
 - The reason that's worked out for a verdict is true to the day, for the sowings that haven't finished. Its sentence suits the verdict, so a safe cross's begins "Survives". The rest of the wording, such as the number of days and "early" or "late", is only tested.
 - A suggested sowing is on one of the season's weekdays that's left, and helps as many of the season's crosses as it says. On the plan, no other variety or such day would help more. On a cross's page it helps that cross, and no other that does would help more of the season's. Each has a suggestion whenever there's such a sowing. The first sowing for an empty plan is on such a day too. Which one that is, the tie-breaks and the order of the other choices are only tested, against slow models.
 - The slider says that a covered cross survives exactly when its parents would still share a day after that slip. So it never says that a safe cross is lost within the margin. It counts and moves only sowings that haven't finished in the real plan, and shades just the days that they'd then share.
-- A preview of adding, moving or removing a sowing lists each cross whose standing would change, with its overdue warnings before and after. A cross that would keep its standing isn't listed, even if it would come to depend on an overdue sowing (see REVIEWS.md). The preview of a change to a variety's days is only tested.
+- A preview of adding, moving or removing a sowing lists each cross whose standing would change, with its overdue warnings before and after. It also lists, with a warning, each that would come to depend on overdue sowings, or that depends on them and would have a worse verdict than now without them. The preview of a change to a variety's days is only tested, and so is the warning beside "could do without it" on a cross's page.
 
 For a proposal (share/planner.stet, share/remedy.stet, src/proposals.stet and src/as_proposed.stet):
 - It has only planned sowings of the season's varieties, on the weekdays that are left, and no more than its limit. Leaving out any one of them would worsen the verdict of a cross that isn't made. An empty proposal would pass those, so see below for how good it is.

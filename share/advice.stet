@@ -41,7 +41,8 @@ pub fn suggestions(plan: Plan) -> List<Suggestion> {
   ranked(plan.varieties.filter_map(variety => best_day(plan, variety)))
 }
 
-// The same, of only the sowings that would help that cross. They're still judged by all the crosses.
+// The same, of only the sowings that would help that cross. They're still judged by all the
+// crosses.
 pub fn suggestions_for(plan: Plan, cross: Cross) -> List<Suggestion> {
   require plan.crosses.has(cross)
 

@@ -178,8 +178,8 @@ test "each variety's suggestion is its best day, and the best variety comes firs
   }
 }
 
-// Of the sowings that would help any of `wanted`, each variety's best for all of `crosses`, with the
-// best first. Each is a parent, a day and how many it helps. The later name wins a dead heat.
+// Of the sowings that would help any of `wanted`, each variety's best for all of `crosses`, with
+// the best first. Each is a parent, a day and how many it helps. The later name wins a dead heat.
 pub fn best_sowings(
   crosses: [(Parent, Parent)],
   wanted: [(Parent, Parent)],

@@ -47,6 +47,30 @@ pub fn counted_on(plan: Plan, cross: Cross) -> List<Sowing> {
   overdue.filter(it => now == :passed or not it.has_finished(plan.today))
 }
 
+// If no overdue sowing went in, the cross wouldn't stand as the other plan says. Either that's new,
+// or it would then be worse off than it would today.
+pub spec fn is_exposed(plan: Plan, other: Plan, cross: Cross) -> Bool {
+  (rest, other_rest) = (without_overdue(plan), without_overdue(other))
+  standing(other_rest, cross) != standing(other, cross)
+    and (standing(rest, cross) == standing(plan, cross)
+      or Int(verdict(other_rest, cross)) < Int(verdict(rest, cross)))
+}
+
+// Under the other plan, the cross would be warned of a sowing that it isn't now, or would have a
+// worse verdict than now if no overdue sowing went in.
+pub fn matters_more(plan: Plan, other: Plan, cross: Cross) -> Bool {
+  claim if is_exposed(plan, other, cross) returns true { result }
+
+  // A cross that's listed for this always has a warning to show, so it isn't one that's made.
+  claim if result { not counted_on(other, cross).is_empty() }
+
+  afterward = counted_on(other, cross)
+  if afterward.is_empty() { return false }
+  at_present = counted_on(plan, cross)
+  afterward.any(it => not at_present.any(known => known.id == it.id))
+    or Int(verdict(without_overdue(other), cross)) < Int(verdict(without_overdue(plan), cross))
+}
+
 // Leaving sowings out never helps a cross, and only its own parents' can hurt it.
 proof fn leaving_out(plan: Plan, rest: Plan, cross: Cross) {
   require rest == Plan { ..plan, sowings: plan.sowings.filter(it => not is_unmarked(plan, it)) }

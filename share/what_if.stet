@@ -127,50 +127,51 @@ pub fn new_sowing(plan: Plan, variety: Variety, date: PlanDate) -> Sowing {
   }
 }
 
-// Each standing comes with the overdue sowings that it counts on.
+// Each standing comes with the overdue sowings that it counts on. `fallback` is what `to` would be
+// without those.
 pub data Change {
   cross: Cross,
   from: Standing,
   to: Standing,
   from_overdue: List<Sowing>,
   to_overdue: List<Sowing>,
+  fallback: Standing,
 }
 
-// The crosses that stand differently under the other plan.
+// The crosses that stand differently under the other plan, or rest more on overdue sowings.
 pub fn changes(plan: Plan, other: Plan) -> List<Change> {
   // No change of standing goes unmentioned. A cross can lose shared days and keep its standing.
   claim every cross in plan.crosses {
     (from, to) = (coverage.standing(plan, cross), coverage.standing(other, cross))
-    (any it in result { it.cross == cross and it.from == from and it.to == to }) == (from != to)
+    (any it in result { it.cross == cross and it.from == from and it.to == to })
+      == (from != to or overdue.matters_more(plan, other, cross))
   }
 
   claim every it in result {
     it.from_overdue == overdue.counted_on(plan, it.cross)
       and it.to_overdue == overdue.counted_on(other, it.cross)
+      and it.fallback == coverage.standing(overdue.without_overdue(other), it.cross)
   }
 
   // No cross comes to depend on overdue sowings, or stands to lose more by them, with no warning.
   claim every cross in plan.crosses {
-    if is_exposed(plan, other, cross) {
+    if overdue.is_exposed(plan, other, cross) returns true {
       any it in result { it.cross == cross and not it.to_overdue.is_empty() }
     }
   }
 
-  changed = plan.crosses.filter(it => coverage.standing(plan, it) != coverage.standing(other, it))
+  changed = plan.crosses.filter(it => {
+    coverage.standing(plan, it) != coverage.standing(other, it)
+      or overdue.matters_more(plan, other, it)
+  })
+
+  other_rest = overdue.without_overdue(other)
   changed.map(cross => Change {
     cross,
     from: coverage.standing(plan, cross),
     to: coverage.standing(other, cross),
     from_overdue: overdue.counted_on(plan, cross),
     to_overdue: overdue.counted_on(other, cross),
+    fallback: coverage.standing(other_rest, cross),
   })
-}
-
-// If no overdue sowing went in, the cross wouldn't stand as the other plan says. Either that's new,
-// or it would then be worse off than it would today.
-spec fn is_exposed(plan: Plan, other: Plan, cross: Cross) -> Bool {
-  (rest, other_rest) = (overdue.without_overdue(plan), overdue.without_overdue(other))
-  coverage.standing(other_rest, cross) != coverage.standing(other, cross)
-    and (coverage.standing(rest, cross) == coverage.standing(plan, cross)
-      or Int(coverage.verdict(other_rest, cross)) < Int(coverage.verdict(rest, cross)))
 }

@@ -20,6 +20,24 @@ test "a shorter flowering can put a cross at risk" {
   expect standings(corrected(matched(), "N22", brief)) == [:at_risk]
 }
 
+test "a cross that's warned of one overdue row is listed if it would come to count on another" {
+  var plan = plan_of(
+    [("IR64", 85), ("N22", 70)],
+    [("IR64", "N22")],
+    [("IR64", "03-01"), ("IR64", "03-11"), ("N22", "03-26")],
+  )
+  plan.sowings[1].stage = :sown
+  plan.today = on("2027-06-04")  // Row 1 has finished, unless IR64 takes ten days longer.
+  [change] = changes(plan, corrected(plan, "IR64", VarietyDetails {
+    name: "IR64",
+    days_to_flowering: 95,
+  })) else panic("not listed")
+
+  expect (change.from, change.to) == (:safe, :safe)
+  expect change.from_overdue.map(it => it.placement.row) == [3]
+  expect change.to_overdue.map(it => it.placement.row) == [1, 3]
+}
+
 test "a move is judged without the sowing's old date" {
   n22 = matched().variety("N22") else panic("not listed")
   expect standings(with_sowing(matched(), n22, on("2027-04-01"))).is_empty()

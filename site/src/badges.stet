@@ -38,16 +38,25 @@ pub view CrossStanding(plan: Plan, cross: Cross) {
 
 pub view ChangedStanding(change: Change) {
   <span class="verdicts">
-    <StandingBadge standing={change.from}/>
-    <Icon name={icons.arrow_right}/>
-    <span class="sr-only">" becomes "</span>
+    if change.from == change.to {
+      <small>"Stays "</small>
+    } else {
+      <StandingBadge standing={change.from}/>
+      <Icon name={icons.arrow_right}/>
+      <span class="sr-only">" becomes "</span>
+    }
     <StandingBadge standing={change.to}/>
   </span>
   <OverdueWarning lead="At present it counts on" sowings={change.from_overdue}/>
   <OverdueWarning lead="Afterward it would count on" sowings={change.to_overdue}/>
+  if change.from == change.to {
+    <small class="fallback">
+      "Without what's overdue, it would then read “{change.fallback.label}”."
+    </small>
+  }
 }
 
-view OverdueWarning(lead: Str, sowings: [Sowing]) {
+pub view OverdueWarning(lead: Str, sowings: [Sowing]) {
   if sowings.is_empty() { return }
 
   rows = sowings.map(it => {

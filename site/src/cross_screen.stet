@@ -5,13 +5,14 @@ import widgets/dialog
 import ../../share/calendar
 import ../../share/coverage
 import ../../share/details { NoteText }
+import ../../share/overdue
 import ../../share/plan { Cross, Plan, Sowing }
 import ../../share/what_if
 import ../../src/crosses
 import ../../src/notes
 import ../../src/plans
 import ./advice_card { AdviceCard }
-import ./badges { CrossStanding, StageBadge }
+import ./badges { CrossStanding, OverdueWarning, StageBadge }
 import ./claim_views { ClaimButton, Claimants }
 import ./note_card { NoteCard }
 import ./season_layout { Heading, SeasonShell }
@@ -123,24 +124,40 @@ view OwnerButtons(season_id: Str, cross: Cross) {
   </div>
 }
 
-// What the sowing does for this cross.
-fn part_played(plan: Plan, cross: Cross, sowing: Sowing) -> Str {
-  if sowing.has_finished(plan.today) { return "Has finished flowering" }
+// What a sowing does for a cross.
+table Part   | words: Str {
+  finished   | "Has finished flowering"
+  unmet      | "Meets no sowing of the other parent"
+  passed     | "Has no shared day left"
+  covers     | "Needed to cover this cross"
+  keeps_safe | "Needed to keep this cross safe"
+  spare      | "This cross could do without it"
+}
+
+fn part_played(plan: Plan, cross: Cross, sowing: Sowing) -> Part {
+  if sowing.has_finished(plan.today) { return :finished }
   match (coverage.verdict(plan, cross), coverage.verdict(what_if.without(plan, sowing.id), cross)) {
-    (:uncovered, _) if coverage.shared_days(plan, cross).is_empty() =>
-      "Meets no sowing of the other parent"
-    (:uncovered, _) => "Has no shared day left"
-    (_, :uncovered) => "Needed to cover this cross"
-    (:safe, :at_risk) => "Needed to keep this cross safe"
-    else => "This cross could do without it"
+    (:uncovered, _) if coverage.shared_days(plan, cross).is_empty() => :unmet
+    (:uncovered, _) => :passed
+    (_, :uncovered) => :covers
+    (:safe, :at_risk) => :keeps_safe
+    else => :spare
   }
 }
 
 view SowingLine(plan: Plan, cross: Cross, sowing: Sowing) {
+  live played = part_played(plan, cross, sowing)
+
   <li>
     <div>
       "{sowing.variety_name} in row {sowing.placement.row}, {calendar.short(sowing.placement.date)}"
-      <small>{part_played(plan, cross, sowing)}</small>
+      <small>{@played.words}</small>
+      if @played == :spare {
+        <OverdueWarning
+          lead="It would then count on"
+          sowings={overdue.counted_on(what_if.without(plan, sowing.id), cross)}
+        />
+      }
     </div>
     <Claimants sowing={sowing}/>
     <StageBadge sowing={sowing} today={plan.today}/>
