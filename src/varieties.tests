@@ -2,6 +2,7 @@ import test_tabs { css }
 import server/scenarios { anonymous }
 import ./account { signed_in }
 import ./claims
+import ./crosses
 import ./history
 import ./main { play }
 import ./nursery { figures, nursery }
@@ -163,6 +164,52 @@ test "her own claim doesn't stop a breeder from changing her variety, and nor do
 
     farm.change(farm.ana, "IR64", figures("Swarna", 130))
     expect farm.plan().varieties[2].details == figures("Swarna", 130)
+  })
+}
+
+const ask_or_add = "Ask the nursery manager, or add a new variety."
+
+test "a breeder can't rename a variety that's in another's cross, made or not" {
+  play(() => {
+    farm = nursery()
+    id = farm.cross(farm.ben, "IR64", "N22")
+    farm.ben.send(Server.crosses.set_made(id, each(false, true)))
+    (plan, lines) = (farm.plan(), farm.ben.send(Server.history.list(farm.id, none)))
+    tab = farm.open(farm.ana, "/varieties")
+    tab.click("Edit IR64")
+    tab.type("Name", "Swarna")
+    tab.type("Days to flowering", "130")
+    tab.click("Save")
+    expect tab.is_visible("IR64 can't be renamed while it's in a cross of Ben's. {ask_or_add}")
+    expect tab.value("Name") == "Swarna"
+    expect farm.plan() == plan and farm.ben.send(Server.history.list(farm.id, none)) == lines
+
+    farm.change(farm.ana, "IR64", figures("IR 64", 85))
+    farm.change(farm.ana, "IR 64", figures("IR 64", 90))
+    if each(true, false) {
+      farm.change(farm.mila, "IR 64", figures("Swarna", 130))
+    } else {
+      farm.ben.send(Server.crosses.withdraw(id))
+      farm.change(farm.ana, "IR 64", figures("Swarna", 130))
+    }
+
+    expect farm.plan().varieties[2].details == figures("Swarna", 130)
+  })
+}
+
+test "a breeder can't rename a variety while a row of it is sown and living" {
+  play(() => {
+    farm = nursery()
+    (id, _) = farm.pair_up()
+    farm.change(farm.ana, "IR64", figures("Swarna", 85))
+    farm.mark_sown(id)
+    expect farm.change(farm.ana, "Swarna", figures("IR64", 130)) fails e
+      and e.message == "Swarna can't be renamed while it's sown in row 1. {ask_or_add}"
+    expect farm.plan().varieties[2].details == figures("Swarna", 85)
+    farm.change(farm.mila, "Swarna", figures("IR64", 85))
+    farm.mila.send(Server.sowings.mark_lost(farm.seen(id)))
+    farm.change(farm.ana, "IR64", figures("Swarna", 130))
+    expect farm.sowing(id).variety_name == "Swarna"
   })
 }
 
