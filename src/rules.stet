@@ -127,6 +127,12 @@ pub State is saved_state.Stored {
     )
     proved require kept_claimed_varieties
 
+    kept_used_names = tx.keeps_rule(
+      "only a manager renames a variety that's sown, or in another's cross",
+      is_manager or used_varieties_keep_names(before, after, tx.user_id),
+    )
+    proved require kept_used_names
+
     kept_told = tx.keeps_rule(
       "a claimant is told when someone else changes their row's flowering dates",
       claimants_are_told(before, after, tx.user_id),
@@ -257,6 +263,17 @@ fn claimed_varieties_stay(before: State, after: State, user_id: Str, is_manager:
       now.days_to_flowering == was.days_to_flowering and now.flowering_days == was.flowering_days
     (name_key(now.name) == name_key(was.name) and (same_days or is_manager))
       or before.all_living_claims(id, key => key.1 == user_id)
+  })
+}
+
+// A cross and a sowing name their varieties by id, so a new name makes them into something else.
+fn used_varieties_keep_names(before: State, after: State, user_id: Str) -> Bool {
+  after.varieties.all_changes(before.varieties, (id, old_variety, new_variety) => {
+    (some(was), some(now)) = (old_variety?.details, new_variety?.details) else return true
+    if name_key(now.name) == name_key(was.name) { return true }
+    its_crosses = before.crosses.all_with_key(it => it.parent, id).values()
+    its_sowings = before.sowings.all_with_key(it => it.variety, id).values()
+    its_crosses.all(it => it.breeder_id == user_id) and its_sowings.all(it => it.stage != :sown)
   })
 }
 

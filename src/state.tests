@@ -48,6 +48,9 @@ fn dry_season() -> State {
   db.sowings.insert("overdue", sowing(5, "02-26"))
   db.sowings.insert("lost", sowing(2, "02-21", :lost))
   db.sowings.insert("asked", sowing(6, "03-01"))
+  db.varieties.insert("Basmati", Variety { ..variety("Basmati"), season_id: "wet" })
+  basmati = Sowing { ..sowing(2, "02-25", :sown), season_id: "wet", variety_id: "Basmati" }
+  db.sowings.insert("basmati", basmati)
   db.claims.insert(("claimed", "ana"), made)
   db.claims.insert(("sown", "mila"), made)
   db.claims.insert(("lost", "ana"), made)
@@ -272,6 +275,18 @@ test "under another's claim, a variety keeps its name, and only a manager change
     .contains("changes its days")
   expect refusal("ana", db => db.varieties.put("IR64", variety("IR 64"))) == ""
   expect refusal("ana", db => db.varieties.put("Dular", variety("Pokkali", 90))) == ""
+}
+
+fn rename(edit db: State, id: Str, name: Str) {
+  _ = db.varieties.update(id, it => { it.details.name = name })
+}
+
+test "only a manager renames a variety that's sown, or in another's cross" {
+  id = each("Basmati", "Swarna")
+  expect refusal("ana", db => rename(edit db, id, "Pokkali")).contains("only a manager renames")
+  expect refusal("ana", db => rename(edit db, id, id.upper_ascii())) == ""
+  expect refusal("noli", db => rename(edit db, id, "Pokkali")) == ""
+  expect refusal("ana", db => rename(edit db, "N22", "Pokkali")) == ""
 }
 
 // Ana has claimed a row of IR64, and Mila another, for which she has a notice from when it took 80
