@@ -1,5 +1,9 @@
 # Notes
 
+## Open questions
+- Should adding a cross be refused if a parent has been renamed since it was chosen? A variety is
+  protected only once the cross is saved. Until then, the form just shows the new name in its place.
+
 ## Rules that always hold
 Who may see and do what:
 - Only people who were invited can sign in, and a visitor sees nothing of the plan.
@@ -30,6 +34,9 @@ The plan:
 - While I claim a living sowing, nobody else makes it another variety. They can't rename its
   variety, not even a manager or an admin, and only those two can change its days to flowering or
   its days in flower.
+- No other breeder changes which varieties my cross is between. A breeder can't rename a variety
+  that's in someone else's cross, made or not, or that has a living row marked as sown. A manager or
+  an admin can, where claims allow.
 - While I claim a living sowing, nobody else changes its flowering dates without my being told.
 - Once a sowing is marked as sown, its date and its row are fixed, and it's never removed or put
   back to planned. If its plants die it can be marked as lost, and then covers no cross.
@@ -139,6 +146,8 @@ Putting off a day:
   includes a change that was drawn while the Claim button was in view, since it may not have been read.
 - A claimed variety can still be respelled, so long as that counts as the same name. A refused
   change names the other claimants, says what to do, and saves no part of itself.
+- Being sown, or in someone else's cross, stops only a breeder's rename, and not a respelling or new
+  days. The refusal gives the first reason that applies, of a claim, a cross and a sown row.
 - When a variety's days change, each claimant but the person who changed them gets a notice above
   the plan for each living row of it that they've claimed, with its flowering dates before and now.
   Only they see it, and it stays until they dismiss it or release the row, or the row is lost.

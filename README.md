@@ -27,6 +27,7 @@ A cross's *verdict* is safe, at risk or not covered. Its *standing* is what its 
 For every change that's saved, including by code that's added later (src/rules.stet):
 - A claimed sowing keeps its date, its row and its variety, and isn't removed. Only its claimant makes or releases a claim, and only a living sowing can be claimed.
 - While someone else has claimed a living sowing of a variety, nobody renames that variety, and only a manager or an admin changes its days. Which spellings count as the same name is only tested.
+- Only a manager or an admin renames a variety that's in someone else's cross, made or not, or that has a living row marked as sown.
 - When someone changes a claimed, living row's flowering dates, each of its other claimants is left with one notice of the dates that they last knew, unless the row is back on those. A notice is never altered, and only its claimant can end it while the row lives and the dates differ. It goes when the row is released or lost. Dismissing it keeps every claim, and is refused unless the page showed the row's present dates (src/notices.stet).
 - A sown sowing keeps its date and its row, and is never removed or put back to planned. It can be marked as lost, which a planned one can't.
 - Nothing is marked as sown before its date in the Philippines, or planned for a day that has passed there.
@@ -41,7 +42,7 @@ These are checked again at each save. On rows that another release saved, a star
 
 That a fair request goes through (src/claims.stet, src/sowings.stet and src/access.stet):
 - A breeder can claim a living sowing exactly when it's still as they saw it: the same row, sowing date, flowering dates and variety name, and sown or not. A respelled name counts as the same. They can release their claim. Once nobody holds a planned sowing, a manager can move it to any free row on a sowing day that's left. Each of these is then saved as asked.
-- Claims stop no change to a variety but the two above: a new name, or a breeder's change to its days.
+- Claims stop no change to a variety but the two above: a new name, or a breeder's change to its days. Crosses and sown rows stop none but the breeder's new name above.
 - That the server lets the right people make these requests is only tested.
 
 From the saved rows to what people read (src/plans.stet and share/):

@@ -76,8 +76,7 @@ pub fn check_claims_allow(
 
   others = living_claims(db, id).filter(key => key.1 != user.id)
   if others.is_empty() { return }
-  ids = Set.of(others.map(key => copy key.1)).into_list()
-  names = words.list(ids.map(it => account.name_of(db, it)).sorted())
+  names = names_of(db, others.map(key => copy key.1))
   if is_renamed {
     advice = "Ask them to release it, or add a new variety."
     fail calls.invalid(
@@ -88,6 +87,50 @@ pub fn check_claims_allow(
 
   advice = "Ask the nursery manager to correct them."
   fail calls.invalid("{was.name} is claimed by {names}, so its days can't be changed. {advice}")
+}
+
+// Refuses a breeder's new name for a variety that's in the ground, or in someone else's cross. A
+// manager can still give one, to correct a mistake.
+pub fn check_uses_allow(db: State, user: User, id: Str, was: Str, now: Str) {
+  spec is_only_theirs = every cross_id: Text {
+    if db.crosses.row(cross_id) is some(it) and (it.female_id == id or it.male_id == id) {
+      it.breeder_id == user.id
+    }
+  }
+
+  spec is_unsown = every sowing_id: Text {
+    if db.sowings.row(sowing_id) is some(it) and it.variety_id == id { it.stage != :sown }
+  }
+
+  claim succeeds
+    == (is_manager(user)
+      or state.name_key(now) == state.name_key(was)
+      or (is_only_theirs and is_unsown))
+
+  if is_manager(user) or state.name_key(now) == state.name_key(was) { return }
+  advice = "Ask the nursery manager, or add a new variety."
+  its_crosses = db.crosses.all_with_key(it => it.parent, id).to_list()
+  others = its_crosses.filter(((_, cross)) => not is_own_cross(user.id, cross))
+  if not others.is_empty() {
+    prove db.crosses.row(others[0].0) == others[0].1
+    names = names_of(db, others.map(((_, cross)) => copy cross.breeder_id))
+    fail calls.invalid(
+      "{was} can't be renamed while it's in a cross of {names}'s. {advice}",
+      field: "name",
+    )
+  }
+
+  its_sowings = db.sowings.all_with_key(it => it.variety, id).to_list()
+  (_, sown) = its_sowings.first_where(((_, saved)) => saved.stage == :sown) else return
+  fail calls.invalid(
+    "{was} can't be renamed while it's sown in row {sown.placement.row}. {advice}",
+    field: "name",
+  )
+}
+
+// Each of those people once, as in "Ben and Mila".
+fn names_of(db: State, user_ids: [Text]) -> Text {
+  words.list(Set.of(user_ids).into_list().map(it => account.name_of(db, it)).sorted())
 }
 
 // ## Crosses

@@ -271,9 +271,10 @@ fn used_varieties_keep_names(before: State, after: State, user_id: Str) -> Bool 
   after.varieties.all_changes(before.varieties, (id, old_variety, new_variety) => {
     (some(was), some(now)) = (old_variety?.details, new_variety?.details) else return true
     if name_key(now.name) == name_key(was.name) { return true }
-    its_crosses = before.crosses.all_with_key(it => it.parent, id).values()
-    its_sowings = before.sowings.all_with_key(it => it.variety, id).values()
-    its_crosses.all(it => it.breeder_id == user_id) and its_sowings.all(it => it.stage != :sown)
+    its_crosses = before.crosses.all_with_key(it => it.parent, id).to_list()
+    its_sowings = before.sowings.all_with_key(it => it.variety, id).to_list()
+    its_crosses.all(((_, cross)) => cross.breeder_id == user_id)
+      and its_sowings.all(((_, sowing)) => sowing.stage != :sown)
   })
 }
 

@@ -164,7 +164,7 @@ test "a change that leaves the listed rows and dates alone doesn't stop it" {
     _ = admin.send(Server.sowings.move(ids[2], Edit.of(at(3, "03-15"), at(3, "03-22"))))
     farm.ben.send(Server.claims.add(farm.to_claim(ids[3])))
     farm.change(farm.ben, "N22", figures("N22", 75))
-    farm.change(farm.ana, "Azucena", figures("Dinorado", 100, flowering_days: 5))
+    farm.change(farm.mila, "Azucena", figures("Dinorado", 100, flowering_days: 5))
     expect farm.mila.send(call) == 2
     expect rows_of(farm) == ["1 IR64 Mar 8", "2 Dinorado Mar 8", "3 N22 Mar 22", "4 IR64 Mar 15"]
   })

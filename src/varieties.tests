@@ -1,11 +1,12 @@
+import tasks
 import test_tabs { css }
-import server/scenarios { anonymous }
+import server/scenarios { anonymous, wait }
 import ./account { signed_in }
 import ./claims
 import ./crosses
 import ./history
 import ./main { play }
-import ./nursery { figures, nursery }
+import ./nursery { Delay, figures, nursery }
 import ./seasons { dry_season }
 import ./sowings
 
@@ -210,6 +211,38 @@ test "a breeder can't rename a variety while a row of it is sown and living" {
     farm.mila.send(Server.sowings.mark_lost(farm.seen(id)))
     farm.change(farm.ana, "IR64", figures("Swarna", 130))
     expect farm.sowing(id).variety_name == "Swarna"
+  })
+}
+
+test "a rename that races a new cross and a sowing's mark only goes through if it comes first" (
+  delays: [Delay; 3],
+) {
+  set_time_limit(5m)
+  play(() => {
+    farm = nursery()
+    (ir64, n22) = (farm.variety("IR64"), farm.variety("N22"))
+    seen = farm.seen(farm.sow("IR64", 1, "03-01"))
+    renaming = Edit.of(figures("IR64", 85), figures("Swarna", 130))
+    statuses = simulate(only: [], () => {
+      tasks.map_index(3, i => {
+        wait(1ms * delays[i])
+        reply = match i {
+          0 => farm.ana.post_call(Server.varieties.update(ir64, renaming))
+          1 => farm.ben.post_call(Server.crosses.add(n22, ir64))
+          else => farm.mila.post_call(Server.sowings.mark_sown(seen, seen.value.placement.date))
+        }
+
+        reply.status()
+      })
+    })
+
+    expect statuses[0] < 500 and statuses[1..] == [200, 200]
+    name = if statuses[0] == 200 { "Swarna" } else { "IR64" }
+    expect farm.plan().crosses[0].male == name
+
+    // Each line of history has the name as it was then.
+    latest = farm.ben.send(Server.history.list(farm.id, none)).entries[..2]
+    expect latest.all(it => it.text.contains(name) and not it.text.starts_with("changed"))
   })
 }
 

@@ -16,7 +16,8 @@ import ./plans
 
 with scenarios
 
-// Ana entered the variety, which is sown in two rows, on February 26 and 27.
+// Ana entered the variety, which is sown in two rows, on February 26 and 27. So she can only rename
+// it once both are lost.
 type Person = ana | ben | mila
 type Row = Int where 1 <= it <= 2
 type Change = respell | rename | delay | shorten  // Making one twice undoes it.
@@ -90,6 +91,7 @@ fn Model.apply(edit self, request: Request, shown: Model) -> Bool {
 
 fn Model.change(edit self, person: Person, change: Change) -> Bool {
   if person is :ben { return false }
+  if change is :rename and person is not :mila and @lost.size < 2 { return false }
   if @held.any((key, _) => key.0 != person) {
     if change is :rename or (change is not :respell and person is not :mila) { return false }
   }
