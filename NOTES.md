@@ -72,6 +72,8 @@ Putting off a day:
 - When a parent is early or late, all of its sowings that haven't finished are, by the same number
   of days. The margin is for one parent's slip against the other, so two that slip opposite ways
   add up.
+- The timeline gives each sowing's flowering dates in full, with its row, at any margin and from 390
+  pixels up.
 - The slider goes by the same sowings as the badge and the cross's chart of slips: those that
   haven't finished flowering in the real plan, each counted in full. A slip neither finishes a
   sowing nor brings one back. So a finished sowing's bar stays put, and none of its days is shaded

@@ -75,7 +75,7 @@ For a breeder's private note (src/privacy.stet):
 - The store refuses each save that would put two living sowings in a row, give two of a season's varieties one name, or enter a breeder's cross twice.
 - src/model.tests compares the server with a model of the rules for sowings, claims and putting off a day, one request at a time and three at once. src/variety_model.tests does the same for changes to a claimed variety and their notices. They and the other race tests each try about 200 generated cases.
 - That a proposal is never worse than following the suggestion, doesn't stop early and is in order is tested on generated plans of four varieties, against a slow model (share/planner.tests). That its search ends is only tested too.
-- Everything else is only tested: signing in, invitations and roles, the wording of refusals, lost replies, restarts, and all that the page draws. The scenes read back the page's figures, but not how it looks, except that two use Chromium to check that the season's form and Put off a day aren't cut off on a phone. test/large.sh runs a season of 500 rows through the built server, corrects a variety under 500 claims, and puts off a day of 500 sowings. It also accepts proposals of 200 and 500 rows, and fails if the first, for 60 varieties and 150 crosses, takes 5 seconds to draw.
+- Everything else is only tested: signing in, invitations and roles, the wording of refusals, lost replies, restarts, and all that the page draws. The scenes read back the page's figures, but not how it looks, except that a few use Chromium to check that the season's form and Put off a day aren't cut off on a phone, nor the timeline's flowering dates at any margin. test/large.sh runs a season of 500 rows through the built server, corrects a variety under 500 claims, and puts off a day of 500 sowings. It also accepts proposals of 200 and 500 rows, and fails if the first, for 60 varieties and 150 crosses, takes 5 seconds to draw.
 
 ## Reading the code
 - share/ has the arithmetic, which needs no server. Start at flowering.stet, and go on to coverage.stet, advice.stet and planner.stet.

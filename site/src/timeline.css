@@ -15,11 +15,12 @@
 .lanes { display: grid; align-content: center }
 .unsown { margin: 0; padding-inline-start: .4rem; color: var(--destructive) }
 
-.lane { display: grid; grid-template-columns: var(--label) 1fr; gap: 0; width: 100%; height: 1.85rem; min-height: 0; padding: 0; border-radius: 4px; font-size: inherit; text-align: start }
+.lane { display: grid; grid-template-columns: var(--label) 1fr; gap: 0; width: 100%; height: auto; min-height: 0; padding: 0; border-radius: 4px; font-size: inherit; text-align: start }
 .lane:hover { background: color-mix(in oklab, var(--foreground) 6%, transparent) }
-.label { display: flex; gap: .25rem; align-items: center; padding-inline-start: .4rem; white-space: nowrap }
+.label { display: flex; flex-wrap: wrap; gap: 0 .25rem; align-items: center; padding: .15rem 0 .15rem .4rem; line-height: 1.2; white-space: nowrap }
 .place { min-width: 3.4rem }
 .date { min-width: 3rem; color: var(--muted-foreground) }
+.flowers { flex-basis: 100%; color: var(--muted-foreground); font-size: .72rem }
 .track { position: relative; height: 100%; overflow-x: clip }
 .track > * { position: absolute; top: 50%; box-sizing: border-box; translate: 0 -50%; transition: left .15s }
 
@@ -29,9 +30,6 @@
 .bar { height: 1.05rem }
 .bar, .swatch.sown, .swatch.planned { border: 1.5px solid var(--flower); border-radius: 5px; background: color-mix(in oklab, var(--flower) 22%, var(--card)) }
 .sown .bar, .swatch.sown { background: var(--flower) }
-.dates { padding-inline: .35rem; color: var(--muted-foreground); font-size: .72rem; line-height: 1.2; white-space: nowrap }
-.dates.before { translate: -100% -50% }
-.stem ~ .dates.before { background: var(--card) }
 
 .legend { display: flex; max-width: none; flex-wrap: wrap; gap: .25rem 1.25rem; color: var(--muted-foreground); font-size: .8rem }
 .legend > span { display: inline-flex; gap: .4rem; align-items: center }
@@ -43,7 +41,8 @@
   .timeline { --name: 0rem; --label: 0rem; min-width: 0 }
   .variety, .lane { grid-template-columns: 1fr }
   .name { flex-direction: row; gap: .5rem; align-items: baseline }
-  .lane { grid-template-rows: 1.3rem 1.5rem; height: auto }
+  .lane { grid-template-rows: minmax(1.3rem, auto) 1.5rem }
+  .flowers { position: relative; z-index: 1; flex-basis: auto; margin-inline-start: auto; background: var(--card) }
   .label, .unsown { padding: 0 }
   .monday:nth-child(even) { display: none }
 }

@@ -78,6 +78,8 @@ view Lane(sowing: Sowing, axis: Axis, margin: Int, on.open) {
       <span class="place">"Row {sowing.placement.row}"</span>
       <span class="date">{calendar.short(sowing.placement.date)}</span>
       <Claimants sowing={sowing}/>
+      // These aren't beside the bar, which may leave no room on either side.
+      <span class="flowers">"Flowers " <span class="dates">{@period.dates()}</span></span>
     </span>
     <span class="track">
       if axis.days.has(@sown) {
@@ -97,16 +99,6 @@ view Lane(sowing: Sowing, axis: Axis, margin: Int, on.open) {
         style.left="{axis.left(@period.first)}%"
         style.width="{axis.width(@period.days())}%"
       ></span>
-      // The dates go on whichever side of the bar has more room.
-      if axis.left(@period.first) < 50.0 {
-        <span class="dates" style.left="{axis.left(@period.last + 1 + margin)}%">
-          {@period.dates()}
-        </span>
-      } else {
-        <span class="dates before" style.left="{axis.left(@period.first - margin)}%">
-          {@period.dates()}
-        </span>
-      }
     </span>
   </button>
 }
