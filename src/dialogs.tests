@@ -1,8 +1,12 @@
 // A dialog that's opened from a list stays open, whatever others do to the list.
-import test_tabs { BrowserTab, css }
+import calls { Edit, Seen }
+import test_tabs { css }
 import server/scenarios { wait }
+import ../share/calendar { on }
+import ../share/details { SeasonDetails }
 import ./main { play }
 import ./nursery { Nursery, figures, nursery }
+import ./seasons { dry_season }
 import ./varieties
 
 with scenarios, test_tabs
@@ -36,5 +40,68 @@ test "Edit variety stays open when a new variety pushes its own onto the next pa
     expect tab.count(css("dialog")) == 1 and tab.value("Days to flowering") == "91"
     tab.click("Save")
     expect farm.taking(91) == ["Line 23"] and tab.count(css("dialog")) == 0
+  })
+}
+
+// Each of these is done by Ben, and moves the variety that Mila has open up or down the table.
+type Shuffle = add_first | remove_earlier | rename_to_first | rename_to_last
+type Line = Int where 21 <= it <= 26
+
+fn Nursery.shuffle(self, how: Shuffle, step: Int) {
+  (earlier, later): (Text, Text) = ("Line 0{step + 1}", "Line 5{step}")
+  match how {
+    :add_first => {
+      _ = @ben.send(Server.varieties.add(@id, figures("Aaa {step}", 80)))
+    }
+    :remove_earlier =>
+      @ben.send(Server.varieties.remove(@variety(earlier), Seen.of(figures(earlier, 80))))
+    :rename_to_first => @change(@ben, later, figures("Abb {step}", 80))
+    :rename_to_last => @change(@ben, earlier, figures("Zzz {step}", 80))
+  }
+}
+
+test "a variety's dialogs outlast any change to the others, and act on the one that was opened" (
+  line: Line,
+  shuffles: [Shuffle; 3],
+  is_removing: Bool,
+) {
+  set_time_limit(5m)
+  play(() => {
+    farm = with_60_varieties()
+    name: Text = "Line {line}"
+    tab = farm.open(farm.mila, "/varieties")
+    if line > 23 { tab.click("Next page") }
+    tab.click(if is_removing { "Remove {name}" } else { "Edit {name}" })
+    if not is_removing { tab.type("Days to flowering", "91") }
+    for step, how in shuffles {
+      farm.shuffle(how, step)
+      wait(5s)
+      expect tab.count(css("dialog")) == 1
+    }
+
+    others = farm.plan().varieties.filter(it => it.details.name != name)
+    tab.click(if is_removing { "Remove" } else { "Save" })
+    expect farm.plan().varieties.filter(it => it.details.days_to_flowering != 91) == others
+    expect farm.taking(91) == if is_removing { [] } else { [name] }
+  })
+}
+
+test "Edit season stays open when its season moves up or down the list" {
+  play(() => {
+    farm = nursery()
+    (wet, is_moving_down) = (SeasonDetails { ..dry_season(), name: "Wet" }, each(true, false))
+    dates = [on("2027-02-10"), on("2027-03-01")]
+    was = SeasonDetails { ..wet, first_sowing: dates[Int(not is_moving_down)] }
+    id = farm.mila.send(Server.seasons.add(was))
+    tab = farm.mila.open_tab("/seasons")
+    tab.click("Edit 2027 dry season")
+    tab.type("Name", "Dry")
+    now = SeasonDetails { ..wet, first_sowing: dates[Int(is_moving_down)] }
+    _ = farm.mila.send(Server.seasons.update(id, Edit.of(was, now)))
+    wait(5s)
+    expect tab.count(css("dialog:modal")) == 1 and tab.value("Name") == "Dry"
+    expect tab.bounding_box(css("dialog")).width > 0.0  // This makes the scene run in Chromium.
+    tab.click("Save")
+    expect farm.plan().season.name == "Dry"
   })
 }
