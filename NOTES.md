@@ -157,6 +157,7 @@ Putting off a day:
   dates are back as they were. A claimant's own change follows those two rules if they have one open.
 - Dismissing a notice keeps the claim, and adds no line to the history. If the dates have changed
   again since the notice was drawn, it's refused once, so that the new ones are read.
+- Edit variety, and the question before removing one, stay open wherever their variety is now listed.
 - There's no cap on varieties or crosses.
 - A breeder enters each cross once. The reciprocal is another cross, and so is another breeder's.
 - Withdrawing a cross deletes its note, but doesn't release its breeder's claims.

@@ -36,10 +36,7 @@ main.season > :is(.board, .stats) { margin-top: 1.25rem }
 .facts dt { color: var(--muted-foreground); font-size: .8rem }
 .facts dd { margin: 0; font-size: 1.05rem; font-weight: 600 }
 
-/* A dialog that's opened from a table's row would take on its cell's layout. */
-td dialog { text-align: start; white-space: normal }
-
-/* One that's opened from a list's row would have its hints cut to a line, as the row's are. */
+/* A dialog that's opened from a list's row would have its hints cut to a line, as the row's are. */
 .list dialog small { white-space: normal }
 
 dialog.sowing-sheet { width: min(30rem, 100vw); max-width: none }

@@ -86,6 +86,25 @@ test "a variety's dialogs outlast any change to the others, and act on the one t
   })
 }
 
+test "Remove is refused once if the variety has changed, before the question or under it" {
+  play(() => {
+    farm = nursery()
+    (tab, is_asking) = (farm.open(farm.ben, "/varieties"), each(true, false))
+    if is_asking { tab.click("Remove N22") }
+    farm.change(farm.mila, "N22", figures("N22", 91))
+    wait(5s)
+    if not is_asking { tab.click("Remove N22") }
+    tab.click("Remove")
+    expect tab.has_text(css("body"), "has changed since") and farm.taking(91) == ["N22"]
+    tab.click("Remove N22")
+    tab.click("Cancel")
+    expect farm.taking(91) == ["N22"]
+    tab.click("Remove N22")
+    tab.click("Remove")
+    expect farm.taking(91).is_empty()
+  })
+}
+
 test "Edit season stays open when its season moves up or down the list" {
   play(() => {
     farm = nursery()

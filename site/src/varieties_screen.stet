@@ -1,12 +1,13 @@
 // The season's parent varieties, and how long each takes to flower.
-import calls
+import calls { Seen }
 import fields
 import icons { Icon }
 import extra/data_table { DataTable }
 import widgets/dialog
 import widgets/menus
 import widgets/toasts
-import ../../share/plan { Plan, Variety }
+import ../../share/details { VarietyDetails }
+import ../../share/plan { Variety }
 import ../../src/plans
 import ../../src/seasons { ListedSeason }
 import ../../src/varieties
@@ -26,6 +27,8 @@ fn line(variety: Variety) -> Line {
   }
 }
 
+data Removal { id: Text, seen: Seen<VarietyDetails> }
+
 view VarietiesScreen(season_id: Text) at "/seasons/{season_id}/varieties" in SeasonShell {
   live plan = await Server.plans.get(season_id)
   live all_seasons = await Server.seasons.list()
@@ -38,6 +41,25 @@ view VarietiesScreen(season_id: Text) at "/seasons/{season_id}/varieties" in Sea
   ]
   live table = data_table.table(@plan.varieties.map(line), it => it.id, @columns)
   var is_adding = false
+
+  // A variety's dialogs belong to the screen, since its row may leave the table's page at any time.
+  var editing_id = ""
+  var removal: Removal? = none
+
+  task ask_to_remove {
+    run while @removal is not none
+
+    Removal { id, seen } = @removal else return
+    question: Text = "Remove {seen.value.name}?"
+    if await dialog.confirm(question, accept: "Remove", is_destructive: true) { remove(id, seen) }
+    @removal = none
+  }
+
+  action remove(id: Text, seen: Seen<VarietyDetails>) {
+    overlap if running
+
+    await Server.varieties.remove(id, seen)
+  }
 
   <Heading plan={@plan} title="Varieties">
     <div class="row">
@@ -55,13 +77,18 @@ view VarietiesScreen(season_id: Text) at "/seasons/{season_id}/varieties" in Sea
       variety = @plan.varieties.first_where(it => it.id == row.id) else return
       match field {
         "name" => <strong>{row.name}</strong>
-        "actions" => if variety.may_change { <VarietyButtons plan={@plan} variety={variety}/> }
+        "actions" => if variety.may_change {
+          <VarietyButtons variety={variety} on.open={@editing_id = variety.id} on.remove={@removal = Removal { id: variety.id, seen: value }}/>
+        }
         else => "{@table.cell_text(row, field)}"
       }
     }
   </DataTable>
   if @is_adding {
     <NewVarietyDialog plan={@plan} on.close={@is_adding = false}/>
+  }
+  if @plan.variety(@editing_id) is some(variety) {
+    <EditVarietyDialog plan={@plan} variety={variety} on.close={@editing_id = ""}/>
   }
 }
 
@@ -85,28 +112,16 @@ view CopyMenu(season_id: Text, others: [ListedSeason]) {
   </menus.Menu>
 }
 
-view VarietyButtons(plan: Plan, variety: Variety) {
+view VarietyButtons(variety: Variety, on.open, on.remove: Seen<VarietyDetails>) {
   live name = variety.details.name
   live decision = calls.deciding_on(variety.details)
-  var is_editing = false
 
   <div class="row tight">
-    <button class="ghost icon" aria-label="Edit {@name}" on.click={@is_editing = true}>
+    <button class="ghost icon" aria-label="Edit {@name}" on.click={on.open()}>
       <Icon name={icons.pencil}/>
     </button>
-    <button
-      class="ghost icon"
-      aria-label="Remove {@name}"
-      on.click={
-        if await dialog.confirm("Remove {@name}?", accept: "Remove", is_destructive: true) {
-          await Server.varieties.remove(variety.id, @decision.seen)
-        }
-      }
-    >
+    <button class="ghost icon" aria-label="Remove {@name}" on.click={on.remove(@decision.seen)}>
       <Icon name={icons.trash}/>
     </button>
   </div>
-  if @is_editing {
-    <EditVarietyDialog plan={plan} variety={variety} on.close={@is_editing = false}/>
-  }
 }
