@@ -24,13 +24,13 @@ pub view AdviceCard(plan: Plan, cross: Cross? = none, on.choose: Prefill) {
       <Headline variety={best.variety} day={best.day}>"{helps(best)}."</Headline>
       better = what_if.with_sowing(plan, best.variety, calendar.date_of(best.day))
       <ChangeList changes={what_if.changes(plan, better)}/>
+      <PlanButton plan={plan} on.press={on.choose(prefill(best.variety, best.day))}/>
       if @overall.first() is some(other) and other.helped > best.helped {
         <p>
           "The plan suggests a sowing that helps more: {sowing_name(other.variety, other.day)}, "
           "which helps {other.helped} crosses."
         </p>
       }
-      <PlanButton plan={plan} on.press={on.choose(prefill(best.variety, best.day))}/>
       if @suggestions.size > 1 {
         <RunnersUp
           plan={plan}
