@@ -42,7 +42,7 @@ These are checked again at each save. On rows that another release saved, a star
 
 That a fair request goes through (src/claims.stet, src/sowings.stet and src/access.stet):
 - A breeder can claim a living sowing exactly when it's still as they saw it: the same row, sowing date, flowering dates and variety name, and sown or not. A respelled name counts as the same. They can release their claim. Once nobody holds a planned sowing, a manager can move it to any free row on a sowing day that's left. Each of these is then saved as asked.
-- Claims stop no change to a variety but the two above: a new name, or a breeder's change to its days. Crosses and sown rows stop none but the breeder's new name above.
+- Claims stop no change to a variety but the two above: a new name, or a breeder's change to its days. Being sown, or in someone else's cross, stops only a breeder's rename.
 - That the server lets the right people make these requests is only tested.
 
 From the saved rows to what people read (src/plans.stet and share/):

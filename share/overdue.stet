@@ -4,7 +4,7 @@ import ./coverage { standing, verdict }
 import ./plan { Cross, Plan, Sowing }
 
 // It's only planned, and for a day that has passed.
-pub spec fn is_unmarked(plan: Plan, sowing: Sowing) -> Bool {
+spec fn is_unmarked(plan: Plan, sowing: Sowing) -> Bool {
   sowing.stage == :planned and sowing.placement.date < plan.today
 }
 

@@ -78,7 +78,11 @@ view VarietiesScreen(season_id: Text) at "/seasons/{season_id}/varieties" in Sea
       match field {
         "name" => <strong>{row.name}</strong>
         "actions" => if variety.may_change {
-          <VarietyButtons variety={variety} on.open={@editing_id = variety.id} on.remove={@removal = Removal { id: variety.id, seen: value }}/>
+          <VarietyButtons
+            variety={variety}
+            on.open={@editing_id = variety.id}
+            on.remove={@removal = Removal { id: variety.id, seen: value }}
+          />
         }
         else => "{@table.cell_text(row, field)}"
       }
