@@ -1,9 +1,5 @@
 # Notes
 
-## Open questions
-- Should adding a cross be refused if a parent has been renamed since it was chosen? A variety is
-  protected only once the cross is saved. Until then, the form just shows the new name in its place.
-
 ## Rules that always hold
 Who may see and do what:
 - Only people who were invited can sign in, and a visitor sees nothing of the plan.
@@ -158,6 +154,8 @@ Putting off a day:
 - Dismissing a notice keeps the claim, and adds no line to the history. If the dates have changed
   again since the notice was drawn, it's refused once, so that the new ones are read.
 - Edit variety, and the question before removing one, stay open wherever their variety is now listed.
+- A parent can be renamed while a New cross form is open. The form shows the new name, and the press
+  goes through.
 - There's no cap on varieties or crosses.
 - A breeder enters each cross once. The reciprocal is another cross, and so is another breeder's.
 - Withdrawing a cross deletes its note, but doesn't release its breeder's claims.
