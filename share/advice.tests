@@ -1,6 +1,5 @@
-import ./calendar { on }
-import ./coverage { Sketch, plan_of }
-import ./details { only_on }
+import ./calendar
+import ./samples { Sketch, on, only_on, plan_of }
 
 pub const parents: [(Str, Int)] = [("IR64", 85), ("N22", 70), ("Azucena", 100), ("Dular", 80)]
 

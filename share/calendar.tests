@@ -1,4 +1,4 @@
-pub fn on(text: Str) -> Date { Date.parse(text) else panic("that isn't a date") }
+import ./samples { on }
 
 test "the nursery's day begins at 16:00 UTC" {
   midnight = on("2027-03-01").start_of_day() + 16h

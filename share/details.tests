@@ -1,22 +1,11 @@
+import ./samples { only_on }
+
 test "each limit is the one in NOTES.md" {
   number = each(0..=501)
   expect (DaysToFlowering.of(number) is not none) == (30 <= number <= 200)
   expect (FloweringDays.of(number) is not none) == (1 <= number <= 30)
   expect (RowCount.of(number) is not none) == (1 <= number <= 500)
   expect (Margin.of(number) is not none) == (1 <= number <= 7)
-}
-
-// `numbers` go from 1 for Monday to 7 for Sunday.
-pub fn only_on(numbers: [Int]) -> Weekdays {
-  Weekdays {
-    monday: numbers.has(1),
-    tuesday: numbers.has(2),
-    wednesday: numbers.has(3),
-    thursday: numbers.has(4),
-    friday: numbers.has(5),
-    saturday: numbers.has(6),
-    sunday: numbers.has(7),
-  }
 }
 
 test "each weekday is the calendar's" (date: PlanDate) {

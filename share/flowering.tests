@@ -1,4 +1,4 @@
-import ./calendar { on }
+import ./samples { on }
 
 fn days(first: Int, last: Int) -> Period { Period { first, last } }
 

@@ -1,8 +1,7 @@
 import ./advice { after_taking_advice }
-import ./calendar { on }
-import ./coverage { Sketch, plan_of }
-import ./details { only_on }
-import ./remedy { blooms, fewest_needed, grade, possible }
+import ./calendar
+import ./remedy_model { blooms, fewest_needed, grade, possible }
+import ./samples { Sketch, on, only_on, plan_of }
 
 const parents: [(Str, Int)] = [("Azucena", 100), ("Dular", 80), ("IR64", 85), ("N22", 70)]
 

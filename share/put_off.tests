@@ -1,7 +1,5 @@
-import ./calendar { on }
-import ./coverage { plan_of }
-import ./details { only_on }
 import ./plan { Claimant }
+import ./samples { on, only_on, plan_of }
 import ./what_if
 
 // Rows 1 and 2 are planned for March 1, and rows 3 and 4 for March 15. Both crosses are safe.

@@ -1,5 +1,4 @@
-import ./calendar { on }
-import ./coverage { plan_of }
+import ./samples { on, plan_of }
 
 // IR64 and N22 both flower from May 25 to 31.
 fn matched() -> Plan {

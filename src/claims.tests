@@ -2,7 +2,7 @@ import calls { Edit }
 import tasks
 import test_tabs { css, role }
 import server/scenarios { anonymous, day, kill, start, wait }
-import ../share/calendar { on }
+import ../share/samples { on }
 import ./account { signed_in }
 import ./crosses
 import ./main { play }

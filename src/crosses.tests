@@ -1,8 +1,8 @@
 import calls { Edit, Seen }
 import test_tabs { css }
 import server/scenarios { day, move_clock }
-import ../share/calendar { on }
 import ../share/details { SeasonDetails }
+import ../share/samples { on }
 import ./account { signed_in }
 import ./main { play }
 import ./nursery { figures, nursery }

@@ -2,8 +2,8 @@
 import calls { Edit, Seen }
 import test_tabs { css }
 import server/scenarios { wait }
-import ../share/calendar { on }
 import ../share/details { SeasonDetails }
+import ../share/samples { on }
 import ./main { play }
 import ./nursery { Nursery, figures, nursery }
 import ./seasons { dry_season }

@@ -1,7 +1,7 @@
 import calls { Edit, Seen }
 import test_tabs { css }
 import server/scenarios { anonymous }
-import ../share/calendar { on }
+import ../share/samples { on }
 import ./claims
 import ./crosses
 import ./main { play }

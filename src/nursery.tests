@@ -2,9 +2,9 @@
 import calls { Edit, Seen }
 import test_tabs { BrowserTab }
 import server/scenarios { TestClient }
-import ../share/calendar { on }
-import ../share/details { Margin, Placement, SeasonDetails, VarietyDetails, only_on }
+import ../share/details { Margin, Placement, SeasonDetails, VarietyDetails }
 import ../share/plan { ClaimFacts, Plan, Sowing, SowingFacts }
+import ../share/samples { on, only_on }
 import ./crosses
 import ./people { invited }
 import ./plans

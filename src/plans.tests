@@ -1,8 +1,8 @@
 import calls { Edit }
 import test_tabs { BrowserTab, css }
 import server/scenarios { day }
-import ../share/calendar { on }
 import ../share/details { SeasonDetails }
+import ../share/samples { on }
 import ./account { signed_in }
 import ./crosses
 import ./main { play }

@@ -1,8 +1,9 @@
 import calls { Edit, ExportCall }
 import tasks
 import server/scenarios { anonymous, kill, move_clock, start, wait }
-import ../share/calendar { on }
+import ../share/calendar
 import ../share/details { SeasonDetails }
+import ../share/samples { on }
 import ./account { signed_in }
 import ./claims
 import ./crosses

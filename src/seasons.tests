@@ -1,8 +1,8 @@
 import json
 import test_tabs { css }
 import server/scenarios { anonymous }
-import ../share/calendar { on }
 import ../share/details { Weekdays }
+import ../share/samples { on }
 import ./account { joined, signed_in }
 import ./main { play }
 import ./nursery { nursery }

@@ -1,8 +1,8 @@
 import calls { ExportCall }
 import tasks
 import server/scenarios { anonymous, kill, move_clock, start, wait }
-import ../share/calendar { on }
 import ../share/coverage
+import ../share/samples { on }
 import ./account { signed_in }
 import ./claims
 import ./history

@@ -1,7 +1,7 @@
 import tasks
 import test_tabs { css }
 import server/scenarios { day, kill, start, wait }
-import ../share/calendar { on }
+import ../share/samples { on }
 import ./claims
 import ./main { play }
 import ./nursery { Delay, at, figures, nursery }

@@ -1,6 +1,6 @@
 // These tests break each rule on purpose. The mutations never do, so nothing else would notice if a
 // rule were weakened or removed.
-import ../share/calendar { on }
+import ../share/samples { on }
 import ./nursery { at }
 
 fn season(rows: Int) -> Season {

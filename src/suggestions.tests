@@ -2,7 +2,8 @@
 import test_tabs { BrowserTab, css }
 import server/scenarios
 import ../share/advice { DayInMarch, Parent, best_sowings, parents }
-import ../share/calendar { on }
+import ../share/calendar
+import ../share/samples { on }
 import ./main { play }
 import ./nursery { Nursery, at, figures, nursery }
 import ./sowings
