@@ -9,13 +9,12 @@ import ./claims
 import ./crosses
 import ./main { play }
 import ./notes
-import ./nursery { at, figures, nursery }
+import ./nursery { at, dry_season, figures, nursery }
 import ./people { invited }
 import ./plans
 import ./proposals
 import ./requests
-import ./seasons { dry_season }
-import ./sowing_days { putting_off }
+import ./seasons
 import ./sowings
 import ./varieties
 
@@ -90,7 +89,7 @@ test "nobody else can tell whether a breeder has written a note" with scenarios 
     for outsider in [copy farm.ben, admin] {
       _ = outsider.send(Server.varieties.update(farm.variety("N22"), Edit.of(n22, n22)))
       _ = outsider.post_call(accepting_one(farm.plan()))
-      _ = outsider.post_call(putting_off(farm, "03-01", "03-08"))
+      _ = outsider.post_call(farm.putting_off("03-01", "03-08"))
       today = farm.plan().today
       _ = outsider.post_call(Server.requests.ask(farm.seen(to_sow), today))
       _ = outsider.post_call(Server.sowings.mark_sown(farm.seen(to_sow), today))

@@ -5,8 +5,8 @@ import ../share/details { SeasonDetails }
 import ../share/samples { on }
 import ./account { signed_in }
 import ./main { play }
-import ./nursery { figures, nursery }
-import ./seasons { dry_season }
+import ./nursery { dry_season, figures, nursery }
+import ./seasons
 import ./varieties
 
 with scenarios

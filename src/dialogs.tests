@@ -5,8 +5,8 @@ import server/scenarios { wait }
 import ../share/details { SeasonDetails }
 import ../share/samples { on }
 import ./main { play }
-import ./nursery { Nursery, figures, nursery }
-import ./seasons { dry_season }
+import ./nursery { Nursery, dry_season, figures, nursery }
+import ./seasons
 import ./varieties
 
 with scenarios, test_tabs

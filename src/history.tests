@@ -5,9 +5,9 @@ import ../share/samples { on }
 import ./claims
 import ./crosses
 import ./main { play }
-import ./nursery { at, figures, nursery }
+import ./nursery { at, dry_season, figures, nursery }
 import ./requests
-import ./seasons { dry_season }
+import ./seasons
 import ./sowings
 import ./varieties
 

@@ -2,20 +2,19 @@
 // have to be accepted as well as which are refused, and what the plan is afterward.
 import calls { Edit, Seen }
 import tasks
-import server/scenarios { Reply, TestClient, day, kill, move_clock, start }
+import server/scenarios { day, kill, move_clock, start }
 import ../share/details { Placement, Stage }
 import ../share/flowering { Period }
 import ../share/plan { ClaimFacts, LivingFacts, SowingFacts }
 import ./claims
 import ./main { play }
-import ./nursery { Nursery, at, nursery }
+import ./nursery { Nursery, Person, at, nursery, orders }
 import ./sowing_days
 import ./sowings
 
 with scenarios
 
 // There are few of each, so that steps often collide. The season has three rows.
-type Person = ana | ben | mila
 type Row = Int where 1 <= it <= 4
 type DayInMarch = Int where 1 <= it <= 3
 
@@ -120,14 +119,6 @@ fn field() -> Field {
 
 fn place(row: Int, date: Int) -> Placement { at(row, "03-0{date}") }
 
-fn Field.client(self, person: Person) -> TestClient {
-  match person {
-    :ana => @farm.ana
-    :ben => @farm.ben
-    :mila => @farm.mila
-  }
-}
-
 // What the dialog would list for those beds. The others never leave their rows, so that finds them.
 fn Field.listing(self, beds: Model) -> List<LivingFacts> {
   plan = @farm.plan()
@@ -156,9 +147,9 @@ fn Field.accepts(self, request: Request, shown: Bed, screen: Model) -> Bool {
       first = placement.date.day_number() + 85
       flowering = Period { first, last: first + 6 }
       facts = ClaimFacts { sowing: seen.value, variety_key: "ir64", flowering }
-      @client(person).post_call(Server.claims.add(Seen.of(facts)))
+      @farm.client(person).post_call(Server.claims.add(Seen.of(facts)))
     }
-    :release(person) => @client(person).post_call(Server.claims.release(id))
+    :release(person) => @farm.client(person).post_call(Server.claims.release(id))
     :move(row, date) =>
       mila.post_call(Server.sowings.move(id, Edit.of(placement, place(row, date))))
     :mark_sown(date) => mila.post_call(Server.sowings.mark_sown(seen, place(1, date).date))
@@ -214,8 +205,6 @@ test "the server accepts and refuses what the model does" (steps: [Step; 16]) {
     }
   })
 }
-
-const orders = [[0, 1, 2], [0, 2, 1], [1, 0, 2], [1, 2, 0], [2, 0, 1], [2, 1, 0]]
 
 test "three requests at once end as they would one at a time" (
   is_claimed: Bool,

@@ -9,7 +9,7 @@ import ./account { signed_in }
 import ./claims
 import ./crosses
 import ./main { play }
-import ./nursery { Nursery, figures, nursery }
+import ./nursery { Nursery, nursery }
 
 with scenarios, test_tabs
 

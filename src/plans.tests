@@ -6,8 +6,8 @@ import ../share/samples { on }
 import ./account { signed_in }
 import ./crosses
 import ./main { play }
-import ./nursery { at, monday_nursery, nursery }
-import ./seasons { dry_season }
+import ./nursery { at, dry_season, monday_nursery, nursery }
+import ./seasons
 
 with scenarios, test_tabs
 

@@ -5,8 +5,8 @@ import ./account { signed_in }
 import ./claims
 import ./crosses
 import ./main { play }
-import ./nursery { Nursery, figures, monday_nursery, nursery }
-import ./proposals { half_planned, rows_of }
+import ./nursery { Nursery, figures, half_planned, in_dialog, monday_nursery, nursery }
+import ./proposals
 import ./sowings
 import ./varieties
 
@@ -24,9 +24,6 @@ fn limit_to(tab: BrowserTab, rows: Int) {
   tab.click("Propose")
 }
 
-// Each of the proposal's elements that fits the selector.
-fn shown(tab: BrowserTab, selector: Str) -> List<Text> { tab.texts(css("dialog {selector}")) }
-
 // The crosses that are not covered, at risk and safe.
 fn totals(now: [Int], after: [Int]) -> List<Text> {
   [0, 1, 2].map(i => "{now[i]} now, {after[i]} afterward")
@@ -41,21 +38,22 @@ test "an empty plan gets both parents a fortnight apart, unless there's only one
     expect not farm.open(farm.ana).is_visible("Propose a plan")
     tab = proposing(farm)
     expect tab.value("Most rows to use") == "6"
-    expect shown(tab, "legend") == ["Monday, Mar 1", "Monday, Mar 15"]
-    expect shown(tab, ".day .place") == ["Row 1", "Row 2"]
-    expect shown(tab, ".day strong") == ["IR64", "N22"]
-    expect shown(tab, ".day small") == ["Flowers May 25–31", "Flowers May 24–30"]
-    expect shown(tab, ".totals dt") == ["Not covered", "At risk", "Safe"]
-    expect shown(tab, ".totals dd") == totals([1, 0, 0], [0, 0, 1])
-    expect shown(tab, ".changes .badge") == ["Not covered", "Safe"]
-    expect shown(tab, ".unsafe li").is_empty()
+    expect in_dialog(tab, "legend") == ["Monday, Mar 1", "Monday, Mar 15"]
+    expect in_dialog(tab, ".day .place") == ["Row 1", "Row 2"]
+    expect in_dialog(tab, ".day strong") == ["IR64", "N22"]
+    expect in_dialog(tab, ".day small") == ["Flowers May 25–31", "Flowers May 24–30"]
+    expect in_dialog(tab, ".totals dt") == ["Not covered", "At risk", "Safe"]
+    expect in_dialog(tab, ".totals dd") == totals([1, 0, 0], [0, 0, 1])
+    expect in_dialog(tab, ".changes .badge") == ["Not covered", "Safe"]
+    expect in_dialog(tab, ".unsafe li").is_empty()
 
     limit_to(tab, 1)
-    expect tab.is_visible("Nothing is proposed within 1 row.") and shown(tab, "footer").is_empty()
-    expect shown(tab, ".unsafe .cross") == ["IR64 × N22 Ana"]
-    expect shown(tab, ".prospect") == [Text(could)]
+    expect tab.is_visible("Nothing is proposed within 1 row.")
+      and in_dialog(tab, "footer").is_empty()
+    expect in_dialog(tab, ".unsafe .cross") == ["IR64 × N22 Ana"]
+    expect in_dialog(tab, ".prospect") == [Text(could)]
     limit_to(tab, each(0, 7))
-    expect tab.is_visible("Enter from 1 to 6 rows.") and rows_of(farm).is_empty()
+    expect tab.is_visible("Enter from 1 to 6 rows.") and farm.rows().is_empty()
   })
 }
 
@@ -71,23 +69,23 @@ test "the figures and the rows follow the ticks, and just what's ticked is added
     before = (farm.sowing(lost), farm.sowing(dular))
 
     tab = proposing(farm)
-    expect shown(tab, ".day strong") == ["Azucena", "IR64", "N22"]
-    expect shown(tab, ".day .place") == ["Row 1", "Row 3", "Row 4"]
-    expect shown(tab, ".totals dd") == totals([2, 0, 0], [0, 0, 2])
+    expect in_dialog(tab, ".day strong") == ["Azucena", "IR64", "N22"]
+    expect in_dialog(tab, ".day .place") == ["Row 1", "Row 3", "Row 4"]
+    expect in_dialog(tab, ".totals dd") == totals([2, 0, 0], [0, 0, 2])
     tab.click("Azucena on Mar 1")
-    expect shown(tab, ".day .place") == ["Left out", "Row 1", "Row 3"]
-    expect shown(tab, ".totals dd") == totals([2, 0, 0], [1, 0, 1])
-    expect shown(tab, ".changes .cross") == ["IR64 × N22 Ana"]
-    expect shown(tab, ".unsafe .cross") == ["IR64 × Azucena Ben"]
-    expect shown(tab, ".unsafe .badge") == ["Not covered"]
-    expect shown(tab, ".prospect") == [Text(could)]
+    expect in_dialog(tab, ".day .place") == ["Left out", "Row 1", "Row 3"]
+    expect in_dialog(tab, ".totals dd") == totals([2, 0, 0], [1, 0, 1])
+    expect in_dialog(tab, ".changes .cross") == ["IR64 × N22 Ana"]
+    expect in_dialog(tab, ".unsafe .cross") == ["IR64 × Azucena Ben"]
+    expect in_dialog(tab, ".unsafe .badge") == ["Not covered"]
+    expect in_dialog(tab, ".prospect") == [Text(could)]
 
     tab.click("Accept 2 sowings")
     expect tab.count(css("dialog")) == 0
       and tab.texts(css(".stats dd")) == ["1", "0", "1", "3 of 6"]
     kill()
     start([])
-    expect rows_of(farm) == ["1 IR64 Mar 15", "2 Dular Mar 8", "3 N22 Mar 29"]
+    expect farm.rows() == ["1 IR64 Mar 15", "2 Dular Mar 8", "3 N22 Mar 29"]
     expect farm.plan().sowings.all(it => it.stage == :planned)
     expect (farm.sowing(lost), farm.sowing(dular)) == before
     expect farm.open(farm.ana, "/history").texts(css(".history p"))[..3] == [
@@ -104,7 +102,7 @@ test "with nothing ticked there's nothing to accept, and another proposal starts
     tab = proposing(farm)
     tab.click("N22 on Mar 15")
     expect tab.is_disabled("Nothing to accept")
-    expect shown(tab, ".totals dd") == totals([1, 0, 0], [1, 0, 0])
+    expect in_dialog(tab, ".totals dd") == totals([1, 0, 0], [1, 0, 0])
     limit_to(tab, 2)
     expect tab.is_checked("N22 on Mar 15")
   })
@@ -114,12 +112,13 @@ test "a margin of a week takes two sowings, and one leaves the cross at risk" {
   play(() => {
     (farm, _, _) = half_planned(margin: 7)
     tab = proposing(farm)
-    expect shown(tab, ".day .place") == ["Row 2", "Row 3"]
-    expect shown(tab, ".changes .badge") == ["Not covered", "Safe"]
+    expect in_dialog(tab, ".day .place") == ["Row 2", "Row 3"]
+    expect in_dialog(tab, ".changes .badge") == ["Not covered", "Safe"]
     limit_to(tab, 1)
-    expect shown(tab, ".day .place") == ["Row 2"]
-    expect shown(tab, ".totals dd") == totals([1, 0, 0], [0, 1, 0])
-    expect shown(tab, ".unsafe .badge") == ["At risk"] and shown(tab, ".prospect") == [Text(could)]
+    expect in_dialog(tab, ".day .place") == ["Row 2"]
+    expect in_dialog(tab, ".totals dd") == totals([1, 0, 0], [0, 1, 0])
+    expect in_dialog(tab, ".unsafe .badge") == ["At risk"]
+      and in_dialog(tab, ".prospect") == [Text(could)]
   })
 }
 
@@ -131,8 +130,8 @@ test "a cross that's out of reach says so, and one that's made isn't listed" {
     _ = farm.cross(farm.ben, "N22", "Swarna")
     tab = proposing(farm)
     expect tab.is_visible("Nothing is proposed within 6 rows.")
-    expect shown(tab, ".cross") == ["N22 × Swarna Ben"]
-    expect shown(tab, ".prospect") == ["No sowings on the days left could improve it."]
+    expect in_dialog(tab, ".cross") == ["N22 × Swarna Ben"]
+    expect in_dialog(tab, ".prospect") == ["No sowings on the days left could improve it."]
   })
 }
 
@@ -142,13 +141,14 @@ test "a proposal counts on an overdue row, and says so" {
     move_clock(day * 11)
     tab = proposing(farm)
     limit_to(tab, 1)
-    expect shown(tab, "legend") == ["Monday, Mar 15"] and shown(tab, ".day .place") == ["Row 2"]
+    expect in_dialog(tab, "legend") == ["Monday, Mar 15"]
+      and in_dialog(tab, ".day .place") == ["Row 2"]
     warning = "row 1, which was due on Mar 1. It isn't marked as sown."
-    expect shown(tab, ".changes .overdue") == [Text("Afterward it would count on {warning}")]
+    expect in_dialog(tab, ".changes .overdue") == [Text("Afterward it would count on {warning}")]
     if farm.plan().season.margin == 3 {
-      expect shown(tab, ".changes .badge") == ["Not covered", "Safe"]
+      expect in_dialog(tab, ".changes .badge") == ["Not covered", "Safe"]
     } else {
-      expect shown(tab, ".unsafe .overdue") == [Text("Counts on {warning}")]
+      expect in_dialog(tab, ".unsafe .overdue") == [Text("Counts on {warning}")]
     }
   })
 }
@@ -157,7 +157,7 @@ test "a proposal stays as it was drawn, and then is refused and can be drawn afr
   play(() => {
     (farm, _, _) = half_planned()
     tab = proposing(farm)
-    before = shown(tab, "section")
+    before = in_dialog(tab, "section")
     (reason, fresh) = match each("variety", "cross", "row", "midnight") {
       "variety" => {
         farm.change(farm.ben, "N22", figures("N22", 75))
@@ -178,15 +178,15 @@ test "a proposal stays as it was drawn, and then is refused and can be drawn afr
     }
 
     wait(5s)
-    rows = rows_of(farm)
-    expect shown(tab, "section") == before
+    rows = farm.rows()
+    expect in_dialog(tab, "section") == before
     tab.click("Accept 1 sowing")
     expect tab.is_visible("{reason} since this proposal was drawn, so nothing was added.")
-    expect rows_of(farm) == rows and shown(tab, "section") == before
+    expect farm.rows() == rows and in_dialog(tab, "section") == before
     tab.click("Draw a fresh proposal")
     expect tab.is_focused(css("#proposed"))
     tab.click("Accept 1 sowing")
-    expect rows_of(farm) == (rows + [Text(fresh)]).sorted()
+    expect farm.rows() == (rows + [Text(fresh)]).sorted()
   })
 }
 
@@ -213,7 +213,7 @@ test "a proposal whose reply is lost is added once" {
     tab.set_network(:lost_reply(1))
     tab.click("Accept 1 sowing")
     wait(1m)
-    expect rows_of(farm) == ["1 IR64 Mar 1", "2 N22 Mar 15"] and tab.count(css("dialog")) == 0
+    expect farm.rows() == ["1 IR64 Mar 1", "2 N22 Mar 15"] and tab.count(css("dialog")) == 0
   })
 }
 
@@ -226,7 +226,7 @@ test "with no free row or no day left, the screen says so instead" {
     _ = farm.sow("IR64", 1, "03-01")
     reason = if farm.plan().free_rows().is_empty() {
       wait(5s)
-      expect shown(tab, ".alert") == ["No row is free to propose a plan for."]
+      expect in_dialog(tab, ".alert") == ["No row is free to propose a plan for."]
       "No row is free to propose a plan for."
     } else {
       move_clock(day * 43)  // That's April 13.

@@ -1,35 +1,19 @@
 import calls { Edit, ExportCall }
 import tasks
 import server/scenarios { anonymous, kill, move_clock, start, wait }
-import ../share/calendar
 import ../share/details { SeasonDetails }
 import ../share/samples { on }
 import ./account { signed_in }
 import ./claims
 import ./crosses
-import ./history
 import ./main { play }
 import ./notes
-import ./nursery { Delay, Nursery, at, figures, monday_nursery }
+import ./nursery { Delay, Nursery, at, dry_season, figures, half_planned }
 import ./requests
-import ./seasons { dry_season }
+import ./seasons
 import ./varieties
 
 with scenarios
-
-// Ana wants IR64 × N22, and row 1 has IR64 planned for March 1. Returns the cross and the sowing
-// too.
-pub fn half_planned(margin: Int = 3) -> (Nursery, Text, Text) {
-  farm = monday_nursery(margin)
-  (copy farm, farm.cross(farm.ana, "IR64", "N22"), farm.sow("IR64", 1, "03-01"))
-}
-
-// The living sowings, by row.
-pub fn rows_of(farm: Nursery) -> List<Text> {
-  farm.plan().sowings.sorted_by(it => it.placement.row).map(it => {
-    "{it.placement.row} {it.variety_name} {calendar.short(it.placement.date)}"
-  })
-}
 
 // The call that accepts all of a proposal that's drawn now.
 fn accepting(farm: Nursery) -> ExportCall<List<Text>> {
@@ -41,13 +25,13 @@ fn accepting(farm: Nursery) -> ExportCall<List<Text>> {
 test "only a manager or an admin draws or accepts a proposal, and drawing saves nothing" {
   play(() => {
     (farm, _, _) = half_planned()
-    (plan, lines) = (farm.plan(), farm.mila.send(Server.history.list(farm.id, none)))
+    (plan, lines) = (farm.plan(), farm.history())
     (drawing, call) = (Server.proposals.draw(farm.id, 5), accepting(farm))
     expect farm.ana.send(drawing) fails e and e.kind is :forbidden
     expect farm.ana.send(call) fails e and e.kind is :forbidden
     expect anonymous().send(call) fails e and e.kind is :signed_out
     expect signed_in("admin").send(drawing).sowings == farm.mila.send(drawing).sowings
-    expect farm.plan() == plan and farm.mila.send(Server.history.list(farm.id, none)) == lines
+    expect farm.plan() == plan and farm.history() == lines
   })
 }
 
@@ -113,10 +97,10 @@ test "accepting is refused, with the reason, once anything that it depends on ha
       }
     }
 
-    before = rows_of(farm)
+    before = farm.rows()
     expect farm.mila.send(call) fails e
       and e.message == "{reason} since this proposal was drawn, so nothing was added."
-    expect rows_of(farm) == before
+    expect farm.rows() == before
   })
 }
 
@@ -135,7 +119,7 @@ test "claims, requests, notices, notes and other seasons don't put a proposal ou
     move_clock(6h)
     first = farm.sowing(id)
     _ = farm.mila.send(call)
-    expect rows_of(farm) == ["1 IR64 Mar 1", "2 N22 Mar 15"] and farm.sowing(id) == first
+    expect farm.rows() == ["1 IR64 Mar 1", "2 N22 Mar 15"] and farm.sowing(id) == first
   })
 }
 
@@ -145,7 +129,7 @@ test "one sowing that no proposal would have spoils the rest" {
     other_id = farm.mila.send(Server.seasons.add(dry_season()))
     foreign = farm.mila.send(Server.varieties.add(other_id, figures("Dular", 80)))
     (seen, n22) = (proposal.basis(farm.plan()), farm.variety("N22"))
-    lines = farm.mila.send(Server.history.list(farm.id, none))
+    lines = farm.history()
     good = NewSowing { variety_id: n22, placement: at(2, "03-15") }
     for (bad, message) in [
       (NewSowing { ..good, placement: at(1, "03-22") }, "Row 1 already has IR64 in it."),
@@ -162,8 +146,8 @@ test "one sowing that no proposal would have spoils the rest" {
 
     expect farm.mila.send(Server.proposals.accept(seen, [])) fails e
       and e.message == "Tick at least one sowing."
-    expect rows_of(farm) == ["1 IR64 Mar 1"]
-    expect farm.mila.send(Server.history.list(farm.id, none)) == lines
+    expect farm.rows() == ["1 IR64 Mar 1"]
+    expect farm.history() == lines
   })
 }
 
@@ -190,12 +174,12 @@ test "when two accept at once, as a breeder makes a change, it's added once or n
 
     kill()
     start([])
-    newest = farm.mila.send(Server.history.list(farm.id, none)).entries.map(it => copy it.text)
+    newest = farm.history().map(it => copy it.text)
     if is_corrected and not statuses[..2].has(200) {
-      expect statuses == [400, 400, 200] and rows_of(farm) == ["1 IR64 Mar 1"]
+      expect statuses == [400, 400, 200] and farm.rows() == ["1 IR64 Mar 1"]
     } else {
       expect statuses.sorted() == [200, 200, 400] and statuses[2] == 200
-      expect rows_of(farm) == ["1 IR64 Mar 1", "2 N22 Mar 15"]
+      expect farm.rows() == ["1 IR64 Mar 1", "2 N22 Mar 15"]
       expect newest.count(it => it == "planned N22 in row 2 for Mar 15") == 1
       if is_corrected { expect newest[0].starts_with("changed N22") }
     }

@@ -5,10 +5,10 @@ import server/scenarios { day, move_clock, wait }
 import ./account { signed_in }
 import ./claims
 import ./main { play }
-import ./nursery { Nursery, at, figures, nursery }
-import ./proposals { rows_of }
-import ./seasons { dry_season }
-import ./sowing_days { changed, first_two_on, moves_in, putting_off, standings, two_mondays }
+import ./nursery {
+  Nursery, at, dry_season, figures, first_two_on, in_dialog, list_has_changed, nursery, two_mondays,
+}
+import ./seasons
 import ./sowings
 import ./varieties
 
@@ -20,32 +20,29 @@ fn opened(farm: Nursery) -> BrowserTab {
   tab
 }
 
-// Each of the dialog's elements that fits the selector.
-fn shown(tab: BrowserTab, selector: Str) -> List<Text> { tab.texts(css("dialog {selector}")) }
-
 const no_change = "No cross's standing would change, though its shared days might."
 
 test "the preview follows the new date, and saves nothing" {
   play(() => {
     (farm, _) = two_mondays()
     (plan, tab) = (farm.plan(), opened(farm))
-    expect shown(tab, "option") == ["Mar 1", "Mar 15"]
+    expect in_dialog(tab, "option") == ["Mar 1", "Mar 15"]
     tab.type("Day to put off", "Mar 15")
     expect tab.value("New date") == "2027-03-22"
-    expect shown(tab, ".moving strong") == ["N22 in row 3", "IR64 in row 4"]
+    expect in_dialog(tab, ".moving strong") == ["N22 in row 3", "IR64 in row 4"]
     tab.type("Day to put off", "Mar 1")
     expect tab.value("New date") == "2027-03-08"
-    expect shown(tab, ".moving strong") == ["IR64 in row 1", "Azucena in row 2"]
-    expect shown(tab, ".moving li > span")
+    expect in_dialog(tab, ".moving strong") == ["IR64 in row 1", "Azucena in row 2"]
+    expect in_dialog(tab, ".moving li > span")
       == ["Flowers May 25–31 becomes Jun 1–7", "Flowers Jun 9–13 becomes Jun 16–20"]
-    expect shown(tab, ".changes .cross") == ["IR64 × Azucena Ben", "IR64 × N22 Ana"]
-    expect shown(tab, ".changes .badge") == ["Safe", "Not covered", "Safe", "Not covered"]
+    expect in_dialog(tab, ".changes .cross") == ["IR64 × Azucena Ben", "IR64 × N22 Ana"]
+    expect in_dialog(tab, ".changes .badge") == ["Safe", "Not covered", "Safe", "Not covered"]
     tab.type("New date", "2027-03-04")
-    expect shown(tab, ".changes .badge") == ["Safe", "At risk", "Safe", "At risk"]
+    expect in_dialog(tab, ".changes .badge") == ["Safe", "At risk", "Safe", "At risk"]
     tab.type("New date", "2027-03-03")
     expect tab.is_visible(no_change)
     tab.click("Cancel")
-    expect farm.plan() == plan and moves_in(farm).is_empty()
+    expect farm.plan() == plan and farm.moves().is_empty()
   })
 }
 
@@ -58,7 +55,7 @@ test "one press moves the day that she chose, and she's told how many moved" {
     tab.type("New date", "2027-03-03")
     tab.click("Put it off")
     expect tab.is_visible("Moved 2 sowings to Mar 3.") and tab.count(css("dialog")) == 0
-    expect rows_of(farm) == first_two_on("Mar 3")
+    expect farm.rows() == first_two_on("Mar 3")
     expect tab.texts(css(".stats dd")) == ["0", "0", "2", "2 of 6"]
   })
 }
@@ -69,10 +66,11 @@ test "a cross whose parents both move isn't among those that would change" {
     _ = farm.ana.send(Server.varieties.add(farm.id, figures("Dular", 84)))
     _ = (farm.sow("Dular", 5, "03-01"), farm.cross(farm.ana, "IR64", "Dular"))
     tab = opened(farm)
-    expect shown(tab, ".moving strong") == ["IR64 in row 1", "Azucena in row 2", "Dular in row 5"]
-    expect shown(tab, ".changes .cross") == ["IR64 × Azucena Ben", "IR64 × N22 Ana"]
+    expect in_dialog(tab, ".moving strong")
+      == ["IR64 in row 1", "Azucena in row 2", "Dular in row 5"]
+    expect in_dialog(tab, ".changes .cross") == ["IR64 × Azucena Ben", "IR64 × N22 Ana"]
     tab.click("Put it off")
-    expect standings(farm) == ["Not covered", "Safe", "Not covered"]
+    expect farm.standings() == ["Not covered", "Safe", "Not covered"]
   })
 }
 
@@ -82,19 +80,20 @@ test "an overdue day can be put off to today, and not to a day that has passed" 
     move_clock(day * 2)
     tab = opened(farm)
     expect tab.value("New date") == "2027-03-08"
-    expect shown(tab, ".changes .overdue") == [
+    expect in_dialog(tab, ".changes .overdue") == [
       "At present it counts on row 1, which was due on Mar 1, and row 2, which was due on Mar 1. "
         + "They aren't marked as sown.",
       "At present it counts on row 1, which was due on Mar 1. It isn't marked as sown.",
     ]
     tab.type("New date", "2027-03-02")
-    expect shown(tab, "p.muted") == ["Mar 2 has passed."] and shown(tab, ".moving b").is_empty()
+    expect in_dialog(tab, "p.muted") == ["Mar 2 has passed."]
+      and in_dialog(tab, ".moving b").is_empty()
     tab.click("Put it off")
     expect tab.attribute("New date", "aria-invalid") == "true"
-    expect rows_of(farm) == first_two_on("Mar 1")
+    expect farm.rows() == first_two_on("Mar 1")
     tab.type("New date", "2027-03-03")
     tab.click("Put it off")
-    expect rows_of(farm) == first_two_on("Mar 3") and standings(farm) == ["Safe", "Safe"]
+    expect farm.rows() == first_two_on("Mar 3") and farm.standings() == ["Safe", "Safe"]
     expect tab.count(css(".overdue")) == 0
   })
 }
@@ -102,14 +101,14 @@ test "an overdue day can be put off to today, and not to a day that has passed" 
 test "the new date starts blank if no sowing weekday would do" {
   play(() => {
     (farm, _) = two_mondays()
-    _ = farm.mila.send(putting_off(farm, "03-15", "04-15"))
+    _ = farm.mila.send(farm.putting_off("03-15", "04-15"))
     tab = opened(farm)
     tab.type("Day to put off", "Apr 15")
     expect tab.value("New date") == ""
-    expect shown(tab, ".moving li > span") == ["Flowers Jun 24–30", "Flowers Jul 9–15"]
+    expect in_dialog(tab, ".moving li > span") == ["Flowers Jun 24–30", "Flowers Jul 9–15"]
     tab.click("Put it off")
     expect tab.is_visible("Choose a new date to see what would change.")
-    expect moves_in(farm).size == 2
+    expect farm.moves().size == 2
   })
 }
 
@@ -133,13 +132,14 @@ test "a claimed sowing is shown as staying, and the preview has it stay" {
     farm.ben.send(Server.claims.add(farm.to_claim(ids[1])))
     tab = opened(farm)
     staying = "Azucena in row 2 stays on Mar 1. It can't be moved until it's released by Ben."
-    expect shown(tab, ".moving strong") == ["IR64 in row 1"]
-    expect shown(tab, ".staying") == [Text(staying)]
-    expect shown(tab, ".changes .cross") == ["IR64 × N22 Ana"]
+    expect in_dialog(tab, ".moving strong") == ["IR64 in row 1"]
+    expect in_dialog(tab, ".staying") == [Text(staying)]
+    expect in_dialog(tab, ".changes .cross") == ["IR64 × N22 Ana"]
     tab.click("Put it off")
-    expect tab.is_visible("Moved 1 sowing to Mar 8.") and standings(farm) == ["Safe", "Not covered"]
+    expect tab.is_visible("Moved 1 sowing to Mar 8.")
+      and farm.standings() == ["Safe", "Not covered"]
     tab.click("Put off a day")
-    expect shown(tab, ".alert") == ["There's no sowing on Mar 1 that can be moved.", staying]
+    expect in_dialog(tab, ".alert") == ["There's no sowing on Mar 1 that can be moved.", staying]
   })
 }
 
@@ -167,12 +167,12 @@ test "a change to the list refuses one press, whether or not the dialog had draw
       }
     }
 
-    before = rows_of(farm)
+    before = farm.rows()
     wait(5s)
     tab.set_network(:ok)
     if is_drawn { tab.click("Put it off") }
-    expect tab.is_visible(changed) and rows_of(farm) == before
-    expect shown(tab, ".moving strong") == rows
+    expect tab.is_visible(list_has_changed) and farm.rows() == before
+    expect in_dialog(tab, ".moving strong") == rows
     tab.click("Put it off")
     expect tab.is_visible("Moved {rows.size.with_noun("sowing", "sowings")} to Mar 8.")
   })
@@ -184,7 +184,7 @@ test "a change to another day doesn't stop her" {
     (admin, tab) = (signed_in("admin"), opened(farm))
     _ = admin.send(Server.sowings.move(ids[2], Edit.of(at(3, "03-15"), at(3, "03-22"))))
     wait(5s)
-    expect shown(tab, ".changes .badge") == ["Safe", "Not covered", "At risk", "Safe"]
+    expect in_dialog(tab, ".changes .badge") == ["Safe", "Not covered", "At risk", "Safe"]
     tab.click("Put it off")
     expect tab.is_visible("Moved 2 sowings to Mar 8.")
   })
@@ -206,14 +206,14 @@ test "if someone else puts off her day first, no press of hers moves it again" {
   play(() => {
     (farm, _) = two_mondays()
     tab = opened(farm)
-    _ = signed_in("admin").send(putting_off(farm, "03-01", "03-03"))
+    _ = signed_in("admin").send(farm.putting_off("03-01", "03-03"))
     wait(5s)
-    expect shown(tab, ".alert") == ["There's no sowing on Mar 1 that can be moved."]
+    expect in_dialog(tab, ".alert") == ["There's no sowing on Mar 1 that can be moved."]
     tab.click("Put it off")
-    expect tab.is_visible(changed)
+    expect tab.is_visible(list_has_changed)
     tab.click("Put it off")
     expect tab.value("Day to put off") == "2027-03-01"
-    expect rows_of(farm) == first_two_on("Mar 3") and moves_in(farm).size == 2
+    expect farm.rows() == first_two_on("Mar 3") and farm.moves().size == 2
   })
 }
 
@@ -224,7 +224,7 @@ test "if her reply is lost, each row moves once, and she's still told" {
     tab.set_network(:lost_reply(1))
     tab.click("Put it off")
     expect test_tabs.becomes_true(1m, () => tab.is_visible("Moved 2 sowings to Mar 8."))
-    expect rows_of(farm) == first_two_on("Mar 8") and moves_in(farm).size == 2
+    expect farm.rows() == first_two_on("Mar 8") and farm.moves().size == 2
   })
 }
 
@@ -237,7 +237,7 @@ test "a refusal reaches her even if she tries to leave while her press is on its
     _ = farm.sow("N22", 6, "03-01")
     if each(true, false) { tab.click("Cancel") } else { tab.type("Day to put off", "Mar 15") }
     wait(3s)
-    expect tab.has_text(css("body"), changed)
+    expect tab.has_text(css("body"), list_has_changed)
   })
 }
 
@@ -249,7 +249,7 @@ test "on a phone, nothing in the dialog is cut off, even with the longest name" 
     farm.ben.send(Server.claims.add(farm.to_claim(farm.sow(name, 6, "03-01"))))
     tab = opened(farm)
     tab.resize(390, 800)
-    expect shown(tab, ".changes .cross").has("{name} × Azucena Ana")
+    expect in_dialog(tab, ".changes .cross").has("{name} × Azucena Ana")
     expect not tab.overflows_horizontally(css("dialog, dialog li, dialog p"))
   })
 }

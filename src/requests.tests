@@ -7,8 +7,8 @@ import ./account { signed_in }
 import ./claims
 import ./crosses
 import ./main { play }
-import ./nursery { at, nursery }
-import ./seasons { dry_season }
+import ./nursery { at, dry_season, nursery }
+import ./seasons
 
 with scenarios, test_tabs
 

@@ -2,16 +2,9 @@ import json
 import test_tabs { css }
 import server/scenarios { anonymous }
 import ../share/details { Weekdays }
-import ../share/samples { on }
 import ./account { joined, signed_in }
 import ./main { play }
-import ./nursery { nursery }
-
-// Scenes begin on March 1, 2027, which is nine days into this season.
-pub fn dry_season(rows: Int = 6) -> SeasonDetails {
-  (first_sowing, last_sowing) = (on("2027-02-20"), on("2027-04-15"))
-  SeasonDetails { name: "2027 dry season", rows, first_sowing, last_sowing }
-}
+import ./nursery { dry_season, nursery }
 
 test "a breeder sees the seasons but can't set one up, and a visitor sees none"
     with test_tabs, scenarios {

@@ -1,55 +1,17 @@
-import calls { ExportCall }
 import tasks
 import server/scenarios { anonymous, kill, move_clock, start, wait }
-import ../share/coverage
 import ../share/samples { on }
 import ./account { signed_in }
 import ./claims
-import ./history
 import ./main { play }
-import ./nursery { Delay, Nursery, at, figures, monday_nursery }
-import ./proposals { rows_of }
+import ./nursery {
+  Delay, Nursery, at, dry_season, figures, first_two_on, list_has_changed, two_mondays,
+}
 import ./requests
-import ./seasons { dry_season }
+import ./seasons
 import ./varieties
 
 with scenarios
-
-// Ana wants IR64 × N22, and Ben wants IR64 × Azucena. Both are safe. Returns the sowings' ids too,
-// in the order of their rows.
-pub fn two_mondays() -> (Nursery, List<Text>) {
-  farm = monday_nursery()
-  _ = (farm.cross(farm.ana, "IR64", "N22"), farm.cross(farm.ben, "IR64", "Azucena"))
-  ids: List<Text> = [
-    farm.sow("IR64", 1, "03-01"),
-    farm.sow("Azucena", 2, "03-01"),
-    farm.sow("N22", 3, "03-15"),
-    farm.sow("IR64", 4, "03-15"),
-  ]
-  (farm, ids)
-}
-
-// The rows of that nursery, with the first two on that date.
-pub fn first_two_on(date: Str) -> List<Text> {
-  ["1 IR64 {date}", "2 Azucena {date}", "3 N22 Mar 15", "4 IR64 Mar 15"]
-}
-
-// The history's lines about moves, with the oldest first.
-pub fn moves_in(farm: Nursery) -> List<Text> {
-  lines = farm.mila.send(Server.history.list(farm.id, none)).entries.reversed()
-  lines.filter(it => it.text.starts_with("moved ")).map(it => "{it.person} {it.text}")
-}
-
-pub fn standings(farm: Nursery) -> List<Text> {
-  plan = farm.plan()
-  plan.crosses.map(it => Text(coverage.standing(plan, it).label))
-}
-
-// The call from a dialog that's up to date. Each date is a month and a day.
-pub fn putting_off(farm: Nursery, from: Str, to: Str) -> ExportCall<Int> {
-  (day, date) = (on("2027-{from}"), on("2027-{to}"))
-  Server.sowing_days.put_off(farm.id, day, Seen.of(listed(farm.plan(), day)), date)
-}
 
 test "a day's sowings move together, with a line each, and no other does" {
   play(() => {
@@ -57,26 +19,26 @@ test "a day's sowings move together, with a line each, and no other does" {
     other = Nursery { ..farm, id: farm.mila.send(Server.seasons.add(dry_season())) }
     _ = farm.ana.send(Server.varieties.add(other.id, figures("IR64", 85)))
     _ = other.sow("IR64", 1, "03-01")
-    expect farm.mila.send(putting_off(farm, "03-01", "03-03")) == 2
+    expect farm.mila.send(farm.putting_off("03-01", "03-03")) == 2
     kill()
     start([])
-    expect rows_of(farm) == first_two_on("Mar 3") and standings(farm) == ["Safe", "Safe"]
+    expect farm.rows() == first_two_on("Mar 3") and farm.standings() == ["Safe", "Safe"]
     expect farm.plan().sowings.all(it => it.stage == :planned)
-    expect moves_in(farm) == [
+    expect farm.moves() == [
       "Mila moved IR64 in row 1 from Mar 1 to Mar 3",
       "Mila moved Azucena in row 2 from Mar 1 to Mar 3",
     ]
-    expect rows_of(other) == ["1 IR64 Mar 1"] and moves_in(other).is_empty()
+    expect other.rows() == ["1 IR64 Mar 1"] and other.moves().is_empty()
   })
 }
 
 test "only a manager or an admin puts off a day" {
   play(() => {
     (farm, _) = two_mondays()
-    call = putting_off(farm, "03-01", "03-08")
+    call = farm.putting_off("03-01", "03-08")
     expect farm.ana.send(call) fails e and e.kind is :forbidden
     expect anonymous().send(call) fails e and e.kind is :signed_out
-    expect rows_of(farm) == first_two_on("Mar 1")
+    expect farm.rows() == first_two_on("Mar 1")
     expect signed_in("admin").send(call) == 2
   })
 }
@@ -89,12 +51,12 @@ test "a date that isn't later, or is after the season, moves nothing" {
       ("03-15", "The new date has to be later than Mar 15."),
       ("04-16", "This season's sowing days are Feb 20 – Apr 15."),
     ] {
-      expect farm.mila.send(putting_off(farm, "03-15", date)) fails e and e.message == reason
+      expect farm.mila.send(farm.putting_off("03-15", date)) fails e and e.message == reason
     }
 
-    expect rows_of(farm) == first_two_on("Mar 1") and moves_in(farm).is_empty()
-    expect farm.mila.send(putting_off(farm, "03-15", "04-15")) == 2
-    expect rows_of(farm)[2..] == ["3 N22 Apr 15", "4 IR64 Apr 15"]
+    expect farm.rows() == first_two_on("Mar 1") and farm.moves().is_empty()
+    expect farm.mila.send(farm.putting_off("03-15", "04-15")) == 2
+    expect farm.rows()[2..] == ["3 N22 Apr 15", "4 IR64 Apr 15"]
   })
 }
 
@@ -102,7 +64,7 @@ test "a date that passes while the press is on its way is refused" {
   play(() => {
     (farm, _) = two_mondays()
     move_clock(24h)
-    call = putting_off(farm, "03-01", "03-02")
+    call = farm.putting_off("03-01", "03-02")
     move_clock(7h)  // It's then 16:00 UTC.
     expect farm.mila.send(call) fails e and e.message == "Mar 2 has passed."
   })
@@ -123,23 +85,20 @@ test "what's claimed, sown or lost stays, and only a moved sowing's request ends
     left: List<Text> = [copy ids[1], sown, lost]
     before = left.map(id => farm.sowing(id))
 
-    expect farm.mila.send(putting_off(farm, "03-01", "03-08")) == 1
+    expect farm.mila.send(farm.putting_off("03-01", "03-08")) == 1
     expect farm.sowing(ids[0]).placement == at(1, "03-08") and farm.sowing(ids[0]).request is none
-    expect farm.mila.send(putting_off(farm, "03-01", "03-08")) fails e
+    expect farm.mila.send(farm.putting_off("03-01", "03-08")) fails e
       and e.message == "There's no sowing on Mar 1 that can be moved."
-    expect left.map(id => farm.sowing(id)) == before and moves_in(farm).size == 1
+    expect left.map(id => farm.sowing(id)) == before and farm.moves().size == 1
   })
 }
-
-pub const changed = "The sowings to move from Mar 1 have changed since they were listed, "
-  + "so nothing was moved. Check the list before you try again."
 
 test "nothing moves once the sowings that would aren't as they were listed" {
   play(() => {
     (farm, ids) = two_mondays()
     held = farm.sow("N22", 6, "03-01")
     farm.ana.send(Server.claims.add(farm.to_claim(held)))
-    (admin, call) = (signed_in("admin"), putting_off(farm, "03-01", "03-08"))
+    (admin, call) = (signed_in("admin"), farm.putting_off("03-01", "03-08"))
     match each(0..8) {
       0 => _ = admin.send(Server.sowings.add(farm.variety("N22"), at(5, "03-01"), false))
       1 => admin.send(Server.sowings.remove(farm.seen(ids[1])))
@@ -151,22 +110,22 @@ test "nothing moves once the sowings that would aren't as they were listed" {
       else => farm.ana.send(Server.claims.release(held))
     }
 
-    before = (farm.plan(), moves_in(farm))
-    expect farm.mila.send(call) fails e and e.message == changed
-    expect (farm.plan(), moves_in(farm)) == before
+    before = (farm.plan(), farm.moves())
+    expect farm.mila.send(call) fails e and e.message == list_has_changed
+    expect (farm.plan(), farm.moves()) == before
   })
 }
 
 test "a change that leaves the listed rows and dates alone doesn't stop it" {
   play(() => {
     (farm, ids) = two_mondays()
-    (admin, call) = (signed_in("admin"), putting_off(farm, "03-01", "03-08"))
+    (admin, call) = (signed_in("admin"), farm.putting_off("03-01", "03-08"))
     _ = admin.send(Server.sowings.move(ids[2], Edit.of(at(3, "03-15"), at(3, "03-22"))))
     farm.ben.send(Server.claims.add(farm.to_claim(ids[3])))
     farm.change(farm.ben, "N22", figures("N22", 75))
     farm.change(farm.mila, "Azucena", figures("Dinorado", 100, flowering_days: 5))
     expect farm.mila.send(call) == 2
-    expect rows_of(farm) == ["1 IR64 Mar 8", "2 Dinorado Mar 8", "3 N22 Mar 22", "4 IR64 Mar 15"]
+    expect farm.rows() == ["1 IR64 Mar 8", "2 Dinorado Mar 8", "3 N22 Mar 22", "4 IR64 Mar 15"]
   })
 }
 
@@ -177,7 +136,7 @@ test "when two put off a day at once, as a breeder claims a row, it moves once o
   set_time_limit(5m)
   play(() => {
     (farm, ids) = two_mondays()
-    (admin, call) = (signed_in("admin"), putting_off(farm, "03-01", "03-08"))
+    (admin, call) = (signed_in("admin"), farm.putting_off("03-01", "03-08"))
     claiming = Server.claims.add(farm.to_claim(ids[1]))
     went_through = simulate(only: [], () => tasks.map_index(if is_claiming { 3 } else { 2 }, i => {
       wait(1ms * delays[i])
@@ -195,9 +154,9 @@ test "when two put off a day at once, as a breeder claims a row, it moves once o
     start([])
     expect went_through.count(it => it) == 1
     if went_through[..2].has(true) {
-      expect rows_of(farm) == first_two_on("Mar 8") and moves_in(farm).size == 2
+      expect farm.rows() == first_two_on("Mar 8") and farm.moves().size == 2
     } else {
-      expect rows_of(farm) == first_two_on("Mar 1") and moves_in(farm).is_empty()
+      expect farm.rows() == first_two_on("Mar 1") and farm.moves().is_empty()
     }
   })
 }

@@ -4,8 +4,8 @@ import server/scenarios { day, kill, start, wait }
 import ../share/samples { on }
 import ./claims
 import ./main { play }
-import ./nursery { Delay, at, figures, nursery }
-import ./seasons { dry_season }
+import ./nursery { Delay, at, dry_season, figures, nursery }
+import ./seasons
 import ./varieties
 
 with scenarios

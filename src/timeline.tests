@@ -6,8 +6,8 @@ import ../share/details { Margin, SeasonDetails }
 import ../share/flowering { Period }
 import ./claims
 import ./main { play }
-import ./nursery { Nursery, figures, nursery }
-import ./seasons { dry_season }
+import ./nursery { Nursery, dry_season, figures, nursery }
+import ./seasons
 
 with scenarios, test_tabs
 

@@ -4,10 +4,9 @@ import server/scenarios { anonymous, wait }
 import ./account { signed_in }
 import ./claims
 import ./crosses
-import ./history
 import ./main { play }
-import ./nursery { Delay, figures, nursery }
-import ./seasons { dry_season }
+import ./nursery { Delay, dry_season, figures, nursery }
+import ./seasons
 import ./sowings
 
 with scenarios, test_tabs
@@ -107,7 +106,7 @@ test "nobody renames a variety under another's claim, and only a manager changes
     farm = nursery()
     (id, _) = farm.pair_up()
     farm.ben.send(Server.claims.add(farm.to_claim(id)))
-    lines = farm.ben.send(Server.history.list(farm.id, none))
+    lines = farm.history()
     for person in [copy farm.ana, copy farm.mila, signed_in("admin")] {
       for renamed in [figures("Swarna", 85), figures("Swarna", 90), figures("IR6-4", 85)] {
         expect farm.change(person, "IR64", renamed) fails e
@@ -123,7 +122,7 @@ test "nobody renames a variety under another's claim, and only a manager changes
     }
 
     expect farm.plan().varieties[1].details == figures("IR64", 85)
-    expect farm.ben.send(Server.history.list(farm.id, none)) == lines
+    expect farm.history() == lines
     farm.change(farm.ana, "IR64", figures("IR 64", 85))
     farm.change(each(copy farm.mila, signed_in("admin")), "IR 64", figures("ir64", 90))
     expect farm.plan().varieties[1].details == figures("ir64", 90)
@@ -175,7 +174,7 @@ test "a breeder can't rename a variety that's in another's cross, made or not" {
     farm = nursery()
     id = farm.cross(farm.ben, "IR64", "N22")
     farm.ben.send(Server.crosses.set_made(id, each(false, true)))
-    (plan, lines) = (farm.plan(), farm.ben.send(Server.history.list(farm.id, none)))
+    (plan, lines) = (farm.plan(), farm.history())
     tab = farm.open(farm.ana, "/varieties")
     tab.click("Edit IR64")
     tab.type("Name", "Swarna")
@@ -183,7 +182,7 @@ test "a breeder can't rename a variety that's in another's cross, made or not" {
     tab.click("Save")
     expect tab.is_visible("IR64 can't be renamed while it's in a cross of Ben's. {ask_or_add}")
     expect tab.value("Name") == "Swarna"
-    expect farm.plan() == plan and farm.ben.send(Server.history.list(farm.id, none)) == lines
+    expect farm.plan() == plan and farm.history() == lines
 
     farm.change(farm.ana, "IR64", figures("IR 64", 85))
     farm.change(farm.ana, "IR 64", figures("IR 64", 90))
@@ -241,7 +240,7 @@ test "a rename that races a new cross and a sowing's mark only goes through if i
     expect farm.plan().crosses[0].male == name
 
     // Each line of history has the name as it was then.
-    latest = farm.ben.send(Server.history.list(farm.id, none)).entries[..2]
+    latest = farm.history()[..2]
     expect latest.all(it => it.text.contains(name) and not it.text.starts_with("changed"))
   })
 }

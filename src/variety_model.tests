@@ -2,14 +2,14 @@
 // each claimant last knew, where the server keeps notices.
 import calls { Edit, Seen }
 import tasks
-import server/scenarios { TestClient, kill, start }
+import server/scenarios { kill, start }
 import ../share/details { VarietyDetails }
 import ../share/flowering { Period }
 import ../share/plan { ClaimFacts, NewDates, SowingFacts }
 import ./claims
 import ./main { play }
 import ./notices
-import ./nursery { Nursery, at, figures, nursery }
+import ./nursery { Nursery, Person, at, figures, nursery, orders }
 import ./sowings
 import ./varieties
 import ./plans
@@ -18,7 +18,6 @@ with scenarios
 
 // Ana entered the variety, which is sown in two rows, on February 26 and 27. So she can only rename
 // it once both are lost.
-type Person = ana | ben | mila
 type Row = Int where 1 <= it <= 2
 type Change = respell | rename | delay | shorten  // Making one twice undoes it.
 
@@ -121,14 +120,6 @@ fn field() -> Field {
   Field { farm, variety_id, sowing_ids }
 }
 
-fn Field.client(self, person: Person) -> TestClient {
-  match person {
-    :ana => @farm.ana
-    :ben => @farm.ben
-    :mila => @farm.mila
-  }
-}
-
 fn Field.seen(self, row: Row) -> Seen<SowingFacts> {
   placement = at(row, "02-{25 + row}")
   Seen.of(SowingFacts { id: @sowing_ids[row - 1], placement, stage: :sown })
@@ -143,9 +134,10 @@ fn Field.accepts(self, request: Request, shown: Model) -> Bool {
         flowering: shown.figures.period(row),
       }
 
-      @client(person).post_call(Server.claims.add(Seen.of(facts)))
+      @farm.client(person).post_call(Server.claims.add(Seen.of(facts)))
     }
-    :release(person, row) => @client(person).post_call(Server.claims.release(@sowing_ids[row - 1]))
+    :release(person, row) =>
+      @farm.client(person).post_call(Server.claims.release(@sowing_ids[row - 1]))
     :dismiss(person, row) => {
       now = shown.figures.period(row)
       dates = NewDates {
@@ -154,11 +146,11 @@ fn Field.accepts(self, request: Request, shown: Model) -> Bool {
         now,
       }
 
-      @client(person).post_call(Server.notices.dismiss(Seen.of(dates)))
+      @farm.client(person).post_call(Server.notices.dismiss(Seen.of(dates)))
     }
     :change(person, change) => {
       editing = Edit.of(shown.figures.details(), shown.figures.after(change).details())
-      @client(person).post_call(Server.varieties.update(@variety_id, editing))
+      @farm.client(person).post_call(Server.varieties.update(@variety_id, editing))
     }
     :correct(change) => return @accepts(:change(:mila, change), shown)
     :mark_lost(row) => @farm.mila.post_call(Server.sowings.mark_lost(@seen(row)))
@@ -170,7 +162,7 @@ fn Field.accepts(self, request: Request, shown: Model) -> Bool {
 
 fn Field.matches(self, model: Model) -> Bool {
   Person.all.all(person => {
-    plan = @client(person).send(Server.plans.get(@farm.id))
+    plan = @farm.client(person).send(Server.plans.get(@farm.id))
     plan.variety(@variety_id)?.details == model.figures.details()
       and (plan.sowings + plan.lost).all(it => {
         it.was_to_flower == model.notice(person, it.placement.row)
@@ -198,8 +190,6 @@ test "the server changes a variety, and tells its claimants, as the model does" 
     expect site.matches(model)
   })
 }
-
-const orders = [[0, 1, 2], [0, 2, 1], [1, 0, 2], [1, 2, 0], [2, 0, 1], [2, 1, 0]]
 
 test "a change that races two other requests ends as they would one at a time" (
   has_notice: Bool,
