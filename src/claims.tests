@@ -16,8 +16,8 @@ test "a claimed sowing can't be moved until every claimant has released it" {
     farm = nursery()
     id = farm.sow("IR64", 1, "03-05")
     moving = Server.sowings.move(id, Edit.of(at(1, "03-05"), at(1, "03-09")))
-    farm.ana.send(Server.claims.add(farm.to_claim(id)))
-    farm.ben.send(Server.claims.add(farm.to_claim(id)))
+    farm.hold(farm.ana, id)
+    farm.hold(farm.ben, id)
     kill()
     start([])
     expect farm.mila.send(moving) fails e and e.message == "Ana and Ben must release this first."
@@ -38,7 +38,7 @@ test "a claim can't be got round by another row, a removal or another day of sow
   play(() => {
     farm = nursery()
     id = farm.sow("IR64", 1, "03-01")
-    farm.ana.send(Server.claims.add(farm.to_claim(id)))
+    farm.hold(farm.ana, id)
     wait(day)
     for reply in [
       farm.mila.post_call(Server.sowings.move(id, Edit.of(at(1, "03-01"), at(2, "03-01")))),
@@ -58,7 +58,7 @@ test "a claim outlasts its breeder's cross, and their leaving" {
     farm = nursery()
     (id, (cy, cy_id)) = (farm.sow("IR64", 1, "03-05"), invited("Cy"))
     cross_id = farm.cross(cy, "IR64", "N22")
-    cy.send(Server.claims.add(farm.to_claim(id)))
+    farm.hold(cy, id)
     cy.send(Server.crosses.withdraw(cross_id))
     farm.mila.send(Server.people.set_disabled(cy_id, true))
     expect cy.send(Server.claims.release(id)) fails e and e.kind is :signed_out
@@ -78,7 +78,7 @@ test "when a claim races a move, the breeder never ends up holding a date they d
   play(() => {
     farm = nursery()
     id = farm.sow("IR64", 1, "03-05")
-    claiming = Server.claims.add(farm.to_claim(id))
+    claiming = farm.claiming(id)
     moving = Server.sowings.move(id, Edit.of(at(1, "03-05"), at(1, "03-09")))
     (claimed, moved) = simulate(
       only: [],
@@ -108,7 +108,7 @@ test "two breeders share a row, and the manager sees who she's waiting for" {
   play(() => {
     farm = nursery()
     id = farm.sow("IR64", 1, "03-05")
-    farm.ben.send(Server.claims.add(farm.to_claim(id)))
+    farm.hold(farm.ben, id)
     (anas, milas) = (farm.open(farm.ana, "/rows"), farm.open(farm.mila, "/rows"))
     anas.click("Row 1, IR64")
     anas.click("Claim row 1")

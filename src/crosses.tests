@@ -1,4 +1,4 @@
-import calls { Edit, Seen }
+import calls { Seen }
 import test_tabs { css }
 import server/scenarios { day, move_clock }
 import ../share/details { SeasonDetails }
@@ -165,8 +165,7 @@ test "a cross whose days were missed is given another chance, while there's time
     with test_tabs {
   play(() => {
     farm = nursery()
-    longer = SeasonDetails { ..dry_season(), last_sowing: on("2027-07-31") }
-    _ = farm.mila.send(Server.seasons.update(farm.id, Edit.of(dry_season(), longer)))
+    farm.change_season(SeasonDetails { ..dry_season(), last_sowing: on("2027-07-31") })
     id = farm.cross(farm.ana, "IR64", "N22")
     _ = (farm.sow("IR64", 1, "03-01"), farm.sow("N22", 2, "03-18"))  // They share May 27 to 31.
     move_clock(day * 92)  // On June 1, N22 has two days left.

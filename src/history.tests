@@ -18,17 +18,17 @@ test "the history says who did what in this season, and leaves out what changed 
     farm = nursery()
     (mila, ana) = (farm.mila, farm.ana)
     _ = mila.send(Server.seasons.add(dry_season()))
-    _ = mila.send(Server.seasons.update(farm.id, Edit.of(dry_season(), dry_season(rows: 8))))
+    farm.change_season(dry_season(rows: 8))
     correction = Edit.of(figures("IR64", 85), figures("IR64", 88))
     _ = ana.send(Server.varieties.update(farm.variety("IR64"), correction))
     cross = farm.cross(ana, "IR64", "N22")
     (id, spare) = (farm.sow("IR64", 1, "03-05"), farm.sow("N22", 3, "03-09"))
-    for _ in 0..2 { ana.send(Server.claims.add(farm.to_claim(id))) }
+    for _ in 0..2 { farm.hold(ana, id) }
     mila.send(Server.requests.ask(farm.seen(id), on("2027-03-01")))
     for _ in 0..2 { ana.send(Server.claims.release(id)) }
     _ = mila.send(Server.sowings.move(id, Edit.of(at(1, "03-05"), at(2, "03-01"))))
     mila.send(Server.sowings.mark_sown(farm.seen(id), on("2027-03-01")))
-    mila.send(Server.sowings.mark_lost(farm.seen(id)))
+    farm.mark_lost(id)
     mila.send(Server.sowings.remove(farm.seen(spare)))
     ana.send(Server.crosses.set_made(cross, true))
     ana.send(Server.crosses.withdraw(cross))

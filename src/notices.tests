@@ -4,15 +4,12 @@ import server/scenarios { TestClient, kill, start }
 import ./claims
 import ./main { play }
 import ./nursery { Nursery, figures, nursery }
-import ./sowings
 
 with scenarios, test_tabs
 
 fn told(farm: Nursery, person: TestClient) -> List<Text> {
   farm.open(person).texts(css(".agenda .notice span"))
 }
-
-fn Nursery.hold(self, person: TestClient, id: Str) { person.send(Server.claims.add(@to_claim(id))) }
 
 // Ben and Mila claim row 1, and Mila changes its IR64 from 85 days to 90. Returns that sowing too.
 fn corrected() -> (Nursery, Text) {
@@ -53,7 +50,7 @@ test "a notice goes when the dates are back, or the row is released or lost" {
       else => {
         farm.mark_sown(id)
         expect told(farm, farm.ben).size == 1
-        farm.mila.send(Server.sowings.mark_lost(farm.seen(id)))
+        farm.mark_lost(id)
       }
     }
 

@@ -6,9 +6,10 @@ import server/scenarios { TestClient }
 import ../share/calendar
 import ../share/coverage
 import ../share/details { Margin, Placement, SeasonDetails, VarietyDetails }
-import ../share/plan { ClaimFacts, Plan, Sowing, SowingFacts }
+import ../share/plan { Plan, Sowing, SowingFacts }
 import ../share/put_off
 import ../share/samples { on, only_on }
+import ./claims
 import ./crosses
 import ./history { Entry }
 import ./people { invited }
@@ -43,8 +44,7 @@ pub fn nursery(rows: Int = 6) -> Nursery {
 // The same, in a season that's only sown on Mondays.
 pub fn monday_nursery(margin: Margin = 3) -> Nursery {
   made = nursery()
-  mondays = SeasonDetails { ..dry_season(), margin, weekdays: only_on([1]) }
-  _ = made.mila.send(Server.seasons.update(made.id, Edit.of(dry_season(), mondays)))
+  made.change_season(SeasonDetails { ..dry_season(), margin, weekdays: only_on([1]) })
   made
 }
 
@@ -103,6 +103,11 @@ pub fn figures(name: Str, days_to_flowering: Int, flowering_days: Int = 7) -> Va
 // `date` is a month and a day in 2027, such as "03-05".
 pub fn at(row: Int, date: Str) -> Placement { Placement { row, date: on("2027-{date}") } }
 
+// Has Mila change the season, from a screen that's up to date.
+pub fn Nursery.change_season(self, to: SeasonDetails) {
+  _ = @mila.send(Server.seasons.update(@id, Edit.of(@plan().season, to)))
+}
+
 // Changes a variety, from a screen that's up to date.
 pub fn Nursery.change(self, person: TestClient, name: Str, to: VarietyDetails) {
   variety = @plan().variety(@variety(name)) else panic("not listed")
@@ -121,6 +126,16 @@ pub fn Nursery.sow(self, variety: Str, row: Int, date: Str) -> Text {
 // Has Mila mark a sowing as sown on the day that was planned.
 pub fn Nursery.mark_sown(self, id: Str) {
   @mila.send(Server.sowings.mark_sown(@seen(id), @sowing(id).placement.date))
+}
+
+pub fn Nursery.mark_lost(self, id: Str) { @mila.send(Server.sowings.mark_lost(@seen(id))) }
+
+// Has that person claim a sowing, from a screen that's up to date.
+pub fn Nursery.hold(self, person: TestClient, id: Str) { person.send(@claiming(id)) }
+
+// The call that would do that, for a scene that sends it later.
+pub fn Nursery.claiming(self, id: Str) -> ExportCall<()> {
+  Server.claims.add(Seen.of(@sowing(id).claim_facts()))
 }
 
 // The call from a dialog that's up to date. Each date is a month and a day.
@@ -154,7 +169,6 @@ pub fn Nursery.sowing(self, id: Str) -> Sowing { @plan().sowing(id) else panic("
 
 // A sowing as a screen would show it now.
 pub fn Nursery.seen(self, id: Str) -> Seen<SowingFacts> { Seen.of(@sowing(id).facts()) }
-pub fn Nursery.to_claim(self, id: Str) -> Seen<ClaimFacts> { Seen.of(@sowing(id).claim_facts()) }
 
 // The living sowings, by row.
 pub fn Nursery.rows(self) -> List<Text> {

@@ -6,7 +6,6 @@ import ../share/overdue
 import ../share/plan { Plan }
 import ../share/what_if
 import ./account { signed_in }
-import ./claims
 import ./crosses
 import ./main { play }
 import ./nursery { Nursery, nursery }
@@ -35,7 +34,7 @@ test "everyone is warned of a cross that counts on an overdue row, until it's ma
   play(() => {
     farm = nursery()
     (id, _) = farm.pair_up()
-    farm.ben.send(Server.claims.add(farm.to_claim(id)))
+    farm.hold(farm.ben, id)
     person = each(copy farm.ana, copy farm.ben, copy farm.mila)
     expect shown_to(farm, person) == ["Safe"]
     move_clock(day * 11)
@@ -49,9 +48,7 @@ test "an overdue row's claimants get the manager's reminder" {
   play(() => {
     farm = nursery()
     (id, _) = farm.pair_up()
-    for person in [copy farm.ben, copy farm.mila] {
-      person.send(Server.claims.add(farm.to_claim(id)))
-    }
+    for person in [copy farm.ben, copy farm.mila] { farm.hold(person, id) }
 
     expect reminders(farm, farm.ben).is_empty()
     move_clock(day * 11)

@@ -1,4 +1,3 @@
-import calls { Edit }
 import test_tabs { BrowserTab, css }
 import server/scenarios { day }
 import ../share/details { SeasonDetails }
@@ -76,8 +75,7 @@ test "a wider margin changes the verdicts, the whiskers and the strips" {
   play(() => {
     farm = nursery()
     _ = farm.fill()
-    wider = SeasonDetails { ..dry_season(), margin: 5 }
-    _ = farm.mila.send(Server.seasons.update(farm.id, Edit.of(dry_season(), wider)))
+    farm.change_season(SeasonDetails { ..dry_season(), margin: 5 })
     tab = farm.open(farm.ben)
     expect tab.texts(css(".stats dd")) == ["1", "2", "0", "2 of 6"]
 

@@ -2,12 +2,10 @@
 import test_tabs { BrowserTab, css }
 import server/scenarios { day, kill, move_clock, start, wait }
 import ./account { signed_in }
-import ./claims
 import ./crosses
 import ./main { play }
 import ./nursery { Nursery, figures, half_planned, in_dialog, monday_nursery, nursery }
 import ./proposals
-import ./sowings
 import ./varieties
 
 with scenarios, test_tabs
@@ -64,8 +62,8 @@ test "the figures and the rows follow the ticks, and just what's ticked is added
     _ = farm.ben.send(Server.varieties.add(farm.id, figures("Dular", 80)))
     (lost, dular) = (farm.sow("IR64", 1, "03-01"), farm.sow("Dular", 2, "03-08"))
     farm.mark_sown(lost)
-    farm.mila.send(Server.sowings.mark_lost(farm.seen(lost)))
-    farm.ben.send(Server.claims.add(farm.to_claim(dular)))
+    farm.mark_lost(lost)
+    farm.hold(farm.ben, dular)
     before = (farm.sowing(lost), farm.sowing(dular))
 
     tab = proposing(farm)
@@ -209,7 +207,7 @@ test "a proposal whose reply is lost is added once" {
   play(() => {
     (farm, _, id) = half_planned()
     tab = proposing(farm)
-    farm.ben.send(Server.claims.add(farm.to_claim(id)))
+    farm.hold(farm.ben, id)
     tab.set_network(:lost_reply(1))
     tab.click("Accept 1 sowing")
     wait(1m)

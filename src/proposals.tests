@@ -4,7 +4,6 @@ import server/scenarios { anonymous, kill, move_clock, start, wait }
 import ../share/details { SeasonDetails }
 import ../share/samples { on }
 import ./account { signed_in }
-import ./claims
 import ./crosses
 import ./main { play }
 import ./notes
@@ -81,14 +80,12 @@ test "accepting is refused, with the reason, once anything that it depends on ha
         "The sowings have changed"
       }
       7 => {
-        season = farm.plan().season
-        wider = Edit.of(season, SeasonDetails { ..season, margin: 4 })
-        _ = farm.mila.send(Server.seasons.update(farm.id, wider))
+        farm.change_season(SeasonDetails { ..farm.plan().season, margin: 4 })
         "The season's settings have changed"
       }
       8 => {
         lost = farm.mila.send(Server.sowings.add(farm.variety("N22"), at(6, "02-22"), true))
-        farm.mila.send(Server.sowings.mark_lost(farm.seen(lost)))
+        farm.mark_lost(lost)
         "The sowings have changed"
       }
       else => {
@@ -108,7 +105,7 @@ test "claims, requests, notices, notes and other seasons don't put a proposal ou
   play(() => {
     (farm, cross_id, id) = half_planned()
     call = accepting(farm)
-    farm.ben.send(Server.claims.add(farm.to_claim(id)))
+    farm.hold(farm.ben, id)
     farm.mila.send(Server.requests.ask(farm.seen(id), on("2027-03-08")))
     _ = farm.ana.send(Server.notes.save(cross_id, Edit.of("", "Heat tolerance")))
     _ = farm.mila.send(Server.seasons.add(dry_season()))
@@ -161,7 +158,7 @@ test "when two accept at once, as a breeder makes a change, it's added once or n
     (admin, call) = (signed_in("admin"), accepting(farm))
     slower = Edit.of(figures("N22", 70), figures("N22", 75))
     (correcting, claiming) =
-      (Server.varieties.update(farm.variety("N22"), slower), Server.claims.add(farm.to_claim(id)))
+      (Server.varieties.update(farm.variety("N22"), slower), farm.claiming(id))
     statuses = simulate(only: [], () => tasks.map_index(3, i => {
       wait(1ms * delays[i])
       match i {

@@ -3,7 +3,6 @@ import calls { Edit }
 import test_tabs { BrowserTab, css }
 import server/scenarios { day, move_clock, wait }
 import ./account { signed_in }
-import ./claims
 import ./main { play }
 import ./nursery {
   Nursery, at, dry_season, figures, first_two_on, in_dialog, list_has_changed, nursery, two_mondays,
@@ -129,7 +128,7 @@ test "a breeder isn't offered it, and with no planned sowing a manager is told s
 test "a claimed sowing is shown as staying, and the preview has it stay" {
   play(() => {
     (farm, ids) = two_mondays()
-    farm.ben.send(Server.claims.add(farm.to_claim(ids[1])))
+    farm.hold(farm.ben, ids[1])
     tab = opened(farm)
     staying = "Azucena in row 2 stays on Mar 1. It can't be moved until it's released by Ben."
     expect in_dialog(tab, ".moving strong") == ["IR64 in row 1"]
@@ -246,7 +245,7 @@ test "on a phone, nothing in the dialog is cut off, even with the longest name" 
     (farm, name) = (two_mondays().0, "W".repeat(40))
     _ = farm.ana.send(Server.varieties.add(farm.id, figures(name, 107)))
     _ = (farm.sow(name, 5, "03-01"), farm.cross(farm.ana, name, "Azucena"))
-    farm.ben.send(Server.claims.add(farm.to_claim(farm.sow(name, 6, "03-01"))))
+    farm.hold(farm.ben, farm.sow(name, 6, "03-01"))
     tab = opened(farm)
     tab.resize(390, 800)
     expect in_dialog(tab, ".changes .cross").has("{name} × Azucena Ana")

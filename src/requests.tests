@@ -8,7 +8,6 @@ import ./claims
 import ./crosses
 import ./main { play }
 import ./nursery { at, dry_season, nursery }
-import ./seasons
 
 with scenarios, test_tabs
 
@@ -17,7 +16,7 @@ test "the manager asks, the claimant sees what it would do and releases, and the
     farm = nursery()
     _ = farm.cross(farm.ana, "IR64", "N22")
     (id, _) = (farm.sow("IR64", 1, "03-05"), farm.sow("N22", 2, "03-26"))
-    farm.ana.send(Server.claims.add(farm.to_claim(id)))
+    farm.hold(farm.ana, id)
     milas = farm.open(farm.mila, "/rows")
     milas.click("Row 1, IR64")
     milas.click("Ask to move…")
@@ -49,7 +48,7 @@ test "both sides are warned when the date that's asked for would uncover a cross
     farm = nursery()
     _ = farm.cross(farm.ana, "IR64", "N22")
     (id, _) = (farm.sow("IR64", 1, "03-05"), farm.sow("N22", 2, "03-20"))
-    farm.ana.send(Server.claims.add(farm.to_claim(id)))
+    farm.hold(farm.ana, id)
     milas = farm.open(farm.mila, "/rows")
     milas.click("Row 1, IR64")
     milas.click("Ask to move…")
@@ -71,7 +70,7 @@ test "a claimant isn't told that a move is harmless just because no badge would 
     // They share June 2 to 4. After the move, or with only row 3's IR64, they'd share just one day.
     (id, _) = (farm.sow("IR64", 1, "03-05"), farm.sow("N22", 2, "03-24"))
     _ = farm.sow("IR64", 3, "03-03")
-    farm.ana.send(Server.claims.add(farm.to_claim(id)))
+    farm.hold(farm.ana, id)
     farm.mila.send(Server.requests.ask(farm.seen(id), on("2027-03-03")))
     anas = farm.open(farm.ana)
     anas.click("Open row 1")
@@ -84,7 +83,7 @@ test "only a manager asks or takes that back, and asking doesn't get round a cla
   play(() => {
     farm = nursery()
     id = farm.sow("IR64", 1, "03-01")
-    farm.ana.send(Server.claims.add(farm.to_claim(id)))
+    farm.hold(farm.ana, id)
     asking = Server.requests.ask(farm.seen(id), on("2027-03-09"))
     expect farm.ben.send(asking) fails e and e.kind is :forbidden
     farm.mila.send(asking)
@@ -107,7 +106,7 @@ test "only a manager asks or takes that back, and asking doesn't get round a cla
 fn released_too_late() -> BrowserTab {
   farm = nursery()
   id = farm.sow("IR64", 1, "03-08")
-  farm.ana.send(Server.claims.add(farm.to_claim(id)))
+  farm.hold(farm.ana, id)
   farm.mila.send(Server.requests.ask(farm.seen(id), on("2027-03-03")))
   move_clock(day * 7)
   signed_in("ana").send(Server.claims.release(id))
@@ -151,12 +150,11 @@ test "whatever was asked for, the manager is told what's due and what she can re
   play(() => {
     (farm, was, wanted) = (nursery(), at(1, "03-0{planned}"), at(1, "03-0{asked}"))
     id = farm.sow("IR64", 1, "03-0{planned}")
-    if holder is :ana { farm.ana.send(Server.claims.add(farm.to_claim(id))) }
-    if holder is :mila { farm.mila.send(Server.claims.add(farm.to_claim(id))) }
+    if holder is :ana { farm.hold(farm.ana, id) }
+    if holder is :mila { farm.hold(farm.mila, id) }
     farm.mila.send(Server.requests.ask(farm.seen(id), wanted.date))
     if is_season_cut_short {
-      shorter = SeasonDetails { ..dry_season(), last_sowing: was.date }
-      _ = farm.mila.send(Server.seasons.update(farm.id, Edit.of(dry_season(), shorter)))
+      farm.change_season(SeasonDetails { ..dry_season(), last_sowing: was.date })
     }
 
     move_clock(day * (today - 1))

@@ -76,8 +76,8 @@ test "what's claimed, sown or lost stays, and only a moved sowing's request ends
     (sown, lost) = (farm.sow("N22", 5, "03-01"), farm.sow("N22", 6, "03-01"))
     farm.mark_sown(sown)
     farm.mark_sown(lost)
-    farm.mila.send(Server.sowings.mark_lost(farm.seen(lost)))
-    farm.ben.send(Server.claims.add(farm.to_claim(ids[1])))
+    farm.mark_lost(lost)
+    farm.hold(farm.ben, ids[1])
     for id in ids[..2] {
       farm.mila.send(Server.requests.ask(farm.seen(id), on("2027-03-22")))
     }
@@ -97,7 +97,7 @@ test "nothing moves once the sowings that would aren't as they were listed" {
   play(() => {
     (farm, ids) = two_mondays()
     held = farm.sow("N22", 6, "03-01")
-    farm.ana.send(Server.claims.add(farm.to_claim(held)))
+    farm.hold(farm.ana, held)
     (admin, call) = (signed_in("admin"), farm.putting_off("03-01", "03-08"))
     match each(0..8) {
       0 => _ = admin.send(Server.sowings.add(farm.variety("N22"), at(5, "03-01"), false))
@@ -106,7 +106,7 @@ test "nothing moves once the sowings that would aren't as they were listed" {
       3 => _ = admin.send(Server.sowings.move(ids[1], Edit.of(at(2, "03-01"), at(2, "03-02"))))
       4 => farm.mark_sown(ids[1])
       5 => farm.change(farm.ana, "Azucena", figures("Azucena", 100, flowering_days: 6))
-      6 => farm.ben.send(Server.claims.add(farm.to_claim(ids[1])))
+      6 => farm.hold(farm.ben, ids[1])
       else => farm.ana.send(Server.claims.release(held))
     }
 
@@ -121,7 +121,7 @@ test "a change that leaves the listed rows and dates alone doesn't stop it" {
     (farm, ids) = two_mondays()
     (admin, call) = (signed_in("admin"), farm.putting_off("03-01", "03-08"))
     _ = admin.send(Server.sowings.move(ids[2], Edit.of(at(3, "03-15"), at(3, "03-22"))))
-    farm.ben.send(Server.claims.add(farm.to_claim(ids[3])))
+    farm.hold(farm.ben, ids[3])
     farm.change(farm.ben, "N22", figures("N22", 75))
     farm.change(farm.mila, "Azucena", figures("Dinorado", 100, flowering_days: 5))
     expect farm.mila.send(call) == 2
@@ -137,7 +137,7 @@ test "when two put off a day at once, as a breeder claims a row, it moves once o
   play(() => {
     (farm, ids) = two_mondays()
     (admin, call) = (signed_in("admin"), farm.putting_off("03-01", "03-08"))
-    claiming = Server.claims.add(farm.to_claim(ids[1]))
+    claiming = farm.claiming(ids[1])
     went_through = simulate(only: [], () => tasks.map_index(if is_claiming { 3 } else { 2 }, i => {
       wait(1ms * delays[i])
       status = match i {

@@ -2,10 +2,8 @@ import tasks
 import test_tabs { css }
 import server/scenarios { day, kill, start, wait }
 import ../share/samples { on }
-import ./claims
 import ./main { play }
 import ./nursery { Delay, at, dry_season, figures, nursery }
-import ./seasons
 import ./varieties
 
 with scenarios
@@ -117,11 +115,11 @@ test "a season can't lose a row, a day or a variety that a sowing uses" {
     _ = farm.sow("N22", 4, "03-20")
     shorter = details.SeasonDetails { ..dry_season(), last_sowing: on("2027-03-19") }
     for season in [dry_season(rows: 3), shorter] {
-      expect farm.mila.send(Server.seasons.update(farm.id, Edit.of(dry_season(), season))) fails e
+      expect farm.change_season(season) fails e
         and e.message == "That leaves out the sowing in row 4 on Mar 20."
     }
 
-    _ = farm.mila.send(Server.seasons.update(farm.id, Edit.of(dry_season(), dry_season(rows: 4))))
+    farm.change_season(dry_season(rows: 4))
     removing = Server.varieties.remove(farm.variety("N22"), Seen.of(figures("N22", 70)))
     expect farm.ben.send(removing) fails e and e.message == "N22 has a sowing, so it has to stay."
   })
@@ -198,7 +196,7 @@ test "a claimed sowing can be marked as sown from the day that it's due" with te
   play(() => {
     farm = nursery()
     for id in [farm.sow("IR64", 1, "03-01"), farm.sow("IR64", 2, "03-02")] {
-      farm.ana.send(Server.claims.add(farm.to_claim(id)))
+      farm.hold(farm.ana, id)
     }
 
     row = each(1, 2)
@@ -239,8 +237,8 @@ test "a lost sowing covers nothing and frees its row, and its claimant is told" 
     farm = nursery()
     _ = farm.cross(farm.ana, "IR64", "N22")
     (id, _) = (farm.sow("IR64", 1, "03-01"), farm.sow("N22", 2, "03-16"))
-    farm.ana.send(Server.claims.add(farm.to_claim(id)))
-    expect farm.mila.send(Server.sowings.mark_lost(farm.seen(id))) fails e
+    farm.hold(farm.ana, id)
+    expect farm.mark_lost(id) fails e
       and e.message == "Only a growing sowing can be marked as lost."
     farm.mila.send(Server.sowings.mark_sown(farm.seen(id), on("2027-03-01")))
     milas = farm.open(farm.mila, "/rows")
@@ -257,8 +255,7 @@ test "a lost sowing covers nothing and frees its row, and its claimant is told" 
     anas.click("Release row 1")
     expect anas.count(css(".agenda li")) == 0 and not anas.is_visible("Claim row 1")
 
-    expect farm.ben.send(Server.claims.add(farm.to_claim(id))) fails e
-      and e.message == "That sowing has been lost."
+    expect farm.hold(farm.ben, id) fails e and e.message == "That sowing has been lost."
     expect farm.mila.send(Server.sowings.remove(farm.seen(id))) fails e and e.kind is :invalid
     _ = farm.sow("IR64", 1, "03-02")
     expect farm.sowing(id).placement == at(1, "03-01")
@@ -269,7 +266,7 @@ test "the field book lists the sowings by row" with test_tabs {
   play(() => {
     farm = nursery()
     (_, id) = (farm.sow("IR64", 4, "03-05"), farm.sow("N22", 2, "03-22"))
-    farm.ana.send(Server.claims.add(farm.to_claim(id)))
+    farm.hold(farm.ana, id)
     tab = farm.open(farm.ben, "/rows")
     tab.click("Field book (CSV)")
     lines = tab.downloads()[0].text().lines().map(line => line.replace(`"`, ""))

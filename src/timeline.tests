@@ -1,20 +1,12 @@
 // Each sowing's flowering dates can be read on the timeline. These scenes run in Chromium.
-import calls { Edit }
 import test_tabs { BoundingBox, BrowserTab, css }
 import server/scenarios
-import ../share/details { Margin, SeasonDetails }
+import ../share/details { SeasonDetails }
 import ../share/flowering { Period }
-import ./claims
 import ./main { play }
-import ./nursery { Nursery, dry_season, figures, nursery }
-import ./seasons
+import ./nursery { dry_season, figures, nursery }
 
 with scenarios, test_tabs
-
-fn Nursery.set_margin(self, margin: Margin) {
-  changed = SeasonDetails { ..dry_season(), margin }
-  _ = @mila.send(Server.seasons.update(@id, Edit.of(dry_season(), changed)))
-}
 
 // Half a pixel is allowed for rounding.
 fn spans(outer: BoundingBox, inner: BoundingBox) -> Bool {
@@ -39,7 +31,7 @@ test "dates that run into a second month are whole, on a phone and with the wide
     farm = nursery()
     id = farm.cross(farm.ana, "IR64", "N22")
     _ = (farm.sow("IR64", 1, "03-07"), farm.sow("N22", 2, "03-22"))
-    farm.set_margin(each(3, 7))
+    farm.change_season(SeasonDetails { ..dry_season(), margin: each(3, 7) })
     (length, dates) = each((7, "May 31 – Jun 6"), (30, "May 31 – Jun 29"))
     farm.change(farm.ana, "IR64", figures("IR64", 85, flowering_days: length))
     for screen in ["", "/crosses/{id}"] {
@@ -61,14 +53,12 @@ test "every sowing's dates are whole, at any margin, width, range and slip" {
   set_time_limit(5m)
   play(() => {
     farm = nursery()
-    farm.set_margin(each(1..=7))
+    farm.change_season(SeasonDetails { ..dry_season(), margin: each(1..=7) })
     (length, date, slip) = each((1, "03-03", 0), (7, "03-31", 7), (30, "03-07", -7))
     farm.change(farm.ana, "IR64", figures("IR64", 85, flowering_days: length))
     id = farm.cross(farm.ana, "IR64", "N22")
     (ir64, n22) = (farm.sow("IR64", 1, date), farm.sow("N22", 2, "03-01"))
-    for person in [copy farm.ana, copy farm.ben, copy farm.mila] {
-      person.send(Server.claims.add(farm.to_claim(ir64)))
-    }
+    for person in [copy farm.ana, copy farm.ben, copy farm.mila] { farm.hold(person, ir64) }
 
     periods = [farm.sowing(ir64).flowering, farm.sowing(n22).flowering]
     tab = farm.open(farm.ana, "/crosses/{id}")

@@ -2,7 +2,6 @@ import tasks
 import test_tabs { css }
 import server/scenarios { anonymous, wait }
 import ./account { signed_in }
-import ./claims
 import ./crosses
 import ./main { play }
 import ./nursery { Delay, dry_season, figures, nursery }
@@ -105,7 +104,7 @@ test "nobody renames a variety under another's claim, and only a manager changes
   play(() => {
     farm = nursery()
     (id, _) = farm.pair_up()
-    farm.ben.send(Server.claims.add(farm.to_claim(id)))
+    farm.hold(farm.ben, id)
     lines = farm.history()
     for person in [copy farm.ana, copy farm.mila, signed_in("admin")] {
       for renamed in [figures("Swarna", 85), figures("Swarna", 90), figures("IR6-4", 85)] {
@@ -133,13 +132,9 @@ test "the form names each other claimant once, and keeps what was typed" {
   play(() => {
     farm = nursery()
     (first, second) = (farm.sow("IR64", 1, "03-01"), farm.sow("IR64", 2, "03-08"))
-    for person in [copy farm.ben, copy farm.ana] {
-      person.send(Server.claims.add(farm.to_claim(first)))
-    }
+    for person in [copy farm.ben, copy farm.ana] { farm.hold(person, first) }
 
-    for person in [copy farm.mila, copy farm.ben] {
-      person.send(Server.claims.add(farm.to_claim(second)))
-    }
+    for person in [copy farm.mila, copy farm.ben] { farm.hold(person, second) }
 
     tab = farm.open(farm.ana, "/varieties")
     tab.click("Edit IR64")
@@ -154,12 +149,12 @@ test "her own claim doesn't stop a breeder from changing her variety, and nor do
   play(() => {
     farm = nursery()
     (id, n22) = farm.pair_up()
-    farm.ana.send(Server.claims.add(farm.to_claim(id)))
-    farm.ben.send(Server.claims.add(farm.to_claim(n22)))
+    farm.hold(farm.ana, id)
+    farm.hold(farm.ben, n22)
     if each(false, true) {
-      farm.ben.send(Server.claims.add(farm.to_claim(id)))
+      farm.hold(farm.ben, id)
       farm.mark_sown(id)
-      farm.mila.send(Server.sowings.mark_lost(farm.seen(id)))
+      farm.mark_lost(id)
     }
 
     farm.change(farm.ana, "IR64", figures("Swarna", 130))
@@ -207,7 +202,7 @@ test "a breeder can't rename a variety while a row of it is sown and living" {
       and e.message == "Swarna can't be renamed while it's sown in row 1. {ask_or_add}"
     expect farm.plan().varieties[2].details == figures("Swarna", 85)
     farm.change(farm.mila, "Swarna", figures("IR64", 85))
-    farm.mila.send(Server.sowings.mark_lost(farm.seen(id)))
+    farm.mark_lost(id)
     farm.change(farm.ana, "IR64", figures("Swarna", 130))
     expect farm.sowing(id).variety_name == "Swarna"
   })
