@@ -5,8 +5,9 @@ import server/scenarios { wait }
 import ../share/details { SeasonDetails }
 import ../share/samples { on }
 import ./main { play }
-import ./nursery { Nursery, dry_season, figures, nursery }
+import ./nursery { Nursery, dry_season, figures, in_dialog, nursery }
 import ./seasons
+import ./sowings
 import ./varieties
 
 with scenarios, test_tabs
@@ -122,5 +123,42 @@ test "Edit season stays open when its season moves up or down the list" {
     expect tab.bounding_box(css("dialog")).width > 0.0  // This makes the scene run in Chromium.
     tab.click("Save")
     expect farm.plan().season.name == "Dry"
+  })
+}
+
+test "a sowing's panel stays open when someone else removes it, on each screen that has one" {
+  play(() => {
+    farm = nursery()
+    (id, _) = farm.pair_up()
+    (screen, row): (Text, Text) = each(
+      ("", "Row 1, IR64, flowers May 25–31"),
+      ("/crosses/{farm.plan().crosses[0].id}", "Row 1, IR64, flowers May 25–31"),
+      ("/rows", "Row 1, IR64"),
+    )
+    tab = farm.open(farm.ben, screen)
+    tab.click(row)
+    farm.mila.send(Server.sowings.remove(farm.seen(id)))
+    wait(5s)
+    expect in_dialog(tab, "p") == ["This sowing has been taken out of the plan."]
+    expect tab.count(css("dialog button")) == 1
+    tab.click("Close")
+    expect tab.count(css("dialog")) == 0
+  })
+}
+
+test "a removal that's answered late doesn't close the form that she has opened since" {
+  play(() => {
+    farm = nursery()
+    _ = farm.sow("IR64", 1, "03-01")
+    tab = farm.open(farm.mila, "/rows")
+    tab.click("Row 1, IR64")
+    tab.click("Remove")
+    tab.set_network(:late_request(3s))
+    tab.click("Take it out")
+    tab.click("Close")
+    tab.click("Plan a sowing in row 2")
+    expect farm.rows() == ["1 IR64 Mar 1"]
+    wait(10s)
+    expect farm.rows().is_empty() and in_dialog(tab, "h2") == ["Plan a sowing"]
   })
 }

@@ -8,7 +8,7 @@ import ../share/what_if
 import ./account { signed_in }
 import ./crosses
 import ./main { play }
-import ./nursery { Nursery, nursery }
+import ./nursery { Nursery, in_dialog, nursery }
 
 with scenarios, test_tabs
 
@@ -184,6 +184,30 @@ test "a preview lists a cross that's already warned, if it would lose more witho
       "Without what's overdue, it would then read “Not covered”.",
     ]
     expect previewed(moving_row_3(farm, "03-05"), ".forecast").is_empty()
+  })
+}
+
+test "an overdue row that changes its row is still warned of, until it's marked as sown" {
+  play(() => {
+    farm = nursery()
+    _ = farm.pair_up()
+    move_clock(day * 2)
+    tab = farm.open(farm.mila)
+    open_row(tab, 1)
+    tab.click("Move…")
+    tab.type(css("input[type=number]"), "4")
+    expect in_dialog(tab, ".forecast strong") == ["May 25–31"]
+    expect previewed(tab, ".forecast").is_empty()
+    tab.click("Move it")
+    expect shown_to(farm, farm.ana)
+      == ["Safe", "Counts on row 4, which was due on Mar 1. It isn't marked as sown."]
+
+    tab.click("Mark as sown…")
+    tab.type("Sown on", "2027-03-03")
+    expect in_dialog(tab, ".forecast strong") == ["May 27 – Jun 2"]
+    expect previewed(tab, ".forecast").is_empty()
+    tab.click("Mark as sown")
+    expect shown_to(farm, farm.ana) == ["Safe"]
   })
 }
 

@@ -1,9 +1,10 @@
 import tasks
 import test_tabs { css }
-import server/scenarios { day, kill, start, wait }
+import server/scenarios { day, kill, move_clock, start, wait }
 import ../share/samples { on }
+import ./account { signed_in }
 import ./main { play }
-import ./nursery { Delay, at, dry_season, figures, nursery }
+import ./nursery { Delay, Nursery, at, dry_season, figures, nursery }
 import ./varieties
 
 with scenarios
@@ -70,6 +71,21 @@ test "a sowing that went in late flowers from the day that it really did" {
     wait(day * 3)
     farm.mila.send(Server.sowings.mark_sown(farm.seen(id), on("2027-03-03")))
     expect farm.sowing(id).flowering.dates() == "May 27 – Jun 2"
+  })
+}
+
+test "a row that went in after the last sowing day is recorded once the season is lengthened" {
+  play(() => {
+    farm = nursery()
+    id = farm.sow("N22", 2, "04-15")
+    move_clock(day * 46)
+    later = Nursery { ..farm, mila: signed_in("mila") }
+    marking = Server.sowings.mark_sown(later.seen(id), on("2027-04-16"))
+    expect later.mila.send(marking) fails e
+      and e.message == "This season's sowing days are Feb 20 – Apr 15."
+    later.change_season(details.SeasonDetails { ..dry_season(), last_sowing: on("2027-04-16") })
+    later.mila.send(marking)
+    expect later.sowing(id).flowering.dates() == "Jun 25 – Jul 1"
   })
 }
 
@@ -274,5 +290,21 @@ test "the field book lists the sowings by row" with test_tabs {
       "2,N22,2027-03-22,planned,2027-05-31,2027-06-06,Ana",
       "4,IR64,2027-03-05,planned,2027-05-29,2027-06-04,",
     ]
+  })
+}
+
+test "the field book leaves out a lost sowing, and has a row's claimants in one cell"
+    with test_tabs {
+  play(() => {
+    farm = nursery()
+    lost = farm.sow("IR64", 1, "03-01")
+    farm.mark_sown(lost)
+    farm.mark_lost(lost)
+    id = farm.sow("N22", 1, "03-16")
+    for person in [copy farm.ben, copy farm.ana] { farm.hold(person, id) }
+    tab = farm.open(farm.mila, "/rows")
+    tab.click("Field book (CSV)")
+    lines = tab.downloads()[0].text().lines()
+    expect lines[1..] == [`1,N22,2027-03-16,planned,2027-05-25,2027-05-31,"Ben, Ana"`]
   })
 }

@@ -4,8 +4,10 @@ import server/scenarios
 import ../share/advice { DayInMarch, Parent, best_sowings, parents }
 import ../share/calendar
 import ../share/samples { on }
+import ./crosses
 import ./main { play }
 import ./nursery { Nursery, at, figures, nursery }
+import ./people { id_of }
 import ./sowings
 import ./varieties
 
@@ -86,6 +88,41 @@ test "if no one sowing would help a cross, its page speaks of that cross alone" 
     expect advised(tab)
       == ["No one sowing on the days that are left would cover this cross, or make it safe."]
     expect advised(farm.open(farm.ana)) == ["Azucena on Mar 31", "Helps 1 cross."]
+  })
+}
+
+test "the card says when there's no cross, who can add a sowing, and when none is needed" {
+  play(() => {
+    farm = nursery()
+    _ = farm.sow("IR64", 1, "03-01")
+    tab = farm.open(farm.ana)
+    expect advised(tab) == ["There are no crosses to help yet."]
+    tab.type("What if", "IR64")
+    expect tab.texts(css(".outcomes")) == ["No cross is waiting for this variety."]
+    tab.type("What if", "a parent…")
+    expect tab.count(css(".outcomes")) == 0 and tab.is_disabled("Days late")
+
+    id = farm.cross(farm.ana, "IR64", "N22")
+    for screen in ["", "/crosses/{id}"] {
+      page = farm.open(farm.ana, screen)
+      expect advised(page) == ["N22 on Mar 16", "Helps 1 cross."]
+      expect page.count(css(".advice button")) == 0
+      expect page.is_visible("The nursery manager can add this to the plan.")
+    }
+
+    farm.ana.send(Server.crosses.set_made(id, true))
+    expect advised(farm.open(farm.ana)) == ["No more sowings are needed."]
+    expect advised(farm.open(farm.ana, "/crosses/{id}")) == ["This cross needs no more sowings."]
+  })
+}
+
+test "the cross of a breeder who has left still counts" {
+  play(() => {
+    farm = nursery()
+    _ = (farm.cross(farm.ana, "IR64", "N22"), farm.cross(farm.ben, "IR64", "N22"))
+    _ = farm.sow("IR64", 1, "03-01")
+    farm.mila.send(Server.people.set_disabled(id_of(farm.mila, "ben"), true))
+    expect advised(farm.open(farm.mila)) == ["N22 on Mar 16", "Helps 2 crosses."]
   })
 }
 

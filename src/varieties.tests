@@ -2,9 +2,10 @@ import tasks
 import test_tabs { css }
 import server/scenarios { anonymous, wait }
 import ./account { signed_in }
+import ./claims
 import ./crosses
 import ./main { play }
-import ./nursery { Delay, dry_season, figures, nursery }
+import ./nursery { Delay, dry_season, figures, in_dialog, nursery }
 import ./seasons
 import ./sowings
 
@@ -205,6 +206,40 @@ test "a breeder can't rename a variety while a row of it is sown and living" {
     farm.mark_lost(id)
     farm.change(farm.ana, "IR64", figures("Swarna", 130))
     expect farm.sowing(id).variety_name == "Swarna"
+  })
+}
+
+test "a rename's refusal gives the first reason that applies: a claim, a cross, then a sown row" {
+  play(() => {
+    farm = nursery()
+    (bens, milas) = (farm.cross(farm.ben, "IR64", "N22"), farm.cross(farm.mila, "IR64", "N22"))
+    (id, renamed) = (farm.sow("IR64", 1, "03-01"), figures("Swarna", 85))
+    farm.mark_sown(id)
+    farm.hold(farm.ben, id)
+    expect farm.change(farm.ana, "IR64", renamed) fails e and e.message.contains("claimed by Ben.")
+    farm.ben.send(Server.claims.release(id))
+    expect farm.change(farm.ana, "IR64", renamed) fails e
+      and e.message.contains("in a cross of Ben and Mila's.")
+    farm.ben.send(Server.crosses.withdraw(bens))
+    farm.mila.send(Server.crosses.withdraw(milas))
+    expect farm.change(farm.ana, "IR64", renamed) fails e and e.message.contains("sown in row 1.")
+  })
+}
+
+test "a parent can be renamed under a New cross form, but not once the cross is entered" {
+  play(() => {
+    farm = nursery()
+    tab = farm.open(farm.ben, "/crosses")
+    tab.click("Add a cross")
+    tab.type("Female parent", "IR64")
+    tab.type("Male parent", "N22")
+    farm.change(farm.ana, "IR64", figures("Swarna", 85))
+    wait(5s)
+    expect in_dialog(tab, "option:checked") == ["Swarna", "N22"]
+    tab.click("Add")
+    expect tab.texts(css("td strong")) == ["Swarna × N22"]
+    expect farm.change(farm.ana, "Swarna", figures("IR64", 85)) fails e
+      and e.message == "Swarna can't be renamed while it's in a cross of Ben's. {ask_or_add}"
   })
 }
 
