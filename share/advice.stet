@@ -3,12 +3,10 @@
 part advice_lemmas
 
 import time { DayNumber }
-import ./calendar
 import ./coverage { is_covered }
-import ./details { Margin, VarietyDetails, Weekdays }
-import ./flowering { Period, Verdict, share_a_day }
-import ./plan { Cross, Plan, Sowing, Variety }
-import ./what_if
+import ./details { Margin }
+import ./flowering { Period, share_a_day }
+import ./plan { Cross, Plan, Variety }
 
 // `covered` is how many of the helped crosses weren't covered before.
 pub data Suggestion {
@@ -81,14 +79,15 @@ fn helpful_days(plan: Plan, variety: Variety, cross: Cross) -> List<DayNumber> {
   plan.weekdays_left().filter(day => wanted.is_helped_by(flowering.period(variety.details, day)))
 }
 
-fn ranked(best: [Suggestion]) -> List<Suggestion> {
+// Those that help, with the most helpful first.
+pub fn ranked(best: [Suggestion]) -> List<Suggestion> {
   claim every it in result { best.has(it) and it.helped > 0 }
   claim every it in best { it.helped <= (result.first()?.helped else 0) }
 
   best.filter(it => it.helped > 0).sorted_by(it => it.merit()).reversed()
 }
 
-fn best_day(plan: Plan, variety: Variety) -> Suggestion? {
+pub fn best_day(plan: Plan, variety: Variety) -> Suggestion? {
   best_among(plan, variety, plan.weekdays_left())
 }
 
@@ -196,109 +195,4 @@ spec fn would_flower(plan: Plan, extra: Variety, sown: DayNumber, id: Str, day: 
   first = sown + extra.details.days_to_flowering
   coverage.is_left_in_flower(plan, id, day)
     or (id == extra.id and first <= day < first + extra.details.flowering_days)
-}
-
-// ## An empty plan
-
-// A first sowing for crosses that have neither parent left to flower, which no one sowing can
-// cover. `partners` is how many of them could then be completed with a sowing that starts to flower
-// on the same day, or as near to it as the weekdays allow.
-pub data Opening { variety: Variety, day: DayNumber, partners: Int }
-
-pub fn opening(plan: Plan) -> Opening? {
-  claim if result is some(it) {
-    plan.varieties.has(it.variety) and plan.weekdays_left().has(it.day)
-  }
-
-  days = plan.weekdays_left()
-  (first, last) = (plan.next_sowing_day().day_number(), plan.season.last_sowing.day_number())
-  left = plan.sowings.filter(it => not it.has_finished(plan.today))
-  bare = plan.crosses.filter(cross => {
-    cross.made_on is none and not left.any(it => cross.has_parent(it.variety_id))
-  })
-
-  var openings = List<Opening>()
-  for variety in plan.varieties {
-    others = bare
-      .filter(cross => cross.has_parent(variety.id))
-      .filter_map(cross => plan.variety(cross.partner_of(variety.id)))
-    for day in days {
-      partners = others.count(other => {
-        can_match(variety.details, day, other.details, plan.season.weekdays, first, last)
-      })
-
-      if partners > 0 { openings.push(Opening { variety, day, partners }) }
-    }
-  }
-
-  copy try openings.max_by(it => (it.partners, -it.day))
-}
-
-// Of the weekdays on which the partner could go in to meet this sowing, whether the one that's the
-// nearest match is from `first` to `last`.
-fn can_match(
-  own: VarietyDetails,
-  sown: DayNumber,
-  partner: VarietyDetails,
-  weekdays: Weekdays,
-  first: DayNumber,
-  last: DayNumber,
-) -> Bool {
-  together = sown + own.days_to_flowering - partner.days_to_flowering
-  for gap in 0..7 {
-    (early, late) = (together - gap, together + gap)
-    meets_early = gap < partner.flowering_days and weekdays.has(early)
-    meets_late = gap < own.flowering_days and weekdays.has(late)
-    if meets_early or meets_late {
-      return (meets_early and first <= early <= last) or (meets_late and first <= late <= last)
-    }
-  }
-
-  false
-}
-
-// ## Following the suggestion
-
-// The sowings that come of taking the suggestion over and over, in up to that many rows, for the
-// crosses that fall short of `goal`. The last row isn't spent on a first sowing, which needs two.
-pub fn followed(plan: Plan, goal: Verdict, rows: Size) -> List<Sowing> {
-  claim result.size <= rows and every it in result { plan.allows(it) }
-
-  var trial = Plan {
-    ..plan,
-    crosses: plan.crosses.filter(it => coverage.falls_short(plan, it, goal)),
-  }
-
-  var best = plan.varieties.filter_map(variety => best_day(trial, variety))
-  var added = List<Sowing>()
-  while added.size < rows {
-    invariant added.size <= rows and every it in added { plan.allows(it) }
-    invariant trial == Plan { ..plan, crosses: trial.crosses, sowings: trial.sowings }
-    invariant every it in best {
-      plan.varieties.has(it.variety) and plan.weekdays_left().has(it.day)
-    }
-
-    sowing = if ranked(best).first() is some(next) {
-      what_if.new_sowing(plan, next.variety, calendar.date_of(next.day))
-    } else if added.size + 2 <= rows and opening(trial) is some(first) {
-      what_if.new_sowing(plan, first.variety, calendar.date_of(first.day))
-    } else {
-      break
-    }
-
-    touched = trial.crosses.filter(it => it.has_parent(sowing.variety_id))
-    trial.sowings.push(sowing)
-    added.push(sowing)
-    reached = touched.filter(it => not coverage.falls_short(trial, it, goal))
-    trial.crosses.retain(it => not reached.has(it))
-
-    // Only the parents of those crosses can have another best day now.
-    for edit known in best {
-      if touched.any(it => it.has_parent(known.variety.id)) {
-        known = best_day(trial, known.variety) else panic("it had a day before")
-      }
-    }
-  }
-
-  added
 }

@@ -1,8 +1,10 @@
 // Finds the sowings for a proposal. They make a good plan, but it needn't be the best possible.
 import unicode
 import ./advice
+import ./calendar
 import ./coverage { verdict }
 import ./flowering { Verdict }
+import ./opening
 import ./plan { Plan, Sowing }
 import ./remedy
 import ./what_if { with_all }
@@ -14,7 +16,7 @@ pub fn sowings(plan: Plan, rows: Size) -> List<Sowing> {
   // Starting from the suggestion means that it's never worse. Starting from nothing often covers
   // more crosses if rows are short. Going straight for safety often takes fewer rows if the margin
   // is wide.
-  starts: List<List<Sowing>> = [advice.followed(plan, :safe, rows), [], remedies(plan, :safe, rows)]
+  starts: List<List<Sowing>> = [followed(plan, :safe, rows), [], remedies(plan, :safe, rows)]
   tried = starts.map(start => settled(plan, start, rows))
   copy tried.max_by(it => merit(plan, it)) else panic("there are three")
 }
@@ -39,12 +41,56 @@ fn settled(plan: Plan, take start: List<Sowing>, rows: Size) -> List<Sowing> {
     needed = without_spares(plan, added)
     added = copy needed
     for goal in [Verdict.at_risk, :safe] {
-      added.append(advice.followed(with_all(plan, added), goal, rows - added.size))
+      added.append(followed(with_all(plan, added), goal, rows - added.size))
       added.append(remedies(with_all(plan, added), goal, rows - added.size))
     }
 
     if added.size == needed.size { return needed }
   }
+}
+
+// The sowings that come of taking the suggestion over and over, in up to that many rows, for the
+// crosses that fall short of `goal`. The last row isn't spent on a first sowing, which needs two.
+fn followed(plan: Plan, goal: Verdict, rows: Size) -> List<Sowing> {
+  claim result.size <= rows and every it in result { plan.allows(it) }
+
+  var trial = Plan {
+    ..plan,
+    crosses: plan.crosses.filter(it => coverage.falls_short(plan, it, goal)),
+  }
+
+  var best = plan.varieties.filter_map(variety => advice.best_day(trial, variety))
+  var added = List<Sowing>()
+  while added.size < rows {
+    invariant added.size <= rows and every it in added { plan.allows(it) }
+    invariant trial == Plan { ..plan, crosses: trial.crosses, sowings: trial.sowings }
+    invariant every it in best {
+      plan.varieties.has(it.variety) and plan.weekdays_left().has(it.day)
+    }
+
+    sowing = if advice.ranked(best).first() is some(next) {
+      what_if.new_sowing(plan, next.variety, calendar.date_of(next.day))
+    } else if added.size + 2 <= rows and opening.best(trial, trial.crosses) is some(first) {
+      what_if.new_sowing(plan, first.variety, calendar.date_of(first.day))
+    } else {
+      break
+    }
+
+    touched = trial.crosses.filter(it => it.has_parent(sowing.variety_id))
+    trial.sowings.push(sowing)
+    added.push(sowing)
+    reached = touched.filter(it => not coverage.falls_short(trial, it, goal))
+    trial.crosses.retain(it => not reached.has(it))
+
+    // Only the parents of those crosses can have another best day now.
+    for edit known in best {
+      if touched.any(it => it.has_parent(known.variety.id)) {
+        known = advice.best_day(trial, known.variety) else panic("it had a day before")
+      }
+    }
+  }
+
+  added
 }
 
 // Brings crosses up to `goal` one at a time, in up to that many rows. The cheaper ones go first.

@@ -1,4 +1,3 @@
-import ./advice { after_taking_advice }
 import ./calendar
 import ./remedy_model { blooms, fewest_needed, grade, possible }
 import ./samples { Sketch, on, only_on, plan_of }
@@ -42,7 +41,7 @@ test "two crosses are covered before one is made safe" {
 test "both parents are sown again if neither can be sown to meet the other" {
   // N22 flowers too early for any IR64 that's left, and IR64 too late for any N22.
   nursery = on_mondays([("IR64", "N22")], [("N22", "03-01"), ("IR64", "04-15")])
-  expect advice.suggestions(nursery).is_empty() and advice.opening(nursery) is none
+  expect advice.suggestions(nursery).is_empty() and opening.best(nursery, nursery.crosses) is none
   expect proposed(nursery, 2) == ["IR64 on Mar 1", "N22 on Mar 15"]
 }
 
@@ -89,4 +88,38 @@ test "a proposal is never worse than following the suggestion" (sketch: Sketch, 
   advised = after_taking_advice(nursery, rows).sowings[nursery.sowings.size..]
   found = worth(nursery, sowings(nursery, rows))
   for taken in 0..=advised.size { expect found >= worth(nursery, advised[..taken]) }
+}
+
+// ## Following the suggestion
+
+// The plan after a manager has taken whatever the card offers, up to that many times.
+fn after_taking_advice(take plan: Plan, rows: Int) -> Plan {
+  for _ in 0..rows {
+    (variety, day) = advice.suggestions(plan).first().map(it => (copy it.variety, it.day))
+      else opening.best(plan, plan.crosses).map(it => (copy it.variety, it.day))
+      else break
+    plan = what_if.with_sowing(plan, variety, calendar.date_of(day))
+  }
+
+  plan
+}
+
+test "following the suggestion in one go is the same as asking afresh each time" (
+  sketch: Sketch,
+  rows: Rows,
+) {
+  nursery = sketch.plan()
+  var by_hand = after_taking_advice(nursery, rows)
+  before_last = after_taking_advice(nursery, rows - 1)
+  if advice.suggestions(before_last).is_empty() { by_hand = before_last }
+  expect what_if.with_all(nursery, followed(nursery, :safe, rows)) == by_hand
+}
+
+test "to cover the most crosses, the suggestion is only followed for those that aren't covered" {
+  var nursery = plan_of(parents, [("IR64", "N22"), ("Azucena", "Dular")], [])
+  nursery.season.margin = 7
+  nursery.season.weekdays = only_on([1])  // So a third sowing would make either cross safe.
+  goal = each(Verdict.at_risk, :safe)
+  sown = followed(nursery, goal, 4).map(it => copy it.variety_id).sorted()
+  expect Set.of(sown).size == if goal == :safe { 2 } else { 4 }
 }

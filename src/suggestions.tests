@@ -1,7 +1,7 @@
 // The sowing that the plan suggests, and the one that each cross's own page does.
 import test_tabs { BrowserTab, css }
 import server/scenarios
-import ../share/advice { DayInMarch, Parent, best_sowings, parents }
+import ../share/advice_model { DayInMarch, Parent, best_sowings, parents }
 import ../share/calendar
 import ../share/samples { on }
 import ./crosses
@@ -126,7 +126,7 @@ test "the cross of a breeder who has left still counts" {
   })
 }
 
-// ## Generated plans, against the slow model in share/advice.tests
+// ## Generated plans, against the slow model in share/advice_model.tests
 
 // A sowing of the model's, whose days count from February 28, as in "N22 on Mar 16".
 fn sowing_name(parent: Int, day: Int) -> Text {

@@ -1,10 +1,11 @@
 // The suggested sowing, which a manager can add with one press.
 import icons { Icon }
 import time { DayNumber }
-import ../../share/advice { Opening, Suggestion }
+import ../../share/advice { Suggestion }
 import ../../share/calendar
 import ../../share/coverage
 import ../../share/details { Weekdays }
+import ../../share/opening
 import ../../share/plan { Cross, Plan, Variety }
 import ../../share/what_if
 import ./forecast { ChangeList }
@@ -38,7 +39,8 @@ pub view AdviceCard(plan: Plan, cross: Cross? = none, on.choose: Prefill) {
           on.choose={on.choose(value)}
         />
       }
-    } else if opening(plan, cross) is some(first) {
+    } else if opening.best(plan, if cross is some(own) { [own] } else { plan.crosses })
+        is some(first) {
       <Headline variety={first.variety} day={first.day}>
         if cross is none {
           "No one sowing would cover a cross yet. Start with this, and its partners in "
@@ -106,12 +108,6 @@ fn helps(suggestion: Suggestion) -> Text {
 
 fn prefill(variety: Variety, day: DayNumber) -> Prefill {
   Prefill { variety_id: variety.id, date: calendar.date_of(day) }
-}
-
-// A first sowing helps nobody yet, so on a cross's page it's chosen for that cross alone.
-fn opening(plan: Plan, cross: Cross?) -> Opening? {
-  own = cross else return advice.opening(plan)
-  advice.opening(Plan { ..plan, crosses: [own] })
 }
 
 fn why_none(plan: Plan, cross: Cross?) -> Str {
