@@ -68,14 +68,7 @@ fn helpful_days(plan: Plan, variety: Variety, cross: Cross) -> List<DayNumber> {
     result.has(day) == (plan.weekdays_left().has(day) and helps(plan, variety, day, cross))
   }
 
-  prove every day: DayNumber {
-    helps(plan, variety, day, cross) == is_counted(plan, variety, day, cross)
-  } by {
-    need_is_right(plan, variety, day, cross)
-  }
-
-  if not cross.has_parent(variety.id) or not coverage.needs_help(plan, cross) { return [] }
-  wanted = need(plan, cross, variety.id)
+  wanted = need(plan, cross, variety) else return []
   plan.weekdays_left().filter(day => wanted.is_helped_by(flowering.period(variety.details, day)))
 }
 
@@ -132,16 +125,22 @@ fn needs_of(plan: Plan, variety: Variety) -> List<Need> {
       == crosses_helped(plan, variety, day)
   }
 
-  proof needs_are_right(plan, variety)
-  plan.crosses
-    .filter(cross => cross.has_parent(variety.id) and coverage.needs_help(plan, cross))
-    .map(cross => need(plan, cross, variety.id))
+  plan.crosses.filter_map(cross => need(plan, cross, variety))
 }
 
-fn need(plan: Plan, cross: Cross, variety_id: Str) -> Need {
+// It's none if no sowing of that variety could help the cross.
+fn need(plan: Plan, cross: Cross, variety: Variety) -> Need? {
+  claim every day: DayNumber {
+    helps(plan, variety, day, cross)
+      == (result is some(it) and it.is_helped_by(flowering.period(variety.details, day)))
+  } by {
+    either_parent_will_do(plan, variety, day, cross)
+  }
+
+  if not cross.has_parent(variety.id) or not coverage.needs_help(plan, cross) { return none }
   Need {
-    own: coverage.periods_left(plan, variety_id),
-    partners: coverage.periods_left(plan, cross.partner_of(variety_id)),
+    own: coverage.periods_left(plan, variety.id),
+    partners: coverage.periods_left(plan, cross.partner_of(variety.id)),
     margin: plan.season.margin,
   }
 }

@@ -1,30 +1,17 @@
 // Why the search counts just the crosses that `helps` says it should.
 part of advice
 
-proof fn needs_are_right(plan: Plan, variety: Variety) {
-  claim every day: DayNumber {
-    every cross in plan.crosses {
-      helps(plan, variety, day, cross) == is_counted(plan, variety, day, cross)
-    }
-  } by {
-    need_is_right(plan, variety, day, cross)
-  }
-}
-
-spec fn is_counted(plan: Plan, variety: Variety, day: DayNumber, cross: Cross) -> Bool {
-  cross.has_parent(variety.id)
-    and coverage.needs_help(plan, cross)
-    and need(plan, cross, variety.id).is_helped_by(flowering.period(variety.details, day))
-}
-
 // The search looks at a cross from whichever parent it's sowing, which comes to the same thing.
-proof fn need_is_right(plan: Plan, variety: Variety, day: DayNumber, cross: Cross) {
-  claim helps(plan, variety, day, cross) == is_counted(plan, variety, day, cross)
+proof fn either_parent_will_do(plan: Plan, variety: Variety, day: DayNumber, cross: Cross) {
+  spec own = coverage.periods_left(plan, variety.id)
+  spec partners = coverage.periods_left(plan, cross.partner_of(variety.id))
+  spec extra = flowering.period(variety.details, day)
+  spec margin = plan.season.margin
+  claim helps(plan, variety, day, cross)
+    == (cross.has_parent(variety.id)
+      and coverage.needs_help(plan, cross)
+      and Need { own, partners, margin }.is_helped_by(extra))
 
-  own = coverage.periods_left(plan, variety.id)
-  partners = coverage.periods_left(plan, cross.partner_of(variety.id))
-  extra = flowering.period(variety.details, day)
-  margin = plan.season.margin
   if cross.female_id == variety.id {
     prove every late in -margin..=margin {
       is_covered(plan, cross, late) == share_a_day(own, late, partners, 0)
