@@ -11,7 +11,7 @@ import ../../share/what_if
 import ../../src/crosses
 import ../../src/notes
 import ../../src/plans
-import ./advice_card { AdviceCard }
+import ./advice_card { CrossAdvice }
 import ./badges { CrossStanding, OverdueWarning, StageBadge }
 import ./claim_views { ClaimButton, Claimants }
 import ./note_card { NoteCard }
@@ -83,7 +83,7 @@ view CrossDetails(plan: Plan, cross: Cross, note: NoteText) {
       }
     </div>
     <aside class="stack">
-      <AdviceCard plan={plan} cross={cross} on.choose={@prefill = value}/>
+      <CrossAdvice plan={plan} cross={cross} on.choose={@prefill = value}/>
       if cross.is_mine { <NoteCard cross_id={cross.id} text={note}/> }
     </aside>
   </div>

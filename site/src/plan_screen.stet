@@ -6,7 +6,7 @@ import ../../share/plan { Plan }
 import ../../share/proposal
 import ../../share/put_off
 import ../../src/plans
-import ./advice_card { AdviceCard }
+import ./advice_card { PlanAdvice }
 import ./agenda { Agenda }
 import ./badges { CrossStanding }
 import ./chart { Chart }
@@ -65,7 +65,7 @@ view PlanScreen(season_id: Text) at "/seasons/{season_id}" in SeasonShell {
         on.show_all={@chosen_id = ""}
       />
       <aside class="stack">
-        <AdviceCard plan={@plan} on.choose={@prefill = value}/>
+        <PlanAdvice plan={@plan} on.choose={@prefill = value}/>
         <CrossList plan={@plan} chosen_id={edit @chosen_id}/>
       </aside>
     </div>
