@@ -180,6 +180,38 @@ pub proof fn more_never_hurts(less: Plan, more: Plan, cross: Cross) {
   }
 }
 
+// One of them is of that variety, and flowers on just those days.
+pub spec fn is_listed(sowings: [Sowing], variety_id: Str, period: Period) -> Bool {
+  any it in sowings { it.variety_id == variety_id and it.flowering == period }
+}
+
+// Of a plan's sowings, a standing depends only on which varieties flower when.
+pub proof fn same_standing(one: Plan, other: Plan, cross: Cross) {
+  require one.today == other.today and one.season == other.season
+  require every variety_id: Text {
+    every period: Period {
+      is_listed(one.sowings, variety_id, period) == is_listed(other.sowings, variety_id, period)
+    }
+  }
+
+  claim if standing(one, cross) returns first and standing(other, cross) returns second {
+    first == second
+  }
+
+  prove every it in one.sowings {
+    is_listed(one.sowings, it.variety_id, it.flowering)
+      and is_listed(other.sowings, it.variety_id, it.flowering)
+  }
+
+  prove every it in other.sowings {
+    is_listed(other.sowings, it.variety_id, it.flowering)
+      and is_listed(one.sowings, it.variety_id, it.flowering)
+  }
+
+  more_never_hurts(one, other, cross)
+  more_never_hurts(other, one, cross)
+}
+
 pub fn needs_help(plan: Plan, cross: Cross) -> Bool {
   cross.made_on is none and verdict(plan, cross) != :safe
 }

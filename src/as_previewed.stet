@@ -2,12 +2,12 @@
 // calls this code.
 import calls { Seen }
 import server/backend { Staff, Tx, User }
-import ../share/coverage
+import ../share/coverage { is_listed, same_standing }
 import ../share/details { PlanDate }
 import ../share/flowering { Period }
 import ../share/plan { Cross }
 import ../share/put_off
-import ./as_proposed { is_listed, same_standing, shows_what_is_saved }
+import ./plan_spec { flowers }
 import ./plans
 import ./sowing_days
 import ./state { State }
@@ -44,7 +44,7 @@ pub fn stands_as_previewed(
       and saved.season_id == season_id
       and saved.stage != :lost
       and saved.variety_id == it.variety_id
-      and plans.flowers(db, it.variety_id, saved.placement, it.flowering)
+      and flowers(db, it.variety_id, saved.placement, it.flowering)
   }
 
   prove every it in now.sowings {

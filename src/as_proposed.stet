@@ -1,13 +1,14 @@
 // Proves that straight after a proposal is accepted, every cross stands as its reader was told.
 // Nothing calls this code.
 import server/backend { Staff, Tx, User }
-import ../share/coverage
+import ../share/coverage { is_listed, same_standing }
 import ../share/flowering { Period }
 import ../share/plan { Cross, Plan, Sowing }
 import ../share/planner
 import ../share/proposal { NewSowing }
 import ../share/what_if
-import ./plans { flowers }
+import ./plan_spec { flowers, is_saved, shows_what_is_saved }
+import ./plans
 import ./proposals
 import ./state { State }
 
@@ -62,30 +63,6 @@ pub fn stands_as_shown(
   proof_only(stands == was_told)
 }
 
-pub spec fn is_listed(sowings: [Sowing], variety_id: Str, period: Period) -> Bool {
-  any it in sowings { it.variety_id == variety_id and it.flowering == period }
-}
-
-pub spec fn is_saved(db: State, season_id: Str, variety_id: Str, period: Period) -> Bool {
-  any id: Text {
-    db.sowings.row(id) is some(it)
-      and it.season_id == season_id
-      and it.variety_id == variety_id
-      and it.stage != :lost
-      and flowers(db, variety_id, it.placement, period)
-  }
-}
-
-pub proof fn shows_what_is_saved(db: State, plan: Plan) {
-  require plans.is_saved_plan(db, plan.id, plan)
-
-  claim every variety_id: Text {
-    every period: Period {
-      is_listed(plan.sowings, variety_id, period) == is_saved(db, plan.id, variety_id, period)
-    }
-  }
-}
-
 proof fn saves_what_is_ticked(
   before: State,
   after: State,
@@ -108,31 +85,4 @@ proof fn saves_what_is_ticked(
           or is_listed(ticked, variety_id, period))
     }
   }
-}
-
-pub proof fn same_standing(one: Plan, other: Plan, cross: Cross) {
-  require one.today == other.today and one.season == other.season
-  require every variety_id: Text {
-    every period: Period {
-      is_listed(one.sowings, variety_id, period) == is_listed(other.sowings, variety_id, period)
-    }
-  }
-
-  claim if coverage.standing(one, cross) returns first
-      and coverage.standing(other, cross) returns second {
-    first == second
-  }
-
-  prove every it in one.sowings {
-    is_listed(one.sowings, it.variety_id, it.flowering)
-      and is_listed(other.sowings, it.variety_id, it.flowering)
-  }
-
-  prove every it in other.sowings {
-    is_listed(other.sowings, it.variety_id, it.flowering)
-      and is_listed(one.sowings, it.variety_id, it.flowering)
-  }
-
-  coverage.more_never_hurts(one, other, cross)
-  coverage.more_never_hurts(other, one, cross)
 }

@@ -6,6 +6,7 @@ import ../share/flowering
 import ../share/plan { ClaimFacts, SowingFacts }
 import ./access
 import ./history
+import ./plan_spec { flowers }
 import ./sowings
 import ./state { Claim, State }
 
@@ -38,12 +39,10 @@ export mutation add(_: User, edit db: State, edit tx: Tx, seen: Seen<ClaimFacts>
 spec fn is_as_seen(db: State, facts: ClaimFacts) -> Bool {
   saved = db.sowings.row(facts.sowing.id) else return false
   variety = db.varieties.row(saved.variety_id)?.details else return false
-  first = saved.placement.date.day_number() + variety.days_to_flowering
   saved.placement == facts.sowing.placement
     and saved.stage == facts.sowing.stage
     and state.name_key(variety.name) == facts.variety_key
-    and facts.flowering.first == first
-    and facts.flowering.last == first + variety.flowering_days - 1
+    and flowers(db, saved.variety_id, saved.placement, facts.flowering)
 }
 
 // This takes no breeder, so there's no way to ask for someone else's claim to be released.

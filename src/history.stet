@@ -16,6 +16,25 @@ pub fn record_sowing(edit db: State, edit tx: Tx, verb: Str, sowing: Sowing, res
   record(edit db, edit tx, sowing.season_id, text.trim())
 }
 
+// The season's history has that many more lines, in that person's name.
+pub spec fn adds_lines(
+  before: State,
+  after: State,
+  season_id: Str,
+  count: Int,
+  user_id: Str,
+  now: Moment,
+) -> Bool {
+  after.history.count_in(:under(season_id)) == before.history.count_in(:under(season_id)) + count
+    and every key: (Text, Text) {
+      after.history.row(key) == before.history.row(key)
+        or (before.history.row(key) is none
+          and after.history.row(key) is some(line)
+          and line.user_id == user_id
+          and line.at == now)
+    }
+}
+
 pub data Entry { key id: Text, at: Moment, person: Text, text: Text }
 
 // `next` is what to pass as `before` for the following page, if there is one.

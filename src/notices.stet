@@ -5,6 +5,7 @@ import ../share/details { VarietyDetails }
 import ../share/flowering
 import ../share/plan { NewDates }
 import ./access
+import ./plan_spec { flowers }
 import ./state { Notice, State }
 
 // Call this when that user changes a variety's figures from `was` to `now`.
@@ -58,8 +59,7 @@ export mutation dismiss(_: User, edit db: State, edit tx: Tx, seen: Seen<NewDate
   // Nobody dismisses dates that they haven't seen.
   claim if succeeds and (old db).notices.row((id, tx.user_id)) is not none {
     db.sowings.row(id) is some(saved)
-      and db.varieties.row(saved.variety_id) is some(variety)
-      and seen.value.now == flowering.period(variety.details, saved.placement.date.day_number())
+      and flowers(db, saved.variety_id, saved.placement, seen.value.now)
   }
 
   sowing_id = seen.value.sowing_id

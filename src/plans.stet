@@ -2,12 +2,14 @@
 import unicode
 import server/backend { Now, User }
 import ../share/calendar
-import ../share/coverage
-import ../share/details { Placement, Stage }
-import ../share/flowering { Period }
+import ../share/flowering
 import ../share/plan { Claimant, Cross, MoveRequest, Plan, Sowing, Variety }
 import ./access
 import ./account
+import ./plan_spec {
+  has_own_notice, is_saved_plan, lists_crosses, lists_sowings, lists_varieties, shows_if_claimed,
+  shows_sowing,
+}
 import ./state { State }
 
 export query get(user: User, db: State, now: Now, season_id: Text) -> Plan {
@@ -116,125 +118,5 @@ fn sowing(db: State, user: User, id: Str, saved: state.Sowing) -> Sowing {
       .map(it => MoveRequest { date: it.date, manager: account.name_of(db, it.manager_id) }),
     variety_key: state.name_key(variety.name),
     was_to_flower: access.own_notice(db, user.id, id),
-  }
-}
-
-// ## What it means for a plan to be the saved one
-
-// It has each of the season's rows once and no others, and only a living sowing is among its
-// `sowings`.
-pub spec fn is_saved_plan(db: State, season_id: Str, plan: Plan) -> Bool {
-  plan.id == season_id
-    and db.seasons.row(season_id)?.details == plan.season
-    and lists_varieties(db, season_id, plan.varieties)
-    and lists_crosses(db, season_id, plan.crosses)
-    and lists_sowings(db, season_id, [:planned, :sown], plan.sowings)
-    and lists_sowings(db, season_id, [:lost], plan.lost)
-}
-
-spec fn lists_varieties(db: State, season_id: Str, list: [Variety]) -> Bool {
-  (every shown in list {
-    db.varieties.row(shown.id) is some(saved)
-      and saved.season_id == season_id
-      and shown.details == saved.details
-  })
-    and (every j in 0..list.size {
-      every i in 0..j { list[i].id != list[j].id }
-    })
-    and every id: Text {
-      if db.varieties.row(id)?.season_id == season_id {
-        any shown in list { shown.id == id }
-      }
-    }
-}
-
-spec fn lists_crosses(db: State, season_id: Str, list: [Cross]) -> Bool {
-  (every shown in list {
-    db.crosses.row(shown.id) is some(saved)
-      and saved.season_id == season_id
-      and shows_cross(db, saved, shown)
-  })
-    and (every j in 0..list.size {
-      every i in 0..j { list[i].id != list[j].id }
-    })
-    and every id: Text {
-      if db.crosses.row(id)?.season_id == season_id {
-        any shown in list { shown.id == id }
-      }
-    }
-}
-
-spec fn lists_sowings(db: State, season_id: Str, stages: [Stage], list: [Sowing]) -> Bool {
-  (every shown in list {
-    db.sowings.row(shown.id) is some(saved)
-      and saved.season_id == season_id
-      and stages.has(saved.stage)
-      and shows_sowing(db, saved, shown)
-  })
-    and (every j in 0..list.size {
-      every i in 0..j { list[i].id != list[j].id }
-    })
-    and every id: Text {
-      if db.sowings.row(id) is some(saved)
-          and saved.season_id == season_id
-          and stages.has(saved.stage) {
-        any shown in list { shown.id == id }
-      }
-    }
-}
-
-// It flowers on the days that its own date and its own variety give.
-spec fn shows_sowing(db: State, saved: state.Sowing, shown: Sowing) -> Bool {
-  variety = db.varieties.row(saved.variety_id)?.details else return false
-  first = saved.placement.date.day_number() + variety.days_to_flowering
-  shown.variety_id == saved.variety_id
-    and shown.placement == saved.placement
-    and shown.stage == saved.stage
-    and shown.flowering.first == first
-    and shown.flowering.last == first + variety.flowering_days - 1
-}
-
-pub spec fn flowers(db: State, variety_id: Str, placement: Placement, period: Period) -> Bool {
-  variety = db.varieties.row(variety_id)?.details else return false
-  first = placement.date.day_number() + variety.days_to_flowering
-  period.first == first and period.last == first + variety.flowering_days - 1
-}
-
-spec fn has_own_notice(db: State, user: User, shown: Sowing) -> Bool {
-  shown.was_to_flower == db.notices.row((shown.id, user.id))?.was
-}
-
-spec fn shows_if_claimed(db: State, shown: Sowing) -> Bool {
-  shown.claimants.is_empty() == (db.claims.count_in(:under(shown.id)) == 0)
-}
-
-spec fn shows_cross(db: State, saved: state.Cross, shown: Cross) -> Bool {
-  shown.female_id == saved.female_id
-    and shown.male_id == saved.male_id
-    and shown.made_on == saved.made_on
-    and db.varieties.row(saved.female_id)?.details.name == shown.female
-    and db.varieties.row(saved.male_id)?.details.name == shown.male
-}
-
-// From the saved rows to the verdict, a cross is covered exactly when it has a shared day left.
-pub proof fn covered_by_saved_rows(db: State, season_id: Str, plan: Plan, cross: Cross) {
-  require is_saved_plan(db, season_id, plan)
-
-  claim (coverage.verdict(plan, cross) != :uncovered) == any day: Int {
-    day >= plan.today.day_number()
-      and is_in_flower(db, season_id, cross.female_id, day)
-      and is_in_flower(db, season_id, cross.male_id, day)
-  }
-}
-
-spec fn is_in_flower(db: State, season_id: Str, variety_id: Str, day: Int) -> Bool {
-  variety = db.varieties.row(variety_id)?.details else return false
-  first = variety.days_to_flowering
-  any id: Text {
-    db.sowings.row(id) is some(sowing)
-      and sowing.season_id == season_id
-      and sowing.variety_id == variety_id
-      and sowing.stage != :lost
-      and first <= day - sowing.placement.date.day_number() < first + variety.flowering_days
   }
 }

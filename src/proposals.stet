@@ -7,6 +7,7 @@ import ../share/calendar
 import ../share/planner
 import ../share/proposal { Basis, NewSowing, Proposal }
 import ./access
+import ./history { adds_lines }
 import ./plans
 import ./sowings
 import ./state { Sowing, State, database }
@@ -150,25 +151,6 @@ pub spec fn adds_just(
     })
     and every id: Text {
       ids.has(id) or after.sowings.row(id) == before.sowings.row(id)
-    }
-}
-
-// The season's history has that many more lines, in that person's name.
-pub spec fn adds_lines(
-  before: State,
-  after: State,
-  season_id: Str,
-  count: Int,
-  user_id: Str,
-  now: Moment,
-) -> Bool {
-  after.history.count_in(:under(season_id)) == before.history.count_in(:under(season_id)) + count
-    and every key: (Text, Text) {
-      after.history.row(key) == before.history.row(key)
-        or (before.history.row(key) is none
-          and after.history.row(key) is some(line)
-          and line.user_id == user_id
-          and line.at == now)
     }
 }
 

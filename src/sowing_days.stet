@@ -5,8 +5,9 @@ import ../share/calendar
 import ../share/details { Placement, PlanDate }
 import ../share/plan { LivingFacts }
 import ../share/put_off { listed, obstacle, out_of_date }
-import ./plans { flowers }
-import ./proposals { adds_lines }
+import ./history { adds_lines }
+import ./plan_spec { flowers }
+import ./plans
 import ./sowings
 import ./state { Sowing, State }
 

@@ -3,7 +3,7 @@ import calls
 import editing { Draft }
 import time { Date }
 import widgets/dialog
-import ../../share/details { Placement, PlanDate }
+import ../../share/details { PlanDate }
 import ../../share/plan { Plan, Sowing }
 import ../../src/sowings
 import ./forecast { Forecast }
