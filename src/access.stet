@@ -53,45 +53,50 @@ pub fn variety_to_change(db: State, user: User, id: Str) -> Variety {
   saved
 }
 
-// Refuses a change that would make another breeder's claimed row into something else. A manager
-// can still correct the days, which are only an estimate.
-pub fn check_claims_allow(
+// Refuses a change that would turn what others are counting on into something else.
+pub fn check_variety_change(
   db: State,
   user: User,
   id: Str,
   was: VarietyDetails,
   now: VarietyDetails,
 ) {
-  // The rules would hold if every change were refused, so this also says when one is let through.
-  spec same_days =
-    now.days_to_flowering == was.days_to_flowering and now.flowering_days == was.flowering_days
-  claim succeeds
-    == (living_claims(db, id).all(key => key.1 == user.id)
-      or (state.name_key(now.name) == state.name_key(was.name) and (same_days or is_manager(user))))
+  claim succeeds == (obstacle(db, user, id, was, now) is none)
 
-  is_renamed = state.name_key(now.name) != state.name_key(was.name)
-  if not is_renamed and (is_manager(user) or VarietyDetails { ..now, name: was.name } == was) {
-    return
+  found = obstacle(db, user, id, was, now) else return
+  renaming: Text = "{was.name} can't be renamed while it's"
+  ask_manager = "Ask the nursery manager, or add a new variety."
+  match found {
+    :name_claimed(claimants) => {
+      advice = "Ask them to release it, or add a new variety."
+      fail calls.invalid("{renaming} claimed by {names_of(db, claimants)}. {advice}", field: "name")
+    }
+    :days_claimed(claimants) => {
+      (names, advice) = (names_of(db, claimants), "Ask the nursery manager to correct them.")
+      fail calls.invalid("{was.name} is claimed by {names}, so its days can't be changed. {advice}")
+    }
+    :in_a_cross(breeders) => {
+      names = names_of(db, breeders)
+      fail calls.invalid("{renaming} in a cross of {names}'s. {ask_manager}", field: "name")
+    }
+    :sown(row) => fail calls.invalid("{renaming} sown in row {row}. {ask_manager}", field: "name")
   }
-
-  others = living_claims(db, id).filter(key => key.1 != user.id)
-  if others.is_empty() { return }
-  names = names_of(db, others.map(key => copy key.1))
-  if is_renamed {
-    advice = "Ask them to release it, or add a new variety."
-    fail calls.invalid(
-      "{was.name} can't be renamed while it's claimed by {names}. {advice}",
-      field: "name",
-    )
-  }
-
-  advice = "Ask the nursery manager to correct them."
-  fail calls.invalid("{was.name} is claimed by {names}, so its days can't be changed. {advice}")
 }
 
-// Refuses a breeder's new name for a variety that's in the ground, or in someone else's cross. A
-// manager can still give one, to correct a mistake.
-pub fn check_uses_allow(db: State, user: User, id: Str, was: Str, now: Str) {
+// What stops a change to a variety. Each list has the ids of the other people whom it would affect.
+type Obstacle =
+  | name_claimed(claimants: List<Text>)
+  | days_claimed(claimants: List<Text>)
+  | in_a_cross(breeders: List<Text>)
+  | sown(row: Int)
+
+// Gives the first that applies. A manager can correct the days, which are only an estimate, and a
+// mistaken name, unless that's claimed.
+fn obstacle(db: State, user: User, id: Str, was: VarietyDetails, now: VarietyDetails) -> Obstacle? {
+  spec same_name = state.name_key(now.name) == state.name_key(was.name)
+  spec same_days =
+    now.days_to_flowering == was.days_to_flowering and now.flowering_days == was.flowering_days
+  spec is_unclaimed = living_claims(db, id).all(key => key.1 == user.id)
   spec is_only_theirs = every cross_id: Text {
     if db.crosses.row(cross_id) is some(it) and (it.female_id == id or it.male_id == id) {
       it.breeder_id == user.id
@@ -102,30 +107,38 @@ pub fn check_uses_allow(db: State, user: User, id: Str, was: Str, now: Str) {
     if db.sowings.row(sowing_id) is some(it) and it.variety_id == id { it.stage != :sown }
   }
 
-  claim succeeds
-    == (is_manager(user)
-      or state.name_key(now) == state.name_key(was)
-      or (is_only_theirs and is_unsown))
+  // The rules would hold if every change were refused, so this also says when one is let through.
+  spec claims_allow = is_unclaimed or (same_name and (same_days or is_manager(user)))
+  spec may_have_name = is_manager(user) or same_name or (is_only_theirs and is_unsown)
+  claim match result {
+    none => claims_allow and may_have_name
+    some(:name_claimed(_)) => not claims_allow and not same_name
+    some(:days_claimed(_)) => not claims_allow and same_name
+    some(:in_a_cross(_)) => claims_allow and not may_have_name and not is_only_theirs
+    some(:sown(_)) => claims_allow and not may_have_name and is_only_theirs
+  }
 
-  if is_manager(user) or state.name_key(now) == state.name_key(was) { return }
-  advice = "Ask the nursery manager, or add a new variety."
+  is_renamed = state.name_key(now.name) != state.name_key(was.name)
+  has_new_days =
+    now.days_to_flowering != was.days_to_flowering or now.flowering_days != was.flowering_days
+  if is_renamed or (has_new_days and not is_manager(user)) {
+    others = living_claims(db, id).filter(key => key.1 != user.id).map(key => copy key.1)
+    if not others.is_empty() {
+      return if is_renamed { :name_claimed(others) } else { :days_claimed(others) }
+    }
+  }
+
+  if not is_renamed or is_manager(user) { return none }
   its_crosses = db.crosses.all_with_key(it => it.parent, id).to_list()
-  others = its_crosses.filter(((_, cross)) => not is_own_cross(user.id, cross))
-  if not others.is_empty() {
-    prove db.crosses.row(others[0].0) == others[0].1
-    names = names_of(db, others.map(((_, cross)) => copy cross.breeder_id))
-    fail calls.invalid(
-      "{was} can't be renamed while it's in a cross of {names}'s. {advice}",
-      field: "name",
-    )
+  theirs = its_crosses.filter(((_, cross)) => not is_own_cross(user.id, cross))
+  if not theirs.is_empty() {
+    prove db.crosses.row(theirs[0].0) == theirs[0].1
+    return :in_a_cross(theirs.map(((_, cross)) => copy cross.breeder_id))
   }
 
   its_sowings = db.sowings.all_with_key(it => it.variety, id).to_list()
-  (_, sown) = its_sowings.first_where(((_, saved)) => saved.stage == :sown) else return
-  fail calls.invalid(
-    "{was} can't be renamed while it's sown in row {sown.placement.row}. {advice}",
-    field: "name",
-  )
+  (_, sown) = try its_sowings.first_where(((_, saved)) => saved.stage == :sown)
+  :sown(sown.placement.row)
 }
 
 // Each of those people once, as in "Ben and Mila".

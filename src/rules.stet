@@ -127,11 +127,11 @@ pub State is saved_state.Stored {
     )
     proved require kept_claimed_varieties
 
-    kept_used_names = tx.keeps_rule(
+    kept_variety_names = tx.keeps_rule(
       "only a manager renames a variety that's sown, or in another's cross",
-      is_manager or used_varieties_keep_names(before, after, tx.user_id),
+      is_manager or sown_or_crossed_keep_names(before, after, tx.user_id),
     )
-    proved require kept_used_names
+    proved require kept_variety_names
 
     kept_told = tx.keeps_rule(
       "a claimant is told when someone else changes their row's flowering dates",
@@ -267,7 +267,7 @@ fn claimed_varieties_stay(before: State, after: State, user_id: Str, is_manager:
 }
 
 // A cross and a sowing name their varieties by id, so a new name makes them into something else.
-fn used_varieties_keep_names(before: State, after: State, user_id: Str) -> Bool {
+fn sown_or_crossed_keep_names(before: State, after: State, user_id: Str) -> Bool {
   after.varieties.all_changes(before.varieties, (id, old_variety, new_variety) => {
     (some(was), some(now)) = (old_variety?.details, new_variety?.details) else return true
     if name_key(now.name) == name_key(was.name) { return true }

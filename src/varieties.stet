@@ -32,8 +32,7 @@ export mutation update(
   saved = access.variety_to_change(db, user, id)
   details = change.over(saved.details)
   if details == saved.details { return details }
-  access.check_claims_allow(db, user, id, saved.details, details)
-  access.check_uses_allow(db, user, id, saved.details.name, details.name)
+  access.check_variety_change(db, user, id, saved.details, details)
   check_name_is_free(db, saved.season_id, details.name, id)
   db.varieties.put(id, Variety { ..saved, details })
   notices.tell_claimants(edit db, tx.user_id, id, saved.details, details)
