@@ -156,6 +156,13 @@ pub fn standing(plan: Plan, cross: Cross) -> Standing {
   }
 }
 
+pub fn standings(plan: Plan) -> List<Standing> { plan.crosses.map(it => standing(plan, it)) }
+
+// The standings that are given a total: each verdict, and any other that one of these crosses has.
+pub fn totaled(of_crosses: [Standing]) -> List<Standing> {
+  Standing.all.filter(it => it is :uncovered | :at_risk | :safe or of_crosses.has(it))
+}
+
 // `more` has all the flowering of that cross's parents that `less` has.
 pub spec fn has_all(more: Plan, less: Plan, cross: Cross) -> Bool {
   more.today == less.today

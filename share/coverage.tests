@@ -41,6 +41,9 @@ test "a cross lists each run of its shared days" {
   expect shared_dates(nursery, nursery.crosses[0]) == "May 25–27 and May 31"
 }
 
+expect totaled([]) == [:uncovered, :at_risk, :safe]
+expect totaled([:made, :safe, :passed, :made]) == [:uncovered, :at_risk, :safe, :passed, :made]
+
 test "a cross is only past once its last shared day is" {
   var nursery =
     plan_of([("IR64", 85), ("N22", 70)], [("IR64", "N22")], [("IR64", "03-01"), ("N22", "03-16")])

@@ -91,6 +91,27 @@ pub fn without(take plan: Plan, sowing_id: Str) -> Plan {
   plan
 }
 
+// What a sowing does for a cross.
+pub table Part   | words: Str {
+  finished   | "Has finished flowering"
+  unmet      | "Meets no sowing of the other parent"
+  passed     | "Has no shared day left"
+  covers     | "Needed to cover this cross"
+  keeps_safe | "Needed to keep this cross safe"
+  spare      | "This cross could do without it"
+}
+
+pub fn part_played(plan: Plan, cross: Cross, sowing: Sowing) -> Part {
+  if sowing.has_finished(plan.today) { return :finished }
+  match (coverage.verdict(plan, cross), coverage.verdict(without(plan, sowing.id), cross)) {
+    (:uncovered, _) if coverage.shared_days(plan, cross).is_empty() => :unmet
+    (:uncovered, _) => :passed
+    (_, :uncovered) => :covers
+    (:safe, :at_risk) => :keeps_safe
+    else => :spare
+  }
+}
+
 pub fn with_sowing(take plan: Plan, variety: Variety, date: PlanDate) -> Plan {
   spec first = date.day_number() + variety.details.days_to_flowering
   claim result == Plan { ..old plan, sowings: result.sowings }

@@ -178,8 +178,7 @@ pub fn Nursery.rows(self) -> List<Text> {
 }
 
 pub fn Nursery.standings(self) -> List<Text> {
-  now = @plan()
-  now.crosses.map(it => Text(coverage.standing(now, it).label))
+  coverage.standings(@plan()).map(it => Text(it.label))
 }
 
 // The history's first page, with the newest line first.

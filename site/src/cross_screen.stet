@@ -124,29 +124,8 @@ view OwnerButtons(season_id: Str, cross: Cross) {
   </div>
 }
 
-// What a sowing does for a cross.
-table Part   | words: Str {
-  finished   | "Has finished flowering"
-  unmet      | "Meets no sowing of the other parent"
-  passed     | "Has no shared day left"
-  covers     | "Needed to cover this cross"
-  keeps_safe | "Needed to keep this cross safe"
-  spare      | "This cross could do without it"
-}
-
-fn part_played(plan: Plan, cross: Cross, sowing: Sowing) -> Part {
-  if sowing.has_finished(plan.today) { return :finished }
-  match (coverage.verdict(plan, cross), coverage.verdict(what_if.without(plan, sowing.id), cross)) {
-    (:uncovered, _) if coverage.shared_days(plan, cross).is_empty() => :unmet
-    (:uncovered, _) => :passed
-    (_, :uncovered) => :covers
-    (:safe, :at_risk) => :keeps_safe
-    else => :spare
-  }
-}
-
 view SowingLine(plan: Plan, cross: Cross, sowing: Sowing) {
-  live played = part_played(plan, cross, sowing)
+  live played = what_if.part_played(plan, cross, sowing)
 
   <li>
     <div>

@@ -1,6 +1,6 @@
 // A season's first screen: the flowering periods, beside the crosses that depend on them.
 import icons { Icon }
-import ../../share/coverage { Standing }
+import ../../share/coverage
 import ../../share/details { PlanDate }
 import ../../share/plan { Plan }
 import ../../share/proposal
@@ -99,14 +99,12 @@ view FirstSteps(plan: Plan) {
 }
 
 view Totals(plan: Plan) {
-  live standings = plan.crosses.map(cross => coverage.standing(plan, cross))
+  live standings = coverage.standings(plan)
 
   <dl class="stats">
-    for standing in Standing.all {
+    for standing in coverage.totaled(@standings) {
       count = @standings.count(it => it == standing)
-      if count > 0 or standing is :uncovered | :at_risk | :safe {
-        <div class="total-{standing.name}"><dt>{standing.label}</dt><dd>"{count}"</dd></div>
-      }
+      <div class="total-{standing.name}"><dt>{standing.label}</dt><dd>"{count}"</dd></div>
     }
     <div><dt>"Free rows"</dt><dd>"{plan.free_rows().size} of {plan.season.rows}"</dd></div>
   </dl>

@@ -1,6 +1,6 @@
 // A proposal's sowings, and what those that are ticked would do.
 import ../../share/calendar
-import ../../share/coverage { Standing }
+import ../../share/coverage
 import ../../share/plan { Plan, Sowing }
 import ../../share/proposal { Proposal }
 import ../../share/remedy
@@ -48,21 +48,16 @@ pub view SowingsByDate(drawn: Proposal, ticked: [Sowing], edit ticks: List<Bool>
 
 pub view Outlook(plan: Plan, ticked: [Sowing]) {
   live after = what_if.with_all(plan, ticked)
-  live standings =
-    plan.crosses.map(it => (coverage.standing(plan, it), coverage.standing(@after, it)))
+  live now = coverage.standings(plan)
+  live afterward = coverage.standings(@after)
   live unsafe = plan.crosses.filter(it => coverage.needs_help(@after, it))
 
   <section class="stack">
     <h3>"Crosses"</h3>
     <dl class="facts totals">
-      for standing in Standing.all {
-        now = @standings.count(it => it.0 == standing)
-        if now > 0 or standing is :uncovered | :at_risk | :safe {
-          <div>
-            <dt>{standing.label}</dt>
-            <dd>"{now} now, {@standings.count(it => it.1 == standing)} afterward"</dd>
-          </div>
-        }
+      for standing in coverage.totaled(@now) {
+        (from, to) = (@now.count(it => it == standing), @afterward.count(it => it == standing))
+        <div><dt>{standing.label}</dt><dd>"{from} now, {to} afterward"</dd></div>
       }
     </dl>
     <Consequences changes={what_if.changes(plan, @after)}/>
