@@ -93,6 +93,16 @@ pub fn Sowing.is_overdue(self, today: Date) -> Bool {
 // Whether its last day in flower is over, after which it's no use to any cross.
 pub fn Sowing.has_finished(self, today: Date) -> Bool { @flowering.last < today.day_number() }
 
+// It keeps its row and its stage, and flowers that much later or earlier.
+pub fn Sowing.moved_to(take self, date: PlanDate) -> Sowing {
+  days_later = date.day_number() - @placement.date.day_number()
+  Sowing {
+    ..self,
+    placement: Placement { row: @placement.row, date },
+    flowering: @flowering.shifted(days_later),
+  }
+}
+
 pub fn Plan.variety(self, id: Str) -> Variety? {
   copy try @varieties.first_where(it => it.id == id)
 }

@@ -1,7 +1,7 @@
 // Putting off a sowing day: which sowings move, where they may go, and the plan that would follow.
 import time { Date }
 import ./calendar
-import ./details { Placement, PlanDate }
+import ./details { PlanDate }
 import ./plan { LivingFacts, Plan, Sowing }
 
 // The dates that have a planned sowing, overdue or not. They're in order, as a plan's sowings are.
@@ -62,17 +62,8 @@ pub fn first_date(plan: Plan, day: Date) -> PlanDate? {
   PlanDate.of(calendar.date_of(first))
 }
 
-pub fn moved(sowing: Sowing, date: PlanDate) -> Sowing {
-  days_later = date.day_number() - sowing.placement.date.day_number()
-  Sowing {
-    ..sowing,
-    placement: Placement { row: sowing.placement.row, date },
-    flowering: sowing.flowering.shifted(days_later),
-  }
-}
-
 // The plan with all of those moves made together. Its sowings keep their places in the list.
 pub fn after(plan: Plan, day: Date, date: PlanDate) -> Plan {
-  sowings = plan.sowings.map(it => if moves(it, day) { moved(it, date) } else { copy it })
+  sowings = plan.sowings.map(it => if moves(it, day) { it.moved_to(date) } else { copy it })
   Plan { ..plan, sowings }
 }

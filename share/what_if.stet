@@ -1,6 +1,6 @@
 // Plans that differ from the real one, and what each would do to the crosses.
 import ./coverage { Standing, is_covered, is_in_flower, is_left_in_flower }
-import ./details { Placement, PlanDate, VarietyDetails }
+import ./details { Placement, PlanDate, Stage, VarietyDetails }
 import ./flowering { Period, has_day }
 import ./overdue
 import ./plan { Cross, Plan, Sowing, Variety }
@@ -92,13 +92,13 @@ pub fn without(take plan: Plan, sowing_id: Str) -> Plan {
 }
 
 // What a sowing does for a cross.
-pub table Part   | words: Str {
-  finished   | "Has finished flowering"
-  unmet      | "Meets no sowing of the other parent"
-  passed     | "Has no shared day left"
-  covers     | "Needed to cover this cross"
-  keeps_safe | "Needed to keep this cross safe"
-  spare      | "This cross could do without it"
+pub table Part | words: Str {
+  finished     | "Has finished flowering"
+  unmet        | "Meets no sowing of the other parent"
+  passed       | "Has no shared day left"
+  covers       | "Needed to cover this cross"
+  keeps_safe   | "Needed to keep this cross safe"
+  spare        | "This cross could do without it"
 }
 
 pub fn part_played(plan: Plan, cross: Cross, sowing: Sowing) -> Part {
@@ -127,12 +127,37 @@ pub fn with_sowing(take plan: Plan, variety: Variety, date: PlanDate) -> Plan {
   plan
 }
 
+// That sowing goes in on that date instead.
+pub fn with_moved(take plan: Plan, sowing_id: Str, date: PlanDate) -> Plan {
+  claim result == Plan { ..old plan, sowings: result.sowings }
+  claim result.sowings.size == (old plan).sowings.size
+  claim every i, was in (old plan).sowings {
+    now = result.sowings[i]
+    days_later = date.day_number() - was.placement.date.day_number()
+    if was.id == sowing_id {
+      now.variety_id == was.variety_id
+        and now.placement.date == date
+        and now.flowering.first == was.flowering.first + days_later
+        and now.flowering.last == was.flowering.last + days_later
+        and not now.is_overdue(result.today)
+    } else {
+      now == was
+    }
+  }
+
+  stage = stage_on(plan, date)
+  for edit sowing in plan.sowings {
+    if sowing.id == sowing_id { sowing = Sowing { ..sowing.moved_to(date), stage } }
+  }
+
+  plan
+}
+
 pub fn with_all(plan: Plan, added: [Sowing]) -> Plan {
   Plan { ..plan, sowings: plan.sowings + added }
 }
 
-// It has no id, and its row makes no difference to any cross. On a day that has passed it could
-// only be recorded as sown, so it's never overdue.
+// It has no id, and its row makes no difference to any cross.
 pub fn new_sowing(plan: Plan, variety: Variety, date: PlanDate) -> Sowing {
   claim if plan.varieties.has(variety) and plan.weekdays_left().has(date.day_number()) {
     plan.allows(result)
@@ -143,9 +168,15 @@ pub fn new_sowing(plan: Plan, variety: Variety, date: PlanDate) -> Sowing {
     variety_id: variety.id,
     variety_name: variety.details.name,
     placement: Placement { row: 1, date },
-    stage: if date < plan.today { :sown } else { :planned },
+    stage: stage_on(plan, date),
     flowering: flowering.period(variety.details, date.day_number()),
   }
+}
+
+// A day that has passed can only be given to a sowing that's recorded as sown, so a preview never
+// takes the sowing that it's about for overdue.
+fn stage_on(plan: Plan, date: PlanDate) -> Stage {
+  if date < plan.today { :sown } else { :planned }
 }
 
 // Each standing comes with the overdue sowings that it counts on. `fallback` is what `to` would be

@@ -1,4 +1,5 @@
-import ./samples { on, plan_of }
+import ./calendar
+import ./samples { Sketch, on, plan_of }
 
 // IR64 and N22 both flower from May 25 to 31.
 fn matched() -> Plan {
@@ -40,5 +41,22 @@ test "a cross that's warned of one overdue row is listed if it would come to cou
 test "a move is judged without the sowing's old date" {
   n22 = matched().variety("N22") else panic("not listed")
   expect standings(with_sowing(matched(), n22, on("2027-04-01"))).is_empty()
-  expect standings(with_sowing(without(matched(), "2"), n22, on("2027-04-01"))) == [:uncovered]
+  expect standings(with_moved(matched(), "2", on("2027-04-01"))) == [:uncovered]
+}
+
+// From March 1, so it's often a day that has passed.
+type DaysOn = Int where -42 <= it <= 34
+
+test "a move does to the crosses what taking the sowing out and sowing it afresh would" (
+  sketch: Sketch,
+  days_on: DaysOn,
+) {
+  nursery = sketch.plan()
+  for sowing in nursery.sowings {
+    variety = nursery.variety(sowing.variety_id) else panic("not listed")
+    for date in [sowing.placement.date, calendar.date_of(on("2027-03-01").day_number() + days_on)] {
+      expect changes(nursery, with_moved(nursery, sowing.id, date))
+        == changes(nursery, with_sowing(without(nursery, sowing.id), variety, date))
+    }
+  }
 }

@@ -1,21 +1,37 @@
 // What a change to the plan would do, shown before it's made.
 import ../../share/calendar
 import ../../share/details { PlanDate }
-import ../../share/flowering
-import ../../share/plan { Plan }
+import ../../share/flowering { Period }
+import ../../share/plan { Plan, Sowing }
 import ../../share/what_if { Change }
 import ./badges { ChangedStanding }
 
-// What would come of sowing that variety on that date, in place of the sowing `replaces`.
-pub view Forecast(plan: Plan, variety_id: Str, date: PlanDate?, replaces: Str = "") {
+// What would come of a new sowing of that variety on that date.
+pub view NewSowingForecast(plan: Plan, variety_id: Str, date: PlanDate?) {
   variety = plan.variety(variety_id) else return
   day = date else return
-  period = flowering.period(variety.details, day.day_number())
-  changes =
-    what_if.changes(plan, what_if.with_sowing(what_if.without(plan, replaces), variety, day))
 
+  <Forecast
+    date={day}
+    period={flowering.period(variety.details, day.day_number())}
+    changes={what_if.changes(plan, what_if.with_sowing(plan, variety, day))}
+  />
+}
+
+// What would come of that sowing going in on that date instead.
+pub view MoveForecast(plan: Plan, sowing: Sowing, date: PlanDate?) {
+  day = date else return
+
+  <Forecast
+    date={day}
+    period={sowing.moved_to(day).flowering}
+    changes={what_if.changes(plan, what_if.with_moved(plan, sowing.id, day))}
+  />
+}
+
+view Forecast(date: PlanDate, period: Period, changes: [Change]) {
   <div class="forecast" role="status">
-    <p>"Sown on {calendar.short(day)}, it flowers " <strong>{period.dates()}</strong> "."</p>
+    <p>"Sown on {calendar.short(date)}, it flowers " <strong>{period.dates()}</strong> "."</p>
     <Consequences changes={changes}/>
   </div>
 }

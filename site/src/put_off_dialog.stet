@@ -82,7 +82,7 @@ view Preview(plan: Plan, day: PlanDate, date: PlanDate?) {
                 if @new_date is some(to) {
                   <Icon name={icons.arrow_right}/>
                   <span class="sr-only">" becomes "</span>
-                  <b>{put_off.moved(sowing, to).flowering.dates()}</b>
+                  <b>{sowing.moved_to(to).flowering.dates()}</b>
                 }
               </span>
             </li>

@@ -5,7 +5,7 @@ import ../../share/details { PlanDate }
 import ../../share/plan { MoveRequest, Plan, Sowing }
 import ../../share/words
 import ../../src/requests
-import ./forecast { Forecast }
+import ./forecast { MoveForecast }
 import ./layout { Field, FormButtons }
 
 pub view RequestForm(plan: Plan, sowing: Sowing, on.close) {
@@ -27,7 +27,7 @@ pub view RequestForm(plan: Plan, sowing: Sowing, on.close) {
       required
       autofocus
     />
-    <Forecast plan={plan} variety_id={sowing.variety_id} date={@date} replaces={sowing.id}/>
+    <MoveForecast plan={plan} sowing={sowing} date={@date}/>
     <FormButtons accept="Ask them" on.cancel={on.close()}/>
   </form>
 }
@@ -35,7 +35,7 @@ pub view RequestForm(plan: Plan, sowing: Sowing, on.close) {
 pub view OpenRequest(plan: Plan, sowing: Sowing, request: MoveRequest) {
   <section class="stack request">
     <h3>"{request.manager} asks to move this to {calendar.short(request.date)}"</h3>
-    <Forecast plan={plan} variety_id={sowing.variety_id} date={request.date} replaces={sowing.id}/>
+    <MoveForecast plan={plan} sowing={sowing} date={request.date}/>
     <div class="row">
       <p class="muted">
         if sowing.claimants.is_empty() {

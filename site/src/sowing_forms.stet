@@ -6,7 +6,7 @@ import widgets/dialog
 import ../../share/details { PlanDate }
 import ../../share/plan { Plan, Sowing }
 import ../../src/sowings
-import ./forecast { Forecast }
+import ./forecast { MoveForecast, NewSowingForecast }
 import ./layout { Field, FormButtons }
 import ./variety_forms { VarietyOptions }
 
@@ -42,7 +42,7 @@ pub view NewSowingDialog(plan: Plan, prefill: Prefill, on.close) {
       if @date is some(day) and day <= plan.today {
         <label><input type="checkbox" name="is_sown"/>"It's already sown, so fix its date"</label>
       }
-      <Forecast plan={plan} variety_id={@variety_id} date={@date}/>
+      <NewSowingForecast plan={plan} variety_id={@variety_id} date={@date}/>
       <FormButtons accept="Add to the plan" on.cancel={on.close()}/>
     </form>
   </dialog.Dialog>
@@ -67,12 +67,7 @@ pub view MoveForm(plan: Plan, sowing: Sowing, on.close) {
       <Field label="Sowing date" type="date" value={edit @draft.date} required autofocus/>
       <Field label="Row" type="number" value={edit @draft.row} required/>
     </div>
-    <Forecast
-      plan={plan}
-      variety_id={sowing.variety_id}
-      date={@draft.date.value()}
-      replaces={sowing.id}
-    />
+    <MoveForecast plan={plan} sowing={sowing} date={@draft.date.value()}/>
     <FormButtons accept="Move it" on.cancel={on.close()}/>
   </form>
 }
@@ -108,7 +103,7 @@ pub view MarkSownForm(plan: Plan, sowing: Sowing, on.close) {
       required
       autofocus
     />
-    <Forecast plan={plan} variety_id={sowing.variety_id} date={@date} replaces={sowing.id}/>
+    <MoveForecast plan={plan} sowing={sowing} date={@date}/>
     <FormButtons accept="Mark as sown" on.cancel={on.close()}/>
   </form>
 }
