@@ -17,8 +17,7 @@ import ./claim_views { ClaimButton, Claimants }
 import ./note_card { NoteCard }
 import ./season_layout { Heading, SeasonShell }
 import ./slip_strip { SlipChart }
-import ./sowing_forms { NewSowingDialog, Prefill }
-import ./sowing_sheet { SowingSheet }
+import ./sowing_dialogs { SowingDialog, SowingDialogs }
 import ./timeline { Legend, Timeline }
 
 view CrossScreen(
@@ -38,8 +37,7 @@ view CrossScreen(
 
 view CrossDetails(plan: Plan, cross: Cross, note: NoteText) {
   live sowings = plan.sowings.filter(it => cross.has_parent(it.variety_id))
-  var open_id: Text? = none
-  var prefill: Prefill? = none
+  var open: SowingDialog? = none
 
   <Heading plan={plan} title={cross.name()}>
     if cross.is_mine { <OwnerButtons season_id={plan.id} cross={cross}/> }
@@ -61,7 +59,7 @@ view CrossDetails(plan: Plan, cross: Cross, note: NoteText) {
           varieties={plan.parents(cross)}
           axis={timeline.axis_for(plan, @sowings, shows_growth: false)}
           marked={coverage.shared_days(plan, cross)}
-          on.open={@open_id = value}
+          on.open={@open = :panel(value)}
         />
         <Legend margin={plan.season.margin}/>
       </section>
@@ -83,16 +81,11 @@ view CrossDetails(plan: Plan, cross: Cross, note: NoteText) {
       }
     </div>
     <aside class="stack">
-      <CrossAdvice plan={plan} cross={cross} on.choose={@prefill = value}/>
+      <CrossAdvice plan={plan} cross={cross} on.choose={@open = :new_sowing(value)}/>
       if cross.is_mine { <NoteCard cross_id={cross.id} text={note}/> }
     </aside>
   </div>
-  if @open_id is some(id) {
-    <SowingSheet plan={plan} id={id} on.close={@open_id = none}/>
-  }
-  if @prefill is some(prefill) {
-    <NewSowingDialog plan={plan} prefill={prefill} on.close={@prefill = none}/>
-  }
+  <SowingDialogs plan={plan} open={edit @open}/>
 }
 
 view OwnerButtons(season_id: Str, cross: Cross) {

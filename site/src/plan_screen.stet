@@ -13,14 +13,13 @@ import ./chart { Chart }
 import ./proposal_sheet { ProposalSheet }
 import ./put_off_dialog { PutOffDialog }
 import ./season_layout { Heading, SeasonShell }
-import ./sowing_forms { NewSowingDialog, Prefill }
-import ./sowing_sheet { SowingSheet }
+import ./sowing_dialogs { SowingDialog, SowingDialogs }
+import ./sowing_forms { Prefill }
 
 view PlanScreen(season_id: Text) at "/seasons/{season_id}" in SeasonShell {
   live plan = await Server.plans.get(season_id)
   var chosen_id = ""
-  var open_id: Text? = none
-  var prefill: Prefill? = none
+  var open: SowingDialog? = none
   var is_proposing = false
   var day_to_put_off: PlanDate? = none
 
@@ -44,7 +43,7 @@ view PlanScreen(season_id: Text) at "/seasons/{season_id}" in SeasonShell {
               "Propose a plan"
             </button>
           }
-          <button class="primary" on.click={@prefill = Prefill {}}>
+          <button class="primary" on.click={@open = :new_sowing(Prefill {})}>
             <Icon name={icons.plus}/>
             "Plan a sowing"
           </button>
@@ -55,27 +54,22 @@ view PlanScreen(season_id: Text) at "/seasons/{season_id}" in SeasonShell {
   if @plan.crosses.is_empty() and @plan.sowings.is_empty() {
     <FirstSteps plan={@plan}/>
   } else {
-    <Agenda plan={@plan} on.open={@open_id = value}/>
+    <Agenda plan={@plan} on.open={@open = :panel(value)}/>
     <Totals plan={@plan}/>
     <div class="board">
       <Chart
         plan={@plan}
         chosen={@plan.cross(@chosen_id)}
-        on.open={@open_id = value}
+        on.open={@open = :panel(value)}
         on.show_all={@chosen_id = ""}
       />
       <aside class="stack">
-        <PlanAdvice plan={@plan} on.choose={@prefill = value}/>
+        <PlanAdvice plan={@plan} on.choose={@open = :new_sowing(value)}/>
         <CrossList plan={@plan} chosen_id={edit @chosen_id}/>
       </aside>
     </div>
   }
-  if @open_id is some(id) {
-    <SowingSheet plan={@plan} id={id} on.close={@open_id = none}/>
-  }
-  if @prefill is some(prefill) {
-    <NewSowingDialog plan={@plan} prefill={prefill} on.close={@prefill = none}/>
-  }
+  <SowingDialogs plan={@plan} open={edit @open}/>
   if @is_proposing {
     <ProposalSheet plan={@plan} on.close={@is_proposing = false}/>
   }

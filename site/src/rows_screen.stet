@@ -7,13 +7,12 @@ import ./badges { StageBadge }
 import ./claim_views { Claimants }
 import ./field_book
 import ./season_layout { Heading, SeasonShell }
-import ./sowing_forms { NewSowingDialog, Prefill }
-import ./sowing_sheet { SowingSheet }
+import ./sowing_dialogs { SowingDialog, SowingDialogs }
+import ./sowing_forms { Prefill }
 
 view RowsScreen(season_id: Text) at "/seasons/{season_id}/rows" in SeasonShell {
   live plan = await Server.plans.get(season_id)
-  var open_id: Text? = none
-  var prefill: Prefill? = none
+  var open: SowingDialog? = none
 
   <Heading plan={@plan} title="Rows">
     <div class="row">
@@ -28,12 +27,12 @@ view RowsScreen(season_id: Text) at "/seasons/{season_id}/rows" in SeasonShell {
     for row in 1..=@plan.season.rows {
       <li>
         if @plan.sowing_in(row) is some(sowing) {
-          <SowingTile plan={@plan} sowing={sowing} on.open={@open_id = sowing.id}/>
+          <SowingTile plan={@plan} sowing={sowing} on.open={@open = :panel(sowing.id)}/>
         } else if @plan.may_manage {
           <button
             class="plain tile free"
             aria-label="Plan a sowing in row {row}"
-            on.click={@prefill = Prefill { row }}
+            on.click={@open = :new_sowing(Prefill { row })}
           >
             <span class="row-number">"Row {row}"</span>
             <span class="invitation"><Icon name={icons.plus}/>"Plan a sowing"</span>
@@ -51,16 +50,11 @@ view RowsScreen(season_id: Text) at "/seasons/{season_id}/rows" in SeasonShell {
     <h2>"Lost this season"</h2>
     <ul class="rows lost">
       for sowing in @plan.lost {
-        <li><SowingTile plan={@plan} sowing={sowing} on.open={@open_id = sowing.id}/></li>
+        <li><SowingTile plan={@plan} sowing={sowing} on.open={@open = :panel(sowing.id)}/></li>
       }
     </ul>
   }
-  if @open_id is some(id) {
-    <SowingSheet plan={@plan} id={id} on.close={@open_id = none}/>
-  }
-  if @prefill is some(prefill) {
-    <NewSowingDialog plan={@plan} prefill={prefill} on.close={@prefill = none}/>
-  }
+  <SowingDialogs plan={@plan} open={edit @open}/>
 }
 
 view SowingTile(plan: Plan, sowing: Sowing, on.open) {
