@@ -16,20 +16,20 @@ fn drawn_varieties(plan: Plan, chosen: Cross?) -> List<Variety> {
 }
 
 // While a parent is slipped, the shading goes by the same sowings as the slider's answer.
-fn shaded_days(plan: Plan, cross: Cross, slipping_id: Str, days_late: Int) -> List<Period> {
-  if days_late == 0 or not cross.has_parent(slipping_id) {
-    return coverage.shared_days(plan, cross)
+fn shaded_days(plan: Plan, cross: Cross, slipping_id: Text?, days_late: Int) -> List<Period> {
+  if slipping_id is some(id) and cross.has_parent(id) and days_late != 0 {
+    return what_if.shared_if_slipped(plan, cross, id, days_late)
   }
 
-  what_if.shared_if_slipped(plan, cross, slipping_id, days_late)
+  coverage.shared_days(plan, cross)
 }
 
 pub view Chart(plan: Plan, chosen: Cross?, on.open: Text, on.show_all) {
   var shows_growth = false
-  var slipping_id = ""
+  var slipping_id: Text? = none
   var days_late = 0
   live varieties = drawn_varieties(plan, chosen)
-  live slipped = what_if.slipped(plan, @slipping_id, @days_late)
+  live slipped = if @slipping_id is some(id) { what_if.slipped(plan, id, @days_late) } else { plan }
   live marked = if chosen is some(cross) {
     shaded_days(plan, cross, @slipping_id, @days_late)
   } else {
@@ -40,7 +40,7 @@ pub view Chart(plan: Plan, chosen: Cross?, on.open: Text, on.show_all) {
   task start_afresh {
     restart on chosen?.id
 
-    (@slipping_id, @days_late) = ("", 0)
+    (@slipping_id, @days_late) = (none, 0)
   }
 
   <section class="card stack chart" class.one-cross={chosen is not none} id="chart" tabindex="-1">

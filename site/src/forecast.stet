@@ -7,8 +7,9 @@ import ../../share/what_if { Change }
 import ./badges { ChangedStanding }
 
 // What would come of a new sowing of that variety on that date.
-pub view NewSowingForecast(plan: Plan, variety_id: Str, date: PlanDate?) {
-  variety = plan.variety(variety_id) else return
+pub view NewSowingForecast(plan: Plan, variety_id: Text?, date: PlanDate?) {
+  id = variety_id else return
+  variety = plan.variety(id) else return
   day = date else return
 
   <Forecast

@@ -18,7 +18,7 @@ import ./sowing_forms { Prefill }
 
 view PlanScreen(season_id: Text) at "/seasons/{season_id}" in SeasonShell {
   live plan = await Server.plans.get(season_id)
-  var chosen_id = ""
+  var chosen_id: Text? = none
   var open: SowingDialog? = none
   var is_proposing = false
   var day_to_put_off: PlanDate? = none
@@ -59,9 +59,9 @@ view PlanScreen(season_id: Text) at "/seasons/{season_id}" in SeasonShell {
     <div class="board">
       <Chart
         plan={@plan}
-        chosen={@plan.cross(@chosen_id)}
+        chosen={if @chosen_id is some(id) { @plan.cross(id) } else { none }}
         on.open={@open = :panel(value)}
-        on.show_all={@chosen_id = ""}
+        on.show_all={@chosen_id = none}
       />
       <aside class="stack">
         <PlanAdvice plan={@plan} on.choose={@open = :new_sowing(value)}/>
@@ -104,7 +104,7 @@ view Totals(plan: Plan) {
   </dl>
 }
 
-view CrossList(plan: Plan, edit chosen_id: Text) {
+view CrossList(plan: Plan, edit chosen_id: Text?) {
   var only_mine = false
   live shown = plan.crosses
     .filter(cross => cross.is_mine or not @only_mine)
@@ -129,7 +129,7 @@ view CrossList(plan: Plan, edit chosen_id: Text) {
             aria-label="Draw {cross.name()}, for {cross.breeder}"
             aria-pressed={is_chosen}
             on.click={
-              @chosen_id = if is_chosen { "" } else { cross.id }
+              @chosen_id = if is_chosen { none } else { cross.id }
               Window.focus("chart")  // On a phone it's out of sight, above the list.
             }
           >

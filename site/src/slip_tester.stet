@@ -3,7 +3,7 @@ import ../../share/plan { Plan, Variety }
 import ../../share/what_if { Outcome }
 import ../../share/words
 
-pub view SlipTester(plan: Plan, varieties: [Variety], edit variety_id: Text, edit days_late: Int) {
+pub view SlipTester(plan: Plan, varieties: [Variety], edit variety_id: Text?, edit days_late: Int) {
   live is_chosen = varieties.any(it => it.id == @variety_id)
 
   <div class="tester">
@@ -31,8 +31,8 @@ pub view SlipTester(plan: Plan, varieties: [Variety], edit variety_id: Text, edi
         {if @is_chosen { words.slip(@days_late) } else { "early or late" }} "?"
       </strong>
     </div>
-    if @is_chosen {
-      <Outcomes plan={plan} variety_id={@variety_id} days_late={@days_late}/>
+    if @is_chosen and @variety_id is some(id) {
+      <Outcomes plan={plan} variety_id={id} days_late={@days_late}/>
     }
   </div>
 }

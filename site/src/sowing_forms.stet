@@ -14,7 +14,7 @@ import ./variety_forms { VarietyOptions }
 pub data Prefill { variety_id: Text? = none, row: Int? = none, date: Date? = none }
 
 pub view NewSowingDialog(plan: Plan, prefill: Prefill, on.close) {
-  var variety_id = prefill.variety_id else ""
+  var variety_id = prefill.variety_id
   var date: PlanDate? = PlanDate.of(prefill.date else plan.next_sowing_day())
 
   // This stays put if someone else takes the row meanwhile, so that the server can say so.

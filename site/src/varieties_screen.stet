@@ -43,7 +43,7 @@ view VarietiesScreen(season_id: Text) at "/seasons/{season_id}/varieties" in Sea
   var is_adding = false
 
   // A variety's dialogs belong to the screen, since its row may leave the table's page at any time.
-  var editing_id = ""
+  var editing_id: Text? = none
   var removal: Removal? = none
 
   task ask_to_remove {
@@ -91,8 +91,8 @@ view VarietiesScreen(season_id: Text) at "/seasons/{season_id}/varieties" in Sea
   if @is_adding {
     <NewVarietyDialog plan={@plan} on.close={@is_adding = false}/>
   }
-  if @plan.variety(@editing_id) is some(variety) {
-    <EditVarietyDialog plan={@plan} variety={variety} on.close={@editing_id = ""}/>
+  if @editing_id is some(id) and @plan.variety(id) is some(variety) {
+    <EditVarietyDialog plan={@plan} variety={variety} on.close={@editing_id = none}/>
   }
 }
 
