@@ -19,7 +19,6 @@
 .sign-in-again[open] { display: grid; gap: 1rem }
 .sign-in-again > .row { order: -1 }
 .sign-in-again::backdrop { background: var(--background) }
-fieldset[name=code] { display: contents }
 
 /* A season's screens are wider than the look's usual page, and the bar lines up with them. */
 main.season { max-width: 88rem }

@@ -35,7 +35,6 @@ test "each route keeps users apart" with scenarios {
   ])
 }
 
-// The tests' helpers follow share/joining.stet, so they'd all pass if it let anyone in.
 test "a visitor can't join, and sees nothing of the plan" with scenarios {
   play(() => {
     (farm, visitor) = (nursery(), anonymous())
