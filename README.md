@@ -1,93 +1,68 @@
 # Same Day
 
-A rice nursery's shared sowing plan, which staggers parent varieties so that they flower together.
+Same Day is a web app for planning the sowings in a rice nursery that several breeders share. Two varieties can be crossed only while both are in flower, so a slow one has to be sown before a quick one. The app works out when.
 
-Breeders enter their varieties and the crosses that they want, and claim the sowings that they're counting on. The nursery manager plans dated sowings in the season's rows. The app draws the flowering periods, and calls each cross **safe** (it survives a parent being a few days early or late), **at risk** or **not covered**. It suggests the extra sowing that helps the most crosses, and on a cross's own page the best of those that help that one. It shows what a move would do before it's made. NOTES.md has the rules.
+Breeders enter their varieties and the crosses that they want. The nursery manager plans dated sowings in the season's rows. The app draws the flowering periods, suggests the extra sowing that would help the most crosses, and gives each cross a verdict:
+- A cross is **Not covered** if its parents have no day left on which both will be in flower.
+- It's **At risk** if they have one, but would lose it if a parent flowered a few days early or late.
+- It's **Safe** if they would still meet. The season's *margin* says how many days to allow.
 
-A manager can also ask it to **propose a whole plan** on the weekdays that the nursery sows, untick what she can't sow, and accept the rest with one press. A proposal needn't be the best possible plan. It's never worse than following the suggestion, it has nothing spare, and no one or two more sowings within its limit would improve a verdict.
+A cross's *standing* is that verdict, unless it has been made or its shared days have passed.
 
-When a sowing day is rained out, she can **put off the day**. She chooses a later date, sees what the whole delay would do to the crosses, and moves that day's planned sowings with one press. Any that a breeder has claimed stay where they are.
+A breeder claims the sowings that they're counting on, and nobody can move those until they're released. The manager sees what a move would do before she makes it. She can also have the app propose a whole plan, or put off a day that's rained out. NOTES.md has the detailed rules.
 
 ## Starting it
-It's written in Stet, and needs Node 22.15 or later. Its tests also need Chromium.
+The app is written in Stet, and needs Node 22.15 or later. Run this in the project's folder:
 
     ADMIN_EMAIL=you@example.com ADMIN_PASSWORD=a-long-password stet run --watch
 
-Open http://127.0.0.1:8081, sign in, and set up a season. Then invite the managers and breeders under People. Nobody can join by themselves. With no mail settings, each invitation's link is printed in the server's log. Admins give roles, and can demote or disable each other.
+Open http://127.0.0.1:8081, and sign in with that address and password. You're then an admin, who can do all that a manager or a breeder can.
 
-`stet prove --thorough` and `stet test --thorough --scripts` check it. After a change to the saved types, run `stet accept`.
+## A first cross
+1. Press **New season**, and name it Trial. Make tomorrow the first sowing day, and the day four weeks after that the last. Enter 6 rows, leave the rest as it is, and press **Save**.
+2. Go to **Varieties**, and press **Add a variety**. Name it IR64, enter 85 days to flowering, and press **Save**. Add N22 in the same way, with 70 days.
+3. Go to **Crosses**, and press **Add a cross**. Choose IR64 as the female parent and N22 as the male, and press **Add**. The cross is Not covered, since nothing is planned yet.
+4. Go to **Plan**, which suggests sowing IR64 tomorrow. Press **Plan this sowing…**, and then **Add to the plan**.
+5. It now suggests sowing N22 15 days after IR64, so that they flower together. Add that in the same way. The cross becomes **Safe**, and "Survives 6 days either way".
+6. Go to **Rows**, open row 1, and press **Claim**. The panel says that the sowing can't be moved until it's released by Admin, which is you.
 
-## What's proved
-Each proof is about calls that return, and trusts Stet's store and its sign-in. Two gaps apply throughout:
-- The proofs stop at the page. That a screen asks for the right figures, draws them and sends back what it showed is only tested. So is writing days as dates, and which weekday a date falls on.
-- That a fair request goes through is only tested, except where it's listed below. So is that a refused one saves nothing, and that one sent twice takes effect once.
+To bring in the managers and breeders, invite them under **People**, in the menu under your name. Nobody can join without an invitation. Until you set up mail, each invitation's link is printed in the server's log.
 
-A cross's *verdict* is safe, at risk or not covered. Its *standing* is what its badge says: the verdict, "Made" or "Days passed". A *living* sowing is one that hasn't been marked as lost, and a *slip* is a parent flowering early or late.
+## Its limits
+- The claims of a breeder who has left still hold, and their crosses still count for suggestions and proposals.
+- Putting off a day isn't refused after a change to another day, so the crosses may then not stand as its preview said.
+- A row that's sown after the last sowing day can't be recorded until the season is lengthened.
+- In a sowing's last days in flower, Safe can count on days that are already over.
+- Names that only look alike, such as one with a Cyrillic А, are let through. Dashes between letters are ignored, so IR72-B-B and IR72-BB count as one variety.
+- Notices, such as that a claimed row has new flowering dates, show only in their own season.
+- "Made on" is the day that the button was pressed, which may not be the day of the cross.
+- A private note that hasn't been saved is lost on a reload.
+- A parent can be renamed while someone has a New cross form open. The form shows the new name, and the press goes through.
 
-For every change that's saved, including by code that's added later (src/rules.stet):
-- A claimed sowing keeps its date, its row and its variety, and isn't removed. Only its claimant makes or releases a claim, and only a living sowing can be claimed.
-- While someone else has claimed a living sowing of a variety, nobody renames that variety, and only a manager or an admin changes its days. Which spellings count as the same name is only tested.
-- Only a manager or an admin renames a variety that's in someone else's cross, made or not, or that has a living row marked as sown.
-- When someone changes a claimed, living row's flowering dates, each of its other claimants is left with one notice of the dates that they last knew, unless the row is back on those. A notice is never altered, and only its claimant can end it while the row lives and the dates differ. It goes when the row is released or lost. Dismissing it keeps every claim, and is refused unless the page showed the row's present dates (src/notices.stet).
-- A sown sowing keeps its date and its row, and is never removed or put back to planned. It can be marked as lost, which a planned one can't.
-- Nothing is marked as sown before its date in the Philippines, or planned for a day that has passed there.
-- A sowing stays within its season's rows and days, and editing a season or its weekdays alters none (src/seasons.stet). A season is never deleted, and a variety isn't while a cross or a sowing uses it.
-- Only a manager or an admin changes a season or a sowing, or asks to move one. That request ends when the sowing is sown, removed or given another date.
-- Only its breeder changes a cross or its note, and the note goes with the cross. A variety is changed only by whoever entered it, a manager or an admin. Its new name or days then show in all of its sowings and crosses, even a row that's sown or another breeder's cross.
-- Nobody enters a cross, a variety or a request in another's name, except that a manager's copy of a variety keeps its author.
-- Nobody is given a name that someone else has. Which names count as the same is only tested, and one that merely looks like another is let through.
-- Each change to a plan adds a line to that season's history, with the real person and time, and no line is ever rewritten. What the line says is only tested.
+## What's proved, and what's only tested
+`stet prove --thorough` checks the proofs, and `stet test --thorough --scripts` runs the tests, which need Chromium. The proofs cover calls that return, and trust Stet's store and its sign-in. They stop short of the page. These things are proved:
+- No change that's saved breaks a rule in src/rules.stet. For instance, a claimed sowing isn't moved or removed, a sown one keeps its date and its row, only a manager or an admin changes a sowing, and each change to a plan adds to its history.
+- The plan that the server sends has each of its season's saved sowings, with the right flowering days. A cross's verdict follows from those days, and comes with a warning just when its standing depends on overdue sowings.
+- A sowing that's suggested as helping crosses helps as many as it says. No other on the sowing weekdays that are left would help more, or on a cross's page, none that also helps that cross.
+- The preview of adding, moving or removing a sowing lists each cross whose standing would change.
+- A proposal keeps to its limit and the season's weekdays, and has no spare sowing. Accepting it adds just the ticked sowings, and each cross that hasn't changed then stands as it said.
+- Putting off a day moves just the sowings that were listed. If nothing else has changed, the crosses then stand as the preview said.
+- A breeder's private note makes no difference to anyone else's plan, proposals, history or notes.
 
-These are checked again at each save. On rows that another release saved, a start checks only how they agree with one another.
+The rest is only tested:
+- Scenes play the real page against the real server. They test what the screens show and send, signing in, roles, the wording of refusals, races and restarts. One follows the example above.
+- Slow models check which changes to sowings, claims and varieties go through, and which sowing is suggested in a tie or on an empty plan. They also check that a proposal doesn't stop early, and is never worse than following the suggestions. It needn't be the best possible plan.
+- Other tests cover which spellings count as the same name. test/large.sh runs seasons of 500 rows through the built server.
 
-That a fair request goes through (src/claims.stet, src/sowings.stet and src/access.stet):
-- A breeder can claim a living sowing exactly when it's still as they saw it: the same row, sowing date, flowering dates and variety name, and sown or not. A respelled name counts as the same. They can release their claim. Once nobody holds a planned sowing, a manager can move it to any free row on a sowing day that's left. Each of these is then saved as asked.
-- Claims stop no change to a variety but the two above: a new name, or a breeder's change to its days. Being sown, or in someone else's cross, stops only a breeder's rename.
-- That the server lets the right people make these requests is only tested.
-
-From the saved rows to what people read (src/plans.stet and share/):
-- The plan that a page is sent has each of its season's varieties, crosses and sowings once, and no others. Lost sowings are set apart, and each sowing has the flowering days of its own date and variety. Each living sowing comes with the reader's own notice, and no other's, and shows as claimed just when it is. The rest of it, such as its lists' order, who the claimants are and the requests, is only tested.
-- A cross is covered exactly when living sowings of both parents share a flowering day that hasn't passed. It's safe exactly when the sowings that haven't finished flowering would still meet at every slip within the season's margin. In a sowing's last few days, that meeting may be one that would already be over.
-- A cross's shared days are just those on which both parents flower, including any that have passed. Its standing is its verdict, unless it's made or its last shared day is over.
-- A cross gets an overdue warning exactly when its standing would be different without the overdue sowings. The warning names its parents' overdue sowings that haven't finished flowering, or all of them for "Days passed". The reminders above the plan are only tested.
-- The reason that's worked out for a verdict is true to the day, for the sowings that haven't finished. Its sentence suits the verdict, so a safe cross's begins "Survives". The rest of the wording, such as the number of days and "early" or "late", is only tested.
-- A suggested sowing is on one of the season's weekdays that's left, and helps as many of the season's crosses as it says. On the plan, no other variety or such day would help more. On a cross's page it helps that cross, and no other that does would help more of the season's. Each has a suggestion whenever there's such a sowing. The first sowing for an empty plan is on such a day too. Which one that is, the tie-breaks and the order of the other choices are only tested, against slow models.
-- The slider says that a covered cross survives exactly when its parents would still share a day after that slip. So it never says that a safe cross is lost within the margin. It counts and moves only sowings that haven't finished in the real plan, and shades just the days that they'd then share.
-- A preview of adding, moving or removing a sowing lists each cross whose standing would change, with its overdue warnings before and after. It also lists, with a warning, each that would come to depend on overdue sowings, or that depends on them and would have a worse verdict than now without them. The preview of a change to a variety's days is only tested, and so is the warning beside "could do without it" on a cross's page.
-
-For a proposal (share/planner.stet, share/remedy.stet, src/proposals.stet and src/as_proposed.stet):
-- It has only planned sowings of the season's varieties, on the weekdays that are left, and no more than its limit. Leaving out any one of them would worsen the verdict of a cross that isn't made. An empty proposal would pass those, so see below for how good it is.
-- Accepting adds one planned sowing and one line of history for each ticked sowing, and changes nothing else in the plan. It's refused if none is ticked.
-- It's also refused if the season's settings, varieties, crosses or sowings, or today's date, have changed since it was drawn. What's proved is that the page's summary of the plan has to match the server's. That the summary leaves none of those out is only tested.
-- Straight after it's accepted, each cross has the standing that was worked out for the ticked sowings, however long ago it was drawn, so long as the cross itself hasn't changed. That the sowings take the lowest free rows is only tested.
-- A cross's best verdict is the one that it would have with both parents sown on every weekday left, and no sowings on those days can do better. That the page says "could improve" just when that beats its verdict is only tested.
-
-For putting off a day (share/put_off.stet, src/sowing_days.stet and src/as_previewed.stet):
-- It goes through only if the list that the manager saw has just that day's planned, unclaimed sowings in that season, each once, with their present rows and dates. The new date is later than the old, hasn't passed, and is one of the season's sowing days.
-- Each listed sowing then has the new date and its old row, and any request to move it has ended. The history gains as many lines as sowings were moved, she's sent that number, and nothing else has changed.
-- If nothing else has changed since the preview, each cross then has the standing that was worked out for it. The days on offer, and the date that the dialog starts with, are only tested.
-
-For a breeder's private note (src/privacy.stet):
-- Writing, changing or deleting it makes no difference to anyone else's plan, proposals, seasons, history, name or notes, or to the reply when they save a note. That includes refusals, but not timing. Saving a note changes no other table.
-- The compiler checks that only the two exports that read and save a note can look inside one. That no other route's reply depends on whether there is one is only tested, by playing a scene with a note and without.
-
-## What's checked as it runs, or only tested
-- The store refuses each save that would put two living sowings in a row, give two of a season's varieties one name, or enter a breeder's cross twice.
-- src/model.tests compares the server with a model of the rules for sowings, claims and putting off a day, one request at a time and three at once. src/variety_model.tests does the same for changes to a claimed variety and their notices. They and the other race tests each try about 200 generated cases.
-- That a proposal is never worse than following the suggestion, doesn't stop early and is in order is tested on generated plans of four varieties, against a slow model (share/planner.tests). That its search ends is only tested too.
-- Everything else is only tested: signing in, invitations and roles, the wording of refusals, lost replies, restarts, and all that the page draws. The scenes read back the page's figures, but not how it looks, except that a few use Chromium to check that the season's form and Put off a day aren't cut off on a phone, nor the timeline's flowering dates at any margin. test/large.sh runs a season of 500 rows through the built server, corrects a variety under 500 claims, and puts off a day of 500 sowings. It also accepts proposals of 200 and 500 rows, and fails if the first, for 60 varieties and 150 crosses, takes 5 seconds to draw.
-
-## Reading the code
-- share/ has the arithmetic, which needs no server. Start at flowering.stet, and go on to coverage.stet, advice.stet and planner.stet.
-- src/ is the server. state.stet has the saved data, rules.stet what every change has to keep, and access.stet who may do what. The scenes in its .tests files start from nursery.tests.
-- site/src/ is the page, with a file for each screen.
+## Working on it
+AGENTS.md says where things are in the code.
 
 The page uses Stet's look, data table, dialogs, menus, toasts and tooltips. It leaves these parts:
-- extra/zoomable would scale the timeline's labels along with its days, so the timeline has two ranges instead.
-- extra/sortable puts rows in order, but a sowing's row is a place in the field. For the same reason the rows are tiles, and not a data table.
-- The combobox isn't used for varieties, since a phone's own picker suits a season's short list. Nor is its MultiSelect for the weekdays, since all seven fit as boxes to tick.
-- A proposal's sowings aren't a data table. Their order decides their rows, so they can't be sorted, and none may be filtered or folded out of sight while it's ticked. Nor are those that Put off a day lists, since a press moves them all, and so all have to be in sight.
-- widgets/tabs isn't used for a season's screens, since each has an address and is reached by a link.
+- extra/zoomable would scale the timeline's labels along with its days.
+- extra/sortable puts rows in order, but a sowing's row is a place in the field. For that reason the rows aren't a data table either.
+- The sowings in a proposal and in Put off a day aren't a data table, since one press acts on them all, and so all have to stay in sight.
+- The combobox isn't needed, since a phone's own picker suits a season's varieties, and the seven weekdays fit as boxes to tick.
+- widgets/tabs isn't used for a season's screens, since each has an address of its own.
 
 ## Putting it online
 Stet's pages are experimental, and `stet doc KNOWN.pages` lists their known bugs.
