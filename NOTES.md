@@ -7,10 +7,10 @@ a day that has passed. A *slip* is a parent flowering early or late.
 Who may see and do what:
 - Only people who were invited can sign in, and a visitor sees nothing of the plan. Everyone who is
   signed in sees all of every season, except that only its breeder can read a cross's private note.
-- A **breeder** enters varieties and crosses, and claims sowings. A **manager** can do that too. She
-  also sets up seasons, invites and disables breeders, and plans, moves, removes or marks sowings,
-  whether singly, by a proposal or by putting off a day. An **admin** can do all that, and gives out
-  roles. Admins can demote or disable each other.
+- A **breeder** enters varieties and crosses, and claims sowings. A **manager** can do that too.
+  Only a manager sets up seasons, invites and disables breeders, and plans, moves, removes or marks
+  sowings, whether singly, by a proposal or by putting off a day. An **admin** can do all that, and
+  gives out roles. Admins can demote or disable each other.
 - Nobody enters, changes or withdraws a cross, makes or releases a claim, or enters anything else in
   another's name, not even an admin. Only a variety that a manager copies from another season keeps
   its author.
@@ -46,7 +46,8 @@ Seasons, varieties and crosses:
   something to sow or to flower.
 - Each season has its own varieties, up to 500 rows, a margin of 1 to 7 days, and a last sowing day
   at most 180 days after its first. It has at least one sowing weekday, and starts with all seven.
-  Suggestions and proposals keep to those that are left, but by hand any sowing day will do.
+  Changing them alters no sowing. Suggestions and proposals keep to those that are left, but by hand
+  any sowing day will do.
 - A variety takes from 30 to 200 days to flower. It stays in flower for 1 to 30, or by default 7.
 - Names of varieties or people that differ only in case, spaces, dashes or invisible marks are the
   same, except that any run of spaces and dashes between two digits counts as one break. So
